@@ -1,0 +1,89 @@
+// Finds where a beam struck the column of light cells, to a fraction of a cell.
+
+must not panic
+
+import ./units { Brightness, Height, Microns, Time }
+
+pub type CellCount = Int where 3 <= it <= 1024
+pub type CellPitch = Int where 1 <= it <= 100_000
+
+pub data Mast {
+  cell_count: CellCount = 32,
+  // The distance between the centers of two neighboring cells.
+  cell_pitch_um: CellPitch = 8_000,
+  // The brightest cell has to exceed the darkest by more than this.
+  noise: u16 = 100,
+  // A flash that lights more cells than this is a lamp or a strobe, and not a laser.
+  max_beam_cells: CellCount = 8,
+}
+
+// A flash that has the shape of a laser beam.
+pub data Strike {
+  at: Time,
+  height: Height,
+  brightness: Brightness,
+  // An end cell was the brightest, so some of the beam missed the mast and it seems dimmer.
+  is_clipped: Bool = false,
+}
+
+pub type Reading = beam(Strike) | too_faint | too_wide
+
+// The height of the top cell's center. The bottom cell's is as far below the middle.
+pub fn Mast.top(self) -> Microns { (@cell_count - 1) * @cell_pitch_um / 2 }
+
+// Takes the peak reading of each cell during one flash, from the bottom cell up.
+pub fn Mast.read(self, at: Time, cells: [u16]) -> Reading {
+  require cells.size == @cell_count
+
+  claim if result is :beam(strike) { strike.at == at and -@top() <= strike.height <= @top() }
+
+  (daylight, peak) = extremes(cells)
+  contrast = peak - daylight
+  if contrast <= @noise { return :too_faint }
+
+  // The lit span runs from the lowest lit cell to the highest, so two beams at once are too wide.
+  cutoff = daylight + max(contrast / 8, @noise / 2)
+  var first = 0, last = cells.size - 1
+  while first < last and cells[first] <= cutoff { first += 1 }
+  while first < last and cells[last] <= cutoff { last -= 1 }
+  if last - first >= @max_beam_cells { return :too_wide }
+
+  // Cells are weighed by their light above the cutoff, so that the centroid doesn't jump when one
+  // joins the span.
+  var weight = 0, moment = 0, brightness = 0
+  for i in first..last + 1 {
+    invariant -weight * (@cell_count - 1) <= moment <= weight * (@cell_count - 1)
+
+    if cells[i] <= cutoff { return :too_wide }
+    light = Int(cells[i] - cutoff)
+    weight += light
+    moment += light * (2 * i - (@cell_count - 1))  // In half cells from the middle.
+    brightness += Int(cells[i] - daylight)
+  }
+
+  twice_height = moment * @cell_pitch_um / weight
+  spec length = (@cell_count - 1) * @cell_pitch_um
+  prove -length * weight <= moment * @cell_pitch_um <= length * weight
+  prove -length <= twice_height <= length
+
+  :beam(Strike {
+    at,
+    height: twice_height / 2,
+    brightness,
+    is_clipped: cells[0] == peak or cells[cells.size - 1] == peak,
+  })
+}
+
+simd fn extremes(cells: [u16]) -> (u16, u16) {
+  require cells.size > 0
+
+  claim result.0 <= result.1
+
+  var darkest = cells[0], brightest = cells[0]
+  for cell in cells {
+    darkest = min(darkest, cell)
+    brightest = max(brightest, cell)
+  }
+
+  (darkest, brightest)
+}
