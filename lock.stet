@@ -1,0 +1,128 @@
+// Follows the laser from one rotation to the next, once the search has found it.
+//
+// A strike isn't used when it arrives, since a better one may follow in the same window. The best
+// is kept as a candidate, and used when the window closes.
+
+must not panic
+
+import ./laser { Laser, Period }
+import ./mast { Mast, Strike }
+import ./units { Brightness, Time }
+
+// The period and the brightness move by this fraction of each new difference.
+const smoothing = 4
+
+// A beam is leaving if its course takes it within two cells of an end in this many rotations.
+const exit_lookahead = 3
+
+// Where the beam went. A beam that leaves over the top means that the blade is too low. One that
+// vanished wasn't heading off either end, so something has probably blocked it.
+pub type Exit = over_top | under_bottom | vanished
+
+// The times between which the next strike is expected, inclusive.
+pub data Window { opens: Int, closes: Int }
+
+pub type Progress = no_news | struck | lost
+
+pub type Missed = Int where 0 <= it < 1_000
+
+// Micrometers in one rotation, with up as positive.
+pub type Drift = Int where -200_000_000 <= it <= 200_000_000
+
+pub type Lock {
+  // The latest strike that was accepted.
+  pub readonly last: Strike,
+  // Whether that strike came in a window. The first came from the search, which has none.
+  pub readonly is_confirmed: Bool = false,
+  pub readonly period: Period,
+  pub readonly brightness: Brightness,
+  pub readonly drift: Drift = 0,
+  pub readonly missed: Missed = 0,
+  pub readonly exit: Exit = :vanished,
+  pub readonly candidate: Strike? = none,
+}
+
+pub fn Lock.new(mast: Mast, strike: Strike, period: Period) -> Lock {
+  Lock { last: strike, period, brightness: strike.brightness, exit: exit_of(mast, strike, 0) }
+}
+
+pub fn Lock.window(self, laser: Laser) -> Window {
+  Window { opens: @due() - laser.window_us, closes: @due() + laser.window_us }
+}
+
+pub fn Window.has(self, at: Time) -> Bool { @opens <= at <= @closes }
+
+// Enters a strike for the current window. Returns false if it's too bright or dim to be the laser,
+// or the window already has a better one.
+pub fn Lock.offer(edit self, laser: Laser, strike: Strike) -> Bool {
+  proved require @window(laser).has(strike.at)
+
+  if strike.brightness > 2 * @brightness { return false }
+  if 2 * strike.brightness < @brightness and not strike.is_clipped { return false }
+  if @candidate is some(best) and @surprise(laser, best) <= @surprise(laser, strike) {
+    return false
+  }
+
+  @candidate = strike
+  true
+}
+
+// Settles every window that has closed. After :lost, the lock is of no more use.
+pub fn Lock.advance(edit self, laser: Laser, mast: Mast, now: Time) -> Progress {
+  if now <= @window(laser).closes { return :no_news }
+
+  var progress = Progress.no_news
+  if @candidate.take() is some(strike) {
+    movement = strike.height - @last.height
+    drift = movement / (@missed + 1)
+
+    // A strike that's out of reach isn't trusted to steer, but may be the only sign of a jolt.
+    @exit = exit_of(mast, strike, drift)
+    if movement.abs() <= laser.reach(@wait()) {
+      @accept(laser, strike, drift)
+      progress = :struck
+    }
+  }
+
+  missed = max(now - 1 - laser.window_us - @last.at, 0) / @period
+  if missed >= laser.max_missed { return :lost }
+  @missed = missed
+  progress
+}
+
+fn Lock.accept(edit self, laser: Laser, strike: Strike, drift: Drift) {
+  // The lock doesn't follow a source out of the laser's tolerance.
+  correction = (strike.at - @due()) / (@missed + 1) / smoothing
+  @period = min(max(@period + correction, laser.shortest_period()), laser.longest_period())
+  if not strike.is_clipped { @brightness += (strike.brightness - @brightness) / smoothing }
+  @drift = drift
+  @last = strike
+  @is_confirmed = true
+}
+
+// The time from the last strike until the next is due.
+fn Lock.wait(self) -> Int { (@missed + 1) * @period }
+
+fn Lock.due(self) -> Int { @last.at + @wait() }
+
+// How far a strike is from the expected time and height. It's scaled so that the edge of the window
+// counts the same as the edge of the mast's reach.
+fn Lock.surprise(self, laser: Laser, strike: Strike) -> i128 {
+  time_error = (strike.at - @due()).abs()
+  height_error = (strike.height - @last.height - @drift * (@missed + 1)).abs()
+  i128(time_error) * laser.reach(@wait()) + i128(height_error) * laser.window_us
+}
+
+fn exit_of(mast: Mast, strike: Strike, drift: Drift) -> Exit {
+  // A beam that was about to pass an end is reported there.
+  claim if drift >= 0 and strike.height + drift >= mast.top() { result == :over_top }
+  claim if drift <= 0 and strike.height + drift <= -mast.top() { result == :under_bottom }
+
+  // The operator isn't sent the opposite way to where the beam both was and was going.
+  claim if result == :over_top { strike.height > 0 or drift > 0 }
+  claim if result == :under_bottom { strike.height < 0 or drift < 0 }
+
+  heading = strike.height + exit_lookahead * drift
+  edge = max(mast.top() - 2 * mast.cell_pitch_um, mast.top() / 2)
+  if heading > edge { :over_top } else if heading < -edge { :under_bottom } else { :vanished }
+}
