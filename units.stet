@@ -15,3 +15,5 @@ pub type Microns = Int where 0 <= it <= 100_000_000
 
 // The light in a beam: the sum of its cells' readings, less the daylight on them.
 pub type Brightness = Int where 0 <= it <= 1 << 26
+
+pub type Milliamps = Int where 0 <= it <= 100_000
