@@ -32,7 +32,7 @@ pub fn Laser.shortest_period(self) -> Period { 60_000 * (1_000 - @tolerance_perm
 pub fn Laser.longest_period(self) -> Period { 60_000 * (1_000 + @tolerance_permille) / @rpm }
 
 // How many micrometers the beam can move along the mast in the given time.
-pub fn Laser.reach(self, elapsed_us: Int) -> Int {
+internal fn Laser.reach(self, elapsed_us: Int) -> Int {
   require 0 <= elapsed_us <= 1 << 40
 
   @max_mast_speed_mm_s * elapsed_us / 1_000

@@ -7,7 +7,7 @@ must not panic
 
 import ./laser { Laser, Period }
 import ./mast { Mast, Strike }
-import ./units { Brightness, Time }
+import ./units { Brightness, Height, Time }
 
 // The period and the brightness move by this fraction of each new difference.
 const smoothing = 4
@@ -40,6 +40,7 @@ pub type Lock {
   pub readonly missed: Missed = 0,
   pub readonly exit: Exit = :vanished,
   pub readonly candidate: Strike? = none,
+  doubted_height: Height? = none,
 }
 
 pub fn Lock.new(mast: Mast, strike: Strike, period: Period) -> Lock {
@@ -69,18 +70,21 @@ pub fn Lock.offer(edit self, laser: Laser, strike: Strike) -> Bool {
 
 // Settles every window that has closed. After :lost, the lock is of no more use.
 pub fn Lock.advance(edit self, laser: Laser, mast: Mast, now: Time) -> Progress {
+  // If the clock has wrapped or been reset, no window would close, and a valve would stay open.
+  if now < @last.at - @period { return :lost }
   if now <= @window(laser).closes { return :no_news }
 
   var progress = Progress.no_news
   if @candidate.take() is some(strike) {
-    movement = strike.height - @last.height
-    drift = movement / (@missed + 1)
+    drift = (strike.height - @last.height) / (@missed + 1)
 
-    // A strike that's out of reach isn't trusted to steer, but may be the only sign of a jolt.
+    // Even a strike that isn't trusted to steer may be the only sign of which way a jolt went.
     @exit = exit_of(mast, strike, drift)
-    if movement.abs() <= laser.reach(@wait()) {
+    if @is_believable(laser, strike) {
       @accept(laser, strike, drift)
       progress = :struck
+    } else {
+      @doubted_height = strike.height
     }
   }
 
@@ -88,6 +92,13 @@ pub fn Lock.advance(edit self, laser: Laser, mast: Mast, now: Time) -> Progress 
   if missed >= laser.max_missed { return :lost }
   @missed = missed
   progress
+}
+
+// A jump needs a second strike to confirm it. The reach doesn't grow with missed rotations, or a
+// beacon at any height could steer the blade by crossing a window while the laser is hidden.
+fn Lock.is_believable(self, laser: Laser, strike: Strike) -> Bool {
+  heights = [@expected_height(), @last.height, @doubted_height else @last.height]
+  heights.any(height => (strike.height - height).abs() <= laser.reach(@period))
 }
 
 fn Lock.accept(edit self, laser: Laser, strike: Strike, drift: Drift) {
@@ -98,19 +109,19 @@ fn Lock.accept(edit self, laser: Laser, strike: Strike, drift: Drift) {
   @drift = drift
   @last = strike
   @is_confirmed = true
+  @doubted_height = none
 }
 
-// The time from the last strike until the next is due.
-fn Lock.wait(self) -> Int { (@missed + 1) * @period }
+fn Lock.due(self) -> Int { @last.at + (@missed + 1) * @period }
 
-fn Lock.due(self) -> Int { @last.at + @wait() }
+fn Lock.expected_height(self) -> Int { @last.height + (@missed + 1) * @drift }
 
 // How far a strike is from the expected time and height. It's scaled so that the edge of the window
 // counts the same as the edge of the mast's reach.
 fn Lock.surprise(self, laser: Laser, strike: Strike) -> i128 {
   time_error = (strike.at - @due()).abs()
-  height_error = (strike.height - @last.height - @drift * (@missed + 1)).abs()
-  i128(time_error) * laser.reach(@wait()) + i128(height_error) * laser.window_us
+  height_error = (strike.height - @expected_height()).abs()
+  i128(time_error) * laser.reach(@period) + i128(height_error) * laser.window_us
 }
 
 fn exit_of(mast: Mast, strike: Strike, drift: Drift) -> Exit {

@@ -36,12 +36,21 @@ test "a strike has to be about as bright as the laser, unless it's clipped" {
   expect lock.step(102_000) == :struck and lock.brightness == 4_000
 }
 
-test "a jump is believed once the mast has had time to make it" {
+test "a jump is believed once a second strike confirms it" {
   var lock = lock_at(0)
   _ = lock.offer(usual, strike_at(100_000, 70_000))
   expect lock.step(102_000) == :no_news and lock.missed == 1
   _ = lock.offer(usual, strike_at(200_000, 70_000))
   expect lock.step(202_000) == :struck and lock.missed == 0 and lock.drift == 35_000
+}
+
+test "a beacon that crosses a window while the laser is hidden isn't believed" {
+  var lock = lock_at(0)
+  expect lock.step(102_000) == :no_news
+  _ = lock.offer(usual, strike_at(200_000, 70_000))
+  expect lock.step(202_000) == :no_news
+  _ = lock.offer(usual, strike_at(300_000, 1_000))
+  expect lock.step(302_000) == :struck and lock.exit == :vanished
 }
 
 test "the beam is lost just as the last allowed window closes" (max_missed: Rotations) {

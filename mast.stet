@@ -32,7 +32,7 @@ pub type Reading = beam(Strike) | too_faint | too_wide
 pub fn Mast.top(self) -> Microns { (@cell_count - 1) * @cell_pitch_um / 2 }
 
 // Takes the peak reading of each cell during one flash, from the bottom cell up.
-pub fn Mast.read(self, at: Time, cells: [u16]) -> Reading {
+internal fn Mast.read(self, at: Time, cells: [u16]) -> Reading {
   require cells.size == @cell_count
 
   claim if result is :beam(strike) { strike.at == at and -@top() <= strike.height <= @top() }

@@ -1,0 +1,31 @@
+// A driver that's wired to a simulated site.
+
+import laserblade { Config, Driver, Thresholds }
+import laserblade/site { Site }
+
+// The simulated valves' true thresholds.
+pub const tuned: Config = Config { thresholds: Thresholds { raise_ma: 620, lower_ma: 540 } }
+
+pub data Rig { driver: Driver, site: Site }
+
+// What happened in a stretch of time. The heights are the blade's.
+pub data Stretch { worst_mm: F64 = 0.0, energized_ms: Int = 0 }
+
+pub fn Rig.new(seed: Int, config: Config = tuned) -> Rig {
+  Rig { driver: Driver(config), site: Site(seed) }
+}
+
+pub fn Rig.run(edit self, time: Duration) -> Stretch {
+  var stretch = Stretch {}
+  for _ in 0..time.ms() {
+    currents = @driver.tick(@site.now)
+    for flash in @site.step(currents.raise_ma, currents.lower_ma) {
+      _ = @driver.flash(flash.at, flash.cells)
+    }
+
+    stretch.worst_mm = max(stretch.worst_mm, @site.blade_mm().abs())
+    if not currents.are_off() { stretch.energized_ms += 1 }
+  }
+
+  stretch
+}
