@@ -73,10 +73,11 @@ pub type Verdict =
   | noted
   | ambiguous
   | locked
-  // While locked: it was mistimed, it was on time but a poor match, or it's the window's best.
+  // While locked: it was mistimed, or it's the best strike so far in its window.
   | outside_window
-  | unlike_laser
   | accepted
+  // Its timing was right, but it's a poor match for the laser that the driver has been following.
+  | unlike_laser
 
 type Beam = unseen | locked(tracking.Lock) | lost(tracking.Lock)
 
@@ -120,6 +121,8 @@ pub fn Driver.flash(edit self, at: Time, cells: [u16]) -> Verdict fails Misuse {
     :nothing => :noted
     :ambiguous => :ambiguous
     :found(period) => {
+      // With the direct beam gone, its reflection or a beacon is the best train in sight.
+      if @beam is :lost(former) and not former.recognizes(strike, period) { return :unlike_laser }
       @beam = :locked(tracking.Lock(@config.mast, strike, period))
       :locked
     }
@@ -149,6 +152,14 @@ pub fn Driver.set_grade(edit self, height_um: Int) fails Misuse {
   limit = @config.mast.top() - @config.mast.cell_pitch_um
   if not (-limit <= height_um <= limit) { fail :grade_off_mast }
   @grade = height_um
+}
+
+// Forgets the laser, and closes the valves until one is found. A lost beam is otherwise only taken
+// up again if it looks as it did, so call this when the laser is changed or the machine has moved
+// far.
+pub fn Driver.search_again(edit self) {
+  @beam = :unseen
+  @search = Search()
 }
 
 pub fn Driver.status(self) -> Status {

@@ -58,8 +58,7 @@ pub fn Window.has(self, at: Time) -> Bool { @opens <= at <= @closes }
 pub fn Lock.offer(edit self, laser: Laser, strike: Strike) -> Bool {
   proved require @window(laser).has(strike.at)
 
-  if strike.brightness > 2 * @brightness { return false }
-  if 2 * strike.brightness < @brightness and not strike.is_clipped { return false }
+  if not @is_as_bright(strike) { return false }
   if @candidate is some(best) and @surprise(laser, best) <= @surprise(laser, strike) {
     return false
   }
@@ -92,6 +91,17 @@ pub fn Lock.advance(edit self, laser: Laser, mast: Mast, now: Time) -> Progress 
   if missed >= laser.max_missed { return :lost }
   @missed = missed
   progress
+}
+
+// Whether a train that was found after this lock was lost is the same laser. Driving around a laser
+// shifts its period by a few thousandths, so a hundredth is allowed.
+pub fn Lock.recognizes(self, strike: Strike, period: Period) -> Bool {
+  @is_as_bright(strike) and 100 * (period - @period).abs() <= @period
+}
+
+fn Lock.is_as_bright(self, strike: Strike) -> Bool {
+  strike.brightness <= 2 * @brightness
+    and (2 * strike.brightness >= @brightness or strike.is_clipped)
 }
 
 // A jump needs a second strike to confirm it. The reach doesn't grow with missed rotations, or a

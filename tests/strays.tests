@@ -1,0 +1,63 @@
+import laserblade/site { Light }
+import ./rig { Rig }
+
+test "while the laser is blocked, the blade follows no other light" {
+  var job = Rig(each(0..3))
+  _ = job.run(2s)
+  job.site.laser.dropout = 1.0
+  job.site.strays = [
+    each(Light {}.reflection(), site.beacon, Light { period_us: 98_000, offset_mm: 70.0 }),
+  ]
+  expect job.run(30s).energized_ms == 0 and job.driver.status() is :lost(_)
+
+  job.site.laser.dropout = 0.0
+  job.site.strays = [Light {}.reflection()]
+  _ = job.run(1s)
+  expect job.driver.status() == :grading
+}
+
+test "a reflection isn't followed once the direct beam has left the mast" {
+  var job = Rig(1)
+  _ = job.run(2s)
+  job.site.lift_mm = -160.0
+  expect job.run(10s).energized_ms == 0 and job.driver.status() is :lost(_)
+}
+
+test "a second laser that creeps through the window doesn't steal the lock" {
+  var job = Rig(1)
+  _ = job.run(2s)
+  job.site.strays.push(Light {
+    period_us: 101_200 + each(-900, -200, 200, 900),
+    delay_us: 0,
+    offset_mm: each(-25.0, 60.0),
+    peak: 3_200.0,
+  })
+
+  job.site.is_driving = true
+  expect job.run(60s).worst_mm < 9.0
+}
+
+test "a laser that has changed is only taken up when the driver is told to search again" {
+  var job = Rig(1)
+  job.site.strays = []
+  _ = job.run(2s)
+  job.site.laser.peak = 1_000.0
+  _ = job.run(2s)
+  expect job.driver.status() == :lost(:vanished)
+
+  job.driver.search_again()
+  expect job.driver.status() == :searching
+  _ = job.run(1s)
+  expect job.driver.status() == :grading
+}
+
+test "a laser that fades slowly with distance is kept" {
+  var job = Rig(1)
+  job.site.strays = []
+  _ = job.run(1s)
+  while job.site.laser.peak > 400.0 {
+    job.site.laser.peak *= 0.9
+    _ = job.run(500ms)
+    expect job.driver.status() == :grading
+  }
+}
