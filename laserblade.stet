@@ -9,6 +9,7 @@ must not panic
 
 import ./coils { Coils, Demand }
 import ./laser
+import ./learner { Learner }
 import ./lock as tracking
 import ./mast
 import ./search { Search }
@@ -24,6 +25,7 @@ pub type Steering = steering.Steering
 pub type Thresholds = steering.Thresholds
 pub type Window = tracking.Window
 pub type Exit = tracking.Exit
+pub type Fault = learner.Fault
 
 // The ranges of the numbers. Check one that comes from outside with `of`, as in `Rpm.of(n)`.
 pub type Time = units.Time
@@ -46,7 +48,8 @@ pub data Config {
   laser: Laser = Laser {},
   valves: Valves = Valves {},
   steering: Steering = Steering {},
-  thresholds: Thresholds,
+  // What an earlier run learned. Without it, the driver learns the valves before it grades.
+  thresholds: Thresholds? = none,
 }
 
 pub table Misuse     | message: Str {
@@ -61,8 +64,8 @@ pub Misuse is Shown {
   fn text(self) -> Text { @message }
 }
 
-// The valves are closed unless the driver is :grading.
-pub type Status = searching | grading | lost(Exit)
+// The valves are closed unless the driver is :learning or :grading.
+pub type Status = searching | learning | grading | lost(Exit) | faulty(Fault)
 
 // What the driver made of a flash. This is for diagnosis, and none of them needs handling.
 pub type Verdict =
@@ -87,6 +90,7 @@ pub type Driver {
   pub readonly grade: Height = 0,
   beam: Beam = :unseen,
   search: Search = Search(),
+  learner: Learner,
   coils: Coils = Coils(),
 }
 
@@ -95,10 +99,12 @@ pub fn Driver.new(config: Config) -> Driver fails Misuse {
   if 10 * config.laser.window_us >= config.laser.shortest_period() { fail :window_too_wide }
   if 2 * config.valves.tremor_ma >= config.valves.max_ma { fail :tremor_too_strong }
 
-  highest = max(config.thresholds.raise_ma, config.thresholds.lower_ma)
-  if highest + config.valves.tremor_ma >= config.valves.max_ma { fail :threshold_too_high }
+  if config.thresholds is some(saved) {
+    highest = max(saved.raise_ma, saved.lower_ma)
+    if highest + config.valves.tremor_ma >= config.valves.max_ma { fail :threshold_too_high }
+  }
 
-  Driver { config }
+  Driver { config, learner: Learner(config.thresholds) }
 }
 
 // Reports a flash, with the peak reading of each cell from the bottom up. Report flashes in order,
@@ -136,15 +142,25 @@ pub fn Driver.tick(edit self, now: Time) -> Currents {
 }
 
 fn Driver.demand(edit self, now: Time) -> Demand? {
-  if edit @beam is :locked(lock) {
-    if lock.advance(@config.laser, @config.mast, now) is :lost {
-      @beam = :lost(lock)
-    } else if lock.is_confirmed {
-      return @config.steering.demand(@config.thresholds, lock, @grade, now)
-    }
+  :locked(lock) = edit @beam else return none
+  progress = lock.advance(@config.laser, @config.mast, now)
+  if progress is :lost {
+    @beam = :lost(lock)
+    @learner.interrupt()
+    return none
   }
 
-  none
+  if not lock.is_confirmed { return none }
+  if @learner.thresholds() is some(thresholds) {
+    return @config.steering.demand(thresholds, lock, @grade, now)
+  }
+
+  if progress is :struck {
+    @learner.observe(@config.valves, @grade, lock.last, lock.period)
+  }
+
+  // A trial pauses while the beam is hidden, since nothing would see the blade move.
+  if lock.missed == 0 { @learner.demand() } else { none }
 }
 
 // Sets where on the mast the beam is held. A higher mark makes a deeper cut.
@@ -160,12 +176,21 @@ pub fn Driver.set_grade(edit self, height_um: Int) fails Misuse {
 pub fn Driver.search_again(edit self) {
   @beam = :unseen
   @search = Search()
+  @learner.interrupt()
 }
 
+// Forgets the thresholds and any fault, and learns the valves afresh.
+pub fn Driver.learn_again(edit self) { @learner = Learner(none) }
+
+// This is none until both valves are known. Save it for the next run's Config.
+pub fn Driver.thresholds(self) -> Thresholds? { @learner.thresholds() }
+
 pub fn Driver.status(self) -> Status {
+  if @learner.fault() is some(fault) { return :faulty(fault) }
+
   match @beam {
     :unseen => :searching
-    :locked(_) => :grading
+    :locked(_) => if @thresholds() is none { :learning } else { :grading }
     :lost(lock) => :lost(lock.exit)
   }
 }

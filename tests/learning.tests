@@ -1,0 +1,89 @@
+import laserblade { Config, Valve }
+import laserblade/site
+import ./rig { Rig }
+
+// Runs until the thresholds are known, and checks them against the simulated valves'.
+fn expect_to_learn(edit job: Rig, within_ma: F64 = 10.0) {
+  for _ in 0..120 {
+    if job.driver.thresholds() is none { _ = job.run(1s) }
+  }
+
+  learned = job.driver.thresholds() else panic("still {job.driver.status()}")
+  expect (F64(learned.raise_ma) - job.site.raise.threshold_ma).abs() <= within_ma
+  expect (F64(learned.lower_ma) - job.site.lower.threshold_ma).abs() <= within_ma
+}
+
+test "a new driver learns both valves near grade, and then grades" {
+  var job = Rig(each(0..5), Config {})
+  _ = job.run(1s)
+  expect job.driver.status() == :learning
+  expect job.run(29s).worst_mm < 20.0 and job.driver.status() == :grading
+  expect_to_learn(edit job)
+  job.site.is_driving = true
+  expect job.run(30s).worst_mm < 9.0
+}
+
+test "it learns stiff and easy valves, whether they're slow or fast" {
+  var job = Rig(1, Config {})
+  (raise_ma, lower_ma) = each((150.0, 1_100.0), (437.0, 451.0), (1_200.0, 303.0))
+  speed = each(0.1, 0.4, 1.5)
+  job.site.raise = site.Valve { threshold_ma: raise_ma, mm_per_second_per_ma: speed }
+  job.site.lower = site.Valve { threshold_ma: lower_ma, mm_per_second_per_ma: 1.3 * speed }
+  expect_to_learn(edit job)
+}
+
+test "it learns from either end of the mast" {
+  var job = Rig(1, Config {})
+  job.site.lift_mm = each(-115.0, 115.0)
+  expect_to_learn(edit job)
+}
+
+test "it learns through dust" {
+  var job = Rig(each(0..10), Config {})
+  _ = job.run(1s)
+  job.site.laser.dropout = 0.1
+  expect_to_learn(edit job, within_ma: 20.0)
+}
+
+test "pitching isn't mistaken for oil, whenever the machine drives off" {
+  var job = Rig(1, Config {})
+  _ = job.run(1s * each(0..16))
+  job.site.is_driving = true
+  _ = job.run(40s)
+  expect job.driver.thresholds() is none
+  job.site.is_driving = false
+  expect_to_learn(edit job)
+}
+
+test "losing the beam ends a trial, and learning goes on when it's back" {
+  var job = Rig(1, Config {})
+  _ = job.run(1s * each(2..16))
+  job.site.laser.dropout = 1.0
+  _ = job.run(310ms)
+  job.site.lift_mm += 30.0
+  expect job.run(2s).energized_ms == 0
+  job.site.laser.dropout = 0.0
+  expect_to_learn(edit job)
+}
+
+test "a valve that passes no oil is reported, and can be learned once it's mended" {
+  var job = Rig(1, Config {})
+  valve = each(Valve.all)
+  (raise, lower) = (job.site.raise, job.site.lower)
+  edit broken = if valve is :raise { job.site.raise } else { job.site.lower }
+  broken.mm_per_second_per_ma = 0.0
+  _ = job.run(30s)
+  expect job.driver.status() == :faulty(:no_flow(valve)) and job.run(5s).energized_ms == 0
+
+  (job.site.raise, job.site.lower) = (raise, lower)
+  job.driver.learn_again()
+  expect_to_learn(edit job)
+}
+
+test "swapped hoses are reported before the beam leaves the mast" {
+  var job = Rig(1, Config {})
+  job.site.raise.mm_per_second_per_ma = -0.4
+  job.site.lower.mm_per_second_per_ma = -0.4
+  expect job.run(30s).worst_mm < 40.0
+  expect job.driver.status() is :faulty(:reversed(_)) and job.run(5s).energized_ms == 0
+}
