@@ -56,12 +56,14 @@ pub fn Coils.drive(edit self, valves: Valves, now: Time, demand: Demand?) -> Cur
   }
 
   if demand is some(wanted) and @may_energize(valves, now, wanted.valve) {
-    @latest = wanted.valve
-    @off_since = none
     current = @with_tremor(valves, now, wanted.current_ma)
-    return match wanted.valve {
-      :raise => Currents { raise_ma: current }
-      :lower => Currents { lower_ma: current }
+    if current > 0 {
+      @latest = wanted.valve
+      @off_since = none
+      return match wanted.valve {
+        :raise => Currents { raise_ma: current }
+        :lower => Currents { lower_ma: current }
+      }
     }
   }
 

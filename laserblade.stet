@@ -110,6 +110,15 @@ pub fn Driver.new(config: Config) -> Driver fails Misuse {
 // Reports a flash, with the peak reading of each cell from the bottom up. Report flashes in order,
 // each before the first tick that's later than it.
 pub fn Driver.flash(edit self, at: Time, cells: [u16]) -> Verdict fails Misuse {
+  claim never allocates
+  claim terminates
+  claim fails == (cells.size != @config.mast.cell_count)
+
+  // A flash outside the window leaves no trace, so it can't move the blade now or later.
+  claim if (old self).window() is some(expected) and (at < expected.opens or at > expected.closes) {
+    identical(self, old self)
+  }
+
   if cells.size != @config.mast.cell_count { fail :wrong_cell_count }
   if @window() is some(window) and not window.has(at) { return :outside_window }
 
@@ -137,6 +146,28 @@ pub fn Driver.flash(edit self, at: Time, cells: [u16]) -> Verdict fails Misuse {
 
 // Returns the currents to apply until the next tick.
 pub fn Driver.tick(edit self, now: Time) -> Currents {
+  claim never allocates
+  claim terminates
+  claim result.raise_ma <= @config.valves.max_ma and result.lower_ma <= @config.valves.max_ma
+
+  // A coil is only energized on the word of a recent strike that came in a window.
+  claim if old @beam is :locked(earlier) and earlier.fits(@config.laser) and not result.are_off() {
+    @status() is :learning | :grading
+      and @beam is :locked(held)
+      and held.is_confirmed
+      and now - held.last.at
+        <= @config.laser.max_missed * @config.laser.longest_period() + @config.laser.window_us
+  }
+
+  // With no new strike, the beam is lost just when the last of the allowed windows has closed.
+  claim if old @beam is :locked(lock) and lock.candidate is none and lock.fits(@config.laser) {
+    if now > lock.last.at + @config.laser.max_missed * lock.period + @config.laser.window_us {
+      result.raise_ma == 0 and result.lower_ma == 0 and @status() == :lost(lock.exit)
+    } else if now >= lock.last.at {
+      @beam is :locked(_)
+    }
+  }
+
   demand = @demand(now)
   @coils.drive(@config.valves, now, demand)
 }
@@ -186,17 +217,24 @@ pub fn Driver.learn_again(edit self) { @learner = Learner(none) }
 pub fn Driver.thresholds(self) -> Thresholds? { @learner.thresholds() }
 
 pub fn Driver.status(self) -> Status {
-  if @learner.fault() is some(fault) { return :faulty(fault) }
-
   match @beam {
     :unseen => :searching
-    :locked(_) => if @thresholds() is none { :learning } else { :grading }
     :lost(lock) => :lost(lock.exit)
+    :locked(_) if @thresholds() is not none => :grading
+    :locked(_) if @learner.fault() is some(fault) => :faulty(fault)
+    :locked(_) => :learning
   }
 }
 
 // When the next strike is expected. This and the next two are none unless the driver has a lock.
 pub fn Driver.window(self) -> Window? {
+  // The window has the set width, and is a whole number of rotations after the last strike.
+  claim if @beam is :locked(held) {
+    result is some(window)
+      and window.closes - window.opens == 2 * @config.laser.window_us
+      and window.opens + @config.laser.window_us == held.last.at + (held.missed + 1) * held.period
+  }
+
   if @beam is :locked(lock) { lock.window(@config.laser) } else { none }
 }
 
@@ -207,4 +245,13 @@ pub fn Driver.period_us(self) -> Int? {
 // Where the latest accepted strike hit the mast.
 pub fn Driver.beam_height(self) -> Height? {
   if @beam is :locked(lock) { lock.last.height } else { none }
+}
+
+// For proofs: any lock fits the settings, and no strike that may steer came after the given time.
+internal spec fn Driver.relies_on_nothing_after(self, time: Time?) -> Bool {
+  :locked(lock) = @beam else return true
+  if not lock.fits(@config.laser) { return false }
+  latest = time else return not lock.is_confirmed and lock.candidate is none
+  if lock.candidate is some(strike) and strike.at > latest { return false }
+  not lock.is_confirmed or lock.last.at <= latest
 }

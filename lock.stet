@@ -47,6 +47,10 @@ pub fn Lock.new(mast: Mast, strike: Strike, period: Period) -> Lock {
   Lock { last: strike, period, brightness: strike.brightness, exit: exit_of(mast, strike, 0) }
 }
 
+pub spec fn Lock.fits(self, laser: Laser) -> Bool {
+  @missed < laser.max_missed and laser.shortest_period() <= @period <= laser.longest_period()
+}
+
 pub fn Lock.window(self, laser: Laser) -> Window {
   Window { opens: @due() - laser.window_us, closes: @due() + laser.window_us }
 }
@@ -69,6 +73,10 @@ pub fn Lock.offer(edit self, laser: Laser, strike: Strike) -> Bool {
 
 // Settles every window that has closed. After :lost, the lock is of no more use.
 pub fn Lock.advance(edit self, laser: Laser, mast: Mast, now: Time) -> Progress {
+  claim if result is not :lost and (old self).fits(laser) {
+    @fits(laser) and now - @last.at <= laser.max_missed * @period + laser.window_us
+  }
+
   // If the clock has wrapped or been reset, no window would close, and a valve would stay open.
   if now < @last.at - @period { return :lost }
   if now <= @window(laser).closes { return :no_news }

@@ -1,0 +1,64 @@
+// Rules about any series of calls. This file is only here for its proofs.
+
+import ./coils { Coils, Demand, Valves }
+import ./laserblade { Config, Driver }
+import ./units { Time }
+
+pub type Call = flash(Time, List<u16>) | tick(Time) | set_grade(Int) | search_again | learn_again
+
+// Whatever is called, in any order, a coil is only energized while the driver says that it's
+// working, and soon after a flash that it accepted inside a window.
+pub fn valves_need_a_timely_strike(config: Config, calls: [Call]) -> Bool {
+  claim result
+
+  var driver = Driver(config) catch _ { return true }
+  var latest_timely: Time? = none
+  patience = config.laser.max_missed * config.laser.longest_period() + config.laser.window_us
+  for call in calls {
+    invariant driver.config == config and driver.relies_on_nothing_after(latest_timely)
+
+    match call {
+      :flash(at, cells) => {
+        is_timely = driver.window() is some(window) and window.opens <= at <= window.closes
+        verdict = driver.flash(at, cells) catch _ { continue }
+        if is_timely and verdict is :accepted { latest_timely = max(latest_timely else at, at) }
+      }
+      :tick(now) => {
+        currents = driver.tick(now)
+        if currents.raise_ma == 0 and currents.lower_ma == 0 { continue }
+        if driver.status() is not :learning | :grading { return false }
+        if not (latest_timely is some(at) and now - at <= patience) { return false }
+      }
+      :set_grade(height) => driver.set_grade(height) catch _ { continue }
+      :search_again => driver.search_again()
+      :learn_again => driver.learn_again()
+    }
+  }
+
+  true
+}
+
+// Between one coil's current and the other's, there's always a tick with both off, and then at
+// least the changeover time. So they don't overlap even if the caller writes one output before the
+// other.
+pub fn coils_pause_to_reverse(valves: Valves, ticks: [(Time, Demand?)]) -> Bool {
+  claim result
+
+  var coils = Coils(), was_raising = true, off_since: Time? = 0
+  for (now, demand) in ticks {
+    invariant was_raising == (coils.latest is :raise) and off_since == coils.off_since
+
+    currents = coils.drive(valves, now, demand)
+    if currents.raise_ma == 0 and currents.lower_ma == 0 {
+      off_since = min(off_since else now, now)
+      continue
+    }
+
+    has_paused = off_since is some(since) and now - since >= valves.changeover_us
+    if was_raising != (currents.raise_ma > 0) and not has_paused { return false }
+    was_raising = currents.raise_ma > 0
+    off_since = none
+  }
+
+  true
+}
