@@ -84,14 +84,17 @@ pub fn Lock.advance(edit self, laser: Laser, mast: Mast, now: Time) -> Progress 
   var progress = Progress.no_news
   if @candidate.take() is some(strike) {
     drift = (strike.height - @last.height) / (@missed + 1)
-
-    // Even a strike that isn't trusted to steer may be the only sign of which way a jolt went.
-    @exit = exit_of(mast, strike, drift)
     if @is_believable(laser, strike) {
       @accept(laser, strike, drift)
+      @exit = exit_of(mast, strike, drift)
       progress = :struck
     } else {
       @doubted_height = strike.height
+
+      // This may be the only sign of which way a jolt went. But it may be a beacon, so it has to be
+      // right on time, and doesn't overrule a beam that was already seen leaving.
+      is_punctual = (strike.at - @due()).abs() <= laser.window_us / 8
+      if is_punctual and @exit is :vanished { @exit = exit_of(mast, strike, drift) }
     }
   }
 

@@ -1,5 +1,6 @@
+import laserblade { Config, Exit, Laser }
 import laserblade/site { Light }
-import ./rig { Rig }
+import ./rig { Rig, tuned }
 
 test "while the laser is blocked, the blade follows no other light" {
   var job = Rig(each(0..3))
@@ -60,4 +61,29 @@ test "a laser that fades slowly with distance is kept" {
     _ = job.run(500ms)
     expect job.driver.status() == :grading
   }
+}
+
+test "a beacon in a missed window doesn't change which way the beam left" {
+  (mm_per_ms, exit) = each((-0.3, Exit.over_top), (0.3, Exit.under_bottom), (0.0, Exit.vanished))
+  var job = Rig(1)
+  job.site.strays = []
+  _ = job.run(1s)
+  for ms in 0..400 {
+    job.site.lift_mm = mm_per_ms * F64(ms)
+    _ = job.run(1ms)
+  }
+
+  // This crosses just the next window, well away from where the beam was.
+  window = job.driver.window() else panic("no lock")
+  offset_mm = if exit is :over_top { -110.0 } else { 110.0 }
+  job.site.strays = [Light { ..site.beacon, delay_us: window.opens + 700, offset_mm }]
+  job.site.laser.dropout = 1.0
+  _ = job.run(1s)
+  expect job.driver.status() == :lost(exit)
+}
+
+test "a reflection that's seen before the laser is kept out by min_brightness" {
+  var job = Rig(1, Config { ..tuned, laser: Laser { min_brightness: 2_000 } })
+  job.site.lift_mm = -160.0
+  expect job.run(10s).energized_ms == 0 and job.driver.status() == :searching
 }
