@@ -70,9 +70,10 @@ On a real machine:
 - `flash` and `tick` never panic, allocate or loop forever, for any readings and any `Time` (0 to 2^60).
 
 ## What's only tested
-That the driver picks the right light, that heights are right (to 0.5 mm, on cells 8 mm apart), that
-thresholds are right (to 10 mA, or 20 in dust), the tremor's shape, and that the blade does move and
-holds grade. Those tests use made-up strikes and the simulated site. Nothing has run on a real machine.
+That the driver picks the right light, that a clean beam's height is right (to 0.5 mm, on cells 8 mm
+apart), that thresholds are right (to 10 mA, or 20 in dust), the tremor's shape, and that the blade does
+move and holds grade. Those tests use made-up strikes and the simulated site, which itself has no
+proofs. Nothing has run on a real machine.
 
 ## Speed and accuracy
 
