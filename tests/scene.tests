@@ -1,0 +1,80 @@
+// A driver on a mast that doesn't move, struck by lights whose timing is exact.
+
+import laserblade { Currents, Driver, Status }
+import ./rig { tuned }
+
+// The defaults are our laser, on grade. Times are in microseconds.
+pub data Lamp {
+  period: Int = 100_000,
+  start: Int = 0,
+  cells: List<Int> = [15, 16],
+  reading: u16 = 2_000,
+  // Each is from one time up to, but not including, another.
+  hidden: List<(Int, Int)> = [],
+  // Dust hides the last of every so many strikes.
+  dust_every: Int? = none,
+}
+
+pub const never_again = 1 << 50
+
+// Blocked at 2 s, our laser is lost at this tick.
+pub const lost_at = 2_202_000
+
+pub fn ours_back_at(time: Int) -> Lamp { Lamp { hidden: [(2_000_000, time)] } }
+
+pub fn other_laser(period: Int) -> Lamp {
+  Lamp { period, start: 1_023_000, cells: [24], reading: 4_000 }
+}
+
+// When the lamp strikes in the millisecond that ends at the given time, if it does.
+pub fn Lamp.strike_before(self, now: Int) -> Int? {
+  if now < @start { return none }
+  turn = (now - @start) / @period
+  at = @start + turn * @period
+  if at <= now - 1_000 or @hidden.any(((from, to)) => from <= at < to) { return none }
+  if @dust_every is some(n) and turn % n == n - 1 { none } else { at }
+}
+
+pub data Scene {
+  lamps: List<Lamp>,
+  driver: Driver = Driver(tuned),
+  // The time of the next tick.
+  now: Int = 0,
+  currents: Currents? = none,
+  has_moved: Bool = false,
+}
+
+// Runs every tick before the given time, and returns each status that the driver went through.
+pub fn Scene.run_until(edit self, time: Int) -> List<Status> {
+  var statuses = List<Status>()
+  while @now < time {
+    strikes = @lamps.filter_map(lamp => lamp.strike_before(@now).map(at => (at, lamp)))
+    for (at, lamp) in strikes.sorted_by(strike => strike.0) {
+      var cells = [u16(0); 32]
+      for cell in lamp.cells { cells[cell] = lamp.reading }
+      _ = @driver.flash(at, cells)
+    }
+
+    currents = @driver.tick(@now)
+    @currents = currents
+    if not currents.are_off() { @has_moved = true }
+    if statuses.last() != @driver.status() { statuses.push(@driver.status()) }
+    @now += 1_000
+  }
+
+  statuses
+}
+
+// Our laser is graded on, and then lost from its block at 2 s until the given time.
+pub fn Scene.expect_lost_until(edit self, time: Int) {
+  expect @run_until(lost_at) == [:searching, :grading]
+  expect @run_until(time) == [:lost(:vanished)]
+  expect not @has_moved
+}
+
+// By the given time the driver is grading on our laser, and it has never opened a valve.
+pub fn Scene.expect_ours_by(edit self, time: Int) {
+  _ = @run_until(time + 1)
+  expect @driver.status() == :grading and @driver.beam_height() == 0
+  expect not @has_moved
+}
