@@ -78,3 +78,14 @@ pub fn Scene.expect_ours_by(edit self, time: Int) {
   expect @driver.status() == :grading and @driver.beam_height() == 0
   expect not @has_moved
 }
+
+// Whether the lamp strikes within the given distance of another's timing, at some time in a span.
+pub fn Lamp.nears(self, other: Lamp, distance: Int, from: Int, to: Int) -> Bool {
+  for at in @start..to by @period {
+    if at >= from and (at - other.start + distance).floor_mod(other.period) <= 2 * distance {
+      return true
+    }
+  }
+
+  false
+}
