@@ -30,7 +30,7 @@
   mast can move in a rotation. A second strike near the new height confirms a jump.
 - During missed rotations the driver goes on steering, with half the error for each one.
 - A lost beam is taken up again unasked, if its period is within 1% of what it was and its brightness
-  within a factor of two.
+  within a factor of two. A laser more than 1% from that period doesn't make it ambiguous.
 - A clock that goes back to more than a rotation before the last strike loses the beam.
 - Only the energized coil has a tremor. On grade, both currents are zero.
 - If learning finds that a valve passes no oil or moves the blade the wrong way, both valves stay

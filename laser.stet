@@ -31,6 +31,10 @@ pub fn Laser.shortest_period(self) -> Period { 60_000 * (1_000 - @tolerance_perm
 
 pub fn Laser.longest_period(self) -> Period { 60_000 * (1_000 + @tolerance_permille) / @rpm }
 
+// Whether a period could be that of the laser that we measured. Driving around a laser shifts its
+// period by a few thousandths, so a hundredth is allowed.
+pub fn is_our_speed(period: Period, ours: Period) -> Bool { 100 * (period - ours).abs() <= ours }
+
 // How many micrometers the beam can move along the mast in the given time.
 internal fn Laser.reach(self, elapsed_us: Int) -> Int {
   require 0 <= elapsed_us <= 1 << 40

@@ -132,7 +132,8 @@ pub fn Driver.flash(edit self, at: Time, cells: [u16]) -> Verdict fails Misuse {
     return if lock.offer(@config.laser, strike) { :accepted } else { :unlike_laser }
   }
 
-  match @search.offer(@config.laser, strike) {
+  ours: Period? = if @beam is :lost(former) { former.period } else { none }
+  match @search.offer(@config.laser, strike, ours) {
     :nothing => :noted
     :ambiguous => :ambiguous
     :found(period) => {

@@ -5,7 +5,7 @@
 
 must not panic
 
-import ./laser { Laser, Period }
+import ./laser { Laser, Period, is_our_speed }
 import ./mast { Mast, Strike }
 import ./units { Brightness, Height, Time }
 
@@ -104,10 +104,9 @@ pub fn Lock.advance(edit self, laser: Laser, mast: Mast, now: Time) -> Progress 
   progress
 }
 
-// Whether a train that was found after this lock was lost is the same laser. Driving around a laser
-// shifts its period by a few thousandths, so a hundredth is allowed.
+// Whether a train that was found after this lock was lost is the same laser.
 pub fn Lock.recognizes(self, strike: Strike, period: Period) -> Bool {
-  @is_as_bright(strike) and 100 * (period - @period).abs() <= @period
+  @is_as_bright(strike) and is_our_speed(period, ours: @period)
 }
 
 fn Lock.is_as_bright(self, strike: Strike) -> Bool {

@@ -5,10 +5,11 @@
 // - Its reflection has the same period, and is dimmer.
 // - A beacon at a multiple of its speed has more strikes in between.
 // - A beacon at nearly its speed can't be told apart, so while both are in sight neither is chosen.
+//   Once our laser's period has been measured, "nearly" is within 1% of that.
 
 must not panic
 
-import ./laser { Laser, Period }
+import ./laser { Laser, Period, is_our_speed }
 import ./mast { Strike }
 
 // The number of rotations in a row that make a lock, and that make a rival. A rival needs fewer, so
@@ -33,8 +34,9 @@ pub fn Search.new() -> Search {
   Search { strikes: [Strike { at: 0, height: 0, brightness: 0 }; capacity], count: 0 }
 }
 
-// Records a strike, and says whether it completes the train of the site's laser.
-pub fn Search.offer(edit self, laser: Laser, strike: Strike) -> Finding {
+// Records a strike, and says whether it completes the train of the site's laser. `ours` is the
+// period that it had before it was lost.
+pub fn Search.offer(edit self, laser: Laser, strike: Strike, ours: Period? = none) -> Finding {
   claim if result is :found(period) {
     laser.shortest_period() <= period <= laser.longest_period()
       and strike.brightness >= laser.min_brightness
@@ -49,6 +51,7 @@ pub fn Search.offer(edit self, laser: Laser, strike: Strike) -> Finding {
   for other in @between(strike.at - rotations_to_lock * period, strike.at) {
     if is_in_train(laser, other, strike, period) { continue }
     other_period = @train_period(laser, other, rotations_to_rival) else continue
+    if ours is some(measured) and not is_our_speed(other_period, measured) { continue }
     is_same_laser = (other_period - period).abs() <= laser.window_us / 4
     if is_same_laser and outshines(other, strike) { return :nothing }
     if not (is_same_laser and outshines(strike, other)) { is_contested = true }
