@@ -1,7 +1,47 @@
 // What the driver takes up after our laser has been blocked.
 
 import random
-import ./scene { Lamp, Scene, lost_at, other_laser, ours_back_at }
+import ./scene { Lamp, Scene, lost_at, never_again, other_laser, ours_back_at }
+
+const reflection = Lamp { start: 23_000, cells: [9], reading: 2_400 }
+
+test "a reflection isn't taken up during a block" {
+  var scene = Scene { lamps: [ours_back_at(12_000_000), reflection] }
+  scene.expect_lost_until(12_000_000)
+  scene.expect_ours_by(13_000_000)
+}
+
+test "a laser that's 0.5% slower isn't taken up, even in dust or as it crosses our beat" {
+  other = Lamp { ..other_laser(100_500), dust_every: each(none, some(10)) }
+  var scene = Scene { lamps: [ours_back_at(32_000_000), other] }
+  scene.expect_lost_until(32_000_000)
+  scene.expect_ours_by(33_000_000)
+}
+
+test "our laser, alone, is taken up off its old beat after a long block" {
+  moved = Lamp { start: 62_040_000, cells: [18], reading: 4_000 }
+  var scene = Scene { lamps: [ours_back_at(never_again), moved] }
+  scene.expect_lost_until(62_040_000)
+  _ = scene.run_until(63_000_001)
+  expect scene.driver.status() == :grading and scene.driver.beam_height() == 20_000
+  expect scene.currents is some(currents) and currents.raise_ma > 0
+}
+
+test "searching again forgets the strangers" {
+  var scene = Scene { lamps: [ours_back_at(never_again), other_laser(100_500)] }
+  scene.expect_lost_until(6_000_000)
+  scene.driver.search_again()
+  _ = scene.run_until(7_000_001)
+  expect scene.driver.status() == :grading and scene.driver.beam_height() == 68_000
+  expect scene.currents is some(currents) and currents.raise_ma > 0
+}
+
+test "our laser is taken up on the timing of a stranger that has gone" {
+  gone = Lamp { ..reflection, hidden: [(5_000_000, never_again)] }
+  var scene = Scene { lamps: [ours_back_at(never_again), gone, Lamp { start: 8_023_000 }] }
+  scene.expect_lost_until(8_023_000)
+  scene.expect_ours_by(9_000_000)
+}
 
 test "a laser that's 2.7% slower doesn't keep ours from being taken up" {
   var scene = Scene { lamps: [ours_back_at(2_600_000), other_laser(102_700)] }
