@@ -6,21 +6,21 @@ import ./scene { Lamp, Scene, lost_at, never_again, other_laser, ours_back_at }
 const reflection = Lamp { start: 23_000, cells: [9], reading: 2_400 }
 
 test "a reflection isn't taken up during a block" {
-  var scene = Scene { lamps: [ours_back_at(12_000_000), reflection] }
+  var scene = Scene([ours_back_at(12_000_000), reflection])
   scene.expect_lost_until(12_000_000)
   scene.expect_ours_by(13_000_000)
 }
 
 test "a laser that's 0.5% slower isn't taken up, even in dust or as it crosses our beat" {
   other = Lamp { ..other_laser(100_500), dust_every: each(none, some(10)) }
-  var scene = Scene { lamps: [ours_back_at(32_000_000), other] }
+  var scene = Scene([ours_back_at(32_000_000), other])
   scene.expect_lost_until(32_000_000)
   scene.expect_ours_by(33_000_000)
 }
 
 test "our laser, alone, is taken up off its old beat after a long block" {
   moved = Lamp { start: 62_040_000, cells: [18], reading: 4_000 }
-  var scene = Scene { lamps: [ours_back_at(never_again), moved] }
+  var scene = Scene([ours_back_at(never_again), moved])
   scene.expect_lost_until(62_040_000)
   _ = scene.run_until(63_000_001)
   expect scene.driver.status() == :grading and scene.driver.beam_height() == 20_000
@@ -28,7 +28,7 @@ test "our laser, alone, is taken up off its old beat after a long block" {
 }
 
 test "searching again forgets the strangers" {
-  var scene = Scene { lamps: [ours_back_at(never_again), other_laser(100_500)] }
+  var scene = Scene([ours_back_at(never_again), other_laser(100_500)])
   scene.expect_lost_until(6_000_000)
   scene.driver.search_again()
   _ = scene.run_until(7_000_001)
@@ -37,14 +37,14 @@ test "searching again forgets the strangers" {
 }
 
 test "our laser is taken up on the timing of a stranger that has gone" {
-  gone = Lamp { ..reflection, hidden: [(5_000_000, never_again)] }
-  var scene = Scene { lamps: [ours_back_at(never_again), gone, Lamp { start: 8_023_000 }] }
+  gone = Lamp { ..reflection, end: 5_000_000 }
+  var scene = Scene([ours_back_at(never_again), gone, Lamp { start: 8_023_000 }])
   scene.expect_lost_until(8_023_000)
   scene.expect_ours_by(9_000_000)
 }
 
 test "a laser that's 2.7% slower doesn't keep ours from being taken up" {
-  var scene = Scene { lamps: [ours_back_at(2_600_000), other_laser(102_700)] }
+  var scene = Scene([ours_back_at(2_600_000), other_laser(102_700)])
   scene.expect_lost_until(2_600_000)
   scene.expect_ours_by(3_600_000)
 }
@@ -74,7 +74,68 @@ test "lasers more than 1% off our speed never hold ours up, whenever they appear
 
   if lamps.any(may_steer) { return }
   is_clear = not lamps.any(lamp => lamp.nears(Lamp {}, 3_000, back, back + 1_000_000))
-  var scene = Scene { lamps: [ours_back_at(back)] + lamps }
+  var scene = Scene([ours_back_at(back)] + lamps)
   scene.expect_lost_until(back)
   scene.expect_ours_by(back + if is_clear { 1_000_000 } else { 3_000_000 })
+}
+
+// Whether the lamp strikes off our beat in the three rotations after the loss.
+fn is_stranger(lamp: Lamp) -> Bool {
+  lamp.times().any(at => lost_at < at <= lost_at + 300_000 and 1_500 < at % 100_000 < 98_500)
+}
+
+// One light that could pass for ours, as a series of lamps. From each to the next it may change its
+// speed a little, change its height and brightness altogether, and go unseen for up to nine
+// strikes.
+fn fickle_light(edit rng: random.Rng, until: Int) -> List<Lamp> {
+  var lamps = List<Lamp>()
+  var lamp = any_lamp(edit rng, 99_000 + rng.below(2_000), from: 2_100_000)
+  while lamp.start < until {
+    strikes = if rng.chance(0.4) { 1 } else { 1 + rng.below(30) }
+    lamp.end = lamp.start + strikes * lamp.period
+    lamps.push(lamp)
+    lamp.start = lamp.end + if rng.chance(0.5) { rng.below(10) * lamp.period } else { 0 }
+    if strikes > 5 { lamp.period += rng.below(400) - 200 }
+    if rng.chance(0.3) { lamp.cells = [rng.below(32)] }
+    if rng.chance(0.3) { lamp.reading = u16(200 + rng.below(8_000)) }
+  }
+
+  lamps
+}
+
+test "no stranger moves the blade, however it changes and whenever ours is back" {
+  var rng = random.new(each(0..400))
+  back = 2_600_000 + 100_000 * rng.below(120)
+  var lamps: List<Lamp> = [ours_back_at(back)]
+  for _ in 0..=rng.below(3) {
+    light = fickle_light(edit rng, until: back + 3_000_000)
+    if light.any(is_stranger) and not light.any(may_steer) { lamps.append(light) }
+  }
+
+  var scene = Scene(lamps)
+  scene.expect_lost_until(back)
+  _ = scene.run_until(back + 3_000_000)
+  expect not scene.has_moved and (scene.driver.beam_height() else 0) == 0
+}
+
+test "ours is taken up within a second, on or off its beat, if it's clear of the strangers" {
+  var rng = random.new(each(0..400))
+  back = 2_600_000 + if rng.chance(0.5) { 100_000 * rng.below(15) } else { rng.below(10_000_000) }
+  ours = Lamp { start: back }
+  var lamps: List<Lamp> = [ours_back_at(never_again), ours]
+  for _ in 0..=rng.below(5) {
+    period = match rng.below(3) {
+      0 => 100_000
+      1 => 99_000 + rng.below(2_000)
+      else => 50_000 + rng.below(100_000)
+    }
+
+    lamp = Lamp { ..any_lamp(edit rng, period, from: 1_000_000), dust_every: 5 + rng.below(20) }
+    is_clear = not lamp.nears(ours, 3_000, back - 1_000_000, back + 1_000_000)
+    if is_stranger(lamp) and not may_steer(lamp) and is_clear { lamps.push(lamp) }
+  }
+
+  var scene = Scene(lamps)
+  scene.expect_lost_until(back)
+  scene.expect_ours_by(back + 1_000_000)
 }

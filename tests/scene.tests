@@ -7,6 +7,7 @@ import ./rig { tuned }
 pub data Lamp {
   period: Int = 100_000,
   start: Int = 0,
+  end: Int = never_again,
   cells: List<Int> = [15, 16],
   reading: u16 = 2_000,
   // Each is from one time up to, but not including, another.
@@ -15,7 +16,8 @@ pub data Lamp {
   dust_every: Int? = none,
 }
 
-pub const never_again = 1 << 50
+// No scene lasts this long.
+pub const never_again = 64_000_000
 
 // Blocked at 2 s, our laser is lost at this tick.
 pub const lost_at = 2_202_000
@@ -26,33 +28,47 @@ pub fn other_laser(period: Int) -> Lamp {
   Lamp { period, start: 1_023_000, cells: [24], reading: 4_000 }
 }
 
-// When the lamp strikes in the millisecond that ends at the given time, if it does.
-pub fn Lamp.strike_before(self, now: Int) -> Int? {
-  if now < @start { return none }
-  turn = (now - @start) / @period
-  at = @start + turn * @period
-  if at <= now - 1_000 or @hidden.any(((from, to)) => from <= at < to) { return none }
-  if @dust_every is some(n) and turn % n == n - 1 { none } else { at }
+pub fn Lamp.times(self) -> List<Int> {
+  var times = List<Int>()
+  for turn in 0..(@end - @start).ceil_div(@period) {
+    at = @start + turn * @period
+    is_dusty = @dust_every is some(n) and turn % n == n - 1
+    if not is_dusty and not @hidden.any(((from, to)) => from <= at < to) { times.push(at) }
+  }
+
+  times
 }
 
-pub data Scene {
-  lamps: List<Lamp>,
-  driver: Driver = Driver(tuned),
+data Flash { at: Int, cells: [u16; 32] }
+
+pub type Scene {
+  pub driver: Driver = Driver(tuned),
+  pub readonly currents: Currents? = none,
+  pub readonly has_moved: Bool = false,
+  // Those still to come, with the next one last.
+  flashes: List<Flash>,
   // The time of the next tick.
   now: Int = 0,
-  currents: Currents? = none,
-  has_moved: Bool = false,
+}
+
+pub fn Scene.new(lamps: [Lamp]) -> Scene {
+  var flashes = List<Flash>()
+  for lamp in lamps {
+    var cells = [u16(0); 32]
+    for cell in lamp.cells { cells[cell] = lamp.reading }
+    for at in lamp.times() { flashes.push(Flash { at, cells }) }
+  }
+
+  Scene { flashes: flashes.sorted_by(flash => -flash.at) }
 }
 
 // Runs every tick before the given time, and returns each status that the driver went through.
 pub fn Scene.run_until(edit self, time: Int) -> List<Status> {
   var statuses = List<Status>()
   while @now < time {
-    strikes = @lamps.filter_map(lamp => lamp.strike_before(@now).map(at => (at, lamp)))
-    for (at, lamp) in strikes.sorted_by(strike => strike.0) {
-      var cells = [u16(0); 32]
-      for cell in lamp.cells { cells[cell] = lamp.reading }
-      _ = @driver.flash(at, cells)
+    while @flashes.last() is some(flash) and flash.at <= @now {
+      _ = @driver.flash(flash.at, flash.cells)
+      _ = @flashes.pop()
     }
 
     currents = @driver.tick(@now)
@@ -81,11 +97,7 @@ pub fn Scene.expect_ours_by(edit self, time: Int) {
 
 // Whether the lamp strikes within the given distance of another's timing, at some time in a span.
 pub fn Lamp.nears(self, other: Lamp, distance: Int, from: Int, to: Int) -> Bool {
-  for at in @start..to by @period {
-    if at >= from and (at - other.start + distance).floor_mod(other.period) <= 2 * distance {
-      return true
-    }
-  }
-
-  false
+  @times().any(at => {
+    from <= at < to and (at - other.start + distance).floor_mod(other.period) <= 2 * distance
+  })
 }

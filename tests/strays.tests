@@ -17,6 +17,31 @@ test "while the laser is blocked, the blade follows no other light" {
   expect job.driver.status() == :grading
 }
 
+test "a lookalike that's in sight at the loss is kept out, through pitching and dust" {
+  rpm = each(300, 600, 1_200)
+  var job = Rig(each(0..3), Config { ..tuned, laser: Laser { rpm } })
+  job.site.laser.period_us = 60_500_000 / rpm
+  job.site.strays = []
+  _ = job.run(2s)
+  ours = copy job.site.laser
+  lookalike = each(ours.reflection(strength: 0.6), Light {
+    ..ours,
+    period_us: ours.period_us * 1_005 / 1_000,
+    delay_us: 9_000,
+    offset_mm: 70.0,
+  })
+
+  job.site.is_driving = true
+  job.site.laser.dropout = 1.0
+  job.site.strays = [Light { ..lookalike, dropout: 0.1 }, site.beacon, site.strobe]
+  _ = job.run(700ms)
+  expect job.run(30s).energized_ms == 0 and job.driver.status() == :lost(:vanished)
+
+  job.site.laser.dropout = 0.0
+  _ = job.run(4s)
+  expect job.run(5s).worst_mm < 14.0 and job.driver.status() == :grading
+}
+
 test "a reflection isn't followed once the direct beam has left the mast" {
   var job = Rig(1)
   _ = job.run(2s)
