@@ -150,7 +150,8 @@ fn is_in_train(laser: Laser, strike: Strike, last: Strike, period: Period) -> Bo
   false
 }
 
-fn looks_like(laser: Laser, a: Strike, b: Strike, elapsed_us: Int) -> Bool {
+// Whether two strikes, the given time apart, could be from one light.
+pub fn looks_like(laser: Laser, a: Strike, b: Strike, elapsed_us: Int) -> Bool {
   require 0 <= elapsed_us <= 1 << 40
 
   not outshines(a, b)

@@ -1,0 +1,144 @@
+// One light's latest strike and its period, which say when it may strike next.
+
+must not panic
+
+import ./laser { Laser, Period, is_our_speed }
+import ./mast { Strike }
+import ./search { looks_like }
+import ./units { Time }
+
+// A trail outlasts any gap in its light that's shorter than this.
+const gap_us = 1_000_000
+
+// The period is averaged over about this many earlier rotations.
+const memory = 3
+
+// Two strikes are alike in height if the mast could move that far in this time, which is 15 mm by
+// default. That's a few rotations' worth of ordinary pitching.
+const alike_us = 37_500
+
+// For this long, a light is known by its height. After that, the mast may have moved further.
+const recent_us = 350_000
+
+type Weight = Int where 0 <= it <= memory
+
+// How a strike compares with a trail's light, from best to worst. An exact one is alike and on
+// time.
+pub type Fit = exact | alike | unlike
+
+pub type Trail {
+  pub readonly last: Strike,
+  period: Period,
+  // How many rotations the period was measured over. At 0, it's only assumed to be our laser's.
+  weight: Weight = 0,
+  // The light has struck in two rotations running. Until then, the trail may only join up strikes
+  // that fell in line by chance.
+  pub readonly is_confirmed: Bool = false,
+  // Trails of the same light share this, which is when the first of them began.
+  pub readonly light: Time,
+  // The trail began with a strike on that light's timing, which didn't fit it. Either that
+  // light has changed, or this is another, perhaps ours.
+  pub readonly offshoot_of: Time? = none,
+}
+
+pub fn Trail.new(strike: Strike, ours: Period) -> Trail {
+  Trail { last: strike, period: ours, light: strike.at }
+}
+
+// The strikes that are seen on each side of a gap can each be a rotation away from it.
+pub fn is_past_gap(last_seen: Time, period: Period, now: Time) -> Bool {
+  now - last_seen >= gap_us + 2 * period
+}
+
+pub fn Trail.has_ended(self, now: Time) -> Bool { is_past_gap(@last.at, @period, now) }
+
+// Whether a strike is on this light's timing. The window widens with each rotation unseen, by as
+// much as the period could be wrong.
+pub fn Trail.expects(self, laser: Laser, ours: Period, strike: Strike) -> Bool {
+  rotations = @rotations_to(strike)
+  error = @error(strike)
+
+  // One strike gives no period. That may be anywhere in the tolerance, though through a long gap it
+  // only matters if it's within 1% of ours.
+  if @weight == 0 {
+    tolerance = (laser.longest_period() - laser.shortest_period()) / 2
+    return error <= laser.window_us + max(rotations * @period / 100, tolerance)
+  }
+
+  if error > laser.window_us + max(rotations - 1, 0) * laser.window_us / (4 * @weight) {
+    return false
+  }
+
+  // A line that was drawn by chance mustn't catch our laser, which keeps nearer to its own period.
+  error_as_ours = (i128(strike.at - @last.at) - i128(rotations) * ours).abs()
+  @is_confirmed or error <= error_as_ours + rotations * laser.window_us / 16
+}
+
+pub fn Trail.is_alike(self, laser: Laser, strike: Strike) -> Bool {
+  looks_like(laser, @last, strike, alike_us)
+}
+
+pub fn Trail.fit(self, laser: Laser, strike: Strike) -> Fit {
+  if not @is_alike(laser, strike) { return :unlike }
+  if @weight > 0 and @error(strike) <= laser.window_us / 4 { return :exact }
+  if @is_recent(strike) { :alike } else { :unlike }
+}
+
+// Of the trails that expect a strike, the one with the lowest rank takes it.
+pub fn Trail.rank(self, laser: Laser, strike: Strike) -> (Bool, Bool, Int, Int) {
+  is_unlike = @fit(laser, strike) is :unlike
+  (is_unlike, not @is_confirmed, if is_unlike { 0 } else { @rotations_to(strike) }, @error(strike))
+}
+
+// The trail that goes on from this one through a strike that it expects. The strike is disputed if
+// another light's trail expects it too.
+pub fn Trail.then(self, laser: Laser, ours: Period, strike: Strike, is_disputed: Bool) -> Trail {
+  rotations = max(@rotations_to(strike), 1)
+  period = @period + @lateness(strike) / (@weight + rotations)
+  var next = Trail(strike, min(max(period, laser.shortest_period()), laser.longest_period()))
+  next.weight = min(@weight + rotations, memory)
+  if @weight == 0 { return next }
+
+  next.is_confirmed =
+    @is_confirmed or (rotations == 1 and looks_like(laser, @last, strike, @period))
+
+  // A light of another speed has to fit exactly, or ours could join it for good by looking like it.
+  is_same_light = match @fit(laser, strike) {
+    :exact => true
+    :alike => is_our_speed(@period, ours) or @offshoot_of is not none
+    :unlike => false
+  }
+
+  if is_same_light {
+    next.light = @light
+    next.offshoot_of = @offshoot_of
+    return next
+  }
+
+  // An offshoot can be dropped, so a strike doesn't make one if it may well be a stranger's: that
+  // of the other light, or of this one, back on time after a long gap.
+  may_be_back = @is_confirmed and not @is_recent(strike) and @error(strike) <= laser.window_us / 2
+  if not is_disputed and not may_be_back { next.offshoot_of = @light }
+  next
+}
+
+// Whether an older trail is just one of this light's own strikes. Its wide window could catch ours.
+pub fn Trail.covers(self, laser: Laser, older: Trail) -> Bool {
+  @is_confirmed
+    and older.weight == 0
+    and @error(older.last) <= laser.window_us / 8
+    and @is_alike(laser, older.last)
+}
+
+pub fn Trail.rotations_to(self, strike: Strike) -> Int {
+  (strike.at - @last.at + @period / 2).floor_div(@period)
+}
+
+fn Trail.is_recent(self, strike: Strike) -> Bool { strike.at - @last.at <= recent_us }
+
+// How long after the nearest due time a strike came.
+fn Trail.lateness(self, strike: Strike) -> Int {
+  strike.at - @last.at - @rotations_to(strike) * @period
+}
+
+fn Trail.error(self, strike: Strike) -> Int { @lateness(strike).abs() }
