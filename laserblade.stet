@@ -14,6 +14,7 @@ import ./lock as tracking
 import ./mast
 import ./search { Search }
 import ./steering
+import ./strangers { Beat, Strangers }
 import ./units
 
 pub type Mast = mast.Mast
@@ -90,6 +91,7 @@ pub type Driver {
   pub readonly grade: Height = 0,
   beam: Beam = :unseen,
   search: Search = Search(),
+  strangers: Strangers = Strangers(),
   learner: Learner,
   coils: Coils = Coils(),
 }
@@ -132,12 +134,15 @@ pub fn Driver.flash(edit self, at: Time, cells: [u16]) -> Verdict fails Misuse {
     return if lock.offer(@config.laser, strike) { :accepted } else { :unlike_laser }
   }
 
+  // The search never sees a stranger, so it can neither choose one nor take one for a rival.
+  if @strangers.offer(@config.laser, strike) { return :noted }
+
   ours: Period? = if @beam is :lost(former) { former.period } else { none }
   match @search.offer(@config.laser, strike, ours) {
     :nothing => :noted
     :ambiguous => :ambiguous
     :found(period) => {
-      // With the direct beam gone, its reflection or a beacon is the best train in sight.
+      // A light that appeared after the watch for strangers still has to match the lost laser.
       if @beam is :lost(former) and not former.recognizes(strike, period) { return :unlike_laser }
       @beam = :locked(tracking.Lock(@config.mast, strike, period))
       :locked
@@ -177,6 +182,7 @@ fn Driver.demand(edit self, now: Time) -> Demand? {
   :locked(lock) = edit @beam else return none
   progress = lock.advance(@config.laser, @config.mast, now)
   if progress is :lost {
+    @strangers.watch(Beat { origin: lock.last.at, period: lock.period }, now)
     @beam = :lost(lock)
     @learner.interrupt()
     return none
@@ -202,12 +208,13 @@ pub fn Driver.set_grade(edit self, height_um: Int) fails Misuse {
   @grade = height_um
 }
 
-// Forgets the laser, and closes the valves until one is found. A lost beam is otherwise only taken
-// up again if it looks as it did, so call this when the laser is changed or the machine has moved
-// far.
+// Forgets the laser and the strangers, and closes the valves until a laser is found. A lost beam is
+// otherwise only taken up again if it looks as it did and can be told from the strangers, so call
+// this when the laser is changed or the machine has moved far.
 pub fn Driver.search_again(edit self) {
   @beam = :unseen
   @search = Search()
+  @strangers = Strangers()
   @learner.interrupt()
 }
 

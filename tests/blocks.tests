@@ -1,5 +1,6 @@
 // What the driver takes up after our laser has been blocked.
 
+import laserblade { Status }
 import random
 import ./scene { Lamp, Scene, lost_at, never_again, other_laser, ours_back_at }
 
@@ -47,6 +48,75 @@ test "a laser that's 2.7% slower doesn't keep ours from being taken up" {
   var scene = Scene([ours_back_at(2_600_000), other_laser(102_700)])
   scene.expect_lost_until(2_600_000)
   scene.expect_ours_by(3_600_000)
+}
+
+test "a gap of under a second doesn't end a stranger, even one that was only seen once" {
+  from = each(2_230_000, 2_330_000, 2_430_000, 5_000_000)
+  period = each(99_050, 100_000, 100_950)
+  other = Lamp { ..other_laser(period), start: 2_223_000, hidden: [(from, from + 999_999)] }
+  var scene = Scene([ours_back_at(never_again), other])
+  scene.expect_lost_until(10_000_000)
+}
+
+test "a stranger that was dim, or on an end cell, is still one when it looks like ours" {
+  (cell, reading) = each((24, 200), (31, 4_000), (0, 300))
+  first = Lamp { start: 1_023_000, end: 5_000_000, cells: [cell], reading: u16(reading) }
+  var scene = Scene([ours_back_at(never_again), first, Lamp { start: 5_023_000 }])
+  scene.expect_lost_until(10_000_000)
+}
+
+test "a light that first appears after the three rotations passes for ours" {
+  (start, status) = each((2_502_000, Status.lost(:vanished)), (2_502_001, Status.grading))
+  var scene = Scene([ours_back_at(never_again), Lamp { ..reflection, start }])
+  expect scene.run_until(4_000_000).last() == status
+}
+
+test "ours can't be told from a stranger whose timing it takes over within a second" {
+  gone = Lamp { ..reflection, end: 5_000_000 }
+  var scene = Scene([ours_back_at(never_again), gone, Lamp { start: 5_523_000 }])
+  scene.expect_lost_until(10_000_000)
+}
+
+test "ours is taken up once they've parted, if it's back while a stranger crosses our beat" {
+  back = 100_000 * each(158..170)
+  other = Lamp { ..other_laser(100_500), dust_every: each(none, some(3), some(10)) }
+  var scene = Scene([ours_back_at(back), other])
+  scene.expect_lost_until(back)
+  scene.expect_ours_by(18_000_000)
+}
+
+test "a stranger just like ours doesn't hold it up, wherever in the rotation it strikes" {
+  start = 1_000_000 + each(1_600, 25_000, 33_333, 50_000, 75_000, 98_400)
+  back = each(2_600_000, 5_000_000)
+  var scene = Scene([ours_back_at(back), Lamp { start }])
+  scene.expect_lost_until(back)
+  scene.expect_ours_by(back + 1_000_000)
+}
+
+test "a stranger is remembered through a short lock" {
+  ours = Lamp { hidden: [(2_000_000, 4_000_000), (4_600_000, never_again)] }
+  var scene = Scene([ours, Lamp { ..reflection, hidden: [(4_700_000, 5_200_000)] }])
+  scene.expect_lost_until(4_000_000)
+  expect scene.run_until(10_000_000) == [:lost(:vanished), :grading, :lost(:vanished)]
+  expect not scene.has_moved
+}
+
+test "ours is picked out of twenty strangers" {
+  strangers = List.filled_by(20, i => Lamp { ..other_laser(100_000), start: 1_004_000 + 4_700 * i })
+  var scene = Scene([ours_back_at(5_000_000)] + strangers)
+  scene.expect_lost_until(5_000_000)
+  scene.expect_ours_by(6_000_000)
+}
+
+test "with too many strangers to follow, nothing is taken up until they've all gone" {
+  crowd = List.filled_by(180, i => {
+    Lamp { start: 2_402_100 + 530 * i, end: 2_500_000, cells: [i % 32], reading: 4_000 }
+  })
+
+  last = Lamp { ..reflection, start: 2_498_000, end: 6_000_000 }
+  var scene = Scene([ours_back_at(8_000_000), last] + crowd)
+  scene.expect_lost_until(8_000_000)
+  scene.expect_ours_by(9_000_000)
 }
 
 // A light at any phase, height and brightness, which is first seen soon after the given time.

@@ -1,0 +1,131 @@
+// Keeps track of the lights that were already there when our laser was lost.
+//
+// A reflection or another crew's laser can match ours in period and brightness. What gives it away
+// is that it struck off our beat just after ours had stopped. Each such strike starts a trail,
+// which follows that light by its timing for as long as it keeps coming.
+//
+// Lights cross, and one may be hidden as they do. So a strike only replaces a trail that it fits
+// exactly. Any other on its timing starts a second trail, and both count as strangers. If the first
+// light then shows up as it was, the second was only passing through, and is let go.
+
+must not panic
+
+import ./laser { Laser, Period }
+import ./mast { Strike }
+import ./trail { Trail, is_past_gap }
+import ./units { Time }
+
+// A light that strikes off our beat in this many rotations after the loss is a stranger.
+const watched_rotations = 3
+
+// A steady light needs a handful of trails at first, and then one, so this is room for dozens.
+const capacity = 128
+
+// Where our laser's windows would go on falling: around `origin`, and whole periods from it.
+pub data Beat { origin: Time, period: Period }
+
+pub type Strangers {
+  // This is none until our laser has been lost.
+  pub readonly beat: Beat? = none,
+  pub readonly watch_ends: Int? = none,
+  // Set while there's a stranger with no trail. Any strike could be that one, and this is the
+  // latest.
+  untracked_at: Time? = none,
+  trails: [Trail; capacity],
+  count: Size = 0,
+} where count <= capacity
+
+pub fn Strangers.new() -> Strangers {
+  Strangers { trails: [Trail(Strike { at: 0, height: 0, brightness: 0 }, 1_000); capacity] }
+}
+
+// Call this when our laser is lost. Strangers from an earlier loss stay, until their gap runs out.
+pub fn Strangers.watch(edit self, beat: Beat, now: Time) {
+  @beat = beat
+  @watch_ends = now + watched_rotations * beat.period
+}
+
+// Takes each strike while there's no lock, and returns whether it may be a stranger's.
+pub fn Strangers.offer(edit self, laser: Laser, strike: Strike) -> Bool {
+  beat = @beat else return false
+  @drop_ended(beat.period, strike.at)
+  var is_strange = @trails[..@count].any(trail => {
+    trail.is_confirmed and trail.expects(laser, beat.period, strike)
+  })
+
+  var is_followed = false
+  if @best_trail(laser, beat.period, strike) is some(trail) {
+    is_exact = trail.fit(laser, strike) is :exact
+    next = @follow(laser, beat.period, trail, strike)
+    if is_exact or next.is_confirmed { is_strange = true }
+    is_followed = is_exact and trail.is_confirmed
+  }
+
+  if @is_watching(strike.at) and not beat.has(laser, strike.at) {
+    is_strange = true
+    if not is_followed { @add(Trail(strike, beat.period)) }
+  }
+
+  if @untracked_at is not none { @untracked_at = strike.at }
+  is_strange or @untracked_at is not none
+}
+
+fn Strangers.is_watching(self, now: Time) -> Bool { @watch_ends is some(end) and now <= end }
+
+// A light strikes once in a rotation, so a trail that has had its strike can't take another.
+fn Strangers.best_trail(self, laser: Laser, ours: Period, strike: Strike) -> Trail? {
+  var best: Trail? = none
+  for trail in @trails[..@count] {
+    if trail.rotations_to(strike) < 1 or not trail.expects(laser, ours, strike) { continue }
+    if best is some(other) and other.rank(laser, strike) <= trail.rank(laser, strike) { continue }
+    best = trail
+  }
+
+  best
+}
+
+// Carries a trail on through a strike, and drops the trails that this has settled.
+fn Strangers.follow(edit self, laser: Laser, ours: Period, trail: Trail, strike: Strike) -> Trail {
+  is_disputed = @trails[..@count].any(other => {
+    other.light != trail.light and other.is_confirmed and other.expects(laser, ours, strike)
+  })
+
+  next = trail.then(laser, ours, strike, is_disputed)
+  fit = trail.fit(laser, strike)
+  if fit is not :unlike { @drop_where(other => other.offshoot_of == trail.light) }
+  if fit is :exact {
+    @drop_where(other => other == trail or next.covers(laser, other))
+  }
+
+  @add(next)
+  next
+}
+
+fn Strangers.add(edit self, trail: Trail) {
+  if @count == capacity {
+    @untracked_at = trail.last.at
+  } else {
+    @trails[@count] = trail
+    @count += 1
+  }
+}
+
+fn Strangers.drop_ended(edit self, ours: Period, now: Time) {
+  if @untracked_at is some(at) and is_past_gap(at, ours, now) { @untracked_at = none }
+  @drop_where(trail => trail.has_ended(now))
+}
+
+fn Strangers.drop_where(edit self, is_unwanted: fn(Trail) -> Bool) {
+  var kept = 0
+  for i in 0..@count {
+    if is_unwanted(@trails[i]) { continue }
+    @trails[kept] = @trails[i]
+    kept += 1
+  }
+
+  @count = kept
+}
+
+fn Beat.has(self, laser: Laser, at: Time) -> Bool {
+  (at - @origin + laser.window_us).floor_mod(@period) <= 2 * laser.window_us
+}
