@@ -61,7 +61,8 @@ pub fn Strangers.offer(edit self, laser: Laser, strike: Strike) -> Bool {
     is_followed = is_exact and trail.is_confirmed
   }
 
-  if @is_watching(strike.at) and not beat.has(laser, strike.at) {
+  is_off_beat = @is_watching(strike.at) and not beat.has(laser, strike.at)
+  if is_off_beat or @is_faster_stranger(laser, beat.period, strike) {
     is_strange = true
     if not is_followed { @add(Trail(strike, beat.period)) }
   }
@@ -71,6 +72,23 @@ pub fn Strangers.offer(edit self, laser: Laser, strike: Strike) -> Bool {
 }
 
 fn Strangers.is_watching(self, now: Time) -> Bool { @watch_ends is some(end) and now <= end }
+
+// A stranger at a multiple of our speed needs a trail for each of its strikes in a rotation, or the
+// one that's left would pass for a laser at our speed. That one may fall on our beat, or just after
+// the watch. It's known by being evenly spaced from the others.
+fn Strangers.is_faster_stranger(self, laser: Laser, ours: Period, strike: Strike) -> Bool {
+  if not @is_watching(max(strike.at - ours / 2, 0)) { return false }
+  trails = @trails[..@count]
+  trails.any(trail => {
+    step = strike.at - trail.last.at
+    laser.window_us < step <= ours / 2 + laser.window_us
+      and trail.is_alike(laser, strike)
+      and (100 * (2 * step - ours).abs() <= ours or trails.any(earlier => {
+        (trail.last.at - earlier.last.at - step).abs() <= laser.window_us / 4
+          and earlier.is_alike(laser, strike)
+      }))
+  })
+}
 
 // A light strikes once in a rotation, so a trail that has had its strike can't take another.
 fn Strangers.best_trail(self, laser: Laser, ours: Period, strike: Strike) -> Trail? {

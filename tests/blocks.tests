@@ -93,6 +93,13 @@ test "a stranger just like ours doesn't hold it up, wherever in the rotation it 
   scene.expect_ours_by(back + 1_000_000)
 }
 
+test "a stranger at a multiple of our speed isn't taken up by its strikes on our beat" {
+  period = each(50_000, 50_050, 33_333, 25_000)
+  other = Lamp { ..other_laser(period), start: each(2_300_000, 2_300_000 - period, 2_490_000) }
+  var scene = Scene([ours_back_at(never_again), other])
+  scene.expect_lost_until(10_000_000)
+}
+
 test "a stranger is remembered through a short lock" {
   ours = Lamp { hidden: [(2_000_000, 4_000_000), (4_600_000, never_again)] }
   var scene = Scene([ours, Lamp { ..reflection, hidden: [(4_700_000, 5_200_000)] }])
