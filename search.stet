@@ -47,6 +47,11 @@ pub fn Search.offer(edit self, laser: Laser, strike: Strike, ours: Period? = non
   if strike.is_clipped { return :nothing }
   period = @train_period(laser, strike, rotations_to_lock) else return :nothing
 
+  // Another light's strike can complete our train by landing just before ours. That lock would be
+  // lost at once, and would leave our own laser off its beat, as a stranger.
+  (due, slack) = (strike.at - period, laser.window_us / 4)
+  if ours is not none and @between(due - slack, due + slack).is_empty() { return :nothing }
+
   var is_contested = false
   for other in @between(strike.at - rotations_to_lock * period, strike.at) {
     if is_in_train(laser, other, strike, period) { continue }

@@ -100,6 +100,13 @@ test "a stranger at a multiple of our speed isn't taken up by its strikes on our
   scene.expect_lost_until(10_000_000)
 }
 
+test "another light's strike doesn't complete our train" {
+  stray = Lamp { start: 3_398_200, end: 3_400_000, cells: [18], reading: 4_000 }
+  var scene = Scene([ours_back_at(3_000_000), stray])
+  scene.expect_lost_until(3_000_000)
+  scene.expect_ours_by(4_000_000)
+}
+
 test "a stranger is remembered through a short lock" {
   ours = Lamp { hidden: [(2_000_000, 4_000_000), (4_600_000, never_again)] }
   var scene = Scene([ours, Lamp { ..reflection, hidden: [(4_700_000, 5_200_000)] }])
