@@ -92,6 +92,7 @@ pub type Driver {
   beam: Beam = :unseen,
   search: Search = Search(),
   strangers: Strangers = Strangers(),
+  ticked_at: Time = 0,
   learner: Learner,
   coils: Coils = Coils(),
 }
@@ -174,7 +175,9 @@ pub fn Driver.tick(edit self, now: Time) -> Currents {
     }
   }
 
+  if now < @ticked_at - @config.laser.window_us / 2 { @strangers.lose_track(@ticked_at, now) }
   demand = @demand(now)
+  @ticked_at = now
   @coils.drive(@config.valves, now, demand)
 }
 
@@ -182,7 +185,9 @@ fn Driver.demand(edit self, now: Time) -> Demand? {
   :locked(lock) = edit @beam else return none
   progress = lock.advance(@config.laser, @config.mast, now)
   if progress is :lost {
-    @strangers.watch(Beat { origin: lock.last.at, period: lock.period }, now)
+    // If it's the clock that has gone back, the beat goes back with it.
+    origin = lock.last.at - max(@ticked_at - now, 0)
+    @strangers.watch(Beat { origin, period: lock.period }, now)
     @beam = :lost(lock)
     @learner.interrupt()
     return none

@@ -22,7 +22,9 @@ const watched_rotations = 3
 const capacity = 128
 
 // Where our laser's windows would go on falling: around `origin`, and whole periods from it.
-pub data Beat { origin: Time, period: Period }
+pub data Beat { origin: Origin, period: Period }
+
+type Origin = Int where -(1 << 60) <= it <= 1 << 60
 
 pub type Strangers {
   // This is none until our laser has been lost.
@@ -69,6 +71,15 @@ pub fn Strangers.offer(edit self, laser: Laser, strike: Strike) -> Bool {
 
   if @untracked_at is not none { @untracked_at = strike.at }
   is_strange or @untracked_at is not none
+}
+
+// Call this when the clock has gone back, after which no trail says when its light is due.
+pub fn Strangers.lose_track(edit self, before: Time, now: Time) {
+  beat = @beat else return
+  @drop_ended(beat.period, before)
+  if @is_watching(before) or @count > 0 or @untracked_at is not none { @untracked_at = now }
+  @watch_ends = none
+  @count = 0
 }
 
 fn Strangers.is_watching(self, now: Time) -> Bool { @watch_ends is some(end) and now <= end }

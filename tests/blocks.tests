@@ -133,6 +133,26 @@ test "with too many strangers to follow, nothing is taken up until they've all g
   scene.expect_ours_by(9_000_000)
 }
 
+test "ours is taken up again after the clock wraps, and its reflection isn't" {
+  is_blocked = each(false, true)
+  ours = if is_blocked { ours_back_at(6_000_000) } else { Lamp {} }
+  var scene = Scene([ours, reflection])
+  _ = scene.run_until(1_937_000)
+  scene.clock_behind = 1_937_000
+  _ = scene.run_until(6_000_000)
+  expect (scene.driver.status() is :lost(_)) == is_blocked
+  scene.expect_ours_by(7_000_000)
+}
+
+test "if the clock wraps during a block, nothing is taken up until the strangers have gone" {
+  var scene = Scene([ours_back_at(9_000_000), Lamp { ..reflection, end: 7_000_000 }])
+  wraps_at = each(2_210_000, 4_037_000)
+  scene.expect_lost_until(wraps_at)
+  scene.clock_behind = wraps_at - 1_000
+  expect scene.run_until(9_000_000) == [:lost(:vanished)]
+  scene.expect_ours_by(10_000_000)
+}
+
 // A light at any phase, height and brightness, which is first seen soon after the given time.
 fn any_lamp(edit rng: random.Rng, period: Int, from: Int) -> Lamp {
   start = from + rng.below(period)

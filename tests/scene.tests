@@ -43,6 +43,8 @@ data Flash { at: Int, cells: [u16; 32] }
 
 pub type Scene {
   pub driver: Driver = Driver(tuned),
+  // How far the driver's clock has been put back.
+  pub clock_behind: Int = 0,
   pub readonly currents: Currents? = none,
   pub readonly has_moved: Bool = false,
   // Those still to come, with the next one last.
@@ -67,11 +69,11 @@ pub fn Scene.run_until(edit self, time: Int) -> List<Status> {
   var statuses = List<Status>()
   while @now < time {
     while @flashes.last() is some(flash) and flash.at <= @now {
-      _ = @driver.flash(flash.at, flash.cells)
+      _ = @driver.flash(flash.at - @clock_behind, flash.cells)
       _ = @flashes.pop()
     }
 
-    currents = @driver.tick(@now)
+    currents = @driver.tick(@now - @clock_behind)
     @currents = currents
     if not currents.are_off() { @has_moved = true }
     if statuses.last() != @driver.status() { statuses.push(@driver.status()) }
