@@ -122,6 +122,13 @@ pub fn Driver.flash(edit self, at: Time, cells: [u16]) -> Verdict fails Misuse {
     identical(self, old self)
   }
 
+  // A lost beam stays lost, with the same exit, until a strike makes a lock. No stranger's does.
+  claim if old @beam is :lost(before) and (fails or result is not :locked) {
+    @status() == :lost(before.exit)
+  }
+
+  claim if succeeds and (old @strangers).rules_out(@config.laser, at) { result is not :locked }
+
   if cells.size != @config.mast.cell_count { fail :wrong_cell_count }
   if @window() is some(window) and not window.has(at) { return :outside_window }
 
@@ -174,6 +181,14 @@ pub fn Driver.tick(edit self, now: Time) -> Currents {
       @beam is :locked(_)
     }
   }
+
+  // The tick that loses the beam starts the watch for strangers, on the beat of the last strike.
+  claim if old @beam is :locked(_) and @beam is :lost(final) and now >= old @ticked_at {
+    @strangers.beat == Beat { origin: final.last.at, period: final.period }
+      and @strangers.watch_ends == now + 3 * final.period
+  }
+
+  claim if old @beam is :lost(before) { result.are_off() and @status() == :lost(before.exit) }
 
   if now < @ticked_at - @config.laser.window_us / 2 { @strangers.lose_track(@ticked_at, now) }
   demand = @demand(now)

@@ -49,12 +49,14 @@ pub fn Strangers.watch(edit self, beat: Beat, now: Time) {
 
 // Takes each strike while there's no lock, and returns whether it may be a stranger's.
 pub fn Strangers.offer(edit self, laser: Laser, strike: Strike) -> Bool {
+  claim if (old self).rules_out(laser, strike.at) { result }
+
   beat = @beat else return false
-  @drop_ended(beat.period, strike.at)
   var is_strange = @trails[..@count].any(trail => {
     trail.is_confirmed and trail.expects(laser, beat.period, strike)
   })
 
+  @drop_ended(beat.period, strike.at)
   var is_followed = false
   if @best_trail(laser, beat.period, strike) is some(trail) {
     is_exact = trail.fit(laser, strike) is :exact
@@ -71,6 +73,15 @@ pub fn Strangers.offer(edit self, laser: Laser, strike: Strike) -> Bool {
 
   if @untracked_at is not none { @untracked_at = strike.at }
   is_strange or @untracked_at is not none
+}
+
+// For claims: a strike at this time is off our beat during the watch, or a stranger is due then.
+pub spec fn Strangers.rules_out(self, laser: Laser, at: Time) -> Bool {
+  beat = @beat else return false
+  phase = (at - beat.origin).floor_mod(beat.period)
+  is_off_beat = laser.window_us < phase < beat.period - laser.window_us
+  (is_off_beat and @watch_ends is some(end) and at <= end)
+    or any i in 0..@count { @trails[i].is_confirmed and @trails[i].is_due(laser, at) }
 }
 
 // Call this when the clock has gone back, after which no trail says when its light is due.

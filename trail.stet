@@ -52,10 +52,19 @@ pub fn is_past_gap(last_seen: Time, period: Period, now: Time) -> Bool {
 
 pub fn Trail.has_ended(self, now: Time) -> Bool { is_past_gap(@last.at, @period, now) }
 
+// For claims: the time is in a window a whole number of rotations on, and under a second later.
+pub spec fn Trail.is_due(self, laser: Laser, at: Time) -> Bool {
+  phase = (at - @last.at) % @period
+  0 <= at - @last.at < 1_000_000 and min(phase, @period - phase) <= laser.window_us
+}
+
 // Whether a strike is on this light's timing. The window widens with each rotation unseen, by as
 // much as the period could be wrong.
 pub fn Trail.expects(self, laser: Laser, ours: Period, strike: Strike) -> Bool {
+  claim if @is_confirmed and @is_due(laser, strike.at) { result }
+
   rotations = @rotations_to(strike)
+  if rotations < 0 or @has_ended(strike.at) { return false }
   error = @error(strike)
 
   // One strike gives no period. That may be anywhere in the tolerance, though through a long gap it
@@ -70,7 +79,7 @@ pub fn Trail.expects(self, laser: Laser, ours: Period, strike: Strike) -> Bool {
   }
 
   // A line that was drawn by chance mustn't catch our laser, which keeps nearer to its own period.
-  error_as_ours = (i128(strike.at - @last.at) - i128(rotations) * ours).abs()
+  error_as_ours = (strike.at - @last.at - rotations * ours).abs()
   @is_confirmed or error <= error_as_ours + rotations * laser.window_us / 16
 }
 
