@@ -42,7 +42,7 @@ fn main() {
 | `set_grade(height_um)` | Sets where on the mast the beam is held. It starts in the middle. |
 | `thresholds()` | What was learned. Put it in the next run's Config to grade at once. |
 | `learn_again()` | Measures the valves afresh, as after a fault or once the oil is warm. |
-| `search_again()` | Forgets the laser, after it's been changed or the machine has moved far. |
+| `search_again()` | Forgets the laser and any strangers, after it's been changed or the machine has moved far. |
 | `window()`, `period_us()`, `beam_height()` | The state of the lock, for a display. |
 
 The settings and their defaults are at the top of mast.stet, laser.stet, coils.stet and steering.stet.
@@ -55,6 +55,28 @@ On a real machine:
 - **Set `min_brightness` above any reflection.** One that's seen alone, before the first lock, looks
   just like the laser. Brightness is the sum of the lit cells' readings, less daylight.
 
+## When the laser is blocked
+Our laser's *beat* is where its windows would go on falling. A light that strikes off that beat in the
+three rotations after the loss is a *stranger*, for as long as it keeps coming with gaps of under a
+second. It isn't taken up, whatever its brightness and height, and the status stays `:lost`.
+
+Any other light is taken up unasked, on or off the beat, if its period is within 1% of ours and its
+brightness within a factor of two. At 600 rpm, ours is back in use within a second if its strikes are
+clear of the others'. The limits are:
+
+- **A lookalike that first appears later in the block can't be told from our laser,** and is taken up.
+  So is one that's hidden, or on our beat, for all of those three rotations. Strangers can't be watched
+  during a lock, so this holds at each new block.
+- **A stray inside the window may steer** while the driver has a lock and our laser misses that
+  rotation. At another height, it takes two in a row.
+- **Where the driver can't tell ours from a stranger, it stays lost** until `search_again`. That can
+  happen if ours comes back off its beat in those three rotations, or on a stranger's timing while that
+  one is hidden or looks like ours. Rarely, it happens when ours is back a few milliseconds from where
+  another light was due. Check that our laser is in sight before you search again.
+- **Strangers are followed by their timing, and one can slip its trail.** In simulation that took a
+  crossing with another light while it was hidden or changing, a sudden change of speed, or timing that
+  was off by a tenth of a millisecond or more between rare sightings.
+
 ## What's proved
 - While the driver has a lock, a flash outside the expected window changes nothing in it at all.
 - Raise and lower are never energized together. The output stage also keeps both off for the
@@ -64,16 +86,22 @@ On a real machine:
   longest period allowed, plus `window_us` (proved.stet).
 - With no new strike, the first tick after the last allowed window closes the valves and reports the
   beam as lost, with the exit that was noted. The lock is kept until then, unless the clock goes back.
+- A lost beam stays lost, with the same exit and both valves closed, until a flash makes a new lock or
+  the driver is told to search again.
+- The tick that loses the beam starts a watch of three rotations on our beat, unless the clock has gone
+  back. No flash that's off the beat during the watch makes a lock. Nor does one that's due from a
+  stranger whose period is known, within a second of its last strike. Measuring that period, and keeping
+  each stranger's trail from one strike to the next, are only tested.
 - A height and course that lead off one end of the mast are classed as that end. Choosing the strikes
   that they're measured from is only tested.
 - No current is above `max_ma`, tremor included.
 - `flash` and `tick` never panic, allocate or loop forever, for any readings and any `Time` (0 to 2^60).
 
 ## What's only tested
-That the driver picks the right light, that a clean beam's height is right (to 0.5 mm, on cells 8 mm
-apart), that thresholds are right (to 10 mA, or 20 in dust), the tremor's shape, and that the blade does
-move and holds grade. Those tests use made-up strikes and the simulated site, which itself has no
-proofs. Nothing has run on a real machine.
+That the driver picks the right light, keeps strangers out for a whole block and takes ours up again,
+that a clean beam's height is right (to 0.5 mm, on cells 8 mm apart), that thresholds are right (to 10
+mA, or 20 in dust), the tremor's shape, and that the blade does move and holds grade. Those tests use
+made-up strikes and the simulated site, which itself has no proofs. Nothing has run on a real machine.
 
 ## Speed and accuracy
 

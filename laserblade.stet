@@ -92,6 +92,7 @@ pub type Driver {
   beam: Beam = :unseen,
   search: Search = Search(),
   strangers: Strangers = Strangers(),
+  // The latest tick's time, which shows how far the clock has gone back, if it does.
   ticked_at: Time = 0,
   learner: Learner,
   coils: Coils = Coils(),

@@ -36,8 +36,8 @@ pub type Trail {
   pub readonly is_confirmed: Bool = false,
   // Trails of the same light share this, which is when the first of them began.
   pub readonly light: Time,
-  // The trail began with a strike on that light's timing, which didn't fit it. Either that
-  // light has changed, or this is another, perhaps ours.
+  // The trail began with a strike on that light's timing, which didn't fit it. Either that light
+  // has changed, or this is another, perhaps ours.
   pub readonly offshoot_of: Time? = none,
 }
 
@@ -93,7 +93,8 @@ pub fn Trail.fit(self, laser: Laser, strike: Strike) -> Fit {
   if @is_recent(strike) { :alike } else { :unlike }
 }
 
-// Of the trails that expect a strike, the one with the lowest rank takes it.
+// Of the trails that expect a strike, the one with the lowest rank takes it. That's the latest one
+// that it's like, or failing that, the nearest in time.
 pub fn Trail.rank(self, laser: Laser, strike: Strike) -> (Bool, Bool, Int, Int) {
   is_unlike = @fit(laser, strike) is :unlike
   (is_unlike, not @is_confirmed, if is_unlike { 0 } else { @rotations_to(strike) }, @error(strike))
@@ -131,7 +132,8 @@ pub fn Trail.then(self, laser: Laser, ours: Period, strike: Strike, is_disputed:
   next
 }
 
-// Whether an older trail is just one of this light's own strikes. Its wide window could catch ours.
+// Whether an older trail is only one of this light's own strikes. If that were kept, its wide
+// window could catch our laser.
 pub fn Trail.covers(self, laser: Laser, older: Trail) -> Bool {
   @is_confirmed
     and older.weight == 0
