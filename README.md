@@ -90,7 +90,7 @@ clear of the others'. The limits are:
   the driver is told to search again.
 - The tick that loses the beam starts a watch of three rotations on our beat, unless the clock has gone
   back. No flash that's off the beat during the watch makes a lock. Nor does one that's due from a
-  stranger whose period is known, within a second of its last strike. Measuring that period, and keeping
+  stranger whose period is confirmed, within a second of its last strike. Confirming it, and keeping
   each stranger's trail from one strike to the next, are only tested.
 - A height and course that lead off one end of the mast are classed as that end. Choosing the strikes
   that they're measured from is only tested.
