@@ -97,6 +97,15 @@ pub fn Scene.expect_ours_by(edit self, time: Int) {
   expect not @has_moved
 }
 
+// At every tick between the given times, the driver is grading on our laser with both valves closed.
+pub fn Scene.expect_undisturbed(edit self, from: Int, to: Int) {
+  _ = @run_until(from)
+  while @now < to {
+    expect @run_until(@now + 1) == [:grading] and @driver.beam_height() == 0
+    expect @currents is some(currents) and currents.are_off()
+  }
+}
+
 // Whether the lamp strikes within the given distance of another's timing, at some time in a span.
 pub fn Lamp.nears(self, other: Lamp, distance: Int, from: Int, to: Int) -> Bool {
   @times().any(at => {
