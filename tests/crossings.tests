@@ -1,6 +1,10 @@
 // What the driver follows while another crew's laser drifts through its window.
 
-import ./scene { Lamp, Scene }
+import laserblade { Config, Laser }
+import random
+import laserblade/site { Light }
+import ./rig { Rig, tuned }
+import ./scene { Jolt, Lamp, Scene }
 
 const locked_at = 400_000
 const end = 20_000_000
@@ -45,4 +49,126 @@ test "with no other light, a change in our laser's speed is followed" {
   period = each(98_500, 100_600, 101_500)
   var scene = Scene([Lamp { end: 3_000_000 }, Lamp { start: 3_000_000, period }])
   scene.expect_undisturbed(locked_at, end)
+}
+
+// The drawn scenes end at this time, well after their crossings.
+const drawn_end = 6_000_000
+
+// A cell that's more than 15 mm from ours, with room to be jolted.
+fn other_cell(edit rng: random.Rng) -> Int {
+  if rng.chance(0.5) { 18 + rng.below(9) } else { 13 - rng.below(9) }
+}
+
+// A light that could be ours, and first nears our beat at about 1 s. It may cross the window in one
+// rotation or in sixty, or stay in it.
+fn crossing_lamp(edit rng: random.Rng, jitter_us: Int) -> Lamp {
+  drift = rng.below([1, 100, 300, 1_000, 3_000][rng.below(5)])
+  early = if drift < 50 { 300 + rng.below(1_000) } else { 1_500 - rng.below(drift) }
+  sign = if rng.chance(0.5) { 1 } else { -1 }
+  Lamp {
+    period: 100_000 + sign * drift,
+    start: 1_000_000 - sign * early,
+    end: drawn_end,
+    cells: [other_cell(edit rng)],
+    reading: u16(2_200 + rng.below(5_500)),
+    jitter_us,
+  }
+}
+
+// The light as a series of lamps. From each to the next it may go unseen for up to nine strikes, or
+// change its height or brightness.
+fn fickle(edit rng: random.Rng, light: Lamp) -> List<Lamp> {
+  var lamps = List<Lamp>(), lamp = copy light
+  while lamp.start < drawn_end {
+    lamp.end = lamp.start + (1 + rng.below(8)) * lamp.period
+    lamps.push(lamp)
+    lamp.start = lamp.end
+    match rng.below(6) {
+      0 | 1 => lamp.start += rng.below(10) * lamp.period
+      2 if lamp.start > light.start + 2 * light.period => lamp.cells = [other_cell(edit rng)]
+      3 => lamp.reading = u16(500 + rng.below(12_000))
+      else => {}
+    }
+  }
+
+  lamps
+}
+
+// Our laser in thick dust. It's never hidden three times running, nor while the window has a light
+// that isn't a rival, since that one may steer.
+fn ours_in_dust(edit rng: random.Rng, lights: [List<Lamp>], jitter_us: Int) -> Lamp {
+  times = lights.map(lamps => lamps.flat_map(lamp => lamp.times()))
+  var ours = Lamp { end: drawn_end, jitter_us }, in_a_row = 0
+  var rival_until = List.filled(lights.size, 0)
+  for due in 1_000_000..drawn_end by 100_000 {
+    errors = times.map(all => all.map(at => (at - due).abs()).min() else due)
+    var is_hidden = in_a_row < 2 and rng.chance(0.4)
+    for i, error in errors {
+      if error <= 1_700 and due > rival_until[i] { is_hidden = false }
+    }
+
+    for i, error in errors {
+      if error <= 1_300 or (jitter_us == 0 and error <= 1_500) { rival_until[i] = due + 1_000_000 }
+    }
+
+    in_a_row = if is_hidden { in_a_row + 1 } else { 0 }
+    if is_hidden { ours.hidden.push((due - 2_000, due + 2_000)) }
+  }
+
+  ours
+}
+
+test "no rival steers or stops the work, however it comes and goes, in any dust" {
+  var rng = random.new(each(0..400))
+  jitter_us = 40 * rng.below(2)
+  var lights = List<List<Lamp>>()
+  for _ in 0..=rng.below(3) {
+    lamp = crossing_lamp(edit rng, jitter_us)
+    lights.push(if rng.chance(0.7) { fickle(edit rng, lamp) } else { [lamp] })
+  }
+
+  var scene = Scene([ours_in_dust(edit rng, lights, jitter_us)] + lights.flat_map(lamps => lamps))
+  scene.expect_undisturbed(500_000, drawn_end)
+}
+
+// Ours lights two cells and the others one, so only ours is a whole number of cells from grade.
+fn Scene.expect_on_ours(edit self, from: Int, to: Int) {
+  _ = @run_until(from)
+  for time in from + 50_000..to by 50_000 {
+    expect @run_until(time) == [:grading]
+    expect @driver.beam_height() is some(height) and height % 8_000 == 0
+  }
+}
+
+test "a jolt during a crossing doesn't swap the lights, even while ours is hidden" {
+  jolt = Jolt { at: 100_000 * each(65..80) - 50_000, cells: each(-8, -4, -3, 3, 4, 8) }
+  is_hidden = each(false, true)
+  ours = if is_hidden { ours_without(jolt.at, jolt.at + 50_000) } else { Lamp {} }
+  var scene = Scene([Lamp { ..ours, end: 9_000_000 }, Lamp { ..theirs, end: 9_000_000 }], [jolt])
+  scene.expect_on_ours(locked_at, 9_000_000)
+  expect scene.driver.beam_height() == 8_000 * jolt.cells
+}
+
+test "a jolt or a change of speed is followed just after another light has left the window" {
+  other = each(theirs, Lamp { ..theirs, start: 7_700_000 + each(-900, 600), end: 7_750_000 })
+  at = each(7_800_000, 8_200_000, 8_700_000)
+  (cells, period) = each((3, 100_000), (4, 100_000), (-8, 100_000), (0, 99_400), (0, 100_600))
+  ours = [Lamp { end: at }, Lamp { start: at, period, end: 10_000_000 }]
+  var scene = Scene(ours + [Lamp { ..other, end: 7_750_000 }], [Jolt { at, cells }])
+  scene.expect_on_ours(locked_at, 10_000_000)
+  expect scene.driver.beam_height() == 8_000 * cells
+}
+
+test "a reflection that stays in the window never steers, through pitching and dust" {
+  var job = Rig(each(0..3), Config { ..tuned, laser: Laser { max_missed: 6 } })
+  _ = job.run(2s)
+  job.site.strays.push(Light {
+    delay_us: 30_000 + each(-900, 0, 150),
+    offset_mm: each(-20.0, 30.0),
+  })
+
+  _ = job.run(500ms)
+  job.site.laser.dropout = 0.05
+  job.site.is_driving = true
+  expect job.run(30s).worst_mm < 14.0 and job.driver.status() == :grading
 }

@@ -1,6 +1,7 @@
-// A driver on a mast that doesn't move, struck by lights whose timing is exact.
+// A driver on a mast that the valves don't move, struck by lights whose timing is known.
 
 import laserblade { Currents, Driver, Status }
+import random
 import ./rig { tuned }
 
 // The defaults are our laser, on grade. Times are in microseconds.
@@ -14,6 +15,8 @@ pub data Lamp {
   hidden: List<(Int, Int)> = [],
   // Dust hides the last of every so many strikes.
   dust_every: Int? = none,
+  // Each strike comes up to this much late.
+  jitter_us: Int = 0,
 }
 
 // No scene lasts this long.
@@ -39,6 +42,9 @@ pub fn Lamp.times(self) -> List<Int> {
   times
 }
 
+// From this time on, every light strikes the mast so many cells higher.
+pub data Jolt { at: Int, cells: Int }
+
 data Flash { at: Int, cells: [u16; 32] }
 
 pub type Scene {
@@ -53,12 +59,15 @@ pub type Scene {
   now: Int = 0,
 }
 
-pub fn Scene.new(lamps: [Lamp]) -> Scene {
-  var flashes = List<Flash>()
+pub fn Scene.new(lamps: [Lamp], jolts: [Jolt] = []) -> Scene {
+  var flashes = List<Flash>(), rng = random.new(1)
   for lamp in lamps {
-    var cells = [u16(0); 32]
-    for cell in lamp.cells { cells[cell] = lamp.reading }
-    for at in lamp.times() { flashes.push(Flash { at, cells }) }
+    for at in lamp.times() {
+      rise = jolts.sum(jolt => if jolt.at <= at { jolt.cells } else { 0 })
+      var cells = [u16(0); 32]
+      for cell in lamp.cells { cells[cell + rise] = lamp.reading }
+      flashes.push(Flash { at: at + rng.below(lamp.jitter_us + 1), cells })
+    }
   }
 
   Scene { flashes: flashes.sorted_by(flash => -flash.at) }
