@@ -1,13 +1,15 @@
 // Follows the laser from one rotation to the next, once the search has found it.
 //
 // A strike isn't used when it arrives, since a better one may follow in the same window. The best
-// is kept as a candidate, and used when the window closes.
+// that isn't a rival's is kept as a candidate, and used when the window closes.
 
 must not panic
 
+import ./forecast { Forecast }
 import ./laser { Laser, Period, is_our_speed }
 import ./mast { Mast, Strike }
-import ./units { Brightness, Height, Time }
+import ./rivals { Rivals }
+import ./units { Brightness, Height, Micros, Time }
 
 // The period and the brightness move by this fraction of each new difference.
 const smoothing = 4
@@ -40,7 +42,12 @@ pub type Lock {
   pub readonly missed: Missed = 0,
   pub readonly exit: Exit = :vanished,
   pub readonly candidate: Strike? = none,
+  rivals: Rivals = Rivals(),
   doubted_height: Height? = none,
+  // As much of the drift as there was in the rotation before, too.
+  steady_drift: Drift = 0,
+  // Twice the usual error in a strike's timing.
+  jitter_us: Micros = 0,
 }
 
 pub fn Lock.new(mast: Mast, strike: Strike, period: Period) -> Lock {
@@ -57,18 +64,19 @@ pub fn Lock.window(self, laser: Laser) -> Window {
 
 pub fn Window.has(self, at: Time) -> Bool { @opens <= at <= @closes }
 
-// Enters a strike for the current window. Returns false if it's too bright or dim to be the laser,
-// or the window already has a better one.
+// Enters a strike for the current window, and returns whether that gave it a new candidate. It
+// doesn't if the strike is too bright or dim to be the laser, is a rival's, or isn't the best so
+// far.
 pub fn Lock.offer(edit self, laser: Laser, strike: Strike) -> Bool {
   proved require @window(laser).has(strike.at)
 
-  if not @is_as_bright(strike) { return false }
-  if @candidate is some(best) and @surprise(laser, best) <= @surprise(laser, strike) {
-    return false
-  }
+  @rivals.record(@forecast(laser), strike)
 
-  @candidate = strike
-  true
+  // A rival's strike can show that an earlier one, which was taken for it, is ours.
+  best = @rivals.choose(laser, @forecast(laser))
+  if best == @candidate or (best is some(other) and other.at > strike.at) { return false }
+  @candidate = best
+  best is not none
 }
 
 // Settles every window that has closed. After :lost, the lock is of no more use.
@@ -81,6 +89,12 @@ pub fn Lock.advance(edit self, laser: Laser, mast: Mast, now: Time) -> Progress 
   if now < @last.at - @period { return :lost }
   if now <= @window(laser).closes { return :no_news }
 
+  // If a jolt has put our laser where a rival was, its next strike will confirm that.
+  if @rivals.settle(laser, @forecast(laser), @candidate) is some(doubtful) {
+    @doubted_height = doubtful.height
+  }
+
+  @rivals.drop_ended(@period, now)
   var progress = Progress.no_news
   if @candidate.take() is some(strike) {
     drift = (strike.height - @last.height) / (@missed + 1)
@@ -106,12 +120,7 @@ pub fn Lock.advance(edit self, laser: Laser, mast: Mast, now: Time) -> Progress 
 
 // Whether a train that was found after this lock was lost is the same laser.
 pub fn Lock.recognizes(self, strike: Strike, period: Period) -> Bool {
-  @is_as_bright(strike) and is_our_speed(period, ours: @period)
-}
-
-fn Lock.is_as_bright(self, strike: Strike) -> Bool {
-  strike.brightness <= 2 * @brightness
-    and (2 * strike.brightness >= @brightness or strike.is_clipped)
+  strike.is_as_bright(@brightness) and is_our_speed(period, ours: @period)
 }
 
 // A jump needs a second strike to confirm it. The reach doesn't grow with missed rotations, or a
@@ -122,10 +131,15 @@ fn Lock.is_believable(self, laser: Laser, strike: Strike) -> Bool {
 }
 
 fn Lock.accept(edit self, laser: Laser, strike: Strike, drift: Drift) {
+  lateness = strike.at - @due()
+
   // The lock doesn't follow a source out of the laser's tolerance.
-  correction = (strike.at - @due()) / (@missed + 1) / smoothing
+  correction = lateness / (@missed + 1) / smoothing
   @period = min(max(@period + correction, laser.shortest_period()), laser.longest_period())
   if not strike.is_clipped { @brightness += (strike.brightness - @brightness) / smoothing }
+  spread = min(2 * lateness.abs(), laser.window_us / 4)
+  @jitter_us += (spread - @jitter_us) / (2 * smoothing)
+  @steady_drift = drift.clamp(min(@drift, 0), max(@drift, 0))
   @drift = drift
   @last = strike
   @is_confirmed = true
@@ -136,12 +150,17 @@ fn Lock.due(self) -> Int { @last.at + (@missed + 1) * @period }
 
 fn Lock.expected_height(self) -> Int { @last.height + (@missed + 1) * @drift }
 
-// How far a strike is from the expected time and height. It's scaled so that the edge of the window
-// counts the same as the edge of the mast's reach.
-fn Lock.surprise(self, laser: Laser, strike: Strike) -> i128 {
-  time_error = (strike.at - @due()).abs()
-  height_error = (strike.height - @expected_height()).abs()
-  i128(time_error) * laser.reach(@period) + i128(height_error) * laser.window_us
+fn Lock.forecast(self, laser: Laser) -> Forecast {
+  rotations = @missed + 1
+  Forecast {
+    due: @due(),
+    height: @expected_height(),
+    settled_height: @last.height + rotations * @steady_drift,
+    brightness: @brightness,
+    period: @period,
+    rotations,
+    blur_us: max(@jitter_us, laser.window_us / 32),
+  }
 }
 
 fn exit_of(mast: Mast, strike: Strike, drift: Drift) -> Exit {

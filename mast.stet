@@ -26,6 +26,12 @@ pub data Strike {
   is_clipped: Bool = false,
 }
 
+// Whether the strike is bright enough to be from a laser of the given brightness, and not too
+// bright.
+pub fn Strike.is_as_bright(self, laser: Brightness) -> Bool {
+  @brightness <= 2 * laser and (2 * @brightness >= laser or @is_clipped)
+}
+
 pub type Reading = beam(Strike) | too_faint | too_wide
 
 // The height of the top cell's center. The bottom cell's is as far below the middle.

@@ -20,7 +20,7 @@ const alike_us = 37_500
 // For this long, a light is known by its height. After that, the mast may have moved further.
 const recent_us = 350_000
 
-type Weight = Int where 0 <= it <= memory
+pub type Weight = Int where 0 <= it <= memory
 
 // How a strike compares with a trail's light, from best to worst. An exact one is alike and on
 // time.
@@ -30,7 +30,7 @@ pub type Trail {
   pub readonly last: Strike,
   period: Period,
   // How many rotations the period was measured over. At 0, it's only assumed to be our laser's.
-  weight: Weight = 0,
+  pub readonly weight: Weight = 0,
   // The light has struck in two rotations running. Until then, the trail may only join up strikes
   // that fell in line by chance.
   pub readonly is_confirmed: Bool = false,
@@ -152,4 +152,4 @@ fn Trail.lateness(self, strike: Strike) -> Int {
   strike.at - @last.at - @rotations_to(strike) * @period
 }
 
-fn Trail.error(self, strike: Strike) -> Int { @lateness(strike).abs() }
+pub fn Trail.error(self, strike: Strike) -> Int { @lateness(strike).abs() }

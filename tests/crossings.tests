@@ -51,6 +51,39 @@ test "with no other light, a change in our laser's speed is followed" {
   scene.expect_undisturbed(locked_at, end)
 }
 
+test "a jolt to the height of a light that passed once is still followed at its second strike" {
+  stray = Lamp { ..theirs, start: 2_900_700, end: 3_000_000, cells: [24] }
+  jolted = Lamp { start: 3_000_000, cells: [24], reading: 4_000 }
+  var scene = Scene([Lamp { end: 3_000_000 }, jolted, stray])
+  scene.expect_undisturbed(locked_at, 3_102_000)
+  expect scene.run_until(3_102_001) == [:grading] and scene.driver.beam_height() == 68_000
+}
+
+test "a rival that was seen once is still one after a gap of under a second" {
+  back = 100_000 * each(64..74)
+  var scene = Scene([
+    ours_without(back, back + 100_000),
+    Lamp { ..theirs, hidden: [(6_350_000, back - 50_000)] },
+  ])
+
+  scene.expect_undisturbed(locked_at, 9_000_000)
+}
+
+test "a light at our own height doesn't interrupt grading, seen or hidden" {
+  twin = Lamp { start: 1_000_000 + each(0, 30, 600), period: each(99_800, 100_000), dust_every: 2 }
+  var scene = Scene([Lamp {}, twin])
+  scene.expect_undisturbed(locked_at, 5_000_000)
+}
+
+test "with too many rivals to follow, none of them steers" {
+  crowd = List.filled_by(each(16, 40), i => {
+    Lamp { ..theirs, period: 100_000, start: 998_600 + 70 * i, end: 5_000_000, cells: [18 + i % 3] }
+  })
+
+  var scene = Scene([ours_without(3_000_000, 3_100_000)] + crowd)
+  scene.expect_undisturbed(locked_at, 5_000_000)
+}
+
 // The drawn scenes end at this time, well after their crossings.
 const drawn_end = 6_000_000
 

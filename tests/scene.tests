@@ -106,7 +106,8 @@ pub fn Scene.expect_ours_by(edit self, time: Int) {
   expect not @has_moved
 }
 
-// At every tick between the given times, the driver is grading on our laser with both valves closed.
+// At every tick between the given times, the driver is grading on our laser with both valves
+// closed.
 pub fn Scene.expect_undisturbed(edit self, from: Int, to: Int) {
   _ = @run_until(from)
   while @now < to {

@@ -1,0 +1,47 @@
+// What our laser's strike in one window should be like, and how well a real one matches that.
+
+must not panic
+
+import ./laser { Laser, Period }
+import ./mast { Strike }
+import ./units { Brightness, Micros }
+
+// Two lights can be told apart if they're this far apart on the mast.
+const apart_um = 15_000
+
+type Due = Int where -(1 << 61) <= it <= 1 << 61
+type Level = Int where -(1 << 44) <= it <= 1 << 44
+pub type Span = Int where 1 <= it <= 4_000
+
+pub data Forecast {
+  due: Due,
+  // Where it will strike if the mast keeps its course, and where if that was a jolt and has
+  // stopped.
+  height: Level,
+  settled_height: Level,
+  brightness: Brightness,
+  period: Period,
+  // How many rotations this is after the strike that it's reckoned from.
+  rotations: Span,
+  // Two timings can't be told apart if they're closer than this.
+  blur_us: Micros,
+}
+
+pub fn is_near(height: Level, other: Int) -> Bool {
+  height - apart_um / 2 <= other <= height + apart_um / 2
+}
+
+pub fn Forecast.time_error(self, strike: Strike) -> Int { (strike.at - @due).abs() }
+
+pub fn Forecast.is_on_beat(self, laser: Laser, strike: Strike) -> Bool {
+  @time_error(strike) <= laser.window_us / 4
+}
+
+pub fn Forecast.is_level(self, strike: Strike) -> Bool { is_near(strike.height, @height) }
+
+// How far a strike is from the expected time and height. It's scaled so that the edge of the window
+// counts the same as the edge of the mast's reach.
+pub fn Forecast.surprise(self, laser: Laser, strike: Strike) -> i128 {
+  height_error = (strike.height - @height).abs()
+  i128(@time_error(strike)) * laser.reach(@period) + i128(height_error) * laser.window_us
+}

@@ -1,0 +1,253 @@
+// Keeps track of the lights that have shared a window with our laser.
+//
+// Two strikes in one window show that there are two lights. The one that isn't ours is a rival, and
+// is then known by its timing and by its height above ours, which stays the same as the mast moves.
+// A rival strikes once in a window at most, so it can't pass for both itself and our laser.
+
+must not panic
+
+import ./forecast { Forecast, is_near }
+import ./laser { Laser, Period }
+import ./mast { Strike }
+import ./trail { Trail, is_past_gap }
+import ./units { Height, Time }
+
+// There's room for this many strikes in a window, and this many rivals.
+const strike_capacity = 16
+const capacity = 32
+
+type Offset = Int where -200_000_000 <= it <= 200_000_000
+type Index = Int where 0 <= it < capacity
+
+// `offset` is how far above our laser it struck, when both were last seen.
+data Rival { trail: Trail, offset: Offset }
+
+// The rival that made each of a window's strikes, if any did.
+type Owners = [Index?; strike_capacity]
+
+pub type Rivals {
+  rivals: [Rival; capacity],
+  count: Size = 0,
+  // The strikes in the window that's open.
+  strikes: [Strike; strike_capacity],
+  strike_count: Size = 0,
+  // Where a rival last showed our laser to be, if ours hasn't struck since.
+  shown_height: Height? = none,
+  // Set while there's a rival with no trail, and is the latest strike that could have been that
+  // one.
+  untracked_at: Time? = none,
+} where count <= capacity and strike_count <= strike_capacity
+
+pub fn Rivals.new() -> Rivals {
+  blank = Strike { at: 0, height: 0, brightness: 0 }
+  Rivals {
+    rivals: [Rival { trail: Trail(blank, 1_000), offset: 0 }; capacity],
+    strikes: [blank; strike_capacity],
+  }
+}
+
+// Takes each strike in the open window.
+pub fn Rivals.record(edit self, ours: Forecast, strike: Strike) {
+  if @strike_count < strike_capacity {
+    @strikes[@strike_count] = strike
+    @strike_count += 1
+  } else if @strikes.find_max_by(other => (other.height - ours.height).abs()) is some(furthest) {
+    @strikes[furthest] = strike
+    @untracked_at = strike.at
+  }
+}
+
+// The best match for our laser among the window's strikes that could be it, and are no rival's.
+pub fn Rivals.choose(self, laser: Laser, ours: Forecast) -> Strike? {
+  owners = @owners(laser, @place(laser, ours))
+  var best: Strike? = none
+  for i, strike in @strikes[..@strike_count] {
+    if owners[i] is not none or not strike.is_as_bright(ours.brightness) { continue }
+
+    // A rival with no trail could be any strike that isn't at our height.
+    if @untracked_at is not none and not ours.is_level(strike) { continue }
+    if best is some(other) and ours.surprise(laser, other) <= ours.surprise(laser, strike) {
+      continue
+    }
+
+    best = strike
+  }
+
+  best
+}
+
+// Closes the window. `chosen` is the strike that was taken for ours, and any light beside it is a
+// rival from now on. With none chosen, this returns any strike that may yet turn out to be ours.
+pub fn Rivals.settle(edit self, laser: Laser, ours: Forecast, chosen: Strike?) -> Strike? {
+  placed = @place(laser, ours)
+  owners = @owners(laser, placed)
+  var doubtful: Strike? = none
+  for i in 0..@strike_count {
+    strike = @strikes[i]
+    if chosen is some(own) {
+      @shown_height = none
+      if strike != own { @follow_beside(laser, placed, owners[i], strike, own) }
+    } else if owners[i] is some(owner) {
+      if placed.time_error(strike) < @rivals[owner].trail.error(strike) { doubtful = strike }
+      @follow_alone(laser, placed, owner, strike)
+    } else if @untracked_at is not none {
+      @untracked_at = strike.at
+    }
+  }
+
+  @strike_count = 0
+  doubtful
+}
+
+pub fn Rivals.drop_ended(edit self, ours: Period, now: Time) {
+  if @untracked_at is some(at) and is_past_gap(at, ours, now) { @untracked_at = none }
+  var kept = 0
+  for i in 0..@count {
+    if @rivals[i].trail.has_ended(now) { continue }
+    @rivals[kept] = @rivals[i]
+    kept += 1
+  }
+
+  @count = kept
+}
+
+// Follows a strike that shared its window with our own.
+fn Rivals.follow_beside(
+  edit self,
+  laser: Laser,
+  ours: Forecast,
+  owner: Index?,
+  strike: Strike,
+  own: Strike,
+) {
+  offset = strike.height - own.height
+  if owner is some(i) and @rivals[i].is_on_time(laser, strike) {
+    is_level = @rivals[i].is_level(ours, strike)
+    trail = @rivals[i].trail.then(laser, ours.period, strike, is_disputed: true)
+    @rivals[i] = Rival { trail, offset }
+    if is_level { return }
+  }
+
+  // Even if a rival owns it, a poor fit may be another light, seen while that one was hidden.
+  @add(Rival { trail: Trail(strike, ours.period), offset })
+}
+
+// Follows a rival's strike in a window that our laser missed.
+fn Rivals.follow_alone(edit self, laser: Laser, ours: Forecast, owner: Index, strike: Strike) {
+  rival = @rivals[owner]
+  if rival.is_level(ours, strike) { @shown_height = Height.of(strike.height - rival.offset) }
+  if not rival.is_on_time(laser, strike) {
+    @add(Rival { ..rival, trail: Trail(strike, ours.period) })
+    return
+  }
+
+  // One that's nearer our beat may be our laser after a jolt, which mustn't capture the trail.
+  if rival.trail.weight > 0 and ours.time_error(strike) < rival.trail.error(strike) { return }
+  @rivals[owner].trail = rival.trail.then(laser, ours.period, strike, is_disputed: true)
+}
+
+fn Rivals.add(edit self, rival: Rival) {
+  if @count == capacity {
+    @untracked_at = rival.trail.last.at
+  } else {
+    @rivals[@count] = rival
+    @count += 1
+  }
+}
+
+// The forecast, at the height where the lights as a whole put our laser. A jolt moves them all
+// together, so it's believed if a strike on our beat has rivals at their usual distances from it.
+fn Rivals.place(self, laser: Laser, ours: Forecast) -> Forecast {
+  var best = Forecast { ..ours, height: @shown_height else ours.settled_height }
+  var most = max(@lights_in_place(laser, best), 1)
+  strikes = @strikes[..@strike_count]
+  for strike in strikes {
+    error = ours.time_error(strike)
+    is_outdone = strikes.any(other => ours.time_error(other) + 2 * ours.blur_us < error)
+    if is_outdone or not ours.is_on_beat(laser, strike) { continue }
+    jolted = Forecast { ..ours, height: strike.height }
+    in_place = @lights_in_place(laser, jolted)
+    if in_place > most { (best, most) = (jolted, in_place) }
+  }
+
+  best
+}
+
+fn Rivals.lights_in_place(self, laser: Laser, ours: Forecast) -> Int {
+  strikes = @strikes[..@strike_count]
+  rivals_in_place = strikes.count(strike => {
+    not ours.is_level(strike) and @rivals[..@count].any(rival => {
+      // A light that was seen only once, a while ago, could match by chance.
+      rival.is_level(ours, strike)
+        and (rival.trail.weight > 0 or rival.trail.rotations_to(strike) == 1)
+        and rival.is_on_time(laser, strike)
+        and rival.may_own(laser, ours, strike)
+    })
+  })
+
+  rivals_in_place + Int(strikes.any(strike => ours.is_level(strike)))
+}
+
+// Pairs rivals with strikes, closest match first.
+fn Rivals.owners(self, laser: Laser, ours: Forecast) -> Owners {
+  var owners: Owners = [none; strike_capacity], has_struck = [false; capacity]
+  for _ in 0..@strike_count {
+    var best: (Int, Int, Index)? = none
+    for i, strike in @strikes[..@strike_count] {
+      for j, rival in @rivals[..@count] {
+        if owners[i] is not none or has_struck[j] { continue }
+        if not rival.may_own(laser, ours, strike) { continue }
+        mismatch = rival.mismatch(laser, ours, strike)
+        if best is some((least, _, _)) and least <= mismatch { continue }
+        best = (mismatch, i, j)
+      }
+    }
+
+    (_, i, j) = best else break
+    owners[i] = j
+    has_struck[j] = true
+  }
+
+  owners
+}
+
+// Whether a strike could be this rival's. Either light can turn up at the other's height, after a
+// jolt, so timing decides wherever it can.
+fn Rival.may_own(self, laser: Laser, ours: Forecast, strike: Strike) -> Bool {
+  rotations = @trail.rotations_to(strike)
+  if rotations < 1 or @trail.has_ended(strike.at) { return false }
+  (error, error_as_ours, blur) = (@trail.error(strike), ours.time_error(strike), ours.blur_us)
+
+  // At our height, it has to be right on the rival's timing, and clearly off our beat.
+  if ours.is_level(strike) {
+    return @trail.weight > 0 and error <= 2 * blur and error + blur * ours.rotations < error_as_ours
+  }
+
+  // Elsewhere on our side, the nearer timing wins. A tie goes to a rival that's well known.
+  above_ours = strike.height - ours.height
+  if above_ours.abs() <= (above_ours - @offset).abs() {
+    doubt = if @trail.is_confirmed { blur } else { -blur }
+    return error <= laser.window_us / 4 and error <= error_as_ours + doubt
+  }
+
+  // On the rival's side, it has to be clearly nearer our beat to be ours. But one strike gives no
+  // period, so the next could come anywhere in the window.
+  if @trail.weight == 0 { return @is_level(ours, strike) or error_as_ours > 4 * blur }
+  doubt = blur * (1 + Int(@trail.is_confirmed) + rotations / @trail.weight)
+  error <= min(error_as_ours, laser.window_us) + doubt
+}
+
+// How poorly a strike matches this rival, in microseconds. Without a period, timing says little.
+fn Rival.mismatch(self, laser: Laser, ours: Forecast, strike: Strike) -> Int {
+  (error, penalty) = (@trail.error(strike), laser.window_us / 8)
+  timing = if @trail.weight > 0 { error } else { penalty + error / 16 }
+  if @is_level(ours, strike) { timing } else { timing + penalty }
+}
+
+fn Rival.is_on_time(self, laser: Laser, strike: Strike) -> Bool {
+  @trail.weight == 0 or @trail.error(strike) <= laser.window_us / 4
+}
+
+fn Rival.is_level(self, ours: Forecast, strike: Strike) -> Bool {
+  is_near(strike.height, ours.height + @offset)
+}
