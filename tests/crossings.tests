@@ -31,6 +31,14 @@ test "a rival that's 2% slower doesn't drag the window off our laser" {
   scene.expect_undisturbed(locked_at, end)
 }
 
+test "a rival that's on our beat when the beam is lost isn't taken up" {
+  var scene = Scene([ours_without(6_600_000, 15_900_000), Lamp { ..theirs, cells: [24] }])
+  scene.expect_undisturbed(locked_at, 6_802_000)
+  expect scene.run_until(16_000_001) == [:lost(:vanished)]
+  scene.expect_undisturbed(17_000_000, end)
+  expect not scene.has_moved
+}
+
 test "a crossing with nothing hidden changes nothing" {
   var scene = Scene([Lamp {}, theirs])
   scene.expect_undisturbed(locked_at, end)
