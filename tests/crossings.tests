@@ -4,7 +4,7 @@ import laserblade { Config, Laser }
 import random
 import laserblade/site { Light }
 import ./rig { Rig, tuned }
-import ./scene { Jolt, Lamp, Scene }
+import ./scene { Jolt, Lamp, Scene, lost_at, never_again, ours_back_at }
 
 const locked_at = 400_000
 const end = 20_000_000
@@ -212,4 +212,69 @@ test "a reflection that stays in the window never steers, through pitching and d
   job.site.laser.dropout = 0.05
   job.site.is_driving = true
   expect job.run(30s).worst_mm < 14.0 and job.driver.status() == :grading
+}
+
+test "no rival is taken up during a block, wherever in its crossing that begins" {
+  var rng = random.new(each(0..400))
+  jitter_us = 40 * rng.below(2)
+  lamp = crossing_lamp(edit rng, jitter_us)
+  var from = 1_050_000
+  for _ in 0..rng.below(20) {
+    if lamp.nears(Lamp {}, 1_300, from, from + 100_000) { from += 100_000 }
+  }
+
+  if not lamp.nears(Lamp {}, 1_400, 0, from) { return }
+  back = from + 300_000 + 100_000 * rng.below(30)
+  is_steady = rng.chance(0.4)
+  lamps: List<Lamp> = if is_steady { [lamp] } else { fickle(edit rng, lamp) }
+  ours = Lamp { end: drawn_end, hidden: [(from, back)], jitter_us }
+  var scene = Scene([ours] + lamps)
+  _ = scene.run_until(from + 300_000)
+  expect scene.run_until(back + 1) == [:lost(:vanished)]
+  _ = scene.run_until(drawn_end)
+  expect not scene.has_moved
+  is_clear = not lamp.nears(ours, 3_000, drawn_end - 1_000_000, drawn_end)
+  if is_steady and is_clear and back < drawn_end - 1_000_000 { scene.expect_ours_by(drawn_end) }
+}
+
+test "ours is taken up again if a block hides the rival too, or the rival has gone" {
+  from = 100_000 * each(64..78) - 50_000
+  back = from + each(400_000, 800_000)
+  other = Lamp { ..theirs, end: 11_000_000, hidden: [(from, each(back, 11_000_000))] }
+  var scene = Scene([Lamp { ..ours_without(from, back), end: 11_000_000 }, other])
+  scene.expect_ours_by(10_000_000)
+}
+
+test "a light that passed through the window once doesn't hold ours up after a block" {
+  stray = Lamp { ..theirs, start: 1_900_000 + each(-1_400, -300, 100, 700), end: 1_950_000 }
+  back = 100_000 * each(23..32)
+  var scene = Scene([ours_back_at(back), stray], [Jolt { at: 2_100_000, cells: each(-3, 0, 1) }])
+  _ = scene.run_until(back + 1_000_000)
+  expect scene.driver.status() == :grading
+}
+
+test "a dim light in the window doesn't hold ours up, and isn't taken up if it brightens" {
+  dim = Lamp { start: 1_000_000 + each(-700, 20, 700), cells: [9], reading: 1_500 }
+  back = each(2_600_000, 6_000_000)
+  var scene = Scene([ours_back_at(back), dim])
+  scene.expect_lost_until(back)
+  scene.expect_ours_by(back + 1_000_000)
+
+  bright = Lamp { ..dim, start: dim.start + each(1_100_000, 3_000_000), reading: 4_000 }
+  scene = Scene([ours_back_at(never_again), Lamp { ..dim, end: bright.start }, bright])
+  scene.expect_lost_until(10_000_000)
+}
+
+test "a rival isn't taken up after the clock wraps, nor one of too many to follow" {
+  (count, behind) = each((1, 1_937_000), (40, 0))
+  rivals = List.filled_by(count, i => {
+    Lamp { ..theirs, period: 100_000, start: 998_600 + 70 * i, end: 5_000_000, cells: [18 + i % 9] }
+  })
+
+  var scene = Scene([ours_back_at(7_000_000)] + rivals)
+  _ = scene.run_until(1_937_000)
+  scene.clock_behind = behind
+  _ = scene.run_until(lost_at)
+  expect scene.run_until(7_000_000) == [:lost(:vanished)]
+  scene.expect_ours_by(8_000_000)
 }
