@@ -204,6 +204,8 @@ fn Driver.demand(edit self, now: Time) -> Demand? {
     // If it's the clock that has gone back, the beat goes back with it.
     origin = lock.last.at - max(@ticked_at - now, 0)
     @strangers.watch(Beat { origin, period: lock.period }, now)
+    ours = mast.Strike { ..lock.last, brightness: lock.brightness }
+    lock.rivals.hand_over(edit @strangers, ours, now)
     @beam = :lost(lock)
     @learner.interrupt()
     return none

@@ -42,7 +42,7 @@ pub type Lock {
   pub readonly missed: Missed = 0,
   pub readonly exit: Exit = :vanished,
   pub readonly candidate: Strike? = none,
-  rivals: Rivals = Rivals(),
+  pub readonly rivals: Rivals = Rivals(),
   doubted_height: Height? = none,
   // As much of the drift as there was in the rotation before, too.
   steady_drift: Drift = 0,

@@ -9,6 +9,7 @@ must not panic
 import ./forecast { Forecast, is_near }
 import ./laser { Laser, Period }
 import ./mast { Strike }
+import ./strangers { Strangers }
 import ./trail { Trail, is_past_gap }
 import ./units { Height, Time }
 
@@ -109,6 +110,19 @@ pub fn Rivals.drop_ended(edit self, ours: Period, now: Time) {
   }
 
   @count = kept
+}
+
+// Makes each rival a stranger, when our laser is lost. `ours` is how that last looked.
+pub fn Rivals.hand_over(self, edit strangers: Strangers, ours: Strike, now: Time) {
+  if @untracked_at is not none { strangers.add_untracked(now) }
+  for rival in @rivals[..@count] {
+    // If the clock has gone back, the trail no longer says when its light is due.
+    if now < ours.at {
+      strangers.add_untracked(now)
+    } else {
+      strangers.add(rival.trail.as_stranger(ours))
+    }
+  }
 }
 
 // Follows a strike that shared its window with our own.

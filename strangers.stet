@@ -2,7 +2,8 @@
 //
 // A reflection or another crew's laser can match ours in period and brightness. What gives it away
 // is that it struck off our beat just after ours had stopped. Each such strike starts a trail,
-// which follows that light by its timing for as long as it keeps coming.
+// which follows that light by its timing for as long as it keeps coming. A rival (rivals.stet) is
+// known already, and brings its trail with it.
 //
 // Lights cross, and one may be hidden as they do. So a strike only replaces a trail that it fits
 // exactly. Any other on its timing starts a second trail, and both count as strangers. If the first
@@ -10,6 +11,7 @@
 
 must not panic
 
+import ./forecast { is_near }
 import ./laser { Laser, Period }
 import ./mast { Strike }
 import ./trail { Trail, is_past_gap }
@@ -47,6 +49,9 @@ pub fn Strangers.watch(edit self, beat: Beat, now: Time) {
   @watch_ends = now + watched_rotations * beat.period
 }
 
+// Call this for a stranger that has no trail.
+pub fn Strangers.add_untracked(edit self, now: Time) { @untracked_at = now }
+
 // Takes each strike while there's no lock, and returns whether it may be a stranger's.
 pub fn Strangers.offer(edit self, laser: Laser, strike: Strike) -> Bool {
   claim if (old self).rules_out(laser, strike.at) { result }
@@ -58,7 +63,7 @@ pub fn Strangers.offer(edit self, laser: Laser, strike: Strike) -> Bool {
 
   @drop_ended(beat.period, strike.at)
   var is_followed = false
-  if @best_trail(laser, beat.period, strike) is some(trail) {
+  if @best_trail(laser, beat, strike) is some(trail) {
     is_exact = trail.fit(laser, strike) is :exact
     next = @follow(laser, beat.period, trail, strike)
     if is_exact or next.is_confirmed { is_strange = true }
@@ -113,10 +118,11 @@ fn Strangers.is_faster_stranger(self, laser: Laser, ours: Period, strike: Strike
 }
 
 // A light strikes once in a rotation, so a trail that has had its strike can't take another.
-fn Strangers.best_trail(self, laser: Laser, ours: Period, strike: Strike) -> Trail? {
+fn Strangers.best_trail(self, laser: Laser, beat: Beat, strike: Strike) -> Trail? {
   var best: Trail? = none
   for trail in @trails[..@count] {
-    if trail.rotations_to(strike) < 1 or not trail.expects(laser, ours, strike) { continue }
+    if trail.rotations_to(strike) < 1 or not trail.expects(laser, beat.period, strike) { continue }
+    if beat.is_ours_again(laser, trail, strike) { continue }
     if best is some(other) and other.rank(laser, strike) <= trail.rank(laser, strike) { continue }
     best = trail
   }
@@ -141,7 +147,7 @@ fn Strangers.follow(edit self, laser: Laser, ours: Period, trail: Trail, strike:
   next
 }
 
-fn Strangers.add(edit self, trail: Trail) {
+pub fn Strangers.add(edit self, trail: Trail) {
   if @count == capacity {
     @untracked_at = trail.last.at
   } else {
@@ -166,6 +172,19 @@ fn Strangers.drop_where(edit self, is_unwanted: fn(Trail) -> Bool) {
   @count = kept
 }
 
-fn Beat.has(self, laser: Laser, at: Time) -> Bool {
-  (at - @origin + laser.window_us).floor_mod(@period) <= 2 * laser.window_us
+fn Beat.has(self, laser: Laser, at: Time) -> Bool { @error(at) <= laser.window_us }
+
+// A rival's trail runs close to our beat, and would go on through our own strikes if the rival were
+// hidden as ours came back. So it's kept from those that are plainly ours, by height or by timing.
+fn Beat.is_ours_again(self, laser: Laser, trail: Trail, strike: Strike) -> Bool {
+  ours = trail.rival_of else return false
+  if trail.is_alike(laser, strike) { return false }
+  (error, blur) = (@error(strike.at), laser.window_us / 16)
+  (error <= laser.window_us / 4 and is_near(strike.height, ours.height))
+    or (error <= blur and error + blur < trail.error(strike))
+}
+
+fn Beat.error(self, at: Time) -> Int {
+  phase = (at - @origin).floor_mod(@period)
+  min(phase, @period - phase)
 }

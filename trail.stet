@@ -39,10 +39,19 @@ pub type Trail {
   // The trail began with a strike on that light's timing, which didn't fit it. Either that light
   // has changed, or this is another, perhaps ours.
   pub readonly offshoot_of: Time? = none,
+  // If the light was a rival when our laser was lost, this is how ours looked then.
+  pub readonly rival_of: Strike? = none,
 }
 
 pub fn Trail.new(strike: Strike, ours: Period) -> Trail {
   Trail { last: strike, period: ours, light: strike.at }
+}
+
+// A rival's trail, as a stranger's. A confirmed trail keeps everything on its timing from the
+// search, so one that's too dim or bright to pass for ours isn't confirmed until it could.
+pub fn Trail.as_stranger(self, ours: Strike) -> Trail {
+  is_confirmed = @is_confirmed and @last.is_as_bright(ours.brightness)
+  Trail { ..self, is_confirmed, rival_of: ours }
 }
 
 // The strikes that are seen on each side of a gap can each be a rotation away from it.
@@ -107,10 +116,12 @@ pub fn Trail.then(self, laser: Laser, ours: Period, strike: Strike, is_disputed:
   period = @period + @lateness(strike) / (@weight + rotations)
   var next = Trail(strike, min(max(period, laser.shortest_period()), laser.longest_period()))
   next.weight = min(@weight + rotations, memory)
+  next.rival_of = @rival_of
   if @weight == 0 { return next }
 
-  next.is_confirmed =
-    @is_confirmed or (rotations == 1 and looks_like(laser, @last, strike, @period))
+  is_harmless = @rival_of is some(lost) and not strike.is_as_bright(lost.brightness)
+  next.is_confirmed = @is_confirmed
+    or (rotations == 1 and not is_harmless and looks_like(laser, @last, strike, @period))
 
   // A light of another speed has to fit exactly, or ours could join it for good by looking like it.
   is_same_light = match @fit(laser, strike) {
