@@ -31,6 +31,21 @@ test "a rival that's 2% slower doesn't drag the window off our laser" {
   scene.expect_undisturbed(locked_at, end)
 }
 
+test "a light that first enters the window as ours is hidden doesn't keep the blade" {
+  var scene = Scene([ours_without(6_300_000, 6_300_000), theirs])
+  _ = scene.run_until(locked_at)
+  expect scene.run_until(6_602_000) == [:grading]
+  scene.expect_undisturbed(6_602_000, end)
+}
+
+test "nor does it stop the work, if it's 2% slower" {
+  slower = Lamp { ..theirs, period: 102_000, start: 1_980_600 }
+  var scene = Scene([ours_without(2_900_000, 2_900_000), slower])
+  _ = scene.run_until(locked_at)
+  expect scene.run_until(3_202_000) == [:grading]
+  scene.expect_undisturbed(3_202_000, end)
+}
+
 test "a rival that's on our beat when the beam is lost isn't taken up" {
   var scene = Scene([ours_without(6_600_000, 15_900_000), Lamp { ..theirs, cells: [24] }])
   scene.expect_undisturbed(locked_at, 6_802_000)
