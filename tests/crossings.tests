@@ -293,3 +293,70 @@ test "a rival isn't taken up after the clock wraps, nor one of too many to follo
   expect scene.run_until(7_000_000) == [:lost(:vanished)]
   scene.expect_ours_by(8_000_000)
 }
+
+test "ours is back in use within three rotations, whatever enters the window as it's missed" {
+  var rng = random.new(each(0..400))
+  jitter_us = 40 * rng.below(2)
+  var lamps = List<Lamp>()
+  for _ in 0..=rng.below(2) {
+    var lamp = Lamp { ..crossing_lamp(edit rng, jitter_us), end: 3_000_000 }
+    if rng.chance(0.3) { lamp.start = 998_500 + rng.below(3_000) }
+    if rng.chance(0.2) {
+      lamp.hidden = [(1_050_000, 1_050_000 + 100_000 * rng.below(10))]
+    }
+
+    lamps.push(lamp)
+  }
+
+  // Dust either hides our strike, or leaves it too dim to use.
+  lamps.push(Lamp { ..ours_without(1_000_000, 1_000_000), end: 3_000_000, jitter_us })
+  if rng.chance(0.3) {
+    lamps.push(Lamp { start: 1_000_000, end: 1_050_000, reading: 700 })
+  }
+
+  var scene = Scene(lamps)
+  _ = scene.run_until(500_000)
+  expect scene.run_until(1_302_000) == [:grading]
+  scene.expect_undisturbed(1_302_000, 3_000_000)
+}
+
+test "ours isn't given up for a light that enters the window just as the mast is jolted" {
+  other = each(theirs, Lamp { ..theirs, start: 6_300_000 + each(-700, 500), end: 6_350_000 })
+  var scene = Scene([Lamp {}, other], [Jolt { at: 6_250_000, cells: each(-8, -5, -4, 4, 8) }])
+  _ = scene.run_until(locked_at)
+  expect scene.run_until(6_602_000) == [:grading]
+  scene.expect_on_ours(6_602_000, 9_000_000)
+}
+
+test "a jolt and a change of speed together are followed" {
+  (cells, period) = (each(-4, 2), each(98_700, 99_400, 100_600, 101_300))
+  ours = [Lamp { end: 3_000_000 }, Lamp { start: 3_000_000, period, end: 6_000_000 }]
+  var scene = Scene(ours, [Jolt { at: 3_050_000, cells }])
+  scene.expect_on_ours(locked_at, 5_000_000)
+  expect scene.driver.beam_height() == 8_000 * cells
+}
+
+// The blade moves here, so ours isn't back at the height where it was last seen.
+test "the blade keeps to our plane through ten crossings in dust, while the machine pitches" {
+  var job = Rig(each(0..3), Config { ..tuned, laser: Laser { max_missed: 6 } })
+  _ = job.run(2s)
+  drift = each(-2_000, -800, 800, 2_000)
+  job.site.strays.push(Light { period_us: 101_200 + drift, offset_mm: each(-20.0, 30.0) })
+  job.site.is_driving = true
+  for _ in 0..10 {
+    // Ours is hidden in the rotation in which the other is first in the window.
+    while not job.is_about_to_cross() { _ = job.run(1ms) }
+    job.site.laser.dropout = 1.0
+    _ = job.run(50ms)
+    job.site.laser.dropout = 0.0
+    _ = job.run(1s)
+    expect job.run(1s).worst_mm < 9.0 and job.driver.status() == :grading
+  }
+}
+
+fn Rig.is_about_to_cross(self) -> Bool {
+  window = @driver.window() else panic("no lock")
+  other = @site.strays.last() else panic("no other laser")
+  next = @site.now + (other.delay_us - @site.now).floor_mod(other.period_us)
+  next - @site.now < 10_000 and window.opens - 40 <= next <= window.closes
+}
