@@ -2,7 +2,7 @@
 
 must not panic
 
-import ./laser { Laser, Period }
+import ./laser { Laser, Period, Rotations }
 import ./mast { Strike }
 import ./units { Brightness, Micros }
 
@@ -11,18 +11,17 @@ const apart_um = 15_000
 
 type Due = Int where -(1 << 61) <= it <= 1 << 61
 type Level = Int where -(1 << 44) <= it <= 1 << 44
-pub type Span = Int where 1 <= it <= 4_000
 
 pub data Forecast {
   due: Due,
-  // Where it will strike if the mast keeps its course, and where if that was a jolt and has
-  // stopped.
+  // Where it will strike if the mast keeps its course.
   height: Level,
-  settled_height: Level,
+  // Where the rivals are measured from. This takes a jolt to have stopped, and they can correct it.
+  placed_height: Level,
   brightness: Brightness,
   period: Period,
   // How many rotations this is after the strike that it's reckoned from.
-  rotations: Span,
+  rotations: Rotations,
   // Two timings can't be told apart if they're closer than this.
   blur_us: Micros,
 }
@@ -37,7 +36,11 @@ pub fn Forecast.is_on_beat(self, laser: Laser, strike: Strike) -> Bool {
   @time_error(strike) <= laser.window_us / 4
 }
 
+pub fn Forecast.is_punctual(self, strike: Strike) -> Bool { @time_error(strike) <= 2 * @blur_us }
+
 pub fn Forecast.is_level(self, strike: Strike) -> Bool { is_near(strike.height, @height) }
+
+pub fn Forecast.is_in_place(self, strike: Strike) -> Bool { is_near(strike.height, @placed_height) }
 
 // How far a strike is from the expected time and height. It's scaled so that the edge of the window
 // counts the same as the edge of the mast's reach.

@@ -2,13 +2,17 @@
 //
 // A strike isn't used when it arrives, since a better one may follow in the same window. The best
 // that isn't a rival's is kept as a candidate, and used when the window closes.
+//
+// A light that has never shared a window with ours can't be told from a jolt, and may steer. So the
+// course from before a jump is kept for a while, and taken up again if our laser is still on it.
 
 must not panic
 
 import ./forecast { Forecast }
-import ./laser { Laser, Period, is_our_speed }
+import ./laser { Laser, Period, Rotations, is_our_speed }
 import ./mast { Mast, Strike }
 import ./rivals { Rivals }
+import ./trail { is_past_gap }
 import ./units { Brightness, Height, Micros, Time }
 
 // The period and the brightness move by this fraction of each new difference.
@@ -31,6 +35,20 @@ pub type Missed = Int where 0 <= it < 1_000
 // Micrometers in one rotation, with up as positive.
 pub type Drift = Int where -200_000_000 <= it <= 200_000_000
 
+// What a lock knows of the light that it follows. These are its fields of the same names.
+data Course {
+  last: Strike,
+  period: Period,
+  brightness: Brightness,
+  drift: Drift,
+  steady_drift: Drift,
+  jitter_us: Micros,
+}
+
+// The course from before a strike that may have been another light's. A later strike is on its beat
+// if it's within `slack_us`.
+data Fallback { course: Course, slack_us: Int }
+
 pub type Lock {
   // The latest strike that was accepted.
   pub readonly last: Strike,
@@ -48,6 +66,7 @@ pub type Lock {
   steady_drift: Drift = 0,
   // Twice the usual error in a strike's timing.
   jitter_us: Micros = 0,
+  fallback: Fallback? = none,
 }
 
 pub fn Lock.new(mast: Mast, strike: Strike, period: Period) -> Lock {
@@ -73,7 +92,7 @@ pub fn Lock.offer(edit self, laser: Laser, strike: Strike) -> Bool {
   @rivals.record(@forecast(laser), strike)
 
   // A rival's strike can show that an earlier one, which was taken for it, is ours.
-  best = @rivals.choose(laser, @forecast(laser))
+  best = @comeback(laser) else @rivals.choose(laser, @forecast(laser))
   if best == @candidate or (best is some(other) and other.at > strike.at) { return false }
   @candidate = best
   best is not none
@@ -89,8 +108,12 @@ pub fn Lock.advance(edit self, laser: Laser, mast: Mast, now: Time) -> Progress 
   if now < @last.at - @period { return :lost }
   if now <= @window(laser).closes { return :no_news }
 
+  if @candidate is some(back) and @comeback(laser) == back { @fall_back(laser, back) }
+  forecast = @forecast(laser)
+  is_beat_struck = @rivals.has_punctual_strike(forecast)
+
   // If a jolt has put our laser where a rival was, its next strike will confirm that.
-  if @rivals.settle(laser, @forecast(laser), @candidate) is some(doubtful) {
+  if @rivals.settle(laser, forecast, @candidate) is some(doubtful) {
     @doubted_height = doubtful.height
   }
 
@@ -99,7 +122,7 @@ pub fn Lock.advance(edit self, laser: Laser, mast: Mast, now: Time) -> Progress 
   if @candidate.take() is some(strike) {
     drift = (strike.height - @last.height) / (@missed + 1)
     if @is_believable(laser, strike) {
-      @accept(laser, strike, drift)
+      @accept(laser, strike, drift, is_beat_struck)
       @exit = exit_of(mast, strike, drift)
       progress = :struck
     } else {
@@ -130,11 +153,20 @@ fn Lock.is_believable(self, laser: Laser, strike: Strike) -> Bool {
   heights.any(height => (strike.height - height).abs() <= laser.reach(@period))
 }
 
-fn Lock.accept(edit self, laser: Laser, strike: Strike, drift: Drift) {
+fn Lock.accept(edit self, laser: Laser, strike: Strike, drift: Drift, is_beat_struck: Bool) {
   lateness = strike.at - @due()
+  var correction = lateness / (@missed + 1) / smoothing
+  if not @has_left_fallback(laser) {
+    @fallback = @fallback_for(laser, strike, is_beat_struck)
+
+    // Until the strike is borne out, the old beat has to stay inside the windows that follow.
+    if @fallback is not none {
+      room = laser.window_us - 2 * @forecast(laser).blur_us - lateness.abs()
+      correction = lateness.sign() * min(correction.abs(), min(room / laser.max_missed, room))
+    }
+  }
 
   // The lock doesn't follow a source out of the laser's tolerance.
-  correction = lateness / (@missed + 1) / smoothing
   @period = min(max(@period + correction, laser.shortest_period()), laser.longest_period())
   if not strike.is_clipped { @brightness += (strike.brightness - @brightness) / smoothing }
   spread = min(2 * lateness.abs(), laser.window_us / 4)
@@ -150,17 +182,90 @@ fn Lock.due(self) -> Int { @last.at + (@missed + 1) * @period }
 
 fn Lock.expected_height(self) -> Int { @last.height + (@missed + 1) * @drift }
 
-fn Lock.forecast(self, laser: Laser) -> Forecast {
-  rotations = @missed + 1
+fn Lock.course(self) -> Course {
+  Course {
+    last: @last,
+    period: @period,
+    brightness: @brightness,
+    drift: @drift,
+    steady_drift: @steady_drift,
+    jitter_us: @jitter_us,
+  }
+}
+
+fn Lock.forecast(self, laser: Laser) -> Forecast { @course().forecast(laser, @missed + 1) }
+
+// The fallback that's needed if a strike is accepted.
+fn Lock.fallback_for(self, laser: Laser, strike: Strike, is_beat_struck: Bool) -> Fallback? {
+  forecast = @forecast(laser)
+
+  // After a jolt, another light can be the better match while ours is right on its beat. Ours is a
+  // rival then, so it has to stay that punctual to be taken back.
+  if is_beat_struck and forecast.time_error(strike) > 4 * forecast.blur_us {
+    return Fallback { course: @course(), slack_us: 2 * forecast.blur_us }
+  }
+
+  // A strike that undoes the last jump isn't another one.
+  is_undone = @fallback is some(fallback)
+    and (strike.height - fallback.course.last.height).abs() < (strike.height - @last.height).abs()
+  if forecast.is_level(strike) or is_undone { return none }
+  Fallback { course: @course(), slack_us: laser.window_us / 4 }
+}
+
+// Whether the light that's being followed is off the fallback's beat, which no jolt would explain.
+fn Lock.has_left_fallback(self, laser: Laser) -> Bool {
+  fallback = @fallback else return false
+  former = fallback.course.forecast_near(laser, @last.at) else return false
+  former.time_error(@last) > fallback.slack_us
+}
+
+// The strike in the open window, if any, which shows that ours is still on the fallback's course.
+fn Lock.comeback(self, laser: Laser) -> Strike? {
+  Fallback { course, slack_us } = try @fallback
+  former = try course.forecast_near(laser, @due())
+  var rivals = copy @rivals
+  rivals.forget_after(course.last.at + course.period / 2)
+  strike = try rivals.choose(laser, former, slack_us)
+  reach = former.rotations * laser.reach(former.period)
+  if (strike.height - former.height).abs() > reach { return none }
+  if @has_left_fallback(laser) { return strike }
+
+  // A jump that kept to our beat was a jolt, unless there are now two lights to choose from.
+  followed = try @rivals.choose(laser, @forecast(laser))
+  is_as_punctual = former.time_error(strike) <= former.time_error(followed) + former.blur_us
+  if strike != followed and is_as_punctual { strike } else { none }
+}
+
+// Goes back to the fallback's course, as if the rotations since then had been missed.
+fn Lock.fall_back(edit self, laser: Laser, back: Strike) {
+  Fallback { course, .. } = @fallback.take() else return
+  former = course.forecast_near(laser, @due()) else return
+  @rivals.forget_after(course.last.at + course.period / 2)
+  (@last, @period, @brightness) = (course.last, course.period, course.brightness)
+  (@drift, @steady_drift, @jitter_us) = (course.drift, course.steady_drift, course.jitter_us)
+  @missed = former.rotations - 1
+
+  // Its height has been checked already.
+  @doubted_height = back.height
+}
+
+fn Course.forecast(self, laser: Laser, rotations: Rotations) -> Forecast {
   Forecast {
-    due: @due(),
-    height: @expected_height(),
-    settled_height: @last.height + rotations * @steady_drift,
+    due: @last.at + rotations * @period,
+    height: @last.height + rotations * @drift,
+    placed_height: @last.height + rotations * @steady_drift,
     brightness: @brightness,
     period: @period,
     rotations,
     blur_us: max(@jitter_us, laser.window_us / 32),
   }
+}
+
+// The forecast for the rotation nearest to a time, unless the course is too old by then.
+fn Course.forecast_near(self, laser: Laser, at: Int) -> Forecast? {
+  time = try Time.of(at)
+  if is_past_gap(@last.at, @period, time) { return none }
+  @forecast(laser, try Rotations.of((time - @last.at + @period / 2) / @period))
 }
 
 fn exit_of(mast: Mast, strike: Strike, drift: Drift) -> Exit {

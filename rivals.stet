@@ -21,7 +21,7 @@ type Offset = Int where -200_000_000 <= it <= 200_000_000
 type Index = Int where 0 <= it < capacity
 
 // `offset` is how far above our laser it struck, when both were last seen.
-data Rival { trail: Trail, offset: Offset }
+data Rival { trail: Trail, offset: Offset, since: Time }
 
 // The rival that made each of a window's strikes, if any did.
 type Owners = [Index?; strike_capacity]
@@ -42,7 +42,7 @@ pub type Rivals {
 pub fn Rivals.new() -> Rivals {
   blank = Strike { at: 0, height: 0, brightness: 0 }
   Rivals {
-    rivals: [Rival { trail: Trail(blank, 1_000), offset: 0 }; capacity],
+    rivals: [Rival { trail: Trail(blank, 1_000), offset: 0, since: 0 }; capacity],
     strikes: [blank; strike_capacity],
   }
 }
@@ -59,11 +59,13 @@ pub fn Rivals.record(edit self, ours: Forecast, strike: Strike) {
 }
 
 // The best match for our laser among the window's strikes that could be it, and are no rival's.
-pub fn Rivals.choose(self, laser: Laser, ours: Forecast) -> Strike? {
+// With `slack_us`, it also has to be that near our beat.
+pub fn Rivals.choose(self, laser: Laser, ours: Forecast, slack_us: Int? = none) -> Strike? {
   owners = @owners(laser, @place(laser, ours))
   var best: Strike? = none
   for i, strike in @strikes[..@strike_count] {
     if owners[i] is not none or not strike.is_as_bright(ours.brightness) { continue }
+    if slack_us is some(slack) and ours.time_error(strike) > slack { continue }
 
     // A rival with no trail could be any strike that isn't at our height.
     if @untracked_at is not none and not ours.is_level(strike) { continue }
@@ -102,14 +104,18 @@ pub fn Rivals.settle(edit self, laser: Laser, ours: Forecast, chosen: Strike?) -
 
 pub fn Rivals.drop_ended(edit self, ours: Period, now: Time) {
   if @untracked_at is some(at) and is_past_gap(at, ours, now) { @untracked_at = none }
-  var kept = 0
-  for i in 0..@count {
-    if @rivals[i].trail.has_ended(now) { continue }
-    @rivals[kept] = @rivals[i]
-    kept += 1
-  }
+  @drop_where(rival => rival.trail.has_ended(now))
+}
 
-  @count = kept
+// Forgets the rivals that were found after the given time, beside a light that wasn't ours.
+pub fn Rivals.forget_after(edit self, time: Int) {
+  @drop_where(rival => rival.since > time)
+  @shown_height = none
+}
+
+// Whether any light has struck in the open window right on our beat.
+pub fn Rivals.has_punctual_strike(self, ours: Forecast) -> Bool {
+  @strikes[..@strike_count].any(strike => ours.is_punctual(strike))
 }
 
 // Makes each rival a stranger, when our laser is lost. `ours` is how that last looked.
@@ -134,22 +140,26 @@ fn Rivals.follow_beside(
   strike: Strike,
   own: Strike,
 ) {
+  // Dust can leave our own strike too dim to be chosen.
+  is_dimmed = not strike.is_as_bright(ours.brightness)
+  if owner is none and is_dimmed and ours.is_level(strike) and ours.is_punctual(strike) { return }
+
   offset = strike.height - own.height
   if owner is some(i) and @rivals[i].is_on_time(laser, strike) {
-    is_level = @rivals[i].is_level(ours, strike)
+    is_in_place = @rivals[i].is_in_place(ours, strike)
     trail = @rivals[i].trail.then(laser, ours.period, strike, is_disputed: true)
-    @rivals[i] = Rival { trail, offset }
-    if is_level { return }
+    @rivals[i] = Rival { ..@rivals[i], trail, offset }
+    if is_in_place { return }
   }
 
   // Even if a rival owns it, a poor fit may be another light, seen while that one was hidden.
-  @add(Rival { trail: Trail(strike, ours.period), offset })
+  @add(Rival { trail: Trail(strike, ours.period), offset, since: strike.at })
 }
 
 // Follows a rival's strike in a window that our laser missed.
 fn Rivals.follow_alone(edit self, laser: Laser, ours: Forecast, owner: Index, strike: Strike) {
   rival = @rivals[owner]
-  if rival.is_level(ours, strike) { @shown_height = Height.of(strike.height - rival.offset) }
+  if rival.is_in_place(ours, strike) { @shown_height = Height.of(strike.height - rival.offset) }
   if not rival.is_on_time(laser, strike) {
     @add(Rival { ..rival, trail: Trail(strike, ours.period) })
     return
@@ -169,17 +179,28 @@ fn Rivals.add(edit self, rival: Rival) {
   }
 }
 
+fn Rivals.drop_where(edit self, is_unwanted: fn(Rival) -> Bool) {
+  var kept = 0
+  for i in 0..@count {
+    if is_unwanted(@rivals[i]) { continue }
+    @rivals[kept] = @rivals[i]
+    kept += 1
+  }
+
+  @count = kept
+}
+
 // The forecast, at the height where the lights as a whole put our laser. A jolt moves them all
 // together, so it's believed if a strike on our beat has rivals at their usual distances from it.
 fn Rivals.place(self, laser: Laser, ours: Forecast) -> Forecast {
-  var best = Forecast { ..ours, height: @shown_height else ours.settled_height }
+  var best = Forecast { ..ours, placed_height: @shown_height else ours.placed_height }
   var most = max(@lights_in_place(laser, best), 1)
   strikes = @strikes[..@strike_count]
   for strike in strikes {
     error = ours.time_error(strike)
     is_outdone = strikes.any(other => ours.time_error(other) + 2 * ours.blur_us < error)
     if is_outdone or not ours.is_on_beat(laser, strike) { continue }
-    jolted = Forecast { ..ours, height: strike.height }
+    jolted = Forecast { ..ours, placed_height: strike.height }
     in_place = @lights_in_place(laser, jolted)
     if in_place > most { (best, most) = (jolted, in_place) }
   }
@@ -190,16 +211,16 @@ fn Rivals.place(self, laser: Laser, ours: Forecast) -> Forecast {
 fn Rivals.lights_in_place(self, laser: Laser, ours: Forecast) -> Int {
   strikes = @strikes[..@strike_count]
   rivals_in_place = strikes.count(strike => {
-    not ours.is_level(strike) and @rivals[..@count].any(rival => {
+    not ours.is_in_place(strike) and @rivals[..@count].any(rival => {
       // A light that was seen only once, a while ago, could match by chance.
-      rival.is_level(ours, strike)
+      rival.is_in_place(ours, strike)
         and (rival.trail.weight > 0 or rival.trail.rotations_to(strike) == 1)
         and rival.is_on_time(laser, strike)
         and rival.may_own(laser, ours, strike)
     })
   })
 
-  rivals_in_place + Int(strikes.any(strike => ours.is_level(strike)))
+  rivals_in_place + Int(strikes.any(strike => ours.is_in_place(strike)))
 }
 
 // Pairs rivals with strikes, closest match first.
@@ -233,12 +254,12 @@ fn Rival.may_own(self, laser: Laser, ours: Forecast, strike: Strike) -> Bool {
   (error, error_as_ours, blur) = (@trail.error(strike), ours.time_error(strike), ours.blur_us)
 
   // At our height, it has to be right on the rival's timing, and clearly off our beat.
-  if ours.is_level(strike) {
+  if ours.is_in_place(strike) {
     return @trail.weight > 0 and error <= 2 * blur and error + blur * ours.rotations < error_as_ours
   }
 
   // Elsewhere on our side, the nearer timing wins. A tie goes to a rival that's well known.
-  above_ours = strike.height - ours.height
+  above_ours = strike.height - ours.placed_height
   if above_ours.abs() <= (above_ours - @offset).abs() {
     doubt = if @trail.is_confirmed { blur } else { -blur }
     return error <= laser.window_us / 4 and error <= error_as_ours + doubt
@@ -246,7 +267,10 @@ fn Rival.may_own(self, laser: Laser, ours: Forecast, strike: Strike) -> Bool {
 
   // On the rival's side, it has to be clearly nearer our beat to be ours. But one strike gives no
   // period, so the next could come anywhere in the window.
-  if @trail.weight == 0 { return @is_level(ours, strike) or error_as_ours > 4 * blur }
+  if @trail.weight == 0 {
+    return error_as_ours > 4 * blur or (@is_in_place(ours, strike) and not ours.is_level(strike))
+  }
+
   doubt = blur * (1 + Int(@trail.is_confirmed) + rotations / @trail.weight)
   error <= min(error_as_ours, laser.window_us) + doubt
 }
@@ -255,13 +279,13 @@ fn Rival.may_own(self, laser: Laser, ours: Forecast, strike: Strike) -> Bool {
 fn Rival.mismatch(self, laser: Laser, ours: Forecast, strike: Strike) -> Int {
   (error, penalty) = (@trail.error(strike), laser.window_us / 8)
   timing = if @trail.weight > 0 { error } else { penalty + error / 16 }
-  if @is_level(ours, strike) { timing } else { timing + penalty }
+  if @is_in_place(ours, strike) { timing } else { timing + penalty }
 }
 
 fn Rival.is_on_time(self, laser: Laser, strike: Strike) -> Bool {
   @trail.weight == 0 or @trail.error(strike) <= laser.window_us / 4
 }
 
-fn Rival.is_level(self, ours: Forecast, strike: Strike) -> Bool {
-  is_near(strike.height, ours.height + @offset)
+fn Rival.is_in_place(self, ours: Forecast, strike: Strike) -> Bool {
+  is_near(strike.height, ours.placed_height + @offset)
 }

@@ -337,7 +337,7 @@ test "a jolt and a change of speed together are followed" {
 }
 
 // The blade moves here, so ours isn't back at the height where it was last seen.
-test "the blade keeps to our plane through ten crossings in dust, while the machine pitches" {
+test "the blade keeps to our plane through ten such crossings, while the machine pitches" {
   var job = Rig(each(0..3), Config { ..tuned, laser: Laser { max_missed: 6 } })
   _ = job.run(2s)
   drift = each(-2_000, -800, 800, 2_000)
@@ -349,8 +349,14 @@ test "the blade keeps to our plane through ten crossings in dust, while the mach
     job.site.laser.dropout = 1.0
     _ = job.run(50ms)
     job.site.laser.dropout = 0.0
-    _ = job.run(1s)
-    expect job.run(1s).worst_mm < 9.0 and job.driver.status() == :grading
+    _ = job.run(273ms)
+
+    // Just after each strike, the driver's beam is where our plane meets the mast.
+    for _ in 0..15 {
+      height = job.driver.beam_height() else panic("no lock")
+      expect (F64(height) / 1_000.0 + job.site.blade_mm()).abs() < 7.5
+      _ = job.run(101ms)
+    }
   }
 }
 
