@@ -38,6 +38,8 @@ pub fn Forecast.is_on_beat(self, laser: Laser, strike: Strike) -> Bool {
 
 pub fn Forecast.is_punctual(self, strike: Strike) -> Bool { @time_error(strike) <= 2 * @blur_us }
 
+pub fn Forecast.is_mistimed(self, strike: Strike) -> Bool { @time_error(strike) > 4 * @blur_us }
+
 pub fn Forecast.is_level(self, strike: Strike) -> Bool { is_near(strike.height, @height) }
 
 pub fn Forecast.is_in_place(self, strike: Strike) -> Bool { is_near(strike.height, @placed_height) }

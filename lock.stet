@@ -156,7 +156,7 @@ fn Lock.is_believable(self, laser: Laser, strike: Strike) -> Bool {
 fn Lock.accept(edit self, laser: Laser, strike: Strike, drift: Drift, is_beat_struck: Bool) {
   lateness = strike.at - @due()
   var correction = lateness / (@missed + 1) / smoothing
-  if not @has_left_fallback(laser) {
+  if @departure(laser) is none {
     @fallback = @fallback_for(laser, strike, is_beat_struck)
 
     // Until the strike is borne out, the old beat has to stay inside the windows that follow.
@@ -195,50 +195,60 @@ fn Lock.course(self) -> Course {
 
 fn Lock.forecast(self, laser: Laser) -> Forecast { @course().forecast(laser, @missed + 1) }
 
-// The fallback that's needed if a strike is accepted.
+// The course to keep if a strike is accepted, in case that's another light's.
 fn Lock.fallback_for(self, laser: Laser, strike: Strike, is_beat_struck: Bool) -> Fallback? {
   forecast = @forecast(laser)
 
   // After a jolt, another light can be the better match while ours is right on its beat. Ours is a
   // rival then, so it has to stay that punctual to be taken back.
-  if is_beat_struck and forecast.time_error(strike) > 4 * forecast.blur_us {
+  if is_beat_struck and forecast.is_mistimed(strike) {
     return Fallback { course: @course(), slack_us: 2 * forecast.blur_us }
   }
 
-  // A strike that undoes the last jump isn't another one.
-  is_undone = @fallback is some(fallback)
-    and (strike.height - fallback.course.last.height).abs() < (strike.height - @last.height).abs()
-  if forecast.is_level(strike) or is_undone { return none }
+  // A punctual strike that leads back to the fallback's course isn't another jump.
+  if @fallback is some(Fallback { course, .. }) and not forecast.is_mistimed(strike) {
+    if (strike.height - course.last.height).abs() <= (strike.height - @last.height).abs() {
+      return none
+    }
+  }
+
+  if forecast.is_level(strike) { return none }
   Fallback { course: @course(), slack_us: laser.window_us / 4 }
 }
 
-// Whether the light that's being followed is off the fallback's beat, which no jolt would explain.
-fn Lock.has_left_fallback(self, laser: Laser) -> Bool {
-  fallback = @fallback else return false
-  former = fallback.course.forecast_near(laser, @last.at) else return false
-  former.time_error(@last) > fallback.slack_us
+// How far the light that's being followed is off the fallback's beat, if it's further than a jolt
+// would explain.
+fn Lock.departure(self, laser: Laser) -> Int? {
+  former = try (try @fallback).course.forecast_near(laser, @last.at)
+  if former.is_mistimed(@last) { former.time_error(@last) } else { none }
 }
 
 // The strike in the open window, if any, which shows that ours is still on the fallback's course.
 fn Lock.comeback(self, laser: Laser) -> Strike? {
   Fallback { course, slack_us } = try @fallback
   former = try course.forecast_near(laser, @due())
-  var rivals = copy @rivals
-  rivals.forget_after(course.last.at + course.period / 2)
-  strike = try rivals.choose(laser, former, slack_us)
-  reach = former.rotations * laser.reach(former.period)
-  if (strike.height - former.height).abs() > reach { return none }
-  if @has_left_fallback(laser) { return strike }
+  strike = if @departure(laser) is some(departure) {
+    // On that course, it's the light being followed that's a rival.
+    var rivals = copy @rivals
+    rivals.forget_after(course.last.at + course.period / 2)
+    rivals.add_beside(@last, course.last, course.period)
+    try rivals.choose(laser, former, min(slack_us, departure / 2))
+  } else {
+    // A jump that kept to our beat was a jolt, unless there are now two lights to choose from.
+    followed = try @rivals.choose(laser, @forecast(laser))
+    other =
+      try @rivals.choose(laser, former, min(slack_us, former.time_error(followed) + former.blur_us))
+    if other == followed { return none }
+    other
+  }
 
-  // A jump that kept to our beat was a jolt, unless there are now two lights to choose from.
-  followed = try @rivals.choose(laser, @forecast(laser))
-  is_as_punctual = former.time_error(strike) <= former.time_error(followed) + former.blur_us
-  if strike != followed and is_as_punctual { strike } else { none }
+  reach = former.rotations * laser.reach(former.period)
+  if (strike.height - former.height).abs() <= reach { strike } else { none }
 }
 
 // Goes back to the fallback's course, as if the rotations since then had been missed.
 fn Lock.fall_back(edit self, laser: Laser, back: Strike) {
-  Fallback { course, .. } = @fallback.take() else return
+  Fallback { course, .. } = @fallback else return
   former = course.forecast_near(laser, @due()) else return
   @rivals.forget_after(course.last.at + course.period / 2)
   (@last, @period, @brightness) = (course.last, course.period, course.brightness)

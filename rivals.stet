@@ -102,6 +102,11 @@ pub fn Rivals.settle(edit self, laser: Laser, ours: Forecast, chosen: Strike?) -
   doubtful
 }
 
+// Makes a rival of a strike's light. `own` is our laser's strike, at about the same time.
+pub fn Rivals.add_beside(edit self, strike: Strike, own: Strike, ours: Period) {
+  @add(Rival { trail: Trail(strike, ours), offset: strike.height - own.height, since: strike.at })
+}
+
 pub fn Rivals.drop_ended(edit self, ours: Period, now: Time) {
   if @untracked_at is some(at) and is_past_gap(at, ours, now) { @untracked_at = none }
   @drop_where(rival => rival.trail.has_ended(now))
@@ -144,16 +149,15 @@ fn Rivals.follow_beside(
   is_dimmed = not strike.is_as_bright(ours.brightness)
   if owner is none and is_dimmed and ours.is_level(strike) and ours.is_punctual(strike) { return }
 
-  offset = strike.height - own.height
   if owner is some(i) and @rivals[i].is_on_time(laser, strike) {
     is_in_place = @rivals[i].is_in_place(ours, strike)
     trail = @rivals[i].trail.then(laser, ours.period, strike, is_disputed: true)
-    @rivals[i] = Rival { ..@rivals[i], trail, offset }
+    @rivals[i] = Rival { ..@rivals[i], trail, offset: strike.height - own.height }
     if is_in_place { return }
   }
 
   // Even if a rival owns it, a poor fit may be another light, seen while that one was hidden.
-  @add(Rival { trail: Trail(strike, ours.period), offset, since: strike.at })
+  @add_beside(strike, own, ours.period)
 }
 
 // Follows a rival's strike in a window that our laser missed.
@@ -200,7 +204,7 @@ fn Rivals.place(self, laser: Laser, ours: Forecast) -> Forecast {
     error = ours.time_error(strike)
     is_outdone = strikes.any(other => ours.time_error(other) + 2 * ours.blur_us < error)
     if is_outdone or not ours.is_on_beat(laser, strike) { continue }
-    jolted = Forecast { ..ours, placed_height: strike.height }
+    jolted = Forecast { ..ours, height: strike.height, placed_height: strike.height }
     in_place = @lights_in_place(laser, jolted)
     if in_place > most { (best, most) = (jolted, in_place) }
   }
@@ -268,7 +272,7 @@ fn Rival.may_own(self, laser: Laser, ours: Forecast, strike: Strike) -> Bool {
   // On the rival's side, it has to be clearly nearer our beat to be ours. But one strike gives no
   // period, so the next could come anywhere in the window.
   if @trail.weight == 0 {
-    return error_as_ours > 4 * blur or (@is_in_place(ours, strike) and not ours.is_level(strike))
+    return ours.is_mistimed(strike) or (@is_in_place(ours, strike) and not ours.is_level(strike))
   }
 
   doubt = blur * (1 + Int(@trail.is_confirmed) + rotations / @trail.weight)

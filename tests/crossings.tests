@@ -261,7 +261,7 @@ test "ours is taken up again if a block hides the rival too, or the rival has go
 }
 
 test "a light that passed through the window once doesn't hold ours up after a block" {
-  stray = Lamp { ..theirs, start: 1_900_000 + each(-1_400, -300, 100, 700), end: 1_950_000 }
+  stray = Lamp { ..theirs, start: 1_900_000 + each(-1_400, -300, 40, 100, 700), end: 1_950_000 }
   back = 100_000 * each(23..32)
   var scene = Scene([ours_back_at(back), stray], [Jolt { at: 2_100_000, cells: each(-3, 0, 1) }])
   _ = scene.run_until(back + 1_000_000)
@@ -326,6 +326,14 @@ test "ours isn't given up for a light that enters the window just as the mast is
   _ = scene.run_until(locked_at)
   expect scene.run_until(6_602_000) == [:grading]
   scene.expect_on_ours(6_602_000, 9_000_000)
+}
+
+test "ours is told from such a light by their distance apart, once the blade has moved" {
+  period = each(100_500, 101_000)
+  other = Lamp { ..theirs, start: 2_999_030, period }
+  moved = Jolt { at: 3_050_000, cells: -3 }
+  var scene = Scene([ours_without(3_000_000, 3_000_000), other], [moved])
+  scene.expect_on_ours(3_102_000, 5_000_000)
 }
 
 test "a jolt and a change of speed together are followed" {
