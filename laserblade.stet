@@ -189,6 +189,11 @@ pub fn Driver.tick(edit self, now: Time) -> Currents {
       and @strangers.watch_ends == now + 3 * final.period
   }
 
+  // It also makes a stranger of every rival.
+  claim if old @beam is :locked(_) and @beam is :lost(final) {
+    final.rivals.are_all_in(@strangers, final.likeness())
+  }
+
   claim if old @beam is :lost(before) { result.are_off() and @status() == :lost(before.exit) }
 
   if now < @ticked_at - @config.laser.window_us / 2 { @strangers.lose_track(@ticked_at, now) }
@@ -204,8 +209,7 @@ fn Driver.demand(edit self, now: Time) -> Demand? {
     // If it's the clock that has gone back, the beat goes back with it.
     origin = lock.last.at - max(@ticked_at - now, 0)
     @strangers.watch(Beat { origin, period: lock.period }, now)
-    ours = mast.Strike { ..lock.last, brightness: lock.brightness }
-    lock.rivals.hand_over(edit @strangers, ours, now)
+    lock.rivals.hand_over(edit @strangers, lock.likeness(), now)
     @beam = :lost(lock)
     @learner.interrupt()
     return none

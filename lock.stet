@@ -77,6 +77,15 @@ pub spec fn Lock.fits(self, laser: Laser) -> Bool {
   @missed < laser.max_missed and laser.shortest_period() <= @period <= laser.longest_period()
 }
 
+// For claims: the strike is the first in its window, and just where and when a rival is due. The
+// last strike that steered was no jump, so there's no doubt which light is ours.
+pub spec fn Lock.is_lone_rival(self, laser: Laser, strike: Strike) -> Bool {
+  @candidate is none
+    and @fallback is none
+    and @rivals.is_window_empty()
+    and @rivals.is_due(@forecast(laser), strike)
+}
+
 pub fn Lock.window(self, laser: Laser) -> Window {
   Window { opens: @due() - laser.window_us, closes: @due() + laser.window_us }
 }
@@ -88,6 +97,8 @@ pub fn Window.has(self, at: Time) -> Bool { @opens <= at <= @closes }
 // far.
 pub fn Lock.offer(edit self, laser: Laser, strike: Strike) -> Bool {
   proved require @window(laser).has(strike.at)
+
+  claim if (old self).is_lone_rival(laser, strike) { not result and @candidate is none }
 
   @rivals.record(@forecast(laser), strike)
 
@@ -104,11 +115,19 @@ pub fn Lock.advance(edit self, laser: Laser, mast: Mast, now: Time) -> Progress 
     @fits(laser) and now - @last.at <= laser.max_missed * @period + laser.window_us
   }
 
+  // A window with no candidate, whatever else struck in it, moves nothing and says nothing of the
+  // exit.
+  claim if old @candidate is none {
+    result is not :struck
+      and (@last, @period, @drift, @exit) == (old @last, old @period, old @drift, old @exit)
+  }
+
   // If the clock has wrapped or been reset, no window would close, and a valve would stay open.
   if now < @last.at - @period { return :lost }
   if now <= @window(laser).closes { return :no_news }
 
-  if @candidate is some(back) and @comeback(laser) == back { @fall_back(laser, back) }
+  is_back = @candidate is not none and @comeback(laser) == @candidate
+  if is_back { @fall_back(laser) }
   forecast = @forecast(laser)
   is_beat_struck = @rivals.has_punctual_strike(forecast)
 
@@ -121,7 +140,7 @@ pub fn Lock.advance(edit self, laser: Laser, mast: Mast, now: Time) -> Progress 
   var progress = Progress.no_news
   if @candidate.take() is some(strike) {
     drift = (strike.height - @last.height) / (@missed + 1)
-    if @is_believable(laser, strike) {
+    if is_back or @is_believable(laser, strike) {
       @accept(laser, strike, drift, is_beat_struck)
       @exit = exit_of(mast, strike, drift)
       progress = :struck
@@ -140,6 +159,9 @@ pub fn Lock.advance(edit self, laser: Laser, mast: Mast, now: Time) -> Progress 
   @missed = missed
   progress
 }
+
+// The last strike, at the laser's usual brightness.
+pub fn Lock.likeness(self) -> Strike { Strike { ..@last, brightness: @brightness } }
 
 // Whether a train that was found after this lock was lost is the same laser.
 pub fn Lock.recognizes(self, strike: Strike, period: Period) -> Bool {
@@ -247,16 +269,13 @@ fn Lock.comeback(self, laser: Laser) -> Strike? {
 }
 
 // Goes back to the fallback's course, as if the rotations since then had been missed.
-fn Lock.fall_back(edit self, laser: Laser, back: Strike) {
+fn Lock.fall_back(edit self, laser: Laser) {
   Fallback { course, .. } = @fallback else return
   former = course.forecast_near(laser, @due()) else return
   @rivals.forget_after(course.last.at + course.period / 2)
   (@last, @period, @brightness) = (course.last, course.period, course.brightness)
   (@drift, @steady_drift, @jitter_us) = (course.drift, course.steady_drift, course.jitter_us)
   @missed = former.rotations - 1
-
-  // Its height has been checked already.
-  @doubted_height = back.height
 }
 
 fn Course.forecast(self, laser: Laser, rotations: Rotations) -> Forecast {

@@ -47,6 +47,28 @@ pub fn Rivals.new() -> Rivals {
   }
 }
 
+pub spec fn Rivals.is_window_empty(self) -> Bool { @strike_count == 0 }
+
+// For claims: a rival with a known period, 15 mm or more from ours, is due at this time and height.
+pub spec fn Rivals.is_due(self, ours: Forecast, strike: Strike) -> Bool {
+  any i in 0..@count {
+    @rivals[i].is_due(ours.blur_us, @shown_height else ours.placed_height, strike)
+  }
+}
+
+pub spec fn Rivals.are_all_in(self, strangers: Strangers, ours: Strike) -> Bool {
+  every i in 0..@count { strangers.knows(@rivals[i].trail.as_stranger(ours)) }
+}
+
+spec fn Rival.is_due(self, blur_us: Int, our_height: Int, strike: Strike) -> Bool {
+  @trail.weight > 0
+    and @trail.rotations_to(strike) >= 1
+    and strike.at - @trail.last.at <= 1_000_000
+    and @trail.error(strike) <= blur_us
+    and @offset.abs() >= 15_000
+    and (strike.height - our_height - @offset).abs() < 7_500
+}
+
 // Takes each strike in the open window.
 pub fn Rivals.record(edit self, ours: Forecast, strike: Strike) {
   if @strike_count < strike_capacity {
@@ -61,6 +83,8 @@ pub fn Rivals.record(edit self, ours: Forecast, strike: Strike) {
 // The best match for our laser among the window's strikes that could be it, and are no rival's.
 // With `slack_us`, it also has to be that near our beat.
 pub fn Rivals.choose(self, laser: Laser, ours: Forecast, slack_us: Int? = none) -> Strike? {
+  claim if @strike_count == 1 and @is_due(ours, @strikes[0]) { result is none }
+
   owners = @owners(laser, @place(laser, ours))
   var best: Strike? = none
   for i, strike in @strikes[..@strike_count] {
@@ -125,8 +149,13 @@ pub fn Rivals.has_punctual_strike(self, ours: Forecast) -> Bool {
 
 // Makes each rival a stranger, when our laser is lost. `ours` is how that last looked.
 pub fn Rivals.hand_over(self, edit strangers: Strangers, ours: Strike, now: Time) {
+  claim strangers.beat == old strangers.beat and strangers.watch_ends == old strangers.watch_ends
+  claim @are_all_in(strangers, ours)
+
   if @untracked_at is not none { strangers.add_untracked(now) }
-  for rival in @rivals[..@count] {
+  for i, rival in @rivals[..@count] {
+    invariant every k in 0..i { strangers.knows(@rivals[k].trail.as_stranger(ours)) }
+
     // If the clock has gone back, the trail no longer says when its light is due.
     if now < ours.at {
       strangers.add_untracked(now)
@@ -197,6 +226,10 @@ fn Rivals.drop_where(edit self, is_unwanted: fn(Rival) -> Bool) {
 // The forecast, at the height where the lights as a whole put our laser. A jolt moves them all
 // together, so it's believed if a strike on our beat has rivals at their usual distances from it.
 fn Rivals.place(self, laser: Laser, ours: Forecast) -> Forecast {
+  claim if @strike_count == 1 {
+    result == Forecast { ..ours, placed_height: @shown_height else ours.placed_height }
+  }
+
   var best = Forecast { ..ours, placed_height: @shown_height else ours.placed_height }
   var most = max(@lights_in_place(laser, best), 1)
   strikes = @strikes[..@strike_count]
@@ -213,6 +246,8 @@ fn Rivals.place(self, laser: Laser, ours: Forecast) -> Forecast {
 }
 
 fn Rivals.lights_in_place(self, laser: Laser, ours: Forecast) -> Int {
+  claim if @strike_count == 1 { result <= 1 }
+
   strikes = @strikes[..@strike_count]
   rivals_in_place = strikes.count(strike => {
     not ours.is_in_place(strike) and @rivals[..@count].any(rival => {
@@ -229,11 +264,30 @@ fn Rivals.lights_in_place(self, laser: Laser, ours: Forecast) -> Int {
 
 // Pairs rivals with strikes, closest match first.
 fn Rivals.owners(self, laser: Laser, ours: Forecast) -> Owners {
+  spec is_lone_rival = @strike_count == 1
+    and any j in 0..@count { @rivals[j].may_own(laser, ours, @strikes[0]) }
+
+  claim if is_lone_rival { result[0] is not none }
+
   var owners: Owners = [none; strike_capacity], has_struck = [false; capacity]
-  for _ in 0..@strike_count {
+  for round in 0..@strike_count {
+    invariant if round == 0 {
+      owners[0] is none and every j in 0..capacity { not has_struck[j] }
+    }
+
+    invariant if is_lone_rival and round > 0 { owners[0] is not none }
+
     var best: (Int, Int, Index)? = none
     for i, strike in @strikes[..@strike_count] {
+      invariant if is_lone_rival and i > 0 { best is not none }
+      invariant if best is some((_, k, _)) { 0 <= k < @strike_count }
+
       for j, rival in @rivals[..@count] {
+        invariant if best is some((_, k, _)) { 0 <= k < @strike_count }
+        invariant if is_lone_rival and best is none {
+          every k in 0..j { not @rivals[k].may_own(laser, ours, strike) }
+        }
+
         if owners[i] is not none or has_struck[j] { continue }
         if not rival.may_own(laser, ours, strike) { continue }
         mismatch = rival.mismatch(laser, ours, strike)
@@ -253,6 +307,8 @@ fn Rivals.owners(self, laser: Laser, ours: Forecast) -> Owners {
 // Whether a strike could be this rival's. Either light can turn up at the other's height, after a
 // jolt, so timing decides wherever it can.
 fn Rival.may_own(self, laser: Laser, ours: Forecast, strike: Strike) -> Bool {
+  claim if @is_due(ours.blur_us, ours.placed_height, strike) { result }
+
   rotations = @trail.rotations_to(strike)
   if rotations < 1 or @trail.has_ended(strike.at) { return false }
   (error, error_as_ours, blur) = (@trail.error(strike), ours.time_error(strike), ours.blur_us)

@@ -89,6 +89,11 @@ pub spec fn Strangers.rules_out(self, laser: Laser, at: Time) -> Bool {
     or any i in 0..@count { @trails[i].is_confirmed and @trails[i].is_due(laser, at) }
 }
 
+// For claims: the trail is a stranger's, or else every strike is kept from the search.
+pub spec fn Strangers.knows(self, trail: Trail) -> Bool {
+  @untracked_at is not none or any i in 0..@count { @trails[i] == trail }
+}
+
 // Call this when the clock has gone back, after which no trail says when its light is due.
 pub fn Strangers.lose_track(edit self, before: Time, now: Time) {
   beat = @beat else return

@@ -1,6 +1,6 @@
 // What the driver follows while another crew's laser drifts through its window.
 
-import laserblade { Config, Laser }
+import laserblade { Config, Driver, Laser }
 import random
 import laserblade/site { Light }
 import ./rig { Rig, tuned }
@@ -52,6 +52,19 @@ test "a rival that's on our beat when the beam is lost isn't taken up" {
   expect scene.run_until(16_000_001) == [:lost(:vanished)]
   scene.expect_undisturbed(17_000_000, end)
   expect not scene.has_moved
+}
+
+test "the valves close after the set number of rotations, though a rival strikes in each" {
+  (max_missed, cell) = (each(1, 3, 14), each(1, 12, 30))
+  ours = Lamp { end: 6_450_000, cells: [17, 18] }
+  var scene = Scene([ours, Lamp { ..theirs, period: 100_000, start: 6_000_050, cells: [cell] }])
+  scene.driver = Driver(Config { ..tuned, laser: Laser { max_missed } })
+  _ = scene.run_until(6_450_000)
+  expect scene.currents is some(open) and open.raise_ma > 0
+  expect scene.run_until(6_402_000 + 100_000 * max_missed) == [:grading]
+  expect scene.driver.beam_height() == 16_000
+  expect scene.run_until(10_000_000) == [:lost(:vanished)]
+  expect scene.currents is some(closed) and closed.are_off()
 }
 
 test "a crossing with nothing hidden changes nothing" {
