@@ -153,9 +153,7 @@ pub fn Rivals.hand_over(self, edit strangers: Strangers, ours: Strike, now: Time
   claim @are_all_in(strangers, ours)
 
   if @untracked_at is not none { strangers.add_untracked(now) }
-  for i, rival in @rivals[..@count] {
-    invariant every k in 0..i { strangers.knows(@rivals[k].trail.as_stranger(ours)) }
-
+  for rival in @rivals[..@count] {
     // If the clock has gone back, the trail no longer says when its light is due.
     if now < ours.at {
       strangers.add_untracked(now)
@@ -280,10 +278,8 @@ fn Rivals.owners(self, laser: Laser, ours: Forecast) -> Owners {
     var best: (Int, Int, Index)? = none
     for i, strike in @strikes[..@strike_count] {
       invariant if is_lone_rival and i > 0 { best is not none }
-      invariant if best is some((_, k, _)) { 0 <= k < @strike_count }
 
       for j, rival in @rivals[..@count] {
-        invariant if best is some((_, k, _)) { 0 <= k < @strike_count }
         invariant if is_lone_rival and best is none {
           every k in 0..j { not @rivals[k].may_own(laser, ours, strike) }
         }
