@@ -36,6 +36,7 @@ pub fn Forecast.is_on_beat(self, laser: Laser, strike: Strike) -> Bool {
   @time_error(strike) <= laser.window_us / 4
 }
 
+// A punctual strike is as near the beat as our laser's usually are, and a mistimed one is well off.
 pub fn Forecast.is_punctual(self, strike: Strike) -> Bool { @time_error(strike) <= 2 * @blur_us }
 
 pub fn Forecast.is_mistimed(self, strike: Strike) -> Bool { @time_error(strike) > 4 * @blur_us }

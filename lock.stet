@@ -126,6 +126,14 @@ pub fn Lock.advance(edit self, laser: Laser, mast: Mast, now: Time) -> Progress 
   if now < @last.at - @period { return :lost }
   if now <= @window(laser).closes { return :no_news }
 
+  progress = @close_window(laser, mast, now)
+  missed = max(now - 1 - laser.window_us - @last.at, 0) / @period
+  if missed >= laser.max_missed { return :lost }
+  @missed = missed
+  progress
+}
+
+fn Lock.close_window(edit self, laser: Laser, mast: Mast, now: Time) -> Progress {
   is_back = @candidate is not none and @comeback(laser) == @candidate
   if is_back { @fall_back(laser) }
   forecast = @forecast(laser)
@@ -154,9 +162,6 @@ pub fn Lock.advance(edit self, laser: Laser, mast: Mast, now: Time) -> Progress 
     }
   }
 
-  missed = max(now - 1 - laser.window_us - @last.at, 0) / @period
-  if missed >= laser.max_missed { return :lost }
-  @missed = missed
   progress
 }
 

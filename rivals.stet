@@ -20,7 +20,8 @@ const capacity = 32
 type Offset = Int where -200_000_000 <= it <= 200_000_000
 type Index = Int where 0 <= it < capacity
 
-// `offset` is how far above our laser it struck, when both were last seen.
+// `offset` is how far above our laser it struck, when both were last seen. `since` is when they
+// first were.
 data Rival { trail: Trail, offset: Offset, since: Time }
 
 // The rival that made each of a window's strikes, if any did.
@@ -34,8 +35,7 @@ pub type Rivals {
   strike_count: Size = 0,
   // Where a rival last showed our laser to be, if ours hasn't struck since.
   shown_height: Height? = none,
-  // Set while there's a rival with no trail, and is the latest strike that could have been that
-  // one.
+  // Set while there's a rival with no trail. This is the latest strike that may have been its.
   untracked_at: Time? = none,
 } where count <= capacity and strike_count <= strike_capacity
 
