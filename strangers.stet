@@ -185,9 +185,9 @@ fn Beat.is_ours_again(self, laser: Laser, trail: Trail, strike: Strike) -> Bool 
   ours = trail.rival_of else return false
   if trail.is_alike(laser, strike) { return false }
 
-  // An unconfirmed trail is most often a light that passed once, so the nearer height is enough.
+  // A light that was seen only once has most often gone, so there the nearer height is enough.
   is_nearer = (strike.height - ours.height).abs() < (strike.height - trail.last.height).abs()
-  is_our_height = is_near(strike.height, ours.height) or (is_nearer and not trail.is_confirmed)
+  is_our_height = is_near(strike.height, ours.height) or (is_nearer and trail.weight == 0)
   (error, blur) = (@error(strike.at), laser.window_us / 16)
   (error <= laser.window_us / 4 and is_our_height)
     or (error <= blur and error + blur < trail.error(strike))

@@ -293,6 +293,13 @@ test "a dim light in the window doesn't hold ours up, and isn't taken up if it b
   scene.expect_lost_until(10_000_000)
 }
 
+test "a rival that was too bright to be ours isn't taken up if it moves across our height" {
+  bright = Lamp { start: 1_000_050, end: 3_000_000, cells: [22], reading: 10_000 }
+  moved = Lamp { start: 3_000_050, cells: [10], reading: 4_000 }
+  var scene = Scene([ours_back_at(never_again), bright, moved])
+  scene.expect_lost_until(10_000_000)
+}
+
 test "a rival isn't taken up after the clock wraps, nor one of too many to follow" {
   (count, behind) = each((1, 1_937_000), (40, 0))
   rivals = List.filled_by(count, i => {
