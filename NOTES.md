@@ -1,11 +1,13 @@
 # Notes
 
 ## Open questions
-- **Should a light that's crossing our beat just as the block begins be kept out too?** It strikes on
-  the beat, so it isn't a stranger, and what it did before was outside the window and left no trace.
-  It's believed as a jump, or taken up after the loss. With a laser 0.5% slower in sight, that's 9 block
-  timings in 200, and it can happen at each block. Keeping it out would mean refusing a beam that's on
-  our beat at a new height, which is also how ours looks after a jolt. We haven't changed that.
+- **Should a rival be remembered from one crossing to the next?** The ticket says that a light that has
+  shared a window never moves the blade "while it keeps coming", and also that a flash outside the
+  window changes nothing. We took it to mean "keeps coming in our windows". So each crossing starts
+  afresh, and the other laser can steer for a rotation if ours is hidden just as it enters.
+- **Should ours be taken up again beside a lookalike that never leaves our beat?** After a loss that
+  light is a stranger, and nothing within `window_us` of it makes a lock. With a bright reflection
+  there, the driver stays lost until it's gone or `search_again` is called. We left it so.
 
 ## Rules that must always hold
 1. A flash outside the expected timing window never moves the blade. While the driver has a lock, it
@@ -19,8 +21,13 @@
 7. A light that was already flashing off our beat when the beam was lost never moves the blade while it
    keeps coming, unless the driver is told to search again.
 8. When our own beam comes back as it was, clear of the others, grading resumes unasked.
+9. A light that has shared a window with our laser never moves the blade while it keeps coming, unless
+   the driver is told to search again. It doesn't move the window or decide the exit either.
+10. After the set number of rotations without our own strike the valves close, even if a rival struck in
+    each.
+11. A crossing in which none of our strikes is hidden doesn't interrupt grading.
 
-README.md gives the limits of rules 4, 7 and 8.
+README.md gives the limits of rules 4 and 7 to 11.
 
 ## Other rules
 - The first search goes by the set speed and `min_brightness`. It keeps what it finds until
@@ -32,8 +39,20 @@ README.md gives the limits of rules 4, 7 and 8.
   counting strangers.
 - A strike counts as missed if its brightness has doubled or halved, or if it jumps further than the
   mast can move in a rotation. A second strike near the new height confirms a jump.
-- A stray inside the window may steer, if the laser misses that rotation and the stray matches its
-  brightness and is within reach of its height.
+- A stray inside the window that isn't a rival may steer, if the laser misses that rotation and the
+  stray matches its brightness and is within reach of its height.
+- A light that's too dim or bright to be ours is a rival too, in case it changes. After a loss it only
+  keeps its own strikes from the search, until it looks like ours.
+- A rival ends once it has been out of our windows for a second and two rotations. Its flashes return
+  `:unlike_laser`.
+- A lone strike that could as well be a rival's as ours after a jolt counts as missed.
+- The better match in a window isn't kept if it was well off our beat, and the other light is right on
+  the beat both then and in a later window. That other light is ours, after a jolt.
+- A strike that's over 7.5 mm from the beam's course trims the period only so far as keeps the old beat
+  in the window. So a jolt and a change of speed in the same rotation are followed more slowly, and not
+  at all if the strike is in the last sixteenth of `window_us`.
+- With more than 16 strikes in a window or 32 rivals, only a strike within 7.5 mm of the beam's course
+  steers. A loss then counts as one with too many strangers.
 - A beam that wasn't heading off either end has `:vanished`. No direction is guessed.
 - During missed rotations the driver goes on steering, with half the error for each one.
 - After a loss, a laser more than 1% from our period doesn't make the search ambiguous. A train's fifth
@@ -43,8 +62,8 @@ README.md gives the limits of rules 4, 7 and 8.
   return `:noted`.
 - A clock that goes back to more than a rotation before the last strike loses the beam, and takes our
   beat back with it.
-- If there are too many strangers to follow, or the clock goes back while there may be any, nothing is
-  taken up until the mast has been dark for as long as it takes a stranger to end.
+- If there are too many strangers to follow, or the clock goes back while there may be strangers or
+  rivals, nothing is taken up until the mast has been dark for as long as it takes a stranger to end.
 - The machine stands still while the valves are learned. The thresholds don't change during grading.
 - Only the energized coil has a tremor. On grade, both currents are zero.
 - If learning finds that a valve passes no oil or moves the blade the wrong way, both valves stay

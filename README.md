@@ -42,7 +42,7 @@ fn main() {
 | `set_grade(height_um)` | Sets where on the mast the beam is held. It starts in the middle. |
 | `thresholds()` | What was learned. Put it in the next run's Config to grade at once. |
 | `learn_again()` | Measures the valves afresh, as after a fault or once the oil is warm. |
-| `search_again()` | Forgets the laser and any strangers, after it's been changed or the machine has moved far. |
+| `search_again()` | Forgets the laser and any rivals and strangers, after it's been changed or the machine has moved far. |
 | `window()`, `period_us()`, `beam_height()` | The state of the lock, for a display. |
 
 The settings and their defaults are at the top of mast.stet, laser.stet, coils.stet and steering.stet.
@@ -55,24 +55,45 @@ On a real machine:
 - **Set `min_brightness` above any reflection.** One that's seen alone, before the first lock, looks
   just like the laser. Brightness is the sum of the lit cells' readings, less daylight.
 
+## When another laser crosses ours
+Our laser's *beat* is where its windows would go on falling. When two lights strike in one window, the
+better match is ours. The other is a *rival* for as long as it keeps coming in our windows, with gaps of
+under a second. A rival's strike doesn't steer, move the window or decide the exit, and a rotation with
+nothing else in it counts as missed.
+
+A light that first enters the window in a rotation that ours misses may steer. If ours is back in the
+next, grading goes on from ours within three rotations. The limits are:
+
+- **A light that first enters the window once ours is hidden can't be told from ours, if ours stays
+  hidden.** That holds at each crossing, since nothing is known of a light while it's outside the window.
+- **Nor can a light within 15 mm of ours on the mast.**
+- **A rival is known by its timing and its distance from ours, and coincidences can fool both.** If it's
+  within about a tenth of a millisecond of our beat, or has been seen only once, a jolt that puts one
+  light where the other was can swap them or lose the beam. So can a sudden change in either's speed
+  that puts it on the other's timing, or in the rival's height. In simulated crossings that each had a
+  jolt or a sudden change, that was under 1 in 100. With strikes 0.2 ms unsteady, it was up to 3 in 100.
+- **One rotation's steering by a new light can move the blade a long way.** The simulated blade moves
+  about 25 mm before it's back on our laser. At 300 rpm, that can take our beam off the mast.
+
 ## When the laser is blocked
-Our laser's *beat* is where its windows would go on falling. A light that strikes off that beat in the
-three rotations after the loss is a *stranger*, for as long as it keeps coming with gaps of under a
-second. It isn't taken up, whatever its brightness and height, and the status stays `:lost`.
+A light that's a rival at the loss, or that strikes off our beat in the three rotations after it, is a
+*stranger*, for as long as it keeps coming with gaps of under a second. It isn't taken up, whatever its
+brightness and height, and the status stays `:lost`.
 
 Any other light is taken up unasked, on or off the beat, if its period is within 1% of ours and its
 brightness within a factor of two. At 600 rpm, ours is back in use within a second if its strikes are
 clear of the others'. The limits are:
 
 - **A lookalike that first appears later in the block can't be told from our laser,** and is taken up.
-  So is one that's hidden, or on our beat, for all of those three rotations. Strangers can't be watched
-  during a lock, so this holds at each new block.
-- **A stray inside the window may steer** while the driver has a lock and our laser misses that
-  rotation. At another height, it takes two in a row.
+  So is one that isn't a rival and is hidden, or on our beat, for all of those three rotations.
+  Strangers can't be watched during a lock, so this holds at each new block.
+- **A stray that isn't a rival may steer** if it's inside the window while the driver has a lock and
+  our laser misses that rotation. At another height, it takes two in a row.
 - **Where the driver can't tell ours from a stranger, it stays lost** until `search_again`. That can
   happen if ours comes back off its beat in those three rotations, or on a stranger's timing while that
-  one is hidden or looks like ours. Rarely, it happens when ours is back a few milliseconds from where
-  another light was due. Check that our laser is in sight before you search again.
+  one is hidden or looks like ours, or beside a lookalike that stays on our beat. Rarely, it happens
+  when ours is back a few milliseconds from where another light was due. Check that our laser is in
+  sight before you search again.
 - **Strangers are followed by their timing, and one can slip its trail.** In simulation that took a
   crossing with another light while it was hidden or changing, a sudden change of speed, or timing that
   was off by a tenth of a millisecond or more between rare sightings.
@@ -92,16 +113,24 @@ clear of the others'. The limits are:
   back. No flash that's off the beat during the watch makes a lock. Nor does one that's due from a
   stranger whose period is confirmed, within a second of its last strike. Confirming it, and keeping
   each stranger's trail from one strike to the next, are only tested.
+- A window with no usable strike leaves the beam's height, course, period and exit as they were. A
+  strike isn't usable if it's alone in its window, and at the time and height where a rival is due: one
+  that has been seen twice, last within a second, and is at least 15 mm from ours. That leaves out the
+  windows after a jump or a close contest, while the driver may still go back on it. Finding rivals,
+  keeping their trails, and every other choice between them and our laser are only tested.
+- The tick that loses the beam gives every rival's trail to the strangers, or else notes that there's a
+  stranger with no trail.
 - A height and course that lead off one end of the mast are classed as that end. Choosing the strikes
   that they're measured from is only tested.
 - No current is above `max_ma`, tremor included.
 - `flash` and `tick` never panic, allocate or loop forever, for any readings and any `Time` (0 to 2^60).
 
 ## What's only tested
-That the driver picks the right light, keeps strangers out for a whole block and takes ours up again,
-that a clean beam's height is right (to 0.5 mm, on cells 8 mm apart), that thresholds are right (to 10
-mA, or 20 in dust), the tremor's shape, and that the blade does move and holds grade. Those tests use
-made-up strikes and the simulated site, which itself has no proofs. Nothing has run on a real machine.
+That the driver picks the right light, keeps rivals out through a crossing, goes back to ours after a
+new light has steered, keeps strangers out for a whole block and takes ours up again, that a clean
+beam's height is right (to 0.5 mm, on cells 8 mm apart), that thresholds are right (to 10 mA, or 20 in
+dust), the tremor's shape, and that the blade does move and holds grade. Those tests use made-up strikes
+and the simulated site, which itself has no proofs. Nothing has run on a real machine.
 
 ## Speed and accuracy
 

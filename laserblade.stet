@@ -77,10 +77,11 @@ pub type Verdict =
   | noted
   | ambiguous
   | locked
-  // While locked: it was mistimed, or it's the best strike so far in its window.
+  // While locked: it was mistimed, or it gave its window a new best strike. That's itself, unless
+  // it showed that an earlier one wasn't a rival's after all.
   | outside_window
   | accepted
-  // Its timing was right, but it's a poor match for the laser that the driver has been following.
+  // Its timing was right, but it's a rival's, or a poor match for the laser that's being followed.
   | unlike_laser
 
 type Beam = unseen | locked(tracking.Lock) | lost(tracking.Lock)
@@ -235,9 +236,9 @@ pub fn Driver.set_grade(edit self, height_um: Int) fails Misuse {
   @grade = height_um
 }
 
-// Forgets the laser and the strangers, and closes the valves until a laser is found. A lost beam is
-// otherwise only taken up again if it looks as it did and can be told from the strangers, so call
-// this when the laser is changed or the machine has moved far.
+// Forgets the laser, its rivals and the strangers, and closes the valves until a laser is found. A
+// lost beam is otherwise only taken up again if it looks as it did and can be told from the
+// strangers, so call this when the laser is changed or the machine has moved far.
 pub fn Driver.search_again(edit self) {
   @beam = :unseen
   @search = Search()
