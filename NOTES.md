@@ -58,8 +58,8 @@ README.md gives the limits of rules 4 and 7 to 11.
 - After a loss, a laser more than 1% from our period doesn't make the search ambiguous. A train's fifth
   strike has to be within a quarter of `window_us` of where the others put it.
 - The three rotations in which strangers are found count from the tick that lost the beam, whatever
-  `max_missed` is. A stranger ends once it has been unseen for a second and two rotations. Its flashes
-  return `:noted`.
+  `max_missed` is. A stranger ends once it has been unseen for a second and two rotations, which for a
+  rival count from the loss. Its flashes return `:noted`.
 - A clock that goes back to more than a rotation before the last strike loses the beam, and takes our
   beat back with it.
 - If there are too many strangers to follow, or the clock goes back while there may be strangers or

@@ -192,7 +192,7 @@ pub fn Driver.tick(edit self, now: Time) -> Currents {
 
   // It also makes a stranger of every rival.
   claim if old @beam is :locked(_) and @beam is :lost(final) {
-    final.rivals.are_all_in(@strangers, final.likeness())
+    final.rivals.are_all_in(@strangers, final.likeness(), now)
   }
 
   claim if old @beam is :lost(before) { result.are_off() and @status() == :lost(before.exit) }

@@ -56,8 +56,8 @@ pub spec fn Rivals.is_due(self, ours: Forecast, strike: Strike) -> Bool {
   }
 }
 
-pub spec fn Rivals.are_all_in(self, strangers: Strangers, ours: Strike) -> Bool {
-  every i in 0..@count { strangers.knows(@rivals[i].trail.as_stranger(ours)) }
+pub spec fn Rivals.are_all_in(self, strangers: Strangers, ours: Strike, lost_at: Time) -> Bool {
+  every i in 0..@count { strangers.knows(@rivals[i].trail.as_stranger(ours, lost_at)) }
 }
 
 spec fn Rival.is_due(self, blur_us: Int, our_height: Int, strike: Strike) -> Bool {
@@ -150,7 +150,7 @@ pub fn Rivals.has_punctual_strike(self, ours: Forecast) -> Bool {
 // Makes each rival a stranger, when our laser is lost. `ours` is how that last looked.
 pub fn Rivals.hand_over(self, edit strangers: Strangers, ours: Strike, now: Time) {
   claim strangers.beat == old strangers.beat and strangers.watch_ends == old strangers.watch_ends
-  claim @are_all_in(strangers, ours)
+  claim @are_all_in(strangers, ours, now)
 
   if @untracked_at is not none { strangers.add_untracked(now) }
   for rival in @rivals[..@count] {
@@ -158,7 +158,7 @@ pub fn Rivals.hand_over(self, edit strangers: Strangers, ours: Strike, now: Time
     if now < ours.at {
       strangers.add_untracked(now)
     } else {
-      strangers.add(rival.trail.as_stranger(ours))
+      strangers.add(rival.trail.as_stranger(ours, now))
     }
   }
 }

@@ -41,6 +41,9 @@ pub type Trail {
   pub readonly offshoot_of: Time? = none,
   // If the light was a rival when our laser was lost, this is how ours looked then.
   pub readonly rival_of: Strike? = none,
+  // During a lock, the light may have struck unseen outside our windows. So a gap only counts from
+  // the loss.
+  watched_from: Time = 0,
 }
 
 pub fn Trail.new(strike: Strike, ours: Period) -> Trail {
@@ -49,9 +52,9 @@ pub fn Trail.new(strike: Strike, ours: Period) -> Trail {
 
 // A rival's trail, as a stranger's. A confirmed trail keeps everything on its timing from the
 // search, so one that's too dim or bright to pass for ours isn't confirmed until it could.
-pub fn Trail.as_stranger(self, ours: Strike) -> Trail {
+pub fn Trail.as_stranger(self, ours: Strike, lost_at: Time) -> Trail {
   is_confirmed = @is_confirmed and @last.is_as_bright(ours.brightness)
-  Trail { ..self, is_confirmed, rival_of: ours }
+  Trail { ..self, is_confirmed, rival_of: ours, watched_from: lost_at }
 }
 
 // The strikes that are seen on each side of a gap can each be a rotation away from it.
@@ -59,7 +62,9 @@ pub fn is_past_gap(last_seen: Time, period: Period, now: Time) -> Bool {
   now - last_seen >= gap_us + 2 * period
 }
 
-pub fn Trail.has_ended(self, now: Time) -> Bool { is_past_gap(@last.at, @period, now) }
+pub fn Trail.has_ended(self, now: Time) -> Bool {
+  is_past_gap(max(@last.at, @watched_from), @period, now)
+}
 
 // For claims: the time is in a window a whole number of rotations on, and under a second later.
 pub spec fn Trail.is_due(self, laser: Laser, at: Time) -> Bool {

@@ -265,6 +265,15 @@ test "no rival is taken up during a block, wherever in its crossing that begins"
   if is_steady and is_clear and back < drawn_end - 1_000_000 { scene.expect_ours_by(drawn_end) }
 }
 
+test "a rival's gap counts from the loss, since it may have struck outside our windows" {
+  // It's last in a window at 1.2 s, strikes outside the next two, and is then hidden for 0.9 s.
+  start = each(999_072, 1_200_740)
+  other = Lamp { ..theirs, period: 100_834, start, hidden: [(1_450_000, 2_350_000)] }
+  var scene = Scene([Lamp { end: 1_250_000 }, other])
+  expect scene.run_until(6_000_000) == [:searching, :grading, :lost(:vanished)]
+  expect not scene.has_moved
+}
+
 test "ours is taken up again if a block hides the rival too, or the rival has gone" {
   from = 100_000 * each(64..78) - 50_000
   back = from + each(400_000, 800_000)
