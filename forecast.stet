@@ -7,7 +7,7 @@ import ./mast { Strike }
 import ./units { Brightness, Micros }
 
 // Two lights can be told apart if they're this far apart on the mast.
-const apart_um = 15_000
+pub const apart_um = 15_000
 
 type Due = Int where -(1 << 61) <= it <= 1 << 61
 type Level = Int where -(1 << 44) <= it <= 1 << 44

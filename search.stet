@@ -9,6 +9,7 @@
 
 must not panic
 
+import ./forecast { apart_um }
 import ./laser { Laser, Period, is_our_speed }
 import ./mast { Strike }
 
@@ -47,10 +48,9 @@ pub fn Search.offer(edit self, laser: Laser, strike: Strike, ours: Period? = non
   if strike.is_clipped { return :nothing }
   period = @train_period(laser, strike, rotations_to_lock) else return :nothing
 
-  // Another light's strike can complete our train by landing just before ours. That lock would be
-  // lost at once, and would leave our own laser off its beat, as a stranger.
-  (due, slack) = (strike.at - period, laser.window_us / 4)
-  if ours is not none and @between(due - slack, due + slack).is_empty() { return :nothing }
+  // Another light's strike can complete our train by landing just before ours. That lock would
+  // steer by a false course, or be lost at once and leave our own laser as a stranger.
+  if ours is not none and not @is_on_course(laser, strike, period) { return :nothing }
 
   var is_contested = false
   for other in @between(strike.at - rotations_to_lock * period, strike.at) {
@@ -98,6 +98,15 @@ fn Search.train_period(self, laser: Laser, last: Strike, rotations: TrainLength)
   }
 
   none
+}
+
+// Whether a strike is close to the time and the height that the two before it lead to.
+fn Search.is_on_course(self, laser: Laser, strike: Strike, period: Period) -> Bool {
+  (due, slack) = (strike.at - period, laser.window_us / 4)
+  earlier = @between(due - period - laser.window_us, due - period + laser.window_us)
+  @between(due - slack, due + slack).any(second => {
+    earlier.any(first => (2 * second.height - first.height - strike.height).abs() <= apart_um)
+  })
 }
 
 fn Search.is_unbroken(

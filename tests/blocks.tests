@@ -2,7 +2,7 @@
 
 import laserblade { Status }
 import random
-import ./scene { Lamp, Scene, lost_at, never_again, other_laser, ours_back_at }
+import ./scene { Jolt, Lamp, Scene, lost_at, never_again, other_laser, ours_back_at }
 
 const reflection = Lamp { start: 23_000, cells: [9], reading: 2_400 }
 
@@ -105,6 +105,24 @@ test "another light's strike doesn't complete our train" {
   var scene = Scene([ours_back_at(3_000_000), stray])
   scene.expect_lost_until(3_000_000)
   scene.expect_ours_by(4_000_000)
+}
+
+test "nor does one that's right on our beat, at another height" {
+  stray = Lamp { start: 3_400_000 - each(1, 286), end: 3_400_000, cells: [each(11, 18)] }
+  var scene = Scene([ours_back_at(3_000_000), Lamp { ..stray, reading: 4_000 }])
+  scene.expect_lost_until(3_400_000)
+  scene.expect_ours_by(4_000_000)
+}
+
+test "ours is taken up at its fifth strike, even if the mast is moving fast" {
+  cells = each(-4, 1, 4)
+  jolts = List.filled_by(5, i => {
+    Jolt { at: 2_950_000 + 100_000 * i, cells: if i == 0 { -2 * cells } else { cells } }
+  })
+
+  var scene = Scene([ours_back_at(3_000_000)], jolts)
+  scene.expect_lost_until(3_400_000)
+  expect scene.run_until(3_400_001) == [:grading]
 }
 
 test "a stranger is remembered through a short lock" {
