@@ -232,11 +232,13 @@ fn Lock.fallback_for(self, laser: Laser, strike: Strike, is_beat_struck: Bool) -
     return Fallback { course: @course(), slack_us: 2 * forecast.blur_us }
   }
 
-  // A punctual strike that leads back to the fallback's course isn't another jump.
-  if @fallback is some(Fallback { course, .. }) and not forecast.is_mistimed(strike) {
-    if (strike.height - course.last.height).abs() <= (strike.height - @last.height).abs() {
-      return none
-    }
+  // A punctual strike that leads back to the fallback's course isn't another jump. The
+  // jump may have moved the beat, so it can be punctual by either one.
+  if @fallback is some(Fallback { course, .. }) {
+    is_nearer = (strike.height - course.last.height).abs() <= (strike.height - @last.height).abs()
+    is_on_old_beat =
+      course.forecast_near(laser, strike.at) is some(former) and former.is_punctual(strike)
+    if is_nearer and (is_on_old_beat or not forecast.is_mistimed(strike)) { return none }
   }
 
   if forecast.is_level(strike) { return none }

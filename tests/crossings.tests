@@ -46,6 +46,13 @@ test "nor does it stop the work, if it's 2% slower" {
   scene.expect_undisturbed(3_202_000, end)
 }
 
+test "nor does it take the blade back, if it's hidden for a while after it has steered" {
+  back = 100_000 * each(32..42)
+  other = Lamp { ..theirs, period: 100_034, start: 3_000_169, hidden: [(3_050_000, back)] }
+  var scene = Scene([ours_without(3_000_000, 3_000_000), other])
+  scene.expect_undisturbed(3_302_000, 6_000_000)
+}
+
 test "a rival that's on our beat when the beam is lost isn't taken up" {
   var scene = Scene([ours_without(6_600_000, 15_900_000), Lamp { ..theirs, cells: [24] }])
   scene.expect_undisturbed(locked_at, 6_802_000)
