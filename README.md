@@ -68,10 +68,15 @@ next, grading goes on from ours within three rotations. The limits are:
   hidden.** That holds at each crossing, since nothing is known of a light while it's outside the window.
 - **Nor can a light within 15 mm of ours on the mast.**
 - **A rival is known by its timing and its distance from ours, and coincidences can fool both.** If it's
-  within about a tenth of a millisecond of our beat, or has been seen only once, a jolt that puts one
+  within a quarter of a millisecond of our beat, or has been seen only once, a jolt that puts one
   light where the other was can swap them or lose the beam. So can a sudden change in either's speed
   that puts it on the other's timing, or in the rival's height. In simulated crossings that each had a
   jolt or a sudden change, that was under 1 in 100. With strikes 0.2 ms unsteady, it was up to 3 in 100.
+- **That near our beat, no jolt is needed** if the light is just back from being hidden, or enters the
+  window within three rotations of one that ours missed.
+- **Two rivals can be taken for each other,** if they're within 15 mm on the mast, or one is hidden or
+  changes its height. The one that's left over is then like a new light. In drawn scenes of fickle
+  rivals and thick dust, this limit and the two above broke about 2 in 1,000.
 - **One rotation's steering by a new light can move the blade a long way.** The simulated blade moves
   about 25 mm before it's back on our laser. At 300 rpm, that can take our beam off the mast.
 

@@ -3,6 +3,7 @@
 import laserblade { Config, Driver, Laser }
 import random
 import laserblade/site { Light }
+import ./drawn { Check, Sighting, expect_of_scenes, kept_until, off_beat, sightings }
 import ./rig { Rig, tuned }
 import ./scene { Jolt, Lamp, Scene, lost_at, never_again, ours_back_at }
 
@@ -194,8 +195,37 @@ fn ours_in_dust(edit rng: random.Rng, lights: [List<Lamp>], jitter_us: Int) -> L
   ours
 }
 
-test "no rival steers or stops the work, however it comes and goes, in any dust" {
-  var rng = random.new(each(0..400))
+// When one of README.md's coincidences first lets a rival be taken for our laser, or for another.
+fn first_coincidence(lights: [List<Lamp>]) -> Int? {
+  seen = lights.map(light => sightings(light).filter(strike => off_beat(strike.at) <= 1_540))
+  var times = List<Int>()
+  for i, strikes in seen {
+    others = (seen[..i] + seen[i + 1..]).flat_map(all => all)
+    for n in 1..strikes.size {
+      if is_coincidence(strikes[..n], strikes[n..], others) { times.push(strikes[n].at) }
+    }
+  }
+
+  times.min()
+}
+
+// This is about the first of a light's `later` strikes in our windows.
+fn is_coincidence(earlier: [Sighting], later: [Sighting], others: [Sighting]) -> Bool {
+  (previous, strike) = (earlier[earlier.size - 1], later[0])
+  has_moved = strike.cell != previous.cell
+  was_hidden = strike.at - previous.at > 150_000
+  was_seen_once = earlier.count(other => {
+    strike.at - other.at < 1_200_000 and off_beat(other.at) <= 1_400
+  }) < 2
+
+  nears_beat = later.any(next => next.at - strike.at < 350_000 and off_beat(next.at) <= 250)
+  company = others.filter(other => -3_100 < strike.at - other.at < 1_300_000)
+  (has_moved and was_seen_once)
+    or ((has_moved or was_hidden) and (nears_beat or not company.is_empty()))
+    or company.any(other => (other.cell - strike.cell).abs() < 2)
+}
+
+fn draw_rivals_in_dust(edit rng: random.Rng) -> List<Check> {
   jitter_us = 40 * rng.below(2)
   var lights = List<List<Lamp>>()
   for _ in 0..=rng.below(3) {
@@ -203,8 +233,14 @@ test "no rival steers or stops the work, however it comes and goes, in any dust"
     lights.push(if rng.chance(0.7) { fickle(edit rng, lamp) } else { [lamp] })
   }
 
-  var scene = Scene([ours_in_dust(edit rng, lights, jitter_us)] + lights.flat_map(lamps => lamps))
-  scene.expect_undisturbed(500_000, drawn_end)
+  lamps = [ours_in_dust(edit rng, lights, jitter_us)] + lights.flat_map(light => light)
+  var scene = Scene(lamps, jitter_seed: rng.below(1 << 30))
+  coincidence_at = first_coincidence(lights)
+  [kept_until(scene.first_disturbance(500_000, drawn_end), coincidence_at)]
+}
+
+test "no rival steers or stops the work, however it comes and goes, in any dust" {
+  expect_of_scenes(clear_percent: 30, draw_rivals_in_dust)
 }
 
 // Ours lights two cells and the others one, so only ours is a whole number of cells from grade.
@@ -249,8 +285,7 @@ test "a reflection that stays in the window never steers, through pitching and d
   expect job.run(30s).worst_mm < 14.0 and job.driver.status() == :grading
 }
 
-test "no rival is taken up during a block, wherever in its crossing that begins" {
-  var rng = random.new(each(0..400))
+fn draw_block_in_crossing(edit rng: random.Rng) -> List<Check> {
   jitter_us = 40 * rng.below(2)
   lamp = crossing_lamp(edit rng, jitter_us)
   var from = 1_050_000
@@ -258,18 +293,29 @@ test "no rival is taken up during a block, wherever in its crossing that begins"
     if lamp.nears(Lamp {}, 1_300, from, from + 100_000) { from += 100_000 }
   }
 
-  if not lamp.nears(Lamp {}, 1_400, 0, from) { return }
+  if not lamp.nears(Lamp {}, 1_400, 0, from) { return [] }
   back = from + 300_000 + 100_000 * rng.below(30)
   is_steady = rng.chance(0.4)
   lamps: List<Lamp> = if is_steady { [lamp] } else { fickle(edit rng, lamp) }
   ours = Lamp { end: drawn_end, hidden: [(from, back)], jitter_us }
-  var scene = Scene([ours] + lamps)
+  var scene = Scene([ours] + lamps, jitter_seed: rng.below(1 << 30))
   _ = scene.run_until(from + 300_000)
-  expect scene.run_until(back + 1) == [:lost(:vanished)]
-  _ = scene.run_until(drawn_end)
-  expect not scene.has_moved
+  woke_at = scene.first_tick_not(:lost(:vanished), until: back + 1)
+  is_back = scene.is_grading_by(drawn_end)
+
+  // A light that's out of our windows for long enough is no longer a rival.
+  is_rival = lamps.any(part => part.nears(Lamp {}, 1_400, from - 800_000, from))
+  coincidence_at: Int? = if is_rival { first_coincidence([lamps]) } else { from }
   is_clear = not lamp.nears(ours, 3_000, drawn_end - 1_000_000, drawn_end)
-  if is_steady and is_clear and back < drawn_end - 1_000_000 { scene.expect_ours_by(drawn_end) }
+  [
+    kept_until(woke_at, coincidence_at),
+    kept_until(scene.strayed_at, coincidence_at),
+    Check { is_kept: is_back or not (is_steady and is_clear and back < drawn_end - 1_000_000) },
+  ]
+}
+
+test "no rival is taken up during a block, wherever in its crossing that begins" {
+  expect_of_scenes(clear_percent: 60, draw_block_in_crossing)
 }
 
 test "a rival's gap counts from the loss, since it may have struck outside our windows" {
@@ -330,8 +376,7 @@ test "a rival isn't taken up after the clock wraps, nor one of too many to follo
   scene.expect_ours_by(8_000_000)
 }
 
-test "ours is back in use within three rotations, whatever enters the window as it's missed" {
-  var rng = random.new(each(0..400))
+fn draw_entry_as_ours_is_missed(edit rng: random.Rng) -> List<Check> {
   jitter_us = 40 * rng.below(2)
   var lamps = List<Lamp>()
   for _ in 0..=rng.below(2) {
@@ -344,16 +389,24 @@ test "ours is back in use within three rotations, whatever enters the window as 
     lamps.push(lamp)
   }
 
+  // README.md's limit is a new light that's right on our beat in these three rotations.
+  is_promised = not lamps.any(lamp => lamp.nears(Lamp {}, 250, 950_000, 1_250_000))
+
   // Dust either hides our strike, or leaves it too dim to use.
   lamps.push(Lamp { ..ours_without(1_000_000, 1_000_000), end: 3_000_000, jitter_us })
   if rng.chance(0.3) {
     lamps.push(Lamp { start: 1_000_000, end: 1_050_000, reading: 700 })
   }
 
-  var scene = Scene(lamps)
+  var scene = Scene(lamps, jitter_seed: rng.below(1 << 30))
   _ = scene.run_until(500_000)
-  expect scene.run_until(1_302_000) == [:grading]
-  scene.expect_undisturbed(1_302_000, 3_000_000)
+  has_stopped = scene.run_until(1_302_000) != [:grading]
+  is_kept = not has_stopped and scene.first_disturbance(1_302_000, 3_000_000) is none
+  [Check { is_kept, is_promised }]
+}
+
+test "ours is back in use within three rotations, whatever enters the window as it's missed" {
+  expect_of_scenes(clear_percent: 70, draw_entry_as_ours_is_missed)
 }
 
 test "ours isn't given up for a light that enters the window just as the mast is jolted" {

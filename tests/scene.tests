@@ -53,14 +53,16 @@ pub type Scene {
   pub clock_behind: Int = 0,
   pub readonly currents: Currents? = none,
   pub readonly has_moved: Bool = false,
+  // The first tick that opened a valve, or that followed a light which wasn't on grade.
+  pub readonly strayed_at: Int? = none,
   // Those still to come, with the next one last.
   flashes: List<Flash>,
   // The time of the next tick.
   now: Int = 0,
 }
 
-pub fn Scene.new(lamps: [Lamp], jolts: [Jolt] = []) -> Scene {
-  var flashes = List<Flash>(), rng = random.new(1)
+pub fn Scene.new(lamps: [Lamp], jolts: [Jolt] = [], jitter_seed: Int = 1) -> Scene {
+  var flashes = List<Flash>(), rng = random.new(jitter_seed)
   for lamp in lamps {
     for at in lamp.times() {
       rise = jolts.sum(jolt => if jolt.at <= at { jolt.cells } else { 0 })
@@ -77,19 +79,28 @@ pub fn Scene.new(lamps: [Lamp], jolts: [Jolt] = []) -> Scene {
 pub fn Scene.run_until(edit self, time: Int) -> List<Status> {
   var statuses = List<Status>()
   while @now < time {
-    while @flashes.last() is some(flash) and flash.at <= @now {
-      _ = @driver.flash(flash.at - @clock_behind, flash.cells)
-      _ = @flashes.pop()
-    }
-
-    currents = @driver.tick(@now - @clock_behind)
-    @currents = currents
-    if not currents.are_off() { @has_moved = true }
+    _ = @tick()
     if statuses.last() != @driver.status() { statuses.push(@driver.status()) }
-    @now += 1_000
   }
 
   statuses
+}
+
+fn Scene.tick(edit self) -> Currents {
+  while @flashes.last() is some(flash) and flash.at <= @now {
+    _ = @driver.flash(flash.at - @clock_behind, flash.cells)
+    _ = @flashes.pop()
+  }
+
+  currents = @driver.tick(@now - @clock_behind)
+  @currents = currents
+  if not currents.are_off() { @has_moved = true }
+  if @strayed_at is none and (@has_moved or (@driver.beam_height() else 0) != 0) {
+    @strayed_at = @now
+  }
+
+  @now += 1_000
+  currents
 }
 
 // Our laser is graded on, and then lost from its block at 2 s until the given time.
@@ -97,6 +108,21 @@ pub fn Scene.expect_lost_until(edit self, time: Int) {
   expect @run_until(lost_at) == [:searching, :grading]
   expect @run_until(time) == [:lost(:vanished)]
   expect not @has_moved
+}
+
+// The first tick before the given time whose status isn't this one.
+pub fn Scene.first_tick_not(edit self, status: Status, until: Int) -> Int? {
+  while @now < until {
+    _ = @tick()
+    if @driver.status() != status { return @now - 1_000 }
+  }
+
+  none
+}
+
+pub fn Scene.is_grading_by(edit self, time: Int) -> Bool {
+  _ = @run_until(time + 1)
+  @driver.status() == :grading
 }
 
 // By the given time the driver is grading on our laser, and it has never opened a valve.
@@ -109,11 +135,17 @@ pub fn Scene.expect_ours_by(edit self, time: Int) {
 // At every tick between the given times, the driver is grading on our laser with both valves
 // closed.
 pub fn Scene.expect_undisturbed(edit self, from: Int, to: Int) {
+  expect @first_disturbance(from, to) == none
+}
+
+pub fn Scene.first_disturbance(edit self, from: Int, to: Int) -> Int? {
   _ = @run_until(from)
   while @now < to {
-    expect @run_until(@now + 1) == [:grading] and @driver.beam_height() == 0
-    expect @currents is some(currents) and currents.are_off()
+    is_resting = @tick().are_off() and @driver.status() == :grading and @driver.beam_height() == 0
+    if not is_resting { return @now - 1_000 }
   }
+
+  none
 }
 
 // Whether the lamp strikes within the given distance of another's timing, at some time in a span.

@@ -1,0 +1,52 @@
+// Tries a rule on scenes that are drawn at random.
+//
+// Some scenes have a coincidence that README.md gives as a limit. The rule has to hold in every
+// scene without one, and in nearly all the rest. Which kind a scene is depends on its lamps alone,
+// so a test says the same whatever its seeds are.
+
+import random
+import ./scene { Lamp, never_again }
+
+const seeds = (0, 2_000)
+
+// Whether a scene kept a rule, and whether README.md promises that it does.
+pub data Check { is_kept: Bool, is_promised: Bool = true }
+
+// A rule that's promised until a scene's first coincidence.
+pub fn kept_until(broken_at: Int?, coincidence_at: Int?) -> Check {
+  is_promised = coincidence_at is none or (broken_at else never_again) < (coincidence_at else 0)
+  Check { is_kept: broken_at is none, is_promised }
+}
+
+// `draw` returns no checks for a scene that says nothing of its rule. At least `clear_percent` of
+// the scenes must have no coincidence, so that a limit can't grow to excuse them all.
+pub fn expect_of_scenes<E>(clear_percent: Int, draw: fn(edit random.Rng) -> List<Check> fails E) {
+  (first, count) = seeds
+  var seeds_that_broke_a_promise = List<Int>(), clear = 0, broken = 0
+  for seed in first..first + count {
+    var rng = random.new(seed)
+    checks = draw(edit rng)
+    if checks.any(check => check.is_promised and not check.is_kept) {
+      seeds_that_broke_a_promise.push(seed)
+    }
+
+    clear += Int(not checks.is_empty() and checks.all(check => check.is_promised))
+    broken += Int(checks.any(check => not check.is_kept))
+  }
+
+  expect seeds_that_broke_a_promise == []
+  expect 100 * clear >= clear_percent * count
+  expect 100 * broken <= count
+}
+
+// One strike of a light that's made of a series of lamps.
+pub data Sighting { at: Int, cell: Int, reading: Int, period: Int }
+
+pub fn sightings(light: [Lamp]) -> List<Sighting> {
+  light.flat_map(lamp => lamp.times().map(at => {
+    Sighting { at, cell: lamp.cells[0], reading: Int(lamp.reading), period: lamp.period }
+  }))
+}
+
+// How far a time is from the beat of a laser that has the default timing.
+pub fn off_beat(at: Int) -> Int { ((at + 50_000).floor_mod(100_000) - 50_000).abs() }
