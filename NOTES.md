@@ -55,8 +55,9 @@ README.md gives the limits of rules 4 and 7 to 11.
   steers. A loss then counts as one with too many strangers.
 - A beam that wasn't heading off either end has `:vanished`. No direction is guessed.
 - During missed rotations the driver goes on steering, with half the error for each one.
-- After a loss, a laser more than 1% from our period doesn't make the search ambiguous. A train's fifth
-  strike has to be within a quarter of `window_us`, and 15 mm, of where the others put it.
+- After a loss, a laser more than 1% from our period doesn't make the search ambiguous. A train's strikes
+  have to be evenly spaced, to a quarter of `window_us`, and its first and fifth within 15 mm of where
+  the next two put them.
 - The three rotations in which strangers are found count from the tick that lost the beam, whatever
   `max_missed` is. A stranger ends once it has been unseen for a second and two rotations, which for a
   rival count from the loss. Its flashes return `:noted`.

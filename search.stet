@@ -49,7 +49,8 @@ pub fn Search.offer(edit self, laser: Laser, strike: Strike, ours: Period? = non
   period = @train_period(laser, strike, rotations_to_lock) else return :nothing
 
   // Another light's strike can complete our train by landing just before ours. That lock would
-  // steer by a false course, or be lost at once and leave our own laser as a stranger.
+  // steer by a false course, or be lost at once and leave our own laser as a stranger. One that
+  // begins a train gives it a false period, so that another laser could pass for ours.
   if ours is not none and not @is_on_course(laser, strike, period) { return :nothing }
 
   var is_contested = false
@@ -100,13 +101,26 @@ fn Search.train_period(self, laser: Laser, last: Strike, rotations: TrainLength)
   none
 }
 
-// Whether a strike is close to the time and the height that the two before it lead to.
-fn Search.is_on_course(self, laser: Laser, strike: Strike, period: Period) -> Bool {
-  (due, slack) = (strike.at - period, laser.window_us / 4)
-  earlier = @between(due - period - laser.window_us, due - period + laser.window_us)
-  @between(due - slack, due + slack).any(second => {
-    earlier.any(first => (2 * second.height - first.height - strike.height).abs() <= apart_um)
+// Whether a train's last strike and its first are each close to where the next two put it.
+fn Search.is_on_course(self, laser: Laser, last: Strike, period: Period) -> Bool {
+  // The period was measured from the first strike, and rounded down.
+  begins = last.at - rotations_to_lock * period
+  firsts = @between(begins - (rotations_to_lock - 1), begins)
+  @near(laser, last.at - 2 * period).any(middle => {
+    @near(laser, last.at - period).any(fourth => is_straight(middle, fourth, last))
+      and @near(laser, begins + period)
+        .any(second => { firsts.any(first => is_straight(first, second, middle)) })
   })
+}
+
+fn Search.near(self, laser: Laser, due: Int) -> [Strike] {
+  require due.abs() <= 1 << 61
+
+  @between(due - laser.window_us / 4, due + laser.window_us / 4)
+}
+
+fn is_straight(a: Strike, b: Strike, c: Strike) -> Bool {
+  (2 * b.height - a.height - c.height).abs() <= apart_um
 }
 
 fn Search.is_unbroken(

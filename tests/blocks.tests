@@ -114,6 +114,13 @@ test "nor does one that's right on our beat, at another height" {
   scene.expect_ours_by(4_000_000)
 }
 
+test "nor does one begin the train of a laser that's 1.2% faster, and pass it off as ours" {
+  faster = Lamp { ..other_laser(98_800), start: 3_050_000 }
+  stray = Lamp { ..faster, start: 3_544_000 - each(850, 1_400), end: 3_600_000, cells: [14] }
+  var scene = Scene([ours_back_at(never_again), faster, stray])
+  scene.expect_lost_until(5_000_000)
+}
+
 test "ours is taken up at its fifth strike, even if the mast is moving fast" {
   cells = each(-4, 1, 4)
   jolts = List.filled_by(5, i => {
