@@ -5,9 +5,19 @@ import ./rig { tuned }
 
 type Cell = Int where 0 <= it < 32
 type OffBeat = Int where 1_500 < it < 98_500
+type Strays = List<(OffBeat, Cell)>
 
 // Where the laser strikes in one rotation, if it does, and the stray flashes that follow it.
-data Rotation { strike: Cell?, strays: List<(OffBeat, Cell)> }
+data Rotation { strike: Cell?, strays: Strays }
+
+// After a block, the laser comes back on a new beat, and is steady for long enough to steer. The
+// strays come in each of those rotations, and in those of the block that ends the spell.
+data Spell { delay: OffBeat, strays: Strays, rotations: List<Rotation>, is_search_asked: Bool }
+
+type Spells = List<Spell> where it.size <= 3
+
+// Only one of these is shown the strays.
+data Pair { quiet: Driver, pestered: Driver, start: Int = 0, last_strike: Int = 0 }
 
 fn beam_on(cell: Cell) -> [u16; 32] {
   var cells = [u16(0); 32]
@@ -15,32 +25,54 @@ fn beam_on(cell: Cell) -> [u16; 32] {
   cells
 }
 
-test "strays change no current, one coil is on at most, and misses close the valves" (
-  rotations: List<Rotation>,
-) {
-  var quiet = Driver(tuned), pestered = Driver(tuned), last_strike = 0
-  for turn, rotation in List.filled(6, Rotation { strike: 18, strays: [] }) + rotations {
-    start = turn * 100_000
-    if rotation.strike is some(cell) {
-      expect quiet.flash(start, beam_on(cell)) == pestered.flash(start, beam_on(cell))
-      last_strike = start
-    }
-
-    for now in start + 2_000..=start + 100_000 by 2_000 {
-      for (delay, cell) in rotation.strays {
-        if now - 2_000 < start + delay <= now {
-          expect pestered.flash(start + delay, beam_on(cell)) == :outside_window
-        }
-      }
-
-      currents = pestered.tick(now)
-      expect currents == quiet.tick(now)
-      expect currents.raise_ma == 0 or currents.lower_ma == 0
-      expect currents.are_off() or now - last_strike <= 301_500
-      if turn == 5 { expect currents.raise_ma > 0 }
-
-      // Once the beam is lost there's no window, and the search looks at every flash.
-      if quiet.status() is :lost(_) { return }
-    }
+// Returns whether the raise valve was open throughout.
+fn Pair.turn(edit self, rotation: Rotation) -> Bool {
+  if rotation.strike is some(cell) {
+    expect @quiet.flash(@start, beam_on(cell)) == @pestered.flash(@start, beam_on(cell))
+    @last_strike = @start
   }
+
+  var is_raising = true
+  for now in @start + 2_000..=@start + 100_000 by 2_000 {
+    for (delay, cell) in rotation.strays {
+      // Without a lock there's no window, and the search looks at every flash.
+      if now - 2_000 < @start + delay <= now and @quiet.status() is :grading {
+        expect @pestered.flash(@start + delay, beam_on(cell)) == :outside_window
+      }
+    }
+
+    currents = @pestered.tick(now)
+    expect currents == @quiet.tick(now) and @pestered.status() == @quiet.status()
+    expect currents.raise_ma == 0 or currents.lower_ma == 0
+    expect currents.are_off() or now - @last_strike <= 301_500
+    if currents.raise_ma == 0 { is_raising = false }
+  }
+
+  @start += 100_000
+  is_raising
+}
+
+fn Pair.run(edit self, spell: Spell) {
+  @start += spell.delay
+  if spell.is_search_asked {
+    @quiet.search_again()
+    @pestered.search_again()
+  }
+
+  for turn in 0..6 {
+    expect @turn(Rotation { strike: 18, strays: spell.strays }) == (turn == 5)
+  }
+
+  for rotation in spell.rotations { _ = @turn(rotation) }
+  for _ in 0..8 { _ = @turn(Rotation { strike: none, strays: spell.strays }) }
+  expect @pestered.status() is :lost(_)
+}
+
+test "strays change no current, one coil is on at most, and misses close the valves, in every lock" (
+  first: Spell,
+  second: Spell,
+  later: Spells,
+) {
+  var pair = Pair { quiet: Driver(tuned), pestered: Driver(tuned) }
+  for spell in [first, second] + later { pair.run(spell) }
 }
