@@ -114,7 +114,7 @@ fn Search.is_on_course(self, laser: Laser, last: Strike, period: Period) -> Bool
 }
 
 fn Search.near(self, laser: Laser, due: Int) -> [Strike] {
-  require due.abs() <= 1 << 61
+  require -(1 << 61) <= due <= 1 << 61
 
   @between(due - laser.window_us / 4, due + laser.window_us / 4)
 }

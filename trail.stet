@@ -22,6 +22,9 @@ const recent_us = 350_000
 
 pub type Weight = Int where 0 <= it <= memory
 
+// A gap that a trail outlasts, at the longest period there is.
+type Gap = Int where 0 <= it <= gap_us + 2 * 10_000_000
+
 // How a strike compares with a trail's light, from best to worst. An exact one is alike and on
 // time.
 pub type Fit = exact | alike | unlike
@@ -41,9 +44,9 @@ pub type Trail {
   pub readonly offshoot_of: Time? = none,
   // If the light was a rival when our laser was lost, this is how ours looked then.
   pub readonly rival_of: Strike? = none,
-  // During a lock, the light may have struck unseen outside our windows. So a gap only counts from
-  // the loss.
-  watched_from: Time = 0,
+  // How long before that loss it last struck. It may have struck unseen outside our windows in that
+  // time, so that's no part of a gap.
+  unwatched_us: Gap = 0,
 }
 
 pub fn Trail.new(strike: Strike, ours: Period) -> Trail {
@@ -54,7 +57,10 @@ pub fn Trail.new(strike: Strike, ours: Period) -> Trail {
 // search, so one that's too dim or bright to pass for ours isn't confirmed until it could.
 pub fn Trail.as_stranger(self, ours: Strike, lost_at: Time) -> Trail {
   is_confirmed = @is_confirmed and @last.is_as_bright(ours.brightness)
-  Trail { ..self, is_confirmed, rival_of: ours, watched_from: lost_at }
+
+  // After any longer, the trail had ended before the loss.
+  unwatched_us = Gap.of(lost_at - @last.at) else 0
+  Trail { ..self, is_confirmed, rival_of: ours, unwatched_us }
 }
 
 // The strikes that are seen on each side of a gap can each be a rotation away from it.
@@ -63,7 +69,7 @@ pub fn is_past_gap(last_seen: Time, period: Period, now: Time) -> Bool {
 }
 
 pub fn Trail.has_ended(self, now: Time) -> Bool {
-  is_past_gap(max(@last.at, @watched_from), @period, now)
+  is_past_gap(@last.at, @period, max(now - @unwatched_us, 0))
 }
 
 // For claims: the time is in a window a whole number of rotations on, and under a second later.
