@@ -98,6 +98,7 @@ pub type Driver {
   learner: Learner,
   coils: Coils = Coils(),
 }
+  claim if @beam is :locked(lock) { lock.fits(@config.laser) }
 
 pub fn Driver.new(config: Config) -> Driver fails Misuse {
   // Wider windows would take in most stray flashes, and the search couldn't tell trains apart.
@@ -167,7 +168,7 @@ pub fn Driver.tick(edit self, now: Time) -> Currents {
   claim result.raise_ma <= @config.valves.max_ma and result.lower_ma <= @config.valves.max_ma
 
   // A coil is only energized on the word of a recent strike that came in a window.
-  claim if old @beam is :locked(earlier) and earlier.fits(@config.laser) and not result.are_off() {
+  claim if not result.are_off() {
     @status() is :learning | :grading
       and @beam is :locked(held)
       and held.is_confirmed
@@ -176,7 +177,7 @@ pub fn Driver.tick(edit self, now: Time) -> Currents {
   }
 
   // With no new strike, the beam is lost just when the last of the allowed windows has closed.
-  claim if old @beam is :locked(lock) and lock.candidate is none and lock.fits(@config.laser) {
+  claim if old @beam is :locked(lock) and lock.candidate is none {
     if now > lock.last.at + @config.laser.max_missed * lock.period + @config.laser.window_us {
       result.raise_ma == 0 and result.lower_ma == 0 and @status() == :lost(lock.exit)
     } else if now >= lock.last.at {
@@ -283,11 +284,13 @@ pub fn Driver.beam_height(self) -> Height? {
   if @beam is :locked(lock) { lock.last.height } else { none }
 }
 
-// For proofs: any lock fits the settings, and no strike that may steer came after the given time.
+// For proofs: no strike that may steer came after the given time.
 internal spec fn Driver.relies_on_nothing_after(self, time: Time?) -> Bool {
   :locked(lock) = @beam else return true
-  if not lock.fits(@config.laser) { return false }
   latest = time else return not lock.is_confirmed and lock.candidate is none
   if lock.candidate is some(strike) and strike.at > latest { return false }
   not lock.is_confirmed or lock.last.at <= latest
 }
+
+// For proofs: the valve that was driven last, and when that ended, if it has.
+internal spec fn Driver.latest_output(self) -> (Valve, Time?) { (@coils.latest, @coils.off_since) }

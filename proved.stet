@@ -1,6 +1,6 @@
 // Rules about any series of calls. This file is only here for its proofs.
 
-import ./coils { Coils, Demand, Valves }
+import ./coils { Coils, Demand, Valve, Valves }
 import ./laserblade { Config, Driver }
 import ./units { Time }
 
@@ -58,6 +58,38 @@ pub fn coils_pause_to_reverse(valves: Valves, ticks: [(Time, Demand?)]) -> Bool 
     if was_raising != (currents.raise_ma > 0) and not has_paused { return false }
     was_raising = currents.raise_ma > 0
     off_since = none
+  }
+
+  true
+}
+
+// The same is true of the driver's own ticks, whatever is called between them.
+pub fn driver_pauses_to_reverse(config: Config, calls: [Call]) -> Bool {
+  claim result
+
+  var driver = Driver(config) catch _ { return true }
+  var latest = Valve.raise, off_since: Time? = 0
+  for call in calls {
+    invariant driver.config == config and driver.latest_output() == (latest, off_since)
+
+    match call {
+      :tick(now) => {
+        currents = driver.tick(now)
+        if currents.raise_ma == 0 and currents.lower_ma == 0 {
+          off_since = min(off_since else now, now)
+          continue
+        }
+
+        valve = if currents.raise_ma > 0 { Valve.raise } else { Valve.lower }
+        has_paused = off_since is some(since) and now - since >= config.valves.changeover_us
+        if valve != latest and not has_paused { return false }
+        (latest, off_since) = (valve, none)
+      }
+      :flash(at, cells) => _ = driver.flash(at, cells) catch _ { continue }
+      :set_grade(height) => driver.set_grade(height) catch _ { continue }
+      :search_again => driver.search_again()
+      :learn_again => driver.learn_again()
+    }
   }
 
   true
