@@ -43,6 +43,16 @@ pub type Coils {
 
 pub fn Coils.new() -> Coils { Coils {} }
 
+// For claims: the valve was the last one driven, or both have been off for the changeover time.
+pub spec fn Coils.is_ready(self, valves: Valves, now: Time, valve: Valve) -> Bool {
+  valve == @latest or (@off_since is some(since) and now >= since + valves.changeover_us)
+}
+
+// For claims: the bottom of the tremor, around a demand or the most that leaves room for its top.
+pub spec fn Valves.least_current(self, demand_ma: Int) -> Int {
+  min(demand_ma, @max_ma - @tremor_ma) - @tremor_ma
+}
+
 pub fn Coils.drive(edit self, valves: Valves, now: Time, demand: Demand?) -> Currents {
   claim result.raise_ma <= valves.max_ma and result.lower_ma <= valves.max_ma
 
@@ -53,6 +63,11 @@ pub fn Coils.drive(edit self, valves: Valves, now: Time, demand: Demand?) -> Cur
         and asked.valve == valve
         and result.of_valve(valve) <= asked.current_ma + valves.tremor_ma
     }
+  }
+
+  // A demand is met as far as the coil allows, unless it's a reversal that has to wait.
+  claim if demand is some(asked) and (old self).is_ready(valves, now, asked.valve) {
+    result.of_valve(asked.valve) >= valves.least_current(asked.current_ma)
   }
 
   if demand is some(wanted) and @may_energize(valves, now, wanted.valve) {

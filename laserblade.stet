@@ -176,6 +176,25 @@ pub fn Driver.tick(edit self, now: Time) -> Currents {
         <= @config.laser.max_missed * @config.laser.longest_period() + @config.laser.window_us
   }
 
+  // While grading, a high beam raises the blade and a low one lowers it, and never the reverse.
+  claim if @beam is :locked(held) and @status() is :grading {
+    every valve: Valve {
+      if result.of_valve(valve) > 0 {
+        steering.errors(held, @grade, valve).most > @config.steering.deadband_um
+      }
+    }
+  }
+
+  // Off grade, that valve does get its current, unless it has to wait to reverse.
+  claim if @beam is :locked(held) and held.is_confirmed and (old self).thresholds() is some(known) {
+    every valve: Valve {
+      if @config.steering.least_demand(known, held, @grade, valve) is some(least)
+          and (old @coils).is_ready(@config.valves, now, valve) {
+        result.of_valve(valve) >= @config.valves.least_current(least)
+      }
+    }
+  }
+
   // With no new strike, the beam is lost just when the last of the allowed windows has closed.
   claim if old @beam is :locked(lock) and lock.candidate is none {
     if now > lock.last.at + @config.laser.max_missed * lock.period + @config.laser.window_us {

@@ -2,7 +2,7 @@
 
 must not panic
 
-import ./coils { Demand }
+import ./coils { Demand, Valve }
 import ./lock { Lock }
 import ./units { Height, Micros, Microns, Milliamps, Time }
 
@@ -18,6 +18,32 @@ pub data Steering {
 // The current at which oil begins to flow through each valve.
 pub data Thresholds { raise_ma: Milliamps, lower_ma: Milliamps }
 
+internal spec data Errors { least: Int, most: Int }
+
+// For claims: how far the blade needs a valve to move it, from the last strike until the beam has
+// kept its course for two rotations. A beam that's above grade needs the blade raised.
+internal spec fn errors(lock: Lock, grade: Height, valve: Valve) -> Errors {
+  sign = if valve is :raise { 1 } else { -1 }
+  (first, later) =
+    (sign * (lock.last.height - grade), sign * (lock.last.height + 2 * lock.drift - grade))
+  Errors { least: min(first, later), most: max(first, later) }
+}
+
+// For claims: the current that a valve is due, if the error is outside the deadband for all of that
+// time, even once it's been halved for each missed rotation.
+internal spec fn Steering.least_demand(
+  self,
+  thresholds: Thresholds,
+  lock: Lock,
+  grade: Height,
+  valve: Valve,
+) -> Int? {
+  error = max(errors(lock, grade, valve).least, 0) >> min(lock.missed, 32)
+  if error <= @deadband_um { return none }
+  threshold = if valve is :raise { thresholds.raise_ma } else { thresholds.lower_ma }
+  threshold + error * @ma_per_mm / 1_000
+}
+
 internal fn Steering.demand(
   self,
   thresholds: Thresholds,
@@ -25,6 +51,16 @@ internal fn Steering.demand(
   grade: Height,
   now: Time,
 ) -> Demand? {
+  // A valve is only asked for if the beam is on its side of the deadband, or is heading there.
+  claim if result is some(demand) { errors(lock, grade, demand.valve).most > @deadband_um }
+
+  // And it is asked for if the beam is there to stay.
+  claim every valve: Valve {
+    if @least_demand(thresholds, lock, grade, valve) is some(least) {
+      result is some(demand) and demand.valve == valve and demand.current_ma >= least
+    }
+  }
+
   error = @predicted_error(lock, grade, now)
   if error.abs() <= @deadband_um { return none }
 
@@ -39,10 +75,18 @@ internal fn Steering.demand(
 
 // How many micrometers above the grade mark the beam is thought to be.
 fn Steering.predicted_error(self, lock: Lock, grade: Height, now: Time) -> Int {
+  spec up = errors(lock, grade, :raise)
+  spec halvings = min(lock.missed, 32)
+
+  claim min(up.least, 0) <= result <= max(up.most, 0)
+  claim if up.least > 0 { result >= up.least >> halvings }
+  claim if up.most < 0 { -result >= (-up.most) >> halvings }
+
   // The beam's course is only trusted until the next strike is due.
   elapsed = (now - lock.last.at).clamp(0, lock.period)
   lookahead = elapsed + min(@lead_us, lock.period)
   error = lock.last.height - grade + lock.drift * lookahead / lock.period
+  prove up.least <= error <= up.most
 
   // The valve has been correcting this error unseen, so each missed rotation halves it. Otherwise a
   // long gap would carry the blade far past grade. No error outlasts 32 halvings.
