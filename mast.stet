@@ -37,11 +37,38 @@ pub type Reading = beam(Strike) | too_faint | too_wide
 // The height of the top cell's center. The bottom cell's is as far below the middle.
 pub fn Mast.top(self) -> Microns { (@cell_count - 1) * @cell_pitch_um / 2 }
 
+// For claims: twice the height of a cell's center, which is a whole number.
+internal spec fn Mast.twice_height_of(self, cell: Int) -> Int {
+  (2 * cell - (@cell_count - 1)) * @cell_pitch_um
+}
+
+// For claims: the cell is within half of the noise of the darkest.
+internal spec fn Mast.is_dark(self, cells: [u16], cell: Int) -> Bool {
+  0 <= cell < cells.size and every other in cells { cells[cell] <= other + @noise / 2 }
+}
+
 // Takes the peak reading of each cell during one flash, from the bottom cell up.
 internal fn Mast.read(self, at: Time, cells: [u16]) -> Reading {
   require cells.size == @cell_count
 
   claim if result is :beam(strike) { strike.at == at and -@top() <= strike.height <= @top() }
+
+  // The height is among the lit cells, to a micrometer. So light on the upper cells is a high beam.
+  claim if result is :beam(strike) {
+    every cell in 0..cells.size {
+      if every i in 0..cell { @is_dark(cells, i) } {
+        2 * strike.height >= @twice_height_of(cell) - 1
+      }
+    }
+  }
+
+  claim if result is :beam(strike) {
+    every cell in 0..cells.size {
+      if every i in cell + 1..cells.size { @is_dark(cells, i) } {
+        2 * strike.height <= @twice_height_of(cell) + 1
+      }
+    }
+  }
 
   (daylight, peak) = extremes(cells)
   contrast = peak - daylight
@@ -59,6 +86,10 @@ internal fn Mast.read(self, at: Time, cells: [u16]) -> Reading {
   var weight = 0, moment = 0, brightness = 0
   for i in first..last + 1 {
     invariant -weight * (@cell_count - 1) <= moment <= weight * (@cell_count - 1)
+    invariant weight * (2 * first - (@cell_count - 1))
+      <= moment
+      <= weight * (2 * last - (@cell_count - 1))
+    invariant if i > first { cells[first] > cutoff and cells[i - 1] > cutoff }
 
     if cells[i] <= cutoff { return :too_wide }
     light = Int(cells[i] - cutoff)
@@ -71,6 +102,10 @@ internal fn Mast.read(self, at: Time, cells: [u16]) -> Reading {
   spec length = (@cell_count - 1) * @cell_pitch_um
   prove -length * weight <= moment * @cell_pitch_um <= length * weight
   prove -length <= twice_height <= length
+  spec (lowest, highest) = (@twice_height_of(first), @twice_height_of(last))
+  prove lowest * weight <= moment * @cell_pitch_um <= highest * weight
+  prove lowest <= twice_height <= highest
+  prove not @is_dark(cells, first) and not @is_dark(cells, last)
 
   :beam(Strike {
     at,
@@ -83,7 +118,7 @@ internal fn Mast.read(self, at: Time, cells: [u16]) -> Reading {
 simd fn extremes(cells: [u16]) -> (u16, u16) {
   require cells.size > 0
 
-  claim result.0 <= result.1
+  claim result.0 <= result.1 and cells.has(result.0)
 
   var darkest = cells[0], brightest = cells[0]
   for cell in cells {
