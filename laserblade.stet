@@ -99,6 +99,9 @@ pub type Driver {
   coils: Coils = Coils(),
 }
   claim if @beam is :locked(lock) { lock.fits(@config.laser) }
+  claim @learner.fits(@config.valves)
+  claim 10 * @config.laser.window_us < @config.laser.shortest_period()
+  claim 2 * @config.valves.tremor_ma < @config.valves.max_ma
 
 pub fn Driver.new(config: Config) -> Driver fails Misuse {
   // Wider windows would take in most stray flashes, and the search couldn't tell trains apart.

@@ -68,6 +68,13 @@ pub fn Learner.thresholds(self) -> Thresholds? {
   Thresholds { raise_ma, lower_ma }
 }
 
+// For claims: every estimate of a threshold leaves room for the tremor.
+pub spec fn Learner.fits(self, valves: Valves) -> Bool {
+  highest = max(@raise.estimate() else 0, @lower.estimate() else 0)
+  pending = if @phase is :resting(Rest { trial: some(trial), .. }) { trial.threshold_ma } else { 0 }
+  max(highest, pending) + valves.tremor_ma < valves.max_ma
+}
+
 pub fn Learner.fault(self) -> Fault? {
   if @phase is :failed(fault) { fault } else { none }
 }
@@ -84,6 +91,8 @@ pub fn Learner.interrupt(edit self) {
 
 // Takes each accepted strike, until both thresholds are known.
 pub fn Learner.observe(edit self, valves: Valves, grade: Height, strike: Strike, period: Period) {
+  claim if (old self).fits(valves) { @fits(valves) }
+
   @phase = match @phase {
     :resting(rest) => @after_rest(valves, grade, strike, period, rest)
     :ramping(ramp) => @after_ramp(valves, strike, period, ramp)
@@ -125,9 +134,11 @@ fn Learner.after_ramp(self, valves: Valves, strike: Strike, period: Period, ramp
   rise = ramp.start - strike.height
   near_ua = ramp.near_ua else ramp.current_ua
   if rise.abs() >= far_um {
+    // The ramp goes on past the coil's highest mean current, but oil that flowed needed less.
+    highest_ma = max(valves.max_ma - valves.tremor_ma - 1, 0)
     trial = Trial {
       valve: ramp.valve,
-      threshold_ma: (2 * near_ua - ramp.current_ua).clamp(0, near_ua) / 1_000,
+      threshold_ma: min((2 * near_ua - ramp.current_ua).clamp(0, near_ua) / 1_000, highest_ma),
       is_backward: (rise > 0) != (ramp.valve is :raise),
       ended_at: strike.at,
     }

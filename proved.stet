@@ -94,3 +94,11 @@ pub fn driver_pauses_to_reverse(config: Config, calls: [Call]) -> Bool {
 
   true
 }
+
+// Whatever a driver has learned, the next run accepts it, and has no need to learn.
+pub fn thresholds_can_be_saved(driver: Driver) -> Bool {
+  claim succeeds and result
+
+  next = Driver(Config { ..driver.config, thresholds: driver.thresholds() })
+  next.thresholds() == driver.thresholds()
+}

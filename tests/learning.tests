@@ -1,4 +1,4 @@
-import laserblade { Config, Valve }
+import laserblade { Config, Driver, Valve }
 import laserblade/site
 import ./rig { Rig }
 
@@ -86,4 +86,29 @@ test "swapped hoses are reported before the beam leaves the mast" {
   job.site.lower.mm_per_second_per_ma = -0.4
   expect job.run(30s).worst_mm < 40.0
   expect job.driver.status() is :faulty(:reversed(_)) and job.run(5s).energized_ms == 0
+}
+
+test "what's learned can be saved, even of a valve that only frees after a while at full current" {
+  var driver = Driver(Config {}), beam_cell = 16, strained_ms = 0
+  for ms in 0..60_000 {
+    if ms % 100 == 0 {
+      var cells = [u16(0); 32]
+      cells[beam_cell] = 3_000
+      _ = driver.flash(1_000 * ms, cells)
+    }
+
+    currents = driver.tick(1_000 * ms)
+    strained_ms = if max(currents.raise_ma, currents.lower_ma) >= 1_420 {
+      strained_ms + 1
+    } else {
+      0
+    }
+
+    if strained_ms == 50 {
+      beam_cell += if currents.raise_ma > 0 { -1 } else { 1 }
+    }
+  }
+
+  expect driver.status() == :grading
+  expect Driver(Config { thresholds: driver.thresholds() }) succeeds
 }
