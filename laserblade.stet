@@ -102,6 +102,12 @@ pub type Driver {
   claim @learner.fits(@config.valves)
   claim 10 * @config.laser.window_us < @config.laser.shortest_period()
   claim 2 * @config.valves.tremor_ma < @config.valves.max_ma
+  // Only `learn_again` changes the thresholds once they're known, or clears a fault.
+  claim every method except [learn_again] {
+    if (old self).thresholds() is not none or (old @learner).fault() is not none {
+      (@thresholds(), @learner.fault()) == ((old self).thresholds(), (old @learner).fault())
+    }
+  }
 
 pub fn Driver.new(config: Config) -> Driver fails Misuse {
   // Wider windows would take in most stray flashes, and the search couldn't tell trains apart.
@@ -197,6 +203,34 @@ pub fn Driver.tick(edit self, now: Time) -> Currents {
       }
     }
   }
+
+  // While learning, the valve gets the trial's current, and only if the last rotation had a strike.
+  claim if @beam is :locked(held) and @status() is :learning {
+    every valve: Valve {
+      if result.of_valve(valve) > 0 {
+        held.missed == 0
+          and @learner.demand() is some(trial)
+          and trial.valve == valve
+          and result.of_valve(valve) <= trial.current_ma + @config.valves.tremor_ma
+      }
+    }
+  }
+
+  claim if @beam is :locked(held)
+      and held.is_confirmed
+      and held.missed == 0
+      and @learner.demand() is some(trial) {
+    not (old @coils).is_ready(@config.valves, now, trial.valve)
+      or result.of_valve(trial.valve) >= @config.valves.least_current(trial.current_ma)
+  }
+
+  // The learner is shown each strike that's used, and a lost beam ends its trial.
+  claim if old @beam is :locked(before) and @beam is :locked(held) and held.last != before.last {
+    (old self).thresholds() is not none
+      or @learner == (old @learner).after(@config.valves, @grade, held.last, held.period)
+  }
+
+  claim if old @beam is :locked(_) and @beam is :lost(_) { @learner.demand() is none }
 
   // With no new strike, the beam is lost just when the last of the allowed windows has closed.
   claim if old @beam is :locked(lock) and lock.candidate is none {

@@ -56,6 +56,8 @@ pub type Learner {
   raise: Knowledge = :unknown,
   lower: Knowledge = :unknown,
 }
+  // There's no trial and no fault once both valves are known.
+  claim @phase is :resting(_) or not (@raise is :known(_) and @lower is :known(_))
 
 pub fn Learner.new(saved: Thresholds?) -> Learner {
   thresholds = saved else return Learner {}
@@ -86,18 +88,104 @@ pub fn Learner.demand(self) -> Demand? {
 
 // Abandons the trial in progress, and keeps what earlier ones have shown.
 pub fn Learner.interrupt(edit self) {
+  claim (@raise, @lower, @fault()) == (old @raise, old @lower, (old self).fault())
+  claim @fault() is not none or @phase == :resting(Rest {})
+
   if @phase is not :failed(_) { @phase = :resting(Rest {}) }
 }
 
 // Takes each accepted strike, until both thresholds are known.
 pub fn Learner.observe(edit self, valves: Valves, grade: Height, strike: Strike, period: Period) {
   claim if (old self).fits(valves) { @fits(valves) }
+  claim if (old self).fault() is not none { identical(self, old self) }
+
+  // A trial only starts after a still second. It heads for grade, from no more than the estimate.
+  claim if old @phase is :resting(rest) and @phase is :ramping(ramp) {
+    rest.since is some(since)
+      and strike.at - since.at >= 1_000_000
+      and (strike.height - since.height).abs() <= 1_000
+      and ramp.start == strike.height
+      and (ramp.valve is :raise) == (strike.height > grade)
+      and ramp.current_ua <= 1_000 * (@known_of(ramp.valve).estimate() else 0)
+  }
+
+  // And it does start then, unless there's no more to learn.
+  claim if old @phase is :resting(Rest { since: some(since), .. })
+      and strike.at - since.at >= 1_000_000
+      and (strike.height - since.height).abs() <= 1_000 {
+    @demand() is not none or @thresholds() is not none or @fault() is some(:reversed(_))
+  }
+
+  // It ends at the first strike that has moved 8 mm. Until then the current rises, by at most an
+  // eighth of the coil's range in a second, and the valve is faulty once there's no more to give.
+  claim if old @phase is :ramping(ramp) {
+    if (strike.height - ramp.start).abs() >= 8_000 {
+      @phase is :resting(Rest { since: none, trial: some(trial) })
+        and trial.valve == ramp.valve
+        and trial.ended_at == strike.at
+        and trial.is_backward == ((strike.height > ramp.start) == (ramp.valve is :raise))
+    } else if @phase is :ramping(next) {
+      (next.valve, next.start) == (ramp.valve, ramp.start)
+        and (next.current_ua > ramp.current_ua or valves.max_ma == 0)
+        and 8_000 * (next.current_ua - ramp.current_ua - 1) < valves.max_ma * period
+    } else {
+      @fault() == :no_flow(ramp.valve)
+        and 8_000 * (1_000 * valves.max_ma - ramp.current_ua) < valves.max_ma * period
+    }
+  }
+
+  // If the excess current doubled from 2 mm of travel to 8, the trial's result is the threshold.
+  claim if old @phase is :ramping(ramp) and @phase is :resting(Rest { trial: some(trial), .. }) {
+    every threshold_ma in 0..valves.max_ma - valves.tremor_ma {
+      if ramp.near_ua is some(near_ua)
+          and near_ua >= 1_000 * threshold_ma
+          and ramp.current_ua - 1_000 * threshold_ma == 2 * (near_ua - 1_000 * threshold_ma) {
+        trial.threshold_ma == threshold_ma
+      }
+    }
+  }
+
+  // Only a valve's own trial changes what's known of it, once the mast has been still straight
+  // after. It takes one that went the right way and agrees with the last to know it.
+  claim every valve: Valve {
+    if @known_of(valve) != (old self).known_of(valve) {
+      old @phase is :resting(Rest { since: some(since), trial: some(trial) })
+        and trial.valve == valve
+        and since.at - trial.ended_at <= 400_000 + period
+        and strike.at - since.at >= 1_000_000
+        and (strike.height - since.height).abs() <= 1_000
+        and (@known_of(valve) is not :known(_)
+          or trial.confirms(valves, (old self).known_of(valve)))
+        and (trial.is_backward or @known_of(valve).estimate() == trial.threshold_ma)
+    }
+  }
+
+  // It takes two trials in a row that went the wrong way to report that.
+  claim if (old self).fault() is none and @fault() is some(:reversed(valve)) {
+    (old self).known_of(valve) is :went_backward
+      and old @phase is :resting(Rest { trial: some(trial), .. })
+      and trial.valve == valve
+      and trial.is_backward
+  }
 
   @phase = match @phase {
     :resting(rest) => @after_rest(valves, grade, strike, period, rest)
     :ramping(ramp) => @after_ramp(valves, strike, period, ramp)
     :failed(_) => return
   }
+}
+
+// For claims: the learner, once it has been shown a strike.
+internal fn Learner.after(
+  self,
+  valves: Valves,
+  grade: Height,
+  strike: Strike,
+  period: Period,
+) -> Learner {
+  var next = copy self
+  next.observe(valves, grade, strike, period)
+  next
 }
 
 fn Learner.after_rest(
@@ -108,6 +196,8 @@ fn Learner.after_rest(
   period: Period,
   rest: Rest,
 ) -> Phase {
+  proved require @phase is :resting(_)
+
   since = rest.since else return :resting(Rest { ..rest, since: strike })
   if (strike.height - since.height).abs() > still_um {
     return :resting(Rest { ..rest, since: strike })
@@ -151,6 +241,16 @@ fn Learner.after_ramp(self, valves: Valves, strike: Strike, period: Period, ramp
   current_ua = ramp.current_ua + (valves.max_ma * period).ceil_div(1_000 * seconds)
   if current_ua > 1_000 * valves.max_ma { return :failed(:no_flow(ramp.valve)) }
   :ramping(Ramp { ..ramp, current_ua, near_ua: if rise.abs() >= near_um { near_ua } else { none } })
+}
+
+spec fn Learner.known_of(self, valve: Valve) -> Knowledge {
+  if valve is :raise { @raise } else { @lower }
+}
+
+spec fn Trial.confirms(self, valves: Valves, earlier: Knowledge) -> Bool {
+  not @is_backward
+    and earlier.estimate() is some(estimate)
+    and 30 * (@threshold_ma - estimate).abs() <= valves.max_ma
 }
 
 fn Learner.knowledge(self, valve: Valve) -> edit Knowledge {
