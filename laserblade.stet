@@ -252,6 +252,7 @@ pub fn Driver.tick(edit self, now: Time) -> Currents {
     final.rivals.are_all_in(@strangers, final.likeness(), now)
   }
 
+  claim if old @beam is :unseen { result.are_off() and @status() == :searching }
   claim if old @beam is :lost(before) { result.are_off() and @status() == :lost(before.exit) }
 
   if now < @ticked_at - @config.laser.window_us / 2 { @strangers.lose_track(@ticked_at, now) }
@@ -288,6 +289,9 @@ fn Driver.demand(edit self, now: Time) -> Demand? {
 
 // Sets where on the mast the beam is held. A higher mark makes a deeper cut.
 pub fn Driver.set_grade(edit self, height_um: Int) fails Misuse {
+  claim succeeds == (height_um.abs() + @config.mast.cell_pitch_um <= @config.mast.top())
+  claim identical(self, if succeeds { Driver { ..old self, grade: height_um } } else { old self })
+
   limit = @config.mast.top() - @config.mast.cell_pitch_um
   if not (-limit <= height_um <= limit) { fail :grade_off_mast }
   @grade = height_um
@@ -297,6 +301,17 @@ pub fn Driver.set_grade(edit self, height_um: Int) fails Misuse {
 // lost beam is otherwise only taken up again if it looks as it did and can be told from the
 // strangers, so call this when the laser is changed or the machine has moved far.
 pub fn Driver.search_again(edit self) {
+  // It knows no more of the lights than a new driver, and keeps all else but a trial in progress.
+  claim identical(self, Driver {
+    config: old @config,
+    grade: old @grade,
+    ticked_at: old @ticked_at,
+    coils: old @coils,
+    learner: @learner,
+  })
+
+  claim @status() == :searching and @learner.demand() is none
+
   @beam = :unseen
   @search = Search()
   @strangers = Strangers()
@@ -304,7 +319,14 @@ pub fn Driver.search_again(edit self) {
 }
 
 // Forgets the thresholds and any fault, and learns the valves afresh.
-pub fn Driver.learn_again(edit self) { @learner = Learner(none) }
+pub fn Driver.learn_again(edit self) {
+  // It knows no more of the valves than a new driver, and keeps all else, the lock included.
+  claim identical(self, Driver { ..old self, learner: Learner(none) })
+  claim @thresholds() is none
+  claim @status() == if @window() is none { (old self).status() } else { :learning }
+
+  @learner = Learner(none)
+}
 
 // This is none until both valves are known. Save it for the next run's Config.
 pub fn Driver.thresholds(self) -> Thresholds? { @learner.thresholds() }

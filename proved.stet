@@ -102,3 +102,20 @@ pub fn thresholds_can_be_saved(driver: Driver) -> Bool {
   next = Driver(Config { ..driver.config, thresholds: driver.thresholds() })
   next.thresholds() == driver.thresholds()
 }
+
+// Searching again closes the valves at the next tick, and keeps what has been learned.
+pub fn searching_again_closes_the_valves(edit driver: Driver, now: Time) -> Bool {
+  claim result
+
+  learned = driver.thresholds()
+  driver.search_again()
+  driver.tick(now).are_off() and driver.status() == :searching and driver.thresholds() == learned
+}
+
+// So does learning again, and the driver is then neither grading nor faulty.
+pub fn learning_again_closes_the_valves(edit driver: Driver, now: Time) -> Bool {
+  claim result
+
+  driver.learn_again()
+  driver.tick(now).are_off() and driver.status() is :searching | :learning | :lost(_)
+}
