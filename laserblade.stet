@@ -134,6 +134,23 @@ pub fn Driver.flash(edit self, at: Time, cells: [u16]) -> Verdict fails Misuse {
     identical(self, old self)
   }
 
+  // Inside the window, it only changes which strike will be used, if any, when that closes.
+  claim if old @beam is :locked(before) {
+    @beam is :locked(after)
+      and identical(self, Driver { ..old self, beam: @beam })
+      and after.is_on_course_of(before)
+      and (after.missed, after.exit) == (before.missed, before.exit)
+      and (succeeds and result is :accepted
+        or after.candidate is none
+        or after.candidate == before.candidate)
+  }
+
+  // A rival's strike that's the first in its window isn't accepted, unless it shows that a jump was
+  // to the wrong light.
+  claim if succeeds and (old self).is_lone_rival(at, cells) {
+    result is :unlike_laser and @has_no_candidate()
+  }
+
   // A lost beam stays lost, with the same exit, until a strike makes a lock. No stranger's does.
   claim if old @beam is :lost(before) and (fails or result is not :locked) {
     @status() == :lost(before.exit)
@@ -231,6 +248,13 @@ pub fn Driver.tick(edit self, now: Time) -> Currents {
   }
 
   claim if old @beam is :locked(_) and @beam is :lost(_) { @learner.demand() is none }
+
+  // A window with no usable strike moves nothing, and says nothing of the exit.
+  claim if old @beam is :locked(before) and before.candidate is none {
+    @beam is :locked(after) | :lost(after)
+      and after.is_on_course_of(before)
+      and after.exit == before.exit
+  }
 
   // With no new strike, the beam is lost just when the last of the allowed windows has closed.
   claim if old @beam is :locked(lock) and lock.candidate is none {
@@ -372,3 +396,28 @@ internal spec fn Driver.relies_on_nothing_after(self, time: Time?) -> Bool {
 
 // For proofs: the valve that was driven last, and when that ended, if it has.
 internal spec fn Driver.latest_output(self) -> (Valve, Time?) { (@coils.latest, @coils.off_since) }
+
+// For claims: the driver has a lock, and no strike to use when its window closes.
+internal spec fn Driver.has_no_candidate(self) -> Bool {
+  @beam is :locked(lock) and lock.candidate is none
+}
+
+// For claims: the flash is a rival's, and the first strike in the window.
+internal spec fn Driver.is_lone_rival(self, at: Time, cells: [u16]) -> Bool {
+  @beam is :locked(lock)
+    and lock.window(@config.laser).has(at)
+    and cells.size == @config.mast.cell_count
+    and @config.mast.read(at, cells) is :beam(strike)
+    and lock.is_lone_rival(@config.laser, strike)
+    and not lock.is_back_on_course(@config.laser, strike)
+}
+
+// For proofs: the two have locks, and differ only in what those have been offered.
+internal spec fn Driver.steers_like(self, other: Driver) -> Bool {
+  @beam is :locked(lock)
+    and other.beam is :locked(other_lock)
+    and lock.is_on_course_of(other_lock)
+    and (lock.missed, lock.exit) == (other_lock.missed, other_lock.exit)
+    and (@config, @grade, @learner, @coils)
+      == (other.config, other.grade, other.learner, other.coils)
+}

@@ -77,13 +77,27 @@ pub spec fn Lock.fits(self, laser: Laser) -> Bool {
   @missed < laser.max_missed and laser.shortest_period() <= @period <= laser.longest_period()
 }
 
-// For claims: the strike is the first in its window, and just where and when a rival is due. The
-// last strike that steered was no jump, so there's no doubt which light is ours.
+// For claims: the strike is the first in its window, and just when a rival is due.
 pub spec fn Lock.is_lone_rival(self, laser: Laser, strike: Strike) -> Bool {
   @candidate is none
-    and @fallback is none
-    and @rivals.is_window_empty()
-    and @rivals.is_due(@forecast(laser), strike)
+    and @rivals.window().is_empty()
+    and @rivals.is_due(laser, @forecast(laser), strike)
+}
+
+// For claims: the lock has gone over to a light that's well off its old beat, and this strike is
+// nearer that beat and within reach of its height. No rival from before the jump is due there.
+pub spec fn Lock.is_back_on_course(self, laser: Laser, strike: Strike) -> Bool {
+  Fallback { course, slack_us } = @fallback else return false
+  former = course.forecast_near(laser, @due()) else return false
+  departure = @departure(laser) else return false
+  (strike.at - former.due).abs() <= min(slack_us, departure / 2)
+    and (strike.height - former.height).abs() <= former.rotations * laser.reach(former.period)
+    and not @rivals.was_due(laser, former, strike, course.last.at + course.period / 2)
+}
+
+// For claims: the two have the same height, beat, drift and brightness.
+pub spec fn Lock.is_on_course_of(self, other: Lock) -> Bool {
+  @course() == other.course() and @is_confirmed == other.is_confirmed
 }
 
 pub fn Lock.window(self, laser: Laser) -> Window {
@@ -98,7 +112,12 @@ pub fn Window.has(self, at: Time) -> Bool { @opens <= at <= @closes }
 pub fn Lock.offer(edit self, laser: Laser, strike: Strike) -> Bool {
   proved require @window(laser).has(strike.at)
 
-  claim if (old self).is_lone_rival(laser, strike) { not result and @candidate is none }
+  claim identical(self, Lock { ..old self, rivals: @rivals, candidate: @candidate })
+  claim result or @candidate is none or @candidate == old @candidate
+  claim if (old self).is_lone_rival(laser, strike)
+      and not (old self).is_back_on_course(laser, strike) {
+    not result and @candidate is none
+  }
 
   @rivals.record(@forecast(laser), strike)
 
@@ -118,8 +137,7 @@ pub fn Lock.advance(edit self, laser: Laser, mast: Mast, now: Time) -> Progress 
   // A window with no candidate, whatever else struck in it, moves nothing and says nothing of the
   // exit.
   claim if old @candidate is none {
-    result is not :struck
-      and (@last, @period, @drift, @exit) == (old @last, old @period, old @drift, old @exit)
+    result is not :struck and @is_on_course_of(old self) and @exit == old @exit
   }
 
   // If the clock has wrapped or been reset, no window would close, and a valve would stay open.

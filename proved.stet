@@ -119,3 +119,27 @@ pub fn learning_again_closes_the_valves(edit driver: Driver, now: Time) -> Bool 
   driver.learn_again()
   driver.tick(now).are_off() and driver.status() is :searching | :learning | :lost(_)
 }
+
+// Flashes that aren't accepted, such as a rival's, count as a missed rotation. The next tick does
+// just what it would have done in the dark.
+pub fn refused_flashes_move_nothing(
+  driver: Driver,
+  flashes: [(Time, List<u16>)],
+  now: Time,
+) -> Bool {
+  proved require driver.has_no_candidate()
+
+  claim result
+
+  var lit = copy driver, dark = copy driver
+  for (at, cells) in flashes {
+    invariant lit.has_no_candidate() and lit.steers_like(dark)
+
+    verdict = lit.flash(at, cells) catch _ { continue }
+    if verdict is :accepted { return true }
+  }
+
+  lit.tick(now) == dark.tick(now)
+    and (lit.status(), lit.window()) == (dark.status(), dark.window())
+    and (lit.beam_height(), lit.period_us()) == (dark.beam_height(), dark.period_us())
+}

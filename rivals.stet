@@ -47,12 +47,20 @@ pub fn Rivals.new() -> Rivals {
   }
 }
 
-pub spec fn Rivals.is_window_empty(self) -> Bool { @strike_count == 0 }
+// For claims: the strikes in the window that's open.
+pub spec fn Rivals.window(self) -> [Strike] { @strikes[..@strike_count] }
 
-// For claims: a rival with a known period, 15 mm or more from ours, is due at this time and height.
-pub spec fn Rivals.is_due(self, ours: Forecast, strike: Strike) -> Bool {
+// For claims: the strike is just when a rival with a known period is due.
+pub spec fn Rivals.is_due(self, laser: Laser, ours: Forecast, strike: Strike) -> Bool {
   any i in 0..@count {
-    @rivals[i].is_due(ours.blur_us, @shown_height else ours.placed_height, strike)
+    @rivals[i].is_due(laser, ours, @shown_height else ours.placed_height, strike)
+  }
+}
+
+// For claims: the same, of a rival that had been found by the given time.
+pub spec fn Rivals.was_due(self, laser: Laser, ours: Forecast, strike: Strike, time: Int) -> Bool {
+  any i in 0..@count {
+    @rivals[i].since <= time and @rivals[i].is_due(laser, ours, ours.placed_height, strike)
   }
 }
 
@@ -60,13 +68,18 @@ pub spec fn Rivals.are_all_in(self, strangers: Strangers, ours: Strike, lost_at:
   every i in 0..@count { strangers.knows(@rivals[i].trail.as_stranger(ours, lost_at)) }
 }
 
-spec fn Rival.is_due(self, blur_us: Int, our_height: Int, strike: Strike) -> Bool {
+// The strike also has to be at the rival's height, 15 mm or more from ours, or clearly off our
+// beat.
+spec fn Rival.is_due(self, laser: Laser, ours: Forecast, our_height: Int, strike: Strike) -> Bool {
+  error = @trail.error(strike)
+  is_at_height = @offset.abs() >= 15_000 and (strike.height - our_height - @offset).abs() < 7_500
+  is_off_beat = error <= laser.window_us / 4
+    and (strike.at - ours.due).abs() > error + ours.rotations * ours.blur_us
   @trail.weight > 0
     and @trail.rotations_to(strike) >= 1
     and strike.at - @trail.last.at <= 1_000_000
-    and @trail.error(strike) <= blur_us
-    and @offset.abs() >= 15_000
-    and (strike.height - our_height - @offset).abs() < 7_500
+    and error <= ours.blur_us
+    and (is_at_height or is_off_beat)
 }
 
 // Takes each strike in the open window.
@@ -83,11 +96,22 @@ pub fn Rivals.record(edit self, ours: Forecast, strike: Strike) {
 // The best match for our laser among the window's strikes that could be it, and are no rival's.
 // With `slack_us`, it also has to be that near our beat.
 pub fn Rivals.choose(self, laser: Laser, ours: Forecast, slack_us: Int? = none) -> Strike? {
-  claim if @strike_count == 1 and @is_due(ours, @strikes[0]) { result is none }
+  claim if @strike_count == 1 and @is_due(laser, ours, @strikes[0]) { result is none }
+  claim if result is some(strike) {
+    @window().has(strike)
+      and strike.is_as_bright(ours.brightness)
+      and (slack_us is none or ours.time_error(strike) <= (slack_us else 0))
+  }
 
   owners = @owners(laser, @place(laser, ours))
   var best: Strike? = none
   for i, strike in @strikes[..@strike_count] {
+    invariant if best is some(chosen) {
+      @window().has(chosen)
+        and chosen.is_as_bright(ours.brightness)
+        and (slack_us is none or ours.time_error(chosen) <= (slack_us else 0))
+    }
+
     if owners[i] is not none or not strike.is_as_bright(ours.brightness) { continue }
     if slack_us is some(slack) and ours.time_error(strike) > slack { continue }
 
@@ -211,8 +235,17 @@ fn Rivals.add(edit self, rival: Rival) {
 }
 
 fn Rivals.drop_where(edit self, is_unwanted: fn(Rival) -> Bool) {
+  claim every i in 0..old @count {
+    is_unwanted(old @rivals[i]) or any j in 0..@count { @rivals[j] == old @rivals[i] }
+  }
+
   var kept = 0
   for i in 0..@count {
+    invariant kept <= i and every k in i..@count { @rivals[k] == old @rivals[k] }
+    invariant every k in 0..i {
+      is_unwanted(old @rivals[k]) or any j in 0..kept { @rivals[j] == old @rivals[k] }
+    }
+
     if is_unwanted(@rivals[i]) { continue }
     @rivals[kept] = @rivals[i]
     kept += 1
@@ -303,7 +336,7 @@ fn Rivals.owners(self, laser: Laser, ours: Forecast) -> Owners {
 // Whether a strike could be this rival's. Either light can turn up at the other's height, after a
 // jolt, so timing decides wherever it can.
 fn Rival.may_own(self, laser: Laser, ours: Forecast, strike: Strike) -> Bool {
-  claim if @is_due(ours.blur_us, ours.placed_height, strike) { result }
+  claim if @is_due(laser, ours, ours.placed_height, strike) { result }
 
   rotations = @trail.rotations_to(strike)
   if rotations < 1 or @trail.has_ended(strike.at) { return false }
