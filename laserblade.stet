@@ -151,11 +151,20 @@ pub fn Driver.flash(edit self, at: Time, cells: [u16]) -> Verdict fails Misuse {
     result is :unlike_laser and @has_no_candidate()
   }
 
-  // A lost beam stays lost, with the same exit, until a strike makes a lock. No stranger's does.
+  // A lost beam stays lost, with the same exit, until a strike makes a lock.
   claim if old @beam is :lost(before) and (fails or result is not :locked) {
     @status() == :lost(before.exit)
   }
 
+  // A new lock starts from this strike alone, and keeps nothing of an earlier exit.
+  claim if succeeds and result is :locked {
+    @beam is :locked(lock)
+      and @config.mast.read(at, cells) == :beam(lock.last)
+      and (lock.drift, lock.is_confirmed) == (0, false)
+      and lock.exit == tracking.exit_toward(@config.mast, lock.last.height)
+  }
+
+  // No stranger's strike makes one.
   claim if succeeds and (old @strangers).rules_out(@config.laser, at) { result is not :locked }
 
   if cells.size != @config.mast.cell_count { fail :wrong_cell_count }
@@ -254,6 +263,17 @@ pub fn Driver.tick(edit self, now: Time) -> Currents {
     @beam is :locked(after) | :lost(after)
       and after.is_on_course_of(before)
       and after.exit == before.exit
+  }
+
+  // Otherwise the window's best strike decides the height and the exit, once the window has closed.
+  claim if old @beam is :locked(before) and before.candidate is some(strike) {
+    @beam is :locked(after) | :lost(after)
+      and if now <= before.window(@config.laser).closes {
+        identical(after, before)
+      } else {
+        after.has_used(strike, before, @config.laser, @config.mast)
+          or after.has_doubted(strike, before, @config.laser, @config.mast)
+      }
   }
 
   // With no new strike, the beam is lost just when the last of the allowed windows has closed.

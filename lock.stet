@@ -100,6 +100,49 @@ pub spec fn Lock.is_on_course_of(self, other: Lock) -> Bool {
   @course() == other.course() and @is_confirmed == other.is_confirmed
 }
 
+// For claims: the strike was used, and its height and course gave the exit. Unless the lock had an
+// older course to go back to, it was within reach, and the drift is its change in height.
+pub spec fn Lock.has_used(self, strike: Strike, before: Lock, laser: Laser, mast: Mast) -> Bool {
+  @last == strike
+    and @is_confirmed
+    and @exit == exit_toward(mast, strike.height + 3 * @drift)
+    and (before.fallback is not none
+      or (before.can_reach(laser, strike) and @drift == before.drift_to(strike)))
+}
+
+// For claims: the strike was out of reach, and moved nothing. It only gave the exit if it was right
+// on time, and the beam hadn't been seen leaving.
+pub spec fn Lock.has_doubted(self, strike: Strike, before: Lock, laser: Laser, mast: Mast) -> Bool {
+  is_only_sign =
+    before.exit is :vanished and (strike.at - before.due()).abs() <= laser.window_us / 8
+  heading = strike.height + 3 * before.drift_to(strike)
+  not before.can_reach(laser, strike)
+    and @is_on_course_of(before)
+    and @exit == if is_only_sign { exit_toward(mast, heading) } else { before.exit }
+}
+
+spec fn Lock.drift_to(self, strike: Strike) -> Int {
+  (strike.height - @last.height) / (@missed + 1)
+}
+
+// The mast could move that far in a rotation: from the last strike, from its course, or from a
+// strike that was doubted since.
+spec fn Lock.can_reach(self, laser: Laser, strike: Strike) -> Bool {
+  (rise, reach) = (strike.height - @last.height, laser.max_mast_speed_mm_s * @period / 1_000)
+  rise.abs() <= reach
+    or (rise - (@missed + 1) * @drift).abs() <= reach
+    or (@doubted_height is some(doubted) and (strike.height - doubted).abs() <= reach)
+}
+
+// For claims: the end that a height is beyond or within two cells of, and in the outer half toward.
+internal spec fn exit_toward(mast: Mast, height: Int) -> Exit {
+  if mast.top() - height.abs() >= 2 * mast.cell_pitch_um or height.abs() <= mast.top() / 2 {
+    return :vanished
+  }
+
+  if height > 0 { :over_top } else { :under_bottom }
+}
+
 pub fn Lock.window(self, laser: Laser) -> Window {
   Window { opens: @due() - laser.window_us, closes: @due() + laser.window_us }
 }
@@ -138,6 +181,17 @@ pub fn Lock.advance(edit self, laser: Laser, mast: Mast, now: Time) -> Progress 
   // exit.
   claim if old @candidate is none {
     result is not :struck and @is_on_course_of(old self) and @exit == old @exit
+  }
+
+  // A candidate waits for its window to close, and is then either used or doubted.
+  claim if old @candidate is some(strike) {
+    if now > (old self).window(laser).closes {
+      @candidate is none
+        and (@has_used(strike, old self, laser, mast)
+          or @has_doubted(strike, old self, laser, mast))
+    } else {
+      identical(self, old self)
+    }
   }
 
   // If the clock has wrapped or been reset, no window would close, and a valve would stay open.
@@ -323,6 +377,8 @@ fn Course.forecast_near(self, laser: Laser, at: Int) -> Forecast? {
 }
 
 fn exit_of(mast: Mast, strike: Strike, drift: Drift) -> Exit {
+  claim result == exit_toward(mast, strike.height + 3 * drift)
+
   // A beam that was about to pass an end is reported there.
   claim if drift >= 0 and strike.height + drift >= mast.top() { result == :over_top }
   claim if drift <= 0 and strike.height + drift <= -mast.top() { result == :under_bottom }
