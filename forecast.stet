@@ -51,3 +51,13 @@ pub fn Forecast.surprise(self, laser: Laser, strike: Strike) -> i128 {
   height_error = (strike.height - @height).abs()
   i128(@time_error(strike)) * laser.reach(@period) + i128(height_error) * laser.window_us
 }
+
+// For claims: the strike is right on our beat, and within 7.5 mm of where the lights put our laser.
+pub spec fn Forecast.is_plainly_ours(self, strike: Strike) -> Bool {
+  (strike.at - @due).abs() <= @blur_us and (strike.height - @placed_height).abs() <= 7_500
+}
+
+// For claims: another strike is 15 mm or more from our own, and clearly off our beat.
+pub spec fn Forecast.is_clear_of(self, own: Strike, other: Strike) -> Bool {
+  (other.height - own.height).abs() >= 15_000 and (other.at - @due).abs() > 3 * @blur_us
+}

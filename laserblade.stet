@@ -98,7 +98,9 @@ pub type Driver {
   learner: Learner,
   coils: Coils = Coils(),
 }
+  // A lock only ever holds strikes that came in its open window.
   claim if @beam is :locked(lock) { lock.fits(@config.laser) }
+  // The settings are ones that `new` accepts, and so are the thresholds that have been learned.
   claim @learner.fits(@config.valves)
   claim 10 * @config.laser.window_us < @config.laser.shortest_period()
   claim 2 * @config.valves.tremor_ma < @config.valves.max_ma
@@ -143,6 +145,15 @@ pub fn Driver.flash(edit self, at: Time, cells: [u16]) -> Verdict fails Misuse {
       and (succeeds and result is :accepted
         or after.candidate is none
         or after.candidate == before.candidate)
+  }
+
+  // That can only be a strike that the mast saw in this window.
+  claim if succeeds and result is :accepted {
+    @beam is :locked(lock) and lock.candidate is some(strike) and @strikes().has(strike)
+  }
+
+  claim every strike in @strikes() {
+    (old self).strikes().has(strike) or (succeeds and @config.mast.read(at, cells) == :beam(strike))
   }
 
   // A rival's strike that's the first in its window isn't accepted, unless it shows that a jump was
@@ -440,4 +451,23 @@ internal spec fn Driver.steers_like(self, other: Driver) -> Bool {
     and (lock.missed, lock.exit) == (other_lock.missed, other_lock.exit)
     and (@config, @grade, @learner, @coils)
       == (other.config, other.grade, other.learner, other.coils)
+}
+
+// For proofs: the driver has a lock with nothing in its window yet, and is in no doubt after a
+// jump.
+internal spec fn Driver.is_settled(self) -> Bool { @beam is :locked(lock) and lock.is_settled() }
+
+// For proofs: the strike is where and when our laser's should be, and nothing has outdone it.
+internal spec fn Driver.awaits(self, own: mast.Strike) -> Bool {
+  @beam is :locked(lock) and lock.awaits(@config.laser, own)
+}
+
+// For proofs: the strike is that one, or is 15 mm or more from it and clearly off our beat.
+internal spec fn Driver.admits(self, own: mast.Strike, strike: mast.Strike) -> Bool {
+  @beam is :locked(lock) and lock.admits(@config.laser, own, strike)
+}
+
+// For claims: the strikes in the window that's open.
+internal spec fn Driver.strikes(self) -> [mast.Strike] {
+  if @beam is :locked(lock) { lock.rivals.window() } else { [] }
 }

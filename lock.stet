@@ -74,7 +74,35 @@ pub fn Lock.new(mast: Mast, strike: Strike, period: Period) -> Lock {
 }
 
 pub spec fn Lock.fits(self, laser: Laser) -> Bool {
-  @missed < laser.max_missed and laser.shortest_period() <= @period <= laser.longest_period()
+  @missed < laser.max_missed
+    and laser.shortest_period() <= @period <= laser.longest_period()
+    and (every strike in @rivals.window() { (strike.at - @due()).abs() <= laser.window_us })
+    and (@candidate is none or (@candidate is some(strike) and @may_be_ours(laser, strike)))
+}
+
+// The strike is in the window, and about as bright as our laser is, or was before a jump.
+spec fn Lock.may_be_ours(self, laser: Laser, strike: Strike) -> Bool {
+  is_as_before = @fallback is some(former) and strike.is_as_bright(former.course.brightness)
+  (strike.at - @due()).abs() <= laser.window_us
+    and (strike.is_as_bright(@brightness) or is_as_before)
+}
+
+// For claims: nothing has struck in the window yet, and the last strike that steered was no jump.
+pub spec fn Lock.is_settled(self) -> Bool { @fallback is none and @rivals.window().is_empty() }
+
+// For claims: `own` is just what our laser's strike should be, and the window's others are clear of
+// it. If it has struck yet, it's the candidate.
+pub spec fn Lock.awaits(self, laser: Laser, own: Strike) -> Bool {
+  @fallback is none
+    and @window(laser).has(own.at)
+    and @rivals.expects_ours(@forecast(laser), own)
+    and @can_reach(laser, own)
+    and (every strike in @rivals.window() { @admits(laser, own, strike) })
+    and (@candidate == own or not @rivals.window().has(own))
+}
+
+pub spec fn Lock.admits(self, laser: Laser, own: Strike, strike: Strike) -> Bool {
+  strike == own or @forecast(laser).is_clear_of(own, strike)
 }
 
 // For claims: the strike is the first in its window, and just when a rival is due.
@@ -162,6 +190,22 @@ pub fn Lock.offer(edit self, laser: Laser, strike: Strike) -> Bool {
     not result and @candidate is none
   }
 
+  claim if result { @candidate is some(best) and @rivals.window().has(best) }
+  claim every kept in @rivals.window() { kept == strike or (old @rivals).window().has(kept) }
+  claim if (old self).fits(laser) { @fits(laser) }
+  claim if (old @rivals).window().size < 16 {
+    @rivals.window() == (old @rivals).window() + [strike]
+  }
+
+  // Our own strike becomes the candidate and stays it, whatever rivals there are.
+  claim every own: Strike {
+    if (old self).awaits(laser, own)
+        and (old self).admits(laser, own, strike)
+        and (old @rivals).window().size < 16 {
+      @awaits(laser, own)
+    }
+  }
+
   @rivals.record(@forecast(laser), strike)
 
   // A rival's strike can show that an earlier one, which was taken for it, is ours.
@@ -192,6 +236,13 @@ pub fn Lock.advance(edit self, laser: Laser, mast: Mast, now: Time) -> Progress 
     } else {
       identical(self, old self)
     }
+  }
+
+  // Our own strike is used, and is no jump.
+  claim if old @candidate is some(own)
+      and (old self).awaits(laser, own)
+      and now > (old self).window(laser).closes {
+    @last == own and @is_settled() and (result is :struck or now > own.at + @period)
   }
 
   // If the clock has wrapped or been reset, no window would close, and a valve would stay open.

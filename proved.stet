@@ -2,6 +2,7 @@
 
 import ./coils { Coils, Demand, Valve, Valves }
 import ./laserblade { Config, Driver }
+import ./mast { Strike }
 import ./units { Time }
 
 pub type Call = flash(Time, List<u16>) | tick(Time) | set_grade(Int) | search_again | learn_again
@@ -142,4 +143,42 @@ pub fn refused_flashes_move_nothing(
   lit.tick(now) == dark.tick(now)
     and (lit.status(), lit.window()) == (dark.status(), dark.window())
     and (lit.beam_height(), lit.period_us()) == (dark.beam_height(), dark.period_us())
+}
+
+// A strike that's on our beat and on course is the one that's followed, among up to 15 others that
+// are clear of it, in any order and whatever rivals are known. The driver is then settled again, so
+// this holds for each rotation of a crossing in turn.
+pub fn our_strike_is_followed(
+  edit driver: Driver,
+  own: Strike,
+  flashes: [(Time, List<u16>)],
+  now: Time,
+) -> Bool {
+  spec start = old driver
+  proved require driver.is_settled() and driver.awaits(own)
+  proved require flashes.size <= 16
+  proved require every (at, cells) in flashes {
+    cells.size == driver.config.mast.cell_count
+      and (driver.config.mast.read(at, cells) is not :beam(_)
+        or (driver.config.mast.read(at, cells) is :beam(strike) and driver.admits(own, strike)))
+  }
+
+  proved require any (at, cells) in flashes { driver.config.mast.read(at, cells) == :beam(own) }
+  proved require driver.window() is some(window)
+    and window.closes < now <= own.at + driver.config.laser.shortest_period()
+
+  claim succeeds and result
+  claim driver.is_settled()
+
+  for done, (at, cells) in flashes {
+    invariant driver.steers_like(start) and driver.awaits(own) and driver.strikes().size <= done
+    invariant every i in 0..done {
+      driver.config.mast.read(flashes[i].0, flashes[i].1) != :beam(own) or driver.strikes().has(own)
+    }
+
+    _ = driver.flash(at, cells)
+  }
+
+  _ = driver.tick(now)
+  driver.beam_height() == own.height
 }

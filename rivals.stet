@@ -64,6 +64,21 @@ pub spec fn Rivals.was_due(self, laser: Laser, ours: Forecast, strike: Strike, t
   }
 }
 
+// For claims: a strike is right on our beat, and within 7.5 mm of where ours should be.
+pub spec fn Rivals.expects_ours(self, ours: Forecast, own: Strike) -> Bool {
+  (own.at - ours.due).abs() <= ours.blur_us
+    and own.is_as_bright(ours.brightness)
+    and (own.height - ours.height).abs() <= 7_500
+    and (own.height - (@shown_height else ours.placed_height)).abs() <= 7_500
+}
+
+// For claims: so is one of the window's, and the rest are clear of it.
+pub spec fn Rivals.singles_out(self, ours: Forecast, own: Strike) -> Bool {
+  @expects_ours(ours, own)
+    and @window().has(own)
+    and every strike in @window() { strike == own or ours.is_clear_of(own, strike) }
+}
+
 pub spec fn Rivals.are_all_in(self, strangers: Strangers, ours: Strike, lost_at: Time) -> Bool {
   every i in 0..@count { strangers.knows(@rivals[i].trail.as_stranger(ours, lost_at)) }
 }
@@ -84,6 +99,9 @@ spec fn Rival.is_due(self, laser: Laser, ours: Forecast, our_height: Int, strike
 
 // Takes each strike in the open window.
 pub fn Rivals.record(edit self, ours: Forecast, strike: Strike) {
+  claim every kept in @window() { kept == strike or (old self).window().has(kept) }
+  claim if old @strike_count < strike_capacity { @window() == (old self).window() + [strike] }
+
   if @strike_count < strike_capacity {
     @strikes[@strike_count] = strike
     @strike_count += 1
@@ -103,6 +121,10 @@ pub fn Rivals.choose(self, laser: Laser, ours: Forecast, slack_us: Int? = none) 
       and (slack_us is none or ours.time_error(strike) <= (slack_us else 0))
   }
 
+  claim every own: Strike {
+    if slack_us is none and @singles_out(ours, own) { result == own }
+  }
+
   owners = @owners(laser, @place(laser, ours))
   var best: Strike? = none
   for i, strike in @strikes[..@strike_count] {
@@ -110,6 +132,10 @@ pub fn Rivals.choose(self, laser: Laser, ours: Forecast, slack_us: Int? = none) 
       @window().has(chosen)
         and chosen.is_as_bright(ours.brightness)
         and (slack_us is none or ours.time_error(chosen) <= (slack_us else 0))
+    }
+
+    invariant every own: Strike {
+      if slack_us is none and @singles_out(ours, own) and @strikes[..i].has(own) { best == own }
     }
 
     if owners[i] is not none or not strike.is_as_bright(ours.brightness) { continue }
@@ -130,6 +156,8 @@ pub fn Rivals.choose(self, laser: Laser, ours: Forecast, slack_us: Int? = none) 
 // Closes the window. `chosen` is the strike that was taken for ours, and any light beside it is a
 // rival from now on. With none chosen, this returns any strike that may yet turn out to be ours.
 pub fn Rivals.settle(edit self, laser: Laser, ours: Forecast, chosen: Strike?) -> Strike? {
+  claim @window().is_empty()
+
   placed = @place(laser, ours)
   owners = @owners(laser, placed)
   var doubtful: Strike? = none
@@ -261,10 +289,20 @@ fn Rivals.place(self, laser: Laser, ours: Forecast) -> Forecast {
     result == Forecast { ..ours, placed_height: @shown_height else ours.placed_height }
   }
 
+  claim (result.due, result.blur_us, result.rotations) == (ours.due, ours.blur_us, ours.rotations)
+  claim every own: Strike {
+    if @singles_out(ours, own) { result.is_in_place(own) }
+  }
+
   var best = Forecast { ..ours, placed_height: @shown_height else ours.placed_height }
   var most = max(@lights_in_place(laser, best), 1)
   strikes = @strikes[..@strike_count]
   for strike in strikes {
+    invariant (best.due, best.blur_us, best.rotations) == (ours.due, ours.blur_us, ours.rotations)
+    invariant every own: Strike {
+      if @singles_out(ours, own) { best.is_in_place(own) }
+    }
+
     error = ours.time_error(strike)
     is_outdone = strikes.any(other => ours.time_error(other) + 2 * ours.blur_us < error)
     if is_outdone or not ours.is_on_beat(laser, strike) { continue }
@@ -300,6 +338,10 @@ fn Rivals.owners(self, laser: Laser, ours: Forecast) -> Owners {
 
   claim if is_lone_rival { result[0] is not none }
 
+  claim every i in 0..@strike_count {
+    if ours.is_plainly_ours(@strikes[i]) { result[i] is none }
+  }
+
   var owners: Owners = [none; strike_capacity], has_struck = [false; capacity]
   for round in 0..@strike_count {
     invariant if round == 0 {
@@ -308,11 +350,23 @@ fn Rivals.owners(self, laser: Laser, ours: Forecast) -> Owners {
 
     invariant if is_lone_rival and round > 0 { owners[0] is not none }
 
+    invariant every k in 0..@strike_count {
+      if ours.is_plainly_ours(@strikes[k]) { owners[k] is none }
+    }
+
     var best: (Int, Int, Index)? = none
     for i, strike in @strikes[..@strike_count] {
+      invariant if best is some((_, k, _)) {
+        0 <= k < @strike_count and not ours.is_plainly_ours(@strikes[k])
+      }
+
       invariant if is_lone_rival and i > 0 { best is not none }
 
       for j, rival in @rivals[..@count] {
+        invariant if best is some((_, k, _)) {
+          0 <= k < @strike_count and not ours.is_plainly_ours(@strikes[k])
+        }
+
         invariant if is_lone_rival and best is none {
           every k in 0..j { not @rivals[k].may_own(laser, ours, strike) }
         }
@@ -337,6 +391,7 @@ fn Rivals.owners(self, laser: Laser, ours: Forecast) -> Owners {
 // jolt, so timing decides wherever it can.
 fn Rival.may_own(self, laser: Laser, ours: Forecast, strike: Strike) -> Bool {
   claim if @is_due(laser, ours, ours.placed_height, strike) { result }
+  claim if ours.is_plainly_ours(strike) { not result }
 
   rotations = @trail.rotations_to(strike)
   if rotations < 1 or @trail.has_ended(strike.at) { return false }
