@@ -174,4 +174,10 @@ fn Trail.lateness(self, strike: Strike) -> Int {
   strike.at - @last.at - @rotations_to(strike) * @period
 }
 
-pub fn Trail.error(self, strike: Strike) -> Int { @lateness(strike).abs() }
+pub fn Trail.error(self, strike: Strike) -> Int {
+  // The claims about rivals rely on this being the distance to the nearest whole rotation.
+  spec phase = (strike.at - @last.at).floor_mod(@period)
+  claim result == min(phase, @period - phase)
+
+  @lateness(strike).abs()
+}
