@@ -101,23 +101,29 @@ pub fn Learner.observe(edit self, valves: Valves, grade: Height, strike: Strike,
 
   // A trial only starts after a still second. It heads for grade, from no more than the estimate.
   claim if old @phase is :resting(rest) and @phase is :ramping(ramp) {
-    rest.since is some(since)
-      and strike.at - since.at >= 1_000_000
-      and (strike.height - since.height).abs() <= 1_000
+    rest.has_lasted(strike)
       and ramp.start == strike.height
       and (ramp.valve is :raise) == (strike.height > grade)
       and ramp.current_ua <= 1_000 * (@known_of(ramp.valve).estimate() else 0)
   }
 
   // And it does start then, unless there's no more to learn.
-  claim if old @phase is :resting(Rest { since: some(since), .. })
-      and strike.at - since.at >= 1_000_000
-      and (strike.height - since.height).abs() <= 1_000 {
+  claim if old @phase is :resting(rest) and rest.has_lasted(strike) {
     @demand() is not none or @thresholds() is not none or @fault() is some(:reversed(_))
   }
 
-  // It ends at the first strike that has moved 8 mm. Until then the current rises, by at most an
-  // eighth of the coil's range in a second, and the valve is faulty once there's no more to give.
+  // Any movement starts the second again, and nothing else does.
+  claim if old @phase is :resting(rest) {
+    if rest.since is some(since) and (strike.height - since.height).abs() <= 1_000 {
+      strike.at - since.at >= 1_000_000 or identical(self, old self)
+    } else {
+      @phase == :resting(Rest { ..rest, since: strike })
+    }
+  }
+
+  // A trial ends at the first strike that has moved 8 mm. Until then the current rises, by at most
+  // an eighth of the coil's range in a second, and the valve is faulty once there's no more to
+  // give.
   claim if old @phase is :ramping(ramp) {
     if (strike.height - ramp.start).abs() >= 8_000 {
       @phase is :resting(Rest { since: none, trial: some(trial) })
@@ -126,6 +132,7 @@ pub fn Learner.observe(edit self, valves: Valves, grade: Height, strike: Strike,
         and trial.is_backward == ((strike.height > ramp.start) == (ramp.valve is :raise))
     } else if @phase is :ramping(next) {
       (next.valve, next.start) == (ramp.valve, ramp.start)
+        and next.near_ua == ramp.current_at_2_mm(strike)
         and (next.current_ua > ramp.current_ua or valves.max_ma == 0)
         and 8_000 * (next.current_ua - ramp.current_ua - 1) < valves.max_ma * period
     } else {
@@ -149,14 +156,22 @@ pub fn Learner.observe(edit self, valves: Valves, grade: Height, strike: Strike,
   // after. It takes one that went the right way and agrees with the last to know it.
   claim every valve: Valve {
     if @known_of(valve) != (old self).known_of(valve) {
-      old @phase is :resting(Rest { since: some(since), trial: some(trial) })
+      (old self).sound_trial(strike, period) is some(trial)
         and trial.valve == valve
-        and since.at - trial.ended_at <= 400_000 + period
-        and strike.at - since.at >= 1_000_000
-        and (strike.height - since.height).abs() <= 1_000
         and (@known_of(valve) is not :known(_)
           or trial.confirms(valves, (old self).known_of(valve)))
         and (trial.is_backward or @known_of(valve).estimate() == trial.threshold_ma)
+    }
+  }
+
+  // And such a trial always counts.
+  claim if (old self).sound_trial(strike, period) is some(trial) {
+    match (trial.is_backward, (old self).known_of(trial.valve)) {
+      (true, :went_backward) => @fault() == :reversed(trial.valve)
+      (true, _) => @known_of(trial.valve) is :went_backward
+      (false, :rough(earlier)) if 31 * (trial.threshold_ma - earlier).abs() <= valves.max_ma =>
+        @known_of(trial.valve) == :known(trial.threshold_ma)
+      (false, _) => @known_of(trial.valve).estimate() == trial.threshold_ma
     }
   }
 
@@ -241,6 +256,27 @@ fn Learner.after_ramp(self, valves: Valves, strike: Strike, period: Period, ramp
   current_ua = ramp.current_ua + (valves.max_ma * period).ceil_div(1_000 * seconds)
   if current_ua > 1_000 * valves.max_ma { return :failed(:no_flow(ramp.valve)) }
   :ramping(Ramp { ..ramp, current_ua, near_ua: if rise.abs() >= near_um { near_ua } else { none } })
+}
+
+spec fn Rest.has_lasted(self, strike: Strike) -> Bool {
+  @since is some(since)
+    and strike.at - since.at >= 1_000_000
+    and (strike.height - since.height).abs() <= 1_000
+}
+
+// The last trial, if the blade stopped straight after it and has now been still for a second.
+spec fn Learner.sound_trial(self, strike: Strike, period: Period) -> Trial? {
+  :resting(rest) = @phase else return none
+  (since, trial) = (try rest.since, try rest.trial)
+  if rest.has_lasted(strike) and since.at - trial.ended_at <= 400_000 + period {
+    trial
+  } else {
+    none
+  }
+}
+
+spec fn Ramp.current_at_2_mm(self, strike: Strike) -> Microamps? {
+  if (strike.height - @start).abs() < 2_000 { none } else { @near_ua else @current_ua }
 }
 
 spec fn Learner.known_of(self, valve: Valve) -> Knowledge {
