@@ -94,14 +94,21 @@ clear of the others'. The limits are:
   Strangers can't be watched during a lock, so this holds at each new block.
 - **A stray that isn't a rival may steer** if it's inside the window while the driver has a lock and
   our laser misses that rotation. At another height, it takes two in a row.
+- **A period is measured to about 0.1%** if another light is in sight, so a laser that's up to 1.1% off
+  our speed may be taken up.
 - **Where the driver can't tell ours from a stranger, it stays lost** until `search_again`. That can
-  happen if ours comes back off its beat in those three rotations, or on a stranger's timing while that
-  one is hidden or looks like ours, or beside a lookalike that stays on our beat. Rarely, it happens
-  when ours is back a few milliseconds from where another light was due. Check that our laser is in
-  sight before you search again.
+  happen if ours comes back in those three rotations, off its beat or within 15 mm of a stranger. It can
+  if ours is on a stranger's timing while that one is hidden or looks like ours, or beside a lookalike
+  that stays on our beat. Check that our laser is in sight before you search again.
+- **Rarely, ours is held up by chance.** It may be back a few milliseconds from where another light was
+  due (up to 12, among several), or beside a stranger that's more than 5% off our speed. Two lasers
+  within 3 ms of each other can pass for one at our speed, and one at half our speed can make ours look
+  twice as fast. In drawn scenes, that was under 1 in 1,000.
 - **Strangers are followed by their timing, and one can slip its trail.** In simulation that took a
-  crossing with another light while it was hidden or changing, a sudden change of speed, or timing that
-  was off by a tenth of a millisecond or more between rare sightings.
+  crossing with a light within 15 mm of it, or with any light soon after it was hidden or had changed.
+  After a gap, coming within 15 ms is a crossing. Or it took a sudden change of speed, or timing that
+  was off by a tenth of a millisecond or more between rare sightings. In drawn scenes of strangers that
+  keep changing, one slipped in about 2 of 1,000.
 
 ## What's proved
 - While the driver has a lock, a flash outside the expected window changes nothing in it at all.

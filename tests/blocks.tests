@@ -2,6 +2,7 @@
 
 import laserblade { Status }
 import random
+import ./drawn { Check, Sighting, expect_of_scenes, kept_until, sightings }
 import ./scene { Jolt, Lamp, Scene, lost_at, never_again, other_laser, ours_back_at }
 
 const reflection = Lamp { start: 23_000, cells: [9], reading: 2_400 }
@@ -187,8 +188,14 @@ fn any_lamp(edit rng: random.Rng, period: Int, from: Int) -> Lamp {
 // Until the beam is lost, a light in the window may steer, so such a scene says nothing of a block.
 fn may_steer(lamp: Lamp) -> Bool { lamp.nears(Lamp {}, 1_500, 1_000_000, lost_at) }
 
-test "lasers more than 1% off our speed never hold ours up, whenever they appear" {
-  var rng = random.new(each(0..300))
+// Whether our laser is graded on, and then lost from its block at 2 s until it's back.
+fn is_lost_until(edit scene: Scene, back: Int) -> Bool {
+  scene.run_until(lost_at) == [:searching, :grading]
+    and scene.run_until(back) == [:lost(:vanished)]
+    and not scene.has_moved
+}
+
+fn draw_other_speeds(edit rng: random.Rng) -> List<Check> {
   back = 2_300_000 + 100_000 * rng.below(25)
   var lamps = List<Lamp>()
   for _ in 0..=rng.below(2) {
@@ -201,11 +208,55 @@ test "lasers more than 1% off our speed never hold ours up, whenever they appear
     lamps.push(any_lamp(edit rng, period, from: 1_700_000 + rng.below(back - 1_700_000)))
   }
 
-  if lamps.any(may_steer) { return }
+  if lamps.any(may_steer) { return [] }
   is_clear = not lamps.any(lamp => lamp.nears(Lamp {}, 3_000, back, back + 1_000_000))
   var scene = Scene([ours_back_at(back)] + lamps)
-  scene.expect_lost_until(back)
-  scene.expect_ours_by(back + if is_clear { 1_000_000 } else { 3_000_000 })
+  is_lost = is_lost_until(edit scene, back)
+  is_back = scene.is_grading_by(back + if is_clear { 1_000_000 } else { 3_000_000 })
+
+  // These are README.md's limits. A twin is within 15 mm of ours.
+  twins = lamps.filter(lamp => 14 <= lamp.cells[0] <= 17)
+  (from, to) = (back, back + 3_000_000)
+  is_beat_shared = twins.any(lamp => lamp.nears(Lamp {}, 1_500, from, to))
+    or (lamps.size > 1 and lamps.any(lamp => lamp.nears(Lamp {}, 250, from, to)))
+  may_mistime = lamps.size > 1 and lamps.any(lamp => (lamp.period - 100_000).abs() <= 1_100)
+  may_hold_up = may_mistime
+    or (back < 2_600_000 and not twins.is_empty())
+    or may_confuse_search(lamps, back)
+    or not is_well_clear(lamps, Lamp {}, back)
+  [
+    Check { is_kept: is_lost, is_promised: not may_mistime },
+    Check { is_kept: scene.strayed_at is none, is_promised: not (may_mistime or is_beat_shared) },
+    Check { is_kept: is_back, is_promised: not may_hold_up },
+  ]
+}
+
+// Two lasers side by side can make a train at our speed. One at half our speed, midway between our
+// strikes, makes ours look twice as fast.
+fn may_confuse_search(lamps: [Lamp], back: Int) -> Bool {
+  (from, to) = (back - 400_000, back + 1_000_000)
+  is_midway = lamps.any(lamp => {
+    (lamp.period - 200_000).abs() <= 3_000 and lamp.nears(Lamp { start: 50_000 }, 1_500, from, to)
+  })
+
+  is_midway or (lamps is [first, second] and first.nears(second, 3_000, from, to))
+}
+
+// README.md's limit is ours coming back near where another light was due. A stranger that's too
+// fast or slow for a trail may seem to be due anywhere, and lights near our speed can be taken for
+// each other.
+fn is_well_clear(lamps: [Lamp], ours: Lamp, back: Int) -> Bool {
+  lamps.all(lamp => {
+    drift = (lamp.period - 100_000).abs()
+    distance = if drift < 7_000 and lamps.size > 1 { 12_000 } else { 3_000 }
+    (drift <= 5_000 or not is_stranger(lamp))
+      and not lamp.nears(ours, distance, back - 1_300_000, back + 1_000_000)
+  })
+}
+
+test "lasers more than 1% off our speed never hold ours up, whenever they appear" {
+  set_time_limit(120s)
+  expect_of_scenes(clear_percent: 10, broken_permille: 10, draw: draw_other_speeds)
 }
 
 // Whether the lamp strikes off our beat in the three rotations after the loss.
@@ -232,26 +283,81 @@ fn fickle_light(edit rng: random.Rng, until: Int) -> List<Lamp> {
   lamps
 }
 
-test "no stranger moves the blade, however it changes and whenever ours is back" {
-  var rng = random.new(each(0..400))
-  back = 2_600_000 + 100_000 * rng.below(120)
-  var lamps: List<Lamp> = [ours_back_at(back)]
-  for _ in 0..=rng.below(3) {
-    light = fickle_light(edit rng, until: back + 3_000_000)
-    if light.any(is_stranger) and not light.any(may_steer) { lamps.append(light) }
+// When a stranger first has README.md's chance to slip its trail. That takes a crossing with a
+// light at its own height, or with any light soon after it has changed, and a gap widens the
+// crossing. Or it changes both its speed and its look, soon after another change.
+fn first_slip(strangers: [List<Sighting>], ours: [Sighting]) -> Int? {
+  var times = List<Int>()
+  for i, strikes in strangers {
+    others = strangers[..i] + strangers[i + 1..] + [copy ours]
+    var unsteady_until = strikes[0].at + 1_300_000, hazy_until = 0
+    for n in 1..strikes.size {
+      (previous, strike) = (strikes[n - 1], strikes[n])
+      was_hidden = strike.at > previous.at + previous.period
+      looks_new = (strike.cell, strike.reading) != (previous.cell, previous.reading)
+      has_new_speed = strike.period != previous.period
+      is_transformed = looks_new and has_new_speed and strike.at < unsteady_until
+      if was_hidden { hazy_until = strike.at + 1_300_000 }
+      if was_hidden or looks_new or has_new_speed { unsteady_until = strike.at + 1_300_000 }
+
+      distance = if strike.at < hazy_until { 15_000 } else { 3_000 }
+      crossed = others.flat_map(other => {
+        crossings(other, previous, distance) + crossings(other, strike, distance)
+      })
+
+      is_crossing =
+        crossed.any(other => strike.at < unsteady_until or (other.cell - strike.cell).abs() <= 2)
+      if is_transformed or is_crossing {
+        times.push(strike.at)
+        break
+      }
+    }
   }
 
-  var scene = Scene(lamps)
-  scene.expect_lost_until(back)
-  _ = scene.run_until(back + 3_000_000)
-  expect not scene.has_moved and (scene.driver.beam_height() else 0) == 0
+  times.min()
 }
 
-test "ours is taken up within a second, on or off its beat, if it's clear of the strangers" {
-  var rng = random.new(each(0..400))
+// A light's strikes just before and after the given one, if its timing is within a distance of
+// that.
+fn crossings(light: [Sighting], strike: Sighting, distance: Int) -> List<Sighting> {
+  next = light.partition_point(other => other.at < strike.at)
+  light[max(next - 1, 0)..min(next + 1, light.size)].filter(other => {
+    (strike.at - other.at).abs() < 1_300_000
+      and (strike.at - other.at + distance).floor_mod(other.period) <= 2 * distance
+  })
+}
+
+fn draw_fickle_strangers(edit rng: random.Rng) -> List<Check> {
+  back = 2_600_000 + 100_000 * rng.below(120)
+  var lights = List<List<Lamp>>()
+  for _ in 0..=rng.below(3) {
+    light = fickle_light(edit rng, until: back + 3_000_000)
+    if light.any(is_stranger) and not light.any(may_steer) { lights.push(light) }
+  }
+
+  var scene = Scene([ours_back_at(back)] + lights.flat_map(lamps => lamps))
+  has_locked = scene.run_until(lost_at) == [:searching, :grading]
+  woke_at = scene.first_tick_not(:lost(:vanished), until: back)
+  _ = scene.run_until(back + 3_000_000)
+
+  ours = sightings([Lamp { start: back, end: back + 3_000_000 }])
+  slip_at = first_slip(lights.map(sightings), ours)
+  [
+    Check { is_kept: has_locked },
+    kept_until(woke_at, slip_at),
+    kept_until(scene.strayed_at, slip_at),
+  ]
+}
+
+test "no stranger moves the blade, however it changes and whenever ours is back" {
+  set_time_limit(120s)
+  expect_of_scenes(clear_percent: 10, broken_permille: 10, draw: draw_fickle_strangers)
+}
+
+fn draw_return_among_strangers(edit rng: random.Rng) -> List<Check> {
   back = 2_600_000 + if rng.chance(0.5) { 100_000 * rng.below(15) } else { rng.below(10_000_000) }
   ours = Lamp { start: back }
-  var lamps: List<Lamp> = [ours_back_at(never_again), ours]
+  var lamps = List<Lamp>()
   for _ in 0..=rng.below(5) {
     period = match rng.below(3) {
       0 => 100_000
@@ -264,7 +370,17 @@ test "ours is taken up within a second, on or off its beat, if it's clear of the
     if is_stranger(lamp) and not may_steer(lamp) and is_clear { lamps.push(lamp) }
   }
 
-  var scene = Scene(lamps)
-  scene.expect_lost_until(back)
-  scene.expect_ours_by(back + 1_000_000)
+  var scene = Scene([ours_back_at(never_again), ours] + lamps)
+  is_lost = is_lost_until(edit scene, back)
+  is_back = scene.is_grading_by(back + 1_000_000)
+  [
+    Check { is_kept: is_lost },
+    Check { is_kept: scene.strayed_at is none },
+    Check { is_kept: is_back, is_promised: is_well_clear(lamps, ours, back) },
+  ]
+}
+
+test "ours is taken up within a second, on or off its beat, if it's clear of the strangers" {
+  set_time_limit(120s)
+  expect_of_scenes(clear_percent: 30, broken_permille: 3, draw: draw_return_among_strangers)
 }

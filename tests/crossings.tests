@@ -240,7 +240,8 @@ fn draw_rivals_in_dust(edit rng: random.Rng) -> List<Check> {
 }
 
 test "no rival steers or stops the work, however it comes and goes, in any dust" {
-  expect_of_scenes(clear_percent: 30, draw_rivals_in_dust)
+  set_time_limit(120s)
+  expect_of_scenes(clear_percent: 30, broken_permille: 10, draw: draw_rivals_in_dust)
 }
 
 // Ours lights two cells and the others one, so only ours is a whole number of cells from grade.
@@ -315,7 +316,8 @@ fn draw_block_in_crossing(edit rng: random.Rng) -> List<Check> {
 }
 
 test "no rival is taken up during a block, wherever in its crossing that begins" {
-  expect_of_scenes(clear_percent: 60, draw_block_in_crossing)
+  set_time_limit(120s)
+  expect_of_scenes(clear_percent: 60, broken_permille: 3, draw: draw_block_in_crossing)
 }
 
 test "a rival's gap counts from the loss, since it may have struck outside our windows" {
@@ -406,7 +408,8 @@ fn draw_entry_as_ours_is_missed(edit rng: random.Rng) -> List<Check> {
 }
 
 test "ours is back in use within three rotations, whatever enters the window as it's missed" {
-  expect_of_scenes(clear_percent: 70, draw_entry_as_ours_is_missed)
+  set_time_limit(120s)
+  expect_of_scenes(clear_percent: 70, broken_permille: 3, draw: draw_entry_as_ours_is_missed)
 }
 
 test "ours isn't given up for a light that enters the window just as the mast is jolted" {

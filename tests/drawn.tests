@@ -19,8 +19,14 @@ pub fn kept_until(broken_at: Int?, coincidence_at: Int?) -> Check {
 }
 
 // `draw` returns no checks for a scene that says nothing of its rule. At least `clear_percent` of
-// the scenes must have no coincidence, so that a limit can't grow to excuse them all.
-pub fn expect_of_scenes<E>(clear_percent: Int, draw: fn(edit random.Rng) -> List<Check> fails E) {
+// the scenes must have no coincidence, so that a limit can't grow to excuse them all. At most
+// `broken_permille` may break the rule, which is far enough above the true rate to hold for any run
+// of seeds.
+pub fn expect_of_scenes<E>(
+  clear_percent: Int,
+  broken_permille: Int,
+  draw: fn(edit random.Rng) -> List<Check> fails E,
+) {
   (first, count) = seeds
   var seeds_that_broke_a_promise = List<Int>(), clear = 0, broken = 0
   for seed in first..first + count {
@@ -36,7 +42,7 @@ pub fn expect_of_scenes<E>(clear_percent: Int, draw: fn(edit random.Rng) -> List
 
   expect seeds_that_broke_a_promise == []
   expect 100 * clear >= clear_percent * count
-  expect 100 * broken <= count
+  expect 1_000 * broken <= broken_permille * count
 }
 
 // One strike of a light that's made of a series of lamps.
