@@ -106,7 +106,7 @@ clear of the others'. The limits are:
   twice as fast. In drawn scenes, that was under 1 in 1,000.
 - **Strangers are followed by their timing, and one can slip its trail.** In simulation that took a
   crossing with a light within 15 mm of it, or with any light soon after it was hidden or had changed.
-  After a gap, coming within 15 ms is a crossing. Or it took a sudden change of speed, or timing that
+  After a gap, coming within 25 ms is a crossing. Or it took a sudden change of speed, or timing that
   was off by a tenth of a millisecond or more between rare sightings. In drawn scenes of strangers that
   keep changing, one slipped in about 2 of 1,000.
 

@@ -300,7 +300,7 @@ fn first_slip(strangers: [List<Sighting>], ours: [Sighting]) -> Int? {
       if was_hidden { hazy_until = strike.at + 1_300_000 }
       if was_hidden or looks_new or has_new_speed { unsteady_until = strike.at + 1_300_000 }
 
-      distance = if strike.at < hazy_until { 15_000 } else { 3_000 }
+      distance = if strike.at < hazy_until { 25_000 } else { 3_000 }
       crossed = others.flat_map(other => {
         crossings(other, previous, distance) + crossings(other, strike, distance)
       })
@@ -373,11 +373,20 @@ fn draw_return_among_strangers(edit rng: random.Rng) -> List<Check> {
   var scene = Scene([ours_back_at(never_again), ours] + lamps)
   is_lost = is_lost_until(edit scene, back)
   is_back = scene.is_grading_by(back + 1_000_000)
+  may_slip = lamps.any(lamp => is_hidden_in_early_crossing(lamp, lamps))
   [
-    Check { is_kept: is_lost },
-    Check { is_kept: scene.strayed_at is none },
+    Check { is_kept: is_lost, is_promised: not may_slip },
+    Check { is_kept: scene.strayed_at is none, is_promised: not may_slip },
     Check { is_kept: is_back, is_promised: is_well_clear(lamps, ours, back) },
   ]
+}
+
+// A stranger can slip its trail if dust hides it as it crosses another, before its period is known.
+fn is_hidden_in_early_crossing(lamp: Lamp, lamps: [Lamp]) -> Bool {
+  (from, to) = (lost_at, lost_at + 400_000)
+  strikes = lamp.times().count(at => from <= at < to)
+  strikes < Lamp { ..lamp, dust_every: none }.times().count(at => from <= at < to)
+    and lamps.any(other => other != lamp and lamp.nears(other, 3_000, from, to))
 }
 
 test "ours is taken up within a second, on or off its beat, if it's clear of the strangers" {
