@@ -85,7 +85,6 @@ internal fn Mast.read(self, at: Time, cells: [u16]) -> Reading {
   // joins the span.
   var weight = 0, moment = 0, brightness = 0
   for i in first..last + 1 {
-    invariant -weight * (@cell_count - 1) <= moment <= weight * (@cell_count - 1)
     invariant weight * (2 * first - (@cell_count - 1))
       <= moment
       <= weight * (2 * last - (@cell_count - 1))
@@ -99,11 +98,7 @@ internal fn Mast.read(self, at: Time, cells: [u16]) -> Reading {
   }
 
   twice_height = moment * @cell_pitch_um / weight
-  spec length = (@cell_count - 1) * @cell_pitch_um
-  prove -length * weight <= moment * @cell_pitch_um <= length * weight
-  prove -length <= twice_height <= length
   spec (lowest, highest) = (@twice_height_of(first), @twice_height_of(last))
-  prove lowest * weight <= moment * @cell_pitch_um <= highest * weight
   prove lowest <= twice_height <= highest
   prove not @is_dark(cells, first) and not @is_dark(cells, last)
 

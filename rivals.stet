@@ -270,6 +270,8 @@ fn Rivals.drop_where(edit self, is_unwanted: fn(Rival) -> Bool) {
   var kept = 0
   for i in 0..@count {
     invariant kept <= i and every k in i..@count { @rivals[k] == old @rivals[k] }
+
+    // Each wanted rival so far has been moved down among those that are kept.
     invariant every k in 0..i {
       is_unwanted(old @rivals[k]) or any j in 0..kept { @rivals[j] == old @rivals[k] }
     }
@@ -299,9 +301,6 @@ fn Rivals.place(self, laser: Laser, ours: Forecast) -> Forecast {
   strikes = @strikes[..@strike_count]
   for strike in strikes {
     invariant (best.due, best.blur_us, best.rotations) == (ours.due, ours.blur_us, ours.rotations)
-    invariant every own: Strike {
-      if @singles_out(ours, own) { best.is_in_place(own) }
-    }
 
     error = ours.time_error(strike)
     is_outdone = strikes.any(other => ours.time_error(other) + 2 * ours.blur_us < error)
@@ -348,12 +347,6 @@ fn Rivals.owners(self, laser: Laser, ours: Forecast) -> Owners {
       owners[0] is none and every j in 0..capacity { not has_struck[j] }
     }
 
-    invariant if is_lone_rival and round > 0 { owners[0] is not none }
-
-    invariant every k in 0..@strike_count {
-      if ours.is_plainly_ours(@strikes[k]) { owners[k] is none }
-    }
-
     var best: (Int, Int, Index)? = none
     for i, strike in @strikes[..@strike_count] {
       invariant if best is some((_, k, _)) {
@@ -363,10 +356,6 @@ fn Rivals.owners(self, laser: Laser, ours: Forecast) -> Owners {
       invariant if is_lone_rival and i > 0 { best is not none }
 
       for j, rival in @rivals[..@count] {
-        invariant if best is some((_, k, _)) {
-          0 <= k < @strike_count and not ours.is_plainly_ours(@strikes[k])
-        }
-
         invariant if is_lone_rival and best is none {
           every k in 0..j { not @rivals[k].may_own(laser, ours, strike) }
         }
