@@ -1,6 +1,10 @@
 # Notes
 
 ## Open questions
+- **Are the rare mix-ups in README.md's limits acceptable?** Rules 7 and 9 say "never", but two rivals
+  can be taken for each other, and a stranger can slip its trail as it crosses another light. The blade
+  can then follow the wrong plane while the status says grading. Refusing every doubtful strike would
+  stop the work more often, so we left them as limits.
 - **Should a rival be remembered from one crossing to the next?** The ticket says that a light that has
   shared a window never moves the blade "while it keeps coming", and also that a flash outside the
   window changes nothing. We took it to mean "keeps coming in our windows". So each crossing starts
@@ -53,6 +57,8 @@ README.md gives the limits of rules 4 and 7 to 11.
   at all if the strike is in the last sixteenth of `window_us`.
 - With more than 16 strikes in a window or 32 rivals, only a strike within 7.5 mm of the beam's course
   steers. A loss then counts as one with too many strangers.
+- A jump that isn't confirmed still gives the exit, if it's within an eighth of `window_us` of the beat
+  and the beam wasn't already seen leaving.
 - A beam that wasn't heading off either end has `:vanished`. No direction is guessed.
 - During missed rotations the driver goes on steering, with half the error for each one.
 - After a loss, a laser more than 1% from our period doesn't make the search ambiguous. A train's strikes
@@ -66,6 +72,7 @@ README.md gives the limits of rules 4 and 7 to 11.
 - If there are too many strangers to follow, or the clock goes back while there may be strangers or
   rivals, nothing is taken up until the mast has been dark for as long as it takes a stranger to end.
 - The machine stands still while the valves are learned. The thresholds don't change during grading.
+- A learned threshold is always below `max_ma` less the tremor, so that it can be saved.
 - Only the energized coil has a tremor. On grade, both currents are zero.
 - If learning finds that a valve passes no oil or moves the blade the wrong way, both valves stay
   closed until `learn_again`.

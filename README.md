@@ -111,38 +111,86 @@ clear of the others'. The limits are:
   keep changing, one slipped in about 2 of 1,000.
 
 ## What's proved
-- While the driver has a lock, a flash outside the expected window changes nothing in it at all.
-- Raise and lower are never energized together. The output stage also keeps both off for the
-  changeover time before it reverses.
+These are proved of `Driver`'s own calls, for any settings that it accepts. Those about a series of
+calls are in proved.stet.
+
+**The valves**
+- Raise and lower are never energized together. Before a reversal, the ticks keep both off for the
+  changeover time, whatever is called between them.
+- No current is above `max_ma`, tremor included.
+- While grading, the raise valve only opens if the beam is above the deadband, or its course takes it
+  there within two rotations. The lower valve is the reverse. A strike's height is among the cells that
+  it lit, so a beam on the upper cells is a high one.
+- If the beam is outside the deadband and its course keeps it there, that valve does open, once the
+  lock has had a strike and any changeover is over. It gets at least its threshold and `ma_per_mm`, less
+  the tremor, as far as the coil allows. The error is halved for each missed rotation.
 - Whatever is called, a coil is only energized while the status is `:learning` or `:grading`, and
   after a flash that was accepted inside a window. That flash is never older than `max_missed` of the
-  longest period allowed, plus `window_us` (proved.stet).
+  longest period allowed, plus `window_us`.
+
+**Which light is followed**
+- While the driver has a lock, a flash outside the expected window changes nothing in it at all.
+- A strike that a lock uses came in its window, and is about as bright as our laser. It's within reach
+  of the beam or of a strike that was doubted, and the beam's course is its change in height. Those
+  last two leave out the windows after a jump or a close contest, while the driver may still go back.
+- Outside those windows, a strike of our brightness that's on our beat and within 7.5 mm of where it's
+  expected is the one used, whatever rivals are known. There may be 15 others in its window, if each
+  is 15 mm from it and clearly off our beat. "On" is within `window_us` / 32, or more if our strikes are
+  unsteady, and "off" is three times that.
+- A strike isn't accepted if it's the first in its window, and just when a rival is due: one that has
+  been seen twice, last within a second. It also has to be clearly off our beat, or at that rival's
+  height, 15 mm or more from ours. After a jump the one exception is a strike that's back on the old
+  beat and within reach of the old height, where no rival from before the jump is due.
+- If none of a window's flashes is accepted, the tick gives the same currents, status, window and height
+  as it would have in the dark, and the exit is left alone.
+
+Making a lock, finding rivals, keeping their trails, and every other choice between lights are only
+tested.
+
+**Losing the beam**
 - With no new strike, the first tick after the last allowed window closes the valves and reports the
-  beam as lost, with the exit that was noted. The lock is kept until then, unless the clock goes back.
+  beam as lost. The lock is kept until then, unless the clock goes back.
+- The exit is the end that the last strike used was heading for, within three rotations. The only other
+  strike that can decide it was accepted but out of reach, and right on time, while the beam hadn't been
+  seen leaving.
 - A lost beam stays lost, with the same exit and both valves closed, until a flash makes a new lock or
   the driver is told to search again.
 - The tick that loses the beam starts a watch of three rotations on our beat, unless the clock has gone
   back. No flash that's off the beat during the watch makes a lock. Nor does one that's due from a
   stranger whose period is confirmed, within a second of its last strike. Confirming it, and keeping
   each stranger's trail from one strike to the next, are only tested.
-- A window with no usable strike leaves the beam's height, course, period and exit as they were. A
-  strike isn't usable if it's alone in its window, and at the time and height where a rival is due: one
-  that has been seen twice, last within a second, and is at least 15 mm from ours. That leaves out the
-  windows after a jump or a close contest, while the driver may still go back on it. Finding rivals,
-  keeping their trails, and every other choice between them and our laser are only tested.
-- The tick that loses the beam gives every rival's trail to the strangers, or else notes that there's a
-  stranger with no trail.
-- A height and course that lead off one end of the mast are classed as that end. Choosing the strikes
-  that they're measured from is only tested.
-- No current is above `max_ma`, tremor included.
+- That tick also gives every rival's trail to the strangers, or else notes that there's a stranger with
+  no trail.
+
+**Learning, and starting again**
+- A trial starts when the mast has been still for a second, and heads for grade. Its current rises with
+  each strike that's used, until the beam has moved 8 mm or the valve is reported as passing no oil. The
+  valve is closed during missed rotations, and a loss ends the trial.
+- A trial counts just when the mast is still straight after it. A valve is known once two in a row agree,
+  and reported as reversed once two in a row go the wrong way. If the excess current doubled between 2
+  and 8 mm of travel, the result is exact. That a real valve behaves so is only simulated.
+- The next run accepts any thresholds that were learned. Only `learn_again` changes them once both are
+  known, or clears a fault.
+- `search_again` leaves the driver knowing no more of the lights than a new one, and keeps the
+  thresholds and the grade. `learn_again` does the same for the valves, and keeps the lock. After either,
+  a tick closes both valves. `set_grade` changes nothing but the grade.
+
+**Any input**
 - `flash` and `tick` never panic, allocate or loop forever, for any readings and any `Time` (0 to 2^60).
 
 ## What's only tested
-That the driver picks the right light, keeps rivals out through a crossing, goes back to ours after a
-new light has steered, keeps strangers out for a whole block and takes ours up again, that a clean
-beam's height is right (to 0.5 mm, on cells 8 mm apart), that thresholds are right (to 10 mA, or 20 in
-dust), the tremor's shape, and that the blade does move and holds grade. Those tests use made-up strikes
-and the simulated site, which itself has no proofs. Nothing has run on a real machine.
+That a clean beam is recognized and its height is right (to 0.5 mm, on cells 8 mm apart), that the search
+picks the right light, that the driver keeps rivals out through a whole crossing, goes back to ours after
+a new light has steered, keeps strangers out for a whole block and takes ours up again, that learning
+finishes and its thresholds are right (to 10 mA, or 20 in dust), the tremor's shape, and that the blade
+holds grade. Those tests use made-up strikes and the simulated site, which itself has no proofs. Nothing
+has run on a real machine.
+
+Six tests each draw 2,000 scenes of rivals or strangers. A rule has to hold in every scene until one of
+the limits above applies, and may be broken beyond them in at most 3 or 10 scenes in 1,000. The limits
+were found by running millions of seeds, so a rarer one may be left. To try others:
+
+    slow/seeds.sh 5000000 20
 
 ## Speed and accuracy
 
