@@ -139,8 +139,9 @@ calls are in proved.stet.
   unsteady, and "off" is three times that.
 - A strike isn't accepted if it's the first in its window, and just when a rival is due: one that has
   been seen twice, last within a second. It also has to be clearly off our beat, or at that rival's
-  height, 15 mm or more from ours. After a jump the one exception is a strike that's back on the old
-  beat and within reach of the old height, where no rival from before the jump is due.
+  height, 15 mm or more from ours. The one exception is after a jump or a close contest has moved the
+  beat: a strike that's nearer the old beat and within reach of the old height may be taken for ours,
+  if no rival from before then is due there.
 - If none of a window's flashes is accepted, the tick gives the same currents, status, window and height
   as it would have in the dark, and the exit is left alone.
 
