@@ -51,7 +51,7 @@ pub fn Search.offer(edit self, laser: Laser, strike: Strike, ours: Period? = non
   // Another light's strike can complete our train by landing just before ours. That lock would
   // steer by a false course, or be lost at once and leave our own laser as a stranger. One that
   // begins a train gives it a false period, so that another laser could pass for ours.
-  if ours is not none and not @is_on_course(laser, strike, period) { return :nothing }
+  if not @is_on_course(laser, strike, period) { return :nothing }
 
   var is_contested = false
   for other in @between(strike.at - rotations_to_lock * period, strike.at) {

@@ -81,7 +81,7 @@ test "the search goes on after its history fills, or the clock goes back" {
   expect choice(noise + strikes_of([ours])) == (0, 101_000)
   expect choice(noise + strikes_of([Source { ..ours, start: 3_200_000 }])) == (0, 101_000)
 
-  // Here a strike of the noise falls 587 us from where an earlier one of ours would have. It passes
-  // for the first of the train, and adds a quarter of that to the period.
-  expect choice(noise + strikes_of([Source { ..ours, start: 3_000_000 }])) == (0, 101_146)
+  // Here a strike of the noise falls 587 us from where an earlier one of ours would have. It isn't
+  // taken for the first of the train, which would add a quarter of that to the period.
+  expect choice(noise + strikes_of([Source { ..ours, start: 3_000_000 }])) == (0, 101_000)
 }
