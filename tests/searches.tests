@@ -4,10 +4,31 @@ import random
 import ./drawn { Check, expect_of_scenes }
 import ./scene { Lamp, Scene }
 
+const reflection = Lamp { start: 23_000, cells: [9], reading: 2_400 }
+
 test "another light's strike doesn't complete our first train" {
   stray = Lamp { start: 400_000 - each(286, 1_400), end: 400_000, cells: [18], reading: 4_000 }
   var scene = Scene([Lamp {}, stray])
   scene.expect_ours_by(1_000_000)
+}
+
+test "one strike that's hidden doesn't let our reflection make the first lock" {
+  var scene = Scene([Lamp { hidden: [(200_000, 200_001)] }, reflection])
+  scene.expect_ours_by(2_000_000)
+}
+
+test "nor the lock after a block that hid them both" {
+  block = (2_000_000, 4_000_000)
+  ours = Lamp { hidden: [block, (4_200_000, 4_200_001)] }
+  var scene = Scene([ours, Lamp { ..reflection, hidden: [block] }])
+  scene.expect_lost_until(4_000_000)
+  scene.expect_ours_by(5_000_000)
+}
+
+test "dust doesn't decide between two lasers that could each be ours" {
+  ours = Lamp { hidden: [(3_000_000, 3_000_001), (3_300_000, 3_300_001), (3_600_000, 3_600_001)] }
+  var scene = Scene([ours, Lamp { period: 100_500, start: 23_000, cells: [24], reading: 4_000 }])
+  expect scene.run_until(6_000_000) == [:searching]
 }
 
 // A cell that's more than 15 mm from ours, and off the ends of the mast.
