@@ -31,6 +31,18 @@ test "dust doesn't decide between two lasers that could each be ours" {
   expect scene.run_until(6_000_000) == [:searching]
 }
 
+test "nor does their crossing" {
+  theirs = Lamp { period: each(99_800, 100_200), start: 23_000, cells: [19], reading: 4_000 }
+  var scene = Scene([Lamp {}, theirs])
+  expect scene.run_until(60_000_000) == [:searching]
+}
+
+test "a beacon at twice our speed isn't taken, if dust hides three of the strikes in between" {
+  hidden = List.filled_by(3, i => (2_050_000 + 100_000 * i, 2_050_001 + 100_000 * i))
+  var scene = Scene([Lamp { period: 50_000, cells: [24], reading: 4_000, hidden }])
+  expect scene.run_until(4_000_000) == [:searching]
+}
+
 // A cell that's more than 15 mm from ours, and off the ends of the mast.
 fn other_cell(edit rng: random.Rng) -> Int {
   if rng.chance(0.5) { 18 + rng.below(13) } else { 13 - rng.below(13) }
