@@ -1,7 +1,7 @@
 // Which light the search takes, when it hasn't been told which are strangers.
 
 import random
-import ./drawn { Check, expect_of_scenes }
+import ./drawn { Check, expect_of_scenes, kept_until, off_beat }
 import ./scene { Lamp, Scene }
 
 const reflection = Lamp { start: 23_000, cells: [9], reading: 2_400 }
@@ -73,4 +73,83 @@ fn draw_start_beside_beacon(edit rng: random.Rng) -> List<Check> {
 test "the first lock is on our laser and moves nothing, beside a beacon of any other speed" {
   set_time_limit(120s)
   expect_of_scenes(clear_percent: 85, broken_permille: 5, draw: draw_start_beside_beacon)
+}
+
+// The lamp, with about one in ten of its strikes hidden from the given time on.
+fn in_dust(edit rng: random.Rng, lamp: Lamp, from: Int) -> Lamp {
+  var dusty = copy lamp
+  for at in lamp.times() {
+    if at >= from and rng.chance(0.1) { dusty.hidden.push((at, at + 1)) }
+  }
+
+  dusty
+}
+
+// When dust first hides more than so many of a run of the lamp's strikes.
+fn first_thick_dust(lamp: Lamp, most: Size, run: Size) -> Int? {
+  times = lamp.hidden.map(gap => gap.0)
+  for i in most..max(times.size, most) {
+    if times[i] - times[i - most] < run * lamp.period { return times[i] }
+  }
+
+  none
+}
+
+// Our laser is in dust, beside its reflection or a laser that could as well be ours. They either
+// start together, or come back together from a block that hid them both.
+fn draw_search_in_dust(edit rng: random.Rng) -> List<Check> {
+  (is_after_block, is_reflection) = (rng.chance(0.5), rng.chance(0.5))
+  from = if is_after_block { 3_000_000 + rng.below(100_000) } else { 0 }
+  start = if rng.chance(0.5) { from.round_up(100_000) } else { from + rng.below(100_000) }
+  (end, jitter_us) = (from + 4_000_000, 40 * rng.below(2))
+  spread = if is_reflection { 0 } else if is_after_block { 900 } else { 4_500 }
+  period = 100_000 - spread + rng.below(2 * spread + 1)
+  other = Lamp {
+    period,
+    start: from + rng.below(period),
+    end,
+    cells: [other_cell(edit rng)],
+    reading: u16(if is_reflection { 1_200 + rng.below(1_400) } else { 2_700 + rng.below(3_000) }),
+    jitter_us,
+  }
+
+  ours = in_dust(edit rng, Lamp { start, end, jitter_us }, from)
+  before = Lamp { end: if is_after_block { 2_000_000 } else { 0 } }
+  dusty_other = in_dust(edit rng, other, from)
+  var scene = Scene([before, ours, dusty_other], jitter_seed: rng.below(1 << 30))
+  _ = scene.run_until(from + 1)
+  locked_at = scene.first_tick_not(scene.driver.status(), until: end)
+  wrong_at = if scene.driver.beam_height() == 0 { none } else { locked_at }
+
+  // These are README.md's limits. Where the other is hidden in a crossing, ours passes for it.
+  is_on_old_beat = is_after_block and other.nears(Lamp {}, 450, from, end)
+  var coincidences = dusty_other.hidden.map(gap => gap.0).filter(at => off_beat(at - start) < 1_700)
+  if first_thick_dust(ours, most: 1, run: 3) is some(at) { coincidences.push(at) }
+  [
+    kept_until(wrong_at, if is_on_old_beat { from } else { coincidences.min() }),
+    // A reflection doesn't keep ours from being taken, though dust may.
+    Check {
+      is_kept: locked_at is not none or not is_reflection,
+      is_promised: ours.hidden.size < 4,
+    },
+  ]
+}
+
+test "dust doesn't make the search take a reflection or another crew's laser" {
+  set_time_limit(120s)
+  expect_of_scenes(clear_percent: 20, broken_permille: 10, draw: draw_search_in_dust)
+}
+
+fn draw_faster_beacon_in_dust(edit rng: random.Rng) -> List<Check> {
+  period = (96_000 + rng.below(8_000)) / (2 + rng.below(3))
+  lamp = Lamp { period, end: 4_000_000, cells: [other_cell(edit rng)], jitter_us: rng.below(40) }
+  beacon = in_dust(edit rng, lamp, from: 0)
+  var scene = Scene([beacon], jitter_seed: rng.below(1 << 30))
+  locked_at = scene.first_tick_not(:searching, until: beacon.end)
+  [kept_until(locked_at, first_thick_dust(beacon, most: 2, run: 16))]
+}
+
+test "dust doesn't make a beacon at a multiple of our speed pass for our laser" {
+  set_time_limit(120s)
+  expect_of_scenes(clear_percent: 5, broken_permille: 10, draw: draw_faster_beacon_in_dust)
 }
