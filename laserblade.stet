@@ -12,7 +12,7 @@ import ./laser
 import ./learner { Learner }
 import ./lock as tracking
 import ./mast
-import ./search { Search }
+import ./search { Former, Search }
 import ./steering
 import ./strangers { Beat, Strangers }
 import ./units
@@ -194,7 +194,12 @@ pub fn Driver.flash(edit self, at: Time, cells: [u16]) -> Verdict fails Misuse {
   // The search never sees a stranger, so it can neither choose one nor take one for a rival.
   if @strangers.offer(@config.laser, strike) { return :noted }
 
-  ours: Period? = if @beam is :lost(former) { former.period } else { none }
+  ours: Former? = if @beam is :lost(lock) {
+    Former { last: lock.likeness(), period: lock.period }
+  } else {
+    none
+  }
+
   match @search.offer(@config.laser, strike, ours) {
     :nothing => :noted
     :ambiguous => :ambiguous

@@ -6,6 +6,9 @@
 // - A beacon at a multiple of its speed has more strikes in between.
 // - A beacon at nearly its speed can't be told apart, so while both are in sight neither is chosen.
 //   Once our laser's period has been measured, "nearly" is within 1% of that.
+//
+// Dust can hide the very strikes that give an impostor away. So a train that isn't alone is watched
+// for longer, and the other lights still count if theirs have gaps.
 
 must not panic
 
@@ -18,15 +21,29 @@ import ./mast { Strike }
 const rotations_to_lock = 4
 const rotations_to_rival = 2
 
-// This holds a whole train, among up to 15 strikes in each rotation.
-const capacity = 64
+// A train that isn't alone has to have been in sight for this many.
+const rotations_in_company = 8
+
+// A rival whose train has gaps needs this many strikes within so many rotations.
+const broken_strikes = 4
+const broken_rotations = 6
+
+// A rival counts for this many rotations after the end of its train.
+const rotations_to_forget = 10
+const remembered_rotations = rotations_to_forget + broken_rotations
+
+// This holds all of those rotations with 7 strikes in each, or `rotations_in_company` with 15.
+const capacity = 128
 
 // Every multiple of the laser's speed that fits in the history is a multiple of one of these.
 const speed_multiples = [2, 3, 5, 7, 11, 13]
 
-type TrainLength = Int where 1 <= it <= rotations_to_lock
+type TrainLength = Int where 1 <= it <= remembered_rotations
 
 pub type Finding = nothing | ambiguous | found(Period)
+
+// Our laser as it was before it was lost.
+pub data Former { last: Strike, period: Period }
 
 // The latest strikes, oldest first.
 pub type Search { strikes: [Strike; capacity], count: Size } where count <= capacity
@@ -35,9 +52,8 @@ pub fn Search.new() -> Search {
   Search { strikes: [Strike { at: 0, height: 0, brightness: 0 }; capacity], count: 0 }
 }
 
-// Records a strike, and says whether it completes the train of the site's laser. `ours` is the
-// period that it had before it was lost.
-pub fn Search.offer(edit self, laser: Laser, strike: Strike, ours: Period? = none) -> Finding {
+// Records a strike, and says whether it completes the train of the site's laser.
+pub fn Search.offer(edit self, laser: Laser, strike: Strike, ours: Former? = none) -> Finding {
   claim if result is :found(period) {
     laser.shortest_period() <= period <= laser.longest_period()
       and strike.brightness >= laser.min_brightness
@@ -53,17 +69,27 @@ pub fn Search.offer(edit self, laser: Laser, strike: Strike, ours: Period? = non
   // begins a train gives it a false period, so that another laser could pass for ours.
   if not @is_on_course(laser, strike, period) { return :nothing }
 
+  others = @without_train(laser, strike, period)
   var is_contested = false
-  for other in @between(strike.at - rotations_to_lock * period, strike.at) {
-    if is_in_train(laser, other, strike, period) { continue }
-    other_period = @train_period(laser, other, rotations_to_rival) else continue
-    if ours is some(measured) and not is_our_speed(other_period, measured) { continue }
+  for other in others.between(strike.at - rotations_to_forget * period, strike.at) {
+    other_period = others.rival_period(laser, other) else continue
+    if ours is some(former) and not is_our_speed(other_period, former.period) { continue }
     is_same_laser = (other_period - period).abs() <= laser.window_us / 4
     if is_same_laser and outshines(other, strike) { return :nothing }
     if not (is_same_laser and outshines(strike, other)) { is_contested = true }
   }
 
-  if is_contested { :ambiguous } else { :found(period) }
+  if is_contested { return :ambiguous }
+
+  // A train that's right on our old beat is very likely ours, and doesn't keep the work waiting.
+  is_back = ours is some(former) and former.has_on_beat(laser, strike)
+  is_alone = others.between(strike.at - rotations_to_lock * period, strike.at).is_empty()
+  if is_alone or is_back or @has_lasted(laser, strike, period) { :found(period) } else { :nothing }
+}
+
+fn Former.has_on_beat(self, laser: Laser, strike: Strike) -> Bool {
+  phase = (strike.at - @last.at).floor_mod(@period)
+  min(phase, @period - phase) <= laser.window_us / 4
 }
 
 fn Search.record(edit self, strike: Strike) {
@@ -99,6 +125,39 @@ fn Search.train_period(self, laser: Laser, last: Strike, rotations: TrainLength)
   }
 
   none
+}
+
+// The period of a train that ends with the given strike, and is enough to make a rival.
+fn Search.rival_period(self, laser: Laser, last: Strike) -> Period? {
+  @broken_train_period(laser, last) else @train_period(laser, last, rotations_to_rival)
+}
+
+// The period of a train that may have gaps, and ends with the given strike and one a rotation
+// before. Without those two in a row, a beacon at half or two thirds of the speed would make one.
+fn Search.broken_train_period(self, laser: Laser, last: Strike) -> Period? {
+  for previous in @between(last.at - laser.longest_period(), last.at - laser.shortest_period()) {
+    period = Period.of(last.at - previous.at) else continue
+    if not looks_like(laser, previous, last, period) { continue }
+    var seen = 2
+    for rotation in 2..=broken_rotations {
+      age = rotation * period
+      seen += Int(@near(laser, last.at - age).any(other => looks_like(laser, other, last, age)))
+      if seen < broken_strikes { continue }
+      if @is_faster_source(laser, last, period, rotation) { break }
+      return period
+    }
+  }
+
+  none
+}
+
+// Whether a train's light was already in sight long enough ago for the others to be known.
+fn Search.has_lasted(self, laser: Laser, last: Strike, period: Period) -> Bool {
+  for rotation in rotations_in_company..=remembered_rotations {
+    if @has_twin(laser, last, rotation * period) { return true }
+  }
+
+  false
 }
 
 // Whether a train's last strike and its first are each close to where the next two put it.
@@ -167,12 +226,28 @@ fn Search.has_twin(self, laser: Laser, strike: Strike, age: Int) -> Bool {
     .any(other => looks_like(laser, other, strike, age))
 }
 
-fn is_in_train(laser: Laser, strike: Strike, last: Strike, period: Period) -> Bool {
-  for rotation in 0..=rotations_to_lock {
-    age = rotation * period
-    if (last.at - age - strike.at).abs() <= laser.window_us {
-      return looks_like(laser, strike, last, age)
-    }
+// The remembered strikes of every light but the one whose train ends with the given strike.
+fn Search.without_train(self, laser: Laser, last: Strike, period: Period) -> Search {
+  var others = Search()
+  for strike in @between(last.at - remembered_rotations * period, last.at) {
+    if not @is_in_train(laser, strike, last, period) { others.record(strike) }
+  }
+
+  others
+}
+
+// Of two lights in one of the train's windows, it's the one that's nearer the last strike's height.
+fn Search.is_in_train(self, laser: Laser, strike: Strike, last: Strike, period: Period) -> Bool {
+  for rotation in 0..=remembered_rotations {
+    (age, due) = (rotation * period, last.at - rotation * period)
+    if (strike.at - due).abs() > laser.window_us { continue }
+    is_outdone = @between(due - laser.window_us, due + laser.window_us).any(other => {
+      looks_like(laser, other, last, age)
+        and (other.height - strike.height).abs() > apart_um
+        and (other.height - last.height).abs() < (strike.height - last.height).abs()
+    })
+
+    return looks_like(laser, strike, last, age) and not is_outdone
   }
 
   false

@@ -80,7 +80,7 @@ test "the driver says which way the beam left, and takes it up when it's back" {
 test "a clock that wraps or leaps closes the valves" {
   var job = Rig(1)
   job.site.lift_mm = -100.0
-  expect job.run(600ms).energized_ms > 0
+  expect job.run(1s).energized_ms > 0 and not job.driver.tick(job.site.now).are_off()
   expect job.driver.tick(each(0, 1 << 60)).are_off() and job.driver.status() is :lost(_)
 }
 
