@@ -2,7 +2,7 @@
 
 import random
 import ./drawn { Check, expect_of_scenes, kept_until, off_beat }
-import ./scene { Lamp, Scene }
+import ./scene { Lamp, Scene, ours_back_at }
 
 const reflection = Lamp { start: 23_000, cells: [9], reading: 2_400 }
 
@@ -41,6 +41,13 @@ test "a beacon at twice our speed isn't taken, if dust hides three of the strike
   hidden = List.filled_by(3, i => (2_050_000 + 100_000 * i, 2_050_001 + 100_000 * i))
   var scene = Scene([Lamp { period: 50_000, cells: [24], reading: 4_000, hidden }])
   expect scene.run_until(4_000_000) == [:searching]
+}
+
+test "a laser that's too dim or bright to be ours doesn't hold ours up after a block" {
+  other = Lamp { period: 100_500, start: 4_023_000, cells: [24], reading: u16(each(1_500, 9_000)) }
+  var scene = Scene([ours_back_at(4_000_000), other])
+  scene.expect_lost_until(4_000_000)
+  scene.expect_ours_by(5_000_000)
 }
 
 // A cell that's more than 15 mm from ours, and off the ends of the mast.
