@@ -160,3 +160,30 @@ test "dust doesn't make a beacon at a multiple of our speed pass for our laser" 
   set_time_limit(120s)
   expect_of_scenes(clear_percent: 5, broken_permille: 10, draw: draw_faster_beacon_in_dust)
 }
+
+// Ours is back from a block, on or off its beat, with a light that the block hid too.
+fn draw_return_beside_unlike_light(edit rng: random.Rng) -> List<Check> {
+  back = 3_000_000 + if rng.chance(0.5) { 0 } else { rng.below(100_000) }
+  period = 99_000 + rng.below(2_000)
+  is_brighter = rng.chance(0.5)
+  other = Lamp {
+    period,
+    start: 2_600_000 + rng.below(800_000),
+    end: 4_200_000,
+    cells: [other_cell(edit rng)],
+    reading: u16(if is_brighter { 8_001 + rng.below(20_000) } else { 200 + rng.below(1_800) }),
+  }
+
+  var scene = Scene([Lamp { end: 2_000_000 }, Lamp { start: back, end: 4_200_000 }, other])
+  is_back = scene.is_grading_by(back + 1_000_000)
+
+  // README.md's limit is a brighter light at just our speed, whose reflection ours could be.
+  may_be_its_source = is_brighter and (period - 100_000).abs() <= 375
+  if may_be_its_source { return [Check { is_kept: scene.strayed_at is none }] }
+  [Check { is_kept: is_back and scene.strayed_at is none }]
+}
+
+test "a light that's too dim or bright to be taken up doesn't keep ours from it" {
+  set_time_limit(120s)
+  expect_of_scenes(clear_percent: 100, broken_permille: 0, draw: draw_return_beside_unlike_light)
+}
