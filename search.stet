@@ -5,7 +5,8 @@
 // - Its reflection has the same period, and is dimmer.
 // - A beacon at a multiple of its speed has more strikes in between.
 // - A beacon at nearly its speed can't be told apart, so while both are in sight neither is chosen.
-//   Once our laser's period has been measured, "nearly" is within 1% of that.
+//   Once our laser's period has been measured, "nearly" is within 1% of that, and the beacon has to
+//   be about as bright as ours was.
 //
 // Dust can hide the very strikes that give an impostor away. So a train that isn't alone is watched
 // for longer, and the other lights still count if theirs have gaps.
@@ -76,6 +77,7 @@ pub fn Search.offer(edit self, laser: Laser, strike: Strike, ours: Former? = non
     if ours is some(former) and not is_our_speed(other_period, former.period) { continue }
     is_same_laser = (other_period - period).abs() <= laser.window_us / 4
     if is_same_laser and outshines(other, strike) { return :nothing }
+    if ours is some(former) and not other.is_as_bright(former.last.brightness) { continue }
     if not (is_same_laser and outshines(strike, other)) { is_contested = true }
   }
 
