@@ -22,3 +22,21 @@ fn exit_after(path: [Int]) -> Exit {
 test "a beam that rises and then plunges off the mast has left under the bottom" {
   expect exit_after([4, 8, 1, -6, -13]) == :under_bottom
 }
+
+// In cells for each rotation. The mast can move five, by the driver's settings.
+type Sway = Int where -5 <= it <= 5
+
+test "however it swayed before, a beam that's seen twice on its way to an end has left there" (
+  sways: List<Sway>,
+) {
+  var path: List<Int> = [0]
+  for sway in sways.first_items(8) { path.push((path[path.size - 1] + sway).clamp(-15, 15)) }
+
+  for speed in 1..=15 {
+    for (step, exit) in [(speed, Exit.over_top), (-speed, Exit.under_bottom)] {
+      var run = copy path
+      while (run[run.size - 1] + step).abs() <= 15 { run.push(run[run.size - 1] + step) }
+      if run.size >= path.size + 2 { expect exit_after(run) == exit }
+    }
+  }
+}
