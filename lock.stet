@@ -13,7 +13,7 @@ import ./laser { Laser, Period, Rotations, is_our_speed }
 import ./mast { Mast, Strike }
 import ./rivals { Rivals }
 import ./trail { is_past_gap }
-import ./units { Brightness, Height, Micros, Time }
+import ./units { Brightness, Micros, Time }
 
 // The period and the brightness move by this fraction of each new difference.
 const smoothing = 4
@@ -61,7 +61,8 @@ pub type Lock {
   pub readonly exit: Exit = :vanished,
   pub readonly candidate: Strike? = none,
   pub readonly rivals: Rivals = Rivals(),
-  doubted_height: Height? = none,
+  // The latest strike since then that may have been ours, and wasn't used.
+  doubted: Strike? = none,
   // As much of the drift as there was in the rotation before, too.
   steady_drift: Drift = 0,
   // Twice the usual error in a strike's timing.
@@ -139,18 +140,23 @@ pub spec fn Lock.has_used(self, strike: Strike, before: Lock, laser: Laser, mast
 }
 
 // For claims: the strike was out of reach, and moved nothing. It only gave the exit if it was right
-// on time, and the beam hadn't been seen leaving.
+// on time, and either followed another that was doubted, or the beam hadn't been seen leaving.
 pub spec fn Lock.has_doubted(self, strike: Strike, before: Lock, laser: Laser, mast: Mast) -> Bool {
-  is_only_sign =
-    before.exit is :vanished and (strike.at - before.due()).abs() <= laser.window_us / 8
-  heading = strike.height + 3 * before.drift_to(strike)
+  is_best_sign = (before.exit is :vanished or before.doubted is not none)
+    and (strike.at - before.due()).abs() <= laser.window_us / 8
+  heading = strike.height + 3 * (before.drift_from_doubted(strike) else before.drift_to(strike))
   not before.can_reach(laser, strike)
     and @is_on_course_of(before)
-    and @exit == if is_only_sign { exit_toward(mast, heading) } else { before.exit }
+    and @exit == if is_best_sign { exit_toward(mast, heading) } else { before.exit }
 }
 
 spec fn Lock.drift_to(self, strike: Strike) -> Int {
   (strike.height - @last.height) / (@missed + 1)
+}
+
+spec fn Lock.drift_from_doubted(self, strike: Strike) -> Int? {
+  doubted = try @doubted
+  (strike.height - doubted.height) / max((strike.at - doubted.at + @period / 2) / @period, 1)
 }
 
 // The mast could move that far in a rotation: from the last strike, from its course, or from a
@@ -159,7 +165,7 @@ spec fn Lock.can_reach(self, laser: Laser, strike: Strike) -> Bool {
   (rise, reach) = (strike.height - @last.height, laser.max_mast_speed_mm_s * @period / 1_000)
   rise.abs() <= reach
     or (rise - (@missed + 1) * @drift).abs() <= reach
-    or (@doubted_height is some(doubted) and (strike.height - doubted).abs() <= reach)
+    or (@doubted is some(doubted) and (strike.height - doubted.height).abs() <= reach)
 }
 
 // For claims: the end that a height is beyond or within two cells of, and in the outer half toward.
@@ -263,9 +269,7 @@ fn Lock.close_window(edit self, laser: Laser, mast: Mast, now: Time) -> Progress
   is_beat_struck = @rivals.has_punctual_strike(forecast)
 
   // If a jolt has put our laser where a rival was, its next strike will confirm that.
-  if @rivals.settle(laser, forecast, @candidate) is some(doubtful) {
-    @doubted_height = doubtful.height
-  }
+  if @rivals.settle(laser, forecast, @candidate) is some(doubtful) { @doubted = doubtful }
 
   @rivals.drop_ended(@period, now)
   var progress = Progress.no_news
@@ -276,16 +280,31 @@ fn Lock.close_window(edit self, laser: Laser, mast: Mast, now: Time) -> Progress
       @exit = exit_of(mast, strike, drift)
       progress = :struck
     } else {
-      @doubted_height = strike.height
-
-      // This may be the only sign of which way a jolt went. But it may be a beacon, so it has to be
-      // right on time, and doesn't overrule a beam that was already seen leaving.
-      is_punctual = (strike.at - @due()).abs() <= laser.window_us / 8
-      if is_punctual and @exit is :vanished { @exit = exit_of(mast, strike, drift) }
+      @doubt(laser, mast, strike, drift)
     }
   }
 
   progress
+}
+
+// A strike that's out of reach may be the only sign of which way a jolt went. But it may be a
+// beacon's, so it has to be right on time, and it takes two to overrule a beam that was seen
+// leaving.
+fn Lock.doubt(edit self, laser: Laser, mast: Mast, strike: Strike, drift: Drift) {
+  if (strike.at - @due()).abs() <= laser.window_us / 8 {
+    if @doubted is some(earlier) {
+      @exit = exit_of(mast, strike, @drift_between(earlier, strike))
+    } else if @exit is :vanished {
+      @exit = exit_of(mast, strike, drift)
+    }
+  }
+
+  @doubted = strike
+}
+
+fn Lock.drift_between(self, earlier: Strike, later: Strike) -> Drift {
+  rotations = max((later.at - earlier.at + @period / 2) / @period, 1)
+  (later.height - earlier.height) / rotations
 }
 
 // The last strike, at the laser's usual brightness.
@@ -299,7 +318,7 @@ pub fn Lock.recognizes(self, strike: Strike, period: Period) -> Bool {
 // A jump needs a second strike to confirm it. The reach doesn't grow with missed rotations, or a
 // beacon at any height could steer the blade by crossing a window while the laser is hidden.
 fn Lock.is_believable(self, laser: Laser, strike: Strike) -> Bool {
-  heights = [@expected_height(), @last.height, @doubted_height else @last.height]
+  heights = [@expected_height(), @last.height, (@doubted else @last).height]
   heights.any(height => (strike.height - height).abs() <= laser.reach(@period))
 }
 
@@ -325,7 +344,7 @@ fn Lock.accept(edit self, laser: Laser, strike: Strike, drift: Drift, is_beat_st
   @drift = drift
   @last = strike
   @is_confirmed = true
-  @doubted_height = none
+  @doubted = none
 }
 
 fn Lock.due(self) -> Int { @last.at + (@missed + 1) * @period }
