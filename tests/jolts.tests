@@ -23,6 +23,13 @@ test "a beam that rises and then plunges off the mast has left under the bottom"
   expect exit_after([4, 8, 1, -6, -13]) == :under_bottom
 }
 
+test "a jolt toward grade doesn't open the wrong valve" {
+  var scene = scene_of([4, 8, 12, 12, 12, 2, 2])
+  _ = scene.run_until(2_650_000)
+  expect scene.driver.beam_height() == 16_000
+  expect scene.currents is some(currents) and currents.raise_ma > 0
+}
+
 // In cells for each rotation. The mast can move five, by the driver's settings.
 type Sway = Int where -5 <= it <= 5
 
