@@ -1,6 +1,6 @@
 // What the driver makes of our laser, alone, on a mast that moves suddenly.
 
-import laserblade { Exit }
+import laserblade { Exit, Valve }
 import ./scene { Jolt, Lamp, Scene }
 
 // From 2 s on, the beam strikes so many cells from grade in each rotation, and then it's gone.
@@ -46,4 +46,21 @@ test "however it swayed before, a beam that's seen twice on its way to an end ha
       if run.size >= path.size + 2 { expect exit_after(run) == exit }
     }
   }
+}
+
+test "after any jolt, a beam that has struck twice at one height is treated as a steady one" {
+  (from, to) = (each(-15, -9, 0, 3, 12), each(-15..=15))
+  var jolted = scene_of([from, from, from, from, to, to])
+  var steady = scene_of([to, to, to, to, to, to])
+  for time in 2_520_000..3_000_000 by 20_000 {
+    _ = jolted.run_until(time)
+    _ = steady.run_until(time)
+    expect jolted.driver.status() == steady.driver.status()
+    expect open_valve(jolted) == open_valve(steady)
+  }
+}
+
+fn open_valve(scene: Scene) -> Valve? {
+  currents = try scene.currents
+  Valve.all.first_where(valve => currents.of_valve(valve) > 0)
 }
