@@ -130,13 +130,19 @@ pub spec fn Lock.is_on_course_of(self, other: Lock) -> Bool {
 }
 
 // For claims: the strike was used, and its height and course gave the exit. Unless the lock had an
-// older course to go back to, it was within reach, and the drift is its change in height.
+// older course to go back to, it was within reach, and the drift is its change in height. After a
+// jump, that's from the strike that jumped.
 pub spec fn Lock.has_used(self, strike: Strike, before: Lock, laser: Laser, mast: Mast) -> Bool {
+  drift: Int? = if before.can_reach_unjumped(laser, strike) {
+    before.drift_to(strike)
+  } else {
+    before.drift_from_doubted(strike)
+  }
+
   @last == strike
     and @is_confirmed
     and @exit == exit_toward(mast, strike.height + 3 * @drift)
-    and (before.fallback is not none
-      or (before.can_reach(laser, strike) and @drift == before.drift_to(strike)))
+    and (before.fallback is not none or (before.can_reach(laser, strike) and drift == @drift))
 }
 
 // For claims: the strike was out of reach, and moved nothing. It only gave the exit if it was right
@@ -162,10 +168,14 @@ spec fn Lock.drift_from_doubted(self, strike: Strike) -> Int? {
 // The mast could move that far in a rotation: from the last strike, from its course, or from a
 // strike that was doubted since.
 spec fn Lock.can_reach(self, laser: Laser, strike: Strike) -> Bool {
-  (rise, reach) = (strike.height - @last.height, laser.max_mast_speed_mm_s * @period / 1_000)
-  rise.abs() <= reach
-    or (rise - (@missed + 1) * @drift).abs() <= reach
+  reach = laser.max_mast_speed_mm_s * @period / 1_000
+  @can_reach_unjumped(laser, strike)
     or (@doubted is some(doubted) and (strike.height - doubted.height).abs() <= reach)
+}
+
+spec fn Lock.can_reach_unjumped(self, laser: Laser, strike: Strike) -> Bool {
+  (rise, reach) = (strike.height - @last.height, laser.max_mast_speed_mm_s * @period / 1_000)
+  rise.abs() <= reach or (rise - (@missed + 1) * @drift).abs() <= reach
 }
 
 // For claims: the end that a height is beyond or within two cells of, and in the outer half toward.
@@ -275,9 +285,15 @@ fn Lock.close_window(edit self, laser: Laser, mast: Mast, now: Time) -> Progress
   var progress = Progress.no_news
   if @candidate.take() is some(strike) {
     drift = (strike.height - @last.height) / (@missed + 1)
-    if is_back or @is_believable(laser, strike) {
-      @accept(laser, strike, drift, is_beat_struck)
-      @exit = exit_of(mast, strike, drift)
+    believed: Drift? = if is_back or @is_in_reach(laser, strike) {
+      drift
+    } else {
+      @drift_after_jump(laser, strike)
+    }
+
+    if believed is some(course) {
+      @accept(laser, strike, course, is_beat_struck)
+      @exit = exit_of(mast, strike, course)
       progress = :struck
     } else {
       @doubt(laser, mast, strike, drift)
@@ -315,11 +331,18 @@ pub fn Lock.recognizes(self, strike: Strike, period: Period) -> Bool {
   strike.is_as_bright(@brightness) and is_our_speed(period, ours: @period)
 }
 
-// A jump needs a second strike to confirm it. The reach doesn't grow with missed rotations, or a
-// beacon at any height could steer the blade by crossing a window while the laser is hidden.
-fn Lock.is_believable(self, laser: Laser, strike: Strike) -> Bool {
-  heights = [@expected_height(), @last.height, (@doubted else @last).height]
+// The reach doesn't grow with missed rotations, or a beacon at any height could steer the blade by
+// crossing a window while the laser is hidden.
+fn Lock.is_in_reach(self, laser: Laser, strike: Strike) -> Bool {
+  heights = [@expected_height(), @last.height]
   heights.any(height => (strike.height - height).abs() <= laser.reach(@period))
+}
+
+// The beam's drift, if the strike confirms a jump. The jump itself is over, and is no part of that.
+fn Lock.drift_after_jump(self, laser: Laser, strike: Strike) -> Drift? {
+  jumped = try @doubted
+  if (strike.height - jumped.height).abs() > laser.reach(@period) { return none }
+  @drift_between(jumped, strike)
 }
 
 fn Lock.accept(edit self, laser: Laser, strike: Strike, drift: Drift, is_beat_struck: Bool) {

@@ -41,7 +41,7 @@ test "a jump is believed once a second strike confirms it" {
   _ = lock.offer(usual, strike_at(100_000, 70_000))
   expect lock.step(102_000) == :no_news and lock.missed == 1
   _ = lock.offer(usual, strike_at(200_000, 70_000))
-  expect lock.step(202_000) == :struck and lock.missed == 0 and lock.drift == 35_000
+  expect lock.step(202_000) == :struck and lock.missed == 0 and lock.drift == 0
 }
 
 test "a beacon that crosses a window while the laser is hidden isn't believed" {
