@@ -1,6 +1,7 @@
 // What the driver makes of our laser, alone, on a mast that moves suddenly.
 
 import laserblade { Exit, Valve }
+import random
 import ./scene { Jolt, Lamp, Scene }
 
 // From 2 s on, the beam strikes so many cells from grade in each rotation, and then it's gone.
@@ -28,6 +29,24 @@ test "a jolt toward grade doesn't open the wrong valve" {
   _ = scene.run_until(2_650_000)
   expect scene.driver.beam_height() == 16_000
   expect scene.currents is some(currents) and currents.raise_ma > 0
+}
+
+// The mast is shaken by up to two cells each way, at random in each rotation.
+fn shaking(edit rng: random.Rng, until: Int) -> List<Jolt> {
+  var jolts = List<Jolt>(), height = 0
+  for at in 1_050_000..until by 100_000 {
+    next = rng.below(5) - 2
+    jolts.push(Jolt { at, cells: next - height })
+    height = next
+  }
+
+  jolts
+}
+
+test "an unsteady laser isn't lost on rough ground" {
+  var rng = random.new(4)
+  var scene = Scene([Lamp { end: 10_000_000, jitter_us: 1_000 }], shaking(edit rng, 10_000_000), 4)
+  expect scene.run_until(10_000_000) == [:searching, :grading]
 }
 
 // In cells for each rotation. The mast can move five, by the driver's settings.
