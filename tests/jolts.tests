@@ -2,6 +2,7 @@
 
 import laserblade { Exit, Valve }
 import random
+import ./drawn { Check, expect_of_scenes }
 import ./scene { Jolt, Lamp, Scene }
 
 // From 2 s on, the beam strikes so many cells from grade in each rotation, and then it's gone.
@@ -82,4 +83,18 @@ test "after any jolt, a beam that has struck twice at one height is treated as a
 fn open_valve(scene: Scene) -> Valve? {
   currents = try scene.currents
   Valve.all.first_where(valve => currents.of_valve(valve) > 0)
+}
+
+// It's steady until the lock is made, since a train has to be evenly spaced and on one course.
+fn draw_rough_ground(edit rng: random.Rng) -> List<Check> {
+  (period, end) = (96_000 + rng.below(8_000), 8_000_000)
+  jitter_us = if rng.chance(0.5) { 1_000 } else { rng.below(1_000) }
+  ours = [Lamp { period, end: 5 * period }, Lamp { period, start: 5 * period, end, jitter_us }]
+  var scene = Scene(ours, shaking(edit rng, end), jitter_seed: rng.below(1 << 30))
+  [Check { is_kept: scene.run_until(end) == [:searching, :grading] }]
+}
+
+test "our laser, alone, is kept on any rough ground, if it's steady to a millisecond" {
+  set_time_limit(120s)
+  expect_of_scenes(clear_percent: 100, broken_permille: 0, draw: draw_rough_ground)
 }
