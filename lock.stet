@@ -351,9 +351,10 @@ fn Lock.accept(edit self, laser: Laser, strike: Strike, drift: Drift, is_beat_st
   if @departure(laser) is none {
     @fallback = @fallback_for(laser, strike, is_beat_struck)
 
-    // Until the strike is borne out, the old beat has to stay inside the windows that follow.
+    // Until the strike is borne out, the old beat has to stay inside the windows that follow. With
+    // too little room the period is trimmed the other way, so a wider margin would let it run off.
     if @fallback is not none {
-      room = laser.window_us - 2 * @forecast(laser).blur_us - lateness.abs()
+      room = laser.window_us - laser.window_us / 16 - lateness.abs()
       correction = lateness.sign() * min(correction.abs(), min(room / laser.max_missed, room))
     }
   }
