@@ -292,6 +292,14 @@ pub fn Driver.tick(edit self, now: Time) -> Currents {
       }
   }
 
+  // The window is the first that hasn't closed, so the count of missed rotations is the true one.
+  claim if old @beam is :locked(before) and @beam is :locked(held) {
+    now <= held.window(@config.laser).closes
+      and (held.missed == 0
+        or now > held.window(@config.laser).closes - held.period
+        or identical(held, before))
+  }
+
   // With no new strike, the beam is lost just when the last of the allowed windows has closed.
   claim if old @beam is :locked(lock) and lock.candidate is none {
     if now > lock.last.at + @config.laser.max_missed * lock.period + @config.laser.window_us {

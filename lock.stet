@@ -237,6 +237,12 @@ pub fn Lock.advance(edit self, laser: Laser, mast: Mast, now: Time) -> Progress 
     @fits(laser) and now - @last.at <= laser.max_missed * @period + laser.window_us
   }
 
+  // Just the windows that have closed since the last strike count as missed.
+  claim if result is not :lost {
+    now <= @window(laser).closes
+      and (@missed == 0 or now > @window(laser).closes - @period or identical(self, old self))
+  }
+
   // A window with no candidate, whatever else struck in it, moves nothing and says nothing of the
   // exit.
   claim if old @candidate is none {
