@@ -246,6 +246,14 @@ pub fn Driver.tick(edit self, now: Time) -> Currents {
     }
   }
 
+  // And it gets no more than the error calls for, so a small or stale one can't throw the blade.
+  claim if @beam is :locked(held) and (old self).thresholds() is some(known) {
+    every valve: Valve {
+      result.of_valve(valve)
+        <= @config.steering.most_demand(known, held, @grade, valve) + @config.valves.tremor_ma
+    }
+  }
+
   // While learning, the valve gets the trial's current, and only if the last rotation had a strike.
   claim if @beam is :locked(held) and @status() is :learning {
     every valve: Valve {

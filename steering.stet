@@ -44,6 +44,19 @@ internal spec fn Steering.least_demand(
   threshold + error * @ma_per_mm / 1_000
 }
 
+// For claims: the most that a valve is due, for the largest error in that time.
+internal spec fn Steering.most_demand(
+  self,
+  thresholds: Thresholds,
+  lock: Lock,
+  grade: Height,
+  valve: Valve,
+) -> Int {
+  error = max(errors(lock, grade, valve).most, 0) >> min(lock.missed, 32)
+  threshold = if valve is :raise { thresholds.raise_ma } else { thresholds.lower_ma }
+  threshold + error * @ma_per_mm / 1_000
+}
+
 internal fn Steering.demand(
   self,
   thresholds: Thresholds,
@@ -53,6 +66,10 @@ internal fn Steering.demand(
 ) -> Demand? {
   // A valve is only asked for if the beam is on its side of the deadband, or is heading there.
   claim if result is some(demand) { errors(lock, grade, demand.valve).most > @deadband_um }
+
+  claim if result is some(demand) {
+    demand.current_ma <= @most_demand(thresholds, lock, grade, demand.valve)
+  }
 
   // And it is asked for if the beam is there to stay.
   claim every valve: Valve {
@@ -79,6 +96,7 @@ fn Steering.predicted_error(self, lock: Lock, grade: Height, now: Time) -> Int {
   spec halvings = min(lock.missed, 32)
 
   claim min(up.least, 0) <= result <= max(up.most, 0)
+  claim -(max(-up.least, 0) >> halvings) <= result <= (max(up.most, 0) >> halvings)
   claim if up.least > 0 { result >= up.least >> halvings }
   claim if up.most < 0 { -result >= (-up.most) >> halvings }
 
