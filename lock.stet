@@ -61,7 +61,7 @@ pub type Lock {
   pub readonly exit: Exit = :vanished,
   pub readonly candidate: Strike? = none,
   pub readonly rivals: Rivals = Rivals(),
-  // The latest strike since then that may have been ours, and wasn't used.
+  // The latest strike since `last` that may have been ours, and wasn't used.
   doubted: Strike? = none,
   // As much of the drift as there was in the rotation before, too.
   steady_drift: Drift = 0,

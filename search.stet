@@ -36,7 +36,8 @@ const remembered_rotations = rotations_to_forget + broken_rotations
 // This holds all of those rotations with 7 strikes in each, or `rotations_in_company` with 15.
 const capacity = 128
 
-// Every multiple of the laser's speed that fits in the history is a multiple of one of these.
+// Each multiple of the laser's speed, up to 16, is a multiple of one of these. A faster source is
+// its own rival.
 const speed_multiples = [2, 3, 5, 7, 11, 13]
 
 type TrainLength = Int where 1 <= it <= remembered_rotations

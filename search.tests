@@ -64,6 +64,10 @@ test "a beacon at another speed is never chosen, and doesn't hide our laser" {
   expect height == 0 and (period - ours.period).abs() <= Laser {}.window_us / 2
 }
 
+test "nor is one at any higher multiple of our speed" {
+  expect choice(strikes_of([Source { period: 100_000 / each(8..40) }])) is none
+}
+
 test "two lasers that could each be ours are ambiguous" {
   other = each(
     Source { ..ours, start: 0, height: 60_000 },
