@@ -1,14 +1,26 @@
 # Notes
 
 ## Open questions
+- **May a beacon that enters the window during a block keep the blade?** README.md gives that as a
+  limit, but it isn't always rare. On the simulated site at 300 rpm, whose beacon is about three times as
+  fast, 97 of 2,000 blocks ended with the blade on the beacon's plane, 70 mm off, and the status
+  grading. Its other strikes would give it away, but rule 1 says that they change nothing. Letting
+  them close the valves, and never open one, could stop it. We kept the rule.
+- **Should ours be taken up after dust has dimmed it slowly and then cleared?** It's back as it was
+  before the dust, but over twice as bright as at the loss, so the driver stays lost. Remembering its
+  brightness for longer would resume the work, and let in brighter lookalikes. We left it.
+- **Should the driver put up with a dead or muddy cell?** One blinds it on a bright day, with the valves
+  closed. Taking daylight from a typical cell would not, but a bad cell in the beam would then give a
+  wrong height unnoticed. We left it.
 - **Are the rare mix-ups in README.md's limits acceptable?** Rules 7 and 9 say "never", but two rivals
   can be taken for each other, and a stranger can slip its trail as it crosses another light. The blade
-  can then follow the wrong plane while the status says grading. Refusing every doubtful strike would
-  stop the work more often, so we left them as limits.
+  can then follow the wrong plane while the status says grading. So it can if thick dust fools the
+  search. Refusing every doubtful strike would stop the work more often, so we left them as limits.
 - **Should a rival be remembered from one crossing to the next?** The ticket says that a light that has
   shared a window never moves the blade "while it keeps coming", and also that a flash outside the
   window changes nothing. We took it to mean "keeps coming in our windows". So each crossing starts
-  afresh, and the other laser can steer for a rotation if ours is hidden just as it enters.
+  afresh, and the other laser can steer for a rotation if ours is hidden just as it enters. Beside a
+  laser 0.2% slower, in 3% dust, the blade went over 5 mm off in a third of ten-minute runs.
 - **Should ours be taken up again beside a lookalike that never leaves our beat?** After a loss that
   light is a stranger, and nothing within `window_us` of it makes a lock. With a bright reflection
   there, the driver stays lost until it's gone or `search_again` is called. We left it so.
@@ -36,13 +48,18 @@ README.md gives the limits of rules 4 and 7 to 11.
 ## Other rules
 - The first search goes by the set speed and `min_brightness`. It keeps what it finds until
   `search_again`, even if our laser was out of sight and that's another light.
-- A lock takes five strikes in a row, off the end cells. The sixth is the first that steers.
+- The strike that makes a lock has to be off the end cells. The next is the first that steers.
+- A train's strikes have to be evenly spaced, to a quarter of `window_us`, and its first and fifth within
+  15 mm of where the next two put them. So a lock takes longer while the mast is badly shaken.
 - While two lasers that could each be ours are in sight, the search takes neither, and `flash` returns
   `:ambiguous`. A direct beam wins if it's half as bright again as its reflection.
+- Another laser counts in the search once it has struck three times running, or twice running and twice
+  more in the five rotations before. It stops counting ten rotations after it last did.
 - The search needs there to be no more than 15 bright, beam-shaped flashes in a rotation, not
   counting strangers.
 - A strike counts as missed if its brightness has doubled or halved, or if it jumps further than the
-  mast can move in a rotation. A second strike near the new height confirms a jump.
+  mast can move in a rotation. A second strike near the new height confirms a jump, and the beam's
+  course is then taken from those two.
 - A stray inside the window that isn't a rival may steer, if the laser misses that rotation and the
   stray matches its brightness and is within reach of its height.
 - A light that's too dim or bright to be ours is a rival too, in case it changes. After a loss it only
@@ -53,22 +70,22 @@ README.md gives the limits of rules 4 and 7 to 11.
 - The better match in a window isn't kept if it was well off our beat, and the other light is right on
   the beat both then and in a later window. That other light is ours, after a jolt.
 - A strike that's over 7.5 mm from the beam's course trims the period only so far as keeps the old beat
-  in the window. So a jolt and a change of speed in the same rotation are followed more slowly, and not
-  at all if the strike is in the last sixteenth of `window_us`.
+  in the window. So a jolt and a change of speed in the same rotation are followed more slowly. If the
+  strike is in the last sixteenth of `window_us`, the period is trimmed a little the other way.
 - With more than 16 strikes in a window or 32 rivals, only a strike within 7.5 mm of the beam's course
   steers. A loss then counts as one with too many strangers.
 - A jump that isn't confirmed still gives the exit, if it's within an eighth of `window_us` of the beat
-  and the beam wasn't already seen leaving.
+  and the beam wasn't already seen leaving. A second such jump gives it even if the beam was.
 - A beam that wasn't heading off either end has `:vanished`. No direction is guessed.
 - During missed rotations the driver goes on steering, with half the error for each one.
-- After a loss, a laser more than 1% from our period doesn't make the search ambiguous. A train's strikes
-  have to be evenly spaced, to a quarter of `window_us`, and its first and fifth within 15 mm of where
-  the next two put them.
+- After a loss, a laser that's more than 1% from our period, or too dim or bright to be taken up, doesn't
+  make the search ambiguous.
 - The three rotations in which strangers are found count from the tick that lost the beam, whatever
   `max_missed` is. A stranger ends once it has been unseen for a second and two rotations, which for a
   rival count from the loss. Its flashes return `:noted`.
 - A clock that goes back to more than a rotation before the last strike loses the beam, and takes our
-  beat back with it.
+  beat back with it. After any other step of over `window_us`, either way, ours may be off its beat, and
+  so a stranger until `search_again`.
 - If there are too many strangers to follow, or the clock goes back while there may be strangers or
   rivals, nothing is taken up until the mast has been dark for as long as it takes a stranger to end.
 - The machine stands still while the valves are learned. The thresholds don't change during grading.

@@ -54,6 +54,26 @@ On a real machine:
   takes about 20 seconds, and moves the blade about a centimeter each way.
 - **Set `min_brightness` above any reflection.** One that's seen alone, before the first lock, looks
   just like the laser. Brightness is the sum of the lit cells' readings, less daylight.
+- **Lower `ma_per_mm` for a slow laser or fast valves,** or the blade will hunt. With the default, the
+  simulated blade swings 50 mm each way at 200 rpm, and leaves the beam if its valves are four times as
+  fast. The driver learns where each valve opens, but not how fast it is.
+- **Keep the cells clean and evenly lit.** Daylight is taken from the darkest cell, so one that's dead
+  or muddy can make every flash `:too_wide` on a bright day.
+
+## Finding the laser
+A lock takes five strikes in a row. If another bright light is in sight, ours also has to have been
+seen eight rotations before, unless it's back right on its old beat. That gives the others time to show
+what they are. A direct beam wins over its reflection, and while two lasers could each be ours, neither
+is taken. The limits are:
+
+- **Thick dust can hide our laser from the search,** which may then take a reflection or another laser.
+  Dust that hides up to one strike in three doesn't, unless it also hides the other laser as they
+  cross, or that light is right on our old beat. With a tenth of all strikes hidden at random, about 2
+  searches in 1,000 took the wrong light. With 30% hidden, the search can't be relied on.
+- **It can make a beacon at a multiple of our speed pass for our laser,** while ours is out of sight.
+  That takes three of its strikes in sixteen.
+- **A beacon that's back in step with ours every two to four rotations** can make ours look faster than
+  it is, and keep it from being found.
 
 ## When another laser crosses ours
 Our laser's *beat* is where its windows would go on falling. When two lights strike in one window, the
@@ -93,7 +113,11 @@ clear of the others'. The limits are:
   So is one that isn't a rival and is hidden, or on our beat, for all of those three rotations.
   Strangers can't be watched during a lock, so this holds at each new block.
 - **A stray that isn't a rival may steer** if it's inside the window while the driver has a lock and
-  our laser misses that rotation. At another height, it takes two in a row.
+  our laser misses that rotation. At another height, it takes two, with none of ours in between.
+- **Ours is known by how bright it was just before the loss.** If dust dims it to under half over a
+  second or two, and then clears at once, it stays lost until `search_again`.
+- **A light that isn't a stranger holds ours up while it's in sight,** if it could be taken up itself.
+  So does one at just our speed that's half as bright again, since ours could be its reflection.
 - **A period is measured to about 0.1%** if another light is in sight, so a laser that's up to 1.1% off
   our speed may be taken up.
 - **Where the driver can't tell ours from a stranger, it stays lost** until `search_again`. That can
@@ -103,7 +127,9 @@ clear of the others'. The limits are:
 - **Rarely, ours is held up by chance.** It may be back a few milliseconds from where another light was
   due (up to 12, among several), or beside a stranger that's more than 5% off our speed. Two lasers
   within 3 ms of each other can pass for one at our speed, and one at half our speed can make ours look
-  twice as fast. In drawn scenes, that was under 1 in 1,000.
+  twice as fast. In drawn scenes, that was about 1 in 1,000 or less. Ours may then pass for a stranger,
+  and stay lost until `search_again`. On the simulated site, that ended 3 blocks in 2,000, and 20 at
+  1,200 rpm.
 - **Strangers are followed by their timing, and one can slip its trail.** In simulation that took a
   crossing with a light within 15 mm of it, or with any light soon after it was hidden or had changed.
   After a gap, coming within 25 ms is a crossing. Or it took a sudden change of speed, or timing that
@@ -123,20 +149,23 @@ calls are in proved.stet.
   it lit, so a beam on the upper cells is a high one.
 - If the beam is outside the deadband and its course keeps it there, that valve does open, once the
   lock has had a strike and any changeover is over. It gets at least its threshold and `ma_per_mm`, less
-  the tremor, as far as the coil allows. The error is halved for each missed rotation.
+  the tremor, as far as the coil allows. It never gets more than that and the tremor, for the largest
+  error on that course. Both ways, the error is halved for each window that has closed since the strike.
 - Whatever is called, a coil is only energized while the status is `:learning` or `:grading`, and
   after a flash that was accepted inside a window. That flash is never older than `max_missed` of the
   longest period allowed, plus `window_us`.
 
 **Which light is followed**
 - While the driver has a lock, a flash outside the expected window changes nothing in it at all.
-- A strike that a lock uses came in its window, and is about as bright as our laser. It's within reach
-  of the beam or of a strike that was doubted, and the beam's course is its change in height. Those
-  last two leave out the windows after a jump or a close contest, while the driver may still go back.
+- A strike that a lock uses came in its window, and is about as bright as our laser, or dimmer on an
+  end cell. It's within reach of the beam or of a strike that was doubted, and the beam's course is its
+  change in height from that one. Those last two leave out the windows after a jump or a close contest,
+  while the driver may still go back.
 - Outside those windows, a strike of our brightness that's on our beat and within 7.5 mm of where it's
   expected is the one used, whatever rivals are known. There may be 15 others in its window, if each
   is 15 mm from it and clearly off our beat. "On" is within `window_us` / 32, or more if our strikes are
-  unsteady, and "off" is three times that.
+  unsteady, and "off" is three times that. Where the beam's last step, its steady course and the rivals
+  put it at different heights, the strike may have to be near each.
 - A strike isn't accepted if it's the first in its window, and just when a rival is due: one that has
   been seen twice, last within a second. It also has to be clearly off our beat, or at that rival's
   height, 15 mm or more from ours. The one exception is after a jump or a close contest has moved the
@@ -145,15 +174,15 @@ calls are in proved.stet.
 - If none of a window's flashes is accepted, the tick gives the same currents, status, window and height
   as it would have in the dark, and the exit is left alone.
 
-Making a lock, finding rivals, keeping their trails, and every other choice between lights are only
-tested.
+Making a lock, following our laser's period and brightness, finding rivals, keeping their trails, and
+every other choice between lights are only tested.
 
 **Losing the beam**
 - With no new strike, the first tick after the last allowed window closes the valves and reports the
   beam as lost. The lock is kept until then, unless the clock goes back.
-- The exit is the end that the last strike used was heading for, within three rotations. The only other
-  strike that can decide it was accepted but out of reach, and right on time, while the beam hadn't been
-  seen leaving.
+- The exit is the end that the last strike used was heading for, within three rotations. A later strike
+  that was accepted but out of reach decides it instead if it's right on time, and either follows another
+  that was doubted, or the beam hadn't been seen leaving. No other strike does.
 - A lost beam stays lost, with the same exit and both valves closed, until a flash makes a new lock or
   the driver is told to search again.
 - The tick that loses the beam starts a watch of three rotations on our beat, unless the clock has gone
@@ -187,9 +216,10 @@ finishes and its thresholds are right (to 10 mA, or 20 in dust), the tremor's sh
 holds grade. Those tests use made-up strikes and the simulated site, which itself has no proofs. Nothing
 has run on a real machine.
 
-Six tests each draw 2,000 scenes of rivals or strangers. A rule has to hold in every scene until one of
-the limits above applies, and may be broken beyond them in at most 3 or 10 scenes in 1,000. The limits
-were found by running millions of seeds, so a rarer one may be left. To try others:
+Eleven tests each draw 2,000 scenes of searches, rough ground, rivals or strangers. A rule has to hold in
+every scene until one of the limits above applies, and may be broken beyond them in at most 10 scenes in
+1,000, or fewer in some tests. The limits were found by running 200,000 seeds or more, so a rarer one
+may be left. To try others:
 
     slow/seeds.sh 5000000 20
 
@@ -198,5 +228,6 @@ were found by running millions of seeds, so a rarer one may be left. To try othe
     stet build bench/main.stet -o tmp/bench && tmp/bench
 
 This simulates a ten-hour shift, with up to 44 mm of pitching. The blade's error is 3.8 mm RMS, and
-13 mm at worst. The driver's own work, 36 million ticks and 1.3 million flashes, takes about 0.4 s on
-one x86-64 core. While it's searching among 15 lasers, a flash takes about 60 µs.
+27 mm at worst. Dust loses the beam a few times in a shift, so on other seeds the worst is from 16 to
+35 mm. The driver's own work, 36 million ticks and 1.3 million flashes, takes about 0.4 s on one x86-64
+core. While it's searching among 15 lasers, a flash takes about 0.3 ms.
