@@ -50,6 +50,14 @@ test "a laser that's too dim or bright to be ours doesn't hold ours up after a b
   scene.expect_ours_by(5_000_000)
 }
 
+test "two slow beacons that line up once don't hold ours up for over a second" {
+  first = Lamp { period: 285_126, start: 3_524_642, cells: [9], reading: 5_197 }
+  second = Lamp { period: 199_289, start: 3_595_878, cells: [10], reading: 4_793 }
+  var scene = Scene([ours_back_at(3_800_000), first, second])
+  scene.expect_lost_until(3_800_000)
+  scene.expect_ours_by(4_800_000)
+}
+
 // A cell that's more than 15 mm from ours, and off the ends of the mast.
 fn other_cell(edit rng: random.Rng) -> Int {
   if rng.chance(0.5) { 18 + rng.below(13) } else { 13 - rng.below(13) }
