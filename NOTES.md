@@ -53,8 +53,8 @@ README.md gives the limits of rules 4 and 7 to 11.
   15 mm of where the next two put them. So a lock takes longer while the mast is badly shaken.
 - While two lasers that could each be ours are in sight, the search takes neither, and `flash` returns
   `:ambiguous`. A direct beam wins if it's half as bright again as its reflection.
-- Another laser counts in the search once it has struck three times running, or twice running and twice
-  more in the five rotations before. It stops counting ten rotations after it last did.
+- Another laser counts in the search for four rotations after it has struck three times running. It
+  counts for ten after it has struck twice running, and twice more in the five rotations before.
 - The search needs there to be no more than 15 bright, beam-shaped flashes in a rotation, not
   counting strangers.
 - A strike counts as missed if its brightness has doubled or halved, or if it jumps further than the

@@ -29,7 +29,7 @@ const rotations_in_company = 8
 const broken_strikes = 4
 const broken_rotations = 6
 
-// A rival counts for this many rotations after the end of its train.
+// Such a rival counts for this many rotations after the end of its train.
 const rotations_to_forget = 10
 const remembered_rotations = rotations_to_forget + broken_rotations
 
@@ -72,9 +72,10 @@ pub fn Search.offer(edit self, laser: Laser, strike: Strike, ours: Former? = non
   if not @is_on_course(laser, strike, period) { return :nothing }
 
   others = @without_train(laser, strike, period)
+  begins = strike.at - rotations_to_lock * period
   var is_contested = false
   for other in others.between(strike.at - rotations_to_forget * period, strike.at) {
-    other_period = others.rival_period(laser, other) else continue
+    other_period = others.rival_period(laser, other, is_recent: other.at >= begins) else continue
     if ours is some(former) and not is_our_speed(other_period, former.period) { continue }
     is_same_laser = (other_period - period).abs() <= laser.window_us / 4
     if is_same_laser and outshines(other, strike) { return :nothing }
@@ -86,7 +87,7 @@ pub fn Search.offer(edit self, laser: Laser, strike: Strike, ours: Former? = non
 
   // A train that's right on our old beat is very likely ours, and doesn't keep the work waiting.
   is_back = ours is some(former) and former.has_on_beat(laser, strike)
-  is_alone = others.between(strike.at - rotations_to_lock * period, strike.at).is_empty()
+  is_alone = others.between(begins, strike.at).is_empty()
   if is_alone or is_back or @has_lasted(laser, strike, period) { :found(period) } else { :nothing }
 }
 
@@ -130,9 +131,11 @@ fn Search.train_period(self, laser: Laser, last: Strike, rotations: TrainLength)
   none
 }
 
-// The period of a train that ends with the given strike, and is enough to make a rival.
-fn Search.rival_period(self, laser: Laser, last: Strike) -> Period? {
-  @broken_train_period(laser, last) else @train_period(laser, last, rotations_to_rival)
+// The period of a train that ends with the given strike, and is enough to make a rival. Three
+// strikes can fall in line by chance, so they only count while they're recent.
+fn Search.rival_period(self, laser: Laser, last: Strike, is_recent: Bool) -> Period? {
+  if @broken_train_period(laser, last) is some(period) { return period }
+  if is_recent { @train_period(laser, last, rotations_to_rival) } else { none }
 }
 
 // The period of a train that may have gaps, and ends with the given strike and one a rotation
