@@ -179,6 +179,12 @@ test "if the clock wraps during a block, nothing is taken up until the strangers
   scene.expect_ours_by(10_000_000)
 }
 
+test "a beacon that's in every second window doesn't confirm its own jump" {
+  beacon = Lamp { period: 66_667, start: 2_000_300, cells: [24], reading: 4_000 }
+  var scene = Scene([ours_back_at(4_000_000), beacon])
+  scene.expect_lost_until(4_000_000)
+}
+
 // A light at any phase, height and brightness, which is first seen soon after the given time.
 fn any_lamp(edit rng: random.Rng, period: Int, from: Int) -> Lamp {
   start = from + rng.below(period)
