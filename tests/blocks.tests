@@ -1,8 +1,9 @@
 // What the driver takes up after our laser has been blocked.
 
-import laserblade { Status }
+import laserblade { Config, Driver, Laser, Status }
 import random
 import ./drawn { Check, Sighting, expect_of_scenes, kept_until, sightings }
+import ./rig { tuned }
 import ./scene { Jolt, Lamp, Scene, lost_at, never_again, other_laser, ours_back_at }
 
 const reflection = Lamp { start: 23_000, cells: [9], reading: 2_400 }
@@ -398,4 +399,15 @@ fn is_hidden_in_early_crossing(lamp: Lamp, lamps: [Lamp]) -> Bool {
 test "ours is taken up within a second, on or off its beat, if it's clear of the strangers" {
   set_time_limit(120s)
   expect_of_scenes(clear_percent: 30, broken_permille: 3, draw: draw_return_among_strangers)
+}
+
+test "a far light that's never in two windows running doesn't move the blade in a block" {
+  // It strikes so many times in so many rotations.
+  (strikes, rotations) = each((1, 2), (3, 2), (5, 2), (1, 3), (2, 3), (4, 3))
+  period = 100_000 * rotations / strikes
+  start = each(2_000_000, 2_100_000) + each(-1_200, 0, 300)
+  beacon = Lamp { period, start, end: 4_000_000, cells: [each(0, 10, 21, 30)], reading: 4_000 }
+  var scene = Scene([Lamp { end: 2_000_000 }, beacon])
+  scene.driver = Driver(Config { ..tuned, laser: Laser { max_missed: each(3, 8) } })
+  expect scene.run_until(4_000_000).last() is some(:lost(_)) and scene.strayed_at is none
 }
