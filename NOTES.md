@@ -58,8 +58,8 @@ README.md gives the limits of rules 4 and 7 to 11.
 - The search needs there to be no more than 15 bright, beam-shaped flashes in a rotation, not
   counting strangers.
 - A strike counts as missed if its brightness has doubled or halved, or if it jumps further than the
-  mast can move in a rotation. A second strike near the new height confirms a jump, and the beam's
-  course is then taken from those two.
+  mast can move in a rotation. A strike near the new height in the next window confirms a jump, and
+  the beam's course is then taken from those two.
 - A stray inside the window that isn't a rival may steer, if the laser misses that rotation and the
   stray matches its brightness and is within reach of its height.
 - A light that's too dim or bright to be ours is a rival too, in case it changes. After a loss it only
@@ -75,7 +75,7 @@ README.md gives the limits of rules 4 and 7 to 11.
 - With more than 16 strikes in a window or 32 rivals, only a strike within 7.5 mm of the beam's course
   steers. A loss then counts as one with too many strangers.
 - A jump that isn't confirmed still gives the exit, if it's within an eighth of `window_us` of the beat
-  and the beam wasn't already seen leaving. A second such jump gives it even if the beam was.
+  and the beam wasn't already seen leaving. A second in a row gives it even if the beam was.
 - A beam that wasn't heading off either end has `:vanished`. No direction is guessed.
 - During missed rotations the driver goes on steering, with half the error for each one.
 - After a loss, a laser that's more than 1% from our period, or too dim or bright to be taken up, doesn't

@@ -68,8 +68,9 @@ is taken. The limits are:
 
 - **Thick dust can hide our laser from the search,** which may then take a reflection or another laser.
   Dust that hides up to one strike in three doesn't, unless it also hides the other laser as they
-  cross, or that light is right on our old beat. With a tenth of all strikes hidden at random, about 2
-  searches in 1,000 took the wrong light. With 30% hidden, the search can't be relied on.
+  cross, or that light is right on our old beat. With a tenth of all strikes hidden at random, about 3
+  searches in 1,000 took the wrong light, and 1 in 100 that went on for a minute. With 30% hidden, the
+  search can't be relied on.
 - **It can make a beacon at a multiple of our speed pass for our laser,** while ours is out of sight.
   That takes three of its strikes in sixteen.
 - **A beacon that's back in step with ours every two to four rotations** can make ours look faster than
@@ -113,7 +114,7 @@ clear of the others'. The limits are:
   So is one that isn't a rival and is hidden, or on our beat, for all of those three rotations.
   Strangers can't be watched during a lock, so this holds at each new block.
 - **A stray that isn't a rival may steer** if it's inside the window while the driver has a lock and
-  our laser misses that rotation. At another height, it takes two, with none of ours in between.
+  our laser misses that rotation. At another height, it takes two in a row.
 - **Ours is known by how bright it was just before the loss.** If dust dims it to under half over a
   second or two, and then clears at once, it stays lost until `search_again`.
 - **A light that isn't a stranger holds ours up while it's in sight,** if it could be taken up itself.
@@ -158,8 +159,8 @@ calls are in proved.stet.
 **Which light is followed**
 - While the driver has a lock, a flash outside the expected window changes nothing in it at all.
 - A strike that a lock uses came in its window, and is about as bright as our laser, or dimmer on an
-  end cell. It's within reach of the beam or of a strike that was doubted, and the beam's course is its
-  change in height from that one. Those last two leave out the windows after a jump or a close contest,
+  end cell. It's within reach of the beam or of one doubted a rotation before, and the beam's course is
+  its change in height from that. Those last two leave out the windows after a jump or a close contest,
   while the driver may still go back.
 - Outside those windows, a strike of our brightness that's on our beat and within 7.5 mm of where it's
   expected is the one used, whatever rivals are known. There may be 15 others in its window, if each
@@ -181,8 +182,8 @@ every other choice between lights are only tested.
 - With no new strike, the first tick after the last allowed window closes the valves and reports the
   beam as lost. The lock is kept until then, unless the clock goes back.
 - The exit is the end that the last strike used was heading for, within three rotations. A later strike
-  that was accepted but out of reach decides it instead if it's right on time, and either follows another
-  that was doubted, or the beam hadn't been seen leaving. No other strike does.
+  that was accepted but out of reach decides it instead if it's right on time, and either comes straight
+  after another that was doubted, or the beam hadn't been seen leaving. No other strike does.
 - A lost beam stays lost, with the same exit and both valves closed, until a flash makes a new lock or
   the driver is told to search again.
 - The tick that loses the beam starts a watch of three rotations on our beat, unless the clock has gone
@@ -230,4 +231,4 @@ may be left. To try others:
 This simulates a ten-hour shift, with up to 44 mm of pitching. The blade's error is 3.8 mm RMS, and
 27 mm at worst. Dust loses the beam a few times in a shift, so on other seeds the worst is from 16 to
 35 mm. The driver's own work, 36 million ticks and 1.3 million flashes, takes about 0.4 s on one x86-64
-core. While it's searching among 15 lasers, a flash takes about 0.3 ms.
+core. While it's searching among 15 lasers, a flash takes about 0.2 ms.

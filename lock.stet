@@ -146,9 +146,10 @@ pub spec fn Lock.has_used(self, strike: Strike, before: Lock, laser: Laser, mast
 }
 
 // For claims: the strike was out of reach, and moved nothing. It only gave the exit if it was right
-// on time, and either followed another that was doubted, or the beam hadn't been seen leaving.
+// on time, and either came straight after another that was doubted, or the beam hadn't been seen
+// leaving.
 pub spec fn Lock.has_doubted(self, strike: Strike, before: Lock, laser: Laser, mast: Mast) -> Bool {
-  is_best_sign = (before.exit is :vanished or before.doubted is not none)
+  is_best_sign = (before.exit is :vanished or before.drift_from_doubted(strike) is not none)
     and (strike.at - before.due()).abs() <= laser.window_us / 8
   heading = strike.height + 3 * (before.drift_from_doubted(strike) else before.drift_to(strike))
   not before.can_reach(laser, strike)
@@ -160,17 +161,18 @@ spec fn Lock.drift_to(self, strike: Strike) -> Int {
   (strike.height - @last.height) / (@missed + 1)
 }
 
+// The change in height from a strike that was doubted a rotation before, if one was.
 spec fn Lock.drift_from_doubted(self, strike: Strike) -> Int? {
   doubted = try @doubted
-  (strike.height - doubted.height) / max((strike.at - doubted.at + @period / 2) / @period, 1)
+  if 2 * (strike.at - doubted.at) < 3 * @period { strike.height - doubted.height } else { none }
 }
 
 // The mast could move that far in a rotation: from the last strike, from its course, or from a
-// strike that was doubted since.
+// strike that was doubted a rotation before.
 spec fn Lock.can_reach(self, laser: Laser, strike: Strike) -> Bool {
   reach = laser.max_mast_speed_mm_s * @period / 1_000
   @can_reach_unjumped(laser, strike)
-    or (@doubted is some(doubted) and (strike.height - doubted.height).abs() <= reach)
+    or (@drift_from_doubted(strike) is some(rise) and rise.abs() <= reach)
 }
 
 spec fn Lock.can_reach_unjumped(self, laser: Laser, strike: Strike) -> Bool {
@@ -314,8 +316,8 @@ fn Lock.close_window(edit self, laser: Laser, mast: Mast, now: Time) -> Progress
 // leaving.
 fn Lock.doubt(edit self, laser: Laser, mast: Mast, strike: Strike, drift: Drift) {
   if (strike.at - @due()).abs() <= laser.window_us / 8 {
-    if @doubted is some(earlier) {
-      @exit = exit_of(mast, strike, @drift_between(earlier, strike))
+    if @rise_from_jump(strike) is some(rise) {
+      @exit = exit_of(mast, strike, rise)
     } else if @exit is :vanished {
       @exit = exit_of(mast, strike, drift)
     }
@@ -324,9 +326,12 @@ fn Lock.doubt(edit self, laser: Laser, mast: Mast, strike: Strike, drift: Drift)
   @doubted = strike
 }
 
-fn Lock.drift_between(self, earlier: Strike, later: Strike) -> Drift {
-  rotations = max((later.at - earlier.at + @period / 2) / @period, 1)
-  (later.height - earlier.height) / rotations
+// How far a strike is above one that was doubted in the window before. An older one doesn't count,
+// or a beacon that's in every second window would bear itself out.
+fn Lock.rise_from_jump(self, strike: Strike) -> Drift? {
+  jumped = try @doubted
+  if 2 * (strike.at - jumped.at) >= 3 * @period { return none }
+  strike.height - jumped.height
 }
 
 // The last strike, at the laser's usual brightness.
@@ -346,9 +351,8 @@ fn Lock.is_in_reach(self, laser: Laser, strike: Strike) -> Bool {
 
 // The beam's drift, if the strike confirms a jump. The jump itself is over, and is no part of that.
 fn Lock.drift_after_jump(self, laser: Laser, strike: Strike) -> Drift? {
-  jumped = try @doubted
-  if (strike.height - jumped.height).abs() > laser.reach(@period) { return none }
-  @drift_between(jumped, strike)
+  rise = try @rise_from_jump(strike)
+  if rise.abs() <= laser.reach(@period) { rise } else { none }
 }
 
 fn Lock.accept(edit self, laser: Laser, strike: Strike, drift: Drift, is_beat_struck: Bool) {
