@@ -1,6 +1,7 @@
 // A driver on a mast that the valves don't move, struck by lights whose timing is known.
 
-import laserblade { Currents, Driver, Status }
+import arrays
+import laserblade { Currents, Driver, Status, Verdict }
 import random
 import ./rig { tuned }
 
@@ -51,6 +52,11 @@ pub type Scene {
   pub driver: Driver = Driver(tuned),
   // How far the driver's clock has been put back.
   pub clock_behind: Int = 0,
+  // This is added to every cell but the dead ones, which read 0.
+  pub daylight: u16 = 0,
+  pub dead_cells: List<Int> = [],
+  // What the driver made of each flash, until a test clears them.
+  pub verdicts: List<Verdict> = [],
   pub readonly currents: Currents? = none,
   pub readonly has_moved: Bool = false,
   // The first tick that opened a valve, or that followed a light which wasn't on grade.
@@ -88,7 +94,9 @@ pub fn Scene.run_until(edit self, time: Int) -> List<Status> {
 
 fn Scene.tick(edit self) -> Currents {
   while @flashes.last() is some(flash) and flash.at <= @now {
-    _ = @driver.flash(flash.at - @clock_behind, flash.cells)
+    var cells = arrays.map(flash.cells, cell => cell + @daylight)
+    for cell in @dead_cells { cells[cell] = 0 }
+    @verdicts.push(@driver.flash(flash.at - @clock_behind, cells))
     _ = @flashes.pop()
   }
 
