@@ -42,6 +42,25 @@ internal spec fn Mast.twice_height_of(self, cell: Int) -> Int {
   (2 * cell - (@cell_count - 1)) * @cell_pitch_um
 }
 
+// For claims: more than half of the cells exceed this reading by more than the noise.
+spec fn Mast.is_far_below_most(self, cells: [u16], reading: u16) -> Bool {
+  2 * cells.count(other => other > reading + @noise) > cells.size
+}
+
+// For claims: a cell with this reading is dead, and the flash is one whose dead cells are left out.
+internal spec fn Mast.leaves_out(self, cells: [u16], reading: u16) -> Bool {
+  @cell_count > 2 * @max_beam_cells
+    and @is_far_below_most(cells, reading)
+    and cells.count(other => @is_far_below_most(cells, other)) <= 3
+}
+
+// For claims: the cell is dead, and next to one that no other outshines.
+internal spec fn Mast.is_dead_by_peak(self, cells: [u16], cell: Int) -> Bool {
+  0 <= cell < cells.size and @leaves_out(cells, cells[cell]) and any i in 0..cells.size {
+    (i - cell).abs() == 1 and every other in cells { other <= cells[i] }
+  }
+}
+
 // For claims: the cell is within half of the noise of the darkest.
 internal spec fn Mast.is_dark(self, cells: [u16], cell: Int) -> Bool {
   0 <= cell < cells.size and every other in cells { cells[cell] <= other + @noise / 2 }
@@ -52,6 +71,11 @@ internal fn Mast.read(self, at: Time, cells: [u16]) -> Reading {
   require cells.size == @cell_count
 
   claim if result is :beam(strike) { strike.at == at and -@top() <= strike.height <= @top() }
+
+  // A dead cell beside the brightest may hide much of the beam, so such a flash gives no height.
+  claim if result is :beam(_) {
+    every cell in 0..cells.size { not @is_dead_by_peak(cells, cell) }
+  }
 
   // The height is among the lit cells, to a micrometer. So light on the upper cells is a high beam.
   claim if result is :beam(strike) {

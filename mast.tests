@@ -32,15 +32,38 @@ test "noise, a strobe and two beams at once aren't strikes" {
   expect small.read(0, [0, 900, 0, 900, 0, 0, 0]) == :too_wide
 }
 
+fn distance_um(cell: Int, height: Int) -> Int { (cell * 8_000 - 124_000 - height).abs() }
+
+fn round_beam(height: Int, peak: F64, daylight: F64 = 200.0) -> List<u16> {
+  List.filled_by(32, i => {
+    distance = F64(distance_um(i, height)) / 5_000.0
+    u16((daylight + peak * (-distance * distance / 2.0).exp()).to_int_clamped(0, 65_535))
+  })
+}
+
 test "a round beam is placed within 0.5 mm on cells 8 mm apart" {
   peak = each(600.0, 2_400.0, 60_000.0)
   for height in -112_000..=112_000 by 250 {
-    cells = List.filled_by(32, i => {
-      distance = F64(i * 8_000 - 124_000 - height) / 5_000.0
-      u16((200.0 + peak * (-distance * distance / 2.0).exp()).to_int_clamped(0, 65_535))
-    })
+    expect (strike_of(Mast {}, round_beam(height, peak)).height - height).abs() <= 500
+  }
+}
 
-    expect (strike_of(Mast {}, cells).height - height).abs() <= 500
+type Cell = Int where 0 <= it < 32
+type Mud = List<(Cell, u8)> where it.size <= 3
+
+test "up to three muddy cells never put a round beam out, and only stop one that's beside them" (
+  mud: Mud,
+) {
+  (peak, daylight) = (each(600.0, 2_400.0, 60_000.0), each(360.0, 4_000.0))
+  for height in -112_000..=112_000 by 1_000 {
+    clean = round_beam(height, peak, daylight)
+    var cells = copy clean
+    for (cell, reading) in mud { cells[cell] = reading }
+    if Mast {}.read(0, cells) is :beam(strike) {
+      expect strike == strike_of(Mast {}, clean)
+    } else {
+      expect mud.any(((cell, _)) => distance_um(cell, height) <= 12_000)
+    }
   }
 }
 
