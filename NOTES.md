@@ -9,9 +9,6 @@
 - **Should ours be taken up after dust has dimmed it slowly and then cleared?** It's back as it was
   before the dust, but over twice as bright as at the loss, so the driver stays lost. Remembering its
   brightness for longer would resume the work, and let in brighter lookalikes. We left it.
-- **Should the driver put up with a dead or muddy cell?** One blinds it on a bright day, with the valves
-  closed. Taking daylight from a typical cell would not, but a bad cell in the beam would then give a
-  wrong height unnoticed. We left it.
 - **Are the rare mix-ups in README.md's limits acceptable?** Rules 7 and 9 say "never", but two rivals
   can be taken for each other, and a stranger can slip its trail as it crosses another light. The blade
   can then follow the wrong plane while the status says grading. So it can if thick dust fools the
@@ -42,12 +39,15 @@
 10. After the set number of rotations without our own strike the valves close, even if a rival struck in
     each.
 11. A crossing in which none of our strikes is hidden doesn't interrupt grading.
+12. A flash with a dead cell next to its brightest never steers.
 
-README.md gives the limits of rules 4 and 7 to 11.
+README.md gives the limits of rules 4 and 7 to 12.
 
 ## Other rules
 - The first search goes by the set speed and `min_brightness`. It keeps what it finds until
   `search_again`, even if our laser was out of sight and that's another light.
+- A dead cell that's left out doesn't count toward a beam's width, or as a gap in it.
+- During a lock, a flash outside the window returns `:outside_window`, even with a dead cell in its beam.
 - The strike that makes a lock has to be off the end cells. The next is the first that steers.
 - A train's strikes have to be evenly spaced, to a quarter of `window_us`, and its first and fifth within
   15 mm of where the next two put them. So a lock takes longer while the mast is badly shaken.

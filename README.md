@@ -57,8 +57,24 @@ On a real machine:
 - **Lower `ma_per_mm` for a slow laser or fast valves,** or the blade will hunt. With the default, the
   simulated blade swings 50 mm each way at 200 rpm, and leaves the beam if its valves are four times as
   fast. The driver learns where each valve opens, but not how fast it is.
-- **Keep the cells clean and evenly lit.** Daylight is taken from the darkest cell, so one that's dead
-  or muddy can make every flash `:too_wide` on a bright day.
+- **Clean the cell that `flash` names** with `:dead_cell(n)`. Cells are numbered from 0 at the bottom.
+
+## Dead or muddy cells
+A cell is *dead* in a flash if more than half of the cells exceed its reading by more than `noise`. Up to
+three are left out, and daylight is taken from the darkest of the rest. A flash that's then too faint or
+too wide is refused as that. Otherwise, if a dead cell is between lit cells or next to a brightest one,
+the flash is no strike, and its verdict names the lowest such cell. The limits are:
+
+- **A dead cell can't be seen in the dark,** when daylight is no more than `noise`. Nor can a muddy one
+  that reads within `noise` of daylight, as it may under the beam. Either can put the height out, by 4 mm
+  for a beam on two cells.
+- **With more than three dead cells, none is left out.** Daylight is then taken from the darkest, which
+  can make every flash `:too_wide`, or put its height out. That's also so on a mast with no more than
+  twice `max_beam_cells` cells.
+- **A dead cell is only named when a beam is beside it.** One that hides all of a narrow beam makes the
+  flash `:too_faint`. One at the edge of a wide beam, away from its brightest cell, pushes the height a
+  little the other way.
+- **A dead cell at grade stops the work** until it's cleaned, or the grade is moved.
 
 ## Finding the laser
 A lock takes five strikes in a row. If another bright light is in sight, ours also has to have been
@@ -155,6 +171,12 @@ calls are in proved.stet.
 - Whatever is called, a coil is only energized while the status is `:learning` or `:grading`, and
   after a flash that was accepted inside a window. That flash is never older than `max_missed` of the
   longest period allowed, plus `window_us`.
+
+**Dead cells**
+- Daylight is the darkest reading of the cells that aren't left out, and those are just the dead ones,
+  within the limits above.
+- A flash with such a cell next to a brightest one changes nothing in the driver. A cell that a reading
+  names is dead. That it's the lowest, and refusing one between lit cells, are only tested.
 
 **Which light is followed**
 - While the driver has a lock, a flash outside the expected window changes nothing in it at all.

@@ -36,6 +36,7 @@ pub type Microns = units.Microns
 pub type Brightness = units.Brightness
 pub type Milliamps = units.Milliamps
 pub type CellCount = mast.CellCount
+pub type CellNumber = mast.CellNumber
 pub type CellPitch = mast.CellPitch
 pub type Rpm = laser.Rpm
 pub type Period = laser.Period
@@ -68,11 +69,13 @@ pub Misuse is Shown {
 // The valves are closed unless the driver is :learning or :grading.
 pub type Status = searching | learning | grading | lost(Exit) | faulty(Fault)
 
-// What the driver made of a flash. This is for diagnosis, and none of them needs handling.
+// What the driver made of a flash. This is for diagnosis, and none of them has to be handled.
 pub type Verdict =
   // It didn't have the shape of a laser beam.
   | too_faint
   | too_wide
+  // This cell is dead or muddy, and in the beam, so the height can't be trusted. Clean it.
+  | dead_cell(CellNumber)
   // While searching: it settled nothing, two lasers could each be the site's, or it made the lock.
   | noted
   | ambiguous
@@ -136,6 +139,11 @@ pub fn Driver.flash(edit self, at: Time, cells: [u16]) -> Verdict fails Misuse {
     identical(self, old self)
   }
 
+  // A flash with a dead cell next to its brightest leaves no trace, wherever it comes.
+  claim if any cell in 0..cells.size { @config.mast.is_dead_by_peak(cells, cell) } {
+    identical(self, old self)
+  }
+
   // Inside the window, it only changes which strike will be used, if any, when that closes.
   claim if old @beam is :locked(before) {
     @beam is :locked(after)
@@ -185,6 +193,7 @@ pub fn Driver.flash(edit self, at: Time, cells: [u16]) -> Verdict fails Misuse {
     :beam(found) => found
     :too_faint => return :too_faint
     :too_wide => return :too_wide
+    :dead_cell(cell) => return :dead_cell(cell)
   }
 
   if edit @beam is :locked(lock) {

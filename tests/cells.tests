@@ -19,12 +19,14 @@ test "with a fourth, every flash is too wide" {
   expect scene.verdicts == List.filled(200, :too_wide)
 }
 
-test "a cell that dies under the beam doesn't move the blade" {
+test "a cell that dies under the beam is named, and doesn't move the blade" {
   var scene = Scene([Lamp { end }])
   scene.daylight = 200
   scene.expect_undisturbed(400_000, 3_000_000)
   scene.dead_cells = [16]
+  scene.verdicts.clear()
   scene.expect_undisturbed(3_000_000, 3_202_000)
   expect scene.run_until(end) == [:lost(:vanished)]
+  expect scene.verdicts == List.filled(170, :dead_cell(16))
   expect not scene.has_moved
 }
