@@ -20,7 +20,8 @@ while [ "$batches" -gt 0 ]; do
   echo "seeds $first to $((first + size - 1))"
   sed "s/^const seeds = .*/const seeds = ($first, $size)/" "$project/tests/drawn.tests" > tests/drawn.tests
   grep -q "^const seeds = ($first, $size)" tests/drawn.tests
-  stet test --optimized tests/searches.tests tests/jolts.tests tests/blocks.tests tests/crossings.tests
+  stet test --optimized tests/searches.tests tests/jolts.tests tests/blocks.tests tests/crossings.tests \
+    tests/dust.tests
   first=$((first + size))
   batches=$((batches - 1))
 done
