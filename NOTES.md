@@ -6,9 +6,6 @@
   fast, 97 of 2,000 blocks ended with the blade on the beacon's plane, 70 mm off, and the status
   grading. Its other strikes would give it away, but rule 1 says that they change nothing. Letting
   them close the valves, and never open one, could stop it. We kept the rule.
-- **Should ours be taken up after dust has dimmed it slowly and then cleared?** It's back as it was
-  before the dust, but over twice as bright as at the loss, so the driver stays lost. Remembering its
-  brightness for longer would resume the work, and let in brighter lookalikes. We left it.
 - **Are the rare mix-ups in README.md's limits acceptable?** Rules 7 and 9 say "never", but two rivals
   can be taken for each other, and a stranger can slip its trail as it crosses another light. The blade
   can then follow the wrong plane while the status says grading. So it can if thick dust fools the
@@ -78,6 +75,9 @@ README.md gives the limits of rules 4 and 7 to 12.
   and the beam wasn't already seen leaving. A second in a row gives it even if the beam was.
 - A beam that wasn't heading off either end has `:vanished`. No direction is guessed.
 - During missed rotations the driver goes on steering, with half the error for each one.
+- How bright ours was at a loss is its average over the last few rotations. At its brightest, it's a
+  single strike, in this lock or an earlier one. A strike that jumped may not count, since it may have
+  been another light's. `search_again` forgets both.
 - After a loss, a laser that's more than 1% from our period, or too dim or bright to be taken up, doesn't
   make the search ambiguous.
 - The three rotations in which strangers are found count from the tick that lost the beam, whatever

@@ -122,17 +122,19 @@ A light that's a rival at the loss, or that strikes off our beat in the three ro
 *stranger*, for as long as it keeps coming with gaps of under a second. It isn't taken up, whatever its
 brightness and height, and the status stays `:lost`.
 
-Any other light is taken up unasked, on or off the beat, if its period is within 1% of ours and its
-brightness within a factor of two. At 600 rpm, ours is back in use within a second if its strikes are
-clear of the others'. The limits are:
+Any other light is taken up unasked, on or off the beat, if its period is within 1% of ours. It also has
+to be from half as bright as ours was at the loss, to twice as bright as ours was at its brightest in the
+half minute before. At 600 rpm, ours is back in use within a second if its strikes are clear of the
+others'. The limits are:
 
 - **A lookalike that first appears later in the block can't be told from our laser,** and is taken up.
   So is one that isn't a rival and is hidden, or on our beat, for all of those three rotations.
   Strangers can't be watched during a lock, so this holds at each new block.
 - **A stray that isn't a rival may steer** if it's inside the window while the driver has a lock and
   our laser misses that rotation. At another height, it takes two in a row.
-- **Ours is known by how bright it was just before the loss.** If dust dims it to under half over a
-  second or two, and then clears at once, it stays lost until `search_again`.
+- **Ours is only known by how bright it has lately been.** A strike counts for 30 to 60 seconds before a
+  loss. If dust has dimmed ours to under half for longer, and then clears at once, it stays lost until
+  `search_again`.
 - **A light that isn't a stranger holds ours up while it's in sight,** if it could be taken up itself.
   So does one at just our speed that's half as bright again, since ours could be its reflection.
 - **A period is measured to about 0.1%** if another light is in sight, so a laser that's up to 1.1% off
@@ -212,7 +214,11 @@ every other choice between lights are only tested.
   back. No flash that's off the beat during the watch makes a lock. Nor does one that's due from a
   stranger whose period is confirmed, within a second of its last strike. Confirming it, and keeping
   each stranger's trail from one strike to the next, are only tested.
-- That tick also gives every rival's trail to the strangers, or else notes that there's a stranger with
+- After a loss, the strike that makes a lock is at least half as bright as the lost lock's laser, and at
+  most twice as bright as that or the brightest strike on record. The record has each strike that it was
+  given in the half minute before the loss, and none from a minute before. Which strikes it's given, and
+  that a light in that range is taken up, are only tested.
+- The tick that loses the beam also gives every rival's trail to the strangers, or else notes that there's a stranger with
   no trail.
 
 **Learning, and starting again**

@@ -12,6 +12,7 @@ import ./laser
 import ./learner { Learner }
 import ./lock as tracking
 import ./mast
+import ./peaks { Peaks }
 import ./search { Former, Search }
 import ./steering
 import ./strangers { Beat, Strangers }
@@ -96,6 +97,8 @@ pub type Driver {
   beam: Beam = :unseen,
   search: Search = Search(),
   strangers: Strangers = Strangers(),
+  // This outlasts a lock, and doesn't age while the beam is lost.
+  peaks: Peaks = Peaks(),
   // The latest tick's time, which shows how far the clock has gone back, if it does.
   ticked_at: Time = 0,
   learner: Learner,
@@ -183,6 +186,13 @@ pub fn Driver.flash(edit self, at: Time, cells: [u16]) -> Verdict fails Misuse {
       and lock.exit == tracking.exit_toward(@config.mast, lock.last.height)
   }
 
+  // After a loss, that strike is from half as bright as ours was then, to twice its recent best.
+  claim if succeeds and result is :locked and old @beam is :lost(before) {
+    @beam is :locked(lock)
+      and 2 * lock.last.brightness >= before.brightness
+      and lock.last.brightness <= 2 * max(before.brightness, (old @peaks).brightest())
+  }
+
   // No stranger's strike makes one.
   claim if succeeds and (old @strangers).rules_out(@config.laser, at) { result is not :locked }
 
@@ -203,19 +213,15 @@ pub fn Driver.flash(edit self, at: Time, cells: [u16]) -> Verdict fails Misuse {
   // The search never sees a stranger, so it can neither choose one nor take one for a rival.
   if @strangers.offer(@config.laser, strike) { return :noted }
 
-  ours: Former? = if @beam is :lost(lock) {
-    Former { last: lock.likeness(), period: lock.period }
-  } else {
-    none
-  }
-
+  ours: Former? = if @beam is :lost(lock) { lock.former(@peaks) } else { none }
   match @search.offer(@config.laser, strike, ours) {
     :nothing => :noted
     :ambiguous => :ambiguous
     :found(period) => {
       // A light that appeared after the watch for strangers still has to match the lost laser.
-      if @beam is :lost(former) and not former.recognizes(strike, period) { return :unlike_laser }
+      if ours is some(former) and not former.recognizes(strike, period) { return :unlike_laser }
       @beam = :locked(tracking.Lock(@config.mast, strike, period))
+      @peaks.record(strike)
       :locked
     }
   }
@@ -334,13 +340,17 @@ pub fn Driver.tick(edit self, now: Time) -> Currents {
 
   // It also makes a stranger of every rival.
   claim if old @beam is :locked(_) and @beam is :lost(final) {
-    final.rivals.are_all_in(@strangers, final.likeness(), now)
+    final.rivals.are_all_in(@strangers, final.former(@peaks), now)
   }
 
   claim if old @beam is :unseen { result.are_off() and @status() == :searching }
   claim if old @beam is :lost(before) { result.are_off() and @status() == :lost(before.exit) }
 
-  if now < @ticked_at - @config.laser.window_us / 2 { @strangers.lose_track(@ticked_at, now) }
+  if now < @ticked_at - @config.laser.window_us / 2 {
+    @strangers.lose_track(@ticked_at, now)
+    @peaks.rewind(@ticked_at, now)
+  }
+
   demand = @demand(now)
   @ticked_at = now
   @coils.drive(@config.valves, now, demand)
@@ -353,12 +363,14 @@ fn Driver.demand(edit self, now: Time) -> Demand? {
     // If it's the clock that has gone back, the beat goes back with it.
     origin = lock.last.at - max(@ticked_at - now, 0)
     @strangers.watch(Beat { origin, period: lock.period }, now)
-    lock.rivals.hand_over(edit @strangers, lock.likeness(), now)
+    @peaks.age(now)
+    lock.rivals.hand_over(edit @strangers, lock.former(@peaks), now)
     @beam = :lost(lock)
     @learner.interrupt()
     return none
   }
 
+  if progress is :struck { @peaks.record(lock.last_sure()) }
   if not lock.is_confirmed { return none }
   if @learner.thresholds() is some(thresholds) {
     return @config.steering.demand(thresholds, lock, @grade, now)
@@ -400,6 +412,7 @@ pub fn Driver.search_again(edit self) {
   @beam = :unseen
   @search = Search()
   @strangers = Strangers()
+  @peaks = Peaks()
   @learner.interrupt()
 }
 

@@ -9,9 +9,11 @@
 must not panic
 
 import ./forecast { Forecast }
-import ./laser { Laser, Period, Rotations, is_our_speed }
+import ./laser { Laser, Period, Rotations }
 import ./mast { Mast, Strike }
+import ./peaks { Peaks }
 import ./rivals { Rivals }
+import ./search { Former }
 import ./trail { is_past_gap }
 import ./units { Brightness, Micros, Time }
 
@@ -334,12 +336,18 @@ fn Lock.rise_from_jump(self, strike: Strike) -> Drift? {
   strike.height - jumped.height
 }
 
-// The last strike, at the laser's usual brightness.
-pub fn Lock.likeness(self) -> Strike { Strike { ..@last, brightness: @brightness } }
+// The latest strike that the lock won't go back on, as another light's.
+pub fn Lock.last_sure(self) -> Strike {
+  if @fallback is some(Fallback { course, .. }) { course.last } else { @last }
+}
 
-// Whether a train that was found after this lock was lost is the same laser.
-pub fn Lock.recognizes(self, strike: Strike, period: Period) -> Bool {
-  strike.is_as_bright(@brightness) and is_our_speed(period, ours: @period)
+// Our laser as it was, once this lock has been lost.
+pub fn Lock.former(self, peaks: Peaks) -> Former {
+  Former {
+    last: Strike { ..@last, brightness: @brightness },
+    period: @period,
+    brightest: max(peaks.brightest(), @brightness),
+  }
 }
 
 // The reach doesn't grow with missed rotations, or a beacon at any height could steer the blade by

@@ -3,7 +3,8 @@
 import ./coils { Coils, Demand, Valve, Valves }
 import ./laserblade { Config, Driver }
 import ./mast { Strike }
-import ./units { Time }
+import ./peaks { Peaks }
+import ./units { Brightness, Time }
 
 pub type Call = flash(Time, List<u16>) | tick(Time) | set_grade(Int) | search_again | learn_again
 
@@ -181,4 +182,30 @@ pub fn our_strike_is_followed(
 
   _ = driver.tick(now)
   driver.beam_height() == own.height
+}
+
+// Our laser's recent best is no less than any strike in the half minute before a loss, and owes
+// nothing to one from a minute before it.
+pub fn brightest_is_recent(strikes: [Strike], lost_at: Time) -> Brightness {
+  proved require every i in 1..strikes.size { strikes[i - 1].at <= strikes[i].at }
+  proved require every strike in strikes { strike.at <= lost_at }
+
+  claim every strike in strikes {
+    lost_at - strike.at > 30_000_000 or strike.brightness <= result
+  }
+
+  claim result == 0 or any strike in strikes {
+    strike.brightness == result and lost_at - strike.at < 60_000_000
+  }
+
+  var peaks = Peaks()
+  for done, strike in strikes {
+    invariant peaks.has_begun(if done == 0 { 0 } else { strikes[done - 1].at })
+    invariant peaks.comes_from(strikes) and every i in 0..done { peaks.covers(strikes[i]) }
+
+    peaks.record(strike)
+  }
+
+  peaks.age(lost_at)
+  peaks.brightest()
 }

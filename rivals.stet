@@ -9,6 +9,7 @@ must not panic
 import ./forecast { Forecast, is_near }
 import ./laser { Laser, Period }
 import ./mast { Strike }
+import ./search { Former }
 import ./strangers { Strangers }
 import ./trail { Trail, is_past_gap }
 import ./units { Height, Time }
@@ -79,7 +80,7 @@ pub spec fn Rivals.singles_out(self, ours: Forecast, own: Strike) -> Bool {
     and every strike in @window() { strike == own or ours.is_clear_of(own, strike) }
 }
 
-pub spec fn Rivals.are_all_in(self, strangers: Strangers, ours: Strike, lost_at: Time) -> Bool {
+pub spec fn Rivals.are_all_in(self, strangers: Strangers, ours: Former, lost_at: Time) -> Bool {
   every i in 0..@count { strangers.knows(@rivals[i].trail.as_stranger(ours, lost_at)) }
 }
 
@@ -200,14 +201,14 @@ pub fn Rivals.has_punctual_strike(self, ours: Forecast) -> Bool {
 }
 
 // Makes each rival a stranger, when our laser is lost. `ours` is how that last looked.
-pub fn Rivals.hand_over(self, edit strangers: Strangers, ours: Strike, now: Time) {
+pub fn Rivals.hand_over(self, edit strangers: Strangers, ours: Former, now: Time) {
   claim strangers.beat == old strangers.beat and strangers.watch_ends == old strangers.watch_ends
   claim @are_all_in(strangers, ours, now)
 
   if @untracked_at is not none { strangers.add_untracked(now) }
   for rival in @rivals[..@count] {
     // If the clock has gone back, the trail no longer says when its light is due.
-    if now < ours.at {
+    if now < ours.last.at {
       strangers.add_untracked(now)
     } else {
       strangers.add(rival.trail.as_stranger(ours, now))

@@ -16,6 +16,7 @@ must not panic
 import ./forecast { apart_um }
 import ./laser { Laser, Period, is_our_speed }
 import ./mast { Strike }
+import ./units { Brightness }
 
 // The number of rotations in a row that make a lock, and that make a rival. A rival needs fewer, so
 // that a reflection can't win by starting first.
@@ -44,8 +45,9 @@ type TrainLength = Int where 1 <= it <= remembered_rotations
 
 pub type Finding = nothing | ambiguous | found(Period)
 
-// Our laser as it was before it was lost.
-pub data Former { last: Strike, period: Period }
+// Our laser as it was before it was lost. `last` has its usual brightness at the loss, and
+// `brightest` is the most that it had lately been.
+pub data Former { last: Strike, period: Period, brightest: Brightness }
 
 // The latest strikes, oldest first.
 pub type Search { strikes: [Strike; capacity], count: Size } where count <= capacity
@@ -79,7 +81,7 @@ pub fn Search.offer(edit self, laser: Laser, strike: Strike, ours: Former? = non
     if ours is some(former) and not is_our_speed(other_period, former.period) { continue }
     is_same_laser = (other_period - period).abs() <= laser.window_us / 4
     if is_same_laser and outshines(other, strike) { return :nothing }
-    if ours is some(former) and not other.is_as_bright(former.last.brightness) { continue }
+    if ours is some(former) and not former.is_as_bright(other) { continue }
     if not (is_same_laser and outshines(strike, other)) { is_contested = true }
   }
 
@@ -89,6 +91,17 @@ pub fn Search.offer(edit self, laser: Laser, strike: Strike, ours: Former? = non
   is_back = ours is some(former) and former.has_on_beat(laser, strike)
   is_alone = others.between(begins, strike.at).is_empty()
   if is_alone or is_back or @has_lasted(laser, strike, period) { :found(period) } else { :nothing }
+}
+
+// Whether a strike could be ours by its brightness. Dust may have dimmed ours, and since cleared.
+pub fn Former.is_as_bright(self, strike: Strike) -> Bool {
+  strike.brightness <= 2 * @brightest
+    and (2 * strike.brightness >= @last.brightness or strike.is_clipped)
+}
+
+// Whether a train that was found after the loss is the same laser.
+pub fn Former.recognizes(self, strike: Strike, period: Period) -> Bool {
+  @is_as_bright(strike) and is_our_speed(period, ours: @period)
 }
 
 fn Former.has_on_beat(self, laser: Laser, strike: Strike) -> Bool {

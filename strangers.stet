@@ -182,7 +182,7 @@ fn Beat.has(self, laser: Laser, at: Time) -> Bool { @error(at) <= laser.window_u
 // A rival's trail runs close to our beat, and would go on through our own strikes if the rival were
 // hidden as ours came back. So it's kept from those that are plainly ours, by height or by timing.
 fn Beat.is_ours_again(self, laser: Laser, trail: Trail, strike: Strike) -> Bool {
-  ours = trail.rival_of else return false
+  ours = trail.rival_of?.last else return false
   if trail.is_alike(laser, strike) { return false }
 
   // A light that was seen only once has most often gone, so there the nearer height is enough.

@@ -4,7 +4,7 @@ must not panic
 
 import ./laser { Laser, Period, is_our_speed }
 import ./mast { Strike }
-import ./search { looks_like }
+import ./search { Former, looks_like }
 import ./units { Time }
 
 // A trail outlasts any gap in its light that's shorter than this.
@@ -43,7 +43,7 @@ pub type Trail {
   // has changed, or this is another, perhaps ours.
   pub readonly offshoot_of: Time? = none,
   // If the light was a rival when our laser was lost, this is how ours looked then.
-  pub readonly rival_of: Strike? = none,
+  pub readonly rival_of: Former? = none,
   // How long before that loss it last struck. It may have struck unseen outside our windows in that
   // time, so that's no part of a gap.
   unwatched_us: Gap = 0,
@@ -55,8 +55,8 @@ pub fn Trail.new(strike: Strike, ours: Period) -> Trail {
 
 // A rival's trail, as a stranger's. A confirmed trail keeps everything on its timing from the
 // search, so one that's too dim or bright to pass for ours isn't confirmed until it could.
-pub fn Trail.as_stranger(self, ours: Strike, lost_at: Time) -> Trail {
-  is_confirmed = @is_confirmed and @last.is_as_bright(ours.brightness)
+pub fn Trail.as_stranger(self, ours: Former, lost_at: Time) -> Trail {
+  is_confirmed = @is_confirmed and ours.is_as_bright(@last)
 
   // After any longer, the trail had ended before the loss.
   unwatched_us = Gap.of(lost_at - @last.at) else 0
@@ -130,7 +130,7 @@ pub fn Trail.then(self, laser: Laser, ours: Period, strike: Strike, is_disputed:
   next.rival_of = @rival_of
   if @weight == 0 { return next }
 
-  is_harmless = @rival_of is some(lost) and not strike.is_as_bright(lost.brightness)
+  is_harmless = @rival_of is some(lost) and not lost.is_as_bright(strike)
   next.is_confirmed = @is_confirmed
     or (rotations == 1 and not is_harmless and looks_like(laser, @last, strike, @period))
 

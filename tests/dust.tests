@@ -4,7 +4,7 @@ import laserblade { Driver }
 import random
 import ./drawn { Check, expect_of_scenes }
 import ./rig { tuned }
-import ./scene { Lamp, Scene }
+import ./scene { Lamp, Scene, other_laser }
 
 const end = 20_000_000
 
@@ -29,6 +29,48 @@ test "a light that's over twice as bright as ours ever was isn't" {
   var scene = Scene(fading() + [Lamp { start: 6_000_000, end, reading: 4_500 }])
   scene.expect_undisturbed(400_000, 6_202_000)
   expect scene.run_until(end) == [:lost(:vanished)]
+}
+
+test "nor is a stranger or a rival that's as bright as ours was before the dust" {
+  // The last two are in our window, and one of them is hidden for the three rotations after the
+  // loss.
+  other = each(
+    other_laser(100_500),
+    Lamp { ..other_laser(100_000), start: 1_000_700 },
+    Lamp { ..other_laser(100_000), start: 1_000_700, hidden: [(6_150_000, 6_650_000)] },
+  )
+
+  var scene = Scene(fading() + [Lamp { ..other, end }])
+  scene.expect_undisturbed(1_000_000, 6_202_000)
+  expect scene.run_until(end) == [:lost(:vanished)]
+}
+
+test "while ours and a new light could each be ours, dim or bright, neither is taken up" {
+  (ours, theirs) = each((u16(700), u16(4_000)), (2_000, 1_400))
+  other = Lamp { ..other_laser(100_500), start: 7_023_000, end, reading: theirs }
+  var scene = Scene(fading() + [Lamp { start: 7_000_000, end, reading: ours }, other])
+  _ = scene.run_until(6_202_000)
+  expect scene.run_until(end) == [:lost(:vanished)]
+}
+
+test "a bright stray that steers for one rotation isn't remembered as ours" {
+  stray = Lamp { start: 3_000_700, end: 3_100_000, cells: [19], reading: 7_000 }
+  ours = Lamp { end: 5_000_000, hidden: [(3_000_000, 3_000_001)] }
+  var scene = Scene([ours, stray, Lamp { start: 6_000_000, end, reading: 4_500 }])
+  _ = scene.run_until(3_050_000)
+  expect scene.driver.beam_height() == 28_000
+  scene.expect_undisturbed(3_302_000, 5_202_000)
+  expect scene.run_until(end) == [:lost(:vanished)]
+}
+
+test "how long ago ours was bright is still known after the clock wraps" {
+  (back, is_taken_up) = each((25_000_000, true), (70_000_000, false))
+  dim = Lamp { start: 6_000_000, end: back, reading: 700 }
+  var scene = Scene(fading() + [dim, Lamp { start: back, end: back + 2_000_000 }])
+  _ = scene.run_until(20_037_000)
+  scene.clock_behind = 20_037_000
+  scene.expect_undisturbed(21_000_000, back)
+  expect scene.is_grading_by(back + 1_200_000) == is_taken_up
 }
 
 // Our laser, alone, with one tick in each rotation. `seen` has its brightness in each, or 0.
