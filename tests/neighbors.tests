@@ -1,7 +1,10 @@
 // What the driver does when a light that's been in plain sight enters its window during a block.
 
 import laserblade { Config, Driver, Laser }
-import ./rig { tuned }
+import random
+import laserblade/site { Light }
+import ./drawn { Check, expect_of_scenes }
+import ./rig { Rig, tuned }
 import ./scene { Lamp, Scene }
 
 const end = 20_000_000
@@ -47,4 +50,95 @@ test "a jolt to a neighbor's height is followed at its second strike" {
   expect scene.run_until(3_102_001) == [:grading] and scene.driver.beam_height() == 68_000
   expect scene.currents is some(currents) and currents.raise_ma > 0
   expect scene.run_until(end) == [:grading] and scene.driver.beam_height() == 68_000
+}
+
+// The drawn scenes' blocks begin at this time, which is a whole number of rotations at each speed.
+const blocked_at = 4_000_000
+
+// A light that's in sight from about 1.5 s, and strikes in one of the first windows of the block.
+// It's often at a speed that keeps it coming back to them, and the truck may hide it for a while.
+fn passing_lamp(edit rng: random.Rng, ours: Lamp, cell: Int) -> Lamp {
+  (strikes, rotations) = [(1, 1), (1, 1), (2, 1), (3, 1), (4, 1), (3, 2), (1, 2)][rng.below(7)]
+  drift = rng.below([100, 500, 2_000][rng.below(3)]) * (2 * rng.below(2) - 1)
+  period = if rng.chance(0.8) {
+    (rotations * ours.period + drift) / strikes
+  } else {
+    15_000 + rng.below(400_000)
+  }
+
+  // It enters the window from the side that it drifts in from.
+  early = if rng.chance(0.7) { drift.sign() * (1_500 - rng.below(drift.abs() + 1)) } else { 0 }
+  enters = blocked_at + ours.period * rng.below(7) - early
+  hidden_at = blocked_at - 50_000 + rng.below(300_000)
+  Lamp {
+    ..ours,
+    period,
+    start: enters - (enters - 1_500_000) / period * period,
+    cells: [cell],
+    reading: u16(2_200 + rng.below(5_500)),
+    hidden: if rng.chance(0.4) { [(hidden_at, hidden_at + rng.below(700_000))] } else { [] },
+    dust_every: if rng.chance(0.3) { 5 + rng.below(20) } else { none },
+  }
+}
+
+// Whether the lamp strikes three times running outside our windows, before the block.
+fn is_neighbor(lamp: Lamp, ours: Lamp) -> Bool {
+  outside = lamp.times().filter(at => at < blocked_at and (at + 1_600) % ours.period > 3_200)
+  outside.any(at => outside.has(at + lamp.period) and outside.has(at + 2 * lamp.period))
+}
+
+fn draw_block_among_neighbors(edit rng: random.Rng) -> List<Check> {
+  rpm = [300, 600, 600, 1_200][rng.below(4)]
+  back = blocked_at + 200_000 * (1 + rng.below(20))
+  ours = Lamp {
+    period: 60_000_000 / rpm,
+    end: back + 4_000_000,
+    hidden: [(blocked_at, back)],
+    jitter_us: 40 * rng.below(2),
+  }
+
+  // Each is over 15 mm from ours, and from the others.
+  var cells: List<Int> = [1, 4, 7, 9, 11, 13, 18, 20, 22, 24, 27, 30]
+  rng.shuffle(edit cells)
+  lamps = cells[..1 + rng.below(3)]
+    .map(cell => passing_lamp(edit rng, ours, cell))
+    .filter(lamp => is_neighbor(lamp, ours))
+  if lamps.is_empty() { return [] }
+
+  var scene = Scene([ours] + lamps, jitter_seed: rng.below(1 << 30))
+  scene.driver = Driver(Config { ..tuned, laser: Laser { rpm } })
+  _ = scene.run_until(ours.end)
+  [Check { is_kept: scene.strayed_at is none }]
+}
+
+test "no neighbor moves the blade, whatever its speed and however long ours is hidden" {
+  set_time_limit(120s)
+  expect_of_scenes(clear_percent: 70, broken_permille: 0, draw: draw_block_among_neighbors)
+}
+
+test "nor does one while the machine pitches, if a block begins just as it nears our window" {
+  (rpm, period_us) = each((300, 66_900), (600, 50_300), (600, 100_300))
+  var job = Rig(each(0..2), Config { ..tuned, laser: Laser { rpm } })
+  job.site.laser.period_us = 60_500_000 / rpm
+  other = Light { ..site.beacon, period_us, offset_mm: each(-30.0, 70.0) }
+  job.site.strays = [other]
+  _ = job.run(3s)
+  job.site.is_driving = true
+  for _ in 0..4 {
+    _ = job.run(3s)
+    while not job.is_nearing(other) { _ = job.run(1ms) }
+    job.site.laser.dropout = 1.0
+    _ = job.run(700ms)
+    expect job.run(2s).energized_ms == 0 and job.driver.status() is :lost(_)
+    job.site.laser.dropout = 0.0
+    _ = job.run(4s)
+    expect job.run(1s).worst_mm < 14.0 and job.driver.status() == :grading
+  }
+}
+
+// Whether the light will strike in the window that's about to open.
+fn Rig.is_nearing(self, light: Light) -> Bool {
+  window = @driver.window() else panic("no lock")
+  0 < window.opens - @site.now < 10_000
+    and (light.delay_us - window.opens).floor_mod(light.period_us) <= window.closes - window.opens
 }
