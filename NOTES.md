@@ -1,27 +1,16 @@
 # Notes
 
 ## Open questions
-- **May a beacon that enters the window during a block keep the blade?** README.md gives that as a
-  limit, but it isn't always rare. On the simulated site at 300 rpm, whose beacon is about three times as
-  fast, 97 of 2,000 blocks ended with the blade on the beacon's plane, 70 mm off, and the status
-  grading. Its other strikes would give it away, but rule 1 says that they change nothing. Letting
-  them close the valves, and never open one, could stop it. We kept the rule.
-- **Are the rare mix-ups in README.md's limits acceptable?** Rules 7 and 9 say "never", but two rivals
-  can be taken for each other, and a stranger can slip its trail as it crosses another light. The blade
-  can then follow the wrong plane while the status says grading. So it can if thick dust fools the
-  search. Refusing every doubtful strike would stop the work more often, so we left them as limits.
-- **Should a rival be remembered from one crossing to the next?** The ticket says that a light that has
-  shared a window never moves the blade "while it keeps coming", and also that a flash outside the
-  window changes nothing. We took it to mean "keeps coming in our windows". So each crossing starts
-  afresh, and the other laser can steer for a rotation if ours is hidden just as it enters. Beside a
-  laser 0.2% slower, in 3% dust, the blade went over 5 mm off in a third of ten-minute runs.
-- **Should ours be taken up again beside a lookalike that never leaves our beat?** After a loss that
-  light is a stranger, and nothing within `window_us` of it makes a lock. With a bright reflection
-  there, the driver stays lost until it's gone or `search_again` is called. We left it so.
+- **May every neighbor become a stranger when the beam is lost?** The ticket says that a neighbor never
+  moves the blade, but also that its flashes only ever get a strike in the window passed over. We kept to
+  the second, and take the windows to go on falling on our beat during a block. So a neighbor that never
+  strikes there is only kept out as any stranger is. It can still be taken up if the truck also hides it
+  for the three rotations after the loss, or if it slips its trail. On the simulated site at 300 rpm, that
+  ended 1 block in 2,000 on the beacon's plane.
 
 ## Rules that must always hold
-1. A flash outside the expected timing window never moves the blade. While the driver has a lock, it
-   changes nothing.
+1. A flash outside the expected timing window never moves the blade. At most, it gets a strike in the
+   window passed over as a rival's.
 2. Raise and lower are never energized together.
 3. After the set number of missed rotations the valves close, and the driver says which way the beam
    was last seen leaving.
@@ -37,8 +26,9 @@
     each.
 11. A crossing in which none of our strikes is hidden doesn't interrupt grading.
 12. A flash with a dead cell next to its brightest never steers.
+13. A neighbor never moves the blade, however long our laser is hidden.
 
-README.md gives the limits of rules 4 and 7 to 12.
+README.md gives the limits of rules 4 and 7 to 13.
 
 ## Other rules
 - The first search goes by the set speed and `min_brightness`. It keeps what it finds until
@@ -59,6 +49,14 @@ README.md gives the limits of rules 4 and 7 to 12.
   the beam's course is then taken from those two.
 - A stray inside the window that isn't a rival may steer, if the laser misses that rotation and the
   stray matches its brightness and is within reach of its height.
+- A neighbor may have any brightness, and any period from twice `window_us` to a second. It ends once it
+  has been unseen for a second and two of its own periods, or at `search_again`. It outlasts a loss, but
+  no new one is found until the next lock.
+- A neighbor is due within a quarter of `window_us`, and more if it's unsteady or has been hidden. Its
+  height is within 15 mm of its last, either on the mast or as a distance from ours.
+- A neighbor that's passed over right on our beat doesn't start a rival's trail, since the strike may have
+  been ours after a jolt. It's still passed over each time that it's due.
+- A rival isn't remembered from one crossing to the next, except as a neighbor.
 - A light that's too dim or bright to be ours is a rival too, in case it changes. After a loss it only
   keeps its own strikes from the search, until it looks like ours.
 - A rival ends once it has been out of our windows for a second and two rotations. Its flashes return

@@ -98,11 +98,11 @@ better match is ours. The other is a *rival* for as long as it keeps coming in o
 under a second. A rival's strike doesn't steer, move the window or decide the exit, and a rotation with
 nothing else in it counts as missed.
 
-A light that first enters the window in a rotation that ours misses may steer. If ours is back in the
-next, grading goes on from ours within three rotations. The limits are:
+Unless it's a neighbor (see below), a light that first enters the window in a rotation that ours misses
+may steer. If ours is back in the next, grading goes on from ours within three rotations. The limits are:
 
-- **A light that first enters the window once ours is hidden can't be told from ours, if ours stays
-  hidden.** That holds at each crossing, since nothing is known of a light while it's outside the window.
+- **A light that isn't a neighbor, and first enters the window once ours is hidden, can't be told from
+  ours if ours stays hidden.**
 - **Nor can a light within 15 mm of ours on the mast.**
 - **A rival is known by its timing and its distance from ours, and coincidences can fool both.** If it's
   within a quarter of a millisecond of our beat, or has been seen only once, a jolt that puts one
@@ -117,6 +117,29 @@ next, grading goes on from ours within three rotations. The limits are:
 - **One rotation's steering by a new light can move the blade a long way.** The simulated blade moves
   about 25 mm before it's back on our laser. At 300 rpm, that can take our beam off the mast.
 
+## Lights that pass in plain sight
+During a lock, a light that has struck three times running outside our windows, evenly spaced, is a
+*neighbor*, for as long as it keeps coming with gaps of under a second. A strike in the window is a rival's
+if it comes when a neighbor is due, at that neighbor's height, and 15 mm or more from where ours is
+expected. That holds on our beat during a block too. Flashes outside the window do nothing else. The
+limits are:
+
+- **Up to 32 neighbors are followed.** Three flashes that fall in line by chance take a place for a second
+  or more, until a new neighbor needs it. One that has struck a fourth time keeps its place, and any
+  beyond those 32 is treated as a stray. A neighbor's first three strikes have to be among the last 128
+  that came outside our windows.
+- **A neighbor has to be steady,** to about a quarter of a millisecond with the default `window_us`, and
+  its period has to be over twice `window_us`.
+- **It has to be where it was.** If it enters the window 15 mm or more from there, and the mast has moved
+  while ours was hidden, it's like a new light. Two neighbors within 15 mm can be taken for each other.
+- **One that hasn't struck in our windows is only kept out of a block as a stranger is.** So it may be
+  taken up if the truck also hides it in the three rotations after the loss, or if it slips its trail. On
+  the simulated site at 300 rpm, 1 block in 2,000 ends on the beacon's plane.
+- **A jolt that puts ours at a neighbor's height, just when that's due, can lose the beam.** Ours is still
+  followed if it's nearer our beat than the neighbor's timing by a tenth of a millisecond (more if that's
+  unsteady), or if a rival has moved with it.
+- **If the clock goes back, the neighbors are forgotten.**
+
 ## When the laser is blocked
 A light that's a rival at the loss, or that strikes off our beat in the three rotations after it, is a
 *stranger*, for as long as it keeps coming with gaps of under a second. It isn't taken up, whatever its
@@ -129,7 +152,7 @@ others'. The limits are:
 
 - **A lookalike that first appears later in the block can't be told from our laser,** and is taken up.
   So is one that isn't a rival and is hidden, or on our beat, for all of those three rotations.
-  Strangers can't be watched during a lock, so this holds at each new block.
+  This holds at each new block, but not for a neighbor that strikes on our beat.
 - **A stray that isn't a rival may steer** if it's inside the window while the driver has a lock and
   our laser misses that rotation. At another height, it takes two in a row.
 - **Ours is only known by how bright it has lately been.** A strike counts for 30 to 60 seconds before a
@@ -181,7 +204,8 @@ calls are in proved.stet.
   names is dead. That it's the lowest, and refusing one between lit cells, are only tested.
 
 **Which light is followed**
-- While the driver has a lock, a flash outside the expected window changes nothing in it at all.
+- While the driver has a lock, a flash outside the expected window changes nothing but what it knows of
+  the neighbors.
 - A strike that a lock uses came in its window, and is about as bright as our laser, or dimmer on an
   end cell. It's within reach of the beam or of one doubted a rotation before, and the beam's course is
   its change in height from that. Those last two leave out the windows after a jump or a close contest,

@@ -10,7 +10,7 @@ import ./units { Brightness, Micros }
 pub const apart_um = 15_000
 
 type Due = Int where -(1 << 61) <= it <= 1 << 61
-type Level = Int where -(1 << 44) <= it <= 1 << 44
+pub type Level = Int where -(1 << 44) <= it <= 1 << 44
 
 pub data Forecast {
   due: Due,

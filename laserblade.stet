@@ -12,10 +12,12 @@ import ./laser
 import ./learner { Learner }
 import ./lock as tracking
 import ./mast
+import ./neighbors { Neighbors }
 import ./peaks { Peaks }
 import ./search { Former, Search }
 import ./steering
 import ./strangers { Beat, Strangers }
+import ./trail { Trail }
 import ./units
 
 pub type Mast = mast.Mast
@@ -97,6 +99,7 @@ pub type Driver {
   beam: Beam = :unseen,
   search: Search = Search(),
   strangers: Strangers = Strangers(),
+  neighbors: Neighbors = Neighbors(),
   // This outlasts a lock, and doesn't age while the beam is lost.
   peaks: Peaks = Peaks(),
   // The latest tick's time, which shows how far the clock has gone back, if it does.
@@ -137,9 +140,9 @@ pub fn Driver.flash(edit self, at: Time, cells: [u16]) -> Verdict fails Misuse {
   claim terminates
   claim fails == (cells.size != @config.mast.cell_count)
 
-  // A flash outside the window leaves no trace, so it can't move the blade now or later.
+  // A flash outside the window changes nothing but what's known of the neighbors.
   claim if (old self).window() is some(expected) and (at < expected.opens or at > expected.closes) {
-    identical(self, old self)
+    identical(self, Driver { ..old self, neighbors: @neighbors })
   }
 
   // A flash with a dead cell next to its brightest leaves no trace, wherever it comes.
@@ -150,7 +153,7 @@ pub fn Driver.flash(edit self, at: Time, cells: [u16]) -> Verdict fails Misuse {
   // Inside the window, it only changes which strike will be used, if any, when that closes.
   claim if old @beam is :locked(before) {
     @beam is :locked(after)
-      and identical(self, Driver { ..old self, beam: @beam })
+      and identical(self, Driver { ..old self, beam: @beam, neighbors: @neighbors })
       and after.is_on_course_of(before)
       and (after.missed, after.exit) == (before.missed, before.exit)
       and (succeeds and result is :accepted
@@ -197,9 +200,16 @@ pub fn Driver.flash(edit self, at: Time, cells: [u16]) -> Verdict fails Misuse {
   claim if succeeds and (old @strangers).rules_out(@config.laser, at) { result is not :locked }
 
   if cells.size != @config.mast.cell_count { fail :wrong_cell_count }
-  if @window() is some(window) and not window.has(at) { return :outside_window }
+  reading = @config.mast.read(at, cells)
+  if @beam is :locked(lock) and not lock.window(@config.laser).has(at) {
+    if reading is :beam(strike) {
+      @neighbors.watch(@config.laser, strike, lock.height_at(at), is_guess: lock.missed > 0)
+    }
 
-  strike = match @config.mast.read(at, cells) {
+    return :outside_window
+  }
+
+  strike = match reading {
     :beam(found) => found
     :too_faint => return :too_faint
     :too_wide => return :too_wide
@@ -207,13 +217,14 @@ pub fn Driver.flash(edit self, at: Time, cells: [u16]) -> Verdict fails Misuse {
   }
 
   if edit @beam is :locked(lock) {
-    return if lock.offer(@config.laser, strike) { :accepted } else { :unlike_laser }
+    is_neighbor = @neighbors.owns(@config.laser, lock.forecast(@config.laser), strike)
+    return if lock.offer(@config.laser, strike, is_neighbor) { :accepted } else { :unlike_laser }
   }
 
   // The search never sees a stranger, so it can neither choose one nor take one for a rival.
-  if @strangers.offer(@config.laser, strike) { return :noted }
-
   ours: Former? = if @beam is :lost(lock) { lock.former(@peaks) } else { none }
+  if @is_stranger(ours, strike) { return :noted }
+
   match @search.offer(@config.laser, strike, ours) {
     :nothing => :noted
     :ambiguous => :ambiguous
@@ -225,6 +236,21 @@ pub fn Driver.flash(edit self, at: Time, cells: [u16]) -> Verdict fails Misuse {
       :locked
     }
   }
+}
+
+// Takes a strike while there's no lock, and returns whether it may be a stranger's.
+fn Driver.is_stranger(edit self, ours: Former?, strike: mast.Strike) -> Bool {
+  is_followed = @strangers.offer(@config.laser, strike)
+  former = ours else return is_followed
+  is_neighbor = @neighbors.owns_in_block(@config.laser, former, strike)
+
+  // The watch doesn't find a neighbor that's on our beat all through it, and a rival's trail only
+  // has one of a faster neighbor's strikes in each rotation.
+  if is_neighbor and not is_followed {
+    @strangers.add(Trail(strike, former.period).as_stranger(former, strike.at))
+  }
+
+  is_followed or is_neighbor
 }
 
 // Returns the currents to apply until the next tick.
@@ -348,6 +374,7 @@ pub fn Driver.tick(edit self, now: Time) -> Currents {
 
   if now < @ticked_at - @config.laser.window_us / 2 {
     @strangers.lose_track(@ticked_at, now)
+    @neighbors = Neighbors()
     @peaks.rewind(@ticked_at, now)
   }
 
@@ -394,7 +421,7 @@ pub fn Driver.set_grade(edit self, height_um: Int) fails Misuse {
   @grade = height_um
 }
 
-// Forgets the laser, its rivals and the strangers, and closes the valves until a laser is found. A
+// Forgets the laser and all the other lights, and closes the valves until a laser is found. A
 // lost beam is otherwise only taken up again if it looks as it did and can be told from the
 // strangers, so call this when the laser is changed or the machine has moved far.
 pub fn Driver.search_again(edit self) {
@@ -412,6 +439,7 @@ pub fn Driver.search_again(edit self) {
   @beam = :unseen
   @search = Search()
   @strangers = Strangers()
+  @neighbors = Neighbors()
   @peaks = Peaks()
   @learner.interrupt()
 }

@@ -8,7 +8,7 @@
 
 must not panic
 
-import ./forecast { Forecast }
+import ./forecast { Forecast, Level }
 import ./laser { Laser, Period, Rotations }
 import ./mast { Mast, Strike }
 import ./peaks { Peaks }
@@ -198,9 +198,9 @@ pub fn Lock.window(self, laser: Laser) -> Window {
 pub fn Window.has(self, at: Time) -> Bool { @opens <= at <= @closes }
 
 // Enters a strike for the current window, and returns whether that gave it a new candidate. It
-// doesn't if the strike is too bright or dim to be the laser, is a rival's, or isn't the best so
-// far.
-pub fn Lock.offer(edit self, laser: Laser, strike: Strike) -> Bool {
+// doesn't if the strike is too bright or dim to be the laser, is a rival's or a neighbor's, or
+// isn't the best so far.
+pub fn Lock.offer(edit self, laser: Laser, strike: Strike, is_neighbor: Bool = false) -> Bool {
   proved require @window(laser).has(strike.at)
 
   claim identical(self, Lock { ..old self, rivals: @rivals, candidate: @candidate })
@@ -226,7 +226,7 @@ pub fn Lock.offer(edit self, laser: Laser, strike: Strike) -> Bool {
     }
   }
 
-  @rivals.record(@forecast(laser), strike)
+  @rivals.record(@forecast(laser), strike, is_neighbor)
 
   // A rival's strike can show that an earlier one, which was taken for it, is ours.
   best = @comeback(laser) else @rivals.choose(laser, @forecast(laser))
@@ -393,6 +393,12 @@ fn Lock.due(self) -> Int { @last.at + (@missed + 1) * @period }
 
 fn Lock.expected_height(self) -> Int { @last.height + (@missed + 1) * @drift }
 
+// Where our laser's plane meets the mast at a time before the next strike, on its steady course.
+pub fn Lock.height_at(self, at: Time) -> Level {
+  elapsed = (at - @last.at).clamp(0, (@missed + 1) * @period)
+  @last.height + @steady_drift * elapsed / @period
+}
+
 fn Lock.course(self) -> Course {
   Course {
     last: @last,
@@ -404,7 +410,7 @@ fn Lock.course(self) -> Course {
   }
 }
 
-fn Lock.forecast(self, laser: Laser) -> Forecast { @course().forecast(laser, @missed + 1) }
+pub fn Lock.forecast(self, laser: Laser) -> Forecast { @course().forecast(laser, @missed + 1) }
 
 // The course to keep if a strike is accepted, in case that's another light's.
 fn Lock.fallback_for(self, laser: Laser, strike: Strike, is_beat_struck: Bool) -> Fallback? {

@@ -3,6 +3,8 @@
 // Two strikes in one window show that there are two lights. The one that isn't ours is a rival, and
 // is then known by its timing and by its height above ours, which stays the same as the mast moves.
 // A rival strikes once in a window at most, so it can't pass for both itself and our laser.
+//
+// A neighbor (neighbors.stet) is known before it enters, so its strike is a rival's even alone.
 
 must not panic
 
@@ -34,6 +36,8 @@ pub type Rivals {
   // The strikes in the window that's open.
   strikes: [Strike; strike_capacity],
   strike_count: Size = 0,
+  // Which of those came when and where a neighbor was due.
+  are_neighbors: [Bool; strike_capacity] = [false; strike_capacity],
   // Where a rival last showed our laser to be, if ours hasn't struck since.
   shown_height: Height? = none,
   // Set while there's a rival with no trail. This is the latest strike that may have been its.
@@ -99,15 +103,17 @@ spec fn Rival.is_due(self, laser: Laser, ours: Forecast, our_height: Int, strike
 }
 
 // Takes each strike in the open window.
-pub fn Rivals.record(edit self, ours: Forecast, strike: Strike) {
+pub fn Rivals.record(edit self, ours: Forecast, strike: Strike, is_neighbor: Bool) {
   claim every kept in @window() { kept == strike or (old self).window().has(kept) }
   claim if old @strike_count < strike_capacity { @window() == (old self).window() + [strike] }
 
   if @strike_count < strike_capacity {
     @strikes[@strike_count] = strike
+    @are_neighbors[@strike_count] = is_neighbor
     @strike_count += 1
   } else if @strikes.find_max_by(other => (other.height - ours.height).abs()) is some(furthest) {
     @strikes[furthest] = strike
+    @are_neighbors[furthest] = is_neighbor
     @untracked_at = strike.at
   }
 }
@@ -126,7 +132,8 @@ pub fn Rivals.choose(self, laser: Laser, ours: Forecast, slack_us: Int? = none) 
     if slack_us is none and @singles_out(ours, own) { result == own }
   }
 
-  owners = @owners(laser, @place(laser, ours))
+  placed = @place(laser, ours)
+  owners = @owners(laser, placed)
   var best: Strike? = none
   for i, strike in @strikes[..@strike_count] {
     invariant if best is some(chosen) {
@@ -140,6 +147,7 @@ pub fn Rivals.choose(self, laser: Laser, ours: Forecast, slack_us: Int? = none) 
     }
 
     if owners[i] is not none or not strike.is_as_bright(ours.brightness) { continue }
+    if @is_neighbor(placed, i) { continue }
     if slack_us is some(slack) and ours.time_error(strike) > slack { continue }
 
     // A rival with no trail could be any strike that isn't at our height.
@@ -170,8 +178,9 @@ pub fn Rivals.settle(edit self, laser: Laser, ours: Forecast, chosen: Strike?) -
     } else if owners[i] is some(owner) {
       if placed.time_error(strike) < @rivals[owner].trail.error(strike) { doubtful = strike }
       @follow_alone(laser, placed, owner, strike)
-    } else if @untracked_at is not none {
-      @untracked_at = strike.at
+    } else {
+      if @is_neighbor(placed, i) { @add_neighbor(placed, strike) }
+      if @untracked_at is not none { @untracked_at = strike.at }
     }
   }
 
@@ -254,6 +263,22 @@ fn Rivals.follow_alone(edit self, laser: Laser, ours: Forecast, owner: Index, st
   @rivals[owner].trail = rival.trail.then(laser, ours.period, strike, is_disputed: true)
 }
 
+// Whether one of the window's strikes is a neighbor's. It isn't if the other lights, or the course
+// from before a jump, put our laser just there.
+fn Rivals.is_neighbor(self, placed: Forecast, i: Int) -> Bool {
+  require 0 <= i < strike_capacity
+
+  @are_neighbors[i] and not placed.is_in_place(@strikes[i])
+}
+
+// Makes a rival of a neighbor that has struck in a window that our laser missed. A strike that's
+// right on our beat may be ours after a jolt, and a rival's trail would keep that out for good.
+fn Rivals.add_neighbor(edit self, ours: Forecast, strike: Strike) {
+  if ours.is_punctual(strike) { return }
+  offset = Offset.of(strike.height - ours.placed_height) else return
+  @add(Rival { trail: Trail(strike, ours.period), offset, since: strike.at })
+}
+
 fn Rivals.add(edit self, rival: Rival) {
   if @count == capacity {
     @untracked_at = rival.trail.last.at
@@ -300,18 +325,29 @@ fn Rivals.place(self, laser: Laser, ours: Forecast) -> Forecast {
   var best = Forecast { ..ours, placed_height: @shown_height else ours.placed_height }
   var most = max(@lights_in_place(laser, best), 1)
   strikes = @strikes[..@strike_count]
-  for strike in strikes {
+  for i, strike in strikes {
     invariant (best.due, best.blur_us, best.rotations) == (ours.due, ours.blur_us, ours.rotations)
 
     error = ours.time_error(strike)
     is_outdone = strikes.any(other => ours.time_error(other) + 2 * ours.blur_us < error)
     if is_outdone or not ours.is_on_beat(laser, strike) { continue }
+    if @are_neighbors[i] and not @has_displaced_light(ours) { continue }
     jolted = Forecast { ..ours, height: strike.height, placed_height: strike.height }
     in_place = @lights_in_place(laser, jolted)
     if in_place > most { (best, most) = (jolted, in_place) }
   }
 
   best
+}
+
+// Whether a strike is neither a neighbor's nor where ours should be. A jolt that put ours where a
+// neighbor was would have left one.
+fn Rivals.has_displaced_light(self, ours: Forecast) -> Bool {
+  for i, strike in @strikes[..@strike_count] {
+    if not @are_neighbors[i] and not ours.is_in_place(strike) { return true }
+  }
+
+  false
 }
 
 fn Rivals.lights_in_place(self, laser: Laser, ours: Forecast) -> Int {

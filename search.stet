@@ -16,7 +16,7 @@ must not panic
 import ./forecast { apart_um }
 import ./laser { Laser, Period, is_our_speed }
 import ./mast { Strike }
-import ./units { Brightness }
+import ./units { Brightness, Time }
 
 // The number of rotations in a row that make a lock, and that make a rival. A rival needs fewer, so
 // that a reflection can't win by starting first.
@@ -88,7 +88,7 @@ pub fn Search.offer(edit self, laser: Laser, strike: Strike, ours: Former? = non
   if is_contested { return :ambiguous }
 
   // A train that's right on our old beat is very likely ours, and doesn't keep the work waiting.
-  is_back = ours is some(former) and former.has_on_beat(laser, strike)
+  is_back = ours is some(former) and former.beat_error(strike.at) <= laser.window_us / 4
   is_alone = others.between(begins, strike.at).is_empty()
   if is_alone or is_back or @has_lasted(laser, strike, period) { :found(period) } else { :nothing }
 }
@@ -104,9 +104,10 @@ pub fn Former.recognizes(self, strike: Strike, period: Period) -> Bool {
   @is_as_bright(strike) and is_our_speed(period, ours: @period)
 }
 
-fn Former.has_on_beat(self, laser: Laser, strike: Strike) -> Bool {
-  phase = (strike.at - @last.at).floor_mod(@period)
-  min(phase, @period - phase) <= laser.window_us / 4
+// How far a time is from our old beat.
+pub fn Former.beat_error(self, at: Time) -> Int {
+  phase = (at - @last.at).floor_mod(@period)
+  min(phase, @period - phase)
 }
 
 fn Search.record(edit self, strike: Strike) {

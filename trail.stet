@@ -8,7 +8,7 @@ import ./search { Former, looks_like }
 import ./units { Time }
 
 // A trail outlasts any gap in its light that's shorter than this.
-const gap_us = 1_000_000
+pub const gap_us = 1_000_000
 
 // The period is averaged over about this many earlier rotations.
 const memory = 3

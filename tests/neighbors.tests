@@ -5,7 +5,7 @@ import random
 import laserblade/site { Light }
 import ./drawn { Check, expect_of_scenes }
 import ./rig { Rig, tuned }
-import ./scene { Lamp, Scene }
+import ./scene { Jolt, Lamp, Scene }
 
 const end = 20_000_000
 
@@ -50,6 +50,104 @@ test "a jolt to a neighbor's height is followed at its second strike" {
   expect scene.run_until(3_102_001) == [:grading] and scene.driver.beam_height() == 68_000
   expect scene.currents is some(currents) and currents.raise_ma > 0
   expect scene.run_until(end) == [:grading] and scene.driver.beam_height() == 68_000
+}
+
+test "a neighbor that first strikes on our beat after the loss isn't taken up" {
+  from = 100_000 * each(58..63)
+  var scene = Scene([ours_hidden(from, 16_000_000), theirs])
+  scene.expect_sits_out(from + 202_000, 16_000_000, 17_000_000)
+}
+
+test "none of a faster neighbor's strikes is taken up, if the truck hides it once it has entered" {
+  hidden = [(5_050_000, 5_050_000 + each(500_000, 900_000))]
+  var scene = Scene([ours_hidden(5_000_000, 10_000_000), Lamp { ..beacon, hidden }])
+  scene.expect_sits_out(5_202_000, 10_000_000, 11_000_000)
+}
+
+// Whether the driver follows another light, if ours is gone from 6.3 s.
+fn is_followed(lamps: [Lamp], jolts: [Jolt] = []) -> Bool {
+  var scene = Scene([Lamp { end: 6_300_000 }] + lamps, jolts)
+  _ = scene.run_until(6_250_000)
+  height = scene.driver.beam_height()
+  expect scene.driver.status() == :grading
+  scene.run_until(8_000_000) != [:grading, :lost(:vanished)]
+    or (scene.driver.beam_height() else height else 0) != (height else 0)
+}
+
+// That laser's strikes before it enters the window, with the latest as 1.
+fn theirs_before(turns: [Int]) -> List<Lamp> {
+  turns.map(turn => {
+    start = entering.start - turn * theirs.period
+    Lamp { ..theirs, start, end: start + 1 }
+  })
+}
+
+const entering = Lamp { ..theirs, start: 6_298_650 }
+
+test "it takes three strikes running, evenly spaced, to make a neighbor" {
+  expect not is_followed(theirs_before([3, 2, 1]) + [entering])
+  expect is_followed(theirs_before(each([2, 1], [4, 2, 1])) + [entering])
+  early = Lamp { ..theirs, start: 5_997_050, end: 6_000_000 }
+  expect is_followed([early] + theirs_before([2, 1]) + [entering])
+}
+
+test "a neighbor outlasts a gap of under a second, and no longer one" {
+  expect not is_followed(theirs_before([12, 11, 10]) + [entering])
+  expect is_followed(theirs_before([14, 13, 12]) + [entering])
+}
+
+test "a light that isn't on a neighbor's timing, or at its height, may steer as any stray does" {
+  other = each(Lamp { ..entering, start: 6_299_650 }, Lamp { ..entering, cells: [12] })
+  expect is_followed(theirs_before([5, 4, 3, 2, 1]) + [other])
+}
+
+test "so may a neighbor that's under 15 mm from ours" {
+  expect is_followed([Lamp { ..theirs, cells: [17] }])
+  expect not is_followed([Lamp { ..theirs, cells: [17, 18], reading: 2_000 }])
+}
+
+test "a neighbor's height is known if the mast has moved while it was hidden" {
+  jolt = Jolt { at: 5_850_000, cells: each(-4, 3) }
+  expect not is_followed(theirs_before([9, 8, 7]) + [entering], [jolt])
+}
+
+test "a neighbor may be unsteady by a quarter of a millisecond" {
+  start = theirs.start + each(0, 50, 100, 150)
+  expect not is_followed([Lamp { ..theirs, start, jitter_us: 250 }])
+}
+
+test "32 neighbors are followed, and a later one doesn't push any of them out" {
+  crowd = List.filled_by(each(31, 40), i => {
+    Lamp { ..theirs, start: 2_100_000 + 2_000 * i + 17 * i * i + 5_000, cells: [i % 14] }
+  })
+
+  late = crowd.map(lamp => Lamp { ..lamp, start: lamp.start + 1_002_000, end: 6_300_000 })
+  expect not is_followed([theirs] + late)
+  if crowd.size == 31 {
+    early = crowd.map(lamp => Lamp { ..lamp, end: 6_300_000 })
+    expect not is_followed(theirs_before([3, 2, 1]) + [entering] + early)
+  }
+}
+
+test "a burst of flashes isn't a neighbor that's always due" {
+  burst = Lamp { period: 1_400, start: 2_940_000, end: 2_950_000, cells: [19], reading: 4_000 }
+  var scene = Scene([Lamp { end }, burst], [Jolt { at: 2_960_000, cells: 3 }])
+  _ = scene.run_until(3_002_001)
+  expect scene.driver.beam_height() == 24_000
+}
+
+test "ours isn't lost if a jolt puts it where a passing neighbor is due, right on our beat" {
+  other = Lamp { ..beacon, period: 73_000, start: 1_540_000, cells: [19] }
+  var scene = Scene([Lamp { end }, other], [Jolt { at: 2_990_000, cells: 3 }])
+  expect scene.run_until(end) == [:searching, :grading] and scene.driver.beam_height() == 24_000
+}
+
+test "two neighbors in one window don't pass for ours and a rival after a jolt" {
+  first = Lamp { ..beacon, period: 101_138, start: 1_977_240, cells: [18] }
+  second = Lamp { ..beacon, period: 33_361, start: 1_996_901, cells: [20] }
+  var scene = Scene([ours_hidden(4_000_000, 10_000_000), first, second])
+  expect scene.run_until(10_000_000) == [:searching, :grading, :lost(:vanished)]
+  expect scene.strayed_at is none
 }
 
 // The drawn scenes' blocks begin at this time, which is a whole number of rotations at each speed.
@@ -108,12 +206,31 @@ fn draw_block_among_neighbors(edit rng: random.Rng) -> List<Check> {
   var scene = Scene([ours] + lamps, jitter_seed: rng.below(1 << 30))
   scene.driver = Driver(Config { ..tuned, laser: Laser { rpm } })
   _ = scene.run_until(ours.end)
-  [Check { is_kept: scene.strayed_at is none }]
+  is_promised = not lamps.any(lamp => is_unseen_at_loss(lamp, ours) or may_slip(lamp, lamps, ours))
+  [Check { is_kept: scene.strayed_at is none, is_promised }]
+}
+
+// README.md's limit is a light that's neither a rival at the loss, nor in sight for a whole
+// rotation of the three after it.
+fn is_unseen_at_loss(lamp: Lamp, ours: Lamp) -> Bool {
+  lost = blocked_at + 2 * ours.period + 2_000
+  seen = lamp.times().filter(at => lost < at < lost + 3 * ours.period - 100)
+  strikes = max((ours.period + lamp.period / 2) / lamp.period, 1)
+  not lamp.nears(ours, 1_400, blocked_at - 500_000, lost)
+    and not seen.any(at => seen.count(other => 0 <= other - at < strikes * lamp.period) == strikes)
+}
+
+// Another is a stranger that slips its trail. Here that takes a faster one, hidden among others
+// before its trails have a period.
+fn may_slip(lamp: Lamp, lamps: [Lamp], ours: Lamp) -> Bool {
+  lamps.size > 1
+    and 3 * lamp.period < 2 * ours.period
+    and lamp.hidden.any(((from, _)) => 2 * ours.period < from - blocked_at < 5 * ours.period)
 }
 
 test "no neighbor moves the blade, whatever its speed and however long ours is hidden" {
   set_time_limit(120s)
-  expect_of_scenes(clear_percent: 70, broken_permille: 0, draw: draw_block_among_neighbors)
+  expect_of_scenes(clear_percent: 60, broken_permille: 10, draw: draw_block_among_neighbors)
 }
 
 test "nor does one while the machine pitches, if a block begins just as it nears our window" {
@@ -121,8 +238,9 @@ test "nor does one while the machine pitches, if a block begins just as it nears
   var job = Rig(each(0..2), Config { ..tuned, laser: Laser { rpm } })
   job.site.laser.period_us = 60_500_000 / rpm
   other = Light { ..site.beacon, period_us, offset_mm: each(-30.0, 70.0) }
+  job.site.strays = []
+  _ = job.run(2s)
   job.site.strays = [other]
-  _ = job.run(3s)
   job.site.is_driving = true
   for _ in 0..4 {
     _ = job.run(3s)

@@ -1,6 +1,7 @@
 // The spec's three rules, tried from outside on a driver that's locked and moving the blade.
 
 import laserblade { Driver }
+import ./drawn { off_beat }
 import ./rig { tuned }
 
 type Cell = Int where 0 <= it < 32
@@ -17,7 +18,29 @@ data Spell { delay: OffBeat, strays: Strays, rotations: List<Rotation>, is_searc
 type Spells = List<Spell> where it.size <= 3
 
 // Only one of these is shown the strays.
-data Pair { quiet: Driver, pestered: Driver, start: Int = 0, last_strike: Int = 0 }
+data Pair {
+  quiet: Driver,
+  pestered: Driver,
+  start: Int = 0,
+  last_strike: Int = 0,
+  stray_times: List<Int> = [],
+}
+
+// A strike was taken for a neighbor's, so the two drivers have rightly parted.
+type PassedOver {}
+
+// Whether three strays were evenly spaced, and their light may be due on our beat. One that keeps
+// just the same place in each rotation can only be if the beat has moved there.
+fn Pair.may_have_neighbor(self) -> Bool {
+  times = @stray_times
+  times.any(first => times.any(second => {
+    second - first > 3_000
+      and times.any(third => (first + third - 2 * second).abs() <= 375)
+      and (off_beat(second - first) > 0
+        or times.any(at => 0 < off_beat(at - first) <= 2_000)
+        or off_beat(@start - first) <= 1_000)
+  }))
+}
 
 fn beam_on(cell: Cell) -> [u16; 32] {
   var cells = [u16(0); 32]
@@ -28,7 +51,13 @@ fn beam_on(cell: Cell) -> [u16; 32] {
 // Returns whether the raise valve was open throughout.
 fn Pair.turn(edit self, rotation: Rotation) -> Bool {
   if rotation.strike is some(cell) {
-    expect @quiet.flash(@start, beam_on(cell)) == @pestered.flash(@start, beam_on(cell))
+    verdict = @pestered.flash(@start, beam_on(cell))
+    if verdict != @quiet.flash(@start, beam_on(cell)) {
+      expect verdict == if @pestered.status() is :lost(_) { :noted } else { :unlike_laser }
+      expect @may_have_neighbor()
+      fail PassedOver {}
+    }
+
     @last_strike = @start
   }
 
@@ -38,6 +67,7 @@ fn Pair.turn(edit self, rotation: Rotation) -> Bool {
       // Without a lock there's no window, and the search looks at every flash.
       if now - 2_000 < @start + delay <= now and @quiet.status() is :grading {
         expect @pestered.flash(@start + delay, beam_on(cell)) == :outside_window
+        @stray_times.push(@start + delay)
       }
     }
 
@@ -60,7 +90,8 @@ fn Pair.run(edit self, spell: Spell) {
   }
 
   for turn in 0..6 {
-    expect @turn(Rotation { strike: 18, strays: spell.strays }) == (turn == 5)
+    is_raising = @turn(Rotation { strike: 18, strays: spell.strays })
+    expect is_raising == (turn == 5)
   }
 
   for rotation in spell.rotations { _ = @turn(rotation) }
@@ -74,5 +105,7 @@ test "strays change no current, one coil is on at most, and misses close the val
   later: Spells,
 ) {
   var pair = Pair { quiet: Driver(tuned), pestered: Driver(tuned) }
-  for spell in [first, second] + later { pair.run(spell) }
+  for spell in [first, second] + later {
+    pair.run(spell) catch PassedOver(_) { return }
+  }
 }

@@ -1,0 +1,252 @@
+// Keeps track of the lights that strike outside our windows, so that they're known when they enter.
+//
+// A light that has struck three times running outside our windows, evenly spaced, is a neighbor. It
+// may have any speed. All that this module ever says is that a strike is a neighbor's, so that it
+// can be passed over. Nothing here reaches the height, the window or the exit.
+
+must not panic
+
+import ./forecast { Forecast, Level, apart_um }
+import ./laser { Laser, Period }
+import ./mast { Strike }
+import ./search { Former }
+import ./trail { gap_us, is_past_gap }
+import ./units { Height, Micros, Time }
+
+// There's room for this many neighbors, including any that were only three strikes in line by
+// chance.
+const capacity = 32
+
+// A new neighbor is looked for among at least this many of the latest strikes.
+const history = 128
+
+// A period is averaged over about this many earlier turns.
+const memory = 3
+
+type Offset = Int where -(1 << 45) <= it <= 1 << 45
+type Index = Int where 0 <= it < capacity
+type Weight = Int where 1 <= it <= memory
+
+// `offset` is how far above our laser it struck.
+data Sighting { at: Time, height: Height, offset: Offset }
+
+data Neighbor {
+  last: Sighting,
+  period: Period,
+  // How many turns the period was measured over.
+  weight: Weight = 1,
+  // Twice its largest error in timing, lately.
+  jitter_us: Micros = 0,
+  // When it last struck in one of our windows, and so was a rival.
+  passed_over_at: Time? = none,
+}
+
+// How well a light matches a strike, with the best lowest. One that's level with it comes first,
+// and then the one that was seen last, so a light isn't also followed by its every second strike.
+type Rank = (Bool, Int)
+
+pub type Neighbors {
+  neighbors: [Neighbor; capacity],
+  count: Size = 0,
+  // The latest strikes outside our windows, oldest first.
+  seen: [Sighting; 2 * history],
+  seen_count: Size = 0,
+} where count <= capacity and seen_count <= 2 * history
+
+pub fn Neighbors.new() -> Neighbors {
+  blank = Sighting { at: 0, height: 0, offset: 0 }
+  Neighbors {
+    neighbors: [Neighbor { last: blank, period: 1_000 }; capacity],
+    seen: [blank; 2 * history],
+  }
+}
+
+// Takes a strike outside the window. Our laser would be at `our_height` then, which is only a guess
+// if it has missed a rotation.
+pub fn Neighbors.watch(edit self, laser: Laser, strike: Strike, our_height: Level, is_guess: Bool) {
+  @drop_ended(strike.at)
+  sighting = Sighting(strike, our_height)
+  known = @best(sighting, neighbor => neighbor.expects(laser, sighting))
+  to_beat = known.map(i => @neighbors[i].rank(sighting))
+  if @third_in_line(laser, sighting, to_beat) is some(neighbor) {
+    @add(neighbor.then(laser, sighting, is_guess))
+  } else if known is some(i) {
+    @neighbors[i] = @neighbors[i].then(laser, sighting, is_guess)
+  }
+
+  @record(sighting)
+}
+
+// Takes a strike in the window, and returns whether it's a neighbor's.
+pub fn Neighbors.owns(edit self, laser: Laser, ours: Forecast, strike: Strike) -> Bool {
+  sighting = Sighting(strike, ours.placed_height)
+  if sighting.offset.abs() < apart_um { return false }
+
+  owner = @best(sighting, neighbor => {
+    neighbor.is_due(laser, strike.at)
+      and neighbor.last.distance(sighting) < apart_um
+      and not neighbor.yields_to_beat(laser, strike.at, ours.time_error(strike))
+  }) else return false
+
+  @neighbors[owner] = @neighbors[owner].then(laser, sighting, is_guess: ours.rotations > 1)
+  @neighbors[owner].passed_over_at = strike.at
+  true
+}
+
+// Takes a strike while our laser is lost, and returns whether it's that of a neighbor which is a
+// rival, and could pass for ours. The windows go on falling on our beat, so one can still become a
+// rival there. The mast moves unseen, so ours is expected at its usual distance from the neighbor.
+pub fn Neighbors.owns_in_block(edit self, laser: Laser, ours: Former, strike: Strike) -> Bool {
+  @drop_ended(strike.at)
+  sighting = Sighting(strike, ours.last.height)
+  owner = @best(sighting, neighbor => {
+    rise = strike.height - neighbor.last.height
+    neighbor.expects(laser, sighting)
+      and rise.abs() < (rise + neighbor.last.offset).abs()
+      and not neighbor.yields_to_beat(laser, strike.at, ours.beat_error(strike.at))
+  }) else return false
+
+  edit neighbor = @neighbors[owner]
+  neighbor = neighbor.then(laser, sighting, is_guess: true)
+  if neighbor.last.offset.abs() < apart_um { return false }
+  if ours.beat_error(strike.at) <= laser.window_us { neighbor.passed_over_at = strike.at }
+  neighbor.passed_over_at is some(at)
+    and not is_past_gap(at, ours.period, ours.last.at)
+    and neighbor.is_in_step_with(ours.period)
+}
+
+fn Neighbors.best(self, sighting: Sighting, may_own: fn(Neighbor) -> Bool) -> Index? {
+  var best: Index? = none
+  for i, neighbor in @neighbors[..@count] {
+    if not may_own(neighbor) { continue }
+    if best is some(j) and @neighbors[j].rank(sighting) <= neighbor.rank(sighting) { continue }
+    best = i
+  }
+
+  best
+}
+
+// The best light that two earlier strikes make with this one, as it stood at the second of them.
+fn Neighbors.third_in_line(self, laser: Laser, third: Sighting, to_beat: Rank?) -> Neighbor? {
+  var best: Neighbor? = none, best_rank = to_beat else (true, gap_us)
+  seen = @seen[..@seen_count]
+  for i, second in reverse seen {
+    step = third.at - second.at
+    if step >= gap_us or (false, step) >= best_rank { break }
+    due = second.at - step
+    for first in seen[seen[..i].partition_point(other => other.at < due - laser.window_us / 4)..i] {
+      if first.at > due + laser.window_us / 4 { break }
+      period = Period.of(second.at - first.at) else continue
+
+      // A light that's this fast is in every window, so it's a rival. A burst would always be due.
+      if period <= 2 * laser.window_us { continue }
+      if not first.can_reach(laser, second) or not second.can_reach(laser, third) { continue }
+      rank = (not first.is_level(second) or not second.is_level(third), step)
+      if rank < best_rank {
+        (best, best_rank) = (Neighbor { last: second, period }, rank)
+      }
+    }
+  }
+
+  best
+}
+
+// With no room, it takes the place of one that has only struck three times.
+fn Neighbors.add(edit self, neighbor: Neighbor) {
+  if @count < capacity {
+    @neighbors[@count] = neighbor
+    @count += 1
+  } else if @neighbors.find_min_by(other => (other.weight, other.last.at)) is some(i)
+      and @neighbors[i].weight < memory {
+    @neighbors[i] = neighbor
+  }
+}
+
+fn Neighbors.record(edit self, sighting: Sighting) {
+  if @seen_count == 2 * history {
+    @seen.copy_items(history, 0, history)
+    @seen_count = history
+  }
+
+  @seen[@seen_count] = sighting
+  @seen_count += 1
+}
+
+fn Neighbors.drop_ended(edit self, now: Time) {
+  var kept = 0
+  for i in 0..@count {
+    if @neighbors[i].has_ended(now) { continue }
+    @neighbors[kept] = @neighbors[i]
+    kept += 1
+  }
+
+  @count = kept
+}
+
+fn Neighbor.has_ended(self, now: Time) -> Bool { is_past_gap(@last.at, @period, now) }
+
+fn Neighbor.is_due(self, laser: Laser, at: Time) -> Bool {
+  2 * (at - @last.at) > @period
+    and not @has_ended(at)
+    and @lateness(at).abs() <= laser.window_us / 4 + @spread(at)
+}
+
+fn Neighbor.expects(self, laser: Laser, sighting: Sighting) -> Bool {
+  @is_due(laser, sighting.at) and @last.can_reach(laser, sighting)
+}
+
+// A jolt can put our laser where a neighbor was, so a strike that's clearly nearer our beat is
+// ours.
+fn Neighbor.yields_to_beat(self, laser: Laser, at: Time, beat_error: Int) -> Bool {
+  @lateness(at).abs() - @spread(at) - laser.window_us / 16 > beat_error
+}
+
+fn Neighbor.rank(self, sighting: Sighting) -> Rank {
+  (not @last.is_level(sighting), sighting.at - @last.at)
+}
+
+// How long after the nearest due time a strike came.
+fn Neighbor.lateness(self, at: Time) -> Int {
+  phase = (at - @last.at).floor_mod(@period)
+  if 2 * phase <= @period { phase } else { phase - @period }
+}
+
+// How much further off its due time it may be, from being unsteady and from having been hidden.
+fn Neighbor.spread(self, at: Time) -> Int { @jitter_us + max(at - @last.at - @period, 0) / 2_000 }
+
+// Whether it strikes a whole number of times in each of our rotations, to 2%. The search takes up
+// nothing that's further off.
+fn Neighbor.is_in_step_with(self, ours: Period) -> Bool {
+  phase = ours % @period
+  50 * min(phase, @period - phase) <= ours and 2 * ours > @period
+}
+
+// A guess at our laser's height says nothing new of the neighbor's distance from it.
+fn Neighbor.then(self, laser: Laser, sighting: Sighting, is_guess: Bool) -> Neighbor {
+  lateness = @lateness(sighting.at)
+  turns = @weight + max((sighting.at - @last.at - lateness) / @period, 1)
+  Neighbor {
+    ..self,
+    last: if is_guess { Sighting { ..sighting, offset: @last.offset } } else { sighting },
+    period: Period.of(@period + lateness / turns) else @period,
+    weight: min(turns, memory),
+    jitter_us: max(min(2 * lateness.abs(), laser.window_us / 2), @jitter_us - @jitter_us / 8),
+  }
+}
+
+fn Sighting.new(strike: Strike, our_height: Level) -> Sighting {
+  Sighting { at: strike.at, height: strike.height, offset: strike.height - our_height }
+}
+
+// The mast carries all lights along together, but ours may not have shown its latest move yet. So a
+// light has stayed in place if either its height or its distance from ours has.
+fn Sighting.distance(self, other: Sighting) -> Int {
+  min((other.height - @height).abs(), (other.offset - @offset).abs())
+}
+
+fn Sighting.is_level(self, other: Sighting) -> Bool { @distance(other) <= apart_um / 2 }
+
+fn Sighting.can_reach(self, laser: Laser, later: Sighting) -> Bool {
+  elapsed = Micros.of(later.at - @at) else return false
+  @distance(later) <= max(laser.reach(elapsed), apart_um)
+}
