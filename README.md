@@ -42,7 +42,7 @@ fn main() {
 | `set_grade(height_um)` | Sets where on the mast the beam is held. It starts in the middle. |
 | `thresholds()` | What was learned. Put it in the next run's Config to grade at once. |
 | `learn_again()` | Measures the valves afresh, as after a fault or once the oil is warm. |
-| `search_again()` | Forgets the laser and any rivals and strangers, after it's been changed or the machine has moved far. |
+| `search_again()` | Forgets the laser and all the other lights, after it's been changed or the machine has moved far. |
 | `window()`, `period_us()`, `beam_height()` | The state of the lock, for a display. |
 
 The settings and their defaults are at the top of mast.stet, laser.stet, coils.stet and steering.stet.
@@ -135,9 +135,11 @@ limits are:
 - **One that hasn't struck in our windows is only kept out of a block as a stranger is.** So it may be
   taken up if the truck also hides it in the three rotations after the loss, or if it slips its trail. On
   the simulated site at 300 rpm, 1 block in 2,000 ends on the beacon's plane.
-- **A jolt that puts ours at a neighbor's height, just when that's due, can lose the beam.** Ours is still
-  followed if it's nearer our beat than the neighbor's timing by a tenth of a millisecond (more if that's
-  unsteady), or if a rival has moved with it.
+- **A jolt that puts ours at a neighbor's height, just when that's due, can swap them or lose the
+  beam.** Ours is still followed if it's nearer our beat than the neighbor's timing by a tenth of a
+  millisecond (more if that's unsteady or was hidden), or if a rival has moved with it.
+- **A neighbor that stays on our beat holds ours up after a block,** as any rival does that could pass
+  for ours.
 - **If the clock goes back, the neighbors are forgotten.**
 
 ## When the laser is blocked
@@ -205,7 +207,7 @@ calls are in proved.stet.
 
 **Which light is followed**
 - While the driver has a lock, a flash outside the expected window changes nothing but what it knows of
-  the neighbors.
+  the neighbors. That never changes what a tick does.
 - A strike that a lock uses came in its window, and is about as bright as our laser, or dimmer on an
   end cell. It's within reach of the beam or of one doubted a rotation before, and the beam's course is
   its change in height from that. Those last two leave out the windows after a jump or a close contest,
@@ -220,11 +222,15 @@ calls are in proved.stet.
   height, 15 mm or more from ours. The one exception is after a jump or a close contest has moved the
   beat: a strike that's nearer the old beat and within reach of the old height may be taken for ours,
   if no rival from before then is due there.
+- Nor is a window's first strike accepted if it's when a neighbor on record is due, within a second of its
+  last strike and 15 mm of that height, and 15 mm or more from where ours is expected. "Due" is within
+  `window_us` / 16, or / 4 if it's no nearer our beat. This leaves out the windows after a jump or a
+  close contest, and a strike that's just where a rival has shown ours to be.
 - If none of a window's flashes is accepted, the tick gives the same currents, status, window and height
   as it would have in the dark, and the exit is left alone.
 
-Making a lock, following our laser's period and brightness, finding rivals, keeping their trails, and
-every other choice between lights are only tested.
+Making a lock, following our laser's period and brightness, finding rivals and neighbors, keeping their
+trails, keeping a neighbor out of a block, and every other choice between lights are only tested.
 
 **Losing the beam**
 - With no new strike, the first tick after the last allowed window closes the valves and reports the
@@ -263,13 +269,13 @@ every other choice between lights are only tested.
 
 ## What's only tested
 That a clean beam is recognized and its height is right (to 0.5 mm, on cells 8 mm apart), that the search
-picks the right light, that the driver keeps rivals out through a whole crossing, goes back to ours after
-a new light has steered, keeps strangers out for a whole block and takes ours up again, that learning
+picks the right light, that the driver keeps rivals and neighbors out through a whole crossing, goes back to
+ours after a new light has steered, keeps strangers out for a whole block and takes ours up again, that learning
 finishes and its thresholds are right (to 10 mA, or 20 in dust), the tremor's shape, and that the blade
 holds grade. Those tests use made-up strikes and the simulated site, which itself has no proofs. Nothing
 has run on a real machine.
 
-Eleven tests each draw 2,000 scenes of searches, rough ground, rivals or strangers. A rule has to hold in
+Thirteen tests each draw 2,000 scenes of searches, rough ground, dust, rivals, neighbors or strangers. A rule has to hold in
 every scene until one of the limits above applies, and may be broken beyond them in at most 10 scenes in
 1,000, or fewer in some tests. The limits were found by running 200,000 seeds or more, so a rarer one
 may be left. To try others:

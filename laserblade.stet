@@ -176,6 +176,11 @@ pub fn Driver.flash(edit self, at: Time, cells: [u16]) -> Verdict fails Misuse {
     result is :unlike_laser and @has_no_candidate()
   }
 
+  // Nor is a neighbor's.
+  claim if succeeds and (old self).is_lone_neighbor(at, cells) {
+    result is :unlike_laser and @has_no_candidate()
+  }
+
   // A lost beam stays lost, with the same exit, until a strike makes a lock.
   claim if old @beam is :lost(before) and (fails or result is not :locked) {
     @status() == :lost(before.exit)
@@ -512,6 +517,21 @@ internal spec fn Driver.is_lone_rival(self, at: Time, cells: [u16]) -> Bool {
     and @config.mast.read(at, cells) is :beam(strike)
     and lock.is_lone_rival(@config.laser, strike)
     and not lock.is_back_on_course(@config.laser, strike)
+}
+
+// For claims: the flash is a neighbor's, and the first strike in the window.
+internal spec fn Driver.is_lone_neighbor(self, at: Time, cells: [u16]) -> Bool {
+  @beam is :locked(lock)
+    and lock.window(@config.laser).has(at)
+    and cells.size == @config.mast.cell_count
+    and @config.mast.read(at, cells) is :beam(strike)
+    and lock.is_lone_stray(@config.laser, strike)
+    and @neighbors.is_due(@config.laser, lock.forecast(@config.laser), strike)
+}
+
+// For proofs: the two differ only in what they know of the neighbors.
+internal spec fn Driver.is_like(self, other: Driver) -> Bool {
+  identical(self, Driver { ..other, neighbors: @neighbors })
 }
 
 // For proofs: the two have locks, and differ only in what those have been offered.

@@ -115,6 +115,15 @@ pub spec fn Lock.is_lone_rival(self, laser: Laser, strike: Strike) -> Bool {
     and @rivals.is_due(laser, @forecast(laser), strike)
 }
 
+// For claims: the strike is the first in its window, and there's no course from before a jump, nor
+// any rival, that puts our laser where it is.
+pub spec fn Lock.is_lone_stray(self, laser: Laser, strike: Strike) -> Bool {
+  @is_settled()
+    and @candidate is none
+    and (strike.height - @forecast(laser).placed_height).abs() >= 15_000
+    and not @rivals.has_shown(strike)
+}
+
 // For claims: the lock has gone over to a light that's well off its old beat, and this strike is
 // nearer that beat and within reach of its height. No rival from before the jump is due there.
 pub spec fn Lock.is_back_on_course(self, laser: Laser, strike: Strike) -> Bool {
@@ -207,6 +216,10 @@ pub fn Lock.offer(edit self, laser: Laser, strike: Strike, is_neighbor: Bool = f
   claim result or @candidate is none or @candidate == old @candidate
   claim if (old self).is_lone_rival(laser, strike)
       and not (old self).is_back_on_course(laser, strike) {
+    not result and @candidate is none
+  }
+
+  claim if is_neighbor and (old self).is_lone_stray(laser, strike) {
     not result and @candidate is none
   }
 

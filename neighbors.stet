@@ -61,6 +61,21 @@ pub fn Neighbors.new() -> Neighbors {
   }
 }
 
+// For claims: the strike is a whole number of a neighbor's periods after its last, within a second,
+// and under 15 mm from that one's height. It may be a sixteenth of the window out, or a quarter if
+// it's no nearer our beat. It's also 15 mm or more from where ours is expected.
+pub spec fn Neighbors.is_due(self, laser: Laser, ours: Forecast, strike: Strike) -> Bool {
+  (strike.height - ours.placed_height).abs() >= 15_000 and any i in 0..@count {
+    Neighbor { last, period, .. } = @neighbors[i]
+    phase = (strike.at - last.at).floor_mod(period)
+    error = min(phase, period - phase)
+    period < 2 * (strike.at - last.at) <= 2_000_000
+      and (strike.height - last.height).abs() < 15_000
+      and error <= laser.window_us / 4
+      and error <= max(laser.window_us / 16, (strike.at - ours.due).abs())
+  }
+}
+
 // Takes a strike outside the window. Our laser would be at `our_height` then, which is only a guess
 // if it has missed a rotation.
 pub fn Neighbors.watch(edit self, laser: Laser, strike: Strike, our_height: Level, is_guess: Bool) {
@@ -79,6 +94,9 @@ pub fn Neighbors.watch(edit self, laser: Laser, strike: Strike, our_height: Leve
 
 // Takes a strike in the window, and returns whether it's a neighbor's.
 pub fn Neighbors.owns(edit self, laser: Laser, ours: Forecast, strike: Strike) -> Bool {
+  claim if (old self).is_due(laser, ours, strike) { result }
+  claim if result { (strike.height - ours.placed_height).abs() >= 15_000 }
+
   sighting = Sighting(strike, ours.placed_height)
   if sighting.offset.abs() < apart_um { return false }
 

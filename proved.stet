@@ -146,6 +146,16 @@ pub fn refused_flashes_move_nothing(
     and (lit.beam_height(), lit.period_us()) == (dark.beam_height(), dark.period_us())
 }
 
+// Flashes outside the window make no difference to a tick, and the drivers that did and didn't see
+// them still differ only in their neighbors. So that holds for every later tick too.
+pub fn neighbors_never_steer(edit lit: Driver, edit dark: Driver, now: Time) -> Bool {
+  proved require lit.is_like(dark)
+
+  claim result and lit.is_like(dark)
+
+  lit.tick(now) == dark.tick(now)
+}
+
 // A strike that's on our beat and on course is the one that's followed, among up to 15 others that
 // are clear of it, in any order and whatever rivals are known. The driver is then settled again, so
 // this holds for each rotation of a crossing in turn.

@@ -69,6 +69,18 @@ pub spec fn Rivals.was_due(self, laser: Laser, ours: Forecast, strike: Strike, t
   }
 }
 
+// For claims: a rival has shown our laser to be within 7.5 mm of the strike, since it last struck.
+pub spec fn Rivals.has_shown(self, strike: Strike) -> Bool {
+  @shown_height is some(height) and (strike.height - height).abs() <= 7_500
+}
+
+// For claims: the window's only strike came as a neighbor's, and isn't where ours should be.
+pub spec fn Rivals.has_lone_neighbor(self, ours: Forecast) -> Bool {
+  @strike_count == 1
+    and @are_neighbors[0]
+    and (@strikes[0].height - (@shown_height else ours.placed_height)).abs() > 7_500
+}
+
 // For claims: a strike is right on our beat, and within 7.5 mm of where ours should be.
 pub spec fn Rivals.expects_ours(self, ours: Forecast, own: Strike) -> Bool {
   (own.at - ours.due).abs() <= ours.blur_us
@@ -122,6 +134,7 @@ pub fn Rivals.record(edit self, ours: Forecast, strike: Strike, is_neighbor: Boo
 // With `slack_us`, it also has to be that near our beat.
 pub fn Rivals.choose(self, laser: Laser, ours: Forecast, slack_us: Int? = none) -> Strike? {
   claim if @strike_count == 1 and @is_due(laser, ours, @strikes[0]) { result is none }
+  claim if @has_lone_neighbor(ours) { result is none }
   claim if result is some(strike) {
     @window().has(strike)
       and strike.is_as_bright(ours.brightness)
