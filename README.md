@@ -74,7 +74,7 @@ the flash is no strike, and its verdict names the lowest such cell. The limits a
 - **A dead cell is only named when a beam is beside it.** One that hides all of a narrow beam makes the
   flash `:too_faint`. One at the edge of a wide beam, away from its brightest cell, pushes the height a
   little the other way.
-- **A dead cell at grade stops the work** until it's cleaned, or the grade is moved.
+- **A dead cell at grade stops the work** until it's cleaned, since that's where the beam is held.
 
 ## Finding the laser
 A lock takes five strikes in a row. If another bright light is in sight, ours also has to have been
@@ -288,5 +288,6 @@ may be left. To try others:
 
 This simulates a ten-hour shift, with up to 44 mm of pitching. The blade's error is 3.8 mm RMS, and
 27 mm at worst. Dust loses the beam a few times in a shift, so on other seeds the worst is from 16 to
-35 mm. The driver's own work, 36 million ticks and 1.3 million flashes, takes about 0.4 s on one x86-64
-core. While it's searching among 15 lasers, a flash takes about 0.2 ms.
+35 mm. The driver's own work, 36 million ticks and 1.3 million flashes, takes about 0.5 s on one x86-64
+core. While it's searching among 15 lasers, a flash takes about 0.2 ms. Among hundreds of strays in a
+rotation, one outside the window takes about 0.003 ms.
