@@ -164,8 +164,6 @@ fn Mast.daylight(self, cells: [u16], darkest: u16, peak: u16) -> u16 {
   claim cells.has(result)
   claim every cell in cells { (cell < result) == @leaves_out(cells, cell) }
 
-  proof @lower_is_deader(cells)
-
   // On a short mast, a beam may light most of the cells, and the rest would seem dead.
   if @cell_count <= 2 * @max_beam_cells or not @is_dead(cells, darkest) { return darkest }
 
@@ -181,12 +179,6 @@ fn Mast.daylight(self, cells: [u16], darkest: u16, peak: u16) -> u16 {
   }
 
   daylight
-}
-
-proof fn Mast.lower_is_deader(self, cells: [u16]) {
-  claim every low: u16, high: u16 {
-    if low <= high and @is_far_below_most(cells, high) { @is_far_below_most(cells, low) }
-  }
 }
 
 simd fn Mast.is_dead(self, cells: [u16], reading: u16) -> Bool {

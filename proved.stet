@@ -211,6 +211,8 @@ pub fn brightest_is_recent(strikes: [Strike], lost_at: Time) -> Brightness {
   var peaks = Peaks()
   for done, strike in strikes {
     invariant peaks.has_begun(if done == 0 { 0 } else { strikes[done - 1].at })
+
+    // Each span's peak is one of its own strikes, and no strike so far is above its span's peak.
     invariant peaks.comes_from(strikes) and every i in 0..done { peaks.covers(strikes[i]) }
 
     peaks.record(strike)
