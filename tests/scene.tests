@@ -1,6 +1,5 @@
 // A driver on a mast that the valves don't move, struck by lights whose timing is known.
 
-import arrays
 import laserblade { Currents, Driver, Status, Verdict }
 import random
 import ./rig { tuned }
@@ -94,7 +93,8 @@ pub fn Scene.run_until(edit self, time: Int) -> List<Status> {
 
 fn Scene.tick(edit self) -> Currents {
   while @flashes.last() is some(flash) and flash.at <= @now {
-    var cells = arrays.map(flash.cells, cell => cell + @daylight)
+    var cells = copy flash.cells
+    for edit cell in cells { cell += @daylight }
     for cell in @dead_cells { cells[cell] = 0 }
     @verdicts.push(@driver.flash(flash.at - @clock_behind, cells))
     _ = @flashes.pop()
