@@ -1,32 +1,32 @@
 # Notes
 
 ## Open questions
-- **May every neighbor become a stranger when the beam is lost?** The ticket says that a neighbor never
-  moves the blade, but also that its flashes only ever get a strike in the window passed over. We kept to
-  the second, and take the windows to go on falling on our beat during a block. So a neighbor that never
-  strikes there is only kept out as any stranger is. It can still be taken up if the truck also hides it
-  for the three rotations after the loss, or if it slips its trail. On the simulated site at 300 rpm, that
-  ended 1 block in 2,000 on the beacon's plane.
+None.
 
 ## Rules that must always hold
 1. A flash outside the expected timing window never moves the blade. At most, it gets a strike in the
    window passed over as a rival's.
-2. Raise and lower are never energized together.
-3. After the set number of missed rotations the valves close, and the driver says which way the beam
-   was last seen leaving.
+2. Whatever the mode and lever do, raise and lower are never energized together, or without the pause
+   between.
+3. After the set number of missed rotations the driver says which way the beam was last seen leaving,
+   and in auto the valves close.
 4. The blade follows the site's laser, and not its reflection or another crew's beacon.
-5. No coil gets more than its rated current, tremor included.
-6. No reading of the cells or the clock crashes or hangs the driver while a valve is open.
+5. No coil gets more than its rated current, tremor included, in either mode.
+6. No reading of the cells, the lever or the clock crashes or hangs the driver while a valve is open.
 7. A light that was already flashing off our beat when the beam was lost never moves the blade while it
    keeps coming, unless the driver is told to search again.
-8. When our own beam comes back as it was, clear of the others, grading resumes unasked.
+8. In auto, when our own beam comes back as it was, clear of the others, grading resumes unasked.
 9. A light that has shared a window with our laser never moves the blade while it keeps coming, unless
    the driver is told to search again. It doesn't move the window or decide the exit either.
-10. After the set number of rotations without our own strike the valves close, even if a rival struck in
-    each.
+10. In auto, after the set number of rotations without our own strike the valves close, even if a rival
+    struck in each.
 11. A crossing in which none of our strikes is hidden doesn't interrupt grading.
 12. A flash with a dead cell next to its brightest never steers.
-13. A neighbor never moves the blade, however long our laser is hidden.
+13. A neighbor never moves the blade, however long our laser is hidden. Each becomes a stranger when the
+    beam is lost.
+14. In manual, a valve is open only if the lever's latest report pushed it that way, within the last
+    100 ms. No light opens one.
+15. The driver never goes from manual to auto unasked.
 
 README.md gives the limits of rules 4 and 7 to 13.
 
@@ -72,7 +72,7 @@ README.md gives the limits of rules 4 and 7 to 13.
 - A jump that isn't confirmed still gives the exit, if it's within an eighth of `window_us` of the beat
   and the beam wasn't already seen leaving. A second in a row gives it even if the beam was.
 - A beam that wasn't heading off either end has `:vanished`. No direction is guessed.
-- During missed rotations the driver goes on steering, with half the error for each one.
+- During missed rotations auto goes on steering, with half the error for each one.
 - How bright ours was at a loss is its average over the last few rotations. At its brightest, it's a
   single strike, in this lock or an earlier one. A strike that jumped may not count, since it may have
   been another light's. `search_again` forgets both.
@@ -88,6 +88,12 @@ README.md gives the limits of rules 4 and 7 to 13.
   rivals, nothing is taken up until the mast has been dark for as long as it takes a stranger to end.
 - The machine stands still while the valves are learned. The thresholds don't change during grading.
 - A learned threshold is always below `max_ma` less the tremor, so that it can be saved.
-- Only the energized coil has a tremor. On grade, both currents are zero.
-- If learning finds that a valve passes no oil or moves the blade the wrong way, both valves stay
-  closed until `learn_again`.
+- Only the energized coil has a tremor. On grade in auto, both currents are zero.
+- If learning finds that a valve passes no oil or moves the blade the wrong way, auto keeps both valves
+  closed until `learn_again`. The lever still works them.
+- Only a push lapses. A lever that was last reported centered stays ready, however long ago that was.
+- A push that opens nothing lapses like any other. Once a push has lapsed or a position has been refused,
+  auto is accepted, without the lever being reported centered.
+- A push only lapses at a tick. A late report that comes before any such tick carries it on.
+- The wait for a lock also runs during the first search. `search_again` and `learn_again` don't restart it.
+- The guide goes by the latest strike that was used, even during missed rotations or after a fault.
