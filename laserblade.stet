@@ -48,6 +48,9 @@ pub type Rotations = laser.Rotations
 pub type MastSpeed = laser.MastSpeed
 pub type Hertz = coils.Hertz
 
+// In auto the laser works the valves, and in manual it doesn't.
+pub type Mode = auto | manual
+
 pub data Config {
   mast: Mast = Mast {},
   laser: Laser = Laser {},
@@ -55,6 +58,7 @@ pub data Config {
   steering: Steering = Steering {},
   // What an earlier run learned. Without it, the driver learns the valves before it grades.
   thresholds: Thresholds? = none,
+  start_mode: Mode = :auto,
 }
 
 pub table Misuse     | message: Str {
@@ -69,8 +73,9 @@ pub Misuse is Shown {
   fn text(self) -> Text { @message }
 }
 
-// The valves are closed unless the driver is :learning or :grading.
-pub type Status = searching | learning | grading | lost(Exit) | faulty(Fault)
+// In auto, the valves are closed unless the driver is :learning or :grading. In manual, :manual
+// takes the place of those two.
+pub type Status = searching | learning | grading | manual | lost(Exit) | faulty(Fault)
 
 // What the driver made of a flash. This is for diagnosis, and none of them has to be handled.
 pub type Verdict =
@@ -96,6 +101,7 @@ pub type Driver {
   pub readonly config: Config,
   // The height on the mast at which the beam is held.
   pub readonly grade: Height = 0,
+  pub readonly mode: Mode,
   beam: Beam = :unseen,
   search: Search = Search(),
   strangers: Strangers = Strangers(),
@@ -119,8 +125,16 @@ pub type Driver {
       (@thresholds(), @learner.fault()) == ((old self).thresholds(), (old @learner).fault())
     }
   }
+  // The driver never goes from manual to auto unasked.
+  claim every method except [set_mode] {
+    if old @mode is :manual { @mode is :manual }
+  }
+  // No trial or still second is kept through manual, so auto starts afresh.
+  claim if @mode is :manual { @learner.is_idle() }
 
 pub fn Driver.new(config: Config) -> Driver fails Misuse {
+  claim if succeeds { result.mode == config.start_mode }
+
   // Wider windows would take in most stray flashes, and the search couldn't tell trains apart.
   if 10 * config.laser.window_us >= config.laser.shortest_period() { fail :window_too_wide }
   if 2 * config.valves.tremor_ma >= config.valves.max_ma { fail :tremor_too_strong }
@@ -130,7 +144,7 @@ pub fn Driver.new(config: Config) -> Driver fails Misuse {
     if highest + config.valves.tremor_ma >= config.valves.max_ma { fail :threshold_too_high }
   }
 
-  Driver { config, learner: Learner(config.thresholds) }
+  Driver { config, mode: config.start_mode, learner: Learner(config.thresholds) }
 }
 
 // Reports a flash, with the peak reading of each cell from the bottom up. Report flashes in order,
@@ -283,7 +297,10 @@ pub fn Driver.tick(edit self, now: Time) -> Currents {
   }
 
   // Off grade, that valve does get its current, unless it has to wait to reverse.
-  claim if @beam is :locked(held) and held.is_confirmed and (old self).thresholds() is some(known) {
+  claim if old @mode is :auto
+      and @beam is :locked(held)
+      and held.is_confirmed
+      and (old self).thresholds() is some(known) {
     every valve: Valve {
       if @config.steering.least_demand(known, held, @grade, valve) is some(least)
           and (old @coils).is_ready(@config.valves, now, valve) {
@@ -320,9 +337,13 @@ pub fn Driver.tick(edit self, now: Time) -> Currents {
       or result.of_valve(trial.valve) >= @config.valves.least_current(trial.current_ma)
   }
 
-  // The learner is shown each strike that's used, and a lost beam ends its trial.
+  // Nothing is learned in manual.
+  claim if old @mode is :manual { @learner == old @learner }
+
+  // In auto, the learner is shown each strike that's used, and a lost beam ends its trial.
   claim if old @beam is :locked(before) and @beam is :locked(held) and held.last != before.last {
-    (old self).thresholds() is not none
+    old @mode is :manual
+      or (old self).thresholds() is not none
       or @learner == (old @learner).after(@config.valves, @grade, held.last, held.period)
   }
 
@@ -403,7 +424,7 @@ fn Driver.demand(edit self, now: Time) -> Demand? {
   }
 
   if progress is :struck { @peaks.record(lock.last_sure()) }
-  if not lock.is_confirmed { return none }
+  if @mode is :manual or not lock.is_confirmed { return none }
   if @learner.thresholds() is some(thresholds) {
     return @config.steering.demand(thresholds, lock, @grade, now)
   }
@@ -414,6 +435,18 @@ fn Driver.demand(edit self, now: Time) -> Demand? {
 
   // A trial pauses while the beam is hidden, since nothing would see the blade move.
   if lock.missed == 0 { @learner.demand() } else { none }
+}
+
+// Switches between auto and manual. The valves follow at the next tick.
+pub fn Driver.set_mode(edit self, mode: Mode) {
+  // It changes nothing else but a trial in progress, and nothing at all if that's the mode already.
+  claim identical(self, Driver { ..old self, mode, learner: @learner })
+  claim @learner.knows_as_much_as(old @learner)
+  claim if mode == old @mode { identical(self, old self) }
+
+  if mode == @mode { return }
+  @learner.interrupt()
+  @mode = mode
 }
 
 // Sets where on the mast the beam is held. A higher mark makes a deeper cut.
@@ -434,6 +467,7 @@ pub fn Driver.search_again(edit self) {
   claim identical(self, Driver {
     config: old @config,
     grade: old @grade,
+    mode: old @mode,
     ticked_at: old @ticked_at,
     coils: old @coils,
     learner: @learner,
@@ -454,7 +488,10 @@ pub fn Driver.learn_again(edit self) {
   // It knows no more of the valves than a new driver, and keeps all else, the lock included.
   claim identical(self, Driver { ..old self, learner: Learner(none) })
   claim @thresholds() is none
-  claim @status() == if @window() is none { (old self).status() } else { :learning }
+  claim if @window() is none { @status() == (old self).status() }
+  claim if @window() is not none {
+    @status() == if @mode is :auto { :learning } else { :manual }
+  }
 
   @learner = Learner(none)
 }
@@ -466,8 +503,9 @@ pub fn Driver.status(self) -> Status {
   match @beam {
     :unseen => :searching
     :lost(lock) => :lost(lock.exit)
-    :locked(_) if @thresholds() is not none => :grading
     :locked(_) if @learner.fault() is some(fault) => :faulty(fault)
+    :locked(_) if @mode is :manual => :manual
+    :locked(_) if @thresholds() is not none => :grading
     :locked(_) => :learning
   }
 }
@@ -540,8 +578,8 @@ internal spec fn Driver.steers_like(self, other: Driver) -> Bool {
     and other.beam is :locked(other_lock)
     and lock.is_on_course_of(other_lock)
     and (lock.missed, lock.exit) == (other_lock.missed, other_lock.exit)
-    and (@config, @grade, @learner, @coils)
-      == (other.config, other.grade, other.learner, other.coils)
+    and (@config, @grade, @mode, @learner, @coils)
+      == (other.config, other.grade, other.mode, other.learner, other.coils)
 }
 
 // For proofs: the driver has a lock with nothing in its window yet, and is in no doubt after a

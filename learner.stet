@@ -77,6 +77,14 @@ pub spec fn Learner.fits(self, valves: Valves) -> Bool {
   max(highest, pending) + valves.tremor_ma < valves.max_ma
 }
 
+// For claims: there's no trial, and no still second has begun.
+pub spec fn Learner.is_idle(self) -> Bool { @fault() is not none or @phase == :resting(Rest {}) }
+
+// For claims: the two know the same of each valve, and of any fault.
+pub spec fn Learner.knows_as_much_as(self, other: Learner) -> Bool {
+  (@raise, @lower, @fault()) == (other.raise, other.lower, other.fault())
+}
+
 pub fn Learner.fault(self) -> Fault? {
   if @phase is :failed(fault) { fault } else { none }
 }
@@ -88,8 +96,7 @@ pub fn Learner.demand(self) -> Demand? {
 
 // Abandons the trial in progress, and keeps what earlier ones have shown.
 pub fn Learner.interrupt(edit self) {
-  claim (@raise, @lower, @fault()) == (old @raise, old @lower, (old self).fault())
-  claim @fault() is not none or @phase == :resting(Rest {})
+  claim @knows_as_much_as(old self) and @is_idle()
 
   if @phase is not :failed(_) { @phase = :resting(Rest {}) }
 }

@@ -1,12 +1,18 @@
 // Rules about any series of calls. This file is only here for its proofs.
 
 import ./coils { Coils, Demand, Valve, Valves }
-import ./laserblade { Config, Driver }
+import ./laserblade { Config, Driver, Mode }
 import ./mast { Strike }
 import ./peaks { Peaks }
 import ./units { Brightness, Time }
 
-pub type Call = flash(Time, List<u16>) | tick(Time) | set_grade(Int) | search_again | learn_again
+pub type Call =
+  | flash(Time, List<u16>)
+  | tick(Time)
+  | set_grade(Int)
+  | search_again
+  | learn_again
+  | set_mode(Mode)
 
 // Whatever is called, in any order, a coil is only energized while the driver says that it's
 // working, and soon after a flash that it accepted inside a window.
@@ -34,6 +40,7 @@ pub fn valves_need_a_timely_strike(config: Config, calls: [Call]) -> Bool {
       :set_grade(height) => driver.set_grade(height) catch _ { continue }
       :search_again => driver.search_again()
       :learn_again => driver.learn_again()
+      :set_mode(mode) => driver.set_mode(mode)
     }
   }
 
@@ -91,6 +98,7 @@ pub fn driver_pauses_to_reverse(config: Config, calls: [Call]) -> Bool {
       :set_grade(height) => driver.set_grade(height) catch _ { continue }
       :search_again => driver.search_again()
       :learn_again => driver.learn_again()
+      :set_mode(mode) => driver.set_mode(mode)
     }
   }
 
@@ -119,7 +127,7 @@ pub fn learning_again_closes_the_valves(edit driver: Driver, now: Time) -> Bool 
   claim result
 
   driver.learn_again()
-  driver.tick(now).are_off() and driver.status() is :searching | :learning | :lost(_)
+  driver.tick(now).are_off() and driver.status() is :searching | :learning | :manual | :lost(_)
 }
 
 // Flashes that aren't accepted, such as a rival's, count as a missed rotation. The next tick does

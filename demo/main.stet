@@ -26,6 +26,7 @@ fn describe(status: Status) -> Text {
     :searching => "searching"
     :learning => "learning"
     :grading => "grading"
+    :manual => "manual"
     :lost(:over_top) => "lost over the top"
     :lost(:under_bottom) => "lost under the bottom"
     :lost(:vanished) => "lost in mid-mast"

@@ -66,6 +66,17 @@ test "losing the beam ends a trial, and learning goes on when it's back" {
   expect_to_learn(edit job)
 }
 
+test "so does a spell in manual, however the blade moves in it" {
+  var job = Rig(1, Config {})
+  _ = job.run(1s * each(2..16))
+  job.driver.set_mode(:manual)
+  job.site.lift_mm += 30.0
+  expect job.run(30s).energized_ms == 0 and job.driver.thresholds() is none
+  job.driver.set_mode(:auto)
+  expect job.run(1s).energized_ms == 0
+  expect_to_learn(edit job)
+}
+
 test "a valve that passes no oil is reported, and can be learned once it's mended" {
   var job = Rig(1, Config {})
   valve = each(Valve.all)

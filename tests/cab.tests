@@ -1,0 +1,51 @@
+// A scene with an operator in it, and a record of what the driver did at each tick. Times are in
+// milliseconds.
+
+import laserblade { Config, Currents, Driver, Mode, Status }
+import ./rig { tuned }
+import ./scene { Lamp, Scene }
+
+// Our laser, 36 mm above grade.
+pub const high = Lamp { cells: [20], reading: 4_000 }
+
+pub data Tick { currents: Currents, mode: Mode, status: Status }
+
+pub data Cab { scene: Scene, ticks: List<Tick> = [] }
+
+pub fn Cab.new(lamps: [Lamp], config: Config = tuned) -> Cab {
+  var scene = Scene(lamps)
+  scene.driver = Driver(config)
+  Cab { scene }
+}
+
+// Runs every tick before the given time.
+pub fn Cab.run_until(edit self, end: Int) {
+  for ms in @ticks.size..end {
+    _ = @scene.run_until(1_000 * ms + 1)
+    currents = @scene.currents else panic("there has been a tick")
+    @ticks.push(Tick { currents, mode: @scene.driver.mode, status: @scene.driver.status() })
+  }
+}
+
+pub fn Cab.switch_at(edit self, ms: Int, mode: Mode) {
+  @run_until(ms)
+  @scene.driver.set_mode(mode)
+}
+
+// The rule holds at every tick from one time up to, but not including, another.
+pub fn Cab.expect_all(self, from: Int, to: Int, rule: fn(Tick) -> Bool) {
+  expect @ticks[from..to].find_where(tick => not rule(tick)).map(i => from + i) == none
+}
+
+// The current is the tremor around a mean, which is positive to raise and negative to lower. At 0,
+// both coils are off.
+pub fn Cab.expect_current(self, from: Int, to: Int, mean: Int) {
+  levels = @ticks[from..to].map(tick => tick.currents.raise_ma - tick.currents.lower_ma)
+  swing = if mean == 0 { 0 } else { 40 }
+  @expect_all(
+    from,
+    to,
+    tick => (tick.currents.raise_ma - tick.currents.lower_ma - mean).abs() == swing,
+  )
+  expect to - from < 10 or (levels.has(mean - swing) and levels.has(mean + swing))
+}
