@@ -10,6 +10,7 @@ must not panic
 import ./coils { Coils, Demand }
 import ./laser
 import ./learner { Learner }
+import ./lever { Lever }
 import ./lock as tracking
 import ./mast
 import ./neighbors { Neighbors }
@@ -47,8 +48,9 @@ pub type Tolerance = laser.Tolerance
 pub type Rotations = laser.Rotations
 pub type MastSpeed = laser.MastSpeed
 pub type Hertz = coils.Hertz
+pub type Position = lever.Position
 
-// In auto the laser works the valves, and in manual it doesn't.
+// In auto the laser works the valves, and in manual only the lever does.
 pub type Mode = auto | manual
 
 pub data Config {
@@ -67,6 +69,8 @@ pub table Misuse     | message: Str {
   threshold_too_high | "a threshold and the tremor together have to be less than max_ma"
   grade_off_mast     | "the grade has to be at least a cell from each end of the mast"
   wrong_cell_count   | "a flash needs one reading for each of the mast's cells"
+  lever_out_of_range | "the lever's position has to be from -1,000 to 1,000"
+  lever_pushed       | "auto can't be chosen while the lever is pushed"
 }
 
 pub Misuse is Shown {
@@ -102,6 +106,7 @@ pub type Driver {
   // The height on the mast at which the beam is held.
   pub readonly grade: Height = 0,
   pub readonly mode: Mode,
+  lever: Lever = Lever(),
   beam: Beam = :unseen,
   search: Search = Search(),
   strangers: Strangers = Strangers(),
@@ -126,9 +131,10 @@ pub type Driver {
     }
   }
   // The driver never goes from manual to auto unasked.
-  claim every method except [set_mode] {
+  claim every method except [set_mode, enter] {
     if old @mode is :manual { @mode is :manual }
   }
+  claim if @lever.is_pushed() { @mode is :manual }
   // No trial or still second is kept through manual, so auto starts afresh.
   claim if @mode is :manual { @learner.is_idle() }
 
@@ -278,8 +284,8 @@ pub fn Driver.tick(edit self, now: Time) -> Currents {
   claim terminates
   claim result.raise_ma <= @config.valves.max_ma and result.lower_ma <= @config.valves.max_ma
 
-  // A coil is only energized on the word of a recent strike that came in a window.
-  claim if not result.are_off() {
+  // In auto, a coil is only energized on the word of a recent strike that came in a window.
+  claim if old @mode is :auto and not result.are_off() {
     @status() is :learning | :grading
       and @beam is :locked(held)
       and held.is_confirmed
@@ -310,7 +316,9 @@ pub fn Driver.tick(edit self, now: Time) -> Currents {
   }
 
   // And it gets no more than the error calls for, so a small or stale one can't throw the blade.
-  claim if @beam is :locked(held) and (old self).thresholds() is some(known) {
+  claim if old @mode is :auto
+      and @beam is :locked(held)
+      and (old self).thresholds() is some(known) {
     every valve: Valve {
       result.of_valve(valve)
         <= @config.steering.most_demand(known, held, @grade, valve) + @config.valves.tremor_ma
@@ -378,7 +386,7 @@ pub fn Driver.tick(edit self, now: Time) -> Currents {
   // With no new strike, the beam is lost just when the last of the allowed windows has closed.
   claim if old @beam is :locked(lock) and lock.candidate is none {
     if now > lock.last.at + @config.laser.max_missed * lock.period + @config.laser.window_us {
-      result.raise_ma == 0 and result.lower_ma == 0 and @status() == :lost(lock.exit)
+      (result.are_off() or old @mode is :manual) and @status() == :lost(lock.exit)
     } else if now >= lock.last.at {
       @beam is :locked(_)
     }
@@ -395,8 +403,8 @@ pub fn Driver.tick(edit self, now: Time) -> Currents {
     final.rivals.are_all_in(@strangers, final.former(@peaks), now)
   }
 
-  claim if old @beam is :unseen { result.are_off() and @status() == :searching }
-  claim if old @beam is :lost(before) { result.are_off() and @status() == :lost(before.exit) }
+  claim if old @beam is :unseen { @status() == :searching }
+  claim if old @beam is :lost(before) { @status() == :lost(before.exit) }
 
   if now < @ticked_at - @config.laser.window_us / 2 {
     @strangers.lose_track(@ticked_at, now)
@@ -404,13 +412,19 @@ pub fn Driver.tick(edit self, now: Time) -> Currents {
     @peaks.rewind(@ticked_at, now)
   }
 
-  demand = @demand(now)
+  progress = @follow_beam(now)
+  @lever.age(now)
+  demand = match @mode {
+    :auto => @auto_demand(progress, now)
+    :manual => @lever.demand(@config.valves, @thresholds())
+  }
+
   @ticked_at = now
   @coils.drive(@config.valves, now, demand)
 }
 
-fn Driver.demand(edit self, now: Time) -> Demand? {
-  :locked(lock) = edit @beam else return none
+fn Driver.follow_beam(edit self, now: Time) -> tracking.Progress {
+  :locked(lock) = edit @beam else return :no_news
   progress = lock.advance(@config.laser, @config.mast, now)
   if progress is :lost {
     // If it's the clock that has gone back, the beat goes back with it.
@@ -420,11 +434,18 @@ fn Driver.demand(edit self, now: Time) -> Demand? {
     lock.rivals.hand_over(edit @strangers, lock.former(@peaks), now)
     @beam = :lost(lock)
     @learner.interrupt()
-    return none
+    return :lost
   }
 
   if progress is :struck { @peaks.record(lock.last_sure()) }
-  if @mode is :manual or not lock.is_confirmed { return none }
+  progress
+}
+
+fn Driver.auto_demand(edit self, progress: tracking.Progress, now: Time) -> Demand? {
+  proved require @mode is :auto
+
+  :locked(lock) = @beam else return none
+  if not lock.is_confirmed { return none }
   if @learner.thresholds() is some(thresholds) {
     return @config.steering.demand(thresholds, lock, @grade, now)
   }
@@ -438,15 +459,49 @@ fn Driver.demand(edit self, now: Time) -> Demand? {
 }
 
 // Switches between auto and manual. The valves follow at the next tick.
-pub fn Driver.set_mode(edit self, mode: Mode) {
+pub fn Driver.set_mode(edit self, mode: Mode) fails Misuse {
+  claim fails == (mode is :auto and (old @lever).is_pushed())
+
   // It changes nothing else but a trial in progress, and nothing at all if that's the mode already.
-  claim identical(self, Driver { ..old self, mode, learner: @learner })
+  claim if succeeds {
+    identical(self, Driver { ..old self, mode, learner: @learner })
+  }
+
   claim @learner.knows_as_much_as(old @learner)
-  claim if mode == old @mode { identical(self, old self) }
+  claim if fails or mode == old @mode { identical(self, old self) }
+
+  if mode is :auto and @lever.is_pushed() { fail :lever_pushed }
+  @enter(mode)
+}
+
+fn Driver.enter(edit self, mode: Mode) {
+  proved require mode is :manual or not @lever.is_pushed()
 
   if mode == @mode { return }
   @learner.interrupt()
   @mode = mode
+}
+
+// Reports the lever's position, from -1,000 to 1,000, where positive raises. Beyond 50 either way
+// it's pushed, which switches to manual. A push lapses after 100 ms, so report it more often.
+pub fn Driver.set_lever(edit self, at: Time, position: Int) fails Misuse {
+  claim never allocates
+  claim terminates
+  claim succeeds == (position.abs() <= 1_000)
+  claim @mode == if 50 < position.abs() <= 1_000 { :manual } else { old @mode }
+
+  // It changes nothing else, except that a switch to manual abandons a trial.
+  claim identical(self, Driver { ..old self, lever: @lever, mode: @mode, learner: @learner })
+  claim @learner.knows_as_much_as(old @learner)
+  claim if @mode == old @mode { @learner == old @learner }
+
+  in_range = Position.of(position) else {
+    @lever.distrust()
+    fail :lever_out_of_range
+  }
+
+  if lever.is_push(in_range) { @enter(:manual) }
+  @lever.report(at, in_range)
 }
 
 // Sets where on the mast the beam is held. A higher mark makes a deeper cut.
@@ -459,8 +514,8 @@ pub fn Driver.set_grade(edit self, height_um: Int) fails Misuse {
   @grade = height_um
 }
 
-// Forgets the laser and all the other lights, and closes the valves until a laser is found. A
-// lost beam is otherwise only taken up again if it looks as it did and can be told from the
+// Forgets the laser and all the other lights, and in auto closes the valves until a laser is found.
+// A lost beam is otherwise only taken up again if it looks as it did and can be told from the
 // strangers, so call this when the laser is changed or the machine has moved far.
 pub fn Driver.search_again(edit self) {
   // It knows no more of the lights than a new driver, and keeps all else but a trial in progress.
@@ -468,6 +523,7 @@ pub fn Driver.search_again(edit self) {
     config: old @config,
     grade: old @grade,
     mode: old @mode,
+    lever: old @lever,
     ticked_at: old @ticked_at,
     coils: old @coils,
     learner: @learner,
@@ -542,6 +598,9 @@ internal spec fn Driver.relies_on_nothing_after(self, time: Time?) -> Bool {
 // For proofs: the valve that was driven last, and when that ended, if it has.
 internal spec fn Driver.latest_output(self) -> (Valve, Time?) { (@coils.latest, @coils.off_since) }
 
+// For proofs: the lever's latest report was a push, which hasn't lapsed.
+internal fn Driver.is_lever_pushed(self) -> Bool { @lever.is_pushed() }
+
 // For claims: the driver has a lock, and no strike to use when its window closes.
 internal spec fn Driver.has_no_candidate(self) -> Bool {
   @beam is :locked(lock) and lock.candidate is none
@@ -578,8 +637,8 @@ internal spec fn Driver.steers_like(self, other: Driver) -> Bool {
     and other.beam is :locked(other_lock)
     and lock.is_on_course_of(other_lock)
     and (lock.missed, lock.exit) == (other_lock.missed, other_lock.exit)
-    and (@config, @grade, @mode, @learner, @coils)
-      == (other.config, other.grade, other.mode, other.learner, other.coils)
+    and (@config, @grade, @mode, @lever, @learner, @coils)
+      == (other.config, other.grade, other.mode, other.lever, other.learner, other.coils)
 }
 
 // For proofs: the driver has a lock with nothing in its window yet, and is in no doubt after a

@@ -13,9 +13,10 @@ pub type Call =
   | search_again
   | learn_again
   | set_mode(Mode)
+  | set_lever(Time, Int)
 
-// Whatever is called, in any order, a coil is only energized while the driver says that it's
-// working, and soon after a flash that it accepted inside a window.
+// Whatever is called, in any order, a coil is only energized in auto while the driver says that
+// it's working, and soon after a flash that it accepted inside a window.
 pub fn valves_need_a_timely_strike(config: Config, calls: [Call]) -> Bool {
   claim result
 
@@ -32,15 +33,17 @@ pub fn valves_need_a_timely_strike(config: Config, calls: [Call]) -> Bool {
         if is_timely and verdict is :accepted { latest_timely = max(latest_timely else at, at) }
       }
       :tick(now) => {
+        was_manual = driver.mode is :manual
         currents = driver.tick(now)
-        if currents.raise_ma == 0 and currents.lower_ma == 0 { continue }
+        if was_manual or (currents.raise_ma == 0 and currents.lower_ma == 0) { continue }
         if driver.status() is not :learning | :grading { return false }
         if not (latest_timely is some(at) and now - at <= patience) { return false }
       }
       :set_grade(height) => driver.set_grade(height) catch _ { continue }
       :search_again => driver.search_again()
       :learn_again => driver.learn_again()
-      :set_mode(mode) => driver.set_mode(mode)
+      :set_mode(mode) => driver.set_mode(mode) catch _ { continue }
+      :set_lever(at, position) => driver.set_lever(at, position) catch _ { continue }
     }
   }
 
@@ -98,7 +101,8 @@ pub fn driver_pauses_to_reverse(config: Config, calls: [Call]) -> Bool {
       :set_grade(height) => driver.set_grade(height) catch _ { continue }
       :search_again => driver.search_again()
       :learn_again => driver.learn_again()
-      :set_mode(mode) => driver.set_mode(mode)
+      :set_mode(mode) => driver.set_mode(mode) catch _ { continue }
+      :set_lever(at, position) => driver.set_lever(at, position) catch _ { continue }
     }
   }
 
@@ -113,13 +117,16 @@ pub fn thresholds_can_be_saved(driver: Driver) -> Bool {
   next.thresholds() == driver.thresholds()
 }
 
-// Searching again closes the valves at the next tick, and keeps what has been learned.
+// Searching again closes the valves at the next tick, unless the lever is holding one open, and
+// keeps what has been learned.
 pub fn searching_again_closes_the_valves(edit driver: Driver, now: Time) -> Bool {
   claim result
 
   learned = driver.thresholds()
   driver.search_again()
-  driver.tick(now).are_off() and driver.status() == :searching and driver.thresholds() == learned
+  (driver.tick(now).are_off() or driver.is_lever_pushed())
+    and driver.status() == :searching
+    and driver.thresholds() == learned
 }
 
 // So does learning again, and the driver is then neither grading nor faulty.
@@ -127,7 +134,8 @@ pub fn learning_again_closes_the_valves(edit driver: Driver, now: Time) -> Bool 
   claim result
 
   driver.learn_again()
-  driver.tick(now).are_off() and driver.status() is :searching | :learning | :manual | :lost(_)
+  (driver.tick(now).are_off() or driver.is_lever_pushed())
+    and driver.status() is :searching | :learning | :manual | :lost(_)
 }
 
 // Flashes that aren't accepted, such as a rival's, count as a missed rotation. The next tick does

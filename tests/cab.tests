@@ -10,7 +10,12 @@ pub const high = Lamp { cells: [20], reading: 4_000 }
 
 pub data Tick { currents: Currents, mode: Mode, status: Status }
 
-pub data Cab { scene: Scene, ticks: List<Tick> = [] }
+pub data Cab {
+  scene: Scene,
+  // This is reported every 20 ms, unless it's none.
+  lever: Int? = 0,
+  ticks: List<Tick> = [],
+}
 
 pub fn Cab.new(lamps: [Lamp], config: Config = tuned) -> Cab {
   var scene = Scene(lamps)
@@ -21,9 +26,21 @@ pub fn Cab.new(lamps: [Lamp], config: Config = tuned) -> Cab {
 // Runs every tick before the given time.
 pub fn Cab.run_until(edit self, end: Int) {
   for ms in @ticks.size..end {
+    if ms % 20 == 0 and @lever is some(position) {
+      @scene.driver.set_lever(1_000 * ms - @scene.clock_behind, position)
+    }
+
     _ = @scene.run_until(1_000 * ms + 1)
     currents = @scene.currents else panic("there has been a tick")
     @ticks.push(Tick { currents, mode: @scene.driver.mode, status: @scene.driver.status() })
+  }
+}
+
+// From each time on, the lever is at the position that's given with it.
+pub fn Cab.move_lever(edit self, moves: [(Int, Int?)]) {
+  for (ms, position) in moves {
+    @run_until(ms)
+    @lever = position
   }
 }
 

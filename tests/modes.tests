@@ -31,13 +31,18 @@ test "manual abandons a trial, and auto takes it up after a fresh still second" 
   var job = Cab([high], Config {})
   job.switch_at(3_000, :manual)
   job.switch_at(15_000, :auto)
-  job.run_until(26_000)
+  job.move_lever([(26_000, 525)])
+  job.run_until(30_000)
   job.expect_all(2_000, 3_000, tick => tick.currents.raise_ma > 0)
   job.expect_current(3_000, 16_001, 0)
   job.expect_all(3_000, 15_000, tick => tick.status == :manual)
   job.expect_all(15_000, 24_000, tick => tick.status == :learning)
   expect job.ticks[..=16_300].any(tick => tick.currents.raise_ma > 0)
-  job.expect_all(25_000, 26_000, tick => tick.status == :faulty(:no_flow(:raise)))
+
+  // The lever still works after a fault, from thresholds of 0.
+  job.expect_all(25_000, 30_000, tick => tick.status == :faulty(:no_flow(:raise)))
+  job.expect_current(25_000, 26_000, 0)
+  job.expect_current(26_000, 30_000, 730)
 }
 
 test "switching to the present mode changes nothing, even in a trial" {
