@@ -20,6 +20,7 @@ import ./steering
 import ./strangers { Beat, Strangers }
 import ./trail { Trail }
 import ./units
+import ./wait { Wait }
 
 pub type Mast = mast.Mast
 pub type Laser = laser.Laser
@@ -49,6 +50,7 @@ pub type Rotations = laser.Rotations
 pub type MastSpeed = laser.MastSpeed
 pub type Hertz = coils.Hertz
 pub type Position = lever.Position
+pub type WaitLimit = wait.WaitLimit
 
 // In auto the laser works the valves, and in manual only the lever does.
 pub type Mode = auto | manual
@@ -61,6 +63,9 @@ pub data Config {
   // What an earlier run learned. Without it, the driver learns the valves before it grades.
   thresholds: Thresholds? = none,
   start_mode: Mode = :auto,
+  // Auto switches to manual after this many seconds without a lock, so that a beam that's back much
+  // later can't move the blade without warning.
+  max_wait_s: WaitLimit? = none,
 }
 
 pub table Misuse     | message: Str {
@@ -107,6 +112,7 @@ pub type Driver {
   pub readonly grade: Height = 0,
   pub readonly mode: Mode,
   lever: Lever = Lever(),
+  wait: Wait = Wait(),
   beam: Beam = :unseen,
   search: Search = Search(),
   strangers: Strangers = Strangers(),
@@ -135,6 +141,8 @@ pub type Driver {
     if old @mode is :manual { @mode is :manual }
   }
   claim if @lever.is_pushed() { @mode is :manual }
+  // A lock or a change of mode forgets the wait.
+  claim if @mode is :manual or @beam is :locked(_) { @wait.waited_us is none }
   // No trial or still second is kept through manual, so auto starts afresh.
   claim if @mode is :manual { @learner.is_idle() }
 
@@ -258,6 +266,7 @@ pub fn Driver.flash(edit self, at: Time, cells: [u16]) -> Verdict fails Misuse {
       if ours is some(former) and not former.recognizes(strike, period) { return :unlike_laser }
       @beam = :locked(tracking.Lock(@config.mast, strike, period))
       @peaks.record(strike)
+      @wait = Wait()
       :locked
     }
   }
@@ -413,6 +422,10 @@ pub fn Driver.tick(edit self, now: Time) -> Currents {
   }
 
   progress = @follow_beam(now)
+  if @mode is :auto and @beam is not :locked(_) and @config.max_wait_s is some(limit_s) {
+    if @wait.tick(limit_s, @ticked_at, now) { @enter(:manual) }
+  }
+
   @lever.age(now)
   demand = match @mode {
     :auto => @auto_demand(progress, now)
@@ -462,9 +475,9 @@ fn Driver.auto_demand(edit self, progress: tracking.Progress, now: Time) -> Dema
 pub fn Driver.set_mode(edit self, mode: Mode) fails Misuse {
   claim fails == (mode is :auto and (old @lever).is_pushed())
 
-  // It changes nothing else but a trial in progress, and nothing at all if that's the mode already.
+  // It changes nothing else but a trial or a wait, and nothing at all if that's the mode already.
   claim if succeeds {
-    identical(self, Driver { ..old self, mode, learner: @learner })
+    identical(self, Driver { ..old self, mode, wait: @wait, learner: @learner })
   }
 
   claim @learner.knows_as_much_as(old @learner)
@@ -479,6 +492,7 @@ fn Driver.enter(edit self, mode: Mode) {
 
   if mode == @mode { return }
   @learner.interrupt()
+  @wait = Wait()
   @mode = mode
 }
 
@@ -490,10 +504,17 @@ pub fn Driver.set_lever(edit self, at: Time, position: Int) fails Misuse {
   claim succeeds == (position.abs() <= 1_000)
   claim @mode == if 50 < position.abs() <= 1_000 { :manual } else { old @mode }
 
-  // It changes nothing else, except that a switch to manual abandons a trial.
-  claim identical(self, Driver { ..old self, lever: @lever, mode: @mode, learner: @learner })
+  // It changes nothing else, except that a switch to manual ends a trial or a wait.
+  claim identical(self, Driver {
+    ..old self,
+    lever: @lever,
+    mode: @mode,
+    wait: @wait,
+    learner: @learner,
+  })
+
   claim @learner.knows_as_much_as(old @learner)
-  claim if @mode == old @mode { @learner == old @learner }
+  claim if @mode == old @mode { @learner == old @learner and @wait == old @wait }
 
   in_range = Position.of(position) else {
     @lever.distrust()
@@ -524,6 +545,7 @@ pub fn Driver.search_again(edit self) {
     grade: old @grade,
     mode: old @mode,
     lever: old @lever,
+    wait: old @wait,
     ticked_at: old @ticked_at,
     coils: old @coils,
     learner: @learner,
@@ -637,8 +659,16 @@ internal spec fn Driver.steers_like(self, other: Driver) -> Bool {
     and other.beam is :locked(other_lock)
     and lock.is_on_course_of(other_lock)
     and (lock.missed, lock.exit) == (other_lock.missed, other_lock.exit)
-    and (@config, @grade, @mode, @lever, @learner, @coils)
-      == (other.config, other.grade, other.mode, other.lever, other.learner, other.coils)
+    and (@config, @grade, @mode, @lever, @wait, @learner, @coils)
+      == (
+        other.config,
+        other.grade,
+        other.mode,
+        other.lever,
+        other.wait,
+        other.learner,
+        other.coils,
+      )
 }
 
 // For proofs: the driver has a lock with nothing in its window yet, and is in no doubt after a
