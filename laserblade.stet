@@ -86,6 +86,9 @@ pub Misuse is Shown {
 // takes the place of those two.
 pub type Status = searching | learning | grading | manual | lost(Exit) | faulty(Fault)
 
+// Which way the blade should go, for the operator.
+pub type Guide = raise | lower | on_grade | unknown
+
 // What the driver made of a flash. This is for diagnosis, and none of them has to be handled.
 pub type Verdict =
   // It didn't have the shape of a laser beam.
@@ -585,6 +588,31 @@ pub fn Driver.status(self) -> Status {
     :locked(_) if @mode is :manual => :manual
     :locked(_) if @thresholds() is not none => :grading
     :locked(_) => :learning
+  }
+}
+
+// Which way the blade should go, in either mode. A beam that's high on the mast means a low blade.
+pub fn Driver.guide(self) -> Guide {
+  spec deadband = @config.steering.deadband_um
+  claim if @beam_height() is some(height) {
+    (result is :raise) == (height > @grade + deadband)
+      and (result is :lower) == (height < @grade - deadband)
+      and result is not :unknown
+  } else {
+    (result is :raise) == (@status() is :lost(:over_top))
+      and (result is :lower) == (@status() is :lost(:under_bottom))
+      and result is not :on_grade
+  }
+
+  match @beam {
+    :unseen => :unknown
+    :lost(lock) => match lock.exit {
+      :over_top => :raise
+      :under_bottom => :lower
+      :vanished => :unknown
+    }
+    :locked(lock) if (lock.last.height - @grade).abs() <= @config.steering.deadband_um => :on_grade
+    :locked(lock) => if lock.last.height > @grade { :raise } else { :lower }
   }
 }
 

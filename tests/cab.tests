@@ -1,14 +1,14 @@
 // A scene with an operator in it, and a record of what the driver did at each tick. Times are in
 // milliseconds.
 
-import laserblade { Config, Currents, Driver, Mode, Status }
+import laserblade { Config, Currents, Driver, Guide, Mode, Status }
 import ./rig { tuned }
 import ./scene { Lamp, Scene }
 
 // Our laser, 36 mm above grade.
 pub const high = Lamp { cells: [20], reading: 4_000 }
 
-pub data Tick { currents: Currents, mode: Mode, status: Status }
+pub data Tick { currents: Currents, mode: Mode, status: Status, guide: Guide }
 
 pub data Cab {
   scene: Scene,
@@ -32,7 +32,13 @@ pub fn Cab.run_until(edit self, end: Int) {
 
     _ = @scene.run_until(1_000 * ms + 1)
     currents = @scene.currents else panic("there has been a tick")
-    @ticks.push(Tick { currents, mode: @scene.driver.mode, status: @scene.driver.status() })
+    driver = @scene.driver
+    @ticks.push(Tick {
+      currents,
+      mode: driver.mode,
+      status: driver.status(),
+      guide: driver.guide(),
+    })
   }
 }
 

@@ -54,7 +54,7 @@ test "a blocked beam closes the valves after the set number of rotations" {
   expect job.run(538ms).energized_ms == 0
   job.site.laser.dropout = 1.0
   expect job.run(5s).energized_ms == (537_520 + max_missed * 101_200).ceil_div(1_000) - 538
-  expect job.driver.status() == :lost(:vanished)
+  expect job.driver.status() == :lost(:vanished) and job.driver.guide() == :unknown
 }
 
 test "the driver says which way the beam left, and takes it up when it's back" {
@@ -71,6 +71,7 @@ test "the driver says which way the beam left, and takes it up when it's back" {
   job.site.lift_mm = direction * 400.0
   _ = job.run(400ms)
   expect job.run(2s).energized_ms == 0 and job.driver.status() == :lost(exit)
+  expect job.driver.guide() == if exit is :over_top { :raise } else { :lower }
 
   job.site.lift_mm = direction * 100.0
   _ = job.run(3s)

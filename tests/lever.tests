@@ -18,6 +18,7 @@ test "a push takes over from auto, and its current goes by how far the lever is 
   job.expect_current(6_000, 20_000, 0)
   job.expect_all(0, 2_000, tick => tick.mode == :auto)
   job.expect_all(2_000, 20_000, tick => (tick.mode, tick.status) == (:manual, :manual))
+  job.expect_all(2_000, 20_000, tick => tick.guide == :on_grade)
 }
 
 test "the lever waits to reverse what auto was doing, and auto is refused until it's let go" {
@@ -58,6 +59,7 @@ test "after the start, a lapse or a refusal, a push opens nothing until the leve
   job.expect_current(6_000, 7_000, 1_460)
   job.expect_current(7_000, 20_000, 0)
   job.expect_all(0, 20_000, tick => (tick.mode, tick.status) == (:manual, :searching))
+  job.expect_all(0, 20_000, tick => tick.guide == :unknown)
 }
 
 test "a push lapses for good when the clock goes back" {
@@ -121,6 +123,6 @@ test "the lever lifts the blade out of the beam, and nothing moves when that's b
   job.expect_current(0, 2_000, 0)
   job.expect_current(2_000, 4_000, 1_040)
   job.expect_current(4_000, 20_000, 0)
-  job.expect_all(2_902, 8_001, tick => tick.status == :lost(:under_bottom))
-  job.expect_all(9_000, 20_000, tick => tick.status == :manual)
+  job.expect_all(2_902, 8_001, tick => tick.status == :lost(:under_bottom) and tick.guide == :lower)
+  job.expect_all(9_000, 20_000, tick => tick.status == :manual and tick.guide == :raise)
 }

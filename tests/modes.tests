@@ -1,6 +1,6 @@
 // Switching between auto and manual.
 
-import laserblade { Config, Mode, Status }
+import laserblade { Config, Guide, Mode, Status }
 import ./cab { Cab, high }
 import ./rig { tuned }
 import ./scene { Lamp }
@@ -63,4 +63,17 @@ test "searching again and learning again leave the mode alone" {
   job.run_until(2_000)
   job.expect_all(1_000, 2_000, tick => tick.mode == mode)
   expect job.scene.driver.status() == status
+}
+
+test "in either mode, the guide points to grade from outside the deadband" {
+  (grade, guide) = each(
+    (34_499, Guide.raise),
+    (34_500, Guide.on_grade),
+    (37_500, Guide.on_grade),
+    (37_501, Guide.lower),
+  )
+  var job = Cab([high], Config { ..tuned, start_mode: each(Mode.all) })
+  job.scene.driver.set_grade(grade)
+  job.run_until(20_000)
+  job.expect_all(1_000, 20_000, tick => tick.guide == guide)
 }
