@@ -5,7 +5,7 @@ None.
 
 ## Rules that must always hold
 1. A flash outside the expected timing window never moves the blade. At most, it gets a strike in the
-   window passed over as a rival's.
+   window passed over as a rival's, or keeps one from the search after a loss.
 2. Whatever the mode and lever do, raise and lower are never energized together, or without the pause
    between.
 3. After the set number of missed rotations the driver says which way the beam was last seen leaving,
@@ -52,6 +52,9 @@ README.md gives the limits of rules 4 and 7 to 13.
 - A neighbor may have any brightness, and any period from twice `window_us` to a second. It ends once it
   has been unseen for a second and two of its own periods, or at `search_again`. It outlasts a loss, but
   no new one is found until the next lock.
+- As a stranger, a neighbor is kept from the search if a whole number of its turns is within the laser's
+  tolerance, or 2% of our period. No other could pass for ours. One that has never struck at every turn for a
+  whole rotation may only be a row of other lights, so it's known by its height as well as its timing.
 - A neighbor is due within a quarter of `window_us`, and more if it's unsteady or has been hidden. Its
   height is within 15 mm of its last, either on the mast or as a distance from ours.
 - A neighbor that's passed over right on our beat doesn't start a rival's trail, since the strike may have

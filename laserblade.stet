@@ -281,8 +281,7 @@ fn Driver.is_stranger(edit self, ours: Former?, strike: mast.Strike) -> Bool {
   former = ours else return is_followed
   is_neighbor = @neighbors.owns_in_block(@config.laser, former, strike)
 
-  // The watch doesn't find a neighbor that's on our beat all through it, and a rival's trail only
-  // has one of a faster neighbor's strikes in each rotation.
+  // A neighbor is still followed at its own speed, so one that slips its trail gets another.
   if is_neighbor and not is_followed {
     @strangers.add(Trail(strike, former.period).as_stranger(former, strike.at))
   }
@@ -447,6 +446,7 @@ fn Driver.follow_beam(edit self, now: Time) -> tracking.Progress {
     origin = lock.last.at - max(@ticked_at - now, 0)
     @strangers.watch(Beat { origin, period: lock.period }, now)
     @peaks.age(now)
+    @neighbors.hand_over(edit @strangers, @config.laser, lock.former(@peaks), now)
     lock.rivals.hand_over(edit @strangers, lock.former(@peaks), now)
     @beam = :lost(lock)
     @learner.interrupt()

@@ -2,7 +2,8 @@
 //
 // A light that has struck three times running outside our windows, evenly spaced, is a neighbor. It
 // may have any speed. All that this module ever says is that a strike is a neighbor's, so that it
-// can be passed over. Nothing here reaches the height, the window or the exit.
+// can be passed over. Nothing here reaches the height, the window or the exit. When our laser is
+// lost, every neighbor becomes a stranger (strangers.stet).
 
 must not panic
 
@@ -10,8 +11,9 @@ import ./forecast { Forecast, Level, apart_um }
 import ./laser { Laser, Period }
 import ./mast { Strike }
 import ./search { Former }
-import ./trail { gap_us, is_past_gap }
-import ./units { Height, Micros, Time }
+import ./strangers { Strangers }
+import ./trail { Trail, gap_us, is_past_gap }
+import ./units { Brightness, Height, Micros, Time }
 
 // There's room for this many neighbors, including any that were only three strikes in line by
 // chance.
@@ -28,7 +30,7 @@ type Index = Int where 0 <= it < capacity
 type Weight = Int where 1 <= it <= memory
 
 // `offset` is how far above our laser it struck.
-data Sighting { at: Time, height: Height, offset: Offset }
+data Sighting { at: Time, height: Height, offset: Offset, brightness: Brightness, is_clipped: Bool }
 
 data Neighbor {
   last: Sighting,
@@ -37,8 +39,8 @@ data Neighbor {
   weight: Weight = 1,
   // Twice its largest error in timing, lately.
   jitter_us: Micros = 0,
-  // When it last struck in one of our windows, and so was a rival.
-  passed_over_at: Time? = none,
+  // How long it has gone without missing a turn. That's kept for good once it's a whole rotation.
+  run_us: Micros = 0,
 }
 
 // How well a light matches a strike, with the best lowest. One that's level with it comes first,
@@ -54,7 +56,7 @@ pub type Neighbors {
 } where count <= capacity and seen_count <= 2 * history
 
 pub fn Neighbors.new() -> Neighbors {
-  blank = Sighting { at: 0, height: 0, offset: 0 }
+  blank = Sighting(Strike { at: 0, height: 0, brightness: 0 }, 0)
   Neighbors {
     neighbors: [Neighbor { last: blank, period: 1_000 }; capacity],
     seen: [blank; 2 * history],
@@ -107,13 +109,22 @@ pub fn Neighbors.owns(edit self, laser: Laser, ours: Forecast, strike: Strike) -
   }) else return false
 
   @neighbors[owner] = @neighbors[owner].then(laser, sighting, is_guess: ours.rotations > 1)
-  @neighbors[owner].passed_over_at = strike.at
   true
 }
 
-// Takes a strike while our laser is lost, and returns whether it's that of a neighbor which is a
-// rival, and could pass for ours. The windows go on falling on our beat, so one can still become a
-// rival there. The mast moves unseen, so ours is expected at its usual distance from the neighbor.
+// Makes each neighbor a stranger, when our laser is lost. `ours` is how that last looked.
+pub fn Neighbors.hand_over(self, edit strangers: Strangers, laser: Laser, ours: Former, now: Time) {
+  for neighbor in @neighbors[..@count] {
+    if neighbor.has_ended(now) or not neighbor.has_run_a_rotation(laser) { continue }
+    for turn in 0..neighbor.strikes_in(ours.period) {
+      if neighbor.trail(laser, ours, turn) is some(trail) { strangers.add(trail) }
+    }
+  }
+}
+
+// Takes a strike while our laser is lost, and returns whether it's that of a neighbor which could
+// pass for ours. The mast moves unseen, so ours is expected at its usual distance from the
+// neighbor.
 pub fn Neighbors.owns_in_block(edit self, laser: Laser, ours: Former, strike: Strike) -> Bool {
   @drop_ended(strike.at)
   sighting = Sighting(strike, ours.last.height)
@@ -126,11 +137,7 @@ pub fn Neighbors.owns_in_block(edit self, laser: Laser, ours: Former, strike: St
 
   edit neighbor = @neighbors[owner]
   neighbor = neighbor.then(laser, sighting, is_guess: true)
-  if neighbor.last.offset.abs() < apart_um { return false }
-  if ours.beat_error(strike.at) <= laser.window_us { neighbor.passed_over_at = strike.at }
-  neighbor.passed_over_at is some(at)
-    and not is_past_gap(at, ours.period, ours.last.at)
-    and neighbor.is_in_step_with(ours.period)
+  neighbor.last.offset.abs() >= apart_um and neighbor.is_in_step_with(ours.period)
 }
 
 fn Neighbors.best(self, sighting: Sighting, may_own: fn(Neighbor) -> Bool) -> Index? {
@@ -161,7 +168,7 @@ fn Neighbors.third_in_line(self, laser: Laser, third: Sighting, to_beat: Rank?) 
       if not first.can_reach(laser, second) or not second.can_reach(laser, third) { continue }
       rank = (not first.is_level(second) or not second.is_level(third), step)
       if rank < best_rank {
-        (best, best_rank) = (Neighbor { last: second, period }, rank)
+        (best, best_rank) = (Neighbor { last: second, period, run_us: period }, rank)
       }
     }
   }
@@ -239,21 +246,60 @@ fn Neighbor.is_in_step_with(self, ours: Period) -> Bool {
   50 * min(phase, @period - phase) <= ours and 2 * ours > @period
 }
 
+// Until it has, it may only be a row of other lights that are evenly spaced for part of each one.
+fn Neighbor.has_run_a_rotation(self, laser: Laser) -> Bool { @run_us >= laser.longest_period() }
+
+// The nearest whole number of its strikes in one of our rotations.
+fn Neighbor.strikes_in(self, ours: Period) -> Int { (ours + @period / 2) / @period }
+
+// A trail has one strike in each rotation, so a faster light needs several. This is the one through
+// its strike of so many turns ago. A light that the search could never take for a laser needs none,
+// and a trail that it didn't keep to would only catch ours.
+fn Neighbor.trail(self, laser: Laser, ours: Former, turns_ago: Int) -> Trail? {
+  proved require 0 <= turns_ago < @strikes_in(ours.period)
+
+  strikes = @strikes_in(ours.period)
+  period = try Period.of(strikes * @period)
+  is_in_tolerance = laser.shortest_period() <= period <= laser.longest_period()
+  if not is_in_tolerance and not @is_in_step_with(ours.period) { return none }
+
+  Sighting { height, brightness, is_clipped, .. } = @last
+  strike = Strike {
+    at: try Time.of(@last.at - turns_ago * @period),
+    height,
+    brightness,
+    is_clipped,
+  }
+
+  Trail.of_neighbor(strike, period, max(@weight / strikes, 1), ours)
+}
+
 // A guess at our laser's height says nothing new of the neighbor's distance from it.
 fn Neighbor.then(self, laser: Laser, sighting: Sighting, is_guess: Bool) -> Neighbor {
   lateness = @lateness(sighting.at)
-  turns = @weight + max((sighting.at - @last.at - lateness) / @period, 1)
+  steps = max((sighting.at - @last.at - lateness) / @period, 1)
+  turns = @weight + steps
+  run_us = if @has_run_a_rotation(laser) {
+    @run_us
+  } else if steps == 1 {
+    min(@run_us + @period, laser.longest_period())
+  } else {
+    0
+  }
+
   Neighbor {
     ..self,
     last: if is_guess { Sighting { ..sighting, offset: @last.offset } } else { sighting },
     period: Period.of(@period + lateness / turns) else @period,
     weight: min(turns, memory),
     jitter_us: max(min(2 * lateness.abs(), laser.window_us / 2), @jitter_us - @jitter_us / 8),
+    run_us,
   }
 }
 
 fn Sighting.new(strike: Strike, our_height: Level) -> Sighting {
-  Sighting { at: strike.at, height: strike.height, offset: strike.height - our_height }
+  Strike { at, height, brightness, is_clipped } = strike
+  Sighting { at, height, offset: height - our_height, brightness, is_clipped }
 }
 
 // The mast carries all lights along together, but ours may not have shown its latest move yet. So a

@@ -2,8 +2,8 @@
 //
 // A reflection or another crew's laser can match ours in period and brightness. What gives it away
 // is that it struck off our beat just after ours had stopped. Each such strike starts a trail,
-// which follows that light by its timing for as long as it keeps coming. A rival (rivals.stet) is
-// known already, and brings its trail with it.
+// which follows that light by its timing for as long as it keeps coming. A rival (rivals.stet) or a
+// neighbor (neighbors.stet) is known already, and brings its trail with it.
 //
 // Lights cross, and one may be hidden as they do. So a strike only replaces a trail that it fits
 // exactly. Any other on its timing starts a second trail, and both count as strangers. If the first
@@ -45,6 +45,7 @@ pub fn Strangers.new() -> Strangers {
 
 // Call this when our laser is lost. Strangers from an earlier loss stay, until their gap runs out.
 pub fn Strangers.watch(edit self, beat: Beat, now: Time) {
+  @drop_ended(beat.period, now)
   @beat = beat
   @watch_ends = now + watched_rotations * beat.period
 }

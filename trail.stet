@@ -42,7 +42,7 @@ pub type Trail {
   // The trail began with a strike on that light's timing, which didn't fit it. Either that light
   // has changed, or this is another, perhaps ours.
   pub readonly offshoot_of: Time? = none,
-  // If the light was a rival when our laser was lost, this is how ours looked then.
+  // If the light was a rival or a neighbor when our laser was lost, this is how ours looked then.
   pub readonly rival_of: Former? = none,
   // How long before that loss it last struck. It may have struck unseen outside our windows in that
   // time, so that's no part of a gap.
@@ -61,6 +61,12 @@ pub fn Trail.as_stranger(self, ours: Former, lost_at: Time) -> Trail {
   // After any longer, the trail had ended before the loss.
   unwatched_us = Gap.of(lost_at - @last.at) else 0
   Trail { ..self, is_confirmed, rival_of: ours, unwatched_us }
+}
+
+// A neighbor's trail, as a stranger's. It's like a rival's, but its light was watched right up to
+// the loss, so a gap counts from its last strike.
+pub fn Trail.of_neighbor(last: Strike, period: Period, weight: Weight, ours: Former) -> Trail {
+  Trail { last, period, weight, is_confirmed: true, light: last.at }.as_stranger(ours, last.at)
 }
 
 // The strikes that are seen on each side of a gap can each be a rotation away from it.

@@ -1,6 +1,6 @@
 // What the driver does when a light that's been in plain sight enters its window during a block.
 
-import laserblade { Config, Driver, Laser }
+import laserblade { Config, Driver, Laser, Status }
 import random
 import laserblade/site { Light }
 import ./drawn { Check, expect_of_scenes }
@@ -62,6 +62,66 @@ test "none of a faster neighbor's strikes is taken up, if the truck hides it onc
   hidden = [(5_050_000, 5_050_000 + each(500_000, 900_000))]
   var scene = Scene([ours_hidden(5_000_000, 10_000_000), Lamp { ..beacon, hidden }])
   scene.expect_sits_out(5_202_000, 10_000_000, 11_000_000)
+}
+
+// This is 68 mm above ours and never near our beat, and the truck hides it all through the watch
+// for strangers.
+const hidden_at_loss = Lamp {
+  ..beacon,
+  period: 100_200,
+  start: 2_030_000,
+  hidden: [(5_000_000, 5_700_001)],
+}
+
+test "a neighbor is a stranger from the loss, even if it's hidden then" {
+  period = each(100_200, 100_000, 99_900, 50_020, 33_330, 25_005)
+  var scene = Scene([ours_hidden(5_000_000, 10_000_000), Lamp { ..hidden_at_loss, period }])
+  scene.expect_sits_out(5_202_000, 10_000_000, 11_000_000)
+}
+
+test "that's so whatever its height and brightness are, before and after" {
+  looks = [(24, 4_000), (5, 4_000), (16, 4_000), (31, 600), (24, 600), (24, 12_000)]
+  (cell, reading) = looks[each(0..looks.size)]
+  other = Lamp { ..hidden_at_loss, period: each(100_200, 50_020) }
+  before = Lamp { ..other, end: 5_000_000, cells: [cell], reading: u16(reading) }
+  after = Lamp { ..other, hidden: [(0, 5_700_001)], cells: [each(16, 24)] }
+  var scene = Scene([ours_hidden(5_000_000, 10_000_000), before, after])
+  scene.expect_sits_out(5_202_000, 10_000_000, 11_000_000)
+}
+
+test "its gap counts from its last strike, and not from the loss" {
+  (back, status) = each((5_600_000, Status.lost(:vanished)), (5_900_000, Status.grading))
+  other = Lamp { ..hidden_at_loss, hidden: [(4_600_001, back)] }
+  var scene = Scene([Lamp { end: 5_000_000 }, other])
+  expect scene.run_until(10_000_000).last() == status
+}
+
+test "ours can't be told from a hidden neighbor whose timing it takes over, unless that's our beat" {
+  (start, back, status) =
+    each((2_030_000, 5_631_000, Status.lost(:vanished)), (2_001_700, 5_600_000, Status.grading))
+  gone = Lamp { ..beacon, period: 100_000, start, end: 5_000_000 }
+  var scene = Scene([Lamp { end: 5_000_000 }, gone, Lamp { start: back, end }])
+  expect scene.run_until(10_000_000).last() == status
+}
+
+test "the search doesn't see a neighbor that's 3% off our speed either" {
+  other = Lamp { ..hidden_at_loss, period: 103_000, start: 2_050_000 }
+  var scene = Scene([Lamp { end: 5_000_000 }, other])
+  _ = scene.run_until(5_202_000)
+  scene.verdicts.clear()
+  expect scene.run_until(10_000_000) == [:lost(:vanished)]
+  expect scene.verdicts.all(verdict => verdict == :noted)
+}
+
+test "a crowd of neighbors doesn't hold ours up, in the first block or the next" {
+  crowd = List.filled_by(20, i => {
+    Lamp { ..beacon, period: 25_000, start: 2_006_000 + 700 * i, cells: [i * 11 % 32] }
+  })
+
+  ours = Lamp { end, hidden: [(5_000_000, 6_000_000), (10_000_000, 11_000_000)] }
+  var scene = Scene([ours] + crowd)
+  scene.expect_ours_by(7_000_000)
+  scene.expect_ours_by(12_000_000)
 }
 
 // Whether the driver follows another light, if ours is gone from 6.3 s.
@@ -206,31 +266,12 @@ fn draw_block_among_neighbors(edit rng: random.Rng) -> List<Check> {
   var scene = Scene([ours] + lamps, jitter_seed: rng.below(1 << 30))
   scene.driver = Driver(Config { ..tuned, laser: Laser { rpm } })
   _ = scene.run_until(ours.end)
-  is_promised = not lamps.any(lamp => is_unseen_at_loss(lamp, ours) or may_slip(lamp, lamps, ours))
-  [Check { is_kept: scene.strayed_at is none, is_promised }]
-}
-
-// README.md's limit is a light that's neither a rival at the loss, nor in sight for a whole
-// rotation of the three after it.
-fn is_unseen_at_loss(lamp: Lamp, ours: Lamp) -> Bool {
-  lost = blocked_at + 2 * ours.period + 2_000
-  seen = lamp.times().filter(at => lost < at < lost + 3 * ours.period - 100)
-  strikes = max((ours.period + lamp.period / 2) / lamp.period, 1)
-  not lamp.nears(ours, 1_400, blocked_at - 500_000, lost)
-    and not seen.any(at => seen.count(other => 0 <= other - at < strikes * lamp.period) == strikes)
-}
-
-// Another is a stranger that slips its trail. Here that takes a faster one, hidden among others
-// before its trails have a period.
-fn may_slip(lamp: Lamp, lamps: [Lamp], ours: Lamp) -> Bool {
-  lamps.size > 1
-    and 3 * lamp.period < 2 * ours.period
-    and lamp.hidden.any(((from, _)) => 2 * ours.period < from - blocked_at < 5 * ours.period)
+  [Check { is_kept: scene.strayed_at is none }]
 }
 
 test "no neighbor moves the blade, whatever its speed and however long ours is hidden" {
   set_time_limit(120s)
-  expect_of_scenes(clear_percent: 60, broken_permille: 10, draw: draw_block_among_neighbors)
+  expect_of_scenes(clear_percent: 90, broken_permille: 0, draw: draw_block_among_neighbors)
 }
 
 test "nor does one while the machine pitches, if a block begins just as it nears our window" {

@@ -24,6 +24,7 @@ data Pair {
   start: Int = 0,
   last_strike: Int = 0,
   stray_times: List<Int> = [],
+  strikes_while_lost: List<Int> = [],
 }
 
 // A strike was taken for a neighbor's, so the two drivers have rightly parted.
@@ -38,8 +39,16 @@ fn Pair.may_have_neighbor(self) -> Bool {
       and times.any(third => (first + third - 2 * second).abs() <= 375)
       and (off_beat(second - first) > 0
         or times.any(at => 0 < off_beat(at - first) <= 2_000)
-        or off_beat(@start - first) <= 1_000)
+        or off_beat(@start - first) <= 1_000
+        or @may_have_joined(first))
   }))
+}
+
+// A neighbor is a stranger after a loss, and its trail goes on through any strike on its timing.
+// That's within a window, and up to 2.1 ms more by the end of a gap.
+fn Pair.may_have_joined(self, stray: Int) -> Bool {
+  @pestered.status() is :lost(_)
+    and @strikes_while_lost.any(at => at > stray and off_beat(at - stray) <= 3_600)
 }
 
 fn beam_on(cell: Cell) -> [u16; 32] {
@@ -51,6 +60,7 @@ fn beam_on(cell: Cell) -> [u16; 32] {
 // Returns whether the raise valve was open throughout.
 fn Pair.turn(edit self, rotation: Rotation) -> Bool {
   if rotation.strike is some(cell) {
+    if @pestered.status() is :lost(_) { @strikes_while_lost.push(@start) }
     verdict = @pestered.flash(@start, beam_on(cell))
     if verdict != @quiet.flash(@start, beam_on(cell)) {
       expect verdict == if @pestered.status() is :lost(_) { :noted } else { :unlike_laser }
