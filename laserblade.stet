@@ -171,6 +171,10 @@ pub fn Driver.flash(edit self, at: Time, cells: [u16]) -> Verdict fails Misuse {
   claim terminates
   claim fails == (cells.size != @config.mast.cell_count)
 
+  // No light changes the mode or the lever, and only a lock ends the wait.
+  claim @mode == old @mode and @lever == old @lever
+  claim @wait == old @wait or (succeeds and result is :locked)
+
   // A flash outside the window changes nothing but what's known of the neighbors.
   claim if (old self).window() is some(expected) and (at < expected.opens or at > expected.closes) {
     identical(self, Driver { ..old self, neighbors: @neighbors })
@@ -304,6 +308,38 @@ pub fn Driver.tick(edit self, now: Time) -> Currents {
         <= @config.laser.max_missed * @config.laser.longest_period() + @config.laser.window_us
   }
 
+  // In manual, a valve gets what the lever asks for, unless it has to wait to reverse. No light
+  // makes any difference.
+  claim if @mode is :manual {
+    every valve: Valve {
+      if @lever.due_ma(@config.valves, @thresholds(), valve) is some(due) {
+        (result.of_valve(valve) - due).abs() <= @config.valves.tremor_ma
+          or (result.are_off() and not (old @coils).is_ready(@config.valves, now, valve))
+      } else {
+        result.of_valve(valve) == 0
+      }
+    }
+  }
+
+  // A tick only leaves auto by completing the wait, which is its steps forward without a lock.
+  claim if old @mode is :auto and @beam is not :locked(_) and @config.max_wait_s is some(limit_s) {
+    waited_us = if old @wait.waited_us is some(so_far) {
+      so_far + max(now - old @ticked_at, 0)
+    } else {
+      0
+    }
+
+    if waited_us >= 1_000_000 * limit_s {
+      @mode is :manual
+    } else {
+      @mode is :auto and @wait.waited_us == waited_us
+    }
+  } else {
+    @mode == old @mode
+  }
+
+  claim @ticked_at == now
+
   // While grading, a high beam raises the blade and a low one lowers it, and never the reverse.
   claim if @beam is :locked(held) and @status() is :grading {
     every valve: Valve {
@@ -412,6 +448,11 @@ pub fn Driver.tick(edit self, now: Time) -> Currents {
   // It also makes a stranger of every rival.
   claim if old @beam is :locked(_) and @beam is :lost(final) {
     final.rivals.are_all_in(@strangers, final.former(@peaks), now)
+  }
+
+  // And of every neighbor, unless the clock has gone back.
+  claim if old @beam is :locked(_) and @beam is :lost(final) and now >= old @ticked_at {
+    (old @neighbors).are_all_in(@strangers, @config.laser, final.former(@peaks), now)
   }
 
   claim if old @beam is :unseen { @status() == :searching }
@@ -651,6 +692,16 @@ internal spec fn Driver.latest_output(self) -> (Valve, Time?) { (@coils.latest, 
 // For proofs: the lever's latest report was a push, which hasn't lapsed.
 internal fn Driver.is_lever_pushed(self) -> Bool { @lever.is_pushed() }
 
+// For proofs: the push that's in force, as its time and position, and whether it may open a valve.
+internal spec fn Driver.lever_is(self, push: (Time, Int)?, is_trusted: Bool) -> Bool {
+  @lever.is_trusted == is_trusted
+    and if @lever.push is some(held) {
+      push is some((at, position)) and (at, position) == (held.at, held.position)
+    } else {
+      push is none
+    }
+}
+
 // For claims: the driver has a lock, and no strike to use when its window closes.
 internal spec fn Driver.has_no_candidate(self) -> Bool {
   @beam is :locked(lock) and lock.candidate is none
@@ -676,9 +727,13 @@ internal spec fn Driver.is_lone_neighbor(self, at: Time, cells: [u16]) -> Bool {
     and @neighbors.is_due(@config.laser, lock.forecast(@config.laser), strike)
 }
 
-// For proofs: the two differ only in what they know of the neighbors.
+// For proofs: the two differ only in what they know of the neighbors and the strangers.
 internal spec fn Driver.is_like(self, other: Driver) -> Bool {
-  identical(self, Driver { ..other, neighbors: @neighbors })
+  identical(self, Driver { ..other, neighbors: @neighbors, strangers: @strangers })
+}
+
+internal spec fn Driver.has_strangers_of(self, other: Driver) -> Bool {
+  identical(@strangers, other.strangers)
 }
 
 // For proofs: the two have locks, and differ only in what those have been offered.

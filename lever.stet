@@ -2,7 +2,7 @@
 
 must not panic
 
-import ./coils { Demand, Valves }
+import ./coils { Demand, Valve, Valves }
 import ./steering { Thresholds }
 import ./units { Time }
 
@@ -44,12 +44,34 @@ pub fn Lever.age(edit self, now: Time) {
   if @push is some(push) and not (0 <= now - push.at <= lapse_us) { @distrust() }
 }
 
+// For claims: the current that a valve is due, if the lever is trusted and is pushed that way.
+pub spec fn Lever.due_ma(self, valves: Valves, thresholds: Thresholds?, valve: Valve) -> Int? {
+  push = try @push
+  (size, threshold) = match valve {
+    :raise => (push.position, thresholds?.raise_ma else 0)
+    :lower => (-push.position, thresholds?.lower_ma else 0)
+  }
+
+  if not @is_trusted or size <= 50 { return none }
+  threshold + (size - 50) * (valves.max_ma - valves.tremor_ma - threshold) / 950
+}
+
 pub fn Lever.demand(self, valves: Valves, thresholds: Thresholds?) -> Demand? {
   // A threshold leaves room for the tremor.
   proved require valves.tremor_ma < valves.max_ma
   proved require if thresholds is some(known) {
     max(known.raise_ma, known.lower_ma) + valves.tremor_ma < valves.max_ma
   }
+
+  claim every valve: Valve {
+    if @due_ma(valves, thresholds, valve) is some(due) {
+      result is some(demand) and (demand.valve, demand.current_ma) == (valve, due)
+    } else {
+      result?.valve != valve
+    }
+  }
+
+  claim if result is some(demand) { demand.current_ma + valves.tremor_ma <= valves.max_ma }
 
   push = try @push
   if not @is_trusted { return none }

@@ -78,6 +78,24 @@ pub spec fn Neighbors.is_due(self, laser: Laser, ours: Forecast, strike: Strike)
   }
 }
 
+// For claims: the strangers have every trail of each neighbor that's still coming, and has struck
+// at every turn for a whole rotation.
+pub spec fn Neighbors.are_all_in(
+  self,
+  strangers: Strangers,
+  laser: Laser,
+  ours: Former,
+  now: Time,
+) -> Bool {
+  every i in 0..@count { @neighbors[i].is_in(strangers, laser, ours, now) }
+}
+
+spec fn Neighbor.is_in(self, strangers: Strangers, laser: Laser, ours: Former, now: Time) -> Bool {
+  @has_ended(now) or not @has_run_a_rotation(laser) or every turn in 0..@strikes_in(ours.period) {
+    if @trail(laser, ours, turn) is some(trail) { strangers.knows(trail) }
+  }
+}
+
 // Takes a strike outside the window. Our laser would be at `our_height` then, which is only a guess
 // if it has missed a rotation.
 pub fn Neighbors.watch(edit self, laser: Laser, strike: Strike, our_height: Level, is_guess: Bool) {
@@ -114,6 +132,9 @@ pub fn Neighbors.owns(edit self, laser: Laser, ours: Forecast, strike: Strike) -
 
 // Makes each neighbor a stranger, when our laser is lost. `ours` is how that last looked.
 pub fn Neighbors.hand_over(self, edit strangers: Strangers, laser: Laser, ours: Former, now: Time) {
+  claim strangers.beat == old strangers.beat and strangers.watch_ends == old strangers.watch_ends
+  claim @are_all_in(strangers, laser, ours, now)
+
   for neighbor in @neighbors[..@count] {
     if neighbor.has_ended(now) or not neighbor.has_run_a_rotation(laser) { continue }
     for turn in 0..neighbor.strikes_in(ours.period) {
@@ -257,6 +278,20 @@ fn Neighbor.strikes_in(self, ours: Period) -> Int { (ours + @period / 2) / @peri
 // and a trail that it didn't keep to would only catch ours.
 fn Neighbor.trail(self, laser: Laser, ours: Former, turns_ago: Int) -> Trail? {
   proved require 0 <= turns_ago < @strikes_in(ours.period)
+
+  // A light at the laser's speed has a trail that's due whenever it is, if it's as bright as ours.
+  claim if laser.shortest_period() <= @period <= laser.longest_period()
+      and turns_ago == 0
+      and @strikes_in(ours.period) == 1 {
+    result is some(trail)
+      and trail.is_confirmed == ours.is_as_bright(trail.last)
+      and trail.last.brightness == @last.brightness
+      and every at: Time {
+        if 0 <= at - @last.at < 1_000_000 and @lateness(at).abs() <= laser.window_us {
+          trail.is_due(laser, at)
+        }
+      }
+  }
 
   strikes = @strikes_in(ours.period)
   period = try Period.of(strikes * @period)

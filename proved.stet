@@ -50,6 +50,58 @@ pub fn valves_need_a_timely_strike(config: Config, calls: [Call]) -> Bool {
   true
 }
 
+// Whatever is called, a valve is only open in manual if the lever's latest report pushed it that
+// way in the last 100 ms, and the lever has been centered since the start and any refusal or lapse.
+// Auto is refused just while there's a push. And only asking for auto ever ends manual.
+pub fn manual_obeys_the_lever(config: Config, calls: [Call]) -> Bool {
+  claim result
+
+  var driver = Driver(config) catch _ { return true }
+  var push: (Time, Int)? = none, was_centered = false
+  for call in calls {
+    invariant driver.lever_is(push, was_centered)
+
+    was_manual = driver.mode is :manual
+    match call {
+      :set_lever(at, position) => {
+        if not (-1_000 <= position <= 1_000) {
+          (push, was_centered) = (none, false)
+        } else if -50 <= position <= 50 {
+          (push, was_centered) = (none, true)
+        } else {
+          push = (at, position)
+        }
+
+        driver.set_lever(at, position) catch _ {}
+      }
+      :tick(now) => {
+        if push is some((at, _)) and (now < at or now > at + 100_000) {
+          (push, was_centered) = (none, false)
+        }
+
+        currents = driver.tick(now)
+        position = if was_centered and push is some((_, held)) { held } else { 0 }
+        is_unasked =
+          (currents.raise_ma > 0 and position <= 50) or (currents.lower_ma > 0 and position >= -50)
+        if driver.mode is :manual and is_unasked { return false }
+      }
+      :set_mode(mode) => {
+        driver.set_mode(mode) catch _ {}
+        if driver.mode != if push is none { mode } else { :manual } { return false }
+        continue
+      }
+      :flash(at, cells) => _ = driver.flash(at, cells) catch _ { :noted }
+      :set_grade(height) => driver.set_grade(height) catch _ {}
+      :search_again => driver.search_again()
+      :learn_again => driver.learn_again()
+    }
+
+    if (was_manual or push is not none) and driver.mode is :auto { return false }
+  }
+
+  true
+}
+
 // Between one coil's current and the other's, there's always a tick with both off, and then at
 // least the changeover time. So they don't overlap even if the caller writes one output before the
 // other.
@@ -163,11 +215,16 @@ pub fn refused_flashes_move_nothing(
 }
 
 // Flashes outside the window make no difference to a tick, and the drivers that did and didn't see
-// them still differ only in their neighbors. So that holds for every later tick too.
+// them still differ only in their neighbors, and after a loss in the strangers that those became.
+// So that holds for every later tick too.
 pub fn neighbors_never_steer(edit lit: Driver, edit dark: Driver, now: Time) -> Bool {
   proved require lit.is_like(dark)
 
   claim result and lit.is_like(dark)
+  claim if (old lit).has_strangers_of(old dark)
+      and (lit.window() is not none or (old lit).window() is none) {
+    lit.has_strangers_of(dark)
+  }
 
   lit.tick(now) == dark.tick(now)
 }

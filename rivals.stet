@@ -226,6 +226,9 @@ pub fn Rivals.has_punctual_strike(self, ours: Forecast) -> Bool {
 pub fn Rivals.hand_over(self, edit strangers: Strangers, ours: Former, now: Time) {
   claim strangers.beat == old strangers.beat and strangers.watch_ends == old strangers.watch_ends
   claim @are_all_in(strangers, ours, now)
+  claim every trail: Trail {
+    if (old strangers).knows(trail) { strangers.knows(trail) }
+  }
 
   if @untracked_at is not none { strangers.add_untracked(now) }
   for rival in @rivals[..@count] {
