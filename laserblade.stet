@@ -482,20 +482,26 @@ pub fn Driver.tick(edit self, now: Time) -> Currents {
 fn Driver.follow_beam(edit self, now: Time) -> tracking.Progress {
   :locked(lock) = edit @beam else return :no_news
   progress = lock.advance(@config.laser, @config.mast, now)
+  if progress is :struck { @peaks.record(lock.last_sure()) }
   if progress is :lost {
-    // If it's the clock that has gone back, the beat goes back with it.
-    origin = lock.last.at - max(@ticked_at - now, 0)
-    @strangers.watch(Beat { origin, period: lock.period }, now)
-    @peaks.age(now)
-    @neighbors.hand_over(edit @strangers, @config.laser, lock.former(@peaks), now)
-    lock.rivals.hand_over(edit @strangers, lock.former(@peaks), now)
     @beam = :lost(lock)
-    @learner.interrupt()
-    return :lost
+    @begin_block(now)
   }
 
-  if progress is :struck { @peaks.record(lock.last_sure()) }
   progress
+}
+
+// Runs at the tick that loses the beam. It's kept apart so that the other ticks stay fast.
+fn Driver.begin_block(edit self, now: Time) {
+  :lost(lock) = @beam else return
+
+  // If it's the clock that has gone back, the beat goes back with it.
+  origin = lock.last.at - max(@ticked_at - now, 0)
+  @strangers.watch(Beat { origin, period: lock.period }, now)
+  @peaks.age(now)
+  @neighbors.hand_over(edit @strangers, @config.laser, lock.former(@peaks), now)
+  lock.rivals.hand_over(edit @strangers, lock.former(@peaks), now)
+  @learner.interrupt()
 }
 
 fn Driver.auto_demand(edit self, progress: tracking.Progress, now: Time) -> Demand? {
