@@ -1,7 +1,10 @@
 # Notes
 
 ## Open questions
-None.
+- **Should the guide go on saying lower, once a falling blade may have passed through the beam?** The ticket
+  has it go by how the beam left, and a lock takes five strikes or more. So a blade that's lowered at full
+  lever often crosses the whole mast without one, and the guide still says lower. We kept to the ticket, and
+  README.md says to lower gently.
 
 ## Rules that must always hold
 1. A flash outside the expected timing window never moves the blade. At most, it gets a strike in the

@@ -2,7 +2,8 @@
 A driver that holds a grading blade at the height of a rotating laser. It picks the laser's strikes
 out of reflections and other crews' beacons, places each between the mast's cells, learns how much
 current each valve needs before oil flows, and returns coil currents with an anti-sticking tremor.
-It uses only whole numbers (micrometers, microseconds and milliamps), and has no I/O of its own.
+In manual, the operator's lever works the valves instead. The driver uses only whole numbers
+(micrometers, microseconds and milliamps), and has no I/O of its own.
 
 To watch it grade a simulated lot:
 
@@ -38,15 +39,18 @@ fn main() {
 | `Driver(config)` | Makes a driver, or fails if the settings contradict each other. |
 | `flash(at, cells)` | Reports a flash, with each cell's peak reading from the bottom up, and says what became of it. |
 | `tick(now)` | Returns the currents to apply until the next tick. |
-| `status()` | `:searching`, `:learning`, `:grading`, `:lost(exit)` or `:faulty(fault)`. |
+| `status()` | `:searching`, `:learning`, `:grading`, `:manual`, `:lost(exit)` or `:faulty(fault)`. |
+| `mode`, `set_mode(mode)` | `:auto` or `:manual`. Auto is refused while the lever is pushed. |
+| `set_lever(at, position)` | Reports the lever, from -1,000 to 1,000, where positive raises. A push switches to manual. |
+| `guide()` | Which way the blade should go: `:raise`, `:lower`, `:on_grade` or `:unknown`. |
 | `set_grade(height_um)` | Sets where on the mast the beam is held. It starts in the middle. |
 | `thresholds()` | What was learned. Put it in the next run's Config to grade at once. |
 | `learn_again()` | Measures the valves afresh, as after a fault or once the oil is warm. |
 | `search_again()` | Forgets the laser and all the other lights, after it's been changed or the machine has moved far. |
 | `window()`, `period_us()`, `beam_height()` | The state of the lock, for a display. |
 
-The settings and their defaults are at the top of mast.stet, laser.stet, coils.stet and steering.stet.
-On a real machine:
+The settings and their defaults are at the top of laserblade.stet, mast.stet, laser.stet, coils.stet and
+steering.stet. On a real machine:
 
 - **Tick about every millisecond,** and report each flash before the next tick. Only a tick can close
   the valves, so keep a hardware watchdog on the coils.
@@ -58,6 +62,56 @@ On a real machine:
   simulated blade swings 50 mm each way at 200 rpm, and leaves the beam if its valves are four times as
   fast. The driver learns where each valve opens, but not how fast it is.
 - **Clean the cell that `flash` names** with `:dead_cell(n)`. Cells are numbered from 0 at the bottom.
+
+## Manual mode and the lever
+At the end of a pass, the operator lifts the blade, turns, lowers it and goes back to auto:
+
+```stet
+fn end_pass(edit driver: Driver, edit lot: Site) {
+  // The lever has to have been seen centered before a push opens a valve.
+  step(edit driver, edit lot, lever: 0)
+
+  // Lift, which switches to manual, and then turn with the blade above the beam.
+  for _ in 0..2_000 { step(edit driver, edit lot, lever: 600) }
+  for _ in 0..10_000 { step(edit driver, edit lot, lever: 0) }
+
+  // Lower gently to grade, let go of the lever, and hand back to the laser.
+  while driver.guide() is :lower { step(edit driver, edit lot, lever: -300) }
+  step(edit driver, edit lot, lever: 0)
+  driver.set_mode(:auto)
+}
+
+// One millisecond, with the lever at the given position.
+fn step(edit driver: Driver, edit lot: Site, lever: Int) {
+  driver.set_lever(lot.now, lever)
+  currents = driver.tick(lot.now)
+  for flash in lot.step(currents.raise_ma, currents.lower_ma) {
+    _ = driver.flash(flash.at, flash.cells)
+  }
+}
+```
+
+The driver starts in auto, unless `start_mode` is `:manual`. In manual only the lever opens a valve, even
+with no beam or after a fault, and with the usual tremor and changeover. The driver still follows the laser,
+and `:manual` takes the place of `:learning` and `:grading`. Nothing is learned, and back in auto learning
+goes on after a fresh still second. The driver never goes back to auto unasked.
+
+- **From -50 to 50 the lever is centered.** Beyond that, the current rises evenly from the valve's threshold
+  to `max_ma` less the tremor. Until both thresholds are known, they count as 0.
+- **Report it well within every 100 ms,** on the clock that the ticks use. A push lapses at the first tick
+  that's over 100 ms after its time, or before it. A position out of range fails, and ends any push.
+- **A lever can stick.** After the start, a lapse or a refused position, a push opens nothing until the lever
+  has been reported centered. It still switches to manual, and bars auto.
+- **Set `max_wait_s`,** from 1 to 3,600, so that a beam that's back much later can't move the blade without
+  warning. Auto then switches to manual after that long without a lock, in the first search too. By default
+  it waits for good. A step back of the clock neither adds to the wait nor takes from it.
+- **The guide works in either mode.** With a lock, it goes by the latest strike and `deadband_um`. While
+  the beam is lost, it points the way that the beam left, if that's known.
+- **Lower gently.** The beam has to stay on the mast for five to nine strikes to make a lock, and until
+  then the guide still says `:lower`. The simulated blade is at most 15 mm below grade by then with the
+  lever at -300, and 115 mm at -600. At -1,000 it goes right through the beam two times in three.
+- **A lift is like a block,** with the same limits (see below). A lookalike that has been off the mast for
+  over a second is no longer a stranger, so it may be taken up if the blade comes down to it first.
 
 ## Dead or muddy cells
 A cell is *dead* in a flash if more than half of the cells exceed its reading by more than `noise`. Up to
@@ -121,8 +175,8 @@ may steer. If ours is back in the next, grading goes on from ours within three r
 During a lock, a light that has struck three times running outside our windows, evenly spaced, is a
 *neighbor*, for as long as it keeps coming with gaps of under a second. A strike in the window is a rival's
 if it comes when a neighbor is due, at that neighbor's height, and 15 mm or more from where ours is
-expected. That holds on our beat during a block too. Flashes outside the window do nothing else. The
-limits are:
+expected. When the beam is lost, every neighbor becomes a stranger. Flashes outside the window do nothing
+else. The limits are:
 
 - **Up to 32 neighbors are followed.** Three flashes that fall in line by chance take a place for a second
   or more, until a new neighbor needs it. One that has struck a fourth time keeps its place, and any
@@ -132,9 +186,8 @@ limits are:
   its period has to be over twice `window_us`.
 - **It has to be where it was.** If it enters the window 15 mm or more from there, and the mast has moved
   while ours was hidden, it's like a new light. Two neighbors within 15 mm can be taken for each other.
-- **One that hasn't struck in our windows is only kept out of a block as a stranger is.** So it may be
-  taken up if the truck also hides it in the three rotations after the loss, or if it slips its trail. On
-  the simulated site at 300 rpm, 1 block in 2,000 ends on the beacon's plane.
+- **In a block, it has a stranger's limits.** It may be taken up after a gap of over a second, or if it slips
+  its trail. Ours stays lost if it comes back off its beat, and on the timing of one that's hidden.
 - **A jolt that puts ours at a neighbor's height, just when that's due, can swap them or lose the
   beam.** Ours is still followed if it's nearer our beat than the neighbor's timing by a tenth of a
   millisecond (more if that's unsteady or was hidden), or if a rival has moved with it.
@@ -143,9 +196,9 @@ limits are:
 - **If the clock goes back, the neighbors are forgotten.**
 
 ## When the laser is blocked
-A light that's a rival at the loss, or that strikes off our beat in the three rotations after it, is a
-*stranger*, for as long as it keeps coming with gaps of under a second. It isn't taken up, whatever its
-brightness and height, and the status stays `:lost`.
+A light that's a rival or a neighbor at the loss, or that strikes off our beat in the three rotations after
+it, is a *stranger*, for as long as it keeps coming with gaps of under a second. It isn't taken up, whatever
+its brightness and height, and the status stays `:lost`.
 
 Any other light is taken up unasked, on or off the beat, if its period is within 1% of ours. It also has
 to be from half as bright as ours was at the loss, to twice as bright as ours was at its brightest in the
@@ -153,8 +206,8 @@ half minute before. At 600 rpm, ours is back in use within a second if its strik
 others'. The limits are:
 
 - **A lookalike that first appears later in the block can't be told from our laser,** and is taken up.
-  So is one that isn't a rival and is hidden, or on our beat, for all of those three rotations.
-  This holds at each new block, but not for a neighbor that strikes on our beat.
+  So is one that's neither a rival nor a neighbor, and is hidden, or on our beat, for all of those three
+  rotations. This holds at each new block.
 - **A stray that isn't a rival may steer** if it's inside the window while the driver has a lock and
   our laser misses that rotation. At another height, it takes two in a row.
 - **Ours is only known by how bright it has lately been.** A strike counts for 30 to 60 seconds before a
@@ -186,18 +239,29 @@ calls are in proved.stet.
 
 **The valves**
 - Raise and lower are never energized together. Before a reversal, the ticks keep both off for the
-  changeover time, whatever is called between them.
+  changeover time, whatever is called between them, and across changes of mode.
 - No current is above `max_ma`, tremor included.
 - While grading, the raise valve only opens if the beam is above the deadband, or its course takes it
   there within two rotations. The lower valve is the reverse. A strike's height is among the cells that
   it lit, so a beam on the upper cells is a high one.
-- If the beam is outside the deadband and its course keeps it there, that valve does open, once the
+- In auto, if the beam is outside the deadband and its course keeps it there, that valve does open, once the
   lock has had a strike and any changeover is over. It gets at least its threshold and `ma_per_mm`, less
   the tremor, as far as the coil allows. It never gets more than that and the tremor, for the largest
   error on that course. Both ways, the error is halved for each window that has closed since the strike.
-- Whatever is called, a coil is only energized while the status is `:learning` or `:grading`, and
+- Whatever is called, a coil is only energized in auto while the status is `:learning` or `:grading`, and
   after a flash that was accepted inside a window. That flash is never older than `max_missed` of the
   longest period allowed, plus `window_us`.
+
+**The modes and the lever**
+- Whatever is called, a valve is only open in manual if the lever's latest report pushed it that way within
+  the last 100 ms, no tick has let that lapse, and the lever has been reported centered since the start and
+  any lapse or refusal. Such a push does get its current, to within the tremor, once any changeover is over.
+- A push always switches to manual, and only `set_mode` switches back. That's refused just when it asks for
+  auto during a push. Switching to the present mode changes nothing.
+- In manual, no flash or tick changes what's known of the valves, and no trial or still second is kept.
+- A tick leaves auto just when it completes the wait. That counts the clock's steps forward from the first
+  tick without a lock, and only a lock or a change of mode restarts it.
+- The guide is as given above.
 
 **Dead cells**
 - Daylight is the darkest reading of the cells that aren't left out, and those are just the dead ones,
@@ -207,7 +271,7 @@ calls are in proved.stet.
 
 **Which light is followed**
 - While the driver has a lock, a flash outside the expected window changes nothing but what it knows of
-  the neighbors. That never changes what a tick does.
+  the neighbors. That never changes the currents that a tick returns, or the lock.
 - A strike that a lock uses came in its window, and is about as bright as our laser, or dimmer on an
   end cell. It's within reach of the beam or of one doubted a rotation before, and the beam's course is
   its change in height from that. Those last two leave out the windows after a jump or a close contest,
@@ -233,13 +297,13 @@ Making a lock, following our laser's period and brightness, finding rivals and n
 trails, keeping a neighbor out of a block, and every other choice between lights are only tested.
 
 **Losing the beam**
-- With no new strike, the first tick after the last allowed window closes the valves and reports the
-  beam as lost. The lock is kept until then, unless the clock goes back.
+- With no new strike, the first tick after the last allowed window reports the beam as lost, and in auto
+  closes the valves. The lock is kept until then, unless the clock goes back.
 - The exit is the end that the last strike used was heading for, within three rotations. A later strike
   that was accepted but out of reach decides it instead if it's right on time, and either comes straight
   after another that was doubted, or the beam hadn't been seen leaving. No other strike does.
-- A lost beam stays lost, with the same exit and both valves closed, until a flash makes a new lock or
-  the driver is told to search again.
+- A lost beam stays lost, with the same exit and in auto both valves closed, until a flash makes a new
+  lock or the driver is told to search again.
 - The tick that loses the beam starts a watch of three rotations on our beat, unless the clock has gone
   back. No flash that's off the beat during the watch makes a lock. Nor does one that's due from a
   stranger whose period is confirmed, within a second of its last strike. Confirming it, and keeping
@@ -248,24 +312,29 @@ trails, keeping a neighbor out of a block, and every other choice between lights
   most twice as bright as that or the brightest strike on record. The record has each strike that it was
   given in the half minute before the loss, and none from a minute before. Which strikes it's given, and
   that a light in that range is taken up, are only tested.
-- The tick that loses the beam also gives every rival's trail to the strangers, or else notes that there's a stranger with
-  no trail.
+- The tick that loses the beam also gives every rival's trail to the strangers, or else notes that there's
+  a stranger with no trail. Unless the clock has gone back, it does the same for each neighbor that's
+  within the laser's tolerance, strikes once in a rotation, is still coming and has struck at every turn
+  for a whole rotation. If that's as bright as ours, its period is confirmed. That a faster neighbor's
+  trails fit it is only tested.
 
 **Learning, and starting again**
-- A trial starts when the mast has been still for a second, and heads for grade. Its current rises with
-  each strike that's used, until the beam has moved 8 mm or the valve is reported as passing no oil. The
-  valve is closed during missed rotations, and a loss ends the trial.
+- In auto, a trial starts when the mast has been still for a second, and heads for grade. Its current
+  rises with each strike that's used, until the beam has moved 8 mm or the valve is reported as passing no
+  oil. The valve is closed during missed rotations, and a loss ends the trial.
 - A trial counts just when the mast is still straight after it. A valve is known once two in a row agree,
   and reported as reversed once two in a row go the wrong way. If the excess current doubled between 2
   and 8 mm of travel, the result is exact. That a real valve behaves so is only simulated.
 - The next run accepts any thresholds that were learned. Only `learn_again` changes them once both are
   known, or clears a fault.
-- `search_again` leaves the driver knowing no more of the lights than a new one, and keeps the
-  thresholds and the grade. `learn_again` does the same for the valves, and keeps the lock. After either,
-  a tick closes both valves. `set_grade` changes nothing but the grade.
+- `search_again` leaves the driver knowing no more of the lights than a new one, and keeps the thresholds
+  and the grade. `learn_again` does the same for the valves, and keeps the lock. Both keep the mode and
+  the lever. After either, a tick closes both valves unless the lever is pushed. `set_grade` changes
+  nothing but the grade.
 
 **Any input**
-- `flash` and `tick` never panic, allocate or loop forever, for any readings and any `Time` (0 to 2^60).
+- `flash`, `tick` and `set_lever` never panic, allocate or loop forever, for any readings, any position and
+  any `Time` (0 to 2^60).
 
 ## What's only tested
 That a clean beam is recognized and its height is right (to 0.5 mm, on cells 8 mm apart), that the search

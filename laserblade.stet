@@ -150,7 +150,9 @@ pub type Driver {
   claim if @mode is :manual { @learner.is_idle() }
 
 pub fn Driver.new(config: Config) -> Driver fails Misuse {
-  claim if succeeds { result.mode == config.start_mode }
+  claim if succeeds {
+    result.mode == config.start_mode and result.wait.waited_us is none
+  }
 
   // Wider windows would take in most stray flashes, and the search couldn't tell trains apart.
   if 10 * config.laser.window_us >= config.laser.shortest_period() { fail :window_too_wide }
@@ -171,8 +173,8 @@ pub fn Driver.flash(edit self, at: Time, cells: [u16]) -> Verdict fails Misuse {
   claim terminates
   claim fails == (cells.size != @config.mast.cell_count)
 
-  // No light changes the mode or the lever, and only a lock ends the wait.
-  claim @mode == old @mode and @lever == old @lever
+  // No flash changes the mode, the lever or the learner, and only a lock ends the wait.
+  claim @mode == old @mode and @lever == old @lever and @learner == old @learner
   claim @wait == old @wait or (succeeds and result is :locked)
 
   // A flash outside the window changes nothing but what's known of the neighbors.
@@ -531,7 +533,7 @@ pub fn Driver.set_mode(edit self, mode: Mode) fails Misuse {
   }
 
   claim @learner.knows_as_much_as(old @learner)
-  claim if fails or mode == old @mode { identical(self, old self) }
+  claim if fails or mode == old @mode { identical(self, old self) } else { @wait.waited_us is none }
 
   if mode is :auto and @lever.is_pushed() { fail :lever_pushed }
   @enter(mode)

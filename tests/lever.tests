@@ -2,7 +2,7 @@
 
 import laserblade { Config, Driver }
 import ./cab { Cab, high }
-import ./rig { tuned }
+import ./rig { Rig, tuned }
 import ./scene { Lamp }
 
 test "a push takes over from auto, and its current goes by how far the lever is moved" {
@@ -125,4 +125,31 @@ test "the lever lifts the blade out of the beam, and nothing moves when that's b
   job.expect_current(4_000, 20_000, 0)
   job.expect_all(2_902, 8_001, tick => tick.status == :lost(:under_bottom) and tick.guide == :lower)
   job.expect_all(9_000, 20_000, tick => tick.status == :manual and tick.guide == :raise)
+}
+
+fn Rig.hold_lever(edit self, position: Int, time: Duration) {
+  for _ in 0..time.ms() / 20 {
+    @driver.set_lever(@site.now, position)
+    _ = @run(20ms)
+  }
+}
+
+test "at a pass's end the blade is lifted, lowered by the guide and handed back, as in README.md" {
+  var job = Rig(each(0..4), each(tuned, Config {}))
+  job.hold_lever(0, 30s)
+  job.site.is_driving = true
+  for _ in 0..3 {
+    expect job.run(5s).worst_mm < 9.0 and job.driver.status() == :grading
+    job.hold_lever(600, 2s)
+    job.hold_lever(0, 10s)
+    expect job.site.blade_mm() > 200.0 and job.driver.status() == :lost(:under_bottom)
+    while job.driver.guide() is :lower and job.site.blade_mm() > -30.0 {
+      job.hold_lever(-300, 20ms)
+    }
+
+    expect job.driver.status() == :manual and job.site.blade_mm().abs() < 30.0
+    job.hold_lever(0, 20ms)
+    job.driver.set_mode(:auto)
+    _ = job.run(1s)
+  }
 }
