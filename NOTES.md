@@ -1,16 +1,13 @@
 # Notes
 
 ## Open questions
-- **Should the guide go on saying lower, once a falling blade may have passed through the beam?** The ticket
-  has it go by how the beam left, and a lock takes five strikes or more. So a blade that's lowered at full
-  lever often crosses the whole mast without one, and the guide still says lower. We kept to the ticket, and
-  README.md says to lower gently.
+None.
 
 ## Rules that must always hold
 1. A flash outside the expected timing window never moves the blade. At most, it gets a strike in the
    window passed over as a rival's, or keeps one from the search after a loss.
-2. Whatever the mode and lever do, raise and lower are never energized together, or without the pause
-   between.
+2. Whatever the mode, the lever and `crossed` do, the two coils are never energized together, or without
+   the pause between.
 3. After the set number of missed rotations the driver says which way the beam was last seen leaving,
    and in auto the valves close.
 4. The blade follows the site's laser, and not its reflection or another crew's beacon.
@@ -27,9 +24,11 @@
 12. A flash with a dead cell next to its brightest never steers.
 13. A neighbor never moves the blade, however long our laser is hidden. Each becomes a stranger when the
     beam is lost.
-14. In manual, a valve is open only if the lever's latest report pushed it that way, within the last
-    100 ms. No light opens one.
+14. In manual, a valve is open only if the lever's latest report pushed the way that it moves the blade,
+    within the last 100 ms. No light opens one.
 15. The driver never goes from manual to auto unasked.
+16. With the hoses crossed and `crossed` on, neither grading nor the lever drives the blade the wrong way.
+17. If `crossed` is never on, it changes no answer. A strike that blanks the guide changes nothing else by that.
 
 README.md gives the limits of rules 4 and 7 to 13.
 
@@ -96,10 +95,15 @@ README.md gives the limits of rules 4 and 7 to 13.
 - A learned threshold is always below `max_ma` less the tremor, so that it can be saved.
 - Only the energized coil has a tremor. On grade in auto, both currents are zero.
 - If learning finds that a valve passes no oil or moves the blade the wrong way, auto keeps both valves
-  closed until `learn_again`. The lever still works them.
+  closed until `learn_again` or a change of `crossed`. The lever still works them.
+- A change of `crossed` takes effect at the next tick. A push or a correction that's under way goes on
+  through the other coil, after the changeover. The lever needn't be centered first.
 - Only a push lapses. A lever that was last reported centered stays ready, however long ago that was.
 - A push that opens nothing lapses like any other. Once a push has lapsed or a position has been refused,
   auto is accepted, without the lever being reported centered.
 - A push only lapses at a tick. A late report that comes before any such tick carries it on.
-- The wait for a lock also runs during the first search. `search_again` and `learn_again` don't restart it.
+- The wait for a lock also runs during the first search. `search_again`, `learn_again` and `set_crossed` don't
+  restart it.
 - The guide goes by the latest strike that was used, even during missed rotations or after a fault.
+- Only a strike that's reported once the status is `:lost` blanks the guide, and not one in the missed
+  rotations before. A flash that's `:too_faint`, `:too_wide` or `:dead_cell` is no strike, and doesn't.
