@@ -6,6 +6,7 @@ import ./units { Micros, Milliamps, Time }
 
 pub type Hertz = Int where 1 <= it <= 100_000
 
+// A valve and its coil are named for what they do to the blade when the hoses aren't crossed.
 pub type Valve = raise | lower
 
 pub data Valves {
@@ -16,6 +17,19 @@ pub data Valves {
   tremor_hz: Hertz = 100,
   // Both coils are off for this long before a reversal, so that the first one's current can die.
   changeover_us: Micros = 15_000,
+  // The hoses are the wrong way round, so the lower coil raises the blade and the raise coil lowers
+  // it.
+  crossed: Bool = false,
+}
+
+// The valve that moves the blade up, or else the one that moves it down.
+internal fn Valves.valve_to_go(self, is_up: Bool) -> Valve {
+  if is_up != @crossed { :raise } else { :lower }
+}
+
+// For claims: opening the valve raises the blade.
+internal spec fn Valves.lifts(self, valve: Valve) -> Bool {
+  if @crossed { valve is :lower } else { valve is :raise }
 }
 
 pub data Demand { valve: Valve, current_ma: Size }

@@ -346,7 +346,8 @@ pub fn Driver.tick(edit self, now: Time) -> Currents {
   claim if @beam is :locked(held) and @status() is :grading {
     every valve: Valve {
       if result.of_valve(valve) > 0 {
-        steering.errors(held, @grade, valve).most > @config.steering.deadband_um
+        steering.errors(held, @grade, @config.valves.lifts(valve)).most
+          > @config.steering.deadband_um
       }
     }
   }
@@ -357,7 +358,7 @@ pub fn Driver.tick(edit self, now: Time) -> Currents {
       and held.is_confirmed
       and (old self).thresholds() is some(known) {
     every valve: Valve {
-      if @config.steering.least_demand(known, held, @grade, valve) is some(least)
+      if @config.steering.least_demand(@config.valves, known, held, @grade, valve) is some(least)
           and (old @coils).is_ready(@config.valves, now, valve) {
         result.of_valve(valve) >= @config.valves.least_current(least)
       }
@@ -370,7 +371,8 @@ pub fn Driver.tick(edit self, now: Time) -> Currents {
       and (old self).thresholds() is some(known) {
     every valve: Valve {
       result.of_valve(valve)
-        <= @config.steering.most_demand(known, held, @grade, valve) + @config.valves.tremor_ma
+        <= @config.steering.most_demand(@config.valves, known, held, @grade, valve)
+          + @config.valves.tremor_ma
     }
   }
 
@@ -512,7 +514,7 @@ fn Driver.auto_demand(edit self, progress: tracking.Progress, now: Time) -> Dema
   :locked(lock) = @beam else return none
   if not lock.is_confirmed { return none }
   if @learner.thresholds() is some(thresholds) {
-    return @config.steering.demand(thresholds, lock, @grade, now)
+    return @config.steering.demand(@config.valves, thresholds, lock, @grade, now)
   }
 
   if progress is :struck {

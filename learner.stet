@@ -110,7 +110,7 @@ pub fn Learner.observe(edit self, valves: Valves, grade: Height, strike: Strike,
   claim if old @phase is :resting(rest) and @phase is :ramping(ramp) {
     rest.has_lasted(strike)
       and ramp.start == strike.height
-      and (ramp.valve is :raise) == (strike.height > grade)
+      and valves.lifts(ramp.valve) == (strike.height > grade)
       and ramp.current_ua <= 1_000 * (@known_of(ramp.valve).estimate() else 0)
   }
 
@@ -136,7 +136,7 @@ pub fn Learner.observe(edit self, valves: Valves, grade: Height, strike: Strike,
       @phase is :resting(Rest { since: none, trial: some(trial) })
         and trial.valve == ramp.valve
         and trial.ended_at == strike.at
-        and trial.is_backward == ((strike.height > ramp.start) == (ramp.valve is :raise))
+        and trial.is_backward == ((strike.height > ramp.start) == valves.lifts(ramp.valve))
     } else if @phase is :ramping(next) {
       (next.valve, next.start) == (ramp.valve, ramp.start)
         and next.near_ua == ramp.current_at_2_mm(strike)
@@ -236,7 +236,7 @@ fn Learner.after_rest(
   if @thresholds() is not none { return :resting(Rest {}) }
 
   // Every trial heads for grade. That keeps the beam on the mast, and gives each valve its turn.
-  valve = if strike.height > grade { Valve.raise } else { Valve.lower }
+  valve = valves.valve_to_go(is_up: strike.height > grade)
   estimate = @knowledge(valve).estimate() else 0
   current_ua = max(1_000 * estimate - run_up_permille * valves.max_ma, 0)
   :ramping(Ramp { valve, start: strike.height, current_ua })
@@ -251,7 +251,7 @@ fn Learner.after_ramp(self, valves: Valves, strike: Strike, period: Period, ramp
     trial = Trial {
       valve: ramp.valve,
       threshold_ma: min((2 * near_ua - ramp.current_ua).clamp(0, near_ua) / 1_000, highest_ma),
-      is_backward: (rise > 0) != (ramp.valve is :raise),
+      is_backward: ramp.valve != valves.valve_to_go(is_up: rise > 0),
       ended_at: strike.at,
     }
 

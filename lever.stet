@@ -44,12 +44,14 @@ pub fn Lever.age(edit self, now: Time) {
   if @push is some(push) and not (0 <= now - push.at <= lapse_us) { @distrust() }
 }
 
-// For claims: the current that a valve is due, if the lever is trusted and is pushed that way.
+// For claims: the current that a valve is due, if the lever is trusted and is pushed the way that
+// the valve moves the blade.
 pub spec fn Lever.due_ma(self, valves: Valves, thresholds: Thresholds?, valve: Valve) -> Int? {
   push = try @push
-  (size, threshold) = match valve {
-    :raise => (push.position, thresholds?.raise_ma else 0)
-    :lower => (-push.position, thresholds?.lower_ma else 0)
+  size = if valves.lifts(valve) { push.position } else { -push.position }
+  threshold = match valve {
+    :raise => thresholds?.raise_ma else 0
+    :lower => thresholds?.lower_ma else 0
   }
 
   if not @is_trusted or size <= 50 { return none }
@@ -75,11 +77,11 @@ pub fn Lever.demand(self, valves: Valves, thresholds: Thresholds?) -> Demand? {
 
   push = try @push
   if not @is_trusted { return none }
-  known = thresholds else Thresholds { raise_ma: 0, lower_ma: 0 }
-  threshold = if push.position > 0 { known.raise_ma } else { known.lower_ma }
+  valve = valves.valve_to_go(is_up: push.position > 0)
+  threshold = thresholds?.of_valve(valve) else 0
   span = valves.max_ma - valves.tremor_ma - threshold
   Demand {
-    valve: if push.position > 0 { :raise } else { :lower },
+    valve,
     current_ma: threshold + span * (push.position.abs() - centered) / (full - centered),
   }
 }

@@ -2,7 +2,7 @@
 
 must not panic
 
-import ./coils { Demand, Valve }
+import ./coils { Demand, Valve, Valves }
 import ./lock { Lock }
 import ./units { Height, Micros, Microns, Milliamps, Time }
 
@@ -18,12 +18,19 @@ pub data Steering {
 // The current at which oil begins to flow through each valve.
 pub data Thresholds { raise_ma: Milliamps, lower_ma: Milliamps }
 
+internal fn Thresholds.of_valve(self, valve: Valve) -> Milliamps {
+  match valve {
+    :raise => @raise_ma
+    :lower => @lower_ma
+  }
+}
+
 internal spec data Errors { least: Int, most: Int }
 
-// For claims: how far the blade needs a valve to move it, from the last strike until the beam has
-// kept its course for two rotations. A beam that's above grade needs the blade raised.
-internal spec fn errors(lock: Lock, grade: Height, valve: Valve) -> Errors {
-  sign = if valve is :raise { 1 } else { -1 }
+// For claims: how far the blade needs to go up, or else down, from the last strike until the beam
+// has kept its course for two rotations. A beam that's above grade needs the blade raised.
+internal spec fn errors(lock: Lock, grade: Height, is_up: Bool) -> Errors {
+  sign = if is_up { 1 } else { -1 }
   (first, later) =
     (sign * (lock.last.height - grade), sign * (lock.last.height + 2 * lock.drift - grade))
   Errors { least: min(first, later), most: max(first, later) }
@@ -33,12 +40,13 @@ internal spec fn errors(lock: Lock, grade: Height, valve: Valve) -> Errors {
 // time, even once it's been halved for each missed rotation.
 internal spec fn Steering.least_demand(
   self,
+  valves: Valves,
   thresholds: Thresholds,
   lock: Lock,
   grade: Height,
   valve: Valve,
 ) -> Int? {
-  error = max(errors(lock, grade, valve).least, 0) >> min(lock.missed, 32)
+  error = max(errors(lock, grade, valves.lifts(valve)).least, 0) >> min(lock.missed, 32)
   if error <= @deadband_um { return none }
   threshold = if valve is :raise { thresholds.raise_ma } else { thresholds.lower_ma }
   threshold + error * @ma_per_mm / 1_000
@@ -47,33 +55,37 @@ internal spec fn Steering.least_demand(
 // For claims: the most that a valve is due, for the largest error in that time.
 internal spec fn Steering.most_demand(
   self,
+  valves: Valves,
   thresholds: Thresholds,
   lock: Lock,
   grade: Height,
   valve: Valve,
 ) -> Int {
-  error = max(errors(lock, grade, valve).most, 0) >> min(lock.missed, 32)
+  error = max(errors(lock, grade, valves.lifts(valve)).most, 0) >> min(lock.missed, 32)
   threshold = if valve is :raise { thresholds.raise_ma } else { thresholds.lower_ma }
   threshold + error * @ma_per_mm / 1_000
 }
 
 internal fn Steering.demand(
   self,
+  valves: Valves,
   thresholds: Thresholds,
   lock: Lock,
   grade: Height,
   now: Time,
 ) -> Demand? {
   // A valve is only asked for if the beam is on its side of the deadband, or is heading there.
-  claim if result is some(demand) { errors(lock, grade, demand.valve).most > @deadband_um }
+  claim if result is some(demand) {
+    errors(lock, grade, valves.lifts(demand.valve)).most > @deadband_um
+  }
 
   claim if result is some(demand) {
-    demand.current_ma <= @most_demand(thresholds, lock, grade, demand.valve)
+    demand.current_ma <= @most_demand(valves, thresholds, lock, grade, demand.valve)
   }
 
   // And it is asked for if the beam is there to stay.
   claim every valve: Valve {
-    if @least_demand(thresholds, lock, grade, valve) is some(least) {
+    if @least_demand(valves, thresholds, lock, grade, valve) is some(least) {
       result is some(demand) and demand.valve == valve and demand.current_ma >= least
     }
   }
@@ -82,17 +94,13 @@ internal fn Steering.demand(
   if error.abs() <= @deadband_um { return none }
 
   // The mast rides on the blade, so a beam that's high on the mast means that the blade is low.
-  push = error.abs() * @ma_per_mm / 1_000
-  if error > 0 {
-    Demand { valve: :raise, current_ma: thresholds.raise_ma + push }
-  } else {
-    Demand { valve: :lower, current_ma: thresholds.lower_ma + push }
-  }
+  valve = valves.valve_to_go(is_up: error > 0)
+  Demand { valve, current_ma: thresholds.of_valve(valve) + error.abs() * @ma_per_mm / 1_000 }
 }
 
 // How many micrometers above the grade mark the beam is thought to be.
 fn Steering.predicted_error(self, lock: Lock, grade: Height, now: Time) -> Int {
-  spec up = errors(lock, grade, :raise)
+  spec up = errors(lock, grade, is_up: true)
   spec halvings = min(lock.missed, 32)
 
   claim min(up.least, 0) <= result <= max(up.most, 0)

@@ -10,7 +10,7 @@ fn lock_after(first: Height, second: Height) -> Lock {
 }
 
 fn demand_at(now: Time, lock: Lock, grade: Height = 0) -> Demand? {
-  Steering {}.demand(Thresholds { raise_ma: 600, lower_ma: 500 }, lock, grade, now)
+  Steering {}.demand(Valves {}, Thresholds { raise_ma: 600, lower_ma: 500 }, lock, grade, now)
 }
 
 test "the current is the valve's own threshold, and more for each millimeter" {

@@ -60,8 +60,8 @@ pub fn Cab.expect_all(self, from: Int, to: Int, rule: fn(Tick) -> Bool) {
   expect @ticks[from..to].find_where(tick => not rule(tick)).map(i => from + i) == none
 }
 
-// The current is the tremor around a mean, which is positive to raise and negative to lower. At 0,
-// both coils are off.
+// The current is the tremor around a mean, which is positive for the raise coil and negative for
+// the lower one. At 0, both coils are off.
 pub fn Cab.expect_current(self, from: Int, to: Int, mean: Int) {
   levels = @ticks[from..to].map(tick => tick.currents.raise_ma - tick.currents.lower_ma)
   swing = if mean == 0 { 0 } else { 40 }

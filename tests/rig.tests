@@ -6,7 +6,12 @@ import laserblade/site { Site }
 // The simulated valves' true thresholds.
 pub const tuned: Config = Config { thresholds: Thresholds { raise_ma: 620, lower_ma: 540 } }
 
-pub data Rig { driver: Driver, site: Site }
+pub data Rig {
+  driver: Driver,
+  site: Site,
+  // Each current goes to the other's valve.
+  are_hoses_crossed: Bool = false,
+}
 
 // What happened in a stretch of time. The heights are the blade's.
 pub data Stretch { worst_mm: F64 = 0.0, energized_ms: Int = 0 }
@@ -19,9 +24,9 @@ pub fn Rig.run(edit self, time: Duration) -> Stretch {
   var stretch = Stretch {}
   for _ in 0..time.ms() {
     currents = @driver.tick(@site.now)
-    for flash in @site.step(currents.raise_ma, currents.lower_ma) {
-      _ = @driver.flash(flash.at, flash.cells)
-    }
+    var up_ma = currents.raise_ma, down_ma = currents.lower_ma
+    if @are_hoses_crossed { swap(edit up_ma, edit down_ma) }
+    for flash in @site.step(up_ma, down_ma) { _ = @driver.flash(flash.at, flash.cells) }
 
     stretch.worst_mm = max(stretch.worst_mm, @site.blade_mm().abs())
     if not currents.are_off() { stretch.energized_ms += 1 }
