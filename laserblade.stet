@@ -110,6 +110,7 @@ pub type Verdict =
 type Beam = unseen | locked(tracking.Lock) | lost(tracking.Lock)
 
 pub type Driver {
+  // The settings that it was made with, but for any later `set_crossed`.
   pub readonly config: Config,
   // The height on the mast at which the beam is held.
   pub readonly grade: Height = 0,
@@ -133,12 +134,19 @@ pub type Driver {
   claim @learner.fits(@config.valves)
   claim 10 * @config.laser.window_us < @config.laser.shortest_period()
   claim 2 * @config.valves.tremor_ma < @config.valves.max_ma
-  // Only `learn_again` changes the thresholds once they're known, or clears a fault.
+  // Only `learn_again` changes the thresholds once they're known.
   claim every method except [learn_again] {
-    if (old self).thresholds() is not none or (old @learner).fault() is not none {
-      (@thresholds(), @learner.fault()) == ((old self).thresholds(), (old @learner).fault())
+    if (old self).thresholds() is not none {
+      @thresholds() == (old self).thresholds() and @learner.fault() is none
     }
   }
+  // Only that or a change of `crossed` clears a fault.
+  claim every method except [learn_again] {
+    if (old @learner).fault() is not none and @crossed() == (old self).crossed() {
+      @thresholds() is none and @learner.fault() == (old @learner).fault()
+    }
+  }
+  claim every method except [set_crossed] { @config == old @config }
   // The driver never goes from manual to auto unasked.
   claim every method except [set_mode, enter] {
     if old @mode is :manual { @mode is :manual }
@@ -588,6 +596,27 @@ pub fn Driver.set_grade(edit self, height_um: Int) fails Misuse {
   if not (-limit <= height_um <= limit) { fail :grade_off_mast }
   @grade = height_um
 }
+
+// Says whether the hoses are crossed, so that the lower coil raises the blade. The valves follow at
+// the next tick. Unless both thresholds are known, a change starts learning afresh.
+pub fn Driver.set_crossed(edit self, crossed: Bool) {
+  claim @config == Config { ..old @config, valves: Valves { ..old @config.valves, crossed } }
+
+  // It changes nothing else but unfinished learning, and nothing at all if that's the setting
+  // already.
+  claim identical(self, Driver { ..old self, config: @config, learner: @learner })
+  claim if crossed == (old self).crossed() or (old self).thresholds() is not none {
+    @learner == old @learner
+  } else {
+    @learner == Learner(none)
+  }
+
+  if crossed == @crossed() { return }
+  @config.valves.crossed = crossed
+  if @thresholds() is none { @learn_again() }
+}
+
+pub fn Driver.crossed(self) -> Bool { @config.valves.crossed }
 
 // Forgets the laser and all the other lights, and in auto closes the valves until a laser is found.
 // A lost beam is otherwise only taken up again if it looks as it did and can be told from the

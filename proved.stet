@@ -14,6 +14,7 @@ pub type Call =
   | learn_again
   | set_mode(Mode)
   | set_lever(Time, Int)
+  | set_crossed(Bool)
 
 // Whatever is called, in any order, a coil is only energized in auto while the driver says that
 // it's working, and soon after a flash that it accepted inside a window.
@@ -24,7 +25,7 @@ pub fn valves_need_a_timely_strike(config: Config, calls: [Call]) -> Bool {
   var latest_timely: Time? = none
   patience = config.laser.max_missed * config.laser.longest_period() + config.laser.window_us
   for call in calls {
-    invariant driver.config == config and driver.relies_on_nothing_after(latest_timely)
+    invariant driver.config.laser == config.laser and driver.relies_on_nothing_after(latest_timely)
 
     match call {
       :flash(at, cells) => {
@@ -44,22 +45,24 @@ pub fn valves_need_a_timely_strike(config: Config, calls: [Call]) -> Bool {
       :learn_again => driver.learn_again()
       :set_mode(mode) => driver.set_mode(mode) catch _ { continue }
       :set_lever(at, position) => driver.set_lever(at, position) catch _ { continue }
+      :set_crossed(crossed) => driver.set_crossed(crossed)
     }
   }
 
   true
 }
 
-// Whatever is called, a valve is only open in manual if the lever's latest report pushed it that
-// way in the last 100 ms, and the lever has been centered since the start and any refusal or lapse.
-// Auto is refused just while there's a push. And only asking for auto ever ends manual.
+// Whatever is called, a valve is only open in manual if the lever's latest report pushed the way
+// that it moves the blade, with the hoses as the driver was last told. That was in the last 100 ms,
+// and the lever has been centered since the start and any refusal or lapse. Auto is refused just
+// while there's a push. And only asking for auto ever ends manual.
 pub fn manual_obeys_the_lever(config: Config, calls: [Call]) -> Bool {
   claim result
 
   var driver = Driver(config) catch _ { return true }
-  var push: (Time, Int)? = none, was_centered = false
+  var push: (Time, Int)? = none, was_centered = false, is_crossed = config.valves.crossed
   for call in calls {
-    invariant driver.lever_is(push, was_centered)
+    invariant driver.lever_is(push, was_centered) and driver.crossed() == is_crossed
 
     was_manual = driver.mode is :manual
     match call {
@@ -81,14 +84,19 @@ pub fn manual_obeys_the_lever(config: Config, calls: [Call]) -> Bool {
 
         currents = driver.tick(now)
         position = if was_centered and push is some((_, held)) { held } else { 0 }
-        is_unasked =
-          (currents.raise_ma > 0 and position <= 50) or (currents.lower_ma > 0 and position >= -50)
+        var up_ma = currents.raise_ma, down_ma = currents.lower_ma
+        if is_crossed { swap(edit up_ma, edit down_ma) }
+        is_unasked = (up_ma > 0 and position <= 50) or (down_ma > 0 and position >= -50)
         if driver.mode is :manual and is_unasked { return false }
       }
       :set_mode(mode) => {
         driver.set_mode(mode) catch _ {}
         if driver.mode != if push is none { mode } else { :manual } { return false }
         continue
+      }
+      :set_crossed(crossed) => {
+        is_crossed = crossed
+        driver.set_crossed(crossed)
       }
       :flash(at, cells) => _ = driver.flash(at, cells) catch _ { :noted }
       :set_grade(height) => driver.set_grade(height) catch _ {}
@@ -134,7 +142,8 @@ pub fn driver_pauses_to_reverse(config: Config, calls: [Call]) -> Bool {
   var driver = Driver(config) catch _ { return true }
   var latest = Valve.raise, off_since: Time? = 0
   for call in calls {
-    invariant driver.config == config and driver.latest_output() == (latest, off_since)
+    invariant driver.config.valves.changeover_us == config.valves.changeover_us
+    invariant driver.latest_output() == (latest, off_since)
 
     match call {
       :tick(now) => {
@@ -155,6 +164,7 @@ pub fn driver_pauses_to_reverse(config: Config, calls: [Call]) -> Bool {
       :learn_again => driver.learn_again()
       :set_mode(mode) => driver.set_mode(mode) catch _ { continue }
       :set_lever(at, position) => driver.set_lever(at, position) catch _ { continue }
+      :set_crossed(crossed) => driver.set_crossed(crossed)
     }
   }
 

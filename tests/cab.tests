@@ -1,14 +1,20 @@
 // A scene with an operator in it, and a record of what the driver did at each tick. Times are in
 // milliseconds.
 
-import laserblade { Config, Currents, Driver, Guide, Mode, Status }
+import laserblade { Config, Currents, Driver, Guide, Mode, Status, Thresholds }
 import ./rig { tuned }
 import ./scene { Lamp, Scene }
 
 // Our laser, 36 mm above grade.
 pub const high = Lamp { cells: [20], reading: 4_000 }
 
-pub data Tick { currents: Currents, mode: Mode, status: Status, guide: Guide }
+pub data Tick {
+  currents: Currents,
+  mode: Mode,
+  status: Status,
+  guide: Guide,
+  thresholds: Thresholds?,
+}
 
 pub data Cab {
   scene: Scene,
@@ -38,6 +44,7 @@ pub fn Cab.run_until(edit self, end: Int) {
       mode: driver.mode,
       status: driver.status(),
       guide: driver.guide(),
+      thresholds: driver.thresholds(),
     })
   }
 }
@@ -53,6 +60,12 @@ pub fn Cab.move_lever(edit self, moves: [(Int, Int?)]) {
 pub fn Cab.switch_at(edit self, ms: Int, mode: Mode) {
   @run_until(ms)
   @scene.driver.set_mode(mode)
+}
+
+pub fn Cab.set_crossed_at(edit self, ms: Int, crossed: Bool) {
+  @run_until(ms)
+  @scene.driver.set_crossed(crossed)
+  expect @scene.driver.crossed() == crossed
 }
 
 // The rule holds at every tick from one time up to, but not including, another.
