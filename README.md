@@ -75,8 +75,16 @@ fn end_pass(edit driver: Driver, edit lot: Site) {
   for _ in 0..2_000 { step(edit driver, edit lot, lever: 600) }
   for _ in 0..10_000 { step(edit driver, edit lot, lever: 0) }
 
-  // Lower gently to grade, let go of the lever, and hand back to the laser.
-  while driver.guide() is :lower { step(edit driver, edit lot, lever: -300) }
+  // Lower gently to grade. If the guide goes blank on the way, hold still until there's a lock.
+  for _ in 0..10_000 {
+    match driver.guide() {
+      :lower => step(edit driver, edit lot, lever: -300)
+      :unknown => step(edit driver, edit lot, lever: 0)
+      :on_grade | :raise => break
+    }
+  }
+
+  // Let go of the lever, and hand back to the laser.
   step(edit driver, edit lot, lever: 0)
   driver.set_mode(:auto)
 }
@@ -106,10 +114,15 @@ goes on after a fresh still second. The driver never goes back to auto unasked.
   warning. Auto then switches to manual after that long without a lock, in the first search too. By default
   it waits for good. A step back of the clock neither adds to the wait nor takes from it.
 - **The guide works in either mode.** With a lock, it goes by the latest strike and `deadband_um`. While
-  the beam is lost, it points the way that the beam left, if that's known.
-- **Lower gently.** The beam has to stay on the mast for five to nine strikes to make a lock, and until
-  then the guide still says `:lower`. The simulated blade is at most 15 mm below grade by then with the
-  lever at -300, and 115 mm at -600. At -1,000 it goes right through the beam two times in three.
+  the beam is lost, it points the way that the beam left, if that's known. A strike at or above grade then
+  makes it `:unknown` if the beam left under the bottom, and one at or below grade does if it left over the
+  top. That lasts until the next lock, and the status keeps its exit.
+- **Another light can blank the guide,** however dim, if it has a beam's shape. The simulated site's beacon
+  does so with the blade still up to 70 mm above grade. A higher one can while ours is off the mast.
+- **Lower gently, and stop if the guide goes blank.** The beam has to stay on the mast for five to nine
+  strikes to make a lock. With no other light in sight, the simulated blade is about 15 mm below grade at
+  most when the guide stops saying `:lower` with the lever at -300, 30 mm at -600, and 45 mm at -1,000.
+  If dust or a dead cell hides every strike from grade to the mast's end, the guide doesn't change.
 - **A lift is like a block,** with the same limits (see below). A lookalike that has been off the mast for
   over a second is no longer a stranger, so it may be taken up if the blade comes down to it first.
 

@@ -118,6 +118,8 @@ pub type Driver {
   lever: Lever = Lever(),
   wait: Wait = Wait(),
   beam: Beam = :unseen,
+  // Since the beam was lost, a strike has shown that it may be back at grade, or beyond.
+  may_have_passed: Bool = false,
   search: Search = Search(),
   strangers: Strangers = Strangers(),
   neighbors: Neighbors = Neighbors(),
@@ -156,6 +158,7 @@ pub type Driver {
   claim if @mode is :manual or @beam is :locked(_) { @wait.waited_us is none }
   // No trial or still second is kept through manual, so auto starts afresh.
   claim if @mode is :manual { @learner.is_idle() }
+  claim if @may_have_passed { @status() is :lost(:over_top | :under_bottom) }
 
 pub fn Driver.new(config: Config) -> Driver fails Misuse {
   claim if succeeds {
@@ -231,6 +234,16 @@ pub fn Driver.flash(edit self, at: Time, cells: [u16]) -> Verdict fails Misuse {
     @status() == :lost(before.exit)
   }
 
+  // Until then, any strike at grade, or on the far side of it from the exit, blanks the guide.
+  claim if succeeds and result is not :locked and @config.mast.read(at, cells) is :beam(strike) {
+    @may_have_passed
+      == (old @may_have_passed
+        or (@status() is :lost(:under_bottom) and strike.height >= @grade)
+        or (@status() is :lost(:over_top) and strike.height <= @grade))
+  } else if fails or result is not :locked {
+    @may_have_passed == old @may_have_passed
+  }
+
   // A new lock starts from this strike alone, and keeps nothing of an earlier exit.
   claim if succeeds and result is :locked {
     @beam is :locked(lock)
@@ -271,6 +284,11 @@ pub fn Driver.flash(edit self, at: Time, cells: [u16]) -> Verdict fails Misuse {
     return if lock.offer(@config.laser, strike, is_neighbor) { :accepted } else { :unlike_laser }
   }
 
+  // A blade can cross the whole mast too fast for a lock, so even a stranger counts here.
+  if @beam is :lost(lock) and is_back_at_grade(lock.exit, strike.height, @grade) {
+    @may_have_passed = true
+  }
+
   // The search never sees a stranger, so it can neither choose one nor take one for a rival.
   ours: Former? = if @beam is :lost(lock) { lock.former(@peaks) } else { none }
   if @is_stranger(ours, strike) { return :noted }
@@ -282,10 +300,20 @@ pub fn Driver.flash(edit self, at: Time, cells: [u16]) -> Verdict fails Misuse {
       // A light that appeared after the watch for strangers still has to match the lost laser.
       if ours is some(former) and not former.recognizes(strike, period) { return :unlike_laser }
       @beam = :locked(tracking.Lock(@config.mast, strike, period))
+      @may_have_passed = false
       @peaks.record(strike)
       @wait = Wait()
       :locked
     }
+  }
+}
+
+// Whether a beam that left this way would have to reach grade, to strike at this height.
+fn is_back_at_grade(exit: Exit, height: Height, grade: Height) -> Bool {
+  match exit {
+    :over_top => height <= grade
+    :under_bottom => height >= grade
+    :vanished => false
   }
 }
 
@@ -637,6 +665,7 @@ pub fn Driver.search_again(edit self) {
   claim @status() == :searching and @learner.demand() is none
 
   @beam = :unseen
+  @may_have_passed = false
   @search = Search()
   @strangers = Strangers()
   @neighbors = Neighbors()
@@ -672,12 +701,16 @@ pub fn Driver.status(self) -> Status {
 }
 
 // Which way the blade should go, in either mode. A beam that's high on the mast means a low blade.
+// While the beam is lost, this points the way that it left, until any light strikes at grade or
+// beyond.
 pub fn Driver.guide(self) -> Guide {
   spec deadband = @config.steering.deadband_um
   claim if @beam_height() is some(height) {
     (result is :raise) == (height > @grade + deadband)
       and (result is :lower) == (height < @grade - deadband)
       and result is not :unknown
+  } else if @may_have_passed {
+    result is :unknown
   } else {
     (result is :raise) == (@status() is :lost(:over_top))
       and (result is :lower) == (@status() is :lost(:under_bottom))
@@ -686,6 +719,7 @@ pub fn Driver.guide(self) -> Guide {
 
   match @beam {
     :unseen => :unknown
+    :lost(_) if @may_have_passed => :unknown
     :lost(lock) => match lock.exit {
       :over_top => :raise
       :under_bottom => :lower

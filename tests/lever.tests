@@ -123,7 +123,9 @@ test "the lever lifts the blade out of the beam, and nothing moves when that's b
   job.expect_current(0, 2_000, 0)
   job.expect_current(2_000, 4_000, 1_040)
   job.expect_current(4_000, 20_000, 0)
-  job.expect_all(2_902, 8_001, tick => tick.status == :lost(:under_bottom) and tick.guide == :lower)
+  job.expect_all(2_902, 8_001, tick => tick.status == :lost(:under_bottom))
+  job.expect_all(2_902, 8_000, tick => tick.guide == :lower)
+  job.expect_all(8_000, 8_400, tick => tick.guide == :unknown)
   job.expect_all(9_000, 20_000, tick => tick.status == :manual and tick.guide == :raise)
 }
 
@@ -143,8 +145,14 @@ test "at a pass's end the blade is lifted, lowered by the guide and handed back,
     job.hold_lever(600, 2s)
     job.hold_lever(0, 10s)
     expect job.site.blade_mm() > 200.0 and job.driver.status() == :lost(:under_bottom)
-    while job.driver.guide() is :lower and job.site.blade_mm() > -30.0 {
-      job.hold_lever(-300, 20ms)
+
+    // The site's beacon is 70 mm above our laser, so it can blank the guide before there's a lock.
+    for _ in 0..500 {
+      match job.driver.guide() {
+        :lower => job.hold_lever(-300, 20ms)
+        :unknown => job.hold_lever(0, 20ms)
+        :on_grade | :raise => break
+      }
     }
 
     expect job.driver.status() == :manual and job.site.blade_mm().abs() < 30.0
@@ -152,4 +160,18 @@ test "at a pass's end the blade is lifted, lowered by the guide and handed back,
     job.driver.set_mode(:auto)
     _ = job.run(1s)
   }
+}
+
+test "lowered by the guide at full lever, the blade stops with the beam on the mast" {
+  var job = Rig(1)
+  if each(false, true) { job.site.strays = [] }
+  job.hold_lever(0, 2s)
+  job.hold_lever(600, 2s)
+  job.hold_lever(0, 10s + 20ms * each(0..5))
+  while job.driver.guide() is :lower and job.site.blade_mm() > -200.0 {
+    job.hold_lever(-1_000, 20ms)
+  }
+
+  job.hold_lever(0, 1s)
+  expect job.driver.status() == :manual and job.site.blade_mm().abs() < 80.0
 }
