@@ -388,6 +388,14 @@ pub fn Driver.tick(edit self, now: Time) -> Currents {
     }
   }
 
+  // So through crossed hoses, the lower coil never lifts a blade that's high and staying high, and
+  // the raise coil never drops one that's low and staying low.
+  claim if @crossed() and @beam is :locked(held) and @status() is :grading {
+    (first, later) = (held.last.height, held.last.height + 2 * held.drift)
+    (result.lower_ma == 0 or max(first, later) > @grade)
+      and (result.raise_ma == 0 or min(first, later) < @grade)
+  }
+
   // Off grade, that valve does get its current, unless it has to wait to reverse.
   claim if old @mode is :auto
       and @beam is :locked(held)
@@ -774,6 +782,9 @@ internal spec fn Driver.lever_is(self, push: (Time, Int)?, is_trusted: Bool) -> 
       push is none
     }
 }
+
+// For proofs: a strike has blanked the guide since the beam was lost.
+internal spec fn Driver.is_guide_blanked(self) -> Bool { @may_have_passed }
 
 // For claims: the driver has a lock, and no strike to use when its window closes.
 internal spec fn Driver.has_no_candidate(self) -> Bool {

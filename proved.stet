@@ -1,7 +1,7 @@
 // Rules about any series of calls. This file is only here for its proofs.
 
 import ./coils { Coils, Demand, Valve, Valves }
-import ./laserblade { Config, Driver, Mode }
+import ./laserblade { Config, Driver, Guide, Mode }
 import ./mast { Strike }
 import ./peaks { Peaks }
 import ./units { Brightness, Time }
@@ -105,6 +105,52 @@ pub fn manual_obeys_the_lever(config: Config, calls: [Call]) -> Bool {
     }
 
     if (was_manual or push is not none) and driver.mode is :auto { return false }
+  }
+
+  true
+}
+
+// Whatever is called, the guide points the way that a lost beam left, until there's a strike at
+// grade or on its far side. It's then unknown for the rest of that loss.
+pub fn guide_stops_at_grade(config: Config, calls: [Call]) -> Bool {
+  claim result
+
+  var driver = Driver(config) catch _ { return true }
+  var has_passed = false
+  for call in calls {
+    invariant driver.config.mast == config.mast and driver.is_guide_blanked() == has_passed
+
+    match call {
+      :flash(at, cells) => {
+        if cells.size == config.mast.cell_count and config.mast.read(at, cells) is :beam(strike) {
+          status = driver.status()
+          if status is :lost(:under_bottom) and strike.height >= driver.grade { has_passed = true }
+          if status is :lost(:over_top) and strike.height <= driver.grade { has_passed = true }
+        }
+
+        _ = driver.flash(at, cells) catch _ { :noted }
+      }
+      :tick(now) => _ = driver.tick(now)
+      :set_grade(height) => driver.set_grade(height) catch _ {}
+      :search_again => driver.search_again()
+      :learn_again => driver.learn_again()
+      :set_mode(mode) => driver.set_mode(mode) catch _ {}
+      :set_lever(at, position) => driver.set_lever(at, position) catch _ {}
+      :set_crossed(crossed) => driver.set_crossed(crossed)
+    }
+
+    :lost(exit) = driver.status() else {
+      has_passed = false
+      continue
+    }
+
+    expected: Guide = match exit {
+      :under_bottom if not has_passed => :lower
+      :over_top if not has_passed => :raise
+      else => :unknown
+    }
+
+    if driver.guide() != expected { return false }
   }
 
   true
