@@ -786,6 +786,11 @@ internal spec fn Driver.lever_is(self, push: (Time, Int)?, is_trusted: Bool) -> 
 // For proofs: a strike has blanked the guide since the beam was lost.
 internal spec fn Driver.is_guide_blanked(self) -> Bool { @may_have_passed }
 
+// For proofs: the two differ in nothing but that.
+internal spec fn Driver.is_same_but_for_guide(self, other: Driver) -> Bool {
+  identical(self, Driver { ..other, may_have_passed: @may_have_passed })
+}
+
 // For claims: the driver has a lock, and no strike to use when its window closes.
 internal spec fn Driver.has_no_candidate(self) -> Bool {
   @beam is :locked(lock) and lock.candidate is none

@@ -156,6 +156,29 @@ pub fn guide_stops_at_grade(config: Config, calls: [Call]) -> Bool {
   true
 }
 
+// A blank guide makes no difference to a flash or a tick, so it never moves the blade or delays a
+// lock.
+pub fn blank_guide_keeps_ticks(edit blank: Driver, edit plain: Driver, now: Time) -> Bool {
+  proved require blank.is_same_but_for_guide(plain)
+
+  claim result and blank.is_same_but_for_guide(plain)
+
+  blank.tick(now) == plain.tick(now)
+}
+
+pub fn blank_guide_keeps_verdicts(
+  edit blank: Driver,
+  edit plain: Driver,
+  at: Time,
+  cells: [u16],
+) -> Bool {
+  proved require blank.is_same_but_for_guide(plain) and cells.size == plain.config.mast.cell_count
+
+  claim succeeds and result and blank.is_same_but_for_guide(plain)
+
+  blank.flash(at, cells) == plain.flash(at, cells)
+}
+
 // Between one coil's current and the other's, there's always a tick with both off, and then at
 // least the changeover time. So they don't overlap even if the caller writes one output before the
 // other.
