@@ -43,6 +43,7 @@ fn main() {
 | `mode`, `set_mode(mode)` | `:auto` or `:manual`. Auto is refused while the lever is pushed. |
 | `set_lever(at, position)` | Reports the lever, from -1,000 to 1,000, where positive raises. A push switches to manual. |
 | `guide()` | Which way the blade should go: `:raise`, `:lower`, `:on_grade` or `:unknown`. |
+| `crossed()`, `set_crossed(crossed)` | Whether the hoses are crossed, so that the lower coil raises the blade. |
 | `set_grade(height_um)` | Sets where on the mast the beam is held. It starts in the middle. |
 | `thresholds()` | What was learned. Put it in the next run's Config to grade at once. |
 | `learn_again()` | Measures the valves afresh, as after a fault or once the oil is warm. |
@@ -125,6 +126,20 @@ goes on after a fresh still second. The driver never goes back to auto unasked.
   If dust or a dead cell hides every strike from grade to the mast's end, the guide doesn't change.
 - **A lift is like a block,** with the same limits (see below). A lookalike that has been off the mast for
   over a second is no longer a stranger, so it may be taken up if the blade comes down to it first.
+
+## Crossed hoses
+If the hoses are hooked up the wrong way round, learning ends with `:faulty(:reversed(valve))`. Call
+`set_crossed(true)`, in either mode, or start with `Config { valves: Valves { crossed: true } }`. The lower
+coil then raises the blade and the raise coil lowers it, in grading, in learning and for the lever.
+
+- **Currents, thresholds and faults are still named for their coils,** so wire the outputs as before, and
+  saved thresholds stay good. The lever, the guide and the exit still speak of the blade and the beam.
+- **A change keeps the lock, the grade and the mode,** and the thresholds if both are known. Otherwise it
+  starts learning afresh, which clears a fault. `search_again` and `learn_again` leave the setting alone.
+- **Only learning can show that the setting is wrong.** With known thresholds, the driver takes your word
+  for it, and grading drives the blade off the beam. So after coupling the hoses, try the lever in manual or
+  call `learn_again`.
+- **Save the setting with the thresholds.** `driver.config` has it as it is now.
 
 ## Dead or muddy cells
 A cell is *dead* in a flash if more than half of the cells exceed its reading by more than `noise`. Up to
@@ -252,11 +267,12 @@ calls are in proved.stet.
 
 **The valves**
 - Raise and lower are never energized together. Before a reversal, the ticks keep both off for the
-  changeover time, whatever is called between them, and across changes of mode.
+  changeover time, whatever is called between them, and across changes of mode or of `crossed`.
 - No current is above `max_ma`, tremor included.
-- While grading, the raise valve only opens if the beam is above the deadband, or its course takes it
-  there within two rotations. The lower valve is the reverse. A strike's height is among the cells that
-  it lit, so a beam on the upper cells is a high one.
+- While grading, the valve that raises the blade only opens if the beam is above the deadband, or its
+  course takes it there within two rotations. That's the lower valve if `crossed` is on, and otherwise the
+  raise valve. The other is the reverse. A strike's height is among the cells that it lit, so a beam on the
+  upper cells is a high one.
 - In auto, if the beam is outside the deadband and its course keeps it there, that valve does open, once the
   lock has had a strike and any changeover is over. It gets at least its threshold and `ma_per_mm`, less
   the tremor, as far as the coil allows. It never gets more than that and the tremor, for the largest
@@ -266,15 +282,17 @@ calls are in proved.stet.
   longest period allowed, plus `window_us`.
 
 **The modes and the lever**
-- Whatever is called, a valve is only open in manual if the lever's latest report pushed it that way within
-  the last 100 ms, no tick has let that lapse, and the lever has been reported centered since the start and
-  any lapse or refusal. Such a push does get its current, to within the tremor, once any changeover is over.
+- Whatever is called, a valve is only open in manual if the lever's latest report pushed the way that it
+  moves the blade, going by the latest `crossed`. That was within the last 100 ms, no tick has let it lapse,
+  and the lever has been reported centered since the start and any lapse or refusal. Such a push does get
+  its current, to within the tremor, once any changeover is over.
 - A push always switches to manual, and only `set_mode` switches back. That's refused just when it asks for
   auto during a push. Switching to the present mode changes nothing.
 - In manual, no flash or tick changes what's known of the valves, and no trial or still second is kept.
 - A tick leaves auto just when it completes the wait. That counts the clock's steps forward from the first
   tick without a lock, and only a lock or a change of mode restarts it.
-- The guide is as given above.
+- The guide is as given above, through any series of calls. That it has gone blank makes no difference to
+  a tick's currents or a flash's verdict, or to anything else that the driver knows.
 
 **Dead cells**
 - Daylight is the darkest reading of the cells that aren't left out, and those are just the dead ones,
@@ -339,7 +357,10 @@ trails, keeping a neighbor out of a block, and every other choice between lights
   and reported as reversed once two in a row go the wrong way. If the excess current doubled between 2
   and 8 mm of travel, the result is exact. That a real valve behaves so is only simulated.
 - The next run accepts any thresholds that were learned. Only `learn_again` changes them once both are
-  known, or clears a fault.
+  known. Only that or a change of `crossed` clears a fault.
+- `set_crossed` changes nothing but the setting, except that a change does what `learn_again` does unless
+  both thresholds are known. No other call changes `config`. Trials head for grade, and are judged, by
+  which way `crossed` says that their valve moves the blade.
 - `search_again` leaves the driver knowing no more of the lights than a new one, and keeps the thresholds
   and the grade. `learn_again` does the same for the valves, and keeps the lock. Both keep the mode and
   the lever. After either, a tick closes both valves unless the lever is pushed. `set_grade` changes
