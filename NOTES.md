@@ -28,7 +28,7 @@ None.
     within the last 100 ms. No light opens one.
 15. The driver never goes from manual to auto unasked.
 16. With the hoses crossed and `crossed` on, neither grading nor the lever drives the blade the wrong way.
-17. If `crossed` is never on, it changes no answer. A strike that blanks the guide changes nothing else by that.
+17. `crossed` changes no answer unless it has been on, and a blank guide changes no other answer.
 
 README.md gives the limits of rules 4 and 7 to 13.
 
