@@ -211,7 +211,6 @@ pub fn driver_pauses_to_reverse(config: Config, calls: [Call]) -> Bool {
   var driver = Driver(config) catch _ { return true }
   var latest = Valve.raise, off_since: Time? = 0
   for call in calls {
-    invariant driver.config.valves.changeover_us == config.valves.changeover_us
     invariant driver.latest_output() == (latest, off_since)
 
     match call {
