@@ -263,7 +263,11 @@ others'. The limits are:
 
 ## What's proved
 These are proved of `Driver`'s own calls, for any settings that it accepts. Those about a series of
-calls are in proved.stet.
+calls are in proved.stet. Two gaps run through them:
+
+- **"The beam" is whichever light the driver has locked onto.** That it's our laser, and that a lock is made
+  at all, are only tested. REVIEWS.md has cases where each fails.
+- **Times are the ones that you pass in.** If your clock sticks, an open valve stays open.
 
 **The valves**
 - Raise and lower are never energized together. Before a reversal, the ticks keep both off for the
@@ -291,8 +295,10 @@ calls are in proved.stet.
 - In manual, no flash or tick changes what's known of the valves, and no trial or still second is kept.
 - A tick leaves auto just when it completes the wait. That counts the clock's steps forward from the first
   tick without a lock, and only a lock or a change of mode restarts it.
-- The guide is as given above, through any series of calls. That it has gone blank makes no difference to
-  a tick's currents or a flash's verdict, or to anything else that the driver knows.
+- With a lock, the guide goes by the latest strike that was used. While the beam is lost, it goes by the exit,
+  until a strike at or beyond grade blanks it. So it's only as right as the exit is (see "Losing the beam").
+- A blank guide makes no difference to a tick's currents or a flash's verdict, or to anything else that the
+  driver knows.
 
 **Dead cells**
 - Daylight is the darkest reading of the cells that aren't left out, and those are just the dead ones,
@@ -301,66 +307,74 @@ calls are in proved.stet.
   names is dead. That it's the lowest, and refusing one between lit cells, are only tested.
 
 **Which light is followed**
-- While the driver has a lock, a flash outside the expected window changes nothing but what it knows of
-  the neighbors. That never changes the currents that a tick returns, or the lock.
-- A strike that a lock uses came in its window, and is about as bright as our laser, or dimmer on an
-  end cell. It's within reach of the beam or of one doubted a rotation before, and the beam's course is
-  its change in height from that. Those last two leave out the windows after a jump or a close contest,
-  while the driver may still go back.
-- Outside those windows, a strike of our brightness that's on our beat and within 7.5 mm of where it's
+
+A strike that's over 7.5 mm from the beam's course, or that wins over one right on our beat, may be another
+light's. The driver is then *unsure*, and keeps the old course until later strikes settle it. That can also
+happen as the beam slides off the mast's end. "On" our beat is within `window_us` / 32, or more if our strikes
+are unsteady, and "clearly off" is three times that.
+
+- During a lock, a flash outside the window changes only what the driver knows of the neighbors, and no tick
+  steers by that. It can still get a later strike in the window passed over, as a neighbor's.
+- After the strike that makes a lock, each one that's used came in its window. It's about as bright as the beam,
+  or dimmer on an end cell.
+- Unless the driver is unsure, the mast could have moved to that strike in a rotation: from the beam, or from
+  an unconfirmed jump in the rotation before. The beam's course is then the change in height between the two.
+- Unless the driver is unsure, a strike of our brightness that's on our beat and within 7.5 mm of where it's
   expected is the one used, whatever rivals are known. There may be 15 others in its window, if each
-  is 15 mm from it and clearly off our beat. "On" is within `window_us` / 32, or more if our strikes are
-  unsteady, and "off" is three times that. Where the beam's last step, its steady course and the rivals
+  is 15 mm from it and clearly off our beat. Where the beam's last step, its steady course and the rivals
   put it at different heights, the strike may have to be near each.
-- A strike isn't accepted if it's the first in its window, and just when a rival is due: one that has
-  been seen twice, last within a second. It also has to be clearly off our beat, or at that rival's
-  height, 15 mm or more from ours. The one exception is after a jump or a close contest has moved the
-  beat: a strike that's nearer the old beat and within reach of the old height may be taken for ours,
-  if no rival from before then is due there.
-- Nor is a window's first strike accepted if it's when a neighbor on record is due, within a second of its
-  last strike and 15 mm of that height, and 15 mm or more from where ours is expected. "Due" is within
-  `window_us` / 16, or / 4 if it's no nearer our beat. This leaves out the windows after a jump or a
-  close contest, and a strike that's just where a rival has shown ours to be.
+- A window's first strike is refused if it comes just when a rival is due, and is either clearly off our beat or
+  at that rival's height, 15 mm or more from ours. The rival has to have been seen twice, last within a second.
+  While the driver is unsure, a strike that fits the old course may still be taken, unless an earlier rival
+  is due there.
+- A window's first strike is also refused if it comes when a neighbor is due, and is 15 mm or more from where
+  ours is expected. It has to be within a second and 15 mm of the last strike on record for that neighbor.
+  "Due" is within `window_us` / 16, or / 4 if it's no nearer our beat. This isn't proved while the driver is
+  unsure, or where a rival has shown ours to be.
 - If none of a window's flashes is accepted, the tick gives the same currents, status, window and height
   as it would have in the dark, and the exit is left alone.
 
-Making a lock, following our laser's period and brightness, finding rivals and neighbors, keeping their
-trails, keeping a neighbor out of a block, and every other choice between lights are only tested.
+These go by the driver's records of our laser, the rivals and the neighbors. That the records are right and up
+to date is only tested, so it isn't proved that a neighbor never steers. Every other choice between lights is
+only tested too.
 
 **Losing the beam**
 - With no new strike, the first tick after the last allowed window reports the beam as lost, and in auto
   closes the valves. The lock is kept until then, unless the clock goes back.
-- The exit is the end that the last strike used was heading for, within three rotations. A later strike
-  that was accepted but out of reach decides it instead if it's right on time, and either comes straight
-  after another that was doubted, or the beam hadn't been seen leaving. No other strike does.
+- The exit is the end that the last strike used was heading for: its course takes it within two cells of that
+  end in three rotations. So a beam that rests that near an end has left there, even if it's only blocked.
+  The strike that makes a lock counts as at rest, however fast the beam was moving. That the exit is the way
+  our laser really went is only tested.
+- A later strike that was accepted, but further off than the mast can move, decides the exit in just two cases:
+  if it comes straight after another unconfirmed jump, or if the beam hadn't been seen leaving. It has to be
+  right on time. No other strike decides it.
 - A lost beam stays lost, with the same exit and in auto both valves closed, until a flash makes a new
   lock or the driver is told to search again.
-- The tick that loses the beam starts a watch of three rotations on our beat, unless the clock has gone
-  back. No flash that's off the beat during the watch makes a lock. Nor does one that's due from a
-  stranger whose period is confirmed, within a second of its last strike. Confirming it, and keeping
-  each stranger's trail from one strike to the next, are only tested.
+- For three rotations after a loss, no flash that's off our beat makes a lock, unless the clock has gone back.
+- Nor does a flash that comes when a stranger is due, within a second of its last strike on record, once that
+  stranger's period is confirmed. Confirming it, and following a stranger from one strike to the next, are
+  only tested.
+- At a loss, every rival is put on record as a stranger. Unless the clock has gone back, so is each neighbor
+  that's within the laser's tolerance, strikes once in a rotation, is still coming and has struck at every
+  turn for a whole rotation. Such a neighbor's period is confirmed if it's as bright as ours. Faster neighbors
+  are only tested. So is keeping out a stranger that the driver can't follow, as when there are too many.
 - After a loss, the strike that makes a lock is at least half as bright as the lost lock's laser, and at
   most twice as bright as that or the brightest strike on record. The record has each strike that it was
   given in the half minute before the loss, and none from a minute before. Which strikes it's given, and
   that a light in that range is taken up, are only tested.
-- The tick that loses the beam also gives every rival's trail to the strangers, or else notes that there's
-  a stranger with no trail. Unless the clock has gone back, it does the same for each neighbor that's
-  within the laser's tolerance, strikes once in a rotation, is still coming and has struck at every turn
-  for a whole rotation. If that's as bright as ours, its period is confirmed. That a faster neighbor's
-  trails fit it is only tested.
 
 **Learning, and starting again**
 - In auto, a trial starts when the mast has been still for a second, and heads for grade. Its current
   rises with each strike that's used, until the beam has moved 8 mm or the valve is reported as passing no
   oil. The valve is closed during missed rotations, and a loss ends the trial.
-- A trial counts just when the mast is still straight after it. A valve is known once two in a row agree,
-  and reported as reversed once two in a row go the wrong way. If the excess current doubled between 2
-  and 8 mm of travel, the result is exact. That a real valve behaves so is only simulated.
+- A trial counts just when the mast is still straight after it. A valve is known once two of its trials in a row
+  agree, and reported as reversed once two in a row go the wrong way. The result is exact if the current above
+  the threshold doubled between 2 and 8 mm of travel. That a real valve behaves so is only simulated.
 - The next run accepts any thresholds that were learned. Only `learn_again` changes them once both are
   known. Only that or a change of `crossed` clears a fault.
-- `set_crossed` changes nothing but the setting, except that a change does what `learn_again` does unless
-  both thresholds are known. No other call changes `config`. Trials head for grade, and are judged, by
-  which way `crossed` says that their valve moves the blade.
+- `set_crossed` changes only the setting if both thresholds are known. Otherwise a change also does what
+  `learn_again` does. No other call changes `config`. Trials go by `crossed`, both in choosing a valve and in
+  judging which way is wrong.
 - `search_again` leaves the driver knowing no more of the lights than a new one, and keeps the thresholds
   and the grade. `learn_again` does the same for the valves, and keeps the lock. Both keep the mode and
   the lever. After either, a tick closes both valves unless the lever is pushed. `set_grade` changes
