@@ -62,9 +62,9 @@ README.md or NOTES.md names each of these, or a claim allows it. Each could hurt
   Without thresholds, from 105 mm above grade or 115 mm below, learning loses the beam and reports no fault.
 - **A stuck clock holds a valve open,** in auto and under the lever. It was open for all of 60,000 ticks
   with the same time. A watchdog on the ticks wouldn't notice.
-- **The guide can point the wrong way.** With ours hidden from 5 mm above grade on a descent, it still said
-  `:lower` at 400 mm below. With the grade at 112 mm and the blade on it, a block gives `:lost(:over_top)`
-  and `:raise`, though NOTES.md says that no direction is guessed.
+- **The guide can point the wrong way,** if no other light blanks it. With ours hidden from 5 mm above grade
+  on a descent, it still said `:lower` at 400 mm below. With the grade at 112 mm and the blade on it, a block
+  gives `:lost(:over_top)` and `:raise`, though NOTES.md says that no direction is guessed.
 - **At 200 rpm the default steering hunts 51 mm each way,** and the status is `:grading`.
 - **The tremor is slower than `tremor_hz`,** unless half its period is a whole number of ticks. With 1 ms
   ticks, 120 gives 100 Hz, 200 gives 166 and 400 gives 250. No document says so.
