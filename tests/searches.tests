@@ -58,6 +58,20 @@ test "two slow beacons that line up once don't hold ours up for over a second" {
   scene.expect_ours_by(4_800_000)
 }
 
+const plain = Lamp { cells: [20], reading: 4_000 }
+
+test "two lasers that slip past each other are both left, whichever is brighter" {
+  theirs = each(Lamp { cells: [25, 26], reading: 3_500 }, Lamp { cells: [26], reading: 2_000 })
+  var scene = Scene([plain, Lamp { ..theirs, period: each(100_300, 99_900), start: 40_150 }])
+  expect scene.run_until(60_000_000) == [:searching] and not scene.has_moved
+  expect scene.verdicts.last_items(2) == [:ambiguous, :ambiguous]
+}
+
+test "a direct beam wins over a steady reflection" {
+  var scene = Scene([plain, Lamp { start: 40_150, cells: [26], reading: 2_000 }])
+  expect scene.is_grading_by(1_000_000) and scene.driver.beam_height() == 36_000
+}
+
 // A cell that's more than 15 mm from ours, and off the ends of the mast.
 fn other_cell(edit rng: random.Rng) -> Int {
   if rng.chance(0.5) { 18 + rng.below(13) } else { 13 - rng.below(13) }
