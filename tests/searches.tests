@@ -104,6 +104,31 @@ test "the first lock is on our laser and moves nothing, beside a beacon of any o
   expect_of_scenes(clear_percent: 85, broken_permille: 5, draw: draw_start_beside_beacon)
 }
 
+// The two may have any brightness and height. They often slip only just enough, and start near a
+// crossing or half a rotation from one.
+fn draw_two_lasers(edit rng: random.Rng) -> List<Check> {
+  (end, jitter_us) = (5_000_000, 40 * rng.below(2))
+  period = 95_100 + rng.below(7_700)
+  slip = 100 + rng.below([1, 400, 2_000][rng.below(3)])
+  phase = [rng.below(period), period / 2, period][rng.below(3)] - slip * rng.below(40)
+  lamps = [(period, 0), (period + slip, phase.floor_mod(period))].map(((turn, start)) => Lamp {
+    period: turn,
+    start,
+    end,
+    cells: [rng.below(32)],
+    reading: u16(1_200 + rng.below(7_000)),
+    jitter_us,
+  })
+
+  var scene = Scene(lamps, jitter_seed: rng.below(1 << 30))
+  [Check { is_kept: scene.run_until(end) == [:searching] }]
+}
+
+test "while two lasers could each be ours, the search takes neither" {
+  set_time_limit(120s)
+  expect_of_scenes(clear_percent: 100, broken_permille: 0, draw: draw_two_lasers)
+}
+
 // The lamp, with about one in ten of its strikes hidden from the given time on.
 fn in_dust(edit rng: random.Rng, lamp: Lamp, from: Int) -> Lamp {
   var dusty = copy lamp
