@@ -29,8 +29,9 @@ None.
 15. The driver never goes from manual to auto unasked.
 16. With the hoses crossed and `crossed` on, neither grading nor the lever drives the blade the wrong way.
 17. `crossed` changes no answer unless it has been on, and a blank guide changes no other answer.
+18. While two lasers could each be ours, the search takes neither.
 
-README.md gives the limits of rules 4 and 7 to 13.
+README.md gives the limits of rules 4, 7 to 13 and 18.
 
 ## Other rules
 - The first search goes by the set speed and `min_brightness`. It keeps what it finds until
@@ -40,8 +41,11 @@ README.md gives the limits of rules 4 and 7 to 13.
 - The strike that makes a lock has to be off the end cells. The next is the first that steers.
 - A train's strikes have to be evenly spaced, to a quarter of `window_us`, and its first and fifth within
   15 mm of where the next two put them. So a lock takes longer while the mast is badly shaken.
-- While two lasers that could each be ours are in sight, the search takes neither, and `flash` returns
-  `:ambiguous`. A direct beam wins if it's half as bright again as its reflection.
+- While two lasers that could each be ours are in sight, `flash` returns `:ambiguous`. A direct beam wins
+  if it's half as bright again as its reflection, and they've kept in step for the last 16 rotations, or
+  as many as both have struck in.
+- Two lights that are about as bright count as one in the search if they're within `window_us` and 15 mm
+  of each other, and their gap has changed by under 0.1 ms in all.
 - Another laser counts in the search for four rotations after it has struck three times running. It
   counts for ten after it has struck twice running, and twice more in the five rotations before.
 - The search needs there to be no more than 15 bright, beam-shaped flashes in a rotation, not

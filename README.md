@@ -161,9 +161,14 @@ the flash is no strike, and its verdict names the lowest such cell. The limits a
 ## Finding the laser
 A lock takes five strikes in a row. If another bright light is in sight, ours also has to have been
 seen eight rotations before, unless it's back right on its old beat. That gives the others time to show
-what they are. A direct beam wins over its reflection, and while two lasers could each be ours, neither
-is taken. The limits are:
+what they are. A direct beam wins over a steady reflection. If two lights could each be ours, and the gap
+between their strikes changes by 0.1 ms or more in each rotation, they're two lasers. Neither is then taken,
+whichever is brighter. The limits are:
 
+- **A laser that slips less may pass for a beam with its reflection.** The brighter of the two is then taken,
+  if it's half as bright again.
+- **A reflection that slips more holds up the search,** as it may while the machine drives. From 0.05 ms up,
+  it may delay it, since unsteady strikes can hide some of a slip.
 - **Thick dust can hide our laser from the search,** which may then take a reflection or another laser.
   Dust that hides up to one strike in three doesn't, unless it also hides the other laser as they
   cross, or that light is right on our old beat. With a tenth of all strikes hidden at random, about 3

@@ -2,7 +2,7 @@
 //
 // A train is a series of evenly spaced strikes that look alike. The site's laser makes one, but so
 // do three impostors, and each is told apart in its own way:
-// - Its reflection has the same period, and is dimmer.
+// - Its reflection keeps the same distance from it in time, and is dimmer.
 // - A beacon at a multiple of its speed has more strikes in between.
 // - A beacon at nearly its speed can't be told apart, so while both are in sight neither is chosen.
 //   Once our laser's period has been measured, "nearly" is within 1% of that, and the beacon has to
@@ -16,7 +16,7 @@ must not panic
 import ./forecast { apart_um }
 import ./laser { Laser, Period, is_our_speed }
 import ./mast { Strike }
-import ./units { Brightness, Time }
+import ./units { Brightness, Height, Time }
 
 // The number of rotations in a row that make a lock, and that make a rival. A rival needs fewer, so
 // that a reflection can't win by starting first.
@@ -40,6 +40,9 @@ const capacity = 128
 // Each multiple of the laser's speed, up to 16, is a multiple of one of these. A faster source is
 // its own rival.
 const speed_multiples = [2, 3, 5, 7, 11, 13]
+
+// Two lights are two lasers if the gap between their strikes changes this much in each rotation.
+const slip_us = 100
 
 type TrainLength = Int where 1 <= it <= remembered_rotations
 
@@ -79,10 +82,13 @@ pub fn Search.offer(edit self, laser: Laser, strike: Strike, ours: Former? = non
   for other in others.between(strike.at - rotations_to_forget * period, strike.at) {
     other_period = others.rival_period(laser, other, is_recent: other.at >= begins) else continue
     if ours is some(former) and not is_our_speed(other_period, former.period) { continue }
-    is_same_laser = (other_period - period).abs() <= laser.window_us / 4
-    if is_same_laser and outshines(other, strike) { return :nothing }
-    if ours is some(former) and not former.is_as_bright(other) { continue }
-    if not (is_same_laser and outshines(strike, other)) { is_contested = true }
+    is_same_speed = (other_period - period).abs() <= laser.window_us / 4
+    is_unlike_ours = ours is some(former) and not former.is_as_bright(other)
+    if is_unlike_ours or (is_same_speed and @is_same_laser(laser, strike, period, others, other)) {
+      if is_same_speed and outshines(other, strike) { return :nothing }
+    } else {
+      is_contested = true
+    }
   }
 
   if is_contested { return :ambiguous }
@@ -171,6 +177,53 @@ fn Search.broken_train_period(self, laser: Laser, last: Strike) -> Period? {
   none
 }
 
+// Whether the train that ends with `last` is from the same laser as a strike among the `others`.
+// They have to keep in step, and either be a beam and its reflection or strike almost as one. The
+// gap is measured afresh in each rotation, so a change in that laser's own speed doesn't count.
+fn Search.is_same_laser(
+  self,
+  laser: Laser,
+  last: Strike,
+  period: Period,
+  others: Search,
+  other: Strike,
+) -> Bool {
+  is_double = is_as_bright(last, other)
+  lead = (last.at - other.at + period / 2).floor_mod(period) - period / 2
+  if is_double and lead.abs() > laser.window_us { return false }
+
+  var gaps: (Int, Int)? = none, rotations = 0
+  for rotation in 0..=remembered_rotations {
+    own = @nearest_as_bright(laser, last, last.at - rotation * period) else continue
+    theirs = others.nearest_as_bright(laser, other, own.at - lead) else continue
+    if is_double and (own.height - theirs.height).abs() > apart_um { return false }
+    gap = own.at - theirs.at
+    if gaps is not none { rotations += 1 }
+    (least, most) = gaps else (gap, gap)
+    gaps = (min(least, gap), max(most, gap))
+  }
+
+  // Unsteady strikes can hide some of a slip. Two that look alike can hide nearly all of it, by
+  // changing places as they cross.
+  (least, most) = gaps else return false
+  slip = rotations * slip_us
+  most - least
+    < if is_double { min(slip, slip_us) } else { max(slip / 2, slip - laser.window_us / 4) }
+}
+
+// Of the strikes in a window that are about as bright as the given one, the nearest to its middle.
+fn Search.nearest_as_bright(self, laser: Laser, strike: Strike, due: Int) -> Strike? {
+  require -(1 << 61) <= due <= 1 << 61
+
+  var best: Strike? = none
+  for other in @between(due - laser.window_us, due + laser.window_us) {
+    if best is some(nearest) and (nearest.at - due).abs() <= (other.at - due).abs() { continue }
+    if is_as_bright(other, strike) { best = other }
+  }
+
+  best
+}
+
 // Whether a train's light was already in sight long enough ago for the others to be known.
 fn Search.has_lasted(self, laser: Laser, last: Strike, period: Period) -> Bool {
   for rotation in rotations_in_company..=remembered_rotations {
@@ -256,15 +309,13 @@ fn Search.without_train(self, laser: Laser, last: Strike, period: Period) -> Sea
   others
 }
 
-// Of two lights in one of the train's windows, it's the one that's nearer the last strike's height.
+// Of two lights in one of the train's windows, it's the better match.
 fn Search.is_in_train(self, laser: Laser, strike: Strike, last: Strike, period: Period) -> Bool {
   for rotation in 0..=remembered_rotations {
     (age, due) = (rotation * period, last.at - rotation * period)
     if (strike.at - due).abs() > laser.window_us { continue }
     is_outdone = @between(due - laser.window_us, due + laser.window_us).any(other => {
-      looks_like(laser, other, last, age)
-        and (other.height - strike.height).abs() > apart_um
-        and (other.height - last.height).abs() < (strike.height - last.height).abs()
+      looks_like(laser, other, last, age) and is_better_match(other, strike, last.height, due)
     })
 
     return looks_like(laser, strike, last, age) and not is_outdone
@@ -273,14 +324,27 @@ fn Search.is_in_train(self, laser: Laser, strike: Strike, last: Strike, period: 
   false
 }
 
+// Height decides if the two are far enough apart, and otherwise timing. Only a flash that's been
+// reported twice ties.
+fn is_better_match(a: Strike, b: Strike, height: Height, due: Int) -> Bool {
+  require -(1 << 61) <= due <= 1 << 61
+
+  if (a.height - b.height).abs() > apart_um {
+    return (a.height - height).abs() < (b.height - height).abs()
+  }
+
+  ((a.at - due).abs(), a.at, a.height, a.brightness)
+    < ((b.at - due).abs(), b.at, b.height, b.brightness)
+}
+
 // Whether two strikes, the given time apart, could be from one light.
 pub fn looks_like(laser: Laser, a: Strike, b: Strike, elapsed_us: Int) -> Bool {
   require 0 <= elapsed_us <= 1 << 40
 
-  not outshines(a, b)
-    and not outshines(b, a)
-    and (a.height - b.height).abs() <= laser.reach(elapsed_us)
+  is_as_bright(a, b) and (a.height - b.height).abs() <= laser.reach(elapsed_us)
 }
+
+fn is_as_bright(a: Strike, b: Strike) -> Bool { not outshines(a, b) and not outshines(b, a) }
 
 // Whether a is half as bright again as b. A clipped strike may be far brighter than it seems.
 fn outshines(a: Strike, b: Strike) -> Bool {

@@ -72,6 +72,22 @@ test "a direct beam wins over a steady reflection" {
   expect scene.is_grading_by(1_000_000) and scene.driver.beam_height() == 36_000
 }
 
+test "so it does if their strikes are unsteady, or the laser is slowing down" {
+  (jitter_us, slowing_us) = each((40, 0), (200, 0), (0, 20))
+  lamps = List.filled_by(15, turn => 100_000 * turn + slowing_us * turn * turn).flat_map(at => [
+    Lamp { start: at, end: at + 1, jitter_us },
+    Lamp { ..reflection, start: at + 23_000, end: at + 23_001, jitter_us },
+  ])
+
+  var scene = Scene(lamps, jitter_seed: each(0..20))
+  scene.expect_ours_by(1_000_000)
+}
+
+test "a beam that strikes twice, almost as one, isn't two lasers" {
+  var scene = Scene([Lamp {}, Lamp { start: each(0, 30, 600, 1_400), jitter_us: each(0, 40) }])
+  scene.expect_ours_by(1_000_000)
+}
+
 // A cell that's more than 15 mm from ours, and off the ends of the mast.
 fn other_cell(edit rng: random.Rng) -> Int {
   if rng.chance(0.5) { 18 + rng.below(13) } else { 13 - rng.below(13) }
