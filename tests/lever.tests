@@ -162,6 +162,33 @@ test "at a pass's end the blade is lifted, lowered by the guide and handed back,
   }
 }
 
+// README.md's own `step`, so many times.
+fn Rig.step(edit self, lever: Int, count: Int = 1) {
+  for _ in 0..count {
+    @driver.set_lever(@site.now, lever)
+    _ = @run(1ms)
+  }
+}
+
+test "a pass's end isn't stranded if the guide goes blank with the reflection on an end cell" {
+  var job = Rig(1)
+  job.step(0, 3_876)
+  job.step(600, 2_000)
+  job.step(0, 10_000)
+  for _ in 0..10_000 {
+    match job.driver.guide() {
+      :lower => job.step(-300)
+      :unknown => job.step(0)
+      :on_grade | :raise => break
+    }
+  }
+
+  job.step(0)
+  job.driver.set_mode(:auto)
+  _ = job.run(5s)
+  expect job.driver.status() == :grading and job.site.blade_mm().abs() < 3.0
+}
+
 test "lowered by the guide at full lever, the blade stops with the beam on the mast" {
   var job = Rig(1)
   if each(false, true) { job.site.strays = [] }

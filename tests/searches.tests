@@ -88,6 +88,21 @@ test "a beam that strikes twice, almost as one, isn't two lasers" {
   scene.expect_ours_by(1_000_000)
 }
 
+test "a dim reflection on an end cell doesn't keep ours from being found" {
+  var scene = Scene([plain, Lamp { ..reflection, cells: [each(0, 31)], reading: 1_300 }])
+  expect scene.is_grading_by(1_000_000) and scene.driver.beam_height() == 36_000
+}
+
+test "a bright one does, and ours on an end cell still outshines a dim one" {
+  (ours, cell, reading) = each((20, 0, 3_000), (31, 24, 1_300))
+  var scene = Scene([
+    Lamp { ..plain, cells: [ours] },
+    Lamp { ..reflection, cells: [cell], reading: u16(reading) },
+  ])
+
+  expect scene.run_until(20_000_000) == [:searching]
+}
+
 // A cell that's more than 15 mm from ours, and off the ends of the mast.
 fn other_cell(edit rng: random.Rng) -> Int {
   if rng.chance(0.5) { 18 + rng.below(13) } else { 13 - rng.below(13) }
