@@ -11,6 +11,8 @@ pub data Lamp {
   end: Int = never_again,
   cells: List<Int> = [15, 16],
   reading: u16 = 2_000,
+  // One more cell, with a reading of its own.
+  spill: (Int, u16)? = none,
   // Each is from one time up to, but not including, another.
   hidden: List<(Int, Int)> = [],
   // Dust hides the last of every so many strikes.
@@ -73,6 +75,7 @@ pub fn Scene.new(lamps: [Lamp], jolts: [Jolt] = [], jitter_seed: Int = 1) -> Sce
       rise = jolts.sum(jolt => if jolt.at <= at { jolt.cells } else { 0 })
       var cells = [u16(0); 32]
       for cell in lamp.cells { cells[cell + rise] = lamp.reading }
+      if lamp.spill is some((cell, reading)) { cells[cell + rise] = reading }
       flashes.push(Flash { at: at + rng.below(lamp.jitter_us + 1), cells })
     }
   }

@@ -160,6 +160,38 @@ test "while two lasers could each be ours, the search takes neither" {
   expect_of_scenes(clear_percent: 100, broken_permille: 0, draw: draw_two_lasers)
 }
 
+// Ours is beside one other light, at the start or after a block that hid them both. That light is
+// either on an end cell, or a hair further in and just as bright. The search has to do the same.
+fn draw_light_on_end_cell(edit rng: random.Rng) -> List<Check> {
+  from = if rng.chance(0.5) { 3_000_000 + rng.below(100_000) } else { 0 }
+  end = from + 2_000_000
+  before = Lamp { end: min(from, 2_000_000) }
+  ours = Lamp { ..plain, start: from, end, cells: [3 + rng.below(26)] }
+  other = Lamp {
+    period: [100_000, 99_000 + rng.below(2_000), 30_000 + rng.below(200_000)][rng.below(3)],
+    start: from + [rng.below(100_000), rng.below(1_500), 50_000][rng.below(3)],
+    end,
+  }
+
+  (outer, inner) = [(0, 1), (31, 30)][rng.below(2)]
+  half = u16(600 + rng.below(5_000))
+  outcomes = [(outer, inner), (inner, outer)].map(((peak, side)) => {
+    var scene =
+      Scene([before, ours, Lamp { ..other, cells: [peak], reading: half + 1, spill: (side, half) }])
+    _ = scene.run_until(from + 1)
+    (scene.first_tick_not(scene.driver.status(), until: end), scene.driver.beam_height())
+  })
+
+  // The one difference is that no lock is made on an end cell.
+  is_other_taken = (outcomes[1].1 else 0).abs() > 116_000
+  [Check { is_kept: outcomes[0] == if is_other_taken { (none, none) } else { outcomes[1] } }]
+}
+
+test "in the search, a light on an end cell counts as it would just inside it" {
+  set_time_limit(120s)
+  expect_of_scenes(clear_percent: 100, broken_permille: 0, draw: draw_light_on_end_cell)
+}
+
 // The lamp, with about one in ten of its strikes hidden from the given time on.
 fn in_dust(edit rng: random.Rng, lamp: Lamp, from: Int) -> Lamp {
   var dusty = copy lamp
