@@ -169,6 +169,8 @@ whichever is brighter. The limits are:
   if it's half as bright again.
 - **A reflection that slips more holds up the search,** as it may while the machine drives. From 0.05 ms up,
   it may delay it, since unsteady strikes can hide some of a slip.
+- **Ours may lose to its reflection when it's partly off the mast.** A light on an end cell counts as being
+  as bright as it reads, though no lock is made there. `min_brightness` keeps such a reflection out.
 - **Thick dust can hide our laser from the search,** which may then take a reflection or another laser.
   Dust that hides up to one strike in three doesn't, unless it also hides the other laser as they
   cross, or that light is right on our old beat. With a tenth of all strikes hidden at random, about 3

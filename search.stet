@@ -67,7 +67,10 @@ pub fn Search.offer(edit self, laser: Laser, strike: Strike, ours: Former? = non
   }
 
   if strike.brightness < laser.min_brightness { return :nothing }
-  @record(strike)
+
+  // A light on an end cell counts as being as bright as it reads. If it got the benefit of the
+  // doubt, the dimmest reflection there would hold the search up for good.
+  @record(Strike { ..strike, is_clipped: false })
   if strike.is_clipped { return :nothing }
   period = @train_period(laser, strike, rotations_to_lock) else return :nothing
 

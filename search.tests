@@ -45,10 +45,12 @@ test "a dim or clipped train isn't chosen, even alone" {
   expect choice(strikes_of([ours]).map(strike => Strike { ..strike, is_clipped: true })) is none
 }
 
-test "a reflection doesn't win while the direct beam is clipped" {
+test "a reflection only wins over a clipped beam if it reads half as bright again" {
   reflection = Source { ..ours, start: 0, height: 9_000, brightness: 2_400 }
-  strikes = strikes_of([reflection, Source { ..ours, brightness: 1_300 }])
-  expect choice(strikes.map(strike => Strike { ..strike, is_clipped: strike.height == 0 })) is none
+  brightness = each(1_300, 1_600, 1_601, 4_000)
+  strikes = strikes_of([reflection, Source { ..ours, brightness }])
+  chosen = choice(strikes.map(strike => Strike { ..strike, is_clipped: strike.height == 0 }))
+  expect chosen == if brightness <= 1_600 { some((9_000, 101_000)) } else { none }
 }
 
 test "a beacon at another speed is never chosen, and doesn't hide our laser" {
