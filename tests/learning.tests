@@ -45,6 +45,27 @@ test "it learns through dust" {
   expect_to_learn(edit job, within_ma: 20.0)
 }
 
+// Whether any thresholds that have been learned are within 30 mA of the simulated valves'.
+fn Rig.has_no_bad_threshold(self) -> Bool {
+  learned = @driver.thresholds() else return true
+  (F64(learned.raise_ma) - @site.raise.threshold_ma).abs() <= 30.0
+    and (F64(learned.lower_ma) - @site.lower.threshold_ma).abs() <= 30.0
+}
+
+test "a blade that creeps by 0.2 mm a second is learned" {
+  var job = Rig { ..Rig(1, Config {}), creep_mm_per_second: each(-0.2, 0.2) }
+  _ = job.run(30s)
+  expect job.driver.status() == :grading and job.has_no_bad_threshold()
+}
+
+test "one that creeps faster isn't learned wrongly, and is learned once it's mended" {
+  var job = Rig { ..Rig(1, Config {}), creep_mm_per_second: each(-0.5, -0.6, -0.8, 0.6) }
+  _ = job.run(120s)
+  expect job.driver.status() is :learning | :grading and job.has_no_bad_threshold()
+  job.creep_mm_per_second = 0.0
+  expect_to_learn(edit job, within_ma: 30.0)
+}
+
 test "pitching isn't mistaken for oil, whenever the machine drives off" {
   var job = Rig(1, Config {})
   _ = job.run(1s * each(0..16))

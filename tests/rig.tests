@@ -11,6 +11,8 @@ pub data Rig {
   site: Site,
   // Each current goes to the other's valve.
   are_hoses_crossed: Bool = false,
+  // How fast the cylinder rises by itself, as from a leak.
+  creep_mm_per_second: F64 = 0.0,
 }
 
 // What happened in a stretch of time. The heights are the blade's.
@@ -23,6 +25,7 @@ pub fn Rig.new(seed: Int, config: Config = tuned) -> Rig {
 pub fn Rig.run(edit self, time: Duration) -> Stretch {
   var stretch = Stretch {}
   for _ in 0..time.ms() {
+    @site.lift_mm += @creep_mm_per_second / 1_000.0
     currents = @driver.tick(@site.now)
     var up_ma = currents.raise_ma, down_ma = currents.lower_ma
     if @are_hoses_crossed { swap(edit up_ma, edit down_ma) }
