@@ -21,13 +21,14 @@ pub fn kept_until(broken_at: Int?, coincidence_at: Int?) -> Check {
 // `draw` returns no checks for a scene that says nothing of its rule. At least `clear_percent` of
 // the scenes must have no coincidence, so that a limit can't grow to excuse them all. At most
 // `broken_permille` may break the rule, which is far enough above the true rate to hold for any run
-// of seeds.
+// of seeds. Scenes that are slow to run can be drawn for just `one_in` so many of the usual number.
 pub fn expect_of_scenes<E>(
   clear_percent: Int,
   broken_permille: Int,
   draw: fn(edit random.Rng) -> List<Check> fails E,
+  one_in: Int = 1,
 ) {
-  (first, count) = seeds
+  (first, count) = (seeds.0, seeds.1.ceil_div(one_in))
   var seeds_that_broke_a_promise = List<Int>(), clear = 0, broken = 0
   for seed in first..first + count {
     var rng = random.new(seed)

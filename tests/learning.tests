@@ -1,5 +1,7 @@
-import laserblade { Config, Driver, Valve }
+import laserblade { Config, Driver, Laser, Valve }
+import random
 import laserblade/site
+import ./drawn { Check, expect_of_scenes }
 import ./rig { Rig }
 
 // Runs until the thresholds are known, and checks them against the simulated valves'.
@@ -66,6 +68,60 @@ test "one that creeps faster isn't learned wrongly, and is learned once it's men
   expect_to_learn(edit job, within_ma: 30.0)
 }
 
+// The valves may be stiff or easy, and from very slow to fast. An idling engine may shake the mast.
+fn draw_creeping_blade(edit rng: random.Rng) -> List<Check> {
+  rpm = [300, 600, 600, 1_200][rng.below(4)]
+  var job = Rig(rng.below(1 << 30), Config { laser: Laser { rpm } })
+  job.site.laser.period_us = 60_500_000 / rpm
+  job.site.strays = []
+  job.site.lift_mm = 16.0 * rng.float() - 8.0
+  speed = 0.03 * (50.0).pow(rng.float())
+  job.site.raise = site.Valve {
+    threshold_ma: F64(100 + rng.below(900)),
+    mm_per_second_per_ma: speed,
+  }
+
+  job.site.lower = site.Valve {
+    threshold_ma: F64(100 + rng.below(900)),
+    mm_per_second_per_ma: 1.3 * speed,
+  }
+
+  job.site.bumps = [site.Bump { height_mm: 0.3, hertz: 8.0 + 30.0 * rng.float() }]
+  job.site.is_driving = rng.chance(0.2)
+  creep = if rng.chance(0.5) { 0.2 } else { 1.3 * rng.float() }
+  job.creep_mm_per_second = if rng.chance(0.5) { creep } else { -creep }
+
+  for _ in 0..90 {
+    if job.driver.status() is :searching | :learning { _ = job.run(1s) }
+  }
+
+  // README.md's limits are for valves that are slower than this.
+  is_slow = speed < 0.1
+  [
+    Check {
+      is_kept: job.has_no_bad_threshold(),
+      is_promised: not (is_slow and job.site.is_driving),
+    },
+    Check { is_kept: job.driver.status() is not :faulty(_) },
+    Check {
+      is_kept: job.driver.thresholds() is not none or creep > 0.2 or is_slow or job.site.is_driving,
+    },
+  ]
+}
+
+test "a blade that creeps steadily never yields a threshold that's over 30 mA out" {
+  set_time_limit(120s)
+  expect_of_scenes(clear_percent: 85, broken_permille: 5, draw: draw_creeping_blade, one_in: 5)
+}
+
+test "a creep that outruns the trial of a very stiff valve isn't taken for swapped hoses" {
+  var job = Rig { ..Rig(1, Config {}), creep_mm_per_second: each(-1.1, -1.15) }
+  job.site.lift_mm = -F64(each(0..8))
+  job.site.raise.threshold_ma = 1_400.0
+  _ = job.run(40s)
+  expect job.driver.status() == :learning
+}
+
 test "pitching isn't mistaken for oil, whenever the machine drives off" {
   var job = Rig(1, Config {})
   _ = job.run(1s * each(0..16))
@@ -114,6 +170,7 @@ test "a valve that passes no oil is reported, and can be learned once it's mende
 
 test "swapped hoses are reported before the beam leaves the mast" {
   var job = Rig(1, Config {})
+  job.creep_mm_per_second = each(0.0, -0.2, 0.2)
   job.site.raise.mm_per_second_per_ma = -0.4
   job.site.lower.mm_per_second_per_ma = -0.4
   expect job.run(30s).worst_mm < 40.0
