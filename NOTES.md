@@ -30,8 +30,9 @@ None.
 16. With the hoses crossed and `crossed` on, neither grading nor the lever drives the blade the wrong way.
 17. `crossed` changes no answer unless it has been on, and a blank guide changes no other answer.
 18. While two lasers could each be ours, the search takes neither.
+19. A blade that creeps steadily never yields a threshold that's over 30 mA out.
 
-README.md gives the limits of rules 4, 7 to 13 and 18.
+README.md gives the limits of rules 4, 7 to 13, 18 and 19.
 
 ## Other rules
 - The first search goes by the set speed and `min_brightness`. It keeps what it finds until

@@ -141,6 +141,19 @@ coil then raises the blade and the raise coil lowers it, in grading, in learning
   call `learn_again`.
 - **Save the setting with the thresholds.** `driver.config` has it as it is now.
 
+## A blade that creeps
+A leaking cylinder lets the blade sag or rise while the valves are learned. The driver stands a steady
+creep of up to 0.2 mm a second, either way, and the simulated site's valves are mostly learned up to 0.4.
+Beyond that, it either gives thresholds within 30 mA of the true ones, or gives none and stays `:learning`
+until the leak is mended. The limits are:
+
+- **A slow valve stands less,** since its result would be too far out. That's one that gives about 0.1 mm a
+  second or less for each milliamp above its threshold, where the site's give 0.35 and 0.45. If the mast shakes
+  too, its threshold can rarely be over 30 mA out.
+- **So can any valve's below 300 rpm,** where the current rises further between strikes.
+- **Nothing holds the blade up while it's learning.** From about 1 mm a second no trial starts, and the
+  beam creeps off the mast.
+
 ## Dead or muddy cells
 A cell is *dead* in a flash if more than half of the cells exceed its reading by more than `noise`. Up to
 three are left out, and daylight is taken from the darkest of the rest. A flash that's then too faint or
@@ -374,9 +387,11 @@ only tested too.
 - In auto, a trial starts when the mast has been still for a second, and heads for grade. Its current
   rises with each strike that's used, until the beam has moved 8 mm or the valve is reported as passing no
   oil. The valve is closed during missed rotations, and a loss ends the trial.
-- A trial counts just when the mast is still straight after it. A valve is known once two of its trials in a row
-  agree, and reported as reversed once two in a row go the wrong way. The result is exact if the current above
-  the threshold doubled between 2 and 8 mm of travel. That a real valve behaves so is only simulated.
+- A trial counts just when the mast is still straight after it, unless it went the wrong way mostly by creep.
+  A valve is known once two of its trials in a row agree and the second isn't marked as spoiled by creep. It's
+  reported as reversed once two in a row go the wrong way. The result is exact if the current above the
+  threshold doubled between 2 and 8 mm of travel. That a real valve behaves so is only simulated. Measuring
+  the creep and marking the trials are only tested, and so is the bound of 30 mA.
 - The next run accepts any thresholds that were learned. Only `learn_again` changes them once both are
   known. Only that or a change of `crossed` clears a fault.
 - `set_crossed` changes only the setting if both thresholds are known. Otherwise a change also does what

@@ -7,6 +7,9 @@
 //
 // Pitching moves the beam just as oil does, so a trial only counts if the mast was still before it
 // and is still again straight after. A valve is known once two of its trials in a row agree.
+//
+// A leaking cylinder can creep slowly enough to pass for still, and yet go millimeters in a trial.
+// A trial that it may have spoiled only shows where to start the next.
 
 must not panic
 
@@ -35,6 +38,18 @@ const slow_ramp_seconds = 50
 const run_up_permille = 50
 const agreement_permille = 33
 
+// Creep is measured for this long at the start of a ramp, when the blade has quite stopped from the
+// last one. No oil flows that soon in a trial that's going to agree.
+const creep_us = 800_000
+
+// A trial is spoiled if creep may have put its result further out than these. The oil's lag already
+// makes it a little high.
+const creep_low_ua = 24_000
+const creep_high_ua = 16_000
+
+// It's also spoiled if the blade stirred this much sooner than its result can explain.
+const stir_slack_ua = 12_000
+
 // A valve didn't move the blade at full current, or moved it the wrong way twice in a row.
 pub type Fault = no_flow(Valve) | reversed(Valve)
 
@@ -42,9 +57,28 @@ type Knowledge = unknown | went_backward | rough(Milliamps) | known(Milliamps)
 
 type Microamps = Int where 0 <= it <= 100_000_000
 
-data Ramp { valve: Valve, start: Height, current_ua: Microamps, near_ua: Microamps? = none }
+// Micrometers in a second that the beam goes up the mast. It's no faster if the mast is still.
+type Creep = Int where -still_um <= it <= still_um
 
-data Trial { valve: Valve, threshold_ma: Milliamps, is_backward: Bool, ended_at: Time }
+data Ramp {
+  valve: Valve,
+  start: Height,
+  started_at: Time,
+  // This is none until it has been measured.
+  creep: Creep? = none,
+  current_ua: Microamps,
+  // The currents at which the mast was first no longer still, and at which it had moved 2 mm.
+  stirred_ua: Microamps? = none,
+  near_ua: Microamps? = none,
+}
+
+data Trial {
+  valve: Valve,
+  threshold_ma: Milliamps,
+  is_backward: Bool,
+  is_spoiled: Bool,
+  ended_at: Time,
+}
 
 // The mast has been still since one strike, and the trial counts if it stays so.
 data Rest { since: Strike? = none, trial: Trial? = none }
@@ -128,17 +162,21 @@ pub fn Learner.observe(edit self, valves: Valves, grade: Height, strike: Strike,
     }
   }
 
-  // A trial ends at the first strike that has moved 8 mm. Until then the current rises, by at most
-  // an eighth of the coil's range in a second, and the valve is faulty once there's no more to
-  // give.
+  // A trial ends at the first strike that has moved 8 mm, and is only dropped if it mostly crept
+  // the wrong way. Until then the current rises, by at most an eighth of the coil's range in a
+  // second, and the valve is faulty once there's no more to give.
   claim if old @phase is :ramping(ramp) {
-    if (strike.height - ramp.start).abs() >= 8_000 {
+    is_backward = (strike.height > ramp.start) == valves.lifts(ramp.valve)
+    has_ended = (strike.height - ramp.start).abs() >= 8_000
+    if has_ended and is_backward and ramp.crept_um(strike) > 4_000 {
+      @phase == :resting(Rest {})
+    } else if has_ended {
       @phase is :resting(Rest { since: none, trial: some(trial) })
         and trial.valve == ramp.valve
         and trial.ended_at == strike.at
-        and trial.is_backward == ((strike.height > ramp.start) == valves.lifts(ramp.valve))
+        and trial.is_backward == is_backward
     } else if @phase is :ramping(next) {
-      (next.valve, next.start) == (ramp.valve, ramp.start)
+      (next.valve, next.start, next.started_at) == (ramp.valve, ramp.start, ramp.started_at)
         and next.near_ua == ramp.current_at_2_mm(strike)
         and (next.current_ua > ramp.current_ua or valves.max_ma == 0)
         and 8_000 * (next.current_ua - ramp.current_ua - 1) < valves.max_ma * period
@@ -160,7 +198,7 @@ pub fn Learner.observe(edit self, valves: Valves, grade: Height, strike: Strike,
   }
 
   // Only a valve's own trial changes what's known of it, once the mast has been still straight
-  // after. It takes one that went the right way and agrees with the last to know it.
+  // after. It takes one that went the right way, isn't spoiled and agrees with the last to know it.
   claim every valve: Valve {
     if @known_of(valve) != (old self).known_of(valve) {
       (old self).sound_trial(strike, period) is some(trial)
@@ -176,8 +214,9 @@ pub fn Learner.observe(edit self, valves: Valves, grade: Height, strike: Strike,
     match (trial.is_backward, (old self).known_of(trial.valve)) {
       (true, :went_backward) => @fault() == :reversed(trial.valve)
       (true, _) => @known_of(trial.valve) is :went_backward
-      (false, :rough(earlier)) if 31 * (trial.threshold_ma - earlier).abs() <= valves.max_ma =>
-        @known_of(trial.valve) == :known(trial.threshold_ma)
+      (false, :rough(earlier))
+        if not trial.is_spoiled and 31 * (trial.threshold_ma - earlier).abs() <= valves.max_ma =>
+          @known_of(trial.valve) == :known(trial.threshold_ma)
       (false, _) => @known_of(trial.valve).estimate() == trial.threshold_ma
     }
   }
@@ -239,30 +278,77 @@ fn Learner.after_rest(
   valve = valves.valve_to_go(is_up: strike.height > grade)
   estimate = @knowledge(valve).estimate() else 0
   current_ua = max(1_000 * estimate - run_up_permille * valves.max_ma, 0)
-  :ramping(Ramp { valve, start: strike.height, current_ua })
+  :ramping(Ramp { valve, start: strike.height, started_at: strike.at, current_ua })
 }
 
 fn Learner.after_ramp(self, valves: Valves, strike: Strike, period: Period, ramp: Ramp) -> Phase {
   rise = ramp.start - strike.height
   near_ua = ramp.near_ua else ramp.current_ua
+  is_first = @knowledge(ramp.valve).estimate() is none
+  seconds = if is_first { quick_ramp_seconds } else { slow_ramp_seconds }
+  step_ua = (valves.max_ma * period).ceil_div(1_000 * seconds)
   if rise.abs() >= far_um {
+    // If that was mostly creep, it's no sign of crossed hoses.
+    is_backward = ramp.valve != valves.valve_to_go(is_up: rise > 0)
+    if is_backward and 2 * ramp.crept_um(strike) > far_um { return :resting(Rest {}) }
+
     // The ramp goes on past the coil's highest mean current, but oil that flowed needed less.
     highest_ma = max(valves.max_ma - valves.tremor_ma - 1, 0)
+    threshold_ua = (2 * near_ua - ramp.current_ua).clamp(0, near_ua)
     trial = Trial {
       valve: ramp.valve,
-      threshold_ma: min((2 * near_ua - ramp.current_ua).clamp(0, near_ua) / 1_000, highest_ma),
-      is_backward: ramp.valve != valves.valve_to_go(is_up: rise > 0),
+      threshold_ma: min(threshold_ua / 1_000, highest_ma),
+      is_backward,
+      is_spoiled: ramp.is_spoiled(threshold_ua, step_ua, strike),
       ended_at: strike.at,
     }
 
     return :resting(Rest { trial })
   }
 
-  is_first = @knowledge(ramp.valve).estimate() is none
-  seconds = if is_first { quick_ramp_seconds } else { slow_ramp_seconds }
-  current_ua = ramp.current_ua + (valves.max_ma * period).ceil_div(1_000 * seconds)
+  current_ua = ramp.current_ua + step_ua
   if current_ua > 1_000 * valves.max_ma { return :failed(:no_flow(ramp.valve)) }
-  :ramping(Ramp { ..ramp, current_ua, near_ua: if rise.abs() >= near_um { near_ua } else { none } })
+  :ramping(Ramp {
+    ..ramp,
+    creep: ramp.creep else ramp.creep_until(strike),
+    current_ua,
+    stirred_ua: if rise.abs() > still_um {
+      ramp.stirred_ua else ramp.current_ua
+    } else {
+      ramp.stirred_ua
+    },
+    near_ua: if rise.abs() >= near_um { near_ua } else { none },
+  })
+}
+
+// The creep, once the ramp has run for long enough to show it. The mast was still just before, so
+// any faster movement is oil.
+fn Ramp.creep_until(self, strike: Strike) -> Creep? {
+  elapsed = strike.at - @started_at
+  if elapsed < creep_us { return none }
+  ((strike.height - @start) * 1_000_000 / elapsed).clamp(-still_um, still_um)
+}
+
+// How much of the travel up to a strike was creep, if that went on as it did at the start. It's
+// negative if the blade was creeping the other way.
+fn Ramp.crept_um(self, strike: Strike) -> Int {
+  up_um = (strike.at - @started_at) / 1_000 * (@creep else 0) / 1_000
+  if strike.height > @start { up_um } else { -up_um }
+}
+
+// Whether creep may have put the result of a finished ramp well out. The current rose by `step_ua`
+// at each strike.
+fn Ramp.is_spoiled(self, threshold_ua: Microamps, step_ua: Size, last: Strike) -> Bool {
+  // Each millimeter of creep shifts the result by about a seventh of the excess current. The
+  // mast is only right to half a millimeter, so the creep may have been that much more.
+  (excess_ua, crept_um) = (@current_ua - threshold_ua, @crept_um(last))
+  too_low_ua = i128(excess_ua) * (crept_um + crept_um.clamp(-500, 500)) / 7_000
+  if not (-creep_high_ua <= too_low_ua <= creep_low_ua) { return true }
+
+  // A shaking mast can hide a creep for one second, but not for a whole trial. Oil alone gives the
+  // first millimeter at 0.354 of the excess, which is the square root of an eighth.
+  due_ua = threshold_ua + excess_ua * 354 / 1_000
+  (@stirred_ua else @current_ua) < due_ua - max(stir_slack_ua, 3 * step_ua / 2)
 }
 
 spec fn Rest.has_lasted(self, strike: Strike) -> Bool {
@@ -292,6 +378,7 @@ spec fn Learner.known_of(self, valve: Valve) -> Knowledge {
 
 spec fn Trial.confirms(self, valves: Valves, earlier: Knowledge) -> Bool {
   not @is_backward
+    and not @is_spoiled
     and earlier.estimate() is some(estimate)
     and 30 * (@threshold_ma - estimate).abs() <= valves.max_ma
 }
@@ -314,5 +401,9 @@ fn Knowledge.after(self, valves: Valves, trial: Trial) -> Knowledge {
   if trial.is_backward { return :went_backward }
   earlier = @estimate() else return :rough(trial.threshold_ma)
   agrees = 1_000 * (trial.threshold_ma - earlier).abs() <= agreement_permille * valves.max_ma
-  if agrees { :known(trial.threshold_ma) } else { :rough(trial.threshold_ma) }
+  if agrees and not trial.is_spoiled {
+    :known(trial.threshold_ma)
+  } else {
+    :rough(trial.threshold_ma)
+  }
 }

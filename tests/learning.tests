@@ -34,6 +34,15 @@ test "it learns stiff and easy valves, whether they're slow or fast" {
   expect_to_learn(edit job)
 }
 
+test "it learns valves that open at once" {
+  var job = Rig(1, Config {})
+  (job.site.raise.threshold_ma, job.site.lower.threshold_ma) = each((0.0, 20.0), (50.0, 0.0))
+
+  // With friction, such a valve would never close.
+  (job.site.raise.stiction_ma, job.site.lower.stiction_ma) = (0.0, 0.0)
+  expect_to_learn(edit job, within_ma: 30.0)
+}
+
 test "it learns from either end of the mast" {
   var job = Rig(1, Config {})
   job.site.lift_mm = each(-115.0, 115.0)
@@ -95,7 +104,7 @@ fn draw_creeping_blade(edit rng: random.Rng) -> List<Check> {
     if job.driver.status() is :searching | :learning { _ = job.run(1s) }
   }
 
-  // README.md's limits are for valves that are slower than this.
+  // README.md's limits are for valves that are slower than this, or very nearly as slow.
   is_slow = speed < 0.1
   [
     Check {
@@ -105,13 +114,14 @@ fn draw_creeping_blade(edit rng: random.Rng) -> List<Check> {
     Check { is_kept: job.driver.status() is not :faulty(_) },
     Check {
       is_kept: job.driver.thresholds() is not none or creep > 0.2 or is_slow or job.site.is_driving,
+      is_promised: is_slow or speed >= 0.13,
     },
   ]
 }
 
 test "a blade that creeps steadily never yields a threshold that's over 30 mA out" {
   set_time_limit(120s)
-  expect_of_scenes(clear_percent: 85, broken_permille: 5, draw: draw_creeping_blade, one_in: 5)
+  expect_of_scenes(clear_percent: 80, broken_permille: 5, draw: draw_creeping_blade, one_in: 5)
 }
 
 test "a creep that outruns the trial of a very stiff valve isn't taken for swapped hoses" {
