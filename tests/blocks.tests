@@ -186,6 +186,19 @@ test "a beacon that's in every second window doesn't confirm its own jump" {
   scene.expect_lost_until(4_000_000)
 }
 
+test "two strangers that cross each other both stay strangers" {
+  var scene = Scene([
+    Lamp { end: 2_000_000 },
+    Lamp { start: 9_699_521 },
+    Lamp { start: 1_044_285, cells: [15], reading: 5_451 },
+    Lamp { period: 99_619, start: 1_076_758, cells: [14], reading: 8_004 },
+  ])
+
+  scene.expect_lost_until(9_699_521)
+  scene.expect_undisturbed(10_199_521, 40_000_000)
+  expect not scene.has_moved
+}
+
 // A light at any phase, height and brightness, which is first seen soon after the given time.
 fn any_lamp(edit rng: random.Rng, period: Int, from: Int) -> Lamp {
   start = from + rng.below(period)
