@@ -414,6 +414,37 @@ test "ours is taken up within a second, on or off its beat, if it's clear of the
   expect_of_scenes(clear_percent: 30, broken_permille: 3, draw: draw_return_among_strangers)
 }
 
+// Two steady strangers cross during the block, well clear of our beat. They're often at about one
+// height, and either may be too dim or bright to be ours.
+fn draw_crossing_strangers(edit rng: random.Rng) -> List<Check> {
+  crossing = 3_040_000 + 100_000 * rng.below(10) + rng.below(20_000)
+  back = 3_000_000 + 100_000 * rng.below(30) + rng.below(2) * rng.below(5_000)
+  (end, jitter_us) = (back + 1_500_000, 40 * rng.below(2))
+  (cell, spread) = (rng.below(22), [2, 2, 10][rng.below(3)])
+  reading = [2_000, 4_000, 8_000][rng.below(3)]
+  strangers = List.filled_by(2, _ => {
+    period = 99_600 + rng.below(800)
+    Lamp {
+      period,
+      start: crossing - (crossing - 1_000_000) / period * period + rng.below(400),
+      end,
+      cells: [cell + rng.below(spread)],
+      reading: u16(reading * (80 + rng.below(40)) / 100),
+      jitter_us,
+    }
+  })
+
+  ours = [Lamp { end: 2_000_000 }, Lamp { start: back, end }]
+  var scene = Scene(ours + strangers, jitter_seed: rng.below(1 << 30))
+  is_lost = is_lost_until(edit scene, back)
+  [Check { is_kept: is_lost and scene.first_disturbance(back + 500_000, end) is none }]
+}
+
+test "steady strangers that cross neither take the blade nor hold ours up" {
+  set_time_limit(120s)
+  expect_of_scenes(clear_percent: 100, broken_permille: 0, draw: draw_crossing_strangers)
+}
+
 test "a far light that's never in two windows running doesn't move the blade in a block" {
   // It strikes so many times in so many rotations.
   (strikes, rotations) = each((1, 2), (3, 2), (5, 2), (1, 3), (2, 3), (4, 3))
