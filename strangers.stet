@@ -68,7 +68,7 @@ pub fn Strangers.offer(edit self, laser: Laser, strike: Strike) -> Bool {
     is_exact = trail.fit(laser, strike) is :exact
     next = @follow(laser, beat.period, trail, strike)
     if is_exact or next.is_confirmed { is_strange = true }
-    is_followed = is_exact and trail.is_confirmed
+    is_followed = is_exact and trail.has_run
   }
 
   is_off_beat = @is_watching(strike.at) and not beat.has(laser, strike.at)

@@ -36,6 +36,8 @@ pub type Trail {
   pub readonly weight: Weight = 0,
   // The light has struck in two rotations running. Until then, the trail may only join up strikes
   // that fell in line by chance.
+  pub readonly has_run: Bool = false,
+  // It has, and it isn't known to be too dim or bright to pass for ours.
   pub readonly is_confirmed: Bool = false,
   // Trails of the same light share this, which is when the first of them began.
   pub readonly light: Time,
@@ -66,7 +68,9 @@ pub fn Trail.as_stranger(self, ours: Former, lost_at: Time) -> Trail {
 // A neighbor's trail, as a stranger's. It's like a rival's, but its light was watched right up to
 // the loss, so a gap counts from its last strike.
 pub fn Trail.of_neighbor(last: Strike, period: Period, weight: Weight, ours: Former) -> Trail {
-  Trail { last, period, weight, is_confirmed: true, light: last.at }.as_stranger(ours, last.at)
+  Trail { last, period, weight, has_run: true, is_confirmed: true, light: last.at }.as_stranger(
+    ours, last.at,
+  )
 }
 
 // The strikes that are seen on each side of a gap can each be a rotation away from it.
@@ -106,7 +110,9 @@ pub fn Trail.expects(self, laser: Laser, ours: Period, strike: Strike) -> Bool {
 
   // A line that was drawn by chance mustn't catch our laser, which keeps nearer to its own period.
   error_as_ours = (strike.at - @last.at - rotations * ours).abs()
-  @is_confirmed or error <= error_as_ours + rotations * laser.window_us / 16
+  @is_confirmed
+    or (@has_run and @is_alike(laser, strike))
+    or error <= error_as_ours + rotations * laser.window_us / 16
 }
 
 pub fn Trail.is_alike(self, laser: Laser, strike: Strike) -> Bool {
@@ -123,7 +129,7 @@ pub fn Trail.fit(self, laser: Laser, strike: Strike) -> Fit {
 // that it's like, or failing that, the nearest in time.
 pub fn Trail.rank(self, laser: Laser, strike: Strike) -> (Bool, Bool, Int, Int) {
   is_unlike = @fit(laser, strike) is :unlike
-  (is_unlike, not @is_confirmed, if is_unlike { 0 } else { @rotations_to(strike) }, @error(strike))
+  (is_unlike, not @has_run, if is_unlike { 0 } else { @rotations_to(strike) }, @error(strike))
 }
 
 // The trail that goes on from this one through a strike that it expects. The strike is disputed if
@@ -137,8 +143,9 @@ pub fn Trail.then(self, laser: Laser, ours: Period, strike: Strike, is_disputed:
   if @weight == 0 { return next }
 
   is_harmless = @rival_of is some(lost) and not lost.is_as_bright(strike)
-  next.is_confirmed = @is_confirmed
-    or (rotations == 1 and not is_harmless and looks_like(laser, @last, strike, @period))
+  is_running = rotations == 1 and looks_like(laser, @last, strike, @period)
+  next.has_run = @has_run or is_running
+  next.is_confirmed = @is_confirmed or (is_running and not is_harmless)
 
   // A light of another speed has to fit exactly, or ours could join it for good by looking like it.
   is_same_light = match @fit(laser, strike) {
@@ -163,7 +170,7 @@ pub fn Trail.then(self, laser: Laser, ours: Period, strike: Strike, is_disputed:
 // Whether an older trail is only one of this light's own strikes. If that were kept, its wide
 // window could catch our laser.
 pub fn Trail.covers(self, laser: Laser, older: Trail) -> Bool {
-  @is_confirmed
+  @has_run
     and older.weight == 0
     and @error(older.last) <= laser.window_us / 8
     and @is_alike(laser, older.last)
