@@ -112,3 +112,17 @@ test "a reflection that's seen before the laser is kept out by min_brightness" {
   job.site.lift_mm = -160.0
   expect job.run(10s).energized_ms == 0 and job.driver.status() == :searching
 }
+
+test "a beacon at our height doesn't keep ours from being taken up after a block" {
+  var job = Rig(1)
+  job.site.strays = [Light { ..site.beacon, offset_mm: each(0.0, 10.0) }]
+  expect job.run(5_400ms).worst_mm <= 2.0
+  job.site.laser.dropout = 1.0
+  expect job.run(1s).worst_mm <= 2.0 and job.driver.status() == :lost(:vanished)
+  job.site.laser.dropout = 0.0
+  expect job.run(1s).worst_mm <= 2.0
+  while job.site.now < 20_000_000 {
+    expect job.run(1ms).worst_mm <= 2.0 and job.driver.status() == :grading
+    expect job.driver.period_us() is some(period) and (period - 101_200).abs() <= 100
+  }
+}
