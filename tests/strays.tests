@@ -1,5 +1,7 @@
 import laserblade { Config, Exit, Laser }
+import random
 import laserblade/site { Light }
+import ./drawn { Check, expect_of_scenes }
 import ./rig { Rig, tuned }
 
 test "while the laser is blocked, the blade follows no other light" {
@@ -125,4 +127,54 @@ test "a beacon at our height doesn't keep ours from being taken up after a block
     expect job.run(1ms).worst_mm <= 2.0 and job.driver.status() == :grading
     expect job.driver.period_us() is some(period) and (period - 101_200).abs() <= 100
   }
+}
+
+// Whether the light strikes within a distance of our laser's beat, at some time in a span.
+fn Light.nears_beat(self, distance: Int, from: Int, to: Int) -> Bool {
+  Light { period_us, delay_us, .. } = Light {}
+  for turn in (from - delay_us) / period_us..=(to - delay_us) / period_us {
+    due = delay_us + turn * period_us
+    if (due - @delay_us + distance).floor_mod(@period_us) <= 2 * distance { return true }
+  }
+
+  false
+}
+
+// A steady beacon that's too fast or slow to pass for ours has been in plain sight for three
+// seconds.
+fn draw_block_beside_beacon(edit rng: random.Rng) -> List<Check> {
+  period_us = [66_900, 20_000 + rng.below(74_000), 107_000 + rng.below(200_000)][rng.below(3)]
+  offset_mm = F64(if rng.chance(0.7) { rng.below(31) - 15 } else { rng.below(201) - 100 })
+  beacon = Light { ..site.beacon, period_us, delay_us: rng.below(period_us), offset_mm }
+  (from_ms, block_ms) = (4_000 + rng.below(102), 400 + rng.below(2_000))
+
+  // One that's in step with ours, either way, is like a laser at our speed.
+  (short, long) = (min(period_us, 101_200), max(period_us, 101_200))
+  if (long + long / 45) % short <= 2 * long / 45 { return [] }
+
+  var job = Rig(rng.below(1 << 30))
+  job.site.strays = []
+  _ = job.run(1s)
+  job.site.strays = [beacon]
+  _ = job.run(1ms * from_ms - 1s)
+  job.site.laser.dropout = 1.0
+  block = job.run(1ms * block_ms)
+  is_lost = job.driver.status() is :lost(_) and block.worst_mm <= 2.0
+  job.site.laser.dropout = 0.0
+  _ = job.run(1s)
+  is_back = job.driver.period_us() is some(period) and (period - 101_200).abs() <= 100
+
+  // These are README.md's limits.
+  (from, back) = (1_000 * from_ms, 1_000 * (from_ms + block_ms))
+  may_steer = beacon.nears_beat(400, from, from + 310_000)
+  is_clear = not beacon.nears_beat(3_000, back, back + 1_000_000)
+  [
+    Check { is_kept: is_lost, is_promised: not may_steer },
+    Check { is_kept: is_back or not is_clear, is_promised: not may_steer },
+  ]
+}
+
+test "ours is taken up within a second beside a beacon of any height, and the beacon never is" {
+  set_time_limit(120s)
+  expect_of_scenes(clear_percent: 85, broken_permille: 10, draw: draw_block_beside_beacon)
 }
