@@ -59,9 +59,9 @@ README.md gives the limits of rules 4, 7 to 13, 18 and 19.
 - A neighbor may have any brightness, and any period from twice `window_us` to a second. It ends once it
   has been unseen for a second and two of its own periods, or at `search_again`. It outlasts a loss, but
   no new one is found until the next lock.
-- As a stranger, a neighbor is kept from the search if a whole number of its turns is within the laser's
-  tolerance, or 2% of our period. No other could pass for ours. One that has never struck at every turn for a
-  whole rotation may only be a row of other lights, so it's known by its height as well as its timing.
+- As a stranger, a neighbor is kept from the search if it's a passer, or a whole number of its turns is within
+  the laser's tolerance or 2% of our period. One that has never struck at every turn for a whole rotation may
+  only be a row of other lights, so it's known by its height as well as its timing, and isn't a passer.
 - A neighbor is due within a quarter of `window_us`, and more if it's unsteady or has been hidden. Its
   height is within 15 mm of its last, either on the mast or as a distance from ours.
 - A neighbor that's passed over right on our beat doesn't start a rival's trail, since the strike may have

@@ -205,7 +205,8 @@ may steer. If ours is back in the next, grading goes on from ours within three r
 
 - **A light that isn't a neighbor, and first enters the window once ours is hidden, can't be told from
   ours if ours stays hidden.**
-- **Nor can a light within 15 mm of ours on the mast.**
+- **Nor can a light within 15 mm of ours on the mast,** unless it's a passer (see below) and more than
+  about 0.3 ms off our beat.
 - **A rival is known by its timing and its distance from ours, and coincidences can fool both.** If it's
   within a quarter of a millisecond of our beat, or has been seen only once, a jolt that puts one
   light where the other was can swap them or lose the beam. So can a sudden change in either's speed
@@ -224,7 +225,12 @@ During a lock, a light that has struck three times running outside our windows, 
 *neighbor*, for as long as it keeps coming with gaps of under a second. A strike in the window is a rival's
 if it comes when a neighbor is due, at that neighbor's height, and 15 mm or more from where ours is
 expected. When the beam is lost, every neighbor becomes a stranger. Flashes outside the window do nothing
-else. The limits are:
+else.
+
+A neighbor is *in step* if its speed is within 2% of ours, of a multiple of ours, or of a half, a third and so
+on. Any other is a *passer* from its fourth strike, as the simulated site's beacon is. A passer is known by its
+timing, even at our height. It's passed over in a window, and keeps only its own strikes from the search.
+The limits are:
 
 - **Up to 32 neighbors are followed.** Three flashes that fall in line by chance take a place for a second
   or more, until a new neighbor needs it. One that has struck a fourth time keeps its place, and any

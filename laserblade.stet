@@ -280,8 +280,11 @@ pub fn Driver.flash(edit self, at: Time, cells: [u16]) -> Verdict fails Misuse {
   }
 
   if edit @beam is :locked(lock) {
-    is_neighbor = @neighbors.owns(@config.laser, lock.forecast(@config.laser), strike)
-    return if lock.offer(@config.laser, strike, is_neighbor) { :accepted } else { :unlike_laser }
+    forecast = lock.forecast(@config.laser)
+    suspect = @neighbors.suspect(@config.laser, forecast, strike)
+    is_neighbor = @neighbors.owns(@config.laser, forecast, strike)
+    is_best = lock.offer(@config.laser, strike, is_neighbor, suspect)
+    return if is_best { :accepted } else { :unlike_laser }
   }
 
   // A blade can cross the whole mast too fast for a lock, so even a stranger counts here.
@@ -319,16 +322,16 @@ fn is_back_at_grade(exit: Exit, height: Height, grade: Height) -> Bool {
 
 // Takes a strike while there's no lock, and returns whether it may be a stranger's.
 fn Driver.is_stranger(edit self, ours: Former?, strike: mast.Strike) -> Bool {
-  is_followed = @strangers.offer(@config.laser, strike)
-  former = ours else return is_followed
-  is_neighbor = @neighbors.owns_in_block(@config.laser, former, strike)
+  former = ours else return @strangers.offer(@config.laser, strike)
+  owner = @neighbors.owner_in_block(@config.laser, former, strike)
+  is_followed = @strangers.offer(@config.laser, strike, is_passer: owner is :passer)
 
   // A neighbor is still followed at its own speed, so one that slips its trail gets another.
-  if is_neighbor and not is_followed {
+  if owner is :lookalike and not is_followed {
     @strangers.add(Trail(strike, former.period).as_stranger(former, strike.at))
   }
 
-  is_followed or is_neighbor
+  is_followed or owner is not :unknown
 }
 
 // Returns the currents to apply until the next tick.

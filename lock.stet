@@ -12,7 +12,7 @@ import ./forecast { Forecast, Level }
 import ./laser { Laser, Period, Rotations }
 import ./mast { Mast, Strike }
 import ./peaks { Peaks }
-import ./rivals { Rivals }
+import ./rivals { Rivals, Suspect }
 import ./search { Former }
 import ./trail { is_past_gap }
 import ./units { Brightness, Micros, Time }
@@ -209,7 +209,13 @@ pub fn Window.has(self, at: Time) -> Bool { @opens <= at <= @closes }
 // Enters a strike for the current window, and returns whether that gave it a new candidate. It
 // doesn't if the strike is too bright or dim to be the laser, is a rival's or a neighbor's, or
 // isn't the best so far.
-pub fn Lock.offer(edit self, laser: Laser, strike: Strike, is_neighbor: Bool = false) -> Bool {
+pub fn Lock.offer(
+  edit self,
+  laser: Laser,
+  strike: Strike,
+  is_neighbor: Bool = false,
+  suspect: Suspect? = none,
+) -> Bool {
   proved require @window(laser).has(strike.at)
 
   claim identical(self, Lock { ..old self, rivals: @rivals, candidate: @candidate })
@@ -239,7 +245,7 @@ pub fn Lock.offer(edit self, laser: Laser, strike: Strike, is_neighbor: Bool = f
     }
   }
 
-  @rivals.record(@forecast(laser), strike, is_neighbor)
+  @rivals.record(@forecast(laser), strike, is_neighbor, suspect)
 
   // A rival's strike can show that an earlier one, which was taken for it, is ours.
   best = @comeback(laser) else @rivals.choose(laser, @forecast(laser))

@@ -4,12 +4,16 @@
 // may have any speed. All that this module ever says is that a strike is a neighbor's, so that it
 // can be passed over. Nothing here reaches the height, the window or the exit. When our laser is
 // lost, every neighbor becomes a stranger (strangers.stet).
+//
+// A neighbor that's out of step with our laser is a passer. A trail takes each light to have about
+// our period, so one through a passer's strike would lead nowhere, except perhaps to our own laser.
 
 must not panic
 
 import ./forecast { Forecast, Level, apart_um }
 import ./laser { Laser, Period }
 import ./mast { Strike }
+import ./rivals { Suspect }
 import ./search { Former }
 import ./strangers { Strangers }
 import ./trail { Trail, gap_us, is_past_gap }
@@ -46,6 +50,9 @@ data Neighbor {
 // How well a light matches a strike, with the best lowest. One that's level with it comes first,
 // and then the one that was seen last, so a light isn't also followed by its every second strike.
 type Rank = (Bool, Int)
+
+// Whose a strike is, while our laser is lost. A lookalike is a neighbor that could pass for ours.
+pub type Owner = unknown | lookalike | passer
 
 pub type Neighbors {
   neighbors: [Neighbor; capacity],
@@ -130,6 +137,25 @@ pub fn Neighbors.owns(edit self, laser: Laser, ours: Forecast, strike: Strike) -
   true
 }
 
+// The well-known neighbor, if any, whose timing fits a strike in the window as well as ours does.
+pub fn Neighbors.suspect(self, laser: Laser, ours: Forecast, strike: Strike) -> Suspect? {
+  sighting = Sighting(strike, ours.placed_height)
+  owner = try @best(sighting, neighbor => {
+    neighbor.is_well_known(laser)
+      and neighbor.is_on_time(laser, strike.at)
+      and not neighbor.yields_to_beat(laser, strike.at, ours.time_error(strike))
+  })
+
+  neighbor = @neighbors[owner]
+  doubt = (1 + ours.rotations) * ours.blur_us
+  Suspect {
+    offset: neighbor.last.offset,
+    is_passer: neighbor.is_passer(laser, ours.period),
+    is_certain: neighbor.expects(laser, sighting)
+      and neighbor.lateness(strike.at).abs() + doubt < ours.time_error(strike),
+  }
+}
+
 // Makes each neighbor a stranger, when our laser is lost. `ours` is how that last looked.
 pub fn Neighbors.hand_over(self, edit strangers: Strangers, laser: Laser, ours: Former, now: Time) {
   claim strangers.beat == old strangers.beat and strangers.watch_ends == old strangers.watch_ends
@@ -143,22 +169,24 @@ pub fn Neighbors.hand_over(self, edit strangers: Strangers, laser: Laser, ours: 
   }
 }
 
-// Takes a strike while our laser is lost, and returns whether it's that of a neighbor which could
-// pass for ours. The mast moves unseen, so ours is expected at its usual distance from the
-// neighbor.
-pub fn Neighbors.owns_in_block(edit self, laser: Laser, ours: Former, strike: Strike) -> Bool {
+// Takes a strike while our laser is lost. The mast moves unseen, so ours is expected at its usual
+// distance from each neighbor, if there's enough of one to tell them apart.
+pub fn Neighbors.owner_in_block(edit self, laser: Laser, ours: Former, strike: Strike) -> Owner {
   @drop_ended(strike.at)
   sighting = Sighting(strike, ours.last.height)
   owner = @best(sighting, neighbor => {
     rise = strike.height - neighbor.last.height
     neighbor.expects(laser, sighting)
-      and rise.abs() < (rise + neighbor.last.offset).abs()
+      and (neighbor.last.offset.abs() < apart_um
+        or rise.abs() < (rise + neighbor.last.offset).abs())
       and not neighbor.yields_to_beat(laser, strike.at, ours.beat_error(strike.at))
-  }) else return false
+  }) else return :unknown
 
   edit neighbor = @neighbors[owner]
   neighbor = neighbor.then(laser, sighting, is_guess: true)
-  neighbor.last.offset.abs() >= apart_um and neighbor.is_in_step_with(ours.period)
+  if neighbor.is_passer(laser, ours.period) { return :passer }
+  is_lookalike = neighbor.last.offset.abs() >= apart_um and neighbor.is_in_step_with(ours.period)
+  if is_lookalike { :lookalike } else { :unknown }
 }
 
 fn Neighbors.best(self, sighting: Sighting, may_own: fn(Neighbor) -> Bool) -> Index? {
@@ -232,9 +260,11 @@ fn Neighbors.drop_ended(edit self, now: Time) {
 fn Neighbor.has_ended(self, now: Time) -> Bool { is_past_gap(@last.at, @period, now) }
 
 fn Neighbor.is_due(self, laser: Laser, at: Time) -> Bool {
-  2 * (at - @last.at) > @period
-    and not @has_ended(at)
-    and @lateness(at).abs() <= laser.window_us / 4 + @spread(at)
+  2 * (at - @last.at) > @period and @is_on_time(laser, at)
+}
+
+fn Neighbor.is_on_time(self, laser: Laser, at: Time) -> Bool {
+  not @has_ended(at) and @lateness(at).abs() <= laser.window_us / 4 + @spread(at)
 }
 
 fn Neighbor.expects(self, laser: Laser, sighting: Sighting) -> Bool {
@@ -269,6 +299,18 @@ fn Neighbor.is_in_step_with(self, ours: Period) -> Bool {
 
 // Until it has, it may only be a row of other lights that are evenly spaced for part of each one.
 fn Neighbor.has_run_a_rotation(self, laser: Laser) -> Bool { @run_us >= laser.longest_period() }
+
+// It's more than three flashes that fell in line by chance, or a row of other lights.
+fn Neighbor.is_well_known(self, laser: Laser) -> Bool {
+  @weight == memory and @has_run_a_rotation(laser)
+}
+
+// One that strikes every few of our rotations, to 2%, isn't a passer. It may be a lookalike in
+// dust.
+fn Neighbor.is_passer(self, laser: Laser, ours: Period) -> Bool {
+  phase = @period % ours
+  @is_well_known(laser) and not @is_in_step_with(ours) and 50 * min(phase, ours - phase) > @period
+}
 
 // The nearest whole number of its strikes in one of our rotations.
 fn Neighbor.strikes_in(self, ours: Period) -> Int { (ours + @period / 2) / @period }

@@ -8,7 +8,7 @@
 
 must not panic
 
-import ./forecast { Forecast, is_near }
+import ./forecast { Forecast, Level, apart_um, is_near }
 import ./laser { Laser, Period }
 import ./mast { Strike }
 import ./search { Former }
@@ -27,6 +27,16 @@ type Index = Int where 0 <= it < capacity
 // first were.
 data Rival { trail: Trail, offset: Offset, since: Time }
 
+// A neighbor that was due just when a strike came.
+pub data Suspect {
+  // How far above our laser it strikes.
+  offset: Int where -(1 << 45) <= it <= 1 << 45,
+  // It's out of step with our laser, and so can't be followed as a rival.
+  is_passer: Bool,
+  // The strike is clearly nearer its timing than our beat.
+  is_certain: Bool,
+}
+
 // The rival that made each of a window's strikes, if any did.
 type Owners = [Index?; strike_capacity]
 
@@ -38,6 +48,8 @@ pub type Rivals {
   strike_count: Size = 0,
   // Which of those came when and where a neighbor was due.
   are_neighbors: [Bool; strike_capacity] = [false; strike_capacity],
+  // The neighbor that was due at the time of each, at whatever height.
+  suspects: [Suspect?; strike_capacity] = [none; strike_capacity],
   // Where a rival last showed our laser to be, if ours hasn't struck since.
   shown_height: Height? = none,
   // Set while there's a rival with no trail. This is the latest strike that may have been its.
@@ -115,17 +127,25 @@ spec fn Rival.is_due(self, laser: Laser, ours: Forecast, our_height: Int, strike
 }
 
 // Takes each strike in the open window.
-pub fn Rivals.record(edit self, ours: Forecast, strike: Strike, is_neighbor: Bool) {
+pub fn Rivals.record(
+  edit self,
+  ours: Forecast,
+  strike: Strike,
+  is_neighbor: Bool,
+  suspect: Suspect?,
+) {
   claim every kept in @window() { kept == strike or (old self).window().has(kept) }
   claim if old @strike_count < strike_capacity { @window() == (old self).window() + [strike] }
 
   if @strike_count < strike_capacity {
     @strikes[@strike_count] = strike
     @are_neighbors[@strike_count] = is_neighbor
+    @suspects[@strike_count] = suspect
     @strike_count += 1
   } else if @strikes.find_max_by(other => (other.height - ours.height).abs()) is some(furthest) {
     @strikes[furthest] = strike
     @are_neighbors[furthest] = is_neighbor
+    @suspects[furthest] = suspect
     @untracked_at = strike.at
   }
 }
@@ -187,12 +207,17 @@ pub fn Rivals.settle(edit self, laser: Laser, ours: Forecast, chosen: Strike?) -
     strike = @strikes[i]
     if chosen is some(own) {
       @shown_height = none
-      if strike != own { @follow_beside(laser, placed, owners[i], strike, own) }
+      if strike != own and not @is_passer(i, own.height) {
+        @follow_beside(laser, placed, owners[i], strike, own)
+      }
     } else if owners[i] is some(owner) {
       if placed.time_error(strike) < @rivals[owner].trail.error(strike) { doubtful = strike }
       @follow_alone(laser, placed, owner, strike)
     } else {
-      if @is_neighbor(placed, i) { @add_neighbor(placed, strike) }
+      if @is_neighbor(placed, i) and not @is_passer(i, placed.placed_height) {
+        @add_neighbor(placed, strike)
+      }
+
       if @untracked_at is not none { @untracked_at = strike.at }
     }
   }
@@ -280,11 +305,24 @@ fn Rivals.follow_alone(edit self, laser: Laser, ours: Forecast, owner: Index, st
 }
 
 // Whether one of the window's strikes is a neighbor's. It isn't if the other lights, or the course
-// from before a jump, put our laser just there.
+// from before a jump, put our laser just there, unless its timing shows that it's a passer's.
 fn Rivals.is_neighbor(self, placed: Forecast, i: Int) -> Bool {
   require 0 <= i < strike_capacity
 
-  @are_neighbors[i] and not placed.is_in_place(@strikes[i])
+  is_known_by_timing = @suspects[i] is some(suspect) and suspect.is_certain and suspect.is_passer
+  (@are_neighbors[i] and not placed.is_in_place(@strikes[i]))
+    or (is_known_by_timing and not placed.is_punctual(@strikes[i]))
+}
+
+// Whether one of the window's strikes is on a passer's timing, and at its distance from our laser.
+fn Rivals.is_passer(self, i: Int, our_height: Level) -> Bool {
+  require 0 <= i < strike_capacity
+
+  @suspects[i] is some(suspect) and suspect.is_passer and suspect.fits(@strikes[i], our_height)
+}
+
+fn Suspect.fits(self, strike: Strike, our_height: Level) -> Bool {
+  (strike.height - our_height - @offset).abs() < apart_um
 }
 
 // Makes a rival of a neighbor that has struck in a window that our laser missed. A strike that's

@@ -53,8 +53,9 @@ pub fn Strangers.watch(edit self, beat: Beat, now: Time) {
 // Call this for a stranger that has no trail.
 pub fn Strangers.add_untracked(edit self, now: Time) { @untracked_at = now }
 
-// Takes each strike while there's no lock, and returns whether it may be a stranger's.
-pub fn Strangers.offer(edit self, laser: Laser, strike: Strike) -> Bool {
+// Takes each strike while there's no lock, and returns whether it may be a stranger's. A passer's
+// (neighbors.stet) starts no trail, and only carries on one that's known to be real.
+pub fn Strangers.offer(edit self, laser: Laser, strike: Strike, is_passer: Bool = false) -> Bool {
   claim if (old self).rules_out(laser, strike.at) { result }
 
   beat = @beat else return false
@@ -64,7 +65,8 @@ pub fn Strangers.offer(edit self, laser: Laser, strike: Strike) -> Bool {
 
   @drop_ended(beat.period, strike.at)
   var is_followed = false
-  if @best_trail(laser, beat, strike) is some(trail) {
+  if @best_trail(laser, beat, strike) is some(trail)
+      and (not is_passer or (trail.has_run and trail.fit(laser, strike) is :exact)) {
     is_exact = trail.fit(laser, strike) is :exact
     next = @follow(laser, beat.period, trail, strike)
     if is_exact or next.is_confirmed { is_strange = true }
@@ -74,7 +76,7 @@ pub fn Strangers.offer(edit self, laser: Laser, strike: Strike) -> Bool {
   is_off_beat = @is_watching(strike.at) and not beat.has(laser, strike.at)
   if is_off_beat or @is_faster_stranger(laser, beat.period, strike) {
     is_strange = true
-    if not is_followed { @add(Trail(strike, beat.period)) }
+    if not is_followed and not is_passer { @add(Trail(strike, beat.period)) }
   }
 
   if @untracked_at is not none { @untracked_at = strike.at }
