@@ -21,7 +21,7 @@ while [ "$batches" -gt 0 ]; do
   sed "s/^const seeds = .*/const seeds = ($first, $size)/" "$project/tests/drawn.tests" > tests/drawn.tests
   grep -q "^const seeds = ($first, $size)" tests/drawn.tests
   stet test --optimized tests/searches.tests tests/jolts.tests tests/blocks.tests tests/crossings.tests \
-    tests/dust.tests tests/neighbors.tests tests/learning.tests tests/strays.tests
+    tests/dust.tests tests/neighbors.tests tests/learning.tests tests/strays.tests tests/moves.tests
   first=$((first + size))
   batches=$((batches - 1))
 done

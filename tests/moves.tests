@@ -1,7 +1,9 @@
 // What the driver follows while its own valves move the blade past another light's height.
 
 import laserblade { Config, Laser }
+import random
 import laserblade/site { Light }
+import ./drawn { Check, expect_of_scenes }
 import ./rig { Rig, tuned }
 
 fn rig_at(rpm: Int, seed: Int = 1) -> Rig {
@@ -27,4 +29,72 @@ test "a change of grade as a beacon crosses doesn't run the blade away, or stop 
   }
 
   expect (job.site.blade_mm() + F64(grade_mm)).abs() <= 3.0
+}
+
+// Why the driver moves the blade.
+type Cause = new_grade | first_lock | lock_after_block | lever
+
+// Runs until our laser's strike in the given rotation is about to come.
+fn Rig.run_to_turn(edit self, turn: Int, lever: Int? = none) {
+  while @site.now + 1_000 <= @site.laser.delay_us + turn * @site.laser.period_us {
+    if lever is some(position) { @driver.set_lever(@site.now, position) }
+    _ = @run(1ms)
+  }
+}
+
+// The driver moves the blade a long way, and a steady beacon strikes in a window on the way. It's
+// often right on our beat, and just as bright as ours.
+fn draw_move_past_beacon(edit rng: random.Rng) -> List<Check> {
+  var job = rig_at([300, 600, 600, 1_200][rng.below(4)], seed: rng.below(1 << 30))
+  ours = copy job.site.laser
+  cause = Cause.all[rng.below(4)]
+  rise_mm = (20 + rng.below(50)) * (2 * rng.below(2) - 1)
+  first_turn = if cause is :first_lock { 9 } else { 30 }
+  spread = [100, 300, 1_500][rng.below(3)]
+  beacon = Light {
+    period_us: ours.period_us * (20 + rng.below(130)) / 100 + rng.below(500),
+    delay_us: ours.delay_us
+      + (first_turn + rng.below(4)) * ours.period_us
+      - spread
+      + rng.below(2 * spread),
+    offset_mm: F64((18 + rng.below(53)) * (2 * rng.below(2) - 1)),
+    peak: [ours.peak, site.beacon.peak][rng.below(2)],
+  }
+
+  // One that's back in our windows every few rotations may never be a neighbor.
+  if [1, 2, 3, 4].any(n => (n * ours.period_us + 3_000) % beacon.period_us <= 6_000) { return [] }
+  if (beacon.period_us - ours.period_us).abs() < ours.period_us / 14 { return [] }
+
+  job.site.strays = [beacon]
+  if cause is :first_lock { job.site.lift_mm = F64(-rise_mm) }
+  if cause is :lock_after_block {
+    job.run_to_turn(19)
+    job.site.laser.dropout = 1.0
+    job.run_to_turn(23)
+    job.driver.set_grade(-1_000 * rise_mm)
+    job.run_to_turn(25)
+    job.site.laser.dropout = 0.0
+  }
+
+  job.run_to_turn(first_turn, lever: 0)
+  if job.driver.status() != :grading { return [] }
+  if cause is :new_grade { job.driver.set_grade(-1_000 * rise_mm) }
+
+  // Each of our strikes has to be the one that's used.
+  var is_followed = true
+  for turn in first_turn..first_turn + 10 {
+    plane_mm = -job.site.blade_mm()
+    is_pushed = cause is :lever and turn < first_turn + 2
+    job.run_to_turn(turn + 1, lever: if is_pushed { 6 * rise_mm } else { 0 })
+    is_followed = is_followed
+      and job.driver.beam_height() is some(height)
+      and (F64(height) / 1_000.0 - plane_mm).abs() < 1.5
+  }
+
+  [Check { is_kept: is_followed }]
+}
+
+test "the driver's own steering never hands the blade to a neighbor" {
+  set_time_limit(120s)
+  expect_of_scenes(clear_percent: 50, broken_permille: 0, draw: draw_move_past_beacon)
 }
