@@ -31,8 +31,9 @@ None.
 17. `crossed` changes no answer unless it has been on, and a blank guide changes no other answer.
 18. While two lasers could each be ours, the search takes neither.
 19. A blade that creeps steadily never yields a threshold that's over 30 mA out.
+20. The driver's own steering never hands the blade to a neighbor.
 
-README.md gives the limits of rules 4, 7 to 13, 18 and 19.
+README.md gives the limits of rules 4, 7 to 13 and 18 to 20.
 
 ## Other rules
 - The first search goes by the set speed and `min_brightness`. It keeps what it finds until
@@ -58,7 +59,8 @@ README.md gives the limits of rules 4, 7 to 13, 18 and 19.
   stray matches its brightness and is within reach of its height.
 - A neighbor may have any brightness, and any period from twice `window_us` to a second. It ends once it
   has been unseen for a second and two of its own periods, or at `search_again`. It outlasts a loss, but
-  no new one is found until the next lock.
+  no new one is found until the next lock. That also finds those that the search saw in its last eight
+  rotations.
 - As a stranger, a neighbor is kept from the search if it's a passer, or a whole number of its turns is within
   the laser's tolerance or 2% of our period. One that has never struck at every turn for a whole rotation may
   only be a row of other lights, so it's known by its height as well as its timing, and isn't a passer.
@@ -66,7 +68,8 @@ README.md gives the limits of rules 4, 7 to 13, 18 and 19.
   height is within 15 mm of its last, either on the mast or as a distance from ours.
 - A neighbor that's passed over right on our beat doesn't start a rival's trail, since the strike may have
   been ours after a jolt. It's still passed over each time that it's due.
-- A rival isn't remembered from one crossing to the next, except as a neighbor.
+- A rival isn't remembered from one crossing to the next, except as a neighbor. A neighbor that has struck
+  four times doesn't become one if it's a passer, or if its timing takes it out of our windows.
 - A light that's too dim or bright to be ours is a rival too, in case it changes. After a loss it only
   keeps its own strikes from the search, until it looks like ours.
 - A rival ends once it has been out of our windows for a second and two rotations. Its flashes return

@@ -230,7 +230,10 @@ else.
 A neighbor is *in step* if its speed is within 2% of ours, of a multiple of ours, or of a half, a third and so
 on. Any other is a *passer* from its fourth strike, as the simulated site's beacon is. A passer is known by its
 timing, even at our height. It's passed over in a window, and keeps only its own strikes from the search.
-The limits are:
+
+The blade is *slewing* while a valve has lately been open in manual, or with the beam over 5 mm from grade or
+moving that far in a rotation. Either light can then turn up where the other was expected. So ours is known by
+its timing, and by its distance from any neighbor that's due at the same time. The limits are:
 
 - **Up to 32 neighbors are followed.** Three flashes that fall in line by chance take a place for a second
   or more, until a new neighbor needs it. One that has struck a fourth time keeps its place, and any
@@ -238,8 +241,11 @@ The limits are:
   that came outside our windows.
 - **A neighbor has to be steady,** to about a quarter of a millisecond with the default `window_us`, and
   its period has to be over twice `window_us`.
-- **It has to be where it was.** If it enters the window 15 mm or more from there, and the mast has moved
-  while ours was hidden, it's like a new light. Two neighbors within 15 mm can be taken for each other.
+- **It has to be where it was,** unless it's a passer or the blade is slewing. If it enters the window 15 mm
+  or more from there, and the mast has moved while ours was hidden, it's like a new light. Two neighbors
+  within 15 mm can be taken for each other.
+- **Timing can't tell it from ours within about 0.3 ms of our beat.** If ours is hidden or off the mast just
+  then, and the blade's move has taken the neighbor from where it was, it may steer as a new light does.
 - **In a block, it has a stranger's limits.** It may be taken up after a gap of over a second, or if it slips
   its trail. Ours stays lost if it comes back off its beat, and on the timing of one that's hidden.
 - **A jolt that puts ours at a neighbor's height, just when that's due, can swap them or lose the

@@ -12,6 +12,9 @@ pub const apart_um = 15_000
 type Due = Int where -(1 << 61) <= it <= 1 << 61
 pub type Level = Int where -(1 << 44) <= it <= 1 << 44
 
+// How far one level is above another.
+pub type Distance = Int where -(1 << 45) <= it <= 1 << 45
+
 pub data Forecast {
   due: Due,
   // Where it will strike if the mast keeps its course.
@@ -44,6 +47,11 @@ pub fn Forecast.is_mistimed(self, strike: Strike) -> Bool { @time_error(strike) 
 pub fn Forecast.is_level(self, strike: Strike) -> Bool { is_near(strike.height, @height) }
 
 pub fn Forecast.is_in_place(self, strike: Strike) -> Bool { is_near(strike.height, @placed_height) }
+
+// The forecast, if the mast has moved so that ours made this strike.
+pub fn Forecast.moved_to(self, strike: Strike) -> Forecast {
+  Forecast { ..self, height: strike.height, placed_height: strike.height }
+}
 
 // How far a strike is from the expected time and height. It's scaled so that the edge of the window
 // counts the same as the edge of the mast's reach.

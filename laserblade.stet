@@ -107,6 +107,9 @@ pub type Verdict =
   // Its timing was right, but it's a rival's, or a poor match for the laser that's being followed.
   | unlike_laser
 
+// Holding grade mostly keeps the beam within this of grade, and moves it less in a rotation.
+const slew_um = 5_000
+
 type Beam = unseen | locked(tracking.Lock) | lost(tracking.Lock)
 
 pub type Driver {
@@ -266,7 +269,8 @@ pub fn Driver.flash(edit self, at: Time, cells: [u16]) -> Verdict fails Misuse {
   reading = @config.mast.read(at, cells)
   if @beam is :locked(lock) and not lock.window(@config.laser).has(at) {
     if reading is :beam(strike) {
-      @neighbors.watch(@config.laser, strike, lock.height_at(at), is_guess: lock.missed > 0)
+      is_guess = lock.missed > 0 or @is_slewing()
+      @neighbors.watch(@config.laser, strike, lock.height_at(at), is_guess)
     }
 
     return :outside_window
@@ -279,11 +283,12 @@ pub fn Driver.flash(edit self, at: Time, cells: [u16]) -> Verdict fails Misuse {
     :dead_cell(cell) => return :dead_cell(cell)
   }
 
+  is_slewing = @is_slewing()
   if edit @beam is :locked(lock) {
     forecast = lock.forecast(@config.laser)
     suspect = @neighbors.suspect(@config.laser, forecast, strike)
-    is_neighbor = @neighbors.owns(@config.laser, forecast, strike)
-    is_best = lock.offer(@config.laser, strike, is_neighbor, suspect)
+    is_neighbor = @neighbors.owns(@config.laser, forecast, strike, is_slewing)
+    is_best = lock.offer(@config.laser, strike, is_neighbor, suspect, is_slewing)
     return if is_best { :accepted } else { :unlike_laser }
   }
 
@@ -304,11 +309,20 @@ pub fn Driver.flash(edit self, at: Time, cells: [u16]) -> Verdict fails Misuse {
       if ours is some(former) and not former.recognizes(strike, period) { return :unlike_laser }
       @beam = :locked(tracking.Lock(@config.mast, strike, period))
       @may_have_passed = false
+      @neighbors.catch_up(@config.laser, @search, strike, period)
       @peaks.record(strike)
       @wait = Wait()
       :locked
     }
   }
+}
+
+// Whether the valves may be moving the mast so fast that its course doesn't say where ours will
+// strike next. The driver doesn't know how fast they are.
+fn Driver.is_slewing(self) -> Bool {
+  :locked(lock) = @beam else return false
+  if @coils.off_since is some(since) and since < lock.last.at - 2 * lock.period { return false }
+  @mode is :manual or max((lock.last.height - @grade).abs(), lock.drift.abs()) > slew_um
 }
 
 // Whether a beam that left this way would have to reach grade, to strike at this height.

@@ -215,6 +215,7 @@ pub fn Lock.offer(
   strike: Strike,
   is_neighbor: Bool = false,
   suspect: Suspect? = none,
+  is_slewing: Bool = false,
 ) -> Bool {
   proved require @window(laser).has(strike.at)
 
@@ -245,7 +246,7 @@ pub fn Lock.offer(
     }
   }
 
-  @rivals.record(@forecast(laser), strike, is_neighbor, suspect)
+  @rivals.record(@forecast(laser), strike, is_neighbor, suspect, is_slewing)
 
   // A rival's strike can show that an earlier one, which was taken for it, is ours.
   best = @comeback(laser) else @rivals.choose(laser, @forecast(laser))

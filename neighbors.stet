@@ -10,11 +10,11 @@
 
 must not panic
 
-import ./forecast { Forecast, Level, apart_um }
+import ./forecast { Distance, Forecast, Level, apart_um }
 import ./laser { Laser, Period }
 import ./mast { Strike }
 import ./rivals { Suspect }
-import ./search { Former }
+import ./search { Former, Search, rotations_in_company }
 import ./strangers { Strangers }
 import ./trail { Trail, gap_us, is_past_gap }
 import ./units { Brightness, Height, Micros, Time }
@@ -29,12 +29,17 @@ const history = 128
 // A period is averaged over about this many earlier turns.
 const memory = 3
 
-type Offset = Int where -(1 << 45) <= it <= 1 << 45
 type Index = Int where 0 <= it < capacity
 type Weight = Int where 1 <= it <= memory
 
 // `offset` is how far above our laser it struck.
-data Sighting { at: Time, height: Height, offset: Offset, brightness: Brightness, is_clipped: Bool }
+data Sighting {
+  at: Time,
+  height: Height,
+  offset: Distance,
+  brightness: Brightness,
+  is_clipped: Bool,
+}
 
 data Neighbor {
   last: Sighting,
@@ -104,14 +109,17 @@ spec fn Neighbor.is_in(self, strangers: Strangers, laser: Laser, ours: Former, n
 }
 
 // Takes a strike outside the window. Our laser would be at `our_height` then, which is only a guess
-// if it has missed a rotation.
+// if it has missed a rotation, or the blade is slewing.
 pub fn Neighbors.watch(edit self, laser: Laser, strike: Strike, our_height: Level, is_guess: Bool) {
   @drop_ended(strike.at)
   sighting = Sighting(strike, our_height)
   known = @best(sighting, neighbor => neighbor.expects(laser, sighting))
   to_beat = known.map(i => @neighbors[i].rank(sighting))
-  if @third_in_line(laser, sighting, to_beat) is some(neighbor) {
-    @add(neighbor.then(laser, sighting, is_guess))
+  if @third_in_line(laser, sighting, to_beat) is some(found) {
+    // It may be the known one over again, whose distance from ours is better than a guess.
+    var neighbor = found.then(laser, sighting, is_guess)
+    if is_guess and known is some(i) { neighbor.last.offset = @neighbors[i].last.offset }
+    @add(neighbor)
   } else if known is some(i) {
     @neighbors[i] = @neighbors[i].then(laser, sighting, is_guess)
   }
@@ -119,8 +127,26 @@ pub fn Neighbors.watch(edit self, laser: Laser, strike: Strike, our_height: Leve
   @record(sighting)
 }
 
+// Takes what the search saw off the beat of a new lock, which `own` has made. The first correction
+// may be a large one, and the neighbors have to be known by then.
+pub fn Neighbors.catch_up(edit self, laser: Laser, search: Search, own: Strike, ours: Period) {
+  unseen_from = @seen[..@seen_count].last().map(latest => latest.at + 1) else 0
+  for strike in search.between(max(own.at - rotations_in_company * ours, unseen_from), own.at) {
+    phase = (strike.at - own.at).floor_mod(ours)
+    if min(phase, ours - phase) > laser.window_us {
+      @watch(laser, strike, own.height, is_guess: false)
+    }
+  }
+}
+
 // Takes a strike in the window, and returns whether it's a neighbor's.
-pub fn Neighbors.owns(edit self, laser: Laser, ours: Forecast, strike: Strike) -> Bool {
+pub fn Neighbors.owns(
+  edit self,
+  laser: Laser,
+  ours: Forecast,
+  strike: Strike,
+  is_slewing: Bool,
+) -> Bool {
   claim if (old self).is_due(laser, ours, strike) { result }
   claim if result { (strike.height - ours.placed_height).abs() >= 15_000 }
 
@@ -133,7 +159,8 @@ pub fn Neighbors.owns(edit self, laser: Laser, ours: Forecast, strike: Strike) -
       and not neighbor.yields_to_beat(laser, strike.at, ours.time_error(strike))
   }) else return false
 
-  @neighbors[owner] = @neighbors[owner].then(laser, sighting, is_guess: ours.rotations > 1)
+  @neighbors[owner] =
+    @neighbors[owner].then(laser, sighting, is_guess: ours.rotations > 1 or is_slewing)
   true
 }
 
@@ -148,10 +175,14 @@ pub fn Neighbors.suspect(self, laser: Laser, ours: Forecast, strike: Strike) -> 
 
   neighbor = @neighbors[owner]
   doubt = (1 + ours.rotations) * ours.blur_us
+  is_passer = neighbor.is_passer(laser, ours.period)
+  misses_next = Time.of(ours.due + ours.period) is some(next)
+    and neighbor.lateness(next).abs() > laser.window_us
   Suspect {
     offset: neighbor.last.offset,
-    is_passer: neighbor.is_passer(laser, ours.period),
-    is_certain: neighbor.expects(laser, sighting)
+    is_passer,
+    is_leaving: is_passer or (neighbor.is_in_step_with(ours.period) and misses_next),
+    is_certain: neighbor.is_due(laser, strike.at)
       and neighbor.lateness(strike.at).abs() + doubt < ours.time_error(strike),
   }
 }

@@ -5,10 +5,13 @@
 // A rival strikes once in a window at most, so it can't pass for both itself and our laser.
 //
 // A neighbor (neighbors.stet) is known before it enters, so its strike is a rival's even alone.
+//
+// While the valves slew the blade, either light can turn up where the other was expected. So ours
+// is then known by its timing, and by its distance from any light that's due at the same time.
 
 must not panic
 
-import ./forecast { Forecast, Level, apart_um, is_near }
+import ./forecast { Distance, Forecast, Level, apart_um, is_near }
 import ./laser { Laser, Period }
 import ./mast { Strike }
 import ./search { Former }
@@ -30,9 +33,12 @@ data Rival { trail: Trail, offset: Offset, since: Time }
 // A neighbor that was due just when a strike came.
 pub data Suspect {
   // How far above our laser it strikes.
-  offset: Int where -(1 << 45) <= it <= 1 << 45,
-  // It's out of step with our laser, and so can't be followed as a rival.
+  offset: Distance,
+  // It's out of step with our laser.
   is_passer: Bool,
+  // It won't be in the next window, where a rival's trail through this strike would only catch
+  // ours.
+  is_leaving: Bool,
   // The strike is clearly nearer its timing than our beat.
   is_certain: Bool,
 }
@@ -50,6 +56,8 @@ pub type Rivals {
   are_neighbors: [Bool; strike_capacity] = [false; strike_capacity],
   // The neighbor that was due at the time of each, at whatever height.
   suspects: [Suspect?; strike_capacity] = [none; strike_capacity],
+  // The blade was slewing at the latest of them.
+  is_slewing: Bool = false,
   // Where a rival last showed our laser to be, if ours hasn't struck since.
   shown_height: Height? = none,
   // Set while there's a rival with no trail. This is the latest strike that may have been its.
@@ -133,10 +141,12 @@ pub fn Rivals.record(
   strike: Strike,
   is_neighbor: Bool,
   suspect: Suspect?,
+  is_slewing: Bool,
 ) {
   claim every kept in @window() { kept == strike or (old self).window().has(kept) }
   claim if old @strike_count < strike_capacity { @window() == (old self).window() + [strike] }
 
+  @is_slewing = is_slewing
   if @strike_count < strike_capacity {
     @strikes[@strike_count] = strike
     @are_neighbors[@strike_count] = is_neighbor
@@ -163,6 +173,10 @@ pub fn Rivals.choose(self, laser: Laser, ours: Forecast, slack_us: Int? = none) 
 
   claim every own: Strike {
     if slack_us is none and @singles_out(ours, own) { result == own }
+  }
+
+  if @ours_by_timing(laser, ours) is some(own) {
+    return if slack_us is some(slack) and ours.time_error(own) > slack { none } else { own }
   }
 
   placed = @place(laser, ours)
@@ -200,21 +214,26 @@ pub fn Rivals.choose(self, laser: Laser, ours: Forecast, slack_us: Int? = none) 
 pub fn Rivals.settle(edit self, laser: Laser, ours: Forecast, chosen: Strike?) -> Strike? {
   claim @window().is_empty()
 
-  placed = @place(laser, ours)
+  placed = if @ours_by_timing(laser, ours) is some(own) {
+    ours.moved_to(own)
+  } else {
+    @place(laser, ours)
+  }
+
   owners = @owners(laser, placed)
   var doubtful: Strike? = none
   for i in 0..@strike_count {
     strike = @strikes[i]
     if chosen is some(own) {
       @shown_height = none
-      if strike != own and not @is_passer(i, own.height) {
+      if strike != own and (owners[i] is not none or not @is_leaving(i, own.height)) {
         @follow_beside(laser, placed, owners[i], strike, own)
       }
     } else if owners[i] is some(owner) {
       if placed.time_error(strike) < @rivals[owner].trail.error(strike) { doubtful = strike }
       @follow_alone(laser, placed, owner, strike)
     } else {
-      if @is_neighbor(placed, i) and not @is_passer(i, placed.placed_height) {
+      if @is_neighbor(placed, i) and not @is_leaving(i, placed.placed_height) {
         @add_neighbor(placed, strike)
       }
 
@@ -305,24 +324,24 @@ fn Rivals.follow_alone(edit self, laser: Laser, ours: Forecast, owner: Index, st
 }
 
 // Whether one of the window's strikes is a neighbor's. It isn't if the other lights, or the course
-// from before a jump, put our laser just there, unless its timing shows that it's a passer's.
+// from before a jump, put our laser just there, unless its timing is enough to go by.
 fn Rivals.is_neighbor(self, placed: Forecast, i: Int) -> Bool {
   require 0 <= i < strike_capacity
 
-  is_known_by_timing = @suspects[i] is some(suspect) and suspect.is_certain and suspect.is_passer
+  is_known_by_timing = @suspects[i] is some(suspect)
+    and suspect.is_certain
+    and (suspect.is_passer or (@is_slewing and suspect.offset.abs() >= apart_um))
   (@are_neighbors[i] and not placed.is_in_place(@strikes[i]))
     or (is_known_by_timing and not placed.is_punctual(@strikes[i]))
 }
 
-// Whether one of the window's strikes is on a passer's timing, and at its distance from our laser.
-fn Rivals.is_passer(self, i: Int, our_height: Level) -> Bool {
+// Whether one of the window's strikes has the timing and height of a neighbor that's leaving.
+fn Rivals.is_leaving(self, i: Int, our_height: Level) -> Bool {
   require 0 <= i < strike_capacity
 
-  @suspects[i] is some(suspect) and suspect.is_passer and suspect.fits(@strikes[i], our_height)
-}
-
-fn Suspect.fits(self, strike: Strike, our_height: Level) -> Bool {
-  (strike.height - our_height - @offset).abs() < apart_um
+  @suspects[i] is some(suspect)
+    and suspect.is_leaving
+    and (@strikes[i].height - our_height - suspect.offset).abs() < apart_um
 }
 
 // Makes a rival of a neighbor that has struck in a window that our laser missed. A strike that's
@@ -364,6 +383,57 @@ fn Rivals.drop_where(edit self, is_unwanted: fn(Rival) -> Bool) {
   @count = kept
 }
 
+// While the blade is slewing, the one strike among several that can be ours, if just one can.
+fn Rivals.ours_by_timing(self, laser: Laser, ours: Forecast) -> Strike? {
+  claim if result is some(strike) {
+    @strike_count > 1
+      and @window().has(strike)
+      and strike.is_as_bright(ours.brightness)
+      and not @is_outdone(ours, strike)
+  }
+
+  if not @is_slewing or @strike_count < 2 or @untracked_at is not none { return none }
+  var only: Strike? = none
+  for i, strike in @strikes[..@strike_count] {
+    if not strike.is_as_bright(ours.brightness) or not ours.is_on_beat(laser, strike) { continue }
+    if @is_outdone(ours, strike) or @may_be_another(laser, ours, i) { continue }
+    if only is not none { return none }
+    only = strike
+  }
+
+  only
+}
+
+// Whether another strike is clearly nearer our beat.
+fn Rivals.is_outdone(self, ours: Forecast, strike: Strike) -> Bool {
+  error = ours.time_error(strike)
+  @strikes[..@strike_count].any(other => ours.time_error(other) + 2 * ours.blur_us < error)
+}
+
+// Whether one of the window's strikes may be a known light's, since no other accounts for that
+// light.
+fn Rivals.may_be_another(self, laser: Laser, ours: Forecast, i: Int) -> Bool {
+  require 0 <= i < strike_capacity
+
+  strike = @strikes[i]
+  is_neighbor = if @suspects[i] is some(suspect) {
+    suspect.is_certain or not @has_light_at(strike, suspect.offset)
+  } else {
+    @are_neighbors[i]
+  }
+
+  is_neighbor or @rivals[..@count].any(rival => {
+    rival.may_own(laser, ours, strike) and not @has_light_at(strike, rival.offset)
+  })
+}
+
+// Whether another strike is about that far above this one, and on that side of it.
+fn Rivals.has_light_at(self, strike: Strike, offset: Distance) -> Bool {
+  @strikes[..@strike_count].any(other => {
+    (other.height - strike.height - offset).abs() < min(offset.abs(), apart_um)
+  })
+}
+
 // The forecast, at the height where the lights as a whole put our laser. A jolt moves them all
 // together, so it's believed if a strike on our beat has rivals at their usual distances from it.
 fn Rivals.place(self, laser: Laser, ours: Forecast) -> Forecast {
@@ -382,11 +452,9 @@ fn Rivals.place(self, laser: Laser, ours: Forecast) -> Forecast {
   for i, strike in strikes {
     invariant (best.due, best.blur_us, best.rotations) == (ours.due, ours.blur_us, ours.rotations)
 
-    error = ours.time_error(strike)
-    is_outdone = strikes.any(other => ours.time_error(other) + 2 * ours.blur_us < error)
-    if is_outdone or not ours.is_on_beat(laser, strike) { continue }
+    if @is_outdone(ours, strike) or not ours.is_on_beat(laser, strike) { continue }
     if @are_neighbors[i] and not @has_displaced_light(ours) { continue }
-    jolted = Forecast { ..ours, height: strike.height, placed_height: strike.height }
+    jolted = ours.moved_to(strike)
     in_place = @lights_in_place(laser, jolted)
     if in_place > most { (best, most) = (jolted, in_place) }
   }

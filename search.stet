@@ -24,7 +24,7 @@ const rotations_to_lock = 4
 const rotations_to_rival = 2
 
 // A train that isn't alone has to have been in sight for this many.
-const rotations_in_company = 8
+pub const rotations_in_company = 8
 
 // A rival whose train has gaps needs this many strikes within so many rotations.
 const broken_strikes = 4
@@ -133,7 +133,7 @@ fn Search.record(edit self, strike: Strike) {
 }
 
 // The strikes from one time to another, inclusive.
-fn Search.between(self, from: Int, to: Int) -> [Strike] {
+pub fn Search.between(self, from: Int, to: Int) -> [Strike] {
   later = @strikes[@strikes[..@count].partition_point(strike => strike.at < from)..@count]
   later[..later.partition_point(strike => strike.at <= to)]
 }

@@ -50,13 +50,11 @@ fn draw_move_past_beacon(edit rng: random.Rng) -> List<Check> {
   cause = Cause.all[rng.below(4)]
   rise_mm = (20 + rng.below(50)) * (2 * rng.below(2) - 1)
   first_turn = if cause is :first_lock { 9 } else { 30 }
+  crossing_turn = first_turn + rng.below(4)
   spread = [100, 300, 1_500][rng.below(3)]
   beacon = Light {
     period_us: ours.period_us * (20 + rng.below(130)) / 100 + rng.below(500),
-    delay_us: ours.delay_us
-      + (first_turn + rng.below(4)) * ours.period_us
-      - spread
-      + rng.below(2 * spread),
+    delay_us: ours.delay_us + crossing_turn * ours.period_us - spread + rng.below(2 * spread),
     offset_mm: F64((18 + rng.below(53)) * (2 * rng.below(2) - 1)),
     peak: [ours.peak, site.beacon.peak][rng.below(2)],
   }
@@ -82,10 +80,23 @@ fn draw_move_past_beacon(edit rng: random.Rng) -> List<Check> {
 
   // Each of our strikes has to be the one that's used.
   var is_followed = true
+  is_dusty = rng.chance(0.2)
   for turn in first_turn..first_turn + 10 {
-    plane_mm = -job.site.blade_mm()
+    (plane_mm, before) = (-job.site.blade_mm(), job.driver.beam_height())
+    is_hidden = is_dusty and turn == crossing_turn
+    if is_hidden { job.site.laser.dropout = 1.0 }
     is_pushed = cause is :lever and turn < first_turn + 2
     job.run_to_turn(turn + 1, lever: if is_pushed { 6 * rise_mm } else { 0 })
+
+    // If dust hides ours, none is. README.md's limit is a beacon that's right on our beat.
+    if is_hidden {
+      lateness = beacon.delay_us - ours.delay_us - turn * ours.period_us
+      return [
+        Check { is_kept: is_followed },
+        Check { is_kept: job.driver.beam_height() == before, is_promised: lateness.abs() > 300 },
+      ]
+    }
+
     is_followed = is_followed
       and job.driver.beam_height() is some(height)
       and (F64(height) / 1_000.0 - plane_mm).abs() < 1.5
@@ -96,5 +107,5 @@ fn draw_move_past_beacon(edit rng: random.Rng) -> List<Check> {
 
 test "the driver's own steering never hands the blade to a neighbor" {
   set_time_limit(120s)
-  expect_of_scenes(clear_percent: 50, broken_permille: 0, draw: draw_move_past_beacon)
+  expect_of_scenes(clear_percent: 50, broken_permille: 30, draw: draw_move_past_beacon)
 }
