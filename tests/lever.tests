@@ -170,9 +170,9 @@ fn Rig.step(edit self, lever: Int, count: Int = 1) {
   }
 }
 
-test "a pass's end isn't stranded if the guide goes blank with the reflection on an end cell" {
+test "a pass's end isn't stranded by the reflection on an end cell, or by the beacon in the lift" {
   var job = Rig(1)
-  job.step(0, 3_876)
+  job.step(0, each(3_876, 7_887))
   job.step(600, 2_000)
   job.step(0, 10_000)
   for _ in 0..10_000 {

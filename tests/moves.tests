@@ -109,3 +109,14 @@ test "the driver's own steering never hands the blade to a neighbor" {
   set_time_limit(120s)
   expect_of_scenes(clear_percent: 50, broken_permille: 30, draw: draw_move_past_beacon)
 }
+
+test "a beacon isn't taken for ours as the beam leaves the mast" {
+  var job = Rig(140)
+  _ = job.run(3_980ms)
+  for ms in 0..1_500 {
+    job.site.lift_mm = 0.17 * F64(ms)
+    _ = job.run(1ms)
+  }
+
+  expect job.driver.status() == :lost(:under_bottom)
+}
