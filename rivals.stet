@@ -226,7 +226,7 @@ pub fn Rivals.settle(edit self, laser: Laser, ours: Forecast, chosen: Strike?) -
     strike = @strikes[i]
     if chosen is some(own) {
       @shown_height = none
-      if strike != own and (owners[i] is not none or not @is_leaving(i, own.height)) {
+      if strike != own and not @is_leaving(i, own.height) {
         @follow_beside(laser, placed, owners[i], strike, own)
       }
     } else if owners[i] is some(owner) {

@@ -68,9 +68,8 @@ pub fn Trail.as_stranger(self, ours: Former, lost_at: Time) -> Trail {
 // A neighbor's trail, as a stranger's. It's like a rival's, but its light was watched right up to
 // the loss, so a gap counts from its last strike.
 pub fn Trail.of_neighbor(last: Strike, period: Period, weight: Weight, ours: Former) -> Trail {
-  Trail { last, period, weight, has_run: true, is_confirmed: true, light: last.at }.as_stranger(
-    ours, last.at,
-  )
+  trail = Trail { last, period, weight, has_run: true, is_confirmed: true, light: last.at }
+  trail.as_stranger(ours, last.at)
 }
 
 // The strikes that are seen on each side of a gap can each be a rotation away from it.

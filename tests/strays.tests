@@ -129,6 +129,21 @@ test "a beacon at our height doesn't keep ours from being taken up after a block
   }
 }
 
+test "nor does one that was a rival before it was known, and has kept crossing" {
+  var job = Rig(1)
+  job.site.strays = []
+  _ = job.run(1s)
+  job.site.strays = [
+    Light { ..site.beacon, period_us: 70_780, delay_us: 1_042_502, offset_mm: -11.0 },
+  ]
+  _ = job.run(3_052ms)
+  job.site.laser.dropout = 1.0
+  _ = job.run(897ms)
+  job.site.laser.dropout = 0.0
+  _ = job.run(1s)
+  expect job.driver.status() == :grading
+}
+
 // Whether the light strikes within a distance of our laser's beat, at some time in a span.
 fn Light.nears_beat(self, distance: Int, from: Int, to: Int) -> Bool {
   Light { period_us, delay_us, .. } = Light {}
@@ -164,9 +179,11 @@ fn draw_block_beside_beacon(edit rng: random.Rng) -> List<Check> {
   _ = job.run(1s)
   is_back = job.driver.period_us() is some(period) and (period - 101_200).abs() <= 100
 
-  // These are README.md's limits.
+  // These are README.md's limits. A beacon that stays in every few windows may be no neighbor.
   (from, back) = (1_000 * from_ms, 1_000 * (from_ms + block_ms))
+  keeps_returning = [2, 3, 4].any(n => (n * 101_200 + 400) % period_us <= 800)
   may_steer = beacon.nears_beat(400, from, from + 310_000)
+    or (keeps_returning and beacon.nears_beat(1_600, from - 1_000_000, from))
   is_clear = not beacon.nears_beat(3_000, back, back + 1_000_000)
   [
     Check { is_kept: is_lost, is_promised: not may_steer },
