@@ -149,7 +149,7 @@ until the leak is mended. The limits are:
 
 - **A slow valve stands less,** since its result would be too far out. That's one that gives about 0.1 mm a
   second or less for each milliamp above its threshold, where the site's give 0.35 and 0.45. If the mast shakes
-  too, its threshold can rarely be over 30 mA out.
+  too, or the laser is as slow as 300 rpm, its threshold can rarely be a little over 30 mA out.
 - **So can any valve's below 300 rpm,** where the current rises further between strikes.
 - **Nothing holds the blade up while it's learning.** From about 1 mm a second no trial starts, and the
   beam creeps off the mast.

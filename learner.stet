@@ -47,7 +47,12 @@ const creep_us = 800_000
 const creep_low_ua = 24_000
 const creep_high_ua = 16_000
 
-// It's also spoiled if the blade stirred this much sooner than its result can explain.
+// A valve that needs this much excess current is so slow that the mast's own error takes up most of
+// the room, so little more than a trace of creep spoils its trial.
+const slow_excess_ua = 95_000
+const slow_crept_um = 400
+
+// A trial is also spoiled if the blade stirred this much sooner than its result can explain.
 const stir_slack_ua = 12_000
 
 // A valve didn't move the blade at full current, or moved it the wrong way twice in a row.
@@ -344,6 +349,7 @@ fn Ramp.is_spoiled(self, threshold_ua: Microamps, step_ua: Size, last: Strike) -
   (excess_ua, crept_um) = (@current_ua - threshold_ua, @crept_um(last))
   too_low_ua = i128(excess_ua) * (crept_um + crept_um.clamp(-500, 500)) / 7_000
   if not (-creep_high_ua <= too_low_ua <= creep_low_ua) { return true }
+  if excess_ua > slow_excess_ua and crept_um.abs() > slow_crept_um { return true }
 
   // A shaking mast can hide a creep for one second, but not for a whole trial. Oil alone gives the
   // first millimeter at 0.354 of the excess, which is the square root of an eighth.
