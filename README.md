@@ -205,8 +205,8 @@ may steer. If ours is back in the next, grading goes on from ours within three r
 
 - **A light that isn't a neighbor, and first enters the window once ours is hidden, can't be told from
   ours if ours stays hidden.**
-- **Nor can a light within 15 mm of ours on the mast,** unless it's a passer (see below) and more than
-  about 0.3 ms off our beat.
+- **Nor can a light within 15 mm of ours on the mast,** unless it's more than about 0.3 ms off our beat, and
+  is a passer or a neighbor that's too fast to be ours (see below).
 - **A rival is known by its timing and its distance from ours, and coincidences can fool both.** If it's
   within a quarter of a millisecond of our beat, or has been seen only once, a jolt that puts one
   light where the other was can swap them or lose the beam. So can a sudden change in either's speed
@@ -241,9 +241,9 @@ its timing, and by its distance from any neighbor that's due at the same time. T
   that came outside our windows.
 - **A neighbor has to be steady,** to about a quarter of a millisecond with the default `window_us`, and
   its period has to be over twice `window_us`.
-- **It has to be where it was,** unless it's a passer or the blade is slewing. If it enters the window 15 mm
-  or more from there, and the mast has moved while ours was hidden, it's like a new light. Two neighbors
-  within 15 mm can be taken for each other.
+- **It has to be where it was,** unless it's a passer, it's too fast to be ours, or the blade is slewing.
+  If it enters the window 15 mm or more from there, and the mast has moved while ours was hidden, it's like
+  a new light. Two neighbors within 15 mm can be taken for each other.
 - **Timing can't tell it from ours within about 0.3 ms of our beat.** If ours is hidden or off the mast just
   then, and the blade's move has taken the neighbor from where it was, it may steer as a new light does.
 - **In a block, it has a stranger's limits.** It may be taken up after a gap of over a second, or if it slips

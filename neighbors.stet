@@ -180,7 +180,7 @@ pub fn Neighbors.suspect(self, laser: Laser, ours: Forecast, strike: Strike) -> 
     and neighbor.lateness(next).abs() > laser.window_us
   Suspect {
     offset: neighbor.last.offset,
-    is_passer,
+    is_other_speed: is_passer or neighbor.period < laser.shortest_period(),
     is_leaving: is_passer or (neighbor.is_in_step_with(ours.period) and misses_next),
     is_certain: neighbor.is_due(laser, strike.at)
       and neighbor.lateness(strike.at).abs() + doubt < ours.time_error(strike),

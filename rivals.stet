@@ -34,8 +34,8 @@ data Rival { trail: Trail, offset: Offset, since: Time }
 pub data Suspect {
   // How far above our laser it strikes.
   offset: Distance,
-  // It's out of step with our laser.
-  is_passer: Bool,
+  // It's a passer, or too fast to be our laser.
+  is_other_speed: Bool,
   // It won't be in the next window, where a rival's trail through this strike would only catch
   // ours.
   is_leaving: Bool,
@@ -330,7 +330,7 @@ fn Rivals.is_neighbor(self, placed: Forecast, i: Int) -> Bool {
 
   is_known_by_timing = @suspects[i] is some(suspect)
     and suspect.is_certain
-    and (suspect.is_passer or (@is_slewing and suspect.offset.abs() >= apart_um))
+    and (suspect.is_other_speed or (@is_slewing and suspect.offset.abs() >= apart_um))
   (@are_neighbors[i] and not placed.is_in_place(@strikes[i]))
     or (is_known_by_timing and not placed.is_punctual(@strikes[i]))
 }

@@ -166,6 +166,11 @@ test "so may a neighbor that's under 15 mm from ours" {
   expect not is_followed([Lamp { ..theirs, cells: [17, 18], reading: 2_000 }])
 }
 
+test "but not one at a multiple of our speed, that's clearly off our beat" {
+  (period, start) = each((49_500, 2_042_000), (25_250, 2_008_200))
+  expect not is_followed([Lamp { ..theirs, period, start, cells: [17] }])
+}
+
 test "a neighbor's height is known if the mast has moved while it was hidden" {
   jolt = Jolt { at: 5_850_000, cells: each(-4, 3) }
   expect not is_followed(theirs_before([9, 8, 7]) + [entering], [jolt])
