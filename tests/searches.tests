@@ -166,7 +166,10 @@ fn draw_light_on_end_cell(edit rng: random.Rng) -> List<Check> {
   from = if rng.chance(0.5) { 3_000_000 + rng.below(100_000) } else { 0 }
   end = from + 2_000_000
   before = Lamp { end: min(from, 2_000_000) }
-  ours = Lamp { ..plain, start: from, end, cells: [3 + rng.below(26)] }
+
+  // Ours is between cells, so that the hair never decides whether the mast could reach that light.
+  cell = 3 + rng.below(26)
+  ours = Lamp { ..plain, start: from, end, cells: [cell], spill: (cell - 1, 1_000) }
   other = Lamp {
     period: [100_000, 99_000 + rng.below(2_000), 30_000 + rng.below(200_000)][rng.below(3)],
     start: from + [rng.below(100_000), rng.below(1_500), 50_000][rng.below(3)],

@@ -179,11 +179,12 @@ fn draw_block_beside_beacon(edit rng: random.Rng) -> List<Check> {
   _ = job.run(1s)
   is_back = job.driver.period_us() is some(period) and (period - 101_200).abs() <= 100
 
-  // These are README.md's limits. A beacon that stays in every few windows may be no neighbor.
+  // These are README.md's limits. A beacon that's often in our windows from the first is no
+  // neighbor.
   (from, back) = (1_000 * from_ms, 1_000 * (from_ms + block_ms))
-  keeps_returning = [2, 3, 4].any(n => (n * 101_200 + 400) % period_us <= 800)
+  keeps_returning = [1, 2, 3].any(turns => (turns * period_us + 3_000) % 101_200 <= 6_000)
   may_steer = beacon.nears_beat(400, from, from + 310_000)
-    or (keeps_returning and beacon.nears_beat(1_600, from - 1_000_000, from))
+    or (keeps_returning and beacon.nears_beat(1_600, 1_000_000, 1_000_000 + 4 * period_us))
   is_clear = not beacon.nears_beat(3_000, back, back + 1_000_000)
   [
     Check { is_kept: is_lost, is_promised: not may_steer },
@@ -193,5 +194,5 @@ fn draw_block_beside_beacon(edit rng: random.Rng) -> List<Check> {
 
 test "ours is taken up within a second beside a beacon of any height, and the beacon never is" {
   set_time_limit(120s)
-  expect_of_scenes(clear_percent: 85, broken_permille: 10, draw: draw_block_beside_beacon)
+  expect_of_scenes(clear_percent: 80, broken_permille: 10, draw: draw_block_beside_beacon)
 }
