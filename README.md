@@ -55,13 +55,19 @@ steering.stet. On a real machine:
 
 - **Tick about every millisecond,** and report each flash before the next tick. Only a tick can close
   the valves, so keep a hardware watchdog on the coils.
+- **Check that your clock runs.** If it sticks, an open valve stays open, in either mode, and a watchdog
+  on the ticks won't notice.
+- **Make half of the tremor's period a whole number of ticks,** or it's slower than `tremor_hz`. With
+  1 ms ticks, 120 gives 100 Hz, 200 gives 166 and 400 gives 250.
 - **Stand still while the status is `:learning`,** with the blade free to move. From near grade it
-  takes about 20 seconds, and moves the blade about a centimeter each way.
+  takes about 20 seconds, and moves the blade about a centimeter each way. A mast that shakes by 1 mm, as
+  from an idling engine, stays `:learning` with nothing to say why. At 0.7 mm it mostly takes minutes.
 - **Set `min_brightness` above any reflection.** One that's seen alone, before the first lock, looks
-  just like the laser. Brightness is the sum of the lit cells' readings, less daylight.
+  just like the laser. With the default, a start 150 mm below grade locks onto the simulated reflection,
+  and cuts 56 mm too deep. Brightness is the sum of the lit cells' readings, less daylight.
 - **Lower `ma_per_mm` for a slow laser or fast valves,** or the blade will hunt. With the default, the
-  simulated blade swings 50 mm each way at 200 rpm, and leaves the beam if its valves are four times as
-  fast. The driver learns where each valve opens, but not how fast it is.
+  simulated blade swings 50 mm each way at 200 rpm, with the status `:grading`. It leaves the beam if its
+  valves are four times as fast. The driver learns where each valve opens, but not how fast it is.
 - **Clean the cell that `flash` names** with `:dead_cell(n)`. Cells are numbered from 0 at the bottom.
 
 ## Manual mode and the lever
@@ -123,9 +129,14 @@ goes on after a fresh still second. The driver never goes back to auto unasked.
 - **Lower gently, and stop if the guide goes blank.** The beam has to stay on the mast for five to nine
   strikes to make a lock. With no other light in sight, the simulated blade is about 15 mm below grade at
   most when the guide stops saying `:lower` with the lever at -300, 30 mm at -600, and 45 mm at -1,000.
-  If dust or a dead cell hides every strike from grade to the mast's end, the guide doesn't change.
+- **The guide can point the wrong way.** If dust or a dead cell hides every strike from grade to the mast's
+  end, it doesn't change, however far the blade goes. And if the grade is within two cells of an end, a
+  block is reported as an exit there.
+- **A beam that leaves at the very strike that locks it has `:vanished`,** unless that's within two cells of
+  an end. The guide is then blank, with the blade past grade. That was 3 in 200 descents at nearly full lever.
 - **A lift is like a block,** with the same limits (see below). A lookalike that has been off the mast for
-  over a second is no longer a stranger, so it may be taken up if the blade comes down to it first.
+  over a second is no longer a stranger, so it may be taken up if the blade comes down to it first. The
+  driver then grades to it until `search_again`, even with ours in sight.
 
 ## Crossed hoses
 If the hoses are hooked up the wrong way round, learning ends with `:faulty(:reversed(valve))`. Call
@@ -137,8 +148,9 @@ coil then raises the blade and the raise coil lowers it, in grading, in learning
 - **A change keeps the lock, the grade and the mode,** and the thresholds if both are known. Otherwise it
   starts learning afresh, which clears a fault. `search_again` and `learn_again` leave the setting alone.
 - **Only learning can show that the setting is wrong.** With known thresholds, the driver takes your word
-  for it, and grading drives the blade off the beam. So after coupling the hoses, try the lever in manual or
-  call `learn_again`.
+  for it, and grading drives the blade off the beam, by 188 mm in simulation. So after coupling the hoses, try
+  the lever in manual or call `learn_again`. Do that near grade. From over 100 mm away, learning may lose the
+  beam and report no fault.
 - **Save the setting with the thresholds.** `driver.config` has it as it is now.
 
 ## A blade that creeps
@@ -184,6 +196,8 @@ whichever is brighter. The limits are:
   it may delay it, since unsteady strikes can hide some of a slip.
 - **Ours may lose to its reflection when it's partly off the mast.** A light on an end cell counts as being
   as bright as it reads, though no lock is made there. `min_brightness` keeps such a reflection out.
+- **The first search keeps what it finds,** even once ours is in sight. If a block hides ours while two lasers
+  are holding it up, it takes the other, and grades to that until `search_again`.
 - **Thick dust can hide our laser from the search,** which may then take a reflection or another laser.
   Dust that hides up to one strike in three doesn't, unless it also hides the other laser as they
   cross, or that light is right on our old beat. With a tenth of all strikes hidden at random, about 3
@@ -240,12 +254,14 @@ its timing, and by its distance from any neighbor that's due at the same time. T
   beyond those 32 is treated as a stray. A neighbor's first three strikes have to be among the last 128
   that came outside our windows.
 - **A neighbor has to be steady,** to about a quarter of a millisecond with the default `window_us`, and
-  its period has to be over twice `window_us`.
+  its period has to be over twice `window_us`. A light that's in our windows at every second or third of its
+  strikes doesn't become one until it has drifted out.
 - **It has to be where it was,** unless it's a passer, it's too fast to be ours, or the blade is slewing.
   If it enters the window 15 mm or more from there, and the mast has moved while ours was hidden, it's like
   a new light. Two neighbors within 15 mm can be taken for each other.
 - **Timing can't tell it from ours within about 0.3 ms of our beat.** If ours is hidden or off the mast just
-  then, and the blade's move has taken the neighbor from where it was, it may steer as a new light does.
+  then, and the blade's move has taken the neighbor from where it was, it may steer as a new light does,
+  or hide the exit.
 - **In a block, it has a stranger's limits.** It may be taken up after a gap of over a second, or if it slips
   its trail. Ours stays lost if it comes back off its beat, and on the timing of one that's hidden.
 - **A jolt that puts ours at a neighbor's height, just when that's due, can swap them or lose the
@@ -273,32 +289,54 @@ others'. The limits are:
 - **Ours is only known by how bright it has lately been.** A strike counts for 30 to 60 seconds before a
   loss. If dust has dimmed ours to under half for longer, and then clears at once, it stays lost until
   `search_again`.
+- **A laser that has faded below `min_brightness` is graded on, but isn't taken up again** after a block.
+- **With a high `max_missed`, ours can be shut out with no other light in sight.** If it's back off its beat
+  before the beam is lost, it becomes a neighbor, and stays lost until `search_again`. At 30, a change of 0.1%
+  in its speed is enough. At 600, a block of 36 s did that to 1 run in 7, with no change at all.
 - **A light that isn't a stranger holds ours up while it's in sight,** if it could be taken up itself.
-  So does one at just our speed that's half as bright again, since ours could be its reflection.
+  So does one within 0.4% of our speed that's half as bright again, since ours could be its reflection.
 - **A period is measured to about 0.1%** if another light is in sight, so a laser that's up to 1.1% off
   our speed may be taken up.
 - **Where the driver can't tell ours from a stranger, it stays lost** until `search_again`. That can
   happen if ours comes back in those three rotations, off its beat or within 15 mm of a stranger. It can
   if ours is on a stranger's timing while that one is hidden or looks like ours, or beside a lookalike
   that stays on our beat. Check that our laser is in sight before you search again.
-- **Rarely, ours is held up by chance.** It may be back a few milliseconds from where another light was
+- **Ours can be held up by chance.** It may be back a few milliseconds from where another light was
   due (up to 12, among several), or beside a stranger that's more than 5% off our speed. Two lasers
   within 3 ms of each other can pass for one at our speed, and one at half our speed can make ours look
-  twice as fast. In drawn scenes, that was about 1 in 1,000 or less. Ours may then pass for a stranger,
-  and stay lost until `search_again`. On the simulated site, that ended 3 blocks in 2,000, and 20 at
-  1,200 rpm.
+  twice as fast. Ours may then pass for a stranger, and stay lost until `search_again`. The table below
+  says how often.
 - **Strangers are followed by their timing, and one can slip its trail.** In simulation that took a
   crossing with a light within 15 mm of it, or with any light soon after it was hidden or had changed.
   After a gap, coming within 25 ms is a crossing. Or it took a sudden change of speed, or timing that
   was off by a tenth of a millisecond or more between rare sightings. In drawn scenes of strangers that
-  keep changing, one slipped in about 2 of 1,000.
+  keep changing, one slipped in 1 or 2 of 1,000.
+
+In about 10,000 simulated blocks of 1 to 5 s beside one steady beacon, this many kept ours waiting for over a
+second. In brackets are those that were lost nine seconds after it was back. Nearly all of the waits had the
+beacon within 3 ms of one of our first ten strikes.
+
+| The beacon | A neighbor | First seen as the beam is lost |
+|-|-|-|
+| The site's, at 900 rpm, up to 100 mm from ours | 0 (0) | 212 (149) |
+| The same, within 15 mm of ours | 0 (0) | 960 (845) |
+| 200 to 560 rpm, up to 100 mm from ours | 3 (2) | 47 (20) |
+| The same, within 15 mm | 26 (23) | 145 (114) |
+| 640 to 1,200 rpm, up to 100 mm from ours | 24 (2) | 230 (80) |
+| The same, within 15 mm | 30 (12) | 623 (511) |
+| 1,200 to 3,000 rpm, 70 mm above ours | 177 (3) | 586 (294) |
+| The same, within 15 mm | 213 (72) | 1,669 (1,136) |
+
+A beacon within 15 mm was itself followed in up to 14 of them, though never the site's. With the site's usual
+strays, no block ended the work at 300, 600 or 1,200 rpm. In drawn scenes of several lights of up to 1,200 rpm,
+ours was held up in under 1 of 1,000.
 
 ## What's proved
 These are proved of `Driver`'s own calls, for any settings that it accepts. Those about a series of
 calls are in proved.stet. Two gaps run through them:
 
 - **"The beam" is whichever light the driver has locked onto.** That it's our laser, and that a lock is made
-  at all, are only tested. REVIEWS.md has cases where each fails.
+  at all, are only tested. The limits above have cases where each fails.
 - **Times are the ones that you pass in.** If your clock sticks, an open valve stays open.
 
 **The valves**
@@ -389,7 +427,8 @@ only tested too.
 - At a loss, every rival is put on record as a stranger. Unless the clock has gone back, so is each neighbor
   that's within the laser's tolerance, strikes once in a rotation, is still coming and has struck at every
   turn for a whole rotation. Such a neighbor's period is confirmed if it's as bright as ours. Faster neighbors
-  are only tested. So is keeping out a stranger that the driver can't follow, as when there are too many.
+  and passers are only tested. So is keeping out a stranger that the driver can't follow, as when there are
+  too many.
 - After a loss, the strike that makes a lock is at least half as bright as the lost lock's laser, and at
   most twice as bright as that or the brightest strike on record. The record has each strike that it was
   given in the half minute before the loss, and none from a minute before. Which strikes it's given, and
@@ -420,16 +459,17 @@ only tested too.
 
 ## What's only tested
 That a clean beam is recognized and its height is right (to 0.5 mm, on cells 8 mm apart), that the search
-picks the right light, that the driver keeps rivals and neighbors out through a whole crossing, goes back to
-ours after a new light has steered, keeps strangers out for a whole block and takes ours up again, that learning
-finishes and its thresholds are right (to 10 mA, or 20 in dust), the tremor's shape, and that the blade
-holds grade. Those tests use made-up strikes and the simulated site, which itself has no proofs. Nothing
-has run on a real machine.
+picks the right light and takes neither of two lasers, that the driver keeps rivals and neighbors out through
+a whole crossing or a move of its own, goes back to ours after a new light has steered, keeps strangers out for
+a whole block and takes ours up again, that learning finishes and its thresholds are right (to 10 mA, 20 in
+dust or 30 with creep), the tremor's shape, and that the blade holds grade. Those tests use made-up strikes and
+the simulated site, which itself has no proofs. Nothing has run on a real machine.
 
-Thirteen tests each draw 2,000 scenes of searches, rough ground, dust, rivals, neighbors or strangers. A rule has to hold in
-every scene until one of the limits above applies, and may be broken beyond them in at most 10 scenes in
-1,000, or fewer in some tests. The limits were found by running 200,000 seeds or more, so a rarer one
-may be left. To try others:
+Eighteen tests each draw 2,000 scenes of searches, rough ground, dust, rivals, neighbors, strangers or large
+moves, and one draws 400 creeping blades. A rule has to hold in every scene until one of the limits above
+applies. Beyond them it may be broken in at most 10 scenes in 1,000, or 30 of the large moves, which aim a
+beacon at our beat. The limits were found by running 50 times as many seeds or more, so a rarer one may be
+left. To try others:
 
     slow/seeds.sh 5000000 20
 

@@ -1,4 +1,6 @@
 # Reviews
+Bugs 1 and 4 to 7 below have been fixed, and so have both of the cases in bug 2. README.md gives what's left
+of that one as a limit, along with bugs 3 and 8 and each of the gaps.
 
 ## 2027-01-09, at 936741a
 I read all of the driver, and ran it from uncommitted callers, on the simulated site and on made-up
