@@ -4,43 +4,37 @@
 None.
 
 ## Rules that must always hold
-1. A flash outside the expected timing window never moves the blade. At most, it gets a strike in the
-   window passed over as a rival's, or keeps one from the search after a loss.
+1. Only a strike inside a window ever steers. During a lock, a flash outside the window changes only what
+   the driver knows of the neighbors. That can change which strike in a later window is taken for ours, so
+   one may be refused that would have been accepted, or accepted that would have been refused. After a loss,
+   it can change which strikes are kept from the search.
 2. Whatever the mode, the lever and `crossed` do, the two coils are never energized together, or without
-   the pause between.
-3. After the set number of missed rotations the driver says which way the beam was last seen leaving,
-   and in auto the valves close.
-4. The blade follows the site's laser, and not its reflection or another crew's beacon.
-5. No coil gets more than its rated current, tremor included, in either mode.
-6. No reading of the cells, the lever or the clock crashes or hangs the driver while a valve is open.
-7. A light that was already flashing off our beat when the beam was lost never moves the blade while it
-   keeps coming, unless the driver is told to search again.
-8. In auto, when our own beam comes back as it was, clear of the others, grading resumes unasked.
-9. A light that has shared a window with our laser never moves the blade while it keeps coming, unless
-   the driver is told to search again. It doesn't move the window or decide the exit either.
-10. In auto, after the set number of rotations without our own strike the valves close, even if a rival
-    struck in each.
-11. A crossing in which none of our strikes is hidden doesn't interrupt grading.
-12. A flash with a dead cell next to its brightest never steers.
-13. A neighbor never moves the blade, however long our laser is hidden. Each becomes a stranger when the
-    beam is lost.
-14. In manual, a valve is open only if the lever's latest report pushed the way that it moves the blade,
-    within the last 100 ms. No light opens one.
-15. The driver never goes from manual to auto unasked.
-16. With the hoses crossed and `crossed` on, neither grading nor the lever drives the blade the wrong way.
-17. `crossed` changes no answer unless it has been on, and a blank guide changes no other answer.
-18. While two lasers could each be ours, the search takes neither.
-19. A blade that creeps steadily never yields a threshold that's over 30 mA out.
-20. The driver's own steering never hands the blade to a neighbor.
+   the pause between. Neither gets more than its rated current, tremor included.
+3. After the set number of rotations without our own strike, even if a rival struck in each, the driver says
+   which way the beam was last seen leaving, and in auto the valves close.
+4. The blade follows the site's laser, and not its reflection or another crew's beacon. While two lasers
+   could each be ours, the search takes neither.
+5. A rival, a neighbor or a light that was already flashing off our beat when the beam was lost never moves
+   the blade while it keeps coming, unless the driver is told to search again. That's so however long our
+   laser is hidden, and however the driver's own steering moves the mast. A rival doesn't move the window or
+   decide the exit either, and each neighbor becomes a stranger when the beam is lost.
+6. A crossing in which none of our strikes is hidden doesn't interrupt grading. In auto, when our own beam
+   comes back as it was, clear of the others, grading resumes unasked.
+7. A flash with a dead cell next to its brightest never steers.
+8. No reading of the cells, the lever or the clock crashes or hangs the driver while a valve is open.
+9. In manual, a valve is open only if the lever's latest report pushed the way that it moves the blade,
+   within the last 100 ms. No light opens one, and the driver never goes back to auto unasked.
+10. With the hoses crossed and `crossed` on, neither grading nor the lever drives the blade the wrong way.
+11. A blank guide changes no other answer.
+12. A blade that creeps steadily never yields a threshold that's over 30 mA out.
 
-README.md gives the limits of rules 4, 7 to 13 and 18 to 20.
+README.md gives the limits of rules 3 to 7 and 12.
 
 ## Other rules
-- The first search goes by the set speed and `min_brightness`. It keeps what it finds until
-  `search_again`, even if our laser was out of sight and that's another light.
+- The first search goes by the set speed and `min_brightness`.
 - A dead cell that's left out doesn't count toward a beam's width, or as a gap in it.
 - During a lock, a flash outside the window returns `:outside_window`, even with a dead cell in its beam.
-- The strike that makes a lock has to be off the end cells. The next is the first that steers.
+- The strike after the one that makes a lock is the first that steers.
 - A train's strikes have to be evenly spaced, to a quarter of `window_us`, and its first and fifth within
   15 mm of where the next two put them. So a lock takes longer while the mast is badly shaken.
 - While two lasers that could each be ours are in sight, `flash` returns `:ambiguous`. A direct beam wins
@@ -82,10 +76,8 @@ README.md gives the limits of rules 4, 7 to 13 and 18 to 20.
   strike is in the last sixteenth of `window_us`, the period is trimmed a little the other way.
 - With more than 16 strikes in a window or 32 rivals, only a strike within 7.5 mm of the beam's course
   steers. A loss then counts as one with too many strangers.
-- A jump that isn't confirmed still gives the exit, if it's within an eighth of `window_us` of the beat
-  and the beam wasn't already seen leaving. A second in a row gives it even if the beam was.
+- A jump that isn't confirmed can only give the exit if it's within an eighth of `window_us` of the beat.
 - A beam that wasn't heading off either end has `:vanished`. No direction is guessed.
-- During missed rotations auto goes on steering, with half the error for each one.
 - How bright ours was at a loss is its average over the last few rotations. At its brightest, it's a
   single strike, in this lock or an earlier one. A strike that jumped may not count, since it may have
   been another light's. `search_again` forgets both.
@@ -99,19 +91,13 @@ README.md gives the limits of rules 4, 7 to 13 and 18 to 20.
   so a stranger until `search_again`.
 - If there are too many strangers to follow, or the clock goes back while there may be strangers or
   rivals, nothing is taken up until the mast has been dark for as long as it takes a stranger to end.
-- The machine stands still while the valves are learned. The thresholds don't change during grading.
 - A learned threshold is always below `max_ma` less the tremor, so that it can be saved.
 - Only the energized coil has a tremor. On grade in auto, both currents are zero.
-- If learning finds that a valve passes no oil or moves the blade the wrong way, auto keeps both valves
-  closed until `learn_again` or a change of `crossed`. The lever still works them.
 - A change of `crossed` takes effect at the next tick. A push or a correction that's under way goes on
   through the other coil, after the changeover. The lever needn't be centered first.
-- Only a push lapses. A lever that was last reported centered stays ready, however long ago that was.
+- Only a push lapses, and only at a tick, so a late report that comes before any such tick carries it on.
+  A lever that was last reported centered stays ready, however long ago that was.
 - A push that opens nothing lapses like any other. Once a push has lapsed or a position has been refused,
   auto is accepted, without the lever being reported centered.
-- A push only lapses at a tick. A late report that comes before any such tick carries it on.
-- The wait for a lock also runs during the first search. `search_again`, `learn_again` and `set_crossed` don't
-  restart it.
-- The guide goes by the latest strike that was used, even during missed rotations or after a fault.
 - Only a strike that's reported once the status is `:lost` blanks the guide, and not one in the missed
   rotations before. A flash that's `:too_faint`, `:too_wide` or `:dead_cell` is no strike, and doesn't.
