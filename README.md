@@ -238,8 +238,9 @@ may steer. If ours is back in the next, grading goes on from ours within three r
 During a lock, a light that has struck three times running outside our windows, evenly spaced, is a
 *neighbor*, for as long as it keeps coming with gaps of under a second. A strike in the window is a rival's
 if it comes when a neighbor is due, at that neighbor's height, and 15 mm or more from where ours is
-expected. When the beam is lost, every neighbor becomes a stranger. Flashes outside the window do nothing
-else.
+expected. When the beam is lost, every neighbor becomes a stranger. So flashes outside the window can change
+which strike in a later window is taken for ours, and which are kept from the search after a loss. Only a
+strike inside a window ever steers.
 
 A neighbor is *in step* if its speed is within 2% of ours, of a multiple of ours, or of a half, a third and so
 on. Any other is a *passer* from its fourth strike, as the simulated site's beacon is. A passer is known by its
@@ -384,7 +385,8 @@ happen as the beam slides off the mast's end. "On" our beat is within `window_us
 are unsteady, and "clearly off" is three times that.
 
 - During a lock, a flash outside the window changes only what the driver knows of the neighbors, and no tick
-  steers by that. It can still get a later strike in the window passed over, as a neighbor's.
+  steers by that. It can still change which strike in a later window is used, by getting one refused or
+  accepted.
 - After the strike that makes a lock, each one that's used came in its window. It's about as bright as the beam,
   or dimmer on an end cell.
 - Unless the driver is unsure, the mast could have moved to that strike in a rotation: from the beam, or from

@@ -1,9 +1,11 @@
 // Keeps track of the lights that strike outside our windows, so that they're known when they enter.
 //
 // A light that has struck three times running outside our windows, evenly spaced, is a neighbor. It
-// may have any speed. All that this module ever says is that a strike is a neighbor's, so that it
-// can be passed over. Nothing here reaches the height, the window or the exit. When our laser is
-// lost, every neighbor becomes a stranger (strangers.stet).
+// may have any speed. When our laser is lost, every neighbor becomes a stranger (strangers.stet).
+//
+// All that this module ever says is that a strike may be a neighbor's. That changes which strike in
+// a window is taken for ours, so it can get one accepted as well as refused. But only a strike in a
+// window ever steers, and none of those that are recorded here from outside it.
 //
 // A neighbor that's out of step with our laser is a passer. A trail takes each light to have about
 // our period, so one through a passer's strike would lead nowhere, except perhaps to our own laser.

@@ -1,6 +1,6 @@
 // What the driver does when a light that's been in plain sight enters its window during a block.
 
-import laserblade { Config, Driver, Laser, Status }
+import laserblade { Config, Driver, Laser, Status, Verdict }
 import random
 import laserblade/site { Light }
 import ./drawn { Check, expect_of_scenes }
@@ -149,6 +149,23 @@ test "it takes three strikes running, evenly spaced, to make a neighbor" {
   expect is_followed(theirs_before(each([2, 1], [4, 2, 1])) + [entering])
   early = Lamp { ..theirs, start: 5_997_050, end: 6_000_000 }
   expect is_followed([early] + theirs_before([2, 1]) + [entering])
+}
+
+test "flashes outside the window can get our own strike accepted, where it would have been refused" {
+  (earlier, verdict, height) = each(
+    (theirs_before([]), Verdict.unlike_laser, 20_000),
+    (theirs_before([3, 2, 1]), Verdict.accepted, 0),
+  )
+
+  // Ours is so late at 6.3 s that the other light, which strikes first, is the better match.
+  ours = [Lamp { end: 6_300_000 }, Lamp { start: 6_301_400 }]
+  other = (earlier + [entering]).map(lamp => {
+    Lamp { ..lamp, start: lamp.start + 1_350, end: lamp.end + 1_350, cells: [18] }
+  })
+
+  var scene = Scene(ours + other)
+  _ = scene.run_until(6_302_001)
+  expect scene.verdicts.last() == verdict and scene.driver.beam_height() == height
 }
 
 test "a neighbor outlasts a gap of under a second, and no longer one" {
