@@ -122,7 +122,7 @@ pub type Driver {
   wait: Wait = Wait(),
   beam: Beam = :unseen,
   // Since the beam was lost, a strike has shown that it may be back at grade, or beyond.
-  may_have_passed: Bool = false,
+  may_be_back_at_grade: Bool = false,
   search: Search = Search(),
   strangers: Strangers = Strangers(),
   neighbors: Neighbors = Neighbors(),
@@ -161,7 +161,7 @@ pub type Driver {
   claim if @mode is :manual or @beam is :locked(_) { @wait.waited_us is none }
   // No trial or still second is kept through manual, so auto starts afresh.
   claim if @mode is :manual { @learner.is_idle() }
-  claim if @may_have_passed { @status() is :lost(:over_top | :under_bottom) }
+  claim if @may_be_back_at_grade { @status() is :lost(:over_top | :under_bottom) }
 
 pub fn Driver.new(config: Config) -> Driver fails Misuse {
   claim if succeeds {
@@ -239,12 +239,12 @@ pub fn Driver.flash(edit self, at: Time, cells: [u16]) -> Verdict fails Misuse {
 
   // Until then, any strike at grade, or on the far side of it from the exit, blanks the guide.
   claim if succeeds and result is not :locked and @config.mast.read(at, cells) is :beam(strike) {
-    @may_have_passed
-      == (old @may_have_passed
+    @may_be_back_at_grade
+      == (old @may_be_back_at_grade
         or (@status() is :lost(:under_bottom) and strike.height >= @grade)
         or (@status() is :lost(:over_top) and strike.height <= @grade))
   } else if fails or result is not :locked {
-    @may_have_passed == old @may_have_passed
+    @may_be_back_at_grade == old @may_be_back_at_grade
   }
 
   // A new lock starts from this strike alone, and keeps nothing of an earlier exit.
@@ -287,19 +287,20 @@ pub fn Driver.flash(edit self, at: Time, cells: [u16]) -> Verdict fails Misuse {
   if edit @beam is :locked(lock) {
     forecast = lock.forecast(@config.laser)
     suspect = @neighbors.suspect(@config.laser, forecast, strike)
-    is_neighbor = @neighbors.owns(@config.laser, forecast, strike, is_slewing)
+    is_neighbor = @neighbors.track_in_window(@config.laser, forecast, strike, is_slewing)
     is_best = lock.offer(@config.laser, strike, is_neighbor, suspect, is_slewing)
     return if is_best { :accepted } else { :unlike_laser }
   }
 
   // A blade can cross the whole mast too fast for a lock, so even a stranger counts here.
   if @beam is :lost(lock) and is_back_at_grade(lock.exit, strike.height, @grade) {
-    @may_have_passed = true
+    @may_be_back_at_grade = true
   }
 
-  // The search never sees a stranger, so it can neither choose one nor take one for a rival.
+  // The search never sees a stranger, so it can neither choose one nor be held up by one.
   ours: Former? = if @beam is :lost(lock) { lock.former(@peaks) } else { none }
-  if @is_stranger(ours, strike) { return :noted }
+  is_strange = @track_strangers(ours, strike)
+  if is_strange { return :noted }
 
   match @search.offer(@config.laser, strike, ours) {
     :nothing => :noted
@@ -308,7 +309,7 @@ pub fn Driver.flash(edit self, at: Time, cells: [u16]) -> Verdict fails Misuse {
       // A light that appeared after the watch for strangers still has to match the lost laser.
       if ours is some(former) and not former.recognizes(strike, period) { return :unlike_laser }
       @beam = :locked(tracking.Lock(@config.mast, strike, period))
-      @may_have_passed = false
+      @may_be_back_at_grade = false
       @neighbors.catch_up(@config.laser, @search, strike, period)
       @peaks.record(strike)
       @wait = Wait()
@@ -334,10 +335,11 @@ fn is_back_at_grade(exit: Exit, height: Height, grade: Height) -> Bool {
   }
 }
 
-// Takes a strike while there's no lock, and returns whether it may be a stranger's.
-fn Driver.is_stranger(edit self, ours: Former?, strike: mast.Strike) -> Bool {
+// Carries the strangers and the neighbors on through a strike while there's no lock, and returns
+// whether it may be a stranger's.
+fn Driver.track_strangers(edit self, ours: Former?, strike: mast.Strike) -> Bool {
   former = ours else return @strangers.offer(@config.laser, strike)
-  owner = @neighbors.owner_in_block(@config.laser, former, strike)
+  owner = @neighbors.track_in_block(@config.laser, former, strike)
   is_followed = @strangers.offer(@config.laser, strike, is_passer: owner is :passer)
 
   // A neighbor is still followed at its own speed, so one that slips its trail gets another.
@@ -690,7 +692,7 @@ pub fn Driver.search_again(edit self) {
   claim @status() == :searching and @learner.demand() is none
 
   @beam = :unseen
-  @may_have_passed = false
+  @may_be_back_at_grade = false
   @search = Search()
   @strangers = Strangers()
   @neighbors = Neighbors()
@@ -734,7 +736,7 @@ pub fn Driver.guide(self) -> Guide {
     (result is :raise) == (height > @grade + deadband)
       and (result is :lower) == (height < @grade - deadband)
       and result is not :unknown
-  } else if @may_have_passed {
+  } else if @may_be_back_at_grade {
     result is :unknown
   } else {
     (result is :raise) == (@status() is :lost(:over_top))
@@ -744,7 +746,7 @@ pub fn Driver.guide(self) -> Guide {
 
   match @beam {
     :unseen => :unknown
-    :lost(_) if @may_have_passed => :unknown
+    :lost(_) if @may_be_back_at_grade => :unknown
     :lost(lock) => match lock.exit {
       :over_top => :raise
       :under_bottom => :lower
@@ -801,11 +803,11 @@ internal spec fn Driver.lever_is(self, push: (Time, Int)?, is_trusted: Bool) -> 
 }
 
 // For proofs: a strike has blanked the guide since the beam was lost.
-internal spec fn Driver.is_guide_blanked(self) -> Bool { @may_have_passed }
+internal spec fn Driver.is_guide_blanked(self) -> Bool { @may_be_back_at_grade }
 
 // For proofs: the two differ in nothing but that.
 internal spec fn Driver.is_same_but_for_guide(self, other: Driver) -> Bool {
-  identical(self, Driver { ..other, may_have_passed: @may_have_passed })
+  identical(self, Driver { ..other, may_be_back_at_grade: @may_be_back_at_grade })
 }
 
 // For claims: the driver has a lock, and no strike to use when its window closes.

@@ -85,9 +85,9 @@ pub spec fn Lock.fits(self, laser: Laser) -> Bool {
 
 // The strike is in the window, and about as bright as our laser is, or was before a jump.
 spec fn Lock.may_be_ours(self, laser: Laser, strike: Strike) -> Bool {
-  is_as_before = @fallback is some(former) and strike.is_as_bright(former.course.brightness)
+  is_as_before = @fallback is some(former) and strike.is_half_to_twice(former.course.brightness)
   (strike.at - @due()).abs() <= laser.window_us
-    and (strike.is_as_bright(@brightness) or is_as_before)
+    and (strike.is_half_to_twice(@brightness) or is_as_before)
 }
 
 // For claims: nothing has struck in the window yet, and the last strike that steered was no jump.

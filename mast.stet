@@ -33,9 +33,8 @@ pub data Strike {
   is_clipped: Bool = false,
 }
 
-// Whether the strike is bright enough to be from a laser of the given brightness, and not too
-// bright.
-pub fn Strike.is_as_bright(self, laser: Brightness) -> Bool {
+// Whether the strike is from half to twice as bright as a laser. A clipped one may be any dimmer.
+pub fn Strike.is_half_to_twice(self, laser: Brightness) -> Bool {
   @brightness <= 2 * laser and (2 * @brightness >= laser or @is_clipped)
 }
 

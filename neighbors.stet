@@ -141,8 +141,8 @@ pub fn Neighbors.catch_up(edit self, laser: Laser, search: Search, own: Strike, 
   }
 }
 
-// Takes a strike in the window, and returns whether it's a neighbor's.
-pub fn Neighbors.owns(
+// Carries a neighbor on through a strike in the window, and returns whether the strike fitted one.
+pub fn Neighbors.track_in_window(
   edit self,
   laser: Laser,
   ours: Forecast,
@@ -204,7 +204,7 @@ pub fn Neighbors.hand_over(self, edit strangers: Strangers, laser: Laser, ours: 
 
 // Takes a strike while our laser is lost. The mast moves unseen, so ours is expected at its usual
 // distance from each neighbor, if there's enough of one to tell them apart.
-pub fn Neighbors.owner_in_block(edit self, laser: Laser, ours: Former, strike: Strike) -> Owner {
+pub fn Neighbors.track_in_block(edit self, laser: Laser, ours: Former, strike: Strike) -> Owner {
   @drop_ended(strike.at)
   sighting = Sighting(strike, ours.last.height)
   owner = @best(sighting, neighbor => {
@@ -359,7 +359,7 @@ fn Neighbor.trail(self, laser: Laser, ours: Former, turns_ago: Int) -> Trail? {
       and turns_ago == 0
       and @strikes_in(ours.period) == 1 {
     result is some(trail)
-      and trail.is_confirmed == ours.is_as_bright(trail.last)
+      and trail.is_confirmed == ours.allows_brightness_of(trail.last)
       and trail.last.brightness == @last.brightness
       and every at: Time {
         if 0 <= at - @last.at < 1_000_000 and @lateness(at).abs() <= laser.window_us {

@@ -116,16 +116,21 @@ pub fn guide_stops_at_grade(config: Config, calls: [Call]) -> Bool {
   claim result
 
   var driver = Driver(config) catch _ { return true }
-  var has_passed = false
+  var has_reached_grade = false
   for call in calls {
-    invariant driver.config.mast == config.mast and driver.is_guide_blanked() == has_passed
+    invariant driver.config.mast == config.mast and driver.is_guide_blanked() == has_reached_grade
 
     match call {
       :flash(at, cells) => {
         if cells.size == config.mast.cell_count and config.mast.read(at, cells) is :beam(strike) {
           status = driver.status()
-          if status is :lost(:under_bottom) and strike.height >= driver.grade { has_passed = true }
-          if status is :lost(:over_top) and strike.height <= driver.grade { has_passed = true }
+          if status is :lost(:under_bottom) and strike.height >= driver.grade {
+            has_reached_grade = true
+          }
+
+          if status is :lost(:over_top) and strike.height <= driver.grade {
+            has_reached_grade = true
+          }
         }
 
         _ = driver.flash(at, cells) catch _ { :noted }
@@ -140,13 +145,13 @@ pub fn guide_stops_at_grade(config: Config, calls: [Call]) -> Bool {
     }
 
     :lost(exit) = driver.status() else {
-      has_passed = false
+      has_reached_grade = false
       continue
     }
 
     expected: Guide = match exit {
-      :under_bottom if not has_passed => :lower
-      :over_top if not has_passed => :raise
+      :under_bottom if not has_reached_grade => :lower
+      :over_top if not has_reached_grade => :raise
       else => :unknown
     }
 

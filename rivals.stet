@@ -104,7 +104,7 @@ pub spec fn Rivals.has_lone_neighbor(self, ours: Forecast) -> Bool {
 // For claims: a strike is right on our beat, and within 7.5 mm of where ours should be.
 pub spec fn Rivals.expects_ours(self, ours: Forecast, own: Strike) -> Bool {
   (own.at - ours.due).abs() <= ours.blur_us
-    and own.is_as_bright(ours.brightness)
+    and own.is_half_to_twice(ours.brightness)
     and (own.height - ours.height).abs() <= 7_500
     and (own.height - (@shown_height else ours.placed_height)).abs() <= 7_500
 }
@@ -167,7 +167,7 @@ pub fn Rivals.choose(self, laser: Laser, ours: Forecast, slack_us: Int? = none) 
   claim if @has_lone_neighbor(ours) { result is none }
   claim if result is some(strike) {
     @window().has(strike)
-      and strike.is_as_bright(ours.brightness)
+      and strike.is_half_to_twice(ours.brightness)
       and (slack_us is none or ours.time_error(strike) <= (slack_us else 0))
   }
 
@@ -185,7 +185,7 @@ pub fn Rivals.choose(self, laser: Laser, ours: Forecast, slack_us: Int? = none) 
   for i, strike in @strikes[..@strike_count] {
     invariant if best is some(chosen) {
       @window().has(chosen)
-        and chosen.is_as_bright(ours.brightness)
+        and chosen.is_half_to_twice(ours.brightness)
         and (slack_us is none or ours.time_error(chosen) <= (slack_us else 0))
     }
 
@@ -193,7 +193,7 @@ pub fn Rivals.choose(self, laser: Laser, ours: Forecast, slack_us: Int? = none) 
       if slack_us is none and @singles_out(ours, own) and @strikes[..i].has(own) { best == own }
     }
 
-    if owners[i] is not none or not strike.is_as_bright(ours.brightness) { continue }
+    if owners[i] is not none or not strike.is_half_to_twice(ours.brightness) { continue }
     if @is_neighbor(placed, i) { continue }
     if slack_us is some(slack) and ours.time_error(strike) > slack { continue }
 
@@ -295,7 +295,7 @@ fn Rivals.follow_beside(
   own: Strike,
 ) {
   // Dust can leave our own strike too dim to be chosen.
-  is_dimmed = not strike.is_as_bright(ours.brightness)
+  is_dimmed = not strike.is_half_to_twice(ours.brightness)
   if owner is none and is_dimmed and ours.is_level(strike) and ours.is_punctual(strike) { return }
 
   if owner is some(i) and @rivals[i].is_on_time(laser, strike) {
@@ -388,14 +388,17 @@ fn Rivals.ours_by_timing(self, laser: Laser, ours: Forecast) -> Strike? {
   claim if result is some(strike) {
     @strike_count > 1
       and @window().has(strike)
-      and strike.is_as_bright(ours.brightness)
+      and strike.is_half_to_twice(ours.brightness)
       and not @is_outdone(ours, strike)
   }
 
   if not @is_slewing or @strike_count < 2 or @untracked_at is not none { return none }
   var only: Strike? = none
   for i, strike in @strikes[..@strike_count] {
-    if not strike.is_as_bright(ours.brightness) or not ours.is_on_beat(laser, strike) { continue }
+    if not strike.is_half_to_twice(ours.brightness) or not ours.is_on_beat(laser, strike) {
+      continue
+    }
+
     if @is_outdone(ours, strike) or @may_be_another(laser, ours, i) { continue }
     if only is not none { return none }
     only = strike

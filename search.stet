@@ -8,6 +8,8 @@
 //   Once our laser's period has been measured, "nearly" is within 1% of that, and the beacon has to
 //   be about as bright as ours was.
 //
+// Another light that has a train at the laser's speed is a contender, and may hold the choice up.
+//
 // Dust can hide the very strikes that give an impostor away. So a train that isn't alone is watched
 // for longer, and the other lights still count if theirs have gaps.
 
@@ -18,19 +20,19 @@ import ./laser { Laser, Period, is_our_speed }
 import ./mast { Strike }
 import ./units { Brightness, Height, Time }
 
-// The number of rotations in a row that make a lock, and that make a rival. A rival needs fewer, so
-// that a reflection can't win by starting first.
+// The number of rotations in a row that make a lock, and that make a contender. A contender needs
+// fewer, so that a reflection can't win by starting first.
 const rotations_to_lock = 4
-const rotations_to_rival = 2
+const rotations_to_contend = 2
 
 // A train that isn't alone has to have been in sight for this many.
 pub const rotations_in_company = 8
 
-// A rival whose train has gaps needs this many strikes within so many rotations.
+// A contender whose train has gaps needs this many strikes within so many rotations.
 const broken_strikes = 4
 const broken_rotations = 6
 
-// Such a rival counts for this many rotations after the end of its train.
+// Such a contender counts for this many rotations after the end of its train.
 const rotations_to_forget = 10
 const remembered_rotations = rotations_to_forget + broken_rotations
 
@@ -38,7 +40,7 @@ const remembered_rotations = rotations_to_forget + broken_rotations
 const capacity = 128
 
 // Each multiple of the laser's speed, up to 16, is a multiple of one of these. A faster source is
-// its own rival.
+// its own contender.
 const speed_multiples = [2, 3, 5, 7, 11, 13]
 
 // Two lights are two lasers if the gap between their strikes changes this much in each rotation.
@@ -83,10 +85,11 @@ pub fn Search.offer(edit self, laser: Laser, strike: Strike, ours: Former? = non
   begins = strike.at - rotations_to_lock * period
   var is_contested = false
   for other in others.between(strike.at - rotations_to_forget * period, strike.at) {
-    other_period = others.rival_period(laser, other, is_recent: other.at >= begins) else continue
+    other_period =
+      others.contender_period(laser, other, is_recent: other.at >= begins) else continue
     if ours is some(former) and not is_our_speed(other_period, former.period) { continue }
     is_same_speed = (other_period - period).abs() <= laser.window_us / 4
-    is_unlike_ours = ours is some(former) and not former.is_as_bright(other)
+    is_unlike_ours = ours is some(former) and not former.allows_brightness_of(other)
     if is_unlike_ours or (is_same_speed and @is_same_laser(laser, strike, period, others, other)) {
       if is_same_speed and outshines(other, strike) { return :nothing }
     } else {
@@ -103,14 +106,14 @@ pub fn Search.offer(edit self, laser: Laser, strike: Strike, ours: Former? = non
 }
 
 // Whether a strike could be ours by its brightness. Dust may have dimmed ours, and since cleared.
-pub fn Former.is_as_bright(self, strike: Strike) -> Bool {
+pub fn Former.allows_brightness_of(self, strike: Strike) -> Bool {
   strike.brightness <= 2 * @brightest
     and (2 * strike.brightness >= @last.brightness or strike.is_clipped)
 }
 
 // Whether a train that was found after the loss is the same laser.
 pub fn Former.recognizes(self, strike: Strike, period: Period) -> Bool {
-  @is_as_bright(strike) and is_our_speed(period, ours: @period)
+  @allows_brightness_of(strike) and is_our_speed(period, ours: @period)
 }
 
 // How far a time is from our old beat.
@@ -154,11 +157,11 @@ fn Search.train_period(self, laser: Laser, last: Strike, rotations: TrainLength)
   none
 }
 
-// The period of a train that ends with the given strike, and is enough to make a rival. Three
+// The period of a train that ends with the given strike, and is enough to make a contender. Three
 // strikes can fall in line by chance, so they only count while they're recent.
-fn Search.rival_period(self, laser: Laser, last: Strike, is_recent: Bool) -> Period? {
+fn Search.contender_period(self, laser: Laser, last: Strike, is_recent: Bool) -> Period? {
   if @broken_train_period(laser, last) is some(period) { return period }
-  if is_recent { @train_period(laser, last, rotations_to_rival) } else { none }
+  if is_recent { @train_period(laser, last, rotations_to_contend) } else { none }
 }
 
 // The period of a train that may have gaps, and ends with the given strike and one a rotation
@@ -191,14 +194,14 @@ fn Search.is_same_laser(
   others: Search,
   other: Strike,
 ) -> Bool {
-  is_double = is_as_bright(last, other)
+  is_double = neither_outshines(last, other)
   lead = (last.at - other.at + period / 2).floor_mod(period) - period / 2
   if is_double and lead.abs() > laser.window_us { return false }
 
   var gaps: (Int, Int)? = none, rotations = 0
   for rotation in 0..=remembered_rotations {
-    own = @nearest_as_bright(laser, last, last.at - rotation * period) else continue
-    theirs = others.nearest_as_bright(laser, other, own.at - lead) else continue
+    own = @nearest_peer(laser, last, last.at - rotation * period) else continue
+    theirs = others.nearest_peer(laser, other, own.at - lead) else continue
     if is_double and (own.height - theirs.height).abs() > apart_um { return false }
     gap = own.at - theirs.at
     if gaps is not none { rotations += 1 }
@@ -214,14 +217,14 @@ fn Search.is_same_laser(
     < if is_double { min(slip, slip_us) } else { max(slip / 2, slip - laser.window_us / 4) }
 }
 
-// Of the strikes in a window that are about as bright as the given one, the nearest to its middle.
-fn Search.nearest_as_bright(self, laser: Laser, strike: Strike, due: Int) -> Strike? {
+// The strike nearest to a window's middle that neither outshines the given one nor is outshone.
+fn Search.nearest_peer(self, laser: Laser, strike: Strike, due: Int) -> Strike? {
   require -(1 << 61) <= due <= 1 << 61
 
   var best: Strike? = none
   for other in @between(due - laser.window_us, due + laser.window_us) {
     if best is some(nearest) and (nearest.at - due).abs() <= (other.at - due).abs() { continue }
-    if is_as_bright(other, strike) { best = other }
+    if neither_outshines(other, strike) { best = other }
   }
 
   best
@@ -344,10 +347,10 @@ fn is_better_match(a: Strike, b: Strike, height: Height, due: Int) -> Bool {
 pub fn looks_like(laser: Laser, a: Strike, b: Strike, elapsed_us: Int) -> Bool {
   require 0 <= elapsed_us <= 1 << 40
 
-  is_as_bright(a, b) and (a.height - b.height).abs() <= laser.reach(elapsed_us)
+  neither_outshines(a, b) and (a.height - b.height).abs() <= laser.reach(elapsed_us)
 }
 
-fn is_as_bright(a: Strike, b: Strike) -> Bool { not outshines(a, b) and not outshines(b, a) }
+fn neither_outshines(a: Strike, b: Strike) -> Bool { not outshines(a, b) and not outshines(b, a) }
 
 // Whether a is half as bright again as b. A clipped strike may be far brighter than it seems.
 fn outshines(a: Strike, b: Strike) -> Bool {

@@ -58,7 +58,7 @@ pub fn Trail.new(strike: Strike, ours: Period) -> Trail {
 // A rival's trail, as a stranger's. A confirmed trail keeps everything on its timing from the
 // search, so one that's too dim or bright to pass for ours isn't confirmed until it could.
 pub fn Trail.as_stranger(self, ours: Former, lost_at: Time) -> Trail {
-  is_confirmed = @is_confirmed and ours.is_as_bright(@last)
+  is_confirmed = @is_confirmed and ours.allows_brightness_of(@last)
 
   // After any longer, the trail had ended before the loss.
   unwatched_us = Gap.of(lost_at - @last.at) else 0
@@ -141,7 +141,7 @@ pub fn Trail.then(self, laser: Laser, ours: Period, strike: Strike, is_disputed:
   next.rival_of = @rival_of
   if @weight == 0 { return next }
 
-  is_harmless = @rival_of is some(lost) and not lost.is_as_bright(strike)
+  is_harmless = @rival_of is some(lost) and not lost.allows_brightness_of(strike)
   is_running = rotations == 1 and looks_like(laser, @last, strike, @period)
   next.has_run = @has_run or is_running
   next.is_confirmed = @is_confirmed or (is_running and not is_harmless)
