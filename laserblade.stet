@@ -8,6 +8,7 @@ pub module
 must not panic
 
 import ./coils { Coils, Demand }
+import ./former { Former }
 import ./laser
 import ./learner { Learner }
 import ./lever { Lever }
@@ -15,7 +16,7 @@ import ./lock as tracking
 import ./mast
 import ./neighbors { Neighbors }
 import ./peaks { Peaks }
-import ./search { Former, Search }
+import ./search { Search }
 import ./steering
 import ./strangers { Beat, Strangers }
 import ./trail { Trail }

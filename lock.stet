@@ -9,11 +9,11 @@
 must not panic
 
 import ./forecast { Forecast, Level }
+import ./former { Former }
 import ./laser { Laser, Period, Rotations }
 import ./mast { Mast, Strike }
 import ./peaks { Peaks }
 import ./rivals { Rivals, Suspect }
-import ./search { Former }
 import ./trail { is_past_gap }
 import ./units { Brightness, Micros, Time }
 

@@ -13,10 +13,11 @@
 must not panic
 
 import ./forecast { Distance, Forecast, Level, apart_um }
+import ./former { Former }
 import ./laser { Laser, Period }
 import ./mast { Strike }
 import ./rivals { Suspect }
-import ./search { Former, Search, rotations_in_company }
+import ./search { Search, rotations_in_company }
 import ./strangers { Strangers }
 import ./trail { Trail, gap_us, is_past_gap }
 import ./units { Brightness, Height, Micros, Time }

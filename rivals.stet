@@ -12,9 +12,9 @@
 must not panic
 
 import ./forecast { Distance, Forecast, Level, apart_um, is_near }
+import ./former { Former }
 import ./laser { Laser, Period }
 import ./mast { Strike }
-import ./search { Former }
 import ./strangers { Strangers }
 import ./trail { Trail, is_past_gap }
 import ./units { Height, Time }

@@ -16,9 +16,11 @@
 must not panic
 
 import ./forecast { apart_um }
+import ./former { Former }
 import ./laser { Laser, Period, is_our_speed }
+import ./likeness { looks_like, neither_outshines, outshines }
 import ./mast { Strike }
-import ./units { Brightness, Height, Time }
+import ./units { Height }
 
 // The number of rotations in a row that make a lock, and that make a contender. A contender needs
 // fewer, so that a reflection can't win by starting first.
@@ -49,10 +51,6 @@ const slip_us = 100
 type TrainLength = Int where 1 <= it <= remembered_rotations
 
 pub type Finding = nothing | ambiguous | found(Period)
-
-// Our laser as it was before it was lost. `last` has its usual brightness at the loss, and
-// `brightest` is the most that it had lately been.
-pub data Former { last: Strike, period: Period, brightest: Brightness }
 
 // The latest strikes, oldest first.
 pub type Search { strikes: [Strike; capacity], count: Size } where count <= capacity
@@ -103,23 +101,6 @@ pub fn Search.offer(edit self, laser: Laser, strike: Strike, ours: Former? = non
   is_back = ours is some(former) and former.beat_error(strike.at) <= laser.window_us / 4
   is_alone = others.between(begins, strike.at).is_empty()
   if is_alone or is_back or @has_lasted(laser, strike, period) { :found(period) } else { :nothing }
-}
-
-// Whether a strike could be ours by its brightness. Dust may have dimmed ours, and since cleared.
-pub fn Former.allows_brightness_of(self, strike: Strike) -> Bool {
-  strike.brightness <= 2 * @brightest
-    and (2 * strike.brightness >= @last.brightness or strike.is_clipped)
-}
-
-// Whether a train that was found after the loss is the same laser.
-pub fn Former.recognizes(self, strike: Strike, period: Period) -> Bool {
-  @allows_brightness_of(strike) and is_our_speed(period, ours: @period)
-}
-
-// How far a time is from our old beat.
-pub fn Former.beat_error(self, at: Time) -> Int {
-  phase = (at - @last.at).floor_mod(@period)
-  min(phase, @period - phase)
 }
 
 fn Search.record(edit self, strike: Strike) {
@@ -341,18 +322,4 @@ fn is_better_match(a: Strike, b: Strike, height: Height, due: Int) -> Bool {
 
   ((a.at - due).abs(), a.at, a.height, a.brightness)
     < ((b.at - due).abs(), b.at, b.height, b.brightness)
-}
-
-// Whether two strikes, the given time apart, could be from one light.
-pub fn looks_like(laser: Laser, a: Strike, b: Strike, elapsed_us: Int) -> Bool {
-  require 0 <= elapsed_us <= 1 << 40
-
-  neither_outshines(a, b) and (a.height - b.height).abs() <= laser.reach(elapsed_us)
-}
-
-fn neither_outshines(a: Strike, b: Strike) -> Bool { not outshines(a, b) and not outshines(b, a) }
-
-// Whether a is half as bright again as b. A clipped strike may be far brighter than it seems.
-fn outshines(a: Strike, b: Strike) -> Bool {
-  not b.is_clipped and 2 * a.brightness >= 3 * b.brightness
 }

@@ -2,9 +2,10 @@
 
 must not panic
 
+import ./former { Former }
 import ./laser { Laser, Period, is_our_speed }
+import ./likeness { looks_like }
 import ./mast { Strike }
-import ./search { Former, looks_like }
 import ./units { Time }
 
 // A trail outlasts any gap in its light that's shorter than this.
