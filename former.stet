@@ -2,9 +2,10 @@
 
 must not panic
 
+import ./beat { Beat }
 import ./laser { Period, is_our_speed }
 import ./mast { Strike }
-import ./units { Brightness, Time }
+import ./units { Brightness }
 
 // `last` has its usual brightness at the loss, and `brightest` is the most that it had lately been.
 pub data Former { last: Strike, period: Period, brightest: Brightness }
@@ -20,8 +21,7 @@ pub fn Former.recognizes(self, strike: Strike, period: Period) -> Bool {
   @allows_brightness_of(strike) and is_our_speed(period, ours: @period)
 }
 
-// How far a time is from our old beat.
-pub fn Former.beat_error(self, at: Time) -> Int {
-  phase = (at - @last.at).floor_mod(@period)
-  min(phase, @period - phase)
-}
+// Our old beat, through the last strike as it was timed. The search and the neighbors go by this.
+// `Strangers.beat` is the same, unless the clock went back at the loss, which only that one
+// follows.
+pub fn Former.beat(self) -> Beat { Beat { origin: @last.at, period: @period } }

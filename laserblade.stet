@@ -7,6 +7,7 @@ pub module
 
 must not panic
 
+import ./beat { Beat }
 import ./coils { Coils, Demand }
 import ./former { Former }
 import ./laser
@@ -18,7 +19,7 @@ import ./neighbors { Neighbors }
 import ./peaks { Peaks }
 import ./search { Search }
 import ./steering
-import ./strangers { Beat, Strangers }
+import ./strangers { Strangers }
 import ./trail { Trail }
 import ./units
 import ./wait { Wait }

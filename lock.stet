@@ -8,6 +8,7 @@
 
 must not panic
 
+import ./beat { Beat }
 import ./forecast { Forecast, Level }
 import ./former { Former }
 import ./laser { Laser, Period, Rotations }
@@ -511,7 +512,8 @@ fn Course.forecast(self, laser: Laser, rotations: Rotations) -> Forecast {
 fn Course.forecast_near(self, laser: Laser, at: Int) -> Forecast? {
   time = try Time.of(at)
   if is_past_gap(@last.at, @period, time) { return none }
-  @forecast(laser, try Rotations.of((time - @last.at + @period / 2) / @period))
+  beat = Beat { origin: @last.at, period: @period }
+  @forecast(laser, try Rotations.of(beat.turns_to(time)))
 }
 
 fn exit_of(mast: Mast, strike: Strike, drift: Drift) -> Exit {

@@ -12,6 +12,7 @@
 
 must not panic
 
+import ./beat { Beat }
 import ./forecast { Distance, Forecast, Level, apart_um }
 import ./former { Former }
 import ./laser { Laser, Period }
@@ -133,12 +134,10 @@ pub fn Neighbors.watch(edit self, laser: Laser, strike: Strike, our_height: Leve
 // Takes what the search saw off the beat of a new lock, which `own` has made. The first correction
 // may be a large one, and the neighbors have to be known by then.
 pub fn Neighbors.catch_up(edit self, laser: Laser, search: Search, own: Strike, ours: Period) {
+  beat = Beat { origin: own.at, period: ours }
   unseen_from = @seen[..@seen_count].last().map(latest => latest.at + 1) else 0
   for strike in search.between(max(own.at - rotations_in_company * ours, unseen_from), own.at) {
-    phase = (strike.at - own.at).floor_mod(ours)
-    if min(phase, ours - phase) > laser.window_us {
-      @watch(laser, strike, own.height, is_guess: false)
-    }
+    if not beat.has(laser, strike.at) { @watch(laser, strike, own.height, is_guess: false) }
   }
 }
 
@@ -179,14 +178,14 @@ pub fn Neighbors.suspect(self, laser: Laser, ours: Forecast, strike: Strike) -> 
   neighbor = @neighbors[owner]
   doubt = (1 + ours.rotations) * ours.blur_us
   is_passer = neighbor.is_passer(laser, ours.period)
-  misses_next = Time.of(ours.due + ours.period) is some(next)
-    and neighbor.lateness(next).abs() > laser.window_us
+  misses_next =
+    Time.of(ours.due + ours.period) is some(next) and neighbor.beat().error(next) > laser.window_us
   Suspect {
     offset: neighbor.last.offset,
     is_other_speed: is_passer or neighbor.period < laser.shortest_period(),
     is_leaving: is_passer or (neighbor.is_in_step_with(ours.period) and misses_next),
     is_certain: neighbor.is_due(laser, strike.at)
-      and neighbor.lateness(strike.at).abs() + doubt < ours.time_error(strike),
+      and neighbor.beat().error(strike.at) + doubt < ours.time_error(strike),
   }
 }
 
@@ -213,7 +212,7 @@ pub fn Neighbors.track_in_block(edit self, laser: Laser, ours: Former, strike: S
     neighbor.expects(laser, sighting)
       and (neighbor.last.offset.abs() < apart_um
         or rise.abs() < (rise + neighbor.last.offset).abs())
-      and not neighbor.yields_to_beat(laser, strike.at, ours.beat_error(strike.at))
+      and not neighbor.yields_to_beat(laser, strike.at, ours.beat().error(strike.at))
   }) else return :unknown
 
   edit neighbor = @neighbors[owner]
@@ -298,7 +297,7 @@ fn Neighbor.is_due(self, laser: Laser, at: Time) -> Bool {
 }
 
 fn Neighbor.is_on_time(self, laser: Laser, at: Time) -> Bool {
-  not @has_ended(at) and @lateness(at).abs() <= laser.window_us / 4 + @spread(at)
+  not @has_ended(at) and @beat().error(at) <= laser.window_us / 4 + @spread(at)
 }
 
 fn Neighbor.expects(self, laser: Laser, sighting: Sighting) -> Bool {
@@ -308,18 +307,14 @@ fn Neighbor.expects(self, laser: Laser, sighting: Sighting) -> Bool {
 // A jolt can put our laser where a neighbor was, so a strike that's clearly nearer our beat is
 // ours.
 fn Neighbor.yields_to_beat(self, laser: Laser, at: Time, beat_error: Int) -> Bool {
-  @lateness(at).abs() - @spread(at) - laser.window_us / 16 > beat_error
+  @beat().error(at) - @spread(at) - laser.window_us / 16 > beat_error
 }
 
 fn Neighbor.rank(self, sighting: Sighting) -> Rank {
   (not @last.is_level(sighting), sighting.at - @last.at)
 }
 
-// How long after the nearest due time a strike came.
-fn Neighbor.lateness(self, at: Time) -> Int {
-  phase = (at - @last.at).floor_mod(@period)
-  if 2 * phase <= @period { phase } else { phase - @period }
-}
+fn Neighbor.beat(self) -> Beat { Beat { origin: @last.at, period: @period } }
 
 // How much further off its due time it may be, from being unsteady and from having been hidden.
 fn Neighbor.spread(self, at: Time) -> Int { @jitter_us + max(at - @last.at - @period, 0) / 2_000 }
@@ -363,7 +358,7 @@ fn Neighbor.trail(self, laser: Laser, ours: Former, turns_ago: Int) -> Trail? {
       and trail.is_confirmed == ours.allows_brightness_of(trail.last)
       and trail.last.brightness == @last.brightness
       and every at: Time {
-        if 0 <= at - @last.at < 1_000_000 and @lateness(at).abs() <= laser.window_us {
+        if 0 <= at - @last.at < 1_000_000 and @beat().error(at) <= laser.window_us {
           trail.is_due(laser, at)
         }
       }
@@ -387,7 +382,10 @@ fn Neighbor.trail(self, laser: Laser, ours: Former, turns_ago: Int) -> Trail? {
 
 // A guess at our laser's height says nothing new of the neighbor's distance from it.
 fn Neighbor.then(self, laser: Laser, sighting: Sighting, is_guess: Bool) -> Neighbor {
-  lateness = @lateness(sighting.at)
+  // A strike that's just midway between two turns is the earlier one's.
+  var lateness = @beat().lateness(sighting.at)
+  if 2 * lateness == -@period { lateness = -lateness }
+
   steps = max((sighting.at - @last.at - lateness) / @period, 1)
   turns = @weight + steps
   run_us = if @has_run_a_rotation(laser) {

@@ -15,6 +15,7 @@
 
 must not panic
 
+import ./beat { Beat }
 import ./forecast { apart_um }
 import ./former { Former }
 import ./laser { Laser, Period, is_our_speed }
@@ -98,7 +99,7 @@ pub fn Search.offer(edit self, laser: Laser, strike: Strike, ours: Former? = non
   if is_contested { return :ambiguous }
 
   // A train that's right on our old beat is very likely ours, and doesn't keep the work waiting.
-  is_back = ours is some(former) and former.beat_error(strike.at) <= laser.window_us / 4
+  is_back = ours is some(former) and former.beat().error(strike.at) <= laser.window_us / 4
   is_alone = others.between(begins, strike.at).is_empty()
   if is_alone or is_back or @has_lasted(laser, strike, period) { :found(period) } else { :nothing }
 }
@@ -176,7 +177,7 @@ fn Search.is_same_laser(
   other: Strike,
 ) -> Bool {
   is_double = neither_outshines(last, other)
-  lead = (last.at - other.at + period / 2).floor_mod(period) - period / 2
+  lead = Beat { origin: other.at, period }.lateness(last.at)
   if is_double and lead.abs() > laser.window_us { return false }
 
   var gaps: (Int, Int)? = none, rotations = 0

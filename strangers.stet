@@ -11,6 +11,7 @@
 
 must not panic
 
+import ./beat { Beat }
 import ./forecast { is_near }
 import ./laser { Laser, Period }
 import ./mast { Strike }
@@ -23,13 +24,10 @@ const watched_rotations = 3
 // A steady light needs a handful of trails at first, and then one, so this is room for dozens.
 const capacity = 128
 
-// Where our laser's windows would go on falling: around `origin`, and whole periods from it.
-pub data Beat { origin: Origin, period: Period }
-
-type Origin = Int where -(1 << 60) <= it <= 1 << 60
-
 pub type Strangers {
-  // This is none until our laser has been lost.
+  // Where our laser's windows would go on falling, which is none until it has been lost. This is
+  // kept apart from `Former.beat` because it goes back with a clock whose step lost the beam, or
+  // ours would be off its beat and a stranger. It also outlasts the lost lock, as the trails do.
   pub readonly beat: Beat? = none,
   pub readonly watch_ends: Int? = none,
   // Set while there's a stranger with no trail. Any strike could be that one, and this is the
@@ -130,7 +128,7 @@ fn Strangers.best_trail(self, laser: Laser, beat: Beat, strike: Strike) -> Trail
   var best: Trail? = none
   for trail in @trails[..@count] {
     if trail.rotations_to(strike) < 1 or not trail.expects(laser, beat.period, strike) { continue }
-    if beat.is_ours_again(laser, trail, strike) { continue }
+    if is_ours_again(laser, beat, trail, strike) { continue }
     if best is some(other) and other.rank(laser, strike) <= trail.rank(laser, strike) { continue }
     best = trail
   }
@@ -180,23 +178,16 @@ fn Strangers.drop_where(edit self, is_unwanted: fn(Trail) -> Bool) {
   @count = kept
 }
 
-fn Beat.has(self, laser: Laser, at: Time) -> Bool { @error(at) <= laser.window_us }
-
 // A rival's trail runs close to our beat, and would go on through our own strikes if the rival were
 // hidden as ours came back. So it's kept from those that are plainly ours, by height or by timing.
-fn Beat.is_ours_again(self, laser: Laser, trail: Trail, strike: Strike) -> Bool {
+fn is_ours_again(laser: Laser, beat: Beat, trail: Trail, strike: Strike) -> Bool {
   ours = trail.rival_of?.last else return false
   if trail.is_alike(laser, strike) { return false }
 
   // A light that was seen only once has most often gone, so there the nearer height is enough.
   is_nearer = (strike.height - ours.height).abs() < (strike.height - trail.last.height).abs()
   is_our_height = is_near(strike.height, ours.height) or (is_nearer and trail.weight == 0)
-  (error, blur) = (@error(strike.at), laser.window_us / 16)
+  (error, blur) = (beat.error(strike.at), laser.window_us / 16)
   (error <= laser.window_us / 4 and is_our_height)
     or (error <= blur and error + blur < trail.error(strike))
-}
-
-fn Beat.error(self, at: Time) -> Int {
-  phase = (at - @origin).floor_mod(@period)
-  min(phase, @period - phase)
 }

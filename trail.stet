@@ -2,6 +2,7 @@
 
 must not panic
 
+import ./beat { Beat }
 import ./former { Former }
 import ./laser { Laser, Period, is_our_speed }
 import ./likeness { looks_like }
@@ -136,7 +137,7 @@ pub fn Trail.rank(self, laser: Laser, strike: Strike) -> (Bool, Bool, Int, Int) 
 // another light's trail expects it too.
 pub fn Trail.then(self, laser: Laser, ours: Period, strike: Strike, is_disputed: Bool) -> Trail {
   rotations = max(@rotations_to(strike), 1)
-  period = @period + @lateness(strike) / (@weight + rotations)
+  period = @period + @beat().lateness(strike.at) / (@weight + rotations)
   var next = Trail(strike, min(max(period, laser.shortest_period()), laser.longest_period()))
   next.weight = min(@weight + rotations, memory)
   next.rival_of = @rival_of
@@ -176,21 +177,10 @@ pub fn Trail.covers(self, laser: Laser, older: Trail) -> Bool {
     and @is_alike(laser, older.last)
 }
 
-pub fn Trail.rotations_to(self, strike: Strike) -> Int {
-  (strike.at - @last.at + @period / 2).floor_div(@period)
-}
+pub fn Trail.rotations_to(self, strike: Strike) -> Int { @beat().turns_to(strike.at) }
+
+pub fn Trail.error(self, strike: Strike) -> Int { @beat().error(strike.at) }
+
+fn Trail.beat(self) -> Beat { Beat { origin: @last.at, period: @period } }
 
 fn Trail.is_recent(self, strike: Strike) -> Bool { strike.at - @last.at <= recent_us }
-
-// How long after the nearest due time a strike came.
-fn Trail.lateness(self, strike: Strike) -> Int {
-  strike.at - @last.at - @rotations_to(strike) * @period
-}
-
-pub fn Trail.error(self, strike: Strike) -> Int {
-  // The claims about rivals rely on this being the distance to the nearest whole rotation.
-  spec phase = (strike.at - @last.at).floor_mod(@period)
-  claim result == min(phase, @period - phase)
-
-  @lateness(strike).abs()
-}
