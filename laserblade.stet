@@ -252,16 +252,16 @@ pub fn Driver.flash(edit self, at: Time, cells: [u16]) -> Verdict fails Misuse {
   // A new lock starts from this strike alone, and keeps nothing of an earlier exit.
   claim if succeeds and result is :locked {
     @beam is :locked(lock)
-      and @config.mast.read(at, cells) == :beam(lock.last)
-      and (lock.drift, lock.is_confirmed) == (0, false)
-      and lock.exit == tracking.exit_toward(@config.mast, lock.last.height)
+      and @config.mast.read(at, cells) == :beam(lock.course.last)
+      and (lock.course.drift, lock.is_confirmed) == (0, false)
+      and lock.exit == tracking.exit_toward(@config.mast, lock.course.last.height)
   }
 
   // After a loss, that strike is from half as bright as ours was then, to twice its recent best.
   claim if succeeds and result is :locked and old @beam is :lost(before) {
     @beam is :locked(lock)
-      and 2 * lock.last.brightness >= before.brightness
-      and lock.last.brightness <= 2 * max(before.brightness, (old @peaks).brightest())
+      and 2 * lock.course.last.brightness >= before.course.brightness
+      and lock.course.last.brightness <= 2 * max(before.course.brightness, (old @peaks).brightest())
   }
 
   // No stranger's strike makes one.
@@ -324,8 +324,12 @@ pub fn Driver.flash(edit self, at: Time, cells: [u16]) -> Verdict fails Misuse {
 // strike next. The driver doesn't know how fast they are.
 fn Driver.is_slewing(self) -> Bool {
   :locked(lock) = @beam else return false
-  if @coils.off_since is some(since) and since < lock.last.at - 2 * lock.period { return false }
-  @mode is :manual or max((lock.last.height - @grade).abs(), lock.drift.abs()) > slew_um
+  if @coils.off_since is some(since) and since < lock.course.last.at - 2 * lock.course.period {
+    return false
+  }
+
+  @mode is :manual
+    or max((lock.course.last.height - @grade).abs(), lock.course.drift.abs()) > slew_um
 }
 
 // Whether a beam that left this way would have to reach grade, to strike at this height.
@@ -363,7 +367,7 @@ pub fn Driver.tick(edit self, now: Time) -> Currents {
     @status() is :learning | :grading
       and @beam is :locked(held)
       and held.is_confirmed
-      and now - held.last.at
+      and now - held.course.last.at
         <= @config.laser.max_missed * @config.laser.longest_period() + @config.laser.window_us
   }
 
@@ -412,7 +416,7 @@ pub fn Driver.tick(edit self, now: Time) -> Currents {
   // So through crossed hoses, the lower coil never lifts a blade that's high and staying high, and
   // the raise coil never drops one that's low and staying low.
   claim if @crossed() and @beam is :locked(held) and @status() is :grading {
-    (first, later) = (held.last.height, held.last.height + 2 * held.drift)
+    (first, later) = (held.course.last.height, held.course.last.height + 2 * held.course.drift)
     (result.lower_ma == 0 or max(first, later) > @grade)
       and (result.raise_ma == 0 or min(first, later) < @grade)
   }
@@ -465,10 +469,13 @@ pub fn Driver.tick(edit self, now: Time) -> Currents {
   claim if old @mode is :manual { @learner == old @learner }
 
   // In auto, the learner is shown each strike that's used, and a lost beam ends its trial.
-  claim if old @beam is :locked(before) and @beam is :locked(held) and held.last != before.last {
+  claim if old @beam is :locked(before)
+      and @beam is :locked(held)
+      and held.course.last != before.course.last {
     old @mode is :manual
       or (old self).thresholds() is not none
-      or @learner == (old @learner).after(@config.valves, @grade, held.last, held.period)
+      or @learner
+        == (old @learner).after(@config.valves, @grade, held.course.last, held.course.period)
   }
 
   claim if old @beam is :locked(_) and @beam is :lost(_) { @learner.demand() is none }
@@ -495,23 +502,26 @@ pub fn Driver.tick(edit self, now: Time) -> Currents {
   claim if old @beam is :locked(before) and @beam is :locked(held) {
     now <= held.window(@config.laser).closes
       and (held.missed == 0
-        or now > held.window(@config.laser).closes - held.period
+        or now > held.window(@config.laser).closes - held.course.period
         or identical(held, before))
   }
 
   // With no new strike, the beam is lost just when the last of the allowed windows has closed.
   claim if old @beam is :locked(lock) and lock.candidate is none {
-    if now > lock.last.at + @config.laser.max_missed * lock.period + @config.laser.window_us {
+    if now
+        > lock.course.last.at
+          + @config.laser.max_missed * lock.course.period
+          + @config.laser.window_us {
       (result.are_off() or old @mode is :manual) and @status() == :lost(lock.exit)
-    } else if now >= lock.last.at {
+    } else if now >= lock.course.last.at {
       @beam is :locked(_)
     }
   }
 
   // The tick that loses the beam starts the watch for strangers, on the beat of the last strike.
   claim if old @beam is :locked(_) and @beam is :lost(final) and now >= old @ticked_at {
-    @strangers.beat == Beat { origin: final.last.at, period: final.period }
-      and @strangers.watch_ends == now + 3 * final.period
+    @strangers.beat == Beat { origin: final.course.last.at, period: final.course.period }
+      and @strangers.watch_ends == now + 3 * final.course.period
   }
 
   // It also makes a stranger of every rival.
@@ -565,8 +575,8 @@ fn Driver.begin_block(edit self, now: Time) {
   :lost(lock) = @beam else return
 
   // If it's the clock that has gone back, the beat goes back with it.
-  origin = lock.last.at - max(@ticked_at - now, 0)
-  @strangers.watch(Beat { origin, period: lock.period }, now)
+  origin = lock.course.last.at - max(@ticked_at - now, 0)
+  @strangers.watch(Beat { origin, period: lock.course.period }, now)
   @peaks.age(now)
   @neighbors.hand_over(edit @strangers, @config.laser, lock.former(@peaks), now)
   lock.rivals.hand_over(edit @strangers, lock.former(@peaks), now)
@@ -583,7 +593,7 @@ fn Driver.auto_demand(edit self, progress: tracking.Progress, now: Time) -> Dema
   }
 
   if progress is :struck {
-    @learner.observe(@config.valves, @grade, lock.last, lock.period)
+    @learner.observe(@config.valves, @grade, lock.course.last, lock.course.period)
   }
 
   // A trial pauses while the beam is hidden, since nothing would see the blade move.
@@ -754,8 +764,9 @@ pub fn Driver.guide(self) -> Guide {
       :under_bottom => :lower
       :vanished => :unknown
     }
-    :locked(lock) if (lock.last.height - @grade).abs() <= @config.steering.deadband_um => :on_grade
-    :locked(lock) => if lock.last.height > @grade { :raise } else { :lower }
+    :locked(lock) if (lock.course.last.height - @grade).abs() <= @config.steering.deadband_um =>
+      :on_grade
+    :locked(lock) => if lock.course.last.height > @grade { :raise } else { :lower }
   }
 }
 
@@ -765,19 +776,20 @@ pub fn Driver.window(self) -> Window? {
   claim if @beam is :locked(held) {
     result is some(window)
       and window.closes - window.opens == 2 * @config.laser.window_us
-      and window.opens + @config.laser.window_us == held.last.at + (held.missed + 1) * held.period
+      and window.opens + @config.laser.window_us
+        == held.course.last.at + (held.missed + 1) * held.course.period
   }
 
   if @beam is :locked(lock) { lock.window(@config.laser) } else { none }
 }
 
 pub fn Driver.period_us(self) -> Int? {
-  if @beam is :locked(lock) { lock.period } else { none }
+  if @beam is :locked(lock) { lock.course.period } else { none }
 }
 
 // Where the latest accepted strike hit the mast.
 pub fn Driver.beam_height(self) -> Height? {
-  if @beam is :locked(lock) { lock.last.height } else { none }
+  if @beam is :locked(lock) { lock.course.last.height } else { none }
 }
 
 // For proofs: no strike that may steer came after the given time.
@@ -785,7 +797,7 @@ internal spec fn Driver.relies_on_nothing_after(self, time: Time?) -> Bool {
   :locked(lock) = @beam else return true
   latest = time else return not lock.is_confirmed and lock.candidate is none
   if lock.candidate is some(strike) and strike.at > latest { return false }
-  not lock.is_confirmed or lock.last.at <= latest
+  not lock.is_confirmed or lock.course.last.at <= latest
 }
 
 // For proofs: the valve that was driven last, and when that ended, if it has.

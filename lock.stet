@@ -38,14 +38,17 @@ pub type Missed = Int where 0 <= it < 1_000
 // Micrometers in one rotation, with up as positive.
 pub type Drift = Int where -200_000_000 <= it <= 200_000_000
 
-// What a lock knows of the light that it follows. These are its fields of the same names.
-data Course {
+// What a lock knows of the light that it follows.
+pub data Course {
+  // The latest strike that was accepted.
   last: Strike,
   period: Period,
   brightness: Brightness,
-  drift: Drift,
-  steady_drift: Drift,
-  jitter_us: Micros,
+  drift: Drift = 0,
+  // As much of the drift as there was in the rotation before, too.
+  steady_drift: Drift = 0,
+  // Twice the usual error in a strike's timing.
+  jitter_us: Micros = 0,
 }
 
 // The course from before a strike that may have been another light's. A later strike is on its beat
@@ -53,33 +56,26 @@ data Course {
 data Fallback { course: Course, slack_us: Int }
 
 pub type Lock {
-  // The latest strike that was accepted.
-  pub readonly last: Strike,
-  // Whether that strike came in a window. The first came from the search, which has none.
+  pub readonly course: Course,
+  // Whether the last strike came in a window. The first came from the search, which has none.
   pub readonly is_confirmed: Bool = false,
-  pub readonly period: Period,
-  pub readonly brightness: Brightness,
-  pub readonly drift: Drift = 0,
   pub readonly missed: Missed = 0,
   pub readonly exit: Exit = :vanished,
   pub readonly candidate: Strike? = none,
   pub readonly rivals: Rivals = Rivals(),
-  // The latest strike since `last` that may have been ours, and wasn't used.
+  // The latest strike since the last accepted one that may have been ours, and wasn't used.
   doubted: Strike? = none,
-  // As much of the drift as there was in the rotation before, too.
-  steady_drift: Drift = 0,
-  // Twice the usual error in a strike's timing.
-  jitter_us: Micros = 0,
   fallback: Fallback? = none,
 }
 
 pub fn Lock.new(mast: Mast, strike: Strike, period: Period) -> Lock {
-  Lock { last: strike, period, brightness: strike.brightness, exit: exit_of(mast, strike, 0) }
+  course = Course { last: strike, period, brightness: strike.brightness }
+  Lock { course, exit: exit_of(mast, strike, 0) }
 }
 
 pub spec fn Lock.fits(self, laser: Laser) -> Bool {
   @missed < laser.max_missed
-    and laser.shortest_period() <= @period <= laser.longest_period()
+    and laser.shortest_period() <= @course.period <= laser.longest_period()
     and (every strike in @rivals.window() { (strike.at - @due()).abs() <= laser.window_us })
     and (@candidate is none or (@candidate is some(strike) and @may_be_ours(laser, strike)))
 }
@@ -88,7 +84,7 @@ pub spec fn Lock.fits(self, laser: Laser) -> Bool {
 spec fn Lock.may_be_ours(self, laser: Laser, strike: Strike) -> Bool {
   is_as_before = @fallback is some(former) and strike.is_half_to_twice(former.course.brightness)
   (strike.at - @due()).abs() <= laser.window_us
-    and (strike.is_half_to_twice(@brightness) or is_as_before)
+    and (strike.is_half_to_twice(@course.brightness) or is_as_before)
 }
 
 // For claims: nothing has struck in the window yet, and the last strike that steered was no jump.
@@ -138,7 +134,7 @@ pub spec fn Lock.is_back_on_course(self, laser: Laser, strike: Strike) -> Bool {
 
 // For claims: the two have the same height, beat, drift and brightness.
 pub spec fn Lock.is_on_course_of(self, other: Lock) -> Bool {
-  @course() == other.course() and @is_confirmed == other.is_confirmed
+  @course == other.course and @is_confirmed == other.is_confirmed
 }
 
 // For claims: the strike was used, and its height and course gave the exit. Unless the lock had an
@@ -151,10 +147,11 @@ pub spec fn Lock.has_used(self, strike: Strike, before: Lock, laser: Laser, mast
     before.drift_from_doubted(strike)
   }
 
-  @last == strike
+  @course.last == strike
     and @is_confirmed
-    and @exit == exit_toward(mast, strike.height + 3 * @drift)
-    and (before.fallback is not none or (before.can_reach(laser, strike) and drift == @drift))
+    and @exit == exit_toward(mast, strike.height + 3 * @course.drift)
+    and (before.fallback is not none
+      or (before.can_reach(laser, strike) and drift == @course.drift))
 }
 
 // For claims: the strike was out of reach, and moved nothing. It only gave the exit if it was right
@@ -170,26 +167,31 @@ pub spec fn Lock.has_doubted(self, strike: Strike, before: Lock, laser: Laser, m
 }
 
 spec fn Lock.drift_to(self, strike: Strike) -> Int {
-  (strike.height - @last.height) / (@missed + 1)
+  (strike.height - @course.last.height) / (@missed + 1)
 }
 
 // The change in height from a strike that was doubted a rotation before, if one was.
 spec fn Lock.drift_from_doubted(self, strike: Strike) -> Int? {
   doubted = try @doubted
-  if 2 * (strike.at - doubted.at) < 3 * @period { strike.height - doubted.height } else { none }
+  if 2 * (strike.at - doubted.at) < 3 * @course.period {
+    strike.height - doubted.height
+  } else {
+    none
+  }
 }
 
 // The mast could move that far in a rotation: from the last strike, from its course, or from a
 // strike that was doubted a rotation before.
 spec fn Lock.can_reach(self, laser: Laser, strike: Strike) -> Bool {
-  reach = laser.max_mast_speed_mm_s * @period / 1_000
+  reach = laser.max_mast_speed_mm_s * @course.period / 1_000
   @can_reach_unjumped(laser, strike)
     or (@drift_from_doubted(strike) is some(rise) and rise.abs() <= reach)
 }
 
 spec fn Lock.can_reach_unjumped(self, laser: Laser, strike: Strike) -> Bool {
-  (rise, reach) = (strike.height - @last.height, laser.max_mast_speed_mm_s * @period / 1_000)
-  rise.abs() <= reach or (rise - (@missed + 1) * @drift).abs() <= reach
+  (rise, reach) =
+    (strike.height - @course.last.height, laser.max_mast_speed_mm_s * @course.period / 1_000)
+  rise.abs() <= reach or (rise - (@missed + 1) * @course.drift).abs() <= reach
 }
 
 // For claims: the end that a height is beyond or within two cells of, and in the outer half toward.
@@ -259,13 +261,15 @@ pub fn Lock.offer(
 // Settles every window that has closed. After :lost, the lock is of no more use.
 pub fn Lock.advance(edit self, laser: Laser, mast: Mast, now: Time) -> Progress {
   claim if result is not :lost and (old self).fits(laser) {
-    @fits(laser) and now - @last.at <= laser.max_missed * @period + laser.window_us
+    @fits(laser) and now - @course.last.at <= laser.max_missed * @course.period + laser.window_us
   }
 
   // Just the windows that have closed since the last strike count as missed.
   claim if result is not :lost {
     now <= @window(laser).closes
-      and (@missed == 0 or now > @window(laser).closes - @period or identical(self, old self))
+      and (@missed == 0
+        or now > @window(laser).closes - @course.period
+        or identical(self, old self))
   }
 
   // A window with no candidate, whatever else struck in it, moves nothing and says nothing of the
@@ -289,15 +293,15 @@ pub fn Lock.advance(edit self, laser: Laser, mast: Mast, now: Time) -> Progress 
   claim if old @candidate is some(own)
       and (old self).awaits(laser, own)
       and now > (old self).window(laser).closes {
-    @last == own and @is_settled() and (result is :struck or now > own.at + @period)
+    @course.last == own and @is_settled() and (result is :struck or now > own.at + @course.period)
   }
 
   // If the clock has wrapped or been reset, no window would close, and a valve would stay open.
-  if now < @last.at - @period { return :lost }
+  if now < @course.last.at - @course.period { return :lost }
   if now <= @window(laser).closes { return :no_news }
 
   progress = @close_window(laser, mast, now)
-  missed = max(now - 1 - laser.window_us - @last.at, 0) / @period
+  missed = max(now - 1 - laser.window_us - @course.last.at, 0) / @course.period
   if missed >= laser.max_missed { return :lost }
   @missed = missed
   progress
@@ -312,10 +316,10 @@ fn Lock.close_window(edit self, laser: Laser, mast: Mast, now: Time) -> Progress
   // If a jolt has put our laser where a rival was, its next strike will confirm that.
   if @rivals.settle(laser, forecast, @candidate) is some(doubtful) { @doubted = doubtful }
 
-  @rivals.drop_ended(@period, now)
+  @rivals.drop_ended(@course.period, now)
   var progress = Progress.no_news
   if @candidate.take() is some(strike) {
-    drift = (strike.height - @last.height) / (@missed + 1)
+    drift = (strike.height - @course.last.height) / (@missed + 1)
     believed: Drift? = if is_back or @is_in_reach(laser, strike) {
       drift
     } else {
@@ -353,35 +357,35 @@ fn Lock.doubt(edit self, laser: Laser, mast: Mast, strike: Strike, drift: Drift)
 // or a beacon that's in every second window would bear itself out.
 fn Lock.rise_from_jump(self, strike: Strike) -> Drift? {
   jumped = try @doubted
-  if 2 * (strike.at - jumped.at) >= 3 * @period { return none }
+  if 2 * (strike.at - jumped.at) >= 3 * @course.period { return none }
   strike.height - jumped.height
 }
 
 // The latest strike that the lock won't go back on, as another light's.
 pub fn Lock.last_sure(self) -> Strike {
-  if @fallback is some(Fallback { course, .. }) { course.last } else { @last }
+  if @fallback is some(Fallback { course, .. }) { course.last } else { @course.last }
 }
 
 // Our laser as it was, once this lock has been lost.
 pub fn Lock.former(self, peaks: Peaks) -> Former {
   Former {
-    last: Strike { ..@last, brightness: @brightness },
-    period: @period,
-    brightest: max(peaks.brightest(), @brightness),
+    last: Strike { ..@course.last, brightness: @course.brightness },
+    period: @course.period,
+    brightest: max(peaks.brightest(), @course.brightness),
   }
 }
 
 // The reach doesn't grow with missed rotations, or a beacon at any height could steer the blade by
 // crossing a window while the laser is hidden.
 fn Lock.is_in_reach(self, laser: Laser, strike: Strike) -> Bool {
-  heights = [@expected_height(), @last.height]
-  heights.any(height => (strike.height - height).abs() <= laser.reach(@period))
+  heights = [@expected_height(), @course.last.height]
+  heights.any(height => (strike.height - height).abs() <= laser.reach(@course.period))
 }
 
 // The beam's drift, if the strike confirms a jump. The jump itself is over, and is no part of that.
 fn Lock.drift_after_jump(self, laser: Laser, strike: Strike) -> Drift? {
   rise = try @rise_from_jump(strike)
-  if rise.abs() <= laser.reach(@period) { rise } else { none }
+  if rise.abs() <= laser.reach(@course.period) { rise } else { none }
 }
 
 fn Lock.accept(edit self, laser: Laser, strike: Strike, drift: Drift, is_beat_struck: Bool) {
@@ -399,39 +403,33 @@ fn Lock.accept(edit self, laser: Laser, strike: Strike, drift: Drift, is_beat_st
   }
 
   // The lock doesn't follow a source out of the laser's tolerance.
-  @period = min(max(@period + correction, laser.shortest_period()), laser.longest_period())
-  if not strike.is_clipped { @brightness += (strike.brightness - @brightness) / smoothing }
+  edit course = @course
+  course.period =
+    min(max(course.period + correction, laser.shortest_period()), laser.longest_period())
+  if not strike.is_clipped {
+    course.brightness += (strike.brightness - course.brightness) / smoothing
+  }
+
   spread = min(2 * lateness.abs(), laser.window_us / 4)
-  @jitter_us += (spread - @jitter_us) / (2 * smoothing)
-  @steady_drift = drift.clamp(min(@drift, 0), max(@drift, 0))
-  @drift = drift
-  @last = strike
+  course.jitter_us += (spread - course.jitter_us) / (2 * smoothing)
+  course.steady_drift = drift.clamp(min(course.drift, 0), max(course.drift, 0))
+  course.drift = drift
+  course.last = strike
   @is_confirmed = true
   @doubted = none
 }
 
-fn Lock.due(self) -> Int { @last.at + (@missed + 1) * @period }
+fn Lock.due(self) -> Int { @course.last.at + (@missed + 1) * @course.period }
 
-fn Lock.expected_height(self) -> Int { @last.height + (@missed + 1) * @drift }
+fn Lock.expected_height(self) -> Int { @course.last.height + (@missed + 1) * @course.drift }
 
 // Where our laser's plane meets the mast at a time before the next strike, on its steady course.
 pub fn Lock.height_at(self, at: Time) -> Level {
-  elapsed = (at - @last.at).clamp(0, (@missed + 1) * @period)
-  @last.height + @steady_drift * elapsed / @period
+  elapsed = (at - @course.last.at).clamp(0, (@missed + 1) * @course.period)
+  @course.last.height + @course.steady_drift * elapsed / @course.period
 }
 
-fn Lock.course(self) -> Course {
-  Course {
-    last: @last,
-    period: @period,
-    brightness: @brightness,
-    drift: @drift,
-    steady_drift: @steady_drift,
-    jitter_us: @jitter_us,
-  }
-}
-
-pub fn Lock.forecast(self, laser: Laser) -> Forecast { @course().forecast(laser, @missed + 1) }
+pub fn Lock.forecast(self, laser: Laser) -> Forecast { @course.forecast(laser, @missed + 1) }
 
 // The course to keep if a strike is accepted, in case that's another light's.
 fn Lock.fallback_for(self, laser: Laser, strike: Strike, is_beat_struck: Bool) -> Fallback? {
@@ -440,27 +438,28 @@ fn Lock.fallback_for(self, laser: Laser, strike: Strike, is_beat_struck: Bool) -
   // After a jolt, another light can be the better match while ours is right on its beat. Ours is a
   // rival then, so it has to stay that punctual to be taken back.
   if is_beat_struck and forecast.is_mistimed(strike) {
-    return Fallback { course: @course(), slack_us: 2 * forecast.blur_us }
+    return Fallback { course: @course, slack_us: 2 * forecast.blur_us }
   }
 
   // A punctual strike that leads back to the fallback's course isn't another jump. The
   // jump may have moved the beat, so it can be punctual by either one.
   if @fallback is some(Fallback { course, .. }) {
-    is_nearer = (strike.height - course.last.height).abs() <= (strike.height - @last.height).abs()
+    is_nearer =
+      (strike.height - course.last.height).abs() <= (strike.height - @course.last.height).abs()
     is_on_old_beat =
       course.forecast_near(laser, strike.at) is some(former) and former.is_punctual(strike)
     if is_nearer and (is_on_old_beat or not forecast.is_mistimed(strike)) { return none }
   }
 
   if forecast.is_level(strike) { return none }
-  Fallback { course: @course(), slack_us: laser.window_us / 4 }
+  Fallback { course: @course, slack_us: laser.window_us / 4 }
 }
 
 // How far the light that's being followed is off the fallback's beat, if it's further than a jolt
 // would explain.
 fn Lock.departure(self, laser: Laser) -> Int? {
-  former = try (try @fallback).course.forecast_near(laser, @last.at)
-  if former.is_mistimed(@last) { former.time_error(@last) } else { none }
+  former = try (try @fallback).course.forecast_near(laser, @course.last.at)
+  if former.is_mistimed(@course.last) { former.time_error(@course.last) } else { none }
 }
 
 // The strike in the open window, if any, which shows that ours is still on the fallback's course.
@@ -471,7 +470,7 @@ fn Lock.comeback(self, laser: Laser) -> Strike? {
     // On that course, it's the light being followed that's a rival.
     var rivals = copy @rivals
     rivals.forget_after(course.last.at + course.period / 2)
-    rivals.add_beside(@last, course.last, course.period)
+    rivals.add_beside(@course.last, course.last, course.period)
     try rivals.choose(laser, former, min(slack_us, departure / 2))
   } else {
     // A jump that kept to our beat was a jolt, unless there are now two lights to choose from.
@@ -491,8 +490,7 @@ fn Lock.fall_back(edit self, laser: Laser) {
   Fallback { course, .. } = @fallback else return
   former = course.forecast_near(laser, @due()) else return
   @rivals.forget_after(course.last.at + course.period / 2)
-  (@last, @period, @brightness) = (course.last, course.period, course.brightness)
-  (@drift, @steady_drift, @jitter_us) = (course.drift, course.steady_drift, course.jitter_us)
+  @course = course
   @missed = former.rotations - 1
 }
 

@@ -16,7 +16,7 @@ test "a strike is used when its window closes, and trims the period" {
   expect lock.offer(usual, strike_at(100_400, 3_000))
   expect lock.step(101_500) == :no_news and not lock.is_confirmed
   expect lock.step(101_501) == :struck
-  expect (lock.last.height, lock.drift, lock.period) == (3_000, 3_000, 100_100)
+  expect (lock.course.last.height, lock.course.drift, lock.course.period) == (3_000, 3_000, 100_100)
   expect lock.window(usual) == Window { opens: 199_000, closes: 202_000 }
 }
 
@@ -25,7 +25,7 @@ test "the likelier of two strikes in a window wins, in either order" {
   real = strike_at(100_050, 1_000)
   beacon = each(strike_at(99_000, 1_000), strike_at(100_000, 20_000), strike_at(101_000, 0))
   for strike in [real, beacon].sorted_by(strike => strike.at) { _ = lock.offer(usual, strike) }
-  expect lock.step(102_000) == :struck and lock.last == real
+  expect lock.step(102_000) == :struck and lock.course.last == real
 }
 
 test "a strike has to be about as bright as the laser, unless it's clipped" {
@@ -33,7 +33,7 @@ test "a strike has to be about as bright as the laser, unless it's clipped" {
   expect not lock.offer(usual, strike_at(100_000, 100_000, 1_999))
   expect not lock.offer(usual, strike_at(100_000, 100_000, 8_001))
   expect lock.offer(usual, Strike { ..strike_at(100_000, 124_000, 500), is_clipped: true })
-  expect lock.step(102_000) == :struck and lock.brightness == 4_000
+  expect lock.step(102_000) == :struck and lock.course.brightness == 4_000
 }
 
 test "a jump is believed once a second strike confirms it" {
@@ -41,7 +41,7 @@ test "a jump is believed once a second strike confirms it" {
   _ = lock.offer(usual, strike_at(100_000, 70_000))
   expect lock.step(102_000) == :no_news and lock.missed == 1
   _ = lock.offer(usual, strike_at(200_000, 70_000))
-  expect lock.step(202_000) == :struck and lock.missed == 0 and lock.drift == 0
+  expect lock.step(202_000) == :struck and lock.missed == 0 and lock.course.drift == 0
 }
 
 test "a beacon that crosses a window while the laser is hidden isn't believed" {
@@ -90,5 +90,5 @@ test "the lock follows a laser that slows down, as far as its tolerance" {
     expect lock.offer(usual, strike_at(at)) and lock.step(at + 4_000) == :struck
   }
 
-  expect lock.period == 105_000
+  expect lock.course.period == 105_000
 }

@@ -31,8 +31,10 @@ internal spec data Errors { least: Int, most: Int }
 // has kept its course for two rotations. A beam that's above grade needs the blade raised.
 internal spec fn errors(lock: Lock, grade: Height, is_up: Bool) -> Errors {
   sign = if is_up { 1 } else { -1 }
-  (first, later) =
-    (sign * (lock.last.height - grade), sign * (lock.last.height + 2 * lock.drift - grade))
+  (first, later) = (
+    sign * (lock.course.last.height - grade),
+    sign * (lock.course.last.height + 2 * lock.course.drift - grade),
+  )
   Errors { least: min(first, later), most: max(first, later) }
 }
 
@@ -109,9 +111,9 @@ fn Steering.predicted_error(self, lock: Lock, grade: Height, now: Time) -> Int {
   claim if up.most < 0 { -result >= (-up.most) >> halvings }
 
   // The beam's course is only trusted until the next strike is due.
-  elapsed = (now - lock.last.at).clamp(0, lock.period)
-  lookahead = elapsed + min(@lead_us, lock.period)
-  error = lock.last.height - grade + lock.drift * lookahead / lock.period
+  elapsed = (now - lock.course.last.at).clamp(0, lock.course.period)
+  lookahead = elapsed + min(@lead_us, lock.course.period)
+  error = lock.course.last.height - grade + lock.course.drift * lookahead / lock.course.period
   prove up.least <= error <= up.most
 
   // The valve has been correcting this error unseen, so each missed rotation halves it. Otherwise a
