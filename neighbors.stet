@@ -21,7 +21,7 @@ import ./rivals { Suspect }
 import ./search { Search, rotations_in_company }
 import ./strangers { Strangers }
 import ./trail { Trail, gap_us, is_past_gap }
-import ./units { Brightness, Height, Micros, Time }
+import ./units { Micros, Time }
 
 // There's room for this many neighbors, including any that were only three strikes in line by
 // chance.
@@ -37,13 +37,7 @@ type Index = Int where 0 <= it < capacity
 type Weight = Int where 1 <= it <= memory
 
 // `offset` is how far above our laser it struck.
-data Sighting {
-  at: Time,
-  height: Height,
-  offset: Distance,
-  brightness: Brightness,
-  is_clipped: Bool,
-}
+data Sighting { strike: Strike, offset: Distance }
 
 data Neighbor {
   last: Sighting,
@@ -85,10 +79,10 @@ pub fn Neighbors.new() -> Neighbors {
 pub spec fn Neighbors.is_due(self, laser: Laser, ours: Forecast, strike: Strike) -> Bool {
   (strike.height - ours.placed_height).abs() >= 15_000 and any i in 0..@count {
     Neighbor { last, period, .. } = @neighbors[i]
-    phase = (strike.at - last.at).floor_mod(period)
+    phase = (strike.at - last.strike.at).floor_mod(period)
     error = min(phase, period - phase)
-    period < 2 * (strike.at - last.at) <= 2_000_000
-      and (strike.height - last.height).abs() < 15_000
+    period < 2 * (strike.at - last.strike.at) <= 2_000_000
+      and (strike.height - last.strike.height).abs() < 15_000
       and error <= laser.window_us / 4
       and error <= max(laser.window_us / 16, (strike.at - ours.due).abs())
   }
@@ -135,7 +129,7 @@ pub fn Neighbors.watch(edit self, laser: Laser, strike: Strike, our_height: Leve
 // may be a large one, and the neighbors have to be known by then.
 pub fn Neighbors.catch_up(edit self, laser: Laser, search: Search, own: Strike, ours: Period) {
   beat = Beat { origin: own.at, period: ours }
-  unseen_from = @seen[..@seen_count].last().map(latest => latest.at + 1) else 0
+  unseen_from = @seen[..@seen_count].last().map(latest => latest.strike.at + 1) else 0
   for strike in search.between(max(own.at - rotations_in_company * ours, unseen_from), own.at) {
     if not beat.has(laser, strike.at) { @watch(laser, strike, own.height, is_guess: false) }
   }
@@ -208,7 +202,7 @@ pub fn Neighbors.track_in_block(edit self, laser: Laser, ours: Former, strike: S
   @drop_ended(strike.at)
   sighting = Sighting(strike, ours.last.height)
   owner = @best(sighting, neighbor => {
-    rise = strike.height - neighbor.last.height
+    rise = strike.height - neighbor.last.strike.height
     neighbor.expects(laser, sighting)
       and (neighbor.last.offset.abs() < apart_um
         or rise.abs() < (rise + neighbor.last.offset).abs())
@@ -238,12 +232,13 @@ fn Neighbors.third_in_line(self, laser: Laser, third: Sighting, to_beat: Rank?) 
   var best: Neighbor? = none, best_rank = to_beat else (true, gap_us)
   seen = @seen[..@seen_count]
   for i, second in reverse seen {
-    step = third.at - second.at
+    step = third.strike.at - second.strike.at
     if step >= gap_us or (false, step) >= best_rank { break }
-    due = second.at - step
-    for first in seen[seen[..i].partition_point(other => other.at < due - laser.window_us / 4)..i] {
-      if first.at > due + laser.window_us / 4 { break }
-      period = Period.of(second.at - first.at) else continue
+    due = second.strike.at - step
+    earliest = seen[..i].partition_point(other => other.strike.at < due - laser.window_us / 4)
+    for first in seen[earliest..i] {
+      if first.strike.at > due + laser.window_us / 4 { break }
+      period = Period.of(second.strike.at - first.strike.at) else continue
 
       // A light that's this fast is in every window, so it's a rival. A burst would always be due.
       if period <= 2 * laser.window_us { continue }
@@ -263,7 +258,7 @@ fn Neighbors.add(edit self, neighbor: Neighbor) {
   if @count < capacity {
     @neighbors[@count] = neighbor
     @count += 1
-  } else if @neighbors.find_min_by(other => (other.weight, other.last.at)) is some(i)
+  } else if @neighbors.find_min_by(other => (other.weight, other.last.strike.at)) is some(i)
       and @neighbors[i].weight < memory {
     @neighbors[i] = neighbor
   }
@@ -290,10 +285,10 @@ fn Neighbors.drop_ended(edit self, now: Time) {
   @count = kept
 }
 
-fn Neighbor.has_ended(self, now: Time) -> Bool { is_past_gap(@last.at, @period, now) }
+fn Neighbor.has_ended(self, now: Time) -> Bool { is_past_gap(@last.strike.at, @period, now) }
 
 fn Neighbor.is_due(self, laser: Laser, at: Time) -> Bool {
-  2 * (at - @last.at) > @period and @is_on_time(laser, at)
+  2 * (at - @last.strike.at) > @period and @is_on_time(laser, at)
 }
 
 fn Neighbor.is_on_time(self, laser: Laser, at: Time) -> Bool {
@@ -301,7 +296,7 @@ fn Neighbor.is_on_time(self, laser: Laser, at: Time) -> Bool {
 }
 
 fn Neighbor.expects(self, laser: Laser, sighting: Sighting) -> Bool {
-  @is_due(laser, sighting.at) and @last.can_reach(laser, sighting)
+  @is_due(laser, sighting.strike.at) and @last.can_reach(laser, sighting)
 }
 
 // A jolt can put our laser where a neighbor was, so a strike that's clearly nearer our beat is
@@ -311,13 +306,15 @@ fn Neighbor.yields_to_beat(self, laser: Laser, at: Time, beat_error: Int) -> Boo
 }
 
 fn Neighbor.rank(self, sighting: Sighting) -> Rank {
-  (not @last.is_level(sighting), sighting.at - @last.at)
+  (not @last.is_level(sighting), sighting.strike.at - @last.strike.at)
 }
 
-fn Neighbor.beat(self) -> Beat { Beat { origin: @last.at, period: @period } }
+fn Neighbor.beat(self) -> Beat { Beat { origin: @last.strike.at, period: @period } }
 
 // How much further off its due time it may be, from being unsteady and from having been hidden.
-fn Neighbor.spread(self, at: Time) -> Int { @jitter_us + max(at - @last.at - @period, 0) / 2_000 }
+fn Neighbor.spread(self, at: Time) -> Int {
+  @jitter_us + max(at - @last.strike.at - @period, 0) / 2_000
+}
 
 // Whether it strikes a whole number of times in each of our rotations, to 2%. The search takes up
 // nothing that's further off.
@@ -356,9 +353,9 @@ fn Neighbor.trail(self, laser: Laser, ours: Former, turns_ago: Int) -> Trail? {
       and @strikes_in(ours.period) == 1 {
     result is some(trail)
       and trail.is_confirmed == ours.allows_brightness_of(trail.last)
-      and trail.last.brightness == @last.brightness
+      and trail.last.brightness == @last.strike.brightness
       and every at: Time {
-        if 0 <= at - @last.at < 1_000_000 and @beat().error(at) <= laser.window_us {
+        if 0 <= at - @last.strike.at < 1_000_000 and @beat().error(at) <= laser.window_us {
           trail.is_due(laser, at)
         }
       }
@@ -369,24 +366,17 @@ fn Neighbor.trail(self, laser: Laser, ours: Former, turns_ago: Int) -> Trail? {
   is_in_tolerance = laser.shortest_period() <= period <= laser.longest_period()
   if not is_in_tolerance and not @is_in_step_with(ours.period) { return none }
 
-  Sighting { height, brightness, is_clipped, .. } = @last
-  strike = Strike {
-    at: try Time.of(@last.at - turns_ago * @period),
-    height,
-    brightness,
-    is_clipped,
-  }
-
+  strike = Strike { ..@last.strike, at: try Time.of(@last.strike.at - turns_ago * @period) }
   Trail.of_neighbor(strike, period, max(@weight / strikes, 1), ours)
 }
 
 // A guess at our laser's height says nothing new of the neighbor's distance from it.
 fn Neighbor.then(self, laser: Laser, sighting: Sighting, is_guess: Bool) -> Neighbor {
   // A strike that's just midway between two turns is the earlier one's.
-  var lateness = @beat().lateness(sighting.at)
+  var lateness = @beat().lateness(sighting.strike.at)
   if 2 * lateness == -@period { lateness = -lateness }
 
-  steps = max((sighting.at - @last.at - lateness) / @period, 1)
+  steps = max((sighting.strike.at - @last.strike.at - lateness) / @period, 1)
   turns = @weight + steps
   run_us = if @has_run_a_rotation(laser) {
     @run_us
@@ -407,19 +397,18 @@ fn Neighbor.then(self, laser: Laser, sighting: Sighting, is_guess: Bool) -> Neig
 }
 
 fn Sighting.new(strike: Strike, our_height: Level) -> Sighting {
-  Strike { at, height, brightness, is_clipped } = strike
-  Sighting { at, height, offset: height - our_height, brightness, is_clipped }
+  Sighting { strike, offset: strike.height - our_height }
 }
 
 // The mast carries all lights along together, but ours may not have shown its latest move yet. So a
 // light has stayed in place if either its height or its distance from ours has.
 fn Sighting.distance(self, other: Sighting) -> Int {
-  min((other.height - @height).abs(), (other.offset - @offset).abs())
+  min((other.strike.height - @strike.height).abs(), (other.offset - @offset).abs())
 }
 
 fn Sighting.is_level(self, other: Sighting) -> Bool { @distance(other) <= apart_um / 2 }
 
 fn Sighting.can_reach(self, laser: Laser, later: Sighting) -> Bool {
-  elapsed = Micros.of(later.at - @at) else return false
+  elapsed = Micros.of(later.strike.at - @strike.at) else return false
   @distance(later) <= max(laser.reach(elapsed), apart_um)
 }
