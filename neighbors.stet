@@ -19,6 +19,7 @@ import ./laser { Laser, Period }
 import ./mast { Strike }
 import ./rivals { Suspect }
 import ./search { Search, rotations_in_company }
+import ./slots { drop_where }
 import ./strangers { Strangers }
 import ./trail { Trail, gap_us, is_past_gap }
 import ./units { Micros, Time }
@@ -275,14 +276,7 @@ fn Neighbors.record(edit self, sighting: Sighting) {
 }
 
 fn Neighbors.drop_ended(edit self, now: Time) {
-  var kept = 0
-  for i in 0..@count {
-    if @neighbors[i].has_ended(now) { continue }
-    @neighbors[kept] = @neighbors[i]
-    kept += 1
-  }
-
-  @count = kept
+  @count = drop_where(edit @neighbors[..@count], neighbor => neighbor.has_ended(now))
 }
 
 fn Neighbor.has_ended(self, now: Time) -> Bool { is_past_gap(@last.strike.at, @period, now) }

@@ -15,6 +15,7 @@ import ./forecast { Distance, Forecast, Level, apart_um, is_near }
 import ./former { Former }
 import ./laser { Laser, Period }
 import ./mast { Strike }
+import ./slots { drop_where }
 import ./strangers { Strangers }
 import ./trail { Trail, is_past_gap }
 import ./units { Height, Time }
@@ -252,12 +253,12 @@ pub fn Rivals.add_beside(edit self, strike: Strike, own: Strike, ours: Period) {
 
 pub fn Rivals.drop_ended(edit self, ours: Period, now: Time) {
   if @untracked_at is some(at) and is_past_gap(at, ours, now) { @untracked_at = none }
-  @drop_where(rival => rival.trail.has_ended(now))
+  @count = drop_where(edit @rivals[..@count], rival => rival.trail.has_ended(now))
 }
 
 // Forgets the rivals that were found after the given time, beside a light that wasn't ours.
 pub fn Rivals.forget_after(edit self, time: Int) {
-  @drop_where(rival => rival.since > time)
+  @count = drop_where(edit @rivals[..@count], rival => rival.since > time)
   @shown_height = none
 }
 
@@ -359,28 +360,6 @@ fn Rivals.add(edit self, rival: Rival) {
     @rivals[@count] = rival
     @count += 1
   }
-}
-
-fn Rivals.drop_where(edit self, is_unwanted: fn(Rival) -> Bool) {
-  claim every i in 0..old @count {
-    is_unwanted(old @rivals[i]) or any j in 0..@count { @rivals[j] == old @rivals[i] }
-  }
-
-  var kept = 0
-  for i in 0..@count {
-    invariant kept <= i and every k in i..@count { @rivals[k] == old @rivals[k] }
-
-    // Each wanted rival so far has been moved down among those that are kept.
-    invariant every k in 0..i {
-      is_unwanted(old @rivals[k]) or any j in 0..kept { @rivals[j] == old @rivals[k] }
-    }
-
-    if is_unwanted(@rivals[i]) { continue }
-    @rivals[kept] = @rivals[i]
-    kept += 1
-  }
-
-  @count = kept
 }
 
 // While the blade is slewing, the one strike among several that can be ours, if just one can.

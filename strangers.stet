@@ -15,6 +15,7 @@ import ./beat { Beat }
 import ./forecast { is_near }
 import ./laser { Laser, Period }
 import ./mast { Strike }
+import ./slots { drop_where }
 import ./trail { Trail, is_past_gap }
 import ./units { Time }
 
@@ -144,9 +145,13 @@ fn Strangers.follow(edit self, laser: Laser, ours: Period, trail: Trail, strike:
 
   next = trail.then(laser, ours, strike, is_disputed)
   fit = trail.fit(laser, strike)
-  if fit is not :unlike { @drop_where(other => other.offshoot_of == trail.light) }
+  if fit is not :unlike {
+    @count = drop_where(edit @trails[..@count], other => other.offshoot_of == trail.light)
+  }
+
   if fit is :exact {
-    @drop_where(other => other == trail or next.covers(laser, other))
+    @count =
+      drop_where(edit @trails[..@count], other => other == trail or next.covers(laser, other))
   }
 
   @add(next)
@@ -164,18 +169,7 @@ pub fn Strangers.add(edit self, trail: Trail) {
 
 fn Strangers.drop_ended(edit self, ours: Period, now: Time) {
   if @untracked_at is some(at) and is_past_gap(at, ours, now) { @untracked_at = none }
-  @drop_where(trail => trail.has_ended(now))
-}
-
-fn Strangers.drop_where(edit self, is_unwanted: fn(Trail) -> Bool) {
-  var kept = 0
-  for i in 0..@count {
-    if is_unwanted(@trails[i]) { continue }
-    @trails[kept] = @trails[i]
-    kept += 1
-  }
-
-  @count = kept
+  @count = drop_where(edit @trails[..@count], trail => trail.has_ended(now))
 }
 
 // A rival's trail runs close to our beat, and would go on through our own strikes if the rival were
