@@ -287,10 +287,9 @@ pub fn Driver.flash(edit self, at: Time, cells: [u16]) -> Verdict fails Misuse {
 
   is_slewing = @is_slewing()
   if edit @beam is :locked(lock) {
-    forecast = lock.forecast(@config.laser)
-    suspect = @neighbors.suspect(@config.laser, forecast, strike)
-    is_neighbor = @neighbors.track_in_window(@config.laser, forecast, strike, is_slewing)
-    is_best = lock.offer(@config.laser, strike, is_neighbor, suspect, is_slewing)
+    arrival =
+      @neighbors.track_in_window(@config.laser, lock.forecast(@config.laser), strike, is_slewing)
+    is_best = lock.offer(@config.laser, arrival, is_slewing)
     return if is_best { :accepted } else { :unlike_laser }
   }
 

@@ -8,13 +8,14 @@
 
 must not panic
 
+import ./arrival { Arrival }
 import ./beat { Beat }
 import ./forecast { Forecast, Level }
 import ./former { Former }
 import ./laser { Laser, Period, Rotations }
 import ./mast { Mast, Strike }
 import ./peaks { Peaks }
-import ./rivals { Rivals, Suspect }
+import ./rivals { Rivals }
 import ./trail { is_past_gap }
 import ./units { Brightness, Micros, Time }
 
@@ -212,14 +213,8 @@ pub fn Window.has(self, at: Time) -> Bool { @opens <= at <= @closes }
 // Enters a strike for the current window, and returns whether that gave it a new candidate. It
 // doesn't if the strike is too bright or dim to be the laser, is a rival's or a neighbor's, or
 // isn't the best so far.
-pub fn Lock.offer(
-  edit self,
-  laser: Laser,
-  strike: Strike,
-  is_neighbor: Bool = false,
-  suspect: Suspect? = none,
-  is_slewing: Bool = false,
-) -> Bool {
+pub fn Lock.offer(edit self, laser: Laser, arrival: Arrival, is_slewing: Bool = false) -> Bool {
+  spec strike = arrival.strike
   proved require @window(laser).has(strike.at)
 
   claim identical(self, Lock { ..old self, rivals: @rivals, candidate: @candidate })
@@ -229,7 +224,7 @@ pub fn Lock.offer(
     not result and @candidate is none
   }
 
-  claim if is_neighbor and (old self).is_lone_stray(laser, strike) {
+  claim if arrival.fits_neighbor and (old self).is_lone_stray(laser, strike) {
     not result and @candidate is none
   }
 
@@ -249,11 +244,11 @@ pub fn Lock.offer(
     }
   }
 
-  @rivals.record(@forecast(laser), strike, is_neighbor, suspect, is_slewing)
+  @rivals.record(@forecast(laser), arrival, is_slewing)
 
   // A rival's strike can show that an earlier one, which was taken for it, is ours.
   best = @comeback(laser) else @rivals.choose(laser, @forecast(laser))
-  if best == @candidate or (best is some(other) and other.at > strike.at) { return false }
+  if best == @candidate or (best is some(other) and other.at > arrival.strike.at) { return false }
   @candidate = best
   best is not none
 }

@@ -3,21 +3,21 @@
 // A light that has struck three times running outside our windows, evenly spaced, is a neighbor. It
 // may have any speed. When our laser is lost, every neighbor becomes a stranger (strangers.stet).
 //
-// All that this module ever says is that a strike may be a neighbor's. That changes which strike in
-// a window is taken for ours, so it can get one accepted as well as refused. But only a strike in a
-// window ever steers, and none of those that are recorded here from outside it.
+// All that this module ever says is that a strike may be a neighbor's (arrival.stet). That changes
+// which strike in a window is taken for ours, so it can get one accepted as well as refused. But
+// only a strike inside a window ever steers.
 //
 // A neighbor that's out of step with our laser is a passer. A trail takes each light to have about
 // our period, so one through a passer's strike would lead nowhere, except perhaps to our own laser.
 
 must not panic
 
+import ./arrival { Arrival, Suspect }
 import ./beat { Beat }
 import ./forecast { Distance, Forecast, Level, apart_um }
 import ./former { Former }
 import ./laser { Laser, Period }
 import ./mast { Strike }
-import ./rivals { Suspect }
 import ./search { Search, rotations_in_company }
 import ./slots { drop_where }
 import ./strangers { Strangers }
@@ -136,34 +136,41 @@ pub fn Neighbors.catch_up(edit self, laser: Laser, search: Search, own: Strike, 
   }
 }
 
-// Carries a neighbor on through a strike in the window, and returns whether the strike fitted one.
+// Takes a strike in the window, and says what the neighbors make of it. One that it fits is carried
+// on through it.
 pub fn Neighbors.track_in_window(
   edit self,
   laser: Laser,
   ours: Forecast,
   strike: Strike,
   is_slewing: Bool,
-) -> Bool {
-  claim if (old self).is_due(laser, ours, strike) { result }
-  claim if result { (strike.height - ours.placed_height).abs() >= 15_000 }
+) -> Arrival {
+  claim result.strike == strike
+  claim if (old self).is_due(laser, ours, strike) { result.fits_neighbor }
+  claim if result.fits_neighbor { (strike.height - ours.placed_height).abs() >= 15_000 }
 
   sighting = Sighting(strike, ours.placed_height)
-  if sighting.offset.abs() < apart_um { return false }
+  suspect = @suspect(laser, ours, sighting)
+  owner = @best_fit(laser, ours, sighting) else return Arrival { strike, suspect }
+  @neighbors[owner] =
+    @neighbors[owner].then(laser, sighting, is_guess: ours.rotations > 1 or is_slewing)
+  Arrival { strike, fits_neighbor: true, suspect }
+}
 
-  owner = @best(sighting, neighbor => {
+// The neighbor, if any, that's due at the time and height of a strike in the window.
+fn Neighbors.best_fit(self, laser: Laser, ours: Forecast, sighting: Sighting) -> Index? {
+  if sighting.offset.abs() < apart_um { return none }
+  strike = sighting.strike
+  @best(sighting, neighbor => {
     neighbor.is_due(laser, strike.at)
       and neighbor.last.distance(sighting) < apart_um
       and not neighbor.yields_to_beat(laser, strike.at, ours.time_error(strike))
-  }) else return false
-
-  @neighbors[owner] =
-    @neighbors[owner].then(laser, sighting, is_guess: ours.rotations > 1 or is_slewing)
-  true
+  })
 }
 
 // The well-known neighbor, if any, whose timing fits a strike in the window as well as ours does.
-pub fn Neighbors.suspect(self, laser: Laser, ours: Forecast, strike: Strike) -> Suspect? {
-  sighting = Sighting(strike, ours.placed_height)
+fn Neighbors.suspect(self, laser: Laser, ours: Forecast, sighting: Sighting) -> Suspect? {
+  strike = sighting.strike
   owner = try @best(sighting, neighbor => {
     neighbor.is_well_known(laser)
       and neighbor.is_on_time(laser, strike.at)

@@ -11,7 +11,8 @@
 
 must not panic
 
-import ./forecast { Distance, Forecast, Level, apart_um, is_near }
+import ./arrival { Arrival }
+import ./forecast { Forecast, is_near }
 import ./former { Former }
 import ./laser { Laser, Period }
 import ./mast { Strike }
@@ -31,19 +32,6 @@ type Index = Int where 0 <= it < capacity
 // first were.
 data Rival { trail: Trail, offset: Offset, since: Time }
 
-// A neighbor that was due just when a strike came.
-pub data Suspect {
-  // How far above our laser it strikes.
-  offset: Distance,
-  // It's a passer, or too fast to be our laser.
-  is_other_speed: Bool,
-  // It won't be in the next window, where a rival's trail through this strike would only catch
-  // ours.
-  is_leaving: Bool,
-  // The strike is clearly nearer its timing than our beat.
-  is_certain: Bool,
-}
-
 // The rival that made each of a window's strikes, if any did.
 type Owners = [Index?; strike_capacity]
 
@@ -51,12 +39,8 @@ pub type Rivals {
   rivals: [Rival; capacity],
   count: Size = 0,
   // The strikes in the window that's open.
-  strikes: [Strike; strike_capacity],
+  arrivals: [Arrival; strike_capacity],
   strike_count: Size = 0,
-  // Which of those came when and where a neighbor was due.
-  are_neighbors: [Bool; strike_capacity] = [false; strike_capacity],
-  // The neighbor that was due at the time of each, at whatever height.
-  suspects: [Suspect?; strike_capacity] = [none; strike_capacity],
   // The blade was slewing at the latest of them.
   is_slewing: Bool = false,
   // Where a rival last showed our laser to be, if ours hasn't struck since.
@@ -69,12 +53,14 @@ pub fn Rivals.new() -> Rivals {
   blank = Strike { at: 0, height: 0, brightness: 0 }
   Rivals {
     rivals: [Rival { trail: Trail(blank, 1_000), offset: 0, since: 0 }; capacity],
-    strikes: [blank; strike_capacity],
+    arrivals: [Arrival { strike: blank }; strike_capacity],
   }
 }
 
 // For claims: the strikes in the window that's open.
-pub spec fn Rivals.window(self) -> [Strike] { @strikes[..@strike_count] }
+pub spec fn Rivals.window(self) -> [Strike] {
+  @arrivals[..@strike_count].map(arrival => arrival.strike)
+}
 
 // For claims: the strike is just when a rival with a known period is due.
 pub spec fn Rivals.is_due(self, laser: Laser, ours: Forecast, strike: Strike) -> Bool {
@@ -98,8 +84,8 @@ pub spec fn Rivals.has_shown(self, strike: Strike) -> Bool {
 // For claims: the window's only strike came as a neighbor's, and isn't where ours should be.
 pub spec fn Rivals.has_lone_neighbor(self, ours: Forecast) -> Bool {
   @strike_count == 1
-    and @are_neighbors[0]
-    and (@strikes[0].height - (@shown_height else ours.placed_height)).abs() > 7_500
+    and @arrivals[0].fits_neighbor
+    and (@arrivals[0].strike.height - (@shown_height else ours.placed_height)).abs() > 7_500
 }
 
 // For claims: a strike is right on our beat, and within 7.5 mm of where ours should be.
@@ -136,35 +122,27 @@ spec fn Rival.is_due(self, laser: Laser, ours: Forecast, our_height: Int, strike
 }
 
 // Takes each strike in the open window.
-pub fn Rivals.record(
-  edit self,
-  ours: Forecast,
-  strike: Strike,
-  is_neighbor: Bool,
-  suspect: Suspect?,
-  is_slewing: Bool,
-) {
-  claim every kept in @window() { kept == strike or (old self).window().has(kept) }
-  claim if old @strike_count < strike_capacity { @window() == (old self).window() + [strike] }
+pub fn Rivals.record(edit self, ours: Forecast, arrival: Arrival, is_slewing: Bool) {
+  claim every kept in @window() { kept == arrival.strike or (old self).window().has(kept) }
+  claim if old @strike_count < strike_capacity {
+    @window() == (old self).window() + [arrival.strike]
+  }
 
   @is_slewing = is_slewing
   if @strike_count < strike_capacity {
-    @strikes[@strike_count] = strike
-    @are_neighbors[@strike_count] = is_neighbor
-    @suspects[@strike_count] = suspect
+    @arrivals[@strike_count] = arrival
     @strike_count += 1
-  } else if @strikes.find_max_by(other => (other.height - ours.height).abs()) is some(furthest) {
-    @strikes[furthest] = strike
-    @are_neighbors[furthest] = is_neighbor
-    @suspects[furthest] = suspect
-    @untracked_at = strike.at
+  } else if @arrivals.find_max_by(other => (other.strike.height - ours.height).abs())
+      is some(furthest) {
+    @arrivals[furthest] = arrival
+    @untracked_at = arrival.strike.at
   }
 }
 
 // The best match for our laser among the window's strikes that could be it, and are no rival's.
 // With `slack_us`, it also has to be that near our beat.
 pub fn Rivals.choose(self, laser: Laser, ours: Forecast, slack_us: Int? = none) -> Strike? {
-  claim if @strike_count == 1 and @is_due(laser, ours, @strikes[0]) { result is none }
+  claim if @strike_count == 1 and @is_due(laser, ours, @arrivals[0].strike) { result is none }
   claim if @has_lone_neighbor(ours) { result is none }
   claim if result is some(strike) {
     @window().has(strike)
@@ -183,7 +161,7 @@ pub fn Rivals.choose(self, laser: Laser, ours: Forecast, slack_us: Int? = none) 
   placed = @place(laser, ours)
   owners = @owners(laser, placed)
   var best: Strike? = none
-  for i, strike in @strikes[..@strike_count] {
+  for i, arrival in @arrivals[..@strike_count] {
     invariant if best is some(chosen) {
       @window().has(chosen)
         and chosen.is_half_to_twice(ours.brightness)
@@ -191,11 +169,12 @@ pub fn Rivals.choose(self, laser: Laser, ours: Forecast, slack_us: Int? = none) 
     }
 
     invariant every own: Strike {
-      if slack_us is none and @singles_out(ours, own) and @strikes[..i].has(own) { best == own }
+      if slack_us is none and @singles_out(ours, own) and @window()[..i].has(own) { best == own }
     }
 
+    strike = arrival.strike
     if owners[i] is not none or not strike.is_half_to_twice(ours.brightness) { continue }
-    if @is_neighbor(placed, i) { continue }
+    if arrival.is_passed_over(placed, @is_slewing) { continue }
     if slack_us is some(slack) and ours.time_error(strike) > slack { continue }
 
     // A rival with no trail could be any strike that isn't at our height.
@@ -224,17 +203,19 @@ pub fn Rivals.settle(edit self, laser: Laser, ours: Forecast, chosen: Strike?) -
   owners = @owners(laser, placed)
   var doubtful: Strike? = none
   for i in 0..@strike_count {
-    strike = @strikes[i]
+    arrival = @arrivals[i]
+    strike = arrival.strike
     if chosen is some(own) {
       @shown_height = none
-      if strike != own and not @is_leaving(i, own.height) {
+      if strike != own and not arrival.is_leaving(own.height) {
         @follow_beside(laser, placed, owners[i], strike, own)
       }
     } else if owners[i] is some(owner) {
       if placed.time_error(strike) < @rivals[owner].trail.error(strike) { doubtful = strike }
       @follow_alone(laser, placed, owner, strike)
     } else {
-      if @is_neighbor(placed, i) and not @is_leaving(i, placed.placed_height) {
+      if arrival.is_passed_over(placed, @is_slewing)
+          and not arrival.is_leaving(placed.placed_height) {
         @add_neighbor(placed, strike)
       }
 
@@ -264,7 +245,7 @@ pub fn Rivals.forget_after(edit self, time: Int) {
 
 // Whether any light has struck in the open window right on our beat.
 pub fn Rivals.has_punctual_strike(self, ours: Forecast) -> Bool {
-  @strikes[..@strike_count].any(strike => ours.is_punctual(strike))
+  @arrivals[..@strike_count].any(arrival => ours.is_punctual(arrival.strike))
 }
 
 // Makes each rival a stranger, when our laser is lost. `ours` is how that last looked.
@@ -324,27 +305,6 @@ fn Rivals.follow_alone(edit self, laser: Laser, ours: Forecast, owner: Index, st
   @rivals[owner].trail = rival.trail.then(laser, ours.period, strike, is_disputed: true)
 }
 
-// Whether one of the window's strikes is a neighbor's. It isn't if the other lights, or the course
-// from before a jump, put our laser just there, unless its timing is enough to go by.
-fn Rivals.is_neighbor(self, placed: Forecast, i: Int) -> Bool {
-  require 0 <= i < strike_capacity
-
-  is_known_by_timing = @suspects[i] is some(suspect)
-    and suspect.is_certain
-    and (suspect.is_other_speed or (@is_slewing and suspect.offset.abs() >= apart_um))
-  (@are_neighbors[i] and not placed.is_in_place(@strikes[i]))
-    or (is_known_by_timing and not placed.is_punctual(@strikes[i]))
-}
-
-// Whether one of the window's strikes has the timing and height of a neighbor that's leaving.
-fn Rivals.is_leaving(self, i: Int, our_height: Level) -> Bool {
-  require 0 <= i < strike_capacity
-
-  @suspects[i] is some(suspect)
-    and suspect.is_leaving
-    and (@strikes[i].height - our_height - suspect.offset).abs() < apart_um
-}
-
 // Makes a rival of a neighbor that has struck in a window that our laser missed. A strike that's
 // right on our beat may be ours after a jolt, and a rival's trail would keep that out for good.
 fn Rivals.add_neighbor(edit self, ours: Forecast, strike: Strike) {
@@ -373,12 +333,13 @@ fn Rivals.ours_by_timing(self, laser: Laser, ours: Forecast) -> Strike? {
 
   if not @is_slewing or @strike_count < 2 or @untracked_at is not none { return none }
   var only: Strike? = none
-  for i, strike in @strikes[..@strike_count] {
+  for arrival in @arrivals[..@strike_count] {
+    strike = arrival.strike
     if not strike.is_half_to_twice(ours.brightness) or not ours.is_on_beat(laser, strike) {
       continue
     }
 
-    if @is_outdone(ours, strike) or @may_be_another(laser, ours, i) { continue }
+    if @is_outdone(ours, strike) or @may_be_another(laser, ours, arrival) { continue }
     if only is not none { return none }
     only = strike
   }
@@ -389,30 +350,15 @@ fn Rivals.ours_by_timing(self, laser: Laser, ours: Forecast) -> Strike? {
 // Whether another strike is clearly nearer our beat.
 fn Rivals.is_outdone(self, ours: Forecast, strike: Strike) -> Bool {
   error = ours.time_error(strike)
-  @strikes[..@strike_count].any(other => ours.time_error(other) + 2 * ours.blur_us < error)
+  @arrivals[..@strike_count].any(other => ours.time_error(other.strike) + 2 * ours.blur_us < error)
 }
 
 // Whether one of the window's strikes may be a known light's, since no other accounts for that
 // light.
-fn Rivals.may_be_another(self, laser: Laser, ours: Forecast, i: Int) -> Bool {
-  require 0 <= i < strike_capacity
-
-  strike = @strikes[i]
-  is_neighbor = if @suspects[i] is some(suspect) {
-    suspect.is_certain or not @has_light_at(strike, suspect.offset)
-  } else {
-    @are_neighbors[i]
-  }
-
-  is_neighbor or @rivals[..@count].any(rival => {
-    rival.may_own(laser, ours, strike) and not @has_light_at(strike, rival.offset)
-  })
-}
-
-// Whether another strike is about that far above this one, and on that side of it.
-fn Rivals.has_light_at(self, strike: Strike, offset: Distance) -> Bool {
-  @strikes[..@strike_count].any(other => {
-    (other.height - strike.height - offset).abs() < min(offset.abs(), apart_um)
+fn Rivals.may_be_another(self, laser: Laser, ours: Forecast, arrival: Arrival) -> Bool {
+  arrivals = @arrivals[..@strike_count]
+  arrival.may_be_neighbors(arrivals) or @rivals[..@count].any(rival => {
+    rival.may_own(laser, ours, arrival.strike) and not arrival.has_light_at(arrivals, rival.offset)
   })
 }
 
@@ -430,12 +376,13 @@ fn Rivals.place(self, laser: Laser, ours: Forecast) -> Forecast {
 
   var best = Forecast { ..ours, placed_height: @shown_height else ours.placed_height }
   var most = max(@lights_in_place(laser, best), 1)
-  strikes = @strikes[..@strike_count]
-  for i, strike in strikes {
+  arrivals = @arrivals[..@strike_count]
+  for arrival in arrivals {
     invariant (best.due, best.blur_us, best.rotations) == (ours.due, ours.blur_us, ours.rotations)
 
+    strike = arrival.strike
     if @is_outdone(ours, strike) or not ours.is_on_beat(laser, strike) { continue }
-    if @are_neighbors[i] and not @has_displaced_light(ours) { continue }
+    if not arrival.may_show_jolt(arrivals, ours) { continue }
     jolted = ours.moved_to(strike)
     in_place = @lights_in_place(laser, jolted)
     if in_place > most { (best, most) = (jolted, in_place) }
@@ -444,21 +391,11 @@ fn Rivals.place(self, laser: Laser, ours: Forecast) -> Forecast {
   best
 }
 
-// Whether a strike is neither a neighbor's nor where ours should be. A jolt that put ours where a
-// neighbor was would have left one.
-fn Rivals.has_displaced_light(self, ours: Forecast) -> Bool {
-  for i, strike in @strikes[..@strike_count] {
-    if not @are_neighbors[i] and not ours.is_in_place(strike) { return true }
-  }
-
-  false
-}
-
 fn Rivals.lights_in_place(self, laser: Laser, ours: Forecast) -> Int {
   claim if @strike_count == 1 { result <= 1 }
 
-  strikes = @strikes[..@strike_count]
-  rivals_in_place = strikes.count(strike => {
+  arrivals = @arrivals[..@strike_count]
+  rivals_in_place = arrivals.count((Arrival { strike, .. }) => {
     not ours.is_in_place(strike) and @rivals[..@count].any(rival => {
       // A light that was seen only once, a while ago, could match by chance.
       rival.is_in_place(ours, strike)
@@ -468,18 +405,18 @@ fn Rivals.lights_in_place(self, laser: Laser, ours: Forecast) -> Int {
     })
   })
 
-  rivals_in_place + Int(strikes.any(strike => ours.is_in_place(strike)))
+  rivals_in_place + Int(arrivals.any(arrival => ours.is_in_place(arrival.strike)))
 }
 
 // Pairs rivals with strikes, closest match first.
 fn Rivals.owners(self, laser: Laser, ours: Forecast) -> Owners {
   spec is_lone_rival = @strike_count == 1
-    and any j in 0..@count { @rivals[j].may_own(laser, ours, @strikes[0]) }
+    and any j in 0..@count { @rivals[j].may_own(laser, ours, @arrivals[0].strike) }
 
   claim if is_lone_rival { result[0] is not none }
 
   claim every i in 0..@strike_count {
-    if ours.is_plainly_ours(@strikes[i]) { result[i] is none }
+    if ours.is_plainly_ours(@arrivals[i].strike) { result[i] is none }
   }
 
   var owners: Owners = [none; strike_capacity], has_struck = [false; capacity]
@@ -489,9 +426,9 @@ fn Rivals.owners(self, laser: Laser, ours: Forecast) -> Owners {
     }
 
     var best: (Int, Int, Index)? = none
-    for i, strike in @strikes[..@strike_count] {
+    for i, Arrival { strike, .. } in @arrivals[..@strike_count] {
       invariant if best is some((_, k, _)) {
-        0 <= k < @strike_count and not ours.is_plainly_ours(@strikes[k])
+        0 <= k < @strike_count and not ours.is_plainly_ours(@arrivals[k].strike)
       }
 
       invariant if is_lone_rival and i > 0 { best is not none }

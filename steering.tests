@@ -1,10 +1,12 @@
+import ./arrival { Arrival }
 import ./laser { Laser }
 import ./mast { Mast, Strike }
 
 // A lock whose last two strikes were at 0 and 100 ms.
 fn lock_after(first: Height, second: Height) -> Lock {
   var lock = Lock(Mast {}, Strike { at: 0, height: first, brightness: 4_000 }, 100_000)
-  _ = lock.offer(Laser {}, Strike { at: 100_000, height: second, brightness: 4_000 })
+  strike = Strike { at: 100_000, height: second, brightness: 4_000 }
+  _ = lock.offer(Laser {}, Arrival { strike })
   _ = lock.advance(Laser {}, Mast {}, 102_000)
   lock
 }
