@@ -891,5 +891,5 @@ internal spec fn Driver.admits(self, own: mast.Strike, strike: mast.Strike) -> B
 
 // For claims: the strikes in the window that's open.
 internal spec fn Driver.strikes(self) -> [mast.Strike] {
-  if @beam is :locked(lock) { lock.rivals.window() } else { [] }
+  if @beam is :locked(lock) { lock.open.strikes() } else { [] }
 }

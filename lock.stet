@@ -14,6 +14,7 @@ import ./forecast { Forecast, Level }
 import ./former { Former }
 import ./laser { Laser, Period, Rotations }
 import ./mast { Mast, Strike }
+import ./open_window { OpenWindow }
 import ./peaks { Peaks }
 import ./rivals { Rivals }
 import ./trail { is_past_gap }
@@ -63,6 +64,7 @@ pub type Lock {
   pub readonly missed: Missed = 0,
   pub readonly exit: Exit = :vanished,
   pub readonly candidate: Strike? = none,
+  pub readonly open: OpenWindow = OpenWindow(),
   pub readonly rivals: Rivals = Rivals(),
   // The latest strike since the last accepted one that may have been ours, and wasn't used.
   doubted: Strike? = none,
@@ -77,7 +79,7 @@ pub fn Lock.new(mast: Mast, strike: Strike, period: Period) -> Lock {
 pub spec fn Lock.fits(self, laser: Laser) -> Bool {
   @missed < laser.max_missed
     and laser.shortest_period() <= @course.period <= laser.longest_period()
-    and (every strike in @rivals.window() { (strike.at - @due()).abs() <= laser.window_us })
+    and (every strike in @open.strikes() { (strike.at - @due()).abs() <= laser.window_us })
     and (@candidate is none or (@candidate is some(strike) and @may_be_ours(laser, strike)))
 }
 
@@ -89,7 +91,7 @@ spec fn Lock.may_be_ours(self, laser: Laser, strike: Strike) -> Bool {
 }
 
 // For claims: nothing has struck in the window yet, and the last strike that steered was no jump.
-pub spec fn Lock.is_settled(self) -> Bool { @fallback is none and @rivals.window().is_empty() }
+pub spec fn Lock.is_settled(self) -> Bool { @fallback is none and @open.strikes().is_empty() }
 
 // For claims: `own` is just what our laser's strike should be, and the window's others are clear of
 // it. If it has struck yet, it's the candidate.
@@ -98,8 +100,8 @@ pub spec fn Lock.awaits(self, laser: Laser, own: Strike) -> Bool {
     and @window(laser).has(own.at)
     and @rivals.expects_ours(@forecast(laser), own)
     and @can_reach(laser, own)
-    and (every strike in @rivals.window() { @admits(laser, own, strike) })
-    and (@candidate == own or not @rivals.window().has(own))
+    and (every strike in @open.strikes() { @admits(laser, own, strike) })
+    and (@candidate == own or not @open.strikes().has(own))
 }
 
 pub spec fn Lock.admits(self, laser: Laser, own: Strike, strike: Strike) -> Bool {
@@ -109,7 +111,7 @@ pub spec fn Lock.admits(self, laser: Laser, own: Strike, strike: Strike) -> Bool
 // For claims: the strike is the first in its window, and just when a rival is due.
 pub spec fn Lock.is_lone_rival(self, laser: Laser, strike: Strike) -> Bool {
   @candidate is none
-    and @rivals.window().is_empty()
+    and @open.strikes().is_empty()
     and @rivals.is_due(laser, @forecast(laser), strike)
 }
 
@@ -217,7 +219,7 @@ pub fn Lock.offer(edit self, laser: Laser, arrival: Arrival, is_slewing: Bool = 
   spec strike = arrival.strike
   proved require @window(laser).has(strike.at)
 
-  claim identical(self, Lock { ..old self, rivals: @rivals, candidate: @candidate })
+  claim identical(self, Lock { ..old self, open: @open, rivals: @rivals, candidate: @candidate })
   claim result or @candidate is none or @candidate == old @candidate
   claim if (old self).is_lone_rival(laser, strike)
       and not (old self).is_back_on_course(laser, strike) {
@@ -228,26 +230,24 @@ pub fn Lock.offer(edit self, laser: Laser, arrival: Arrival, is_slewing: Bool = 
     not result and @candidate is none
   }
 
-  claim if result { @candidate is some(best) and @rivals.window().has(best) }
-  claim every kept in @rivals.window() { kept == strike or (old @rivals).window().has(kept) }
+  claim if result { @candidate is some(best) and @open.strikes().has(best) }
+  claim every kept in @open.strikes() { kept == strike or (old @open).strikes().has(kept) }
   claim if (old self).fits(laser) { @fits(laser) }
-  claim if (old @rivals).window().size < 16 {
-    @rivals.window() == (old @rivals).window() + [strike]
-  }
+  claim if (old @open).strikes().size < 16 { @open.strikes() == (old @open).strikes() + [strike] }
 
   // Our own strike becomes the candidate and stays it, whatever rivals there are.
   claim every own: Strike {
     if (old self).awaits(laser, own)
         and (old self).admits(laser, own, strike)
-        and (old @rivals).window().size < 16 {
+        and (old @open).strikes().size < 16 {
       @awaits(laser, own)
     }
   }
 
-  @rivals.record(@forecast(laser), arrival, is_slewing)
+  @open.record(edit @rivals, @forecast(laser), arrival, is_slewing)
 
   // A rival's strike can show that an earlier one, which was taken for it, is ours.
-  best = @comeback(laser) else @rivals.choose(laser, @forecast(laser))
+  best = @comeback(laser) else @open.choose(laser, @rivals, @forecast(laser))
   if best == @candidate or (best is some(other) and other.at > arrival.strike.at) { return false }
   @candidate = best
   best is not none
@@ -306,10 +306,12 @@ fn Lock.close_window(edit self, laser: Laser, mast: Mast, now: Time) -> Progress
   is_back = @candidate is not none and @comeback(laser) == @candidate
   if is_back { @fall_back(laser) }
   forecast = @forecast(laser)
-  is_beat_struck = @rivals.has_punctual_strike(forecast)
+  is_beat_struck = @open.has_punctual_strike(forecast)
 
   // If a jolt has put our laser where a rival was, its next strike will confirm that.
-  if @rivals.settle(laser, forecast, @candidate) is some(doubtful) { @doubted = doubtful }
+  if @open.settle(laser, edit @rivals, forecast, @candidate) is some(doubtful) {
+    @doubted = doubtful
+  }
 
   @rivals.drop_ended(@course.period, now)
   var progress = Progress.no_news
@@ -466,12 +468,16 @@ fn Lock.comeback(self, laser: Laser) -> Strike? {
     var rivals = copy @rivals
     rivals.forget_after(course.last.at + course.period / 2)
     rivals.add_beside(@course.last, course.last, course.period)
-    try rivals.choose(laser, former, min(slack_us, departure / 2))
+    try @open.choose(laser, rivals, former, min(slack_us, departure / 2))
   } else {
     // A jump that kept to our beat was a jolt, unless there are now two lights to choose from.
-    followed = try @rivals.choose(laser, @forecast(laser))
-    other =
-      try @rivals.choose(laser, former, min(slack_us, former.time_error(followed) + former.blur_us))
+    followed = try @open.choose(laser, @rivals, @forecast(laser))
+    other = try @open.choose(
+      laser,
+      @rivals,
+      former,
+      min(slack_us, former.time_error(followed) + former.blur_us),
+    )
     if other == followed { return none }
     other
   }
