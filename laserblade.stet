@@ -270,28 +270,42 @@ pub fn Driver.flash(edit self, at: Time, cells: [u16]) -> Verdict fails Misuse {
   if cells.size != @config.mast.cell_count { fail :wrong_cell_count }
   reading = @config.mast.read(at, cells)
   if @beam is :locked(lock) and not lock.window(@config.laser).has(at) {
-    if reading is :beam(strike) {
-      is_guess = lock.missed > 0 or @is_slewing()
-      @neighbors.watch(@config.laser, strike, lock.height_at(at), is_guess)
-    }
-
+    if reading is :beam(strike) { @offer_to_neighbors(strike) }
     return :outside_window
   }
 
-  strike = match reading {
-    :beam(found) => found
-    :too_faint => return :too_faint
-    :too_wide => return :too_wide
-    :dead_cell(cell) => return :dead_cell(cell)
+  match reading {
+    :beam(strike) if @beam is :locked(_) => @offer_to_lock(strike)
+    :beam(strike) => @offer_to_search(strike)
+    :too_faint => :too_faint
+    :too_wide => :too_wide
+    :dead_cell(cell) => :dead_cell(cell)
   }
+}
+
+// Takes a strike that's outside a lock's window. This and the next two are inline because `flash`
+// measured slower without that.
+inline fn Driver.offer_to_neighbors(edit self, strike: mast.Strike) {
+  :locked(lock) = @beam else return
+  is_guess = lock.missed > 0 or @is_slewing()
+  @neighbors.watch(@config.laser, strike, lock.height_at(strike.at), is_guess)
+}
+
+// Takes a strike that's inside a lock's window.
+inline fn Driver.offer_to_lock(edit self, strike: mast.Strike) -> Verdict {
+  proved require @window() is some(window) and window.has(strike.at)
 
   is_slewing = @is_slewing()
-  if edit @beam is :locked(lock) {
-    arrival =
-      @neighbors.track_in_window(@config.laser, lock.forecast(@config.laser), strike, is_slewing)
-    is_best = lock.offer(@config.laser, arrival, is_slewing)
-    return if is_best { :accepted } else { :unlike_laser }
-  }
+  :locked(lock) = edit @beam else return :outside_window
+  arrival =
+    @neighbors.track_in_window(@config.laser, lock.forecast(@config.laser), strike, is_slewing)
+  is_best = lock.offer(@config.laser, arrival, is_slewing)
+  if is_best { :accepted } else { :unlike_laser }
+}
+
+// Takes a strike while there's no lock.
+inline fn Driver.offer_to_search(edit self, strike: mast.Strike) -> Verdict {
+  proved require @beam is not :locked(_)
 
   // A blade can cross the whole mast too fast for a lock, so even a stranger counts here.
   if @beam is :lost(lock) and is_back_at_grade(lock.exit, strike.height, @grade) {
