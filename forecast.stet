@@ -3,6 +3,7 @@
 must not panic
 
 import ./laser { Laser, Period, Rotations }
+import ./margins
 import ./mast { Strike }
 import ./units { Brightness, Micros }
 
@@ -36,7 +37,7 @@ pub fn is_near(height: Level, other: Int) -> Bool {
 pub fn Forecast.time_error(self, strike: Strike) -> Int { (strike.at - @due).abs() }
 
 pub fn Forecast.is_on_beat(self, laser: Laser, strike: Strike) -> Bool {
-  @time_error(strike) <= laser.window_us / 4
+  @time_error(strike) <= margins.on_time(laser)
 }
 
 // A punctual strike is as near the beat as our laser's usually are, and a mistimed one is well off.

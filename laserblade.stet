@@ -14,6 +14,7 @@ import ./laser
 import ./learner { Learner }
 import ./lever { Lever }
 import ./lock as tracking
+import ./margins
 import ./mast
 import ./neighbors { Neighbors }
 import ./peaks { Peaks }
@@ -550,7 +551,7 @@ pub fn Driver.tick(edit self, now: Time) -> Currents {
   claim if old @beam is :unseen { @status() == :searching }
   claim if old @beam is :lost(before) { @status() == :lost(before.exit) }
 
-  if now < @ticked_at - @config.laser.window_us / 2 {
+  if now < @ticked_at - margins.clock_step(@config.laser) {
     @strangers.lose_track(@ticked_at, now)
     @neighbors = Neighbors()
     @peaks.rewind(@ticked_at, now)

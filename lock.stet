@@ -13,6 +13,7 @@ import ./beat { Beat }
 import ./forecast { Forecast, Level }
 import ./former { Former }
 import ./laser { Laser, Period, Rotations }
+import ./margins
 import ./mast { Mast, Strike }
 import ./open_window { OpenWindow }
 import ./peaks { Peaks }
@@ -339,7 +340,7 @@ fn Lock.close_window(edit self, laser: Laser, mast: Mast, now: Time) -> Progress
 // beacon's, so it has to be right on time, and it takes two to overrule a beam that was seen
 // leaving.
 fn Lock.doubt(edit self, laser: Laser, mast: Mast, strike: Strike, drift: Drift) {
-  if (strike.at - @due()).abs() <= laser.window_us / 8 {
+  if (strike.at - @due()).abs() <= margins.sign_of_exit(laser) {
     if @rise_from_jump(strike) is some(rise) {
       @exit = exit_of(mast, strike, rise)
     } else if @exit is :vanished {
@@ -394,7 +395,7 @@ fn Lock.accept(edit self, laser: Laser, strike: Strike, drift: Drift, is_beat_st
     // Until the strike is borne out, the old beat has to stay inside the windows that follow. With
     // too little room the period is trimmed the other way, so a wider margin would let it run off.
     if @fallback is not none {
-      room = laser.window_us - laser.window_us / 16 - lateness.abs()
+      room = laser.window_us - margins.inside_edge(laser) - lateness.abs()
       correction = lateness.sign() * min(correction.abs(), min(room / laser.max_missed, room))
     }
   }
@@ -407,7 +408,7 @@ fn Lock.accept(edit self, laser: Laser, strike: Strike, drift: Drift, is_beat_st
     course.brightness += (strike.brightness - course.brightness) / smoothing
   }
 
-  spread = min(2 * lateness.abs(), laser.window_us / 4)
+  spread = min(2 * lateness.abs(), margins.most_blur(laser))
   course.jitter_us += (spread - course.jitter_us) / (2 * smoothing)
   course.steady_drift = drift.clamp(min(course.drift, 0), max(course.drift, 0))
   course.drift = drift
@@ -449,7 +450,7 @@ fn Lock.fallback_for(self, laser: Laser, strike: Strike, is_beat_struck: Bool) -
   }
 
   if forecast.is_level(strike) { return none }
-  Fallback { course: @course, slack_us: laser.window_us / 4 }
+  Fallback { course: @course, slack_us: margins.on_time(laser) }
 }
 
 // How far the light that's being followed is off the fallback's beat, if it's further than a jolt
@@ -503,7 +504,7 @@ fn Course.forecast(self, laser: Laser, rotations: Rotations) -> Forecast {
     brightness: @brightness,
     period: @period,
     rotations,
-    blur_us: max(@jitter_us, laser.window_us / 32),
+    blur_us: max(@jitter_us, margins.least_blur(laser)),
   }
 }
 

@@ -17,6 +17,7 @@ import ./beat { Beat }
 import ./forecast { Distance, Forecast, Level, apart_um }
 import ./former { Former }
 import ./laser { Laser, Period }
+import ./margins
 import ./mast { Strike }
 import ./search { Search, rotations_in_company }
 import ./slots { drop_where }
@@ -243,9 +244,9 @@ fn Neighbors.third_in_line(self, laser: Laser, third: Sighting, to_beat: Rank?) 
     step = third.strike.at - second.strike.at
     if step >= gap_us or (false, step) >= best_rank { break }
     due = second.strike.at - step
-    earliest = seen[..i].partition_point(other => other.strike.at < due - laser.window_us / 4)
+    earliest = seen[..i].partition_point(other => other.strike.at < due - margins.on_time(laser))
     for first in seen[earliest..i] {
-      if first.strike.at > due + laser.window_us / 4 { break }
+      if first.strike.at > due + margins.on_time(laser) { break }
       period = Period.of(second.strike.at - first.strike.at) else continue
 
       // A light that's this fast is in every window, so it's a rival. A burst would always be due.
@@ -293,7 +294,7 @@ fn Neighbor.is_due(self, laser: Laser, at: Time) -> Bool {
 }
 
 fn Neighbor.is_on_time(self, laser: Laser, at: Time) -> Bool {
-  not @has_ended(at) and @beat().error(at) <= laser.window_us / 4 + @spread(at)
+  not @has_ended(at) and @beat().error(at) <= margins.on_time(laser) + @spread(at)
 }
 
 fn Neighbor.expects(self, laser: Laser, sighting: Sighting) -> Bool {
@@ -303,7 +304,7 @@ fn Neighbor.expects(self, laser: Laser, sighting: Sighting) -> Bool {
 // A jolt can put our laser where a neighbor was, so a strike that's clearly nearer our beat is
 // ours.
 fn Neighbor.yields_to_beat(self, laser: Laser, at: Time, beat_error: Int) -> Bool {
-  @beat().error(at) - @spread(at) - laser.window_us / 16 > beat_error
+  @beat().error(at) - @spread(at) - margins.clearly_nearer(laser) > beat_error
 }
 
 fn Neighbor.rank(self, sighting: Sighting) -> Rank {
@@ -392,7 +393,10 @@ fn Neighbor.then(self, laser: Laser, sighting: Sighting, is_guess: Bool) -> Neig
     last: if is_guess { Sighting { ..sighting, offset: @last.offset } } else { sighting },
     period: Period.of(@period + lateness / turns) else @period,
     weight: min(turns, memory),
-    jitter_us: max(min(2 * lateness.abs(), laser.window_us / 2), @jitter_us - @jitter_us / 8),
+    jitter_us: max(
+      min(2 * lateness.abs(), margins.most_neighbor_jitter(laser)),
+      @jitter_us - @jitter_us / 8,
+    ),
     run_us,
   }
 }

@@ -13,6 +13,7 @@ must not panic
 import ./forecast { Forecast, is_near }
 import ./former { Former }
 import ./laser { Laser, Period }
+import ./margins
 import ./mast { Strike }
 import ./slots { drop_where }
 import ./strangers { Strangers }
@@ -218,7 +219,7 @@ pub fn Rival.may_own(self, laser: Laser, ours: Forecast, strike: Strike) -> Bool
   above_ours = strike.height - ours.placed_height
   if above_ours.abs() <= (above_ours - @offset).abs() {
     doubt = if @trail.is_confirmed { blur } else { -blur }
-    return error <= laser.window_us / 4 and error <= error_as_ours + doubt
+    return error <= margins.on_time(laser) and error <= error_as_ours + doubt
   }
 
   // On the rival's side, it has to be clearly nearer our beat to be ours. But one strike gives no
@@ -233,13 +234,13 @@ pub fn Rival.may_own(self, laser: Laser, ours: Forecast, strike: Strike) -> Bool
 
 // How poorly a strike matches this rival, in microseconds. Without a period, timing says little.
 pub fn Rival.mismatch(self, laser: Laser, ours: Forecast, strike: Strike) -> Int {
-  (error, penalty) = (@trail.error(strike), laser.window_us / 8)
+  (error, penalty) = (@trail.error(strike), margins.mismatch_penalty(laser))
   timing = if @trail.weight > 0 { error } else { penalty + error / 16 }
   if @is_in_place(ours, strike) { timing } else { timing + penalty }
 }
 
 pub fn Rival.is_on_time(self, laser: Laser, strike: Strike) -> Bool {
-  @trail.weight == 0 or @trail.error(strike) <= laser.window_us / 4
+  @trail.weight == 0 or @trail.error(strike) <= margins.on_time(laser)
 }
 
 pub fn Rival.is_in_place(self, ours: Forecast, strike: Strike) -> Bool {

@@ -20,6 +20,7 @@ import ./forecast { apart_um }
 import ./former { Former }
 import ./laser { Laser, Period, is_our_speed }
 import ./likeness { looks_like, neither_outshines, outshines }
+import ./margins
 import ./mast { Strike }
 import ./units { Height }
 
@@ -87,7 +88,7 @@ pub fn Search.offer(edit self, laser: Laser, strike: Strike, ours: Former? = non
     other_period =
       others.contender_period(laser, other, is_recent: other.at >= begins) else continue
     if ours is some(former) and not is_our_speed(other_period, former.period) { continue }
-    is_same_speed = (other_period - period).abs() <= laser.window_us / 4
+    is_same_speed = (other_period - period).abs() <= margins.same_speed(laser)
     is_unlike_ours = ours is some(former) and not former.allows_brightness_of(other)
     if is_unlike_ours or (is_same_speed and @is_same_laser(laser, strike, period, others, other)) {
       if is_same_speed and outshines(other, strike) { return :nothing }
@@ -99,7 +100,7 @@ pub fn Search.offer(edit self, laser: Laser, strike: Strike, ours: Former? = non
   if is_contested { return :ambiguous }
 
   // A train that's right on our old beat is very likely ours, and doesn't keep the work waiting.
-  is_back = ours is some(former) and former.beat().error(strike.at) <= laser.window_us / 4
+  is_back = ours is some(former) and former.beat().error(strike.at) <= margins.on_time(laser)
   is_alone = others.between(begins, strike.at).is_empty()
   if is_alone or is_back or @has_lasted(laser, strike, period) { :found(period) } else { :nothing }
 }
@@ -196,7 +197,7 @@ fn Search.is_same_laser(
   (least, most) = gaps else return false
   slip = rotations * slip_us
   most - least
-    < if is_double { min(slip, slip_us) } else { max(slip / 2, slip - laser.window_us / 4) }
+    < if is_double { min(slip, slip_us) } else { max(slip / 2, slip - margins.on_time(laser)) }
 }
 
 // The strike nearest to a window's middle that neither outshines the given one nor is outshone.
@@ -236,7 +237,7 @@ fn Search.is_on_course(self, laser: Laser, last: Strike, period: Period) -> Bool
 fn Search.near(self, laser: Laser, due: Int) -> [Strike] {
   require -(1 << 61) <= due <= 1 << 61
 
-  @between(due - laser.window_us / 4, due + laser.window_us / 4)
+  @between(due - margins.on_time(laser), due + margins.on_time(laser))
 }
 
 fn is_straight(a: Strike, b: Strike, c: Strike) -> Bool {

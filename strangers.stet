@@ -14,6 +14,7 @@ must not panic
 import ./beat { Beat }
 import ./forecast { is_near }
 import ./laser { Laser, Period }
+import ./margins
 import ./mast { Strike }
 import ./slots { drop_where }
 import ./trail { Trail, is_past_gap }
@@ -118,7 +119,7 @@ fn Strangers.is_faster_stranger(self, laser: Laser, ours: Period, strike: Strike
     laser.window_us < step <= ours / 2 + laser.window_us
       and trail.is_alike(laser, strike)
       and (100 * (2 * step - ours).abs() <= ours or trails.any(earlier => {
-        (trail.last.at - earlier.last.at - step).abs() <= laser.window_us / 4
+        (trail.last.at - earlier.last.at - step).abs() <= margins.on_time(laser)
           and earlier.is_alike(laser, strike)
       }))
   })
@@ -181,7 +182,7 @@ fn is_ours_again(laser: Laser, beat: Beat, trail: Trail, strike: Strike) -> Bool
   // A light that was seen only once has most often gone, so there the nearer height is enough.
   is_nearer = (strike.height - ours.height).abs() < (strike.height - trail.last.height).abs()
   is_our_height = is_near(strike.height, ours.height) or (is_nearer and trail.weight == 0)
-  (error, blur) = (beat.error(strike.at), laser.window_us / 16)
-  (error <= laser.window_us / 4 and is_our_height)
-    or (error <= blur and error + blur < trail.error(strike))
+  (error, doubt) = (beat.error(strike.at), margins.clearly_nearer(laser))
+  (error <= margins.on_time(laser) and is_our_height)
+    or (error <= doubt and error + doubt < trail.error(strike))
 }

@@ -6,6 +6,7 @@ import ./beat { Beat }
 import ./former { Former }
 import ./laser { Laser, Period, is_our_speed }
 import ./likeness { looks_like }
+import ./margins
 import ./mast { Strike }
 import ./units { Time }
 
@@ -105,7 +106,7 @@ pub fn Trail.expects(self, laser: Laser, ours: Period, strike: Strike) -> Bool {
     return error <= laser.window_us + max(rotations * @period / 100, tolerance)
   }
 
-  if error > laser.window_us + max(rotations - 1, 0) * laser.window_us / (4 * @weight) {
+  if error > laser.window_us + margins.unseen_drift(laser, max(rotations - 1, 0), @weight) {
     return false
   }
 
@@ -113,7 +114,7 @@ pub fn Trail.expects(self, laser: Laser, ours: Period, strike: Strike) -> Bool {
   error_as_ours = (strike.at - @last.at - rotations * ours).abs()
   @is_confirmed
     or (@has_run and @is_alike(laser, strike))
-    or error <= error_as_ours + rotations * laser.window_us / 16
+    or error <= error_as_ours + margins.clearly_nearer_over(laser, rotations)
 }
 
 pub fn Trail.is_alike(self, laser: Laser, strike: Strike) -> Bool {
@@ -122,7 +123,7 @@ pub fn Trail.is_alike(self, laser: Laser, strike: Strike) -> Bool {
 
 pub fn Trail.fit(self, laser: Laser, strike: Strike) -> Fit {
   if not @is_alike(laser, strike) { return :unlike }
-  if @weight > 0 and @error(strike) <= laser.window_us / 4 { return :exact }
+  if @weight > 0 and @error(strike) <= margins.on_time(laser) { return :exact }
   if @is_recent(strike) { :alike } else { :unlike }
 }
 
@@ -163,7 +164,8 @@ pub fn Trail.then(self, laser: Laser, ours: Period, strike: Strike, is_disputed:
 
   // An offshoot can be dropped, so a strike doesn't make one if it may well be a stranger's: that
   // of the other light, or of this one, back on time after a long gap.
-  may_be_back = @is_confirmed and not @is_recent(strike) and @error(strike) <= laser.window_us / 2
+  may_be_back =
+    @is_confirmed and not @is_recent(strike) and @error(strike) <= margins.back_from_gap(laser)
   if not is_disputed and not may_be_back { next.offshoot_of = @light }
   next
 }
@@ -173,7 +175,7 @@ pub fn Trail.then(self, laser: Laser, ours: Period, strike: Strike, is_disputed:
 pub fn Trail.covers(self, laser: Laser, older: Trail) -> Bool {
   @has_run
     and older.weight == 0
-    and @error(older.last) <= laser.window_us / 8
+    and @error(older.last) <= margins.own_strike(laser)
     and @is_alike(laser, older.last)
 }
 
