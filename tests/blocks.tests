@@ -4,26 +4,24 @@ import laserblade { Config, Driver, Laser, Status }
 import random
 import ./drawn { Check, Sighting, expect_of_scenes, kept_until, sightings }
 import ./rig { tuned }
-import ./scene { Jolt, Lamp, Scene, lost_at, never_again, other_laser, ours_back_at }
-
-const reflection = Lamp { start: 23_000, cells: [9], reading: 2_400 }
+import ./scene { Jolt, Lamp, Scene, lost_at, never_again, other_laser, ours_hidden, reflection }
 
 test "a reflection isn't taken up during a block" {
-  var scene = Scene([ours_back_at(12_000_000), reflection])
+  var scene = Scene([ours_hidden(until: 12_000_000), reflection])
   scene.expect_lost_until(12_000_000)
   scene.expect_ours_by(13_000_000)
 }
 
 test "a laser that's 0.5% slower isn't taken up, even in dust or as it crosses our beat" {
   other = Lamp { ..other_laser(100_500), dust_every: each(none, some(10)) }
-  var scene = Scene([ours_back_at(32_000_000), other])
+  var scene = Scene([ours_hidden(until: 32_000_000), other])
   scene.expect_lost_until(32_000_000)
   scene.expect_ours_by(33_000_000)
 }
 
 test "our laser, alone, is taken up off its old beat after a long block" {
   moved = Lamp { start: 62_040_000, cells: [18], reading: 4_000 }
-  var scene = Scene([ours_back_at(never_again), moved])
+  var scene = Scene([ours_hidden(until: never_again), moved])
   scene.expect_lost_until(62_040_000)
   _ = scene.run_until(63_000_001)
   expect scene.driver.status() == :grading and scene.driver.beam_height() == 20_000
@@ -31,7 +29,7 @@ test "our laser, alone, is taken up off its old beat after a long block" {
 }
 
 test "searching again forgets the strangers" {
-  var scene = Scene([ours_back_at(never_again), other_laser(100_500)])
+  var scene = Scene([ours_hidden(until: never_again), other_laser(100_500)])
   scene.expect_lost_until(6_000_000)
   scene.driver.search_again()
   _ = scene.run_until(7_000_001)
@@ -41,13 +39,13 @@ test "searching again forgets the strangers" {
 
 test "our laser is taken up on the timing of a stranger that has gone" {
   gone = Lamp { ..reflection, end: 5_000_000 }
-  var scene = Scene([ours_back_at(never_again), gone, Lamp { start: 8_023_000 }])
+  var scene = Scene([ours_hidden(until: never_again), gone, Lamp { start: 8_023_000 }])
   scene.expect_lost_until(8_023_000)
   scene.expect_ours_by(9_000_000)
 }
 
 test "a laser that's 2.7% slower doesn't keep ours from being taken up" {
-  var scene = Scene([ours_back_at(2_600_000), other_laser(102_700)])
+  var scene = Scene([ours_hidden(until: 2_600_000), other_laser(102_700)])
   scene.expect_lost_until(2_600_000)
   scene.expect_ours_by(3_600_000)
 }
@@ -56,33 +54,33 @@ test "a gap of under a second doesn't end a stranger, even one that was only see
   from = each(2_230_000, 2_330_000, 2_430_000, 5_000_000)
   period = each(99_050, 100_000, 100_950)
   other = Lamp { ..other_laser(period), start: 2_223_000, hidden: [(from, from + 999_999)] }
-  var scene = Scene([ours_back_at(never_again), other])
+  var scene = Scene([ours_hidden(until: never_again), other])
   scene.expect_lost_until(10_000_000)
 }
 
 test "a stranger that was dim, or on an end cell, is still one when it looks like ours" {
   (cell, reading) = each((24, 200), (31, 4_000), (0, 300))
   first = Lamp { start: 1_023_000, end: 5_000_000, cells: [cell], reading: u16(reading) }
-  var scene = Scene([ours_back_at(never_again), first, Lamp { start: 5_023_000 }])
+  var scene = Scene([ours_hidden(until: never_again), first, Lamp { start: 5_023_000 }])
   scene.expect_lost_until(10_000_000)
 }
 
 test "a light that first appears after the three rotations passes for ours" {
   (start, status) = each((2_502_000, Status.lost(:vanished)), (2_502_001, Status.grading))
-  var scene = Scene([ours_back_at(never_again), Lamp { ..reflection, start }])
+  var scene = Scene([ours_hidden(until: never_again), Lamp { ..reflection, start }])
   expect scene.run_until(4_000_000).last() == status
 }
 
 test "ours can't be told from a stranger whose timing it takes over within a second" {
   gone = Lamp { ..reflection, end: 5_000_000 }
-  var scene = Scene([ours_back_at(never_again), gone, Lamp { start: 5_523_000 }])
+  var scene = Scene([ours_hidden(until: never_again), gone, Lamp { start: 5_523_000 }])
   scene.expect_lost_until(10_000_000)
 }
 
 test "ours is taken up once they've parted, if it's back while a stranger crosses our beat" {
   back = 100_000 * each(158..170)
   other = Lamp { ..other_laser(100_500), dust_every: each(none, some(3), some(10)) }
-  var scene = Scene([ours_back_at(back), other])
+  var scene = Scene([ours_hidden(until: back), other])
   scene.expect_lost_until(back)
   scene.expect_ours_by(18_000_000)
 }
@@ -90,7 +88,7 @@ test "ours is taken up once they've parted, if it's back while a stranger crosse
 test "a stranger just like ours doesn't hold it up, wherever in the rotation it strikes" {
   start = 1_000_000 + each(1_600, 25_000, 33_333, 50_000, 75_000, 98_400)
   back = each(2_600_000, 5_000_000)
-  var scene = Scene([ours_back_at(back), Lamp { start }])
+  var scene = Scene([ours_hidden(until: back), Lamp { start }])
   scene.expect_lost_until(back)
   scene.expect_ours_by(back + 1_000_000)
 }
@@ -98,20 +96,20 @@ test "a stranger just like ours doesn't hold it up, wherever in the rotation it 
 test "a stranger at a multiple of our speed isn't taken up by its strikes on our beat" {
   period = each(50_000, 50_050, 33_333, 25_000)
   other = Lamp { ..other_laser(period), start: each(2_300_000, 2_300_000 - period, 2_490_000) }
-  var scene = Scene([ours_back_at(never_again), other])
+  var scene = Scene([ours_hidden(until: never_again), other])
   scene.expect_lost_until(10_000_000)
 }
 
 test "another light's strike doesn't complete our train" {
   stray = Lamp { start: 3_398_200, end: 3_400_000, cells: [18], reading: 4_000 }
-  var scene = Scene([ours_back_at(3_000_000), stray])
+  var scene = Scene([ours_hidden(until: 3_000_000), stray])
   scene.expect_lost_until(3_000_000)
   scene.expect_ours_by(4_000_000)
 }
 
 test "nor does one that's right on our beat, at another height" {
   stray = Lamp { start: 3_400_000 - each(1, 286), end: 3_400_000, cells: [each(11, 18)] }
-  var scene = Scene([ours_back_at(3_000_000), Lamp { ..stray, reading: 4_000 }])
+  var scene = Scene([ours_hidden(until: 3_000_000), Lamp { ..stray, reading: 4_000 }])
   scene.expect_lost_until(3_400_000)
   scene.expect_ours_by(4_000_000)
 }
@@ -119,7 +117,7 @@ test "nor does one that's right on our beat, at another height" {
 test "nor does one begin the train of a laser that's 1.2% faster, and pass it off as ours" {
   faster = Lamp { ..other_laser(98_800), start: 3_050_000 }
   stray = Lamp { ..faster, start: 3_544_000 - each(850, 1_400), end: 3_600_000, cells: [14] }
-  var scene = Scene([ours_back_at(never_again), faster, stray])
+  var scene = Scene([ours_hidden(until: never_again), faster, stray])
   scene.expect_lost_until(5_000_000)
 }
 
@@ -129,7 +127,7 @@ test "ours is taken up at its fifth strike, even if the mast is moving fast" {
     Jolt { at: 2_950_000 + 100_000 * i, cells: if i == 0 { -2 * cells } else { cells } }
   })
 
-  var scene = Scene([ours_back_at(3_000_000)], jolts)
+  var scene = Scene([ours_hidden(until: 3_000_000)], jolts)
   scene.expect_lost_until(3_400_000)
   expect scene.run_until(3_400_001) == [:grading]
 }
@@ -144,7 +142,7 @@ test "a stranger is remembered through a short lock" {
 
 test "ours is picked out of twenty strangers" {
   strangers = List.filled_by(20, i => Lamp { ..other_laser(100_000), start: 1_004_000 + 4_700 * i })
-  var scene = Scene([ours_back_at(5_000_000)] + strangers)
+  var scene = Scene([ours_hidden(until: 5_000_000)] + strangers)
   scene.expect_lost_until(5_000_000)
   scene.expect_ours_by(6_000_000)
 }
@@ -155,14 +153,14 @@ test "with too many strangers to follow, nothing is taken up until they've all g
   })
 
   last = Lamp { ..reflection, start: 2_498_000, end: 6_000_000 }
-  var scene = Scene([ours_back_at(8_000_000), last] + crowd)
+  var scene = Scene([ours_hidden(until: 8_000_000), last] + crowd)
   scene.expect_lost_until(8_000_000)
   scene.expect_ours_by(9_000_000)
 }
 
 test "ours is taken up again after the clock wraps, and its reflection isn't" {
   is_blocked = each(false, true)
-  ours = if is_blocked { ours_back_at(6_000_000) } else { Lamp {} }
+  ours = if is_blocked { ours_hidden(until: 6_000_000) } else { Lamp {} }
   var scene = Scene([ours, reflection])
   _ = scene.run_until(1_937_000)
   scene.clock_behind = 1_937_000
@@ -172,7 +170,7 @@ test "ours is taken up again after the clock wraps, and its reflection isn't" {
 }
 
 test "if the clock wraps during a block, nothing is taken up until the strangers have gone" {
-  var scene = Scene([ours_back_at(9_000_000), Lamp { ..reflection, end: 7_000_000 }])
+  var scene = Scene([ours_hidden(until: 9_000_000), Lamp { ..reflection, end: 7_000_000 }])
   wraps_at = each(2_210_000, 4_037_000)
   scene.expect_lost_until(wraps_at)
   scene.clock_behind = wraps_at - 1_000
@@ -182,7 +180,7 @@ test "if the clock wraps during a block, nothing is taken up until the strangers
 
 test "a beacon that's in every second window doesn't confirm its own jump" {
   beacon = Lamp { period: 66_667, start: 2_000_300, cells: [24], reading: 4_000 }
-  var scene = Scene([ours_back_at(4_000_000), beacon])
+  var scene = Scene([ours_hidden(until: 4_000_000), beacon])
   scene.expect_lost_until(4_000_000)
 }
 
@@ -230,7 +228,7 @@ fn draw_other_speeds(edit rng: random.Rng) -> List<Check> {
 
   if lamps.any(may_steer) { return [] }
   is_clear = not lamps.any(lamp => lamp.nears(Lamp {}, 3_000, back, back + 1_000_000))
-  var scene = Scene([ours_back_at(back)] + lamps)
+  var scene = Scene([ours_hidden(until: back)] + lamps)
   is_lost = is_lost_until(edit scene, back)
   is_back = scene.is_grading_by(back + if is_clear { 1_000_000 } else { 3_000_000 })
 
@@ -355,7 +353,7 @@ fn draw_fickle_strangers(edit rng: random.Rng) -> List<Check> {
     if light.any(is_stranger) and not light.any(may_steer) { lights.push(light) }
   }
 
-  var scene = Scene([ours_back_at(back)] + lights.flat_map(lamps => lamps))
+  var scene = Scene([ours_hidden(until: back)] + lights.flat_map(lamps => lamps))
   has_locked = scene.run_until(lost_at) == [:searching, :grading]
   woke_at = scene.first_tick_not(:lost(:vanished), until: back)
   _ = scene.run_until(back + 3_000_000)
@@ -390,7 +388,7 @@ fn draw_return_among_strangers(edit rng: random.Rng) -> List<Check> {
     if is_stranger(lamp) and not may_steer(lamp) and is_clear { lamps.push(lamp) }
   }
 
-  var scene = Scene([ours_back_at(never_again), ours] + lamps)
+  var scene = Scene([ours_hidden(until: never_again), ours] + lamps)
   is_lost = is_lost_until(edit scene, back)
   is_back = scene.is_grading_by(back + 1_000_000)
   may_slip = lamps.any(lamp => is_hidden_in_early_crossing(lamp, lamps))

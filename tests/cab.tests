@@ -5,9 +5,6 @@ import laserblade { Config, Currents, Driver, Guide, Mode, Status, Thresholds }
 import ./rig { tuned }
 import ./scene { Lamp, Scene }
 
-// Our laser, 36 mm above grade.
-pub const high = Lamp { cells: [20], reading: 4_000 }
-
 pub data Tick {
   currents: Currents,
   mode: Mode,

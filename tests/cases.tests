@@ -2,9 +2,9 @@
 // keep.
 
 import laserblade { Config, Currents, Driver, Laser, Mast, Valves }
-import ./cab { Cab, high }
+import ./cab { Cab }
 import ./rig { tuned }
-import ./scene { Lamp }
+import ./scene { Lamp, high }
 
 test "each missed rotation halves the correction, and the third closes the valve" {
   var job = Cab([Lamp { ..high, end: 2_000_000 }])

@@ -3,37 +3,31 @@
 import laserblade { Config, Driver, Laser }
 import random
 import laserblade/site { Light }
-import ./drawn { Check, Sighting, expect_of_scenes, kept_until, off_beat, sightings }
+import ./drawn { Check, Sighting, expect_of_scenes, kept_until, off_beat, other_cell, sightings }
 import ./rig { Rig, tuned }
-import ./scene { Jolt, Lamp, Scene, lost_at, never_again, ours_back_at }
+import ./scene { Jolt, Lamp, Scene, lost_at, never_again, ours_hidden, theirs }
 
 const locked_at = 400_000
 const end = 20_000_000
 
-// This is 28 mm above ours, and in our windows from the one at 6.3 s to the one at 7.7 s.
-const theirs = Lamp { period: 100_200, start: 1_990_050, cells: [19], reading: 4_000 }
-
-// Our laser, with its strikes hidden from one time to another, inclusive.
-fn ours_without(first: Int, last: Int) -> Lamp { Lamp { hidden: [(first, last + 1)] } }
-
 test "one strike that's hidden during a crossing doesn't hand the blade over" {
-  var scene = Scene([ours_without(6_600_000, 6_600_000), theirs])
+  var scene = Scene([ours_hidden(6_600_000, 6_700_000), theirs])
   scene.expect_undisturbed(locked_at, end)
 }
 
 test "a rival that's on our beat twice isn't believed as a jump" {
-  var scene = Scene([ours_without(7_000_000, 7_100_000), Lamp { ..theirs, cells: [24] }])
+  var scene = Scene([ours_hidden(7_000_000, 7_200_000), Lamp { ..theirs, cells: [24] }])
   scene.expect_undisturbed(locked_at, end)
 }
 
 test "a rival that's 2% slower doesn't drag the window off our laser" {
   slower = Lamp { ..theirs, period: 102_000, start: 1_981_400 }
-  var scene = Scene([ours_without(3_000_000, 3_000_000), slower])
+  var scene = Scene([ours_hidden(3_000_000, 3_100_000), slower])
   scene.expect_undisturbed(locked_at, end)
 }
 
 test "a light that first enters the window as ours is hidden doesn't keep the blade" {
-  var scene = Scene([ours_without(6_300_000, 6_300_000), theirs])
+  var scene = Scene([ours_hidden(6_300_000, 6_400_000), theirs])
   _ = scene.run_until(locked_at)
   expect scene.run_until(6_602_000) == [:grading]
   scene.expect_undisturbed(6_602_000, end)
@@ -41,7 +35,7 @@ test "a light that first enters the window as ours is hidden doesn't keep the bl
 
 test "nor does it stop the work, if it's 2% slower" {
   slower = Lamp { ..theirs, period: 102_000, start: 1_980_600 }
-  var scene = Scene([ours_without(2_900_000, 2_900_000), slower])
+  var scene = Scene([ours_hidden(2_900_000, 3_000_000), slower])
   _ = scene.run_until(locked_at)
   expect scene.run_until(3_202_000) == [:grading]
   scene.expect_undisturbed(3_202_000, end)
@@ -50,12 +44,12 @@ test "nor does it stop the work, if it's 2% slower" {
 test "nor does it take the blade back, if it's hidden for a while after it has steered" {
   back = 100_000 * each(32..42)
   other = Lamp { ..theirs, period: 100_034, start: 3_000_169, hidden: [(3_050_000, back)] }
-  var scene = Scene([ours_without(3_000_000, 3_000_000), other])
+  var scene = Scene([ours_hidden(3_000_000, 3_100_000), other])
   scene.expect_undisturbed(3_302_000, 6_000_000)
 }
 
 test "a rival that's on our beat when the beam is lost isn't taken up" {
-  var scene = Scene([ours_without(6_600_000, 15_900_000), Lamp { ..theirs, cells: [24] }])
+  var scene = Scene([ours_hidden(6_600_000, 16_000_000), Lamp { ..theirs, cells: [24] }])
   scene.expect_undisturbed(locked_at, 6_802_000)
   expect scene.run_until(16_000_001) == [:lost(:vanished)]
   scene.expect_undisturbed(17_000_000, end)
@@ -106,7 +100,7 @@ test "a jolt to the height of a light that passed once is still followed at its 
 test "a rival that was seen once is still one after a gap of under a second" {
   back = 100_000 * each(64..74)
   var scene = Scene([
-    ours_without(back, back + 100_000),
+    ours_hidden(back, back + 200_000),
     Lamp { ..theirs, hidden: [(6_350_000, back - 50_000)] },
   ])
 
@@ -124,17 +118,15 @@ test "with too many rivals to follow, none of them steers" {
     Lamp { ..theirs, period: 100_000, start: 998_600 + 70 * i, end: 5_000_000, cells: [18 + i % 3] }
   })
 
-  var scene = Scene([ours_without(3_000_000, 3_100_000)] + crowd)
+  var scene = Scene([ours_hidden(3_000_000, 3_200_000)] + crowd)
   scene.expect_undisturbed(locked_at, 5_000_000)
 }
 
 // The drawn scenes end at this time, well after their crossings.
 const drawn_end = 6_000_000
 
-// A cell that's more than 15 mm from ours, with room to be jolted.
-fn other_cell(edit rng: random.Rng) -> Int {
-  if rng.chance(0.5) { 18 + rng.below(9) } else { 13 - rng.below(9) }
-}
+// Their lights are on this many cells each side of ours, which leaves room for a jolt.
+const drawn_cells = 9
 
 // A light that could be ours, and first nears our beat at about 1 s. It may cross the window in one
 // rotation or in sixty, or stay in it.
@@ -146,7 +138,7 @@ fn crossing_lamp(edit rng: random.Rng, jitter_us: Int) -> Lamp {
     period: 100_000 + sign * drift,
     start: 1_000_000 - sign * early,
     end: drawn_end,
-    cells: [other_cell(edit rng)],
+    cells: [other_cell(edit rng, drawn_cells)],
     reading: u16(2_200 + rng.below(5_500)),
     jitter_us,
   }
@@ -162,7 +154,8 @@ fn fickle(edit rng: random.Rng, light: Lamp) -> List<Lamp> {
     lamp.start = lamp.end
     match rng.below(6) {
       0 | 1 => lamp.start += rng.below(10) * lamp.period
-      2 if lamp.start > light.start + 2 * light.period => lamp.cells = [other_cell(edit rng)]
+      2 if lamp.start > light.start + 2 * light.period =>
+        lamp.cells = [other_cell(edit rng, drawn_cells)]
       3 => lamp.reading = u16(500 + rng.below(12_000))
       else => {}
     }
@@ -256,7 +249,7 @@ fn Scene.expect_on_ours(edit self, from: Int, to: Int) {
 test "a jolt during a crossing doesn't swap the lights, even while ours is hidden" {
   jolt = Jolt { at: 100_000 * each(65..80) - 50_000, cells: each(-8, -4, -3, 3, 4, 8) }
   is_hidden = each(false, true)
-  ours = if is_hidden { ours_without(jolt.at, jolt.at + 50_000) } else { Lamp {} }
+  ours = if is_hidden { ours_hidden(jolt.at, jolt.at + 100_000) } else { Lamp {} }
   var scene = Scene([Lamp { ..ours, end: 9_000_000 }, Lamp { ..theirs, end: 9_000_000 }], [jolt])
   scene.expect_on_ours(locked_at, 9_000_000)
   expect scene.driver.beam_height() == 8_000 * jolt.cells
@@ -333,14 +326,15 @@ test "ours is taken up again if a block hides the rival too, or the rival has go
   from = 100_000 * each(64..78) - 50_000
   back = from + each(400_000, 800_000)
   other = Lamp { ..theirs, end: 11_000_000, hidden: [(from, each(back, 11_000_000))] }
-  var scene = Scene([Lamp { ..ours_without(from, back), end: 11_000_000 }, other])
+  var scene = Scene([Lamp { ..ours_hidden(from, back), end: 11_000_000 }, other])
   scene.expect_ours_by(10_000_000)
 }
 
 test "a light that passed through the window once doesn't hold ours up after a block" {
   stray = Lamp { ..theirs, start: 1_900_000 + each(-1_400, -300, 40, 100, 700), end: 1_950_000 }
   back = 100_000 * each(23..32)
-  var scene = Scene([ours_back_at(back), stray], [Jolt { at: 2_100_000, cells: each(-3, 0, 1) }])
+  var scene =
+    Scene([ours_hidden(until: back), stray], [Jolt { at: 2_100_000, cells: each(-3, 0, 1) }])
   _ = scene.run_until(back + 1_000_000)
   expect scene.driver.status() == :grading
 }
@@ -348,19 +342,19 @@ test "a light that passed through the window once doesn't hold ours up after a b
 test "a dim light in the window doesn't hold ours up, and isn't taken up if it brightens" {
   dim = Lamp { start: 1_000_000 + each(-700, 20, 700), cells: [9], reading: 1_500 }
   back = each(2_600_000, 6_000_000)
-  var scene = Scene([ours_back_at(back), dim])
+  var scene = Scene([ours_hidden(until: back), dim])
   scene.expect_lost_until(back)
   scene.expect_ours_by(back + 1_000_000)
 
   bright = Lamp { ..dim, start: dim.start + each(1_100_000, 3_000_000), reading: 4_000 }
-  scene = Scene([ours_back_at(never_again), Lamp { ..dim, end: bright.start }, bright])
+  scene = Scene([ours_hidden(until: never_again), Lamp { ..dim, end: bright.start }, bright])
   scene.expect_lost_until(10_000_000)
 }
 
 test "a rival that was too bright to be ours isn't taken up if it moves across our height" {
   bright = Lamp { start: 1_000_050, end: 3_000_000, cells: [22], reading: 10_000 }
   moved = Lamp { start: 3_000_050, cells: [10], reading: 4_000 }
-  var scene = Scene([ours_back_at(never_again), bright, moved])
+  var scene = Scene([ours_hidden(until: never_again), bright, moved])
   scene.expect_lost_until(10_000_000)
 }
 
@@ -370,7 +364,7 @@ test "a rival isn't taken up after the clock wraps, nor one of too many to follo
     Lamp { ..theirs, period: 100_000, start: 998_600 + 70 * i, end: 5_000_000, cells: [18 + i % 9] }
   })
 
-  var scene = Scene([ours_back_at(7_000_000)] + rivals)
+  var scene = Scene([ours_hidden(until: 7_000_000)] + rivals)
   _ = scene.run_until(1_937_000)
   scene.clock_behind = behind
   _ = scene.run_until(lost_at)
@@ -395,7 +389,7 @@ fn draw_entry_as_ours_is_missed(edit rng: random.Rng) -> List<Check> {
   is_promised = not lamps.any(lamp => lamp.nears(Lamp {}, 250, 950_000, 1_250_000))
 
   // Dust either hides our strike, or leaves it too dim to use.
-  lamps.push(Lamp { ..ours_without(1_000_000, 1_000_000), end: 3_000_000, jitter_us })
+  lamps.push(Lamp { ..ours_hidden(1_000_000, 1_100_000), end: 3_000_000, jitter_us })
   if rng.chance(0.3) {
     lamps.push(Lamp { start: 1_000_000, end: 1_050_000, reading: 700 })
   }
@@ -424,7 +418,7 @@ test "ours is told from such a light by their distance apart, once the blade has
   period = each(100_500, 101_000)
   other = Lamp { ..theirs, start: 2_999_030, period }
   moved = Jolt { at: 3_050_000, cells: -3 }
-  var scene = Scene([ours_without(3_000_000, 3_000_000), other], [moved])
+  var scene = Scene([ours_hidden(3_000_000, 3_100_000), other], [moved])
   scene.expect_on_ours(3_102_000, 5_000_000)
 }
 

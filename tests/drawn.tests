@@ -46,6 +46,12 @@ pub fn expect_of_scenes<E>(
   expect 1_000 * broken <= broken_permille * count
 }
 
+// A cell that's more than 15 mm from ours, among so many on each side. By default that's all but
+// the end cells.
+pub fn other_cell(edit rng: random.Rng, each_side: Int = 13) -> Int {
+  if rng.chance(0.5) { 18 + rng.below(each_side) } else { 13 - rng.below(each_side) }
+}
+
 // One strike of a light that's made of a series of lamps.
 pub data Sighting { at: Int, cell: Int, reading: Int, period: Int }
 

@@ -1,9 +1,9 @@
 // What the guide says once the beam has left the mast, and the blade may have passed through it.
 
 import laserblade { Config, Exit, Guide }
-import ./cab { Cab, high }
+import ./cab { Cab }
 import ./rig { tuned }
-import ./scene { Lamp }
+import ./scene { Lamp, high }
 
 fn flash_at(ms: Int, cells: [Int], reading: u16 = 4_000) -> Lamp {
   Lamp { start: 1_000 * ms, end: 1_000 * ms + 1, cells, reading }

@@ -1,9 +1,9 @@
 // Hoses that are hooked up the wrong way round, and the setting that tells the driver so.
 
 import laserblade { Config, Driver, Laser, Mode, Thresholds, Valves }
-import ./cab { Cab, high }
+import ./cab { Cab }
 import ./rig { Rig, tuned }
-import ./scene { Lamp }
+import ./scene { Lamp, high }
 
 const crossed = Config { ..tuned, valves: Valves { crossed: true } }
 const crossed_and_new = Config { ..crossed, thresholds: none }

@@ -1,9 +1,9 @@
 // What the lever does to the valves and the mode.
 
 import laserblade { Config, Driver }
-import ./cab { Cab, high }
+import ./cab { Cab }
 import ./rig { Rig, tuned }
-import ./scene { Lamp }
+import ./scene { Lamp, high }
 
 test "a push takes over from auto, and its current goes by how far the lever is moved" {
   var job = Cab([Lamp {}])

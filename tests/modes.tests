@@ -1,9 +1,9 @@
 // Switching between auto and manual.
 
 import laserblade { Config, Guide, Mode, Status }
-import ./cab { Cab, high }
+import ./cab { Cab }
 import ./rig { tuned }
-import ./scene { Lamp }
+import ./scene { Lamp, high }
 
 test "in manual the driver follows the laser and opens nothing, and back in auto it grades at once" {
   var job = Cab([Lamp { ..high, hidden: [(3_000_000, 4_000_000)] }])

@@ -5,17 +5,12 @@ import random
 import laserblade/site { Light }
 import ./drawn { Check, expect_of_scenes }
 import ./rig { Rig, tuned }
-import ./scene { Jolt, Lamp, Scene }
+import ./scene { Jolt, Lamp, Scene, ours_hidden, theirs }
 
 const end = 20_000_000
 
 // This is 68 mm above ours, and first in our window at 5 s.
 const beacon = Lamp { period: 49_900, start: 2_007_400, end, cells: [24], reading: 4_000 }
-
-// This is 28 mm above ours, and in our windows from the one at 6.3 s to the one at 7.7 s.
-const theirs = Lamp { period: 100_200, start: 1_990_050, end, cells: [19], reading: 4_000 }
-
-fn ours_hidden(from: Int, back: Int) -> Lamp { Lamp { end, hidden: [(from, back)] } }
 
 // The driver grades until the loss, is lost until ours is back, and is on ours again from
 // `resumed`.

@@ -27,7 +27,16 @@ pub const never_again = 64_000_000
 // Blocked at 2 s, our laser is lost at this tick.
 pub const lost_at = 2_202_000
 
-pub fn ours_back_at(time: Int) -> Lamp { Lamp { hidden: [(2_000_000, time)] } }
+// Our laser, hidden from one time up to, but not including, another.
+pub fn ours_hidden(from: Int = 2_000_000, until: Int) -> Lamp { Lamp { hidden: [(from, until)] } }
+
+// Our laser, 36 mm above grade.
+pub const high = Lamp { cells: [20], reading: 4_000 }
+
+pub const reflection = Lamp { start: 23_000, cells: [9], reading: 2_400 }
+
+// This is 28 mm above ours, and in our windows from the one at 6.3 s to the one at 7.7 s.
+pub const theirs = Lamp { period: 100_200, start: 1_990_050, cells: [19], reading: 4_000 }
 
 pub fn other_laser(period: Int) -> Lamp {
   Lamp { period, start: 1_023_000, cells: [24], reading: 4_000 }

@@ -1,10 +1,8 @@
 // Which light the search takes, when it hasn't been told which are strangers.
 
 import random
-import ./drawn { Check, expect_of_scenes, kept_until, off_beat }
-import ./scene { Lamp, Scene, ours_back_at }
-
-const reflection = Lamp { start: 23_000, cells: [9], reading: 2_400 }
+import ./drawn { Check, expect_of_scenes, kept_until, off_beat, other_cell }
+import ./scene { Lamp, Scene, high, ours_hidden, reflection }
 
 test "another light's strike doesn't complete our first train" {
   stray = Lamp { start: 400_000 - each(286, 1_400), end: 400_000, cells: [18], reading: 4_000 }
@@ -45,7 +43,7 @@ test "a beacon at twice our speed isn't taken, if dust hides three of the strike
 
 test "a laser that's too dim or bright to be ours doesn't hold ours up after a block" {
   other = Lamp { period: 100_500, start: 4_023_000, cells: [24], reading: u16(each(1_500, 9_000)) }
-  var scene = Scene([ours_back_at(4_000_000), other])
+  var scene = Scene([ours_hidden(until: 4_000_000), other])
   scene.expect_lost_until(4_000_000)
   scene.expect_ours_by(5_000_000)
 }
@@ -53,22 +51,20 @@ test "a laser that's too dim or bright to be ours doesn't hold ours up after a b
 test "two slow beacons that line up once don't hold ours up for over a second" {
   first = Lamp { period: 285_126, start: 3_524_642, cells: [9], reading: 5_197 }
   second = Lamp { period: 199_289, start: 3_595_878, cells: [10], reading: 4_793 }
-  var scene = Scene([ours_back_at(3_800_000), first, second])
+  var scene = Scene([ours_hidden(until: 3_800_000), first, second])
   scene.expect_lost_until(3_800_000)
   scene.expect_ours_by(4_800_000)
 }
 
-const plain = Lamp { cells: [20], reading: 4_000 }
-
 test "two lasers that slip past each other are both left, whichever is brighter" {
   theirs = each(Lamp { cells: [25, 26], reading: 3_500 }, Lamp { cells: [26], reading: 2_000 })
-  var scene = Scene([plain, Lamp { ..theirs, period: each(100_300, 99_900), start: 40_150 }])
+  var scene = Scene([high, Lamp { ..theirs, period: each(100_300, 99_900), start: 40_150 }])
   expect scene.run_until(60_000_000) == [:searching] and not scene.has_moved
   expect scene.verdicts.last_items(2) == [:ambiguous, :ambiguous]
 }
 
 test "a direct beam wins over a steady reflection" {
-  var scene = Scene([plain, Lamp { start: 40_150, cells: [26], reading: 2_000 }])
+  var scene = Scene([high, Lamp { start: 40_150, cells: [26], reading: 2_000 }])
   expect scene.is_grading_by(1_000_000) and scene.driver.beam_height() == 36_000
 }
 
@@ -89,23 +85,18 @@ test "a beam that strikes twice, almost as one, isn't two lasers" {
 }
 
 test "a dim reflection on an end cell doesn't keep ours from being found" {
-  var scene = Scene([plain, Lamp { ..reflection, cells: [each(0, 31)], reading: 1_300 }])
+  var scene = Scene([high, Lamp { ..reflection, cells: [each(0, 31)], reading: 1_300 }])
   expect scene.is_grading_by(1_000_000) and scene.driver.beam_height() == 36_000
 }
 
 test "a bright one does, and ours on an end cell still outshines a dim one" {
   (ours, cell, reading) = each((20, 0, 3_000), (31, 24, 1_300))
   var scene = Scene([
-    Lamp { ..plain, cells: [ours] },
+    Lamp { ..high, cells: [ours] },
     Lamp { ..reflection, cells: [cell], reading: u16(reading) },
   ])
 
   expect scene.run_until(20_000_000) == [:searching]
-}
-
-// A cell that's more than 15 mm from ours, and off the ends of the mast.
-fn other_cell(edit rng: random.Rng) -> Int {
-  if rng.chance(0.5) { 18 + rng.below(13) } else { 13 - rng.below(13) }
 }
 
 fn draw_start_beside_beacon(edit rng: random.Rng) -> List<Check> {
@@ -169,7 +160,7 @@ fn draw_light_on_end_cell(edit rng: random.Rng) -> List<Check> {
 
   // Ours is between cells, so that the hair never decides whether the mast could reach that light.
   cell = 3 + rng.below(26)
-  ours = Lamp { ..plain, start: from, end, cells: [cell], spill: (cell - 1, 1_000) }
+  ours = Lamp { ..high, start: from, end, cells: [cell], spill: (cell - 1, 1_000) }
   other = Lamp {
     period: [100_000, 99_000 + rng.below(2_000), 30_000 + rng.below(200_000)][rng.below(3)],
     start: from + [rng.below(100_000), rng.below(1_500), 50_000][rng.below(3)],

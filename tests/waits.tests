@@ -1,9 +1,9 @@
 // How long auto waits without a lock.
 
 import laserblade { Config, Driver }
-import ./cab { Cab, high }
+import ./cab { Cab }
 import ./rig { tuned }
-import ./scene { Lamp }
+import ./scene { Lamp, high }
 
 const limited = Config { ..tuned, max_wait_s: 5 }
 
