@@ -1,4 +1,5 @@
 import laserblade { Config, Driver, Exit, Laser, Thresholds, Valves }
+import laserblade/site
 import ./rig { Rig, tuned }
 
 test "the blade comes to grade from either side, and then the valves rest" {
@@ -20,9 +21,8 @@ test "the blade stays within 9 mm while the machine pitches it by 44" {
 
 test "it grades at other laser speeds" {
   (rpm, limit_mm) = each((300, 14.0), (1_200, 9.0))
-  var job = Rig(1, Config { ..tuned, laser: Laser { rpm } })
-  job.site.laser.period_us = 60_500_000 / rpm
-  job.site.strays[0] = job.site.laser.reflection()
+  var job = Rig.at_rpm(rpm, seed: 1)
+  job.site.strays = [job.site.laser.reflection(), site.beacon, site.strobe]
   _ = job.run(2s)
   job.site.is_driving = true
   expect job.run(30s).worst_mm < limit_mm

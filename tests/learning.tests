@@ -1,4 +1,4 @@
-import laserblade { Config, Driver, Laser, Valve }
+import laserblade { Config, Driver, Valve }
 import random
 import laserblade/site
 import ./drawn { Check, expect_of_scenes }
@@ -80,9 +80,7 @@ test "one that creeps faster isn't learned wrongly, and is learned once it's men
 // The valves may be stiff or easy, and from very slow to fast. An idling engine may shake the mast.
 fn draw_creeping_blade(edit rng: random.Rng) -> List<Check> {
   rpm = [300, 600, 600, 1_200][rng.below(4)]
-  var job = Rig(rng.below(1 << 30), Config { laser: Laser { rpm } })
-  job.site.laser.period_us = 60_500_000 / rpm
-  job.site.strays = []
+  var job = Rig.at_rpm(rpm, seed: rng.below(1 << 30), config: Config {})
   job.site.lift_mm = 16.0 * rng.float() - 8.0
   speed = 0.03 * (50.0).pow(rng.float())
   job.site.raise = site.Valve {

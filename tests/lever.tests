@@ -129,11 +129,32 @@ test "the lever lifts the blade out of the beam, and nothing moves when that's b
   job.expect_all(9_000, 20_000, tick => tick.status == :manual and tick.guide == :raise)
 }
 
-fn Rig.hold_lever(edit self, position: Int, time: Duration) {
-  for _ in 0..time.ms() / 20 {
+// Holds the lever at a position, and reports it at each interval.
+fn Rig.hold_lever(edit self, position: Int, time: Duration, interval: Duration = 20ms) {
+  for _ in 0..time.ms() / interval.ms() {
     @driver.set_lever(@site.now, position)
-    _ = @run(20ms)
+    _ = @run(interval)
   }
+}
+
+// README.md's `end_pass`, once the lever has been seen centered.
+fn Rig.end_pass(edit self, interval: Duration) {
+  @hold_lever(600, 2s, interval)
+  @hold_lever(0, 10s, interval)
+  expect @site.blade_mm() > 200.0 and @driver.status() == :lost(:under_bottom)
+
+  // The site's beacon is 70 mm above our laser, so it can blank the guide before there's a lock.
+  for _ in 0..10_000 / interval.ms() {
+    match @driver.guide() {
+      :lower => @hold_lever(-300, interval, interval)
+      :unknown => @hold_lever(0, interval, interval)
+      :on_grade | :raise => break
+    }
+  }
+
+  expect @driver.status() == :manual and @site.blade_mm().abs() < 30.0
+  @hold_lever(0, interval, interval)
+  @driver.set_mode(:auto)
 }
 
 test "at a pass's end the blade is lifted, lowered by the guide and handed back, as in README.md" {
@@ -142,49 +163,15 @@ test "at a pass's end the blade is lifted, lowered by the guide and handed back,
   job.site.is_driving = true
   for _ in 0..3 {
     expect job.run(5s).worst_mm < 9.0 and job.driver.status() == :grading
-    job.hold_lever(600, 2s)
-    job.hold_lever(0, 10s)
-    expect job.site.blade_mm() > 200.0 and job.driver.status() == :lost(:under_bottom)
-
-    // The site's beacon is 70 mm above our laser, so it can blank the guide before there's a lock.
-    for _ in 0..500 {
-      match job.driver.guide() {
-        :lower => job.hold_lever(-300, 20ms)
-        :unknown => job.hold_lever(0, 20ms)
-        :on_grade | :raise => break
-      }
-    }
-
-    expect job.driver.status() == :manual and job.site.blade_mm().abs() < 30.0
-    job.hold_lever(0, 20ms)
-    job.driver.set_mode(:auto)
+    job.end_pass(interval: 20ms)
     _ = job.run(1s)
-  }
-}
-
-// README.md's own `step`, so many times.
-fn Rig.step(edit self, lever: Int, count: Int = 1) {
-  for _ in 0..count {
-    @driver.set_lever(@site.now, lever)
-    _ = @run(1ms)
   }
 }
 
 test "a pass's end isn't stranded by the reflection on an end cell, or by the beacon in the lift" {
   var job = Rig(1)
-  job.step(0, each(3_876, 7_887))
-  job.step(600, 2_000)
-  job.step(0, 10_000)
-  for _ in 0..10_000 {
-    match job.driver.guide() {
-      :lower => job.step(-300)
-      :unknown => job.step(0)
-      :on_grade | :raise => break
-    }
-  }
-
-  job.step(0)
-  job.driver.set_mode(:auto)
+  job.hold_lever(0, each(3_876ms, 7_887ms), interval: 1ms)
+  job.end_pass(interval: 1ms)
   _ = job.run(5s)
   expect job.driver.status() == :grading and job.site.blade_mm().abs() < 3.0
 }

@@ -1,17 +1,12 @@
 // What the driver follows while its own valves move the blade past another light's height.
 
-import laserblade { Config, Laser }
 import random
 import laserblade/site { Light }
 import ./drawn { Check, expect_of_scenes }
-import ./rig { Rig, tuned }
+import ./rig { Rig }
 
-fn rig_at(rpm: Int, seed: Int = 1) -> Rig {
-  var job = Rig(seed, Config { ..tuned, laser: Laser { rpm } })
-  job.site.laser.period_us = 101_200 * 600 / rpm
-  job.site.strays = []
-  job
-}
+// The simulated site's own laser takes this long over a minute's turns.
+const minute_us = 600 * 101_200
 
 test "a change of grade as a beacon crosses doesn't run the blade away, or stop the work" {
   (rpm, beacon, time, grade_mm) = each(
@@ -19,7 +14,7 @@ test "a change of grade as a beacon crosses doesn't run the blade away, or stop 
     (600, Light { ..site.beacon, period_us: 68_000, offset_mm: 20.0 }, 8_200ms, 60),
   )
 
-  var job = rig_at(rpm)
+  var job = Rig.at_rpm(rpm, seed: 1, minute_us: minute_us)
   job.site.strays = [beacon]
   _ = job.run(time)
   job.driver.set_grade(1_000 * grade_mm)
@@ -45,7 +40,8 @@ fn Rig.run_to_turn(edit self, turn: Int, lever: Int? = none) {
 // The driver moves the blade a long way, and a steady beacon strikes in a window on the way. It's
 // often right on our beat, and just as bright as ours.
 fn draw_move_past_beacon(edit rng: random.Rng) -> List<Check> {
-  var job = rig_at([300, 600, 600, 1_200][rng.below(4)], seed: rng.below(1 << 30))
+  rpm = [300, 600, 600, 1_200][rng.below(4)]
+  var job = Rig.at_rpm(rpm, seed: rng.below(1 << 30), minute_us: minute_us)
   ours = copy job.site.laser
   cause = Cause.all[rng.below(4)]
   rise_mm = (20 + rng.below(50)) * (2 * rng.below(2) - 1)

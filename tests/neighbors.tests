@@ -293,10 +293,8 @@ test "no neighbor moves the blade, whatever its speed and however long ours is h
 
 test "nor does one while the machine pitches, if a block begins just as it nears our window" {
   (rpm, period_us) = each((300, 66_900), (600, 50_300), (600, 100_300))
-  var job = Rig(each(0..2), Config { ..tuned, laser: Laser { rpm } })
-  job.site.laser.period_us = 60_500_000 / rpm
+  var job = Rig.at_rpm(rpm, seed: each(0..2))
   other = Light { ..site.beacon, period_us, offset_mm: each(-30.0, 70.0) }
-  job.site.strays = []
   _ = job.run(2s)
   job.site.strays = [other]
   job.site.is_driving = true

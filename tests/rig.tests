@@ -1,6 +1,6 @@
 // A driver that's wired to a simulated site.
 
-import laserblade { Config, Driver, Thresholds }
+import laserblade { Config, Driver, Laser, Thresholds }
 import laserblade/site { Site }
 
 // The simulated valves' true thresholds.
@@ -20,6 +20,15 @@ pub data Stretch { worst_mm: F64 = 0.0, energized_ms: Int = 0 }
 
 pub fn Rig.new(seed: Int, config: Config = tuned) -> Rig {
   Rig { driver: Driver(config), site: Site(seed) }
+}
+
+// A site with no other light, whose laser is set to this speed. It runs a little slow, and takes
+// `minute_us` over a minute's turns.
+pub fn Rig.at_rpm(rpm: Int, seed: Int, config: Config = tuned, minute_us: Int = 60_500_000) -> Rig {
+  var job = Rig(seed, Config { ..config, laser: Laser { ..config.laser, rpm } })
+  job.site.laser.period_us = minute_us / rpm
+  job.site.strays = []
+  job
 }
 
 pub fn Rig.run(edit self, time: Duration) -> Stretch {

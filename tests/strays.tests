@@ -20,10 +20,7 @@ test "while the laser is blocked, the blade follows no other light" {
 }
 
 test "a lookalike that's in sight at the loss is kept out, through pitching and dust" {
-  rpm = each(300, 600, 1_200)
-  var job = Rig(each(0..3), Config { ..tuned, laser: Laser { rpm } })
-  job.site.laser.period_us = 60_500_000 / rpm
-  job.site.strays = []
+  var job = Rig.at_rpm(each(300, 600, 1_200), seed: each(0..3))
   _ = job.run(2s)
   ours = copy job.site.laser
   lookalike = each(ours.reflection(strength: 0.6), Light {
