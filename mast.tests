@@ -151,7 +151,7 @@ test "fixed point agrees with a plain version in floats" (beam: [u16; 4], backgr
   }
 }
 
-test "so does every mix of dead, dark, lit and brightest cells on a small mast" {
+test "fixed point agrees with floats for every mix of dead, dark, lit and brightest cells" {
   mast = Mast { cell_count: 8, max_beam_cells: each(3, 4) }
   readings: [u16; 4] = [0, 500, 700, 900]
   for mix in 0..4.pow(8) {

@@ -66,7 +66,7 @@ test "a beacon at another speed is never chosen, and doesn't hide our laser" {
   expect height == 0 and (period - ours.period).abs() <= Laser {}.window_us / 2
 }
 
-test "nor is one at any higher multiple of our speed" {
+test "a beacon at any high multiple of our speed is never chosen" {
   expect choice(strikes_of([Source { period: 100_000 / each(8..40) }])) is none
 }
 

@@ -107,14 +107,14 @@ test "another light's strike doesn't complete our train" {
   scene.expect_ours_by(4_000_000)
 }
 
-test "nor does one that's right on our beat, at another height" {
+test "another light's strike doesn't complete our train, if it's on our beat at another height" {
   stray = Lamp { start: 3_400_000 - each(1, 286), end: 3_400_000, cells: [each(11, 18)] }
   var scene = Scene([ours_hidden(until: 3_000_000), Lamp { ..stray, reading: 4_000 }])
   scene.expect_lost_until(3_400_000)
   scene.expect_ours_by(4_000_000)
 }
 
-test "nor does one begin the train of a laser that's 1.2% faster, and pass it off as ours" {
+test "a stray doesn't begin the train of a laser that's 1.2% faster, and pass it off as ours" {
   faster = Lamp { ..other_laser(98_800), start: 3_050_000 }
   stray = Lamp { ..faster, start: 3_544_000 - each(850, 1_400), end: 3_600_000, cells: [14] }
   var scene = Scene([ours_hidden(until: never_again), faster, stray])

@@ -11,7 +11,7 @@ test "three dead cells that are clear of the beam don't stop the work" {
   scene.expect_undisturbed(400_000, end)
 }
 
-test "with a fourth, every flash is too wide" {
+test "with four dead cells, every flash is too wide" {
   var scene = Scene([Lamp { end }])
   scene.daylight = 800
   scene.dead_cells = [0, 3, 18, 30]

@@ -33,7 +33,7 @@ test "a light that first enters the window as ours is hidden doesn't keep the bl
   scene.expect_undisturbed(6_602_000, end)
 }
 
-test "nor does it stop the work, if it's 2% slower" {
+test "a light that's 2% slower, and enters the window as ours is hidden, doesn't stop the work" {
   slower = Lamp { ..theirs, period: 102_000, start: 1_980_600 }
   var scene = Scene([ours_hidden(2_900_000, 3_000_000), slower])
   _ = scene.run_until(locked_at)
@@ -41,7 +41,7 @@ test "nor does it stop the work, if it's 2% slower" {
   scene.expect_undisturbed(3_202_000, end)
 }
 
-test "nor does it take the blade back, if it's hidden for a while after it has steered" {
+test "a new light that steered once doesn't take the blade back, after it's hidden for a while" {
   back = 100_000 * each(32..42)
   other = Lamp { ..theirs, period: 100_034, start: 3_000_169, hidden: [(3_050_000, back)] }
   var scene = Scene([ours_hidden(3_000_000, 3_100_000), other])
@@ -414,7 +414,7 @@ test "ours isn't given up for a light that enters the window just as the mast is
   scene.expect_on_ours(6_602_000, 9_000_000)
 }
 
-test "ours is told from such a light by their distance apart, once the blade has moved" {
+test "ours is told from a new light in the window by their distance, once the blade has moved" {
   period = each(100_500, 101_000)
   other = Lamp { ..theirs, start: 2_999_030, period }
   moved = Jolt { at: 3_050_000, cells: -3 }
@@ -431,7 +431,7 @@ test "a jolt and a change of speed together are followed" {
 }
 
 // The blade moves here, so ours isn't back at the height where it was last seen.
-test "the blade keeps to our plane through ten such crossings, while the machine pitches" {
+test "the blade keeps to our plane through ten crossings that hide ours, as the machine pitches" {
   var job = Rig(each(0..3), Config { ..tuned, laser: Laser { max_missed: 6 } })
   _ = job.run(2s)
   drift = each(-2_000, -800, 800, 2_000)

@@ -25,13 +25,13 @@ test "ours is taken up when dust that dimmed it blows away" {
   expect not scene.has_moved
 }
 
-test "a light that's over twice as bright as ours ever was isn't" {
+test "a light that's over twice as bright as ours ever was isn't taken up after dust" {
   var scene = Scene(fading() + [Lamp { start: 6_000_000, end, reading: 4_500 }])
   scene.expect_undisturbed(400_000, 6_202_000)
   expect scene.run_until(end) == [:lost(:vanished)]
 }
 
-test "nor is a stranger or a rival that's as bright as ours was before the dust" {
+test "a stranger or a rival that's as bright as ours was before the dust isn't taken up" {
   // The last two are in our window, and one of them is hidden for the three rotations after the
   // loss.
   other = each(

@@ -19,7 +19,7 @@ test "the blade stays within 9 mm while the machine pitches it by 44" {
   expect job.run(60s).worst_mm < 9.0
 }
 
-test "it grades at other laser speeds" {
+test "the driver grades at other laser speeds" {
   (rpm, limit_mm) = each((300, 14.0), (1_200, 9.0))
   var job = Rig.at_rpm(rpm, seed: 1)
   job.site.strays = [job.site.laser.reflection(), site.beacon, site.strobe]
@@ -28,7 +28,7 @@ test "it grades at other laser speeds" {
   expect job.run(30s).worst_mm < limit_mm
 }
 
-test "it grades through dust that hides one strike in ten" {
+test "the driver grades through dust that hides one strike in ten" {
   var job = Rig(each(0..10), Config { ..tuned, laser: Laser { max_missed: 6 } })
   _ = job.run(1s)
   job.site.laser.dropout = 0.1

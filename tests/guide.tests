@@ -28,7 +28,7 @@ test "once the blade has dropped through the beam, the guide is unknown until th
   job.expect_all(13_000, 25_000, tick => tick.guide == :raise)
 }
 
-test "over the top, it takes a flash with a beam's shape that's at or below grade" {
+test "after an exit over the top, only a beam-shaped flash at or below grade blanks the guide" {
   var job = after_leaving(:over_top, [
     flash_at(5_000, List.filled_by(12, cell => cell), reading: 2_000),
     flash_at(6_000, [16]),
@@ -41,7 +41,7 @@ test "over the top, it takes a flash with a beam's shape that's at or below grad
   job.expect_all(7_000, 25_000, tick => tick.guide == :unknown)
 }
 
-test "a strike is judged by the grade at its own time, to the micrometer" {
+test "a strike blanks the guide by the grade at its own time, to the micrometer" {
   (exit, grade, guide) = each(
     (Exit.under_bottom, 36_000, Guide.unknown),
     (Exit.under_bottom, 36_001, Guide.lower),
@@ -57,7 +57,7 @@ test "a strike is judged by the grade at its own time, to the micrometer" {
   job.expect_all(5_000, 7_000, tick => tick.guide == guide)
 }
 
-test "a dim strike counts, but not a flash that's too faint or has a dead cell in it" {
+test "a dim strike blanks the guide, but not a flash that's too faint or has a dead cell in it" {
   (reading, dead_cell, guide) =
     each((u16(101), 0, Guide.unknown), (u16(100), 0, Guide.lower), (u16(3_000), 21, Guide.lower))
   var job = after_leaving(:under_bottom, [flash_at(5_000, [20], reading)])
@@ -68,7 +68,7 @@ test "a dim strike counts, but not a flash that's too faint or has a dead cell i
   job.expect_all(5_000, 6_000, tick => tick.guide == guide)
 }
 
-test "a stranger blanks the guide too, but only once the beam is lost" {
+test "a stranger blanks the guide, but only once the beam is lost" {
   var job = after_leaving(:under_bottom, [Lamp { ..high, start: 1_050_000 }])
   job.run_until(10_000)
   job.expect_all(2_902, 10_000, tick => tick.status == :lost(:under_bottom))

@@ -16,7 +16,7 @@ test "when crossed, a high beam opens the lower valve, from its own threshold" {
   job.expect_all(0, 25_000, tick => tick.currents.raise_ma == 0)
 }
 
-test "and a low beam opens the raise valve" {
+test "when crossed, a low beam opens the raise valve" {
   var job = Cab([Lamp { ..high, cells: [13] }], crossed)
   job.run_until(25_000)
   job.expect_current(502, 25_000, 900)
@@ -51,13 +51,13 @@ test "through crossed hoses, the blade does just what it does through straight o
   expect job.driver.thresholds()?.lower_ma == straight.driver.thresholds()?.raise_ma
 }
 
-test "learning reports a reversed valve if the setting is on and the hoses are straight" {
+test "learning reports a reversed valve if crossed is on and the hoses are straight" {
   var job = Rig(1, crossed_and_new)
   expect job.run(30s).worst_mm < 40.0
   expect job.driver.status() is :faulty(:reversed(_)) and job.run(5s).energized_ms == 0
 }
 
-test "the setting can be turned on and off in manual, and each threshold stays with its coil" {
+test "crossed can be turned on and off in manual, and each threshold stays with its coil" {
   var job = Cab([])
   job.move_lever([(1_000, 525), (2_000, 0)])
   job.set_crossed_at(3_000, true)
@@ -73,7 +73,7 @@ test "the setting can be turned on and off in manual, and each threshold stays w
   job.expect_all(0, 25_000, tick => tick.thresholds == Thresholds { raise_ma: 620, lower_ma: 540 })
 }
 
-test "a change doesn't interrupt grading" {
+test "a change of crossed doesn't interrupt grading" {
   var job = Cab([Lamp {}])
   job.set_crossed_at(2_000, true)
   job.run_until(3_000)
@@ -85,7 +85,7 @@ test "a change doesn't interrupt grading" {
   job.expect_current(3_000, 25_000, -820)
 }
 
-test "a change while a valve is open waits for the changeover, in either mode" {
+test "a change of crossed while a valve is open waits for the changeover, in either mode" {
   (lever, before, after) = each((0, 1_124, -1_044), (-335, -816, 872))
   var job = Cab([high])
   job.move_lever([(1_000, lever)])
@@ -99,7 +99,7 @@ test "a change while a valve is open waits for the changeover, in either mode" {
   job.expect_current(3_015, 4_000, before)
 }
 
-test "a change clears a fault and starts learning afresh, and the next fault names its coil" {
+test "a change of crossed clears a fault and restarts learning, and the next fault names its coil" {
   var job = Cab([high], Config {})
   job.set_crossed_at(11_000, false)
   job.set_crossed_at(12_000, true)
@@ -112,7 +112,7 @@ test "a change clears a fault and starts learning afresh, and the next fault nam
   job.expect_all(22_000, 25_000, tick => tick.status == :faulty(:no_flow(:lower)))
 }
 
-test "at any point in learning, a change forgets all that learning again does" {
+test "at any point in learning, a change of crossed forgets all that learning again does" {
   var job = Rig(1, Config {})
   _ = job.run(1s * each(1..18))
   expect job.driver.thresholds() is none
@@ -123,7 +123,7 @@ test "at any point in learning, a change forgets all that learning again does" {
   for _ in 0..30 { expect job.run(1s) == told_to_learn.run(1s) }
 }
 
-test "setting it to what it is changes nothing, even in a trial" {
+test "setting crossed to what it is changes nothing, even in a trial" {
   config = each(Config {}, crossed_and_new)
   var job = Cab([high], config), undisturbed = Cab([high], config)
   for ms in 0..12_000 by 250 { job.set_crossed_at(ms, config.valves.crossed) }
@@ -132,7 +132,7 @@ test "setting it to what it is changes nothing, even in a trial" {
   expect job.ticks == undisturbed.ticks
 }
 
-test "it outlasts searching and learning again, and is in the settings to save" {
+test "crossed outlasts searching and learning again, and is in the settings to save" {
   var driver = Driver(Config { ..tuned, start_mode: each(Mode.all) })
   expect not driver.crossed()
   driver.set_crossed(true)
@@ -142,7 +142,7 @@ test "it outlasts searching and learning again, and is in the settings to save" 
   expect Driver(driver.config).crossed()
 }
 
-test "the switch cures a reversed valve, and the blade then holds grade" {
+test "turning crossed on cures a reversed valve, and the blade then holds grade" {
   config = Config { laser: Laser { rpm: 600, min_brightness: 2_000 } }
   var job = Rig { ..Rig(each(1..4), config), are_hoses_crossed: true }
   _ = job.run(20s)

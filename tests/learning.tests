@@ -25,7 +25,7 @@ test "a new driver learns both valves near grade, and then grades" {
   expect job.run(30s).worst_mm < 9.0
 }
 
-test "it learns stiff and easy valves, whether they're slow or fast" {
+test "the driver learns stiff and easy valves, whether they're slow or fast" {
   var job = Rig(1, Config {})
   (raise_ma, lower_ma) = each((150.0, 1_100.0), (437.0, 451.0), (1_200.0, 303.0))
   speed = each(0.1, 0.4, 1.5)
@@ -34,7 +34,7 @@ test "it learns stiff and easy valves, whether they're slow or fast" {
   expect_to_learn(edit job)
 }
 
-test "it learns valves that open at once" {
+test "the driver learns valves that open at once" {
   var job = Rig(1, Config {})
   (job.site.raise.threshold_ma, job.site.lower.threshold_ma) = each((0.0, 20.0), (50.0, 0.0))
 
@@ -43,13 +43,13 @@ test "it learns valves that open at once" {
   expect_to_learn(edit job, within_ma: 30.0)
 }
 
-test "it learns from either end of the mast" {
+test "the driver learns from either end of the mast" {
   var job = Rig(1, Config {})
   job.site.lift_mm = each(-115.0, 115.0)
   expect_to_learn(edit job)
 }
 
-test "it learns through dust" {
+test "the driver learns through dust" {
   var job = Rig(each(0..10), Config {})
   _ = job.run(1s)
   job.site.laser.dropout = 0.1
@@ -69,7 +69,7 @@ test "a blade that creeps by 0.2 mm a second is learned" {
   expect job.driver.status() == :grading and job.has_no_bad_threshold()
 }
 
-test "one that creeps faster isn't learned wrongly, and is learned once it's mended" {
+test "a blade that creeps fast isn't learned wrongly, and is learned once it's mended" {
   var job = Rig { ..Rig(1, Config {}), creep_mm_per_second: each(-0.5, -0.6, -0.8, 0.6) }
   _ = job.run(120s)
   expect job.driver.status() is :learning | :grading and job.has_no_bad_threshold()
@@ -151,7 +151,7 @@ test "losing the beam ends a trial, and learning goes on when it's back" {
   expect_to_learn(edit job)
 }
 
-test "so does a spell in manual, however the blade moves in it" {
+test "a spell in manual ends a trial, however the blade moves in it" {
   var job = Rig(1, Config {})
   _ = job.run(1s * each(2..16))
   job.driver.set_mode(:manual)

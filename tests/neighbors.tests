@@ -28,12 +28,12 @@ test "a beacon at three times our 300 rpm doesn't take the blade in a block" {
   scene.expect_sits_out(5_402_000, 10_000_000, 12_000_000)
 }
 
-test "nor does one at twice our speed" {
+test "a beacon at twice our speed doesn't take the blade in a block" {
   var scene = Scene([ours_hidden(5_000_000, 10_000_000), beacon])
   scene.expect_sits_out(5_202_000, 10_000_000, 11_000_000)
 }
 
-test "nor does a laser at nearly our speed" {
+test "a laser at nearly our speed doesn't take the blade in a block" {
   var scene = Scene([ours_hidden(6_300_000, 16_000_000), theirs])
   scene.expect_sits_out(6_502_000, 16_000_000, 17_000_000)
 }
@@ -74,7 +74,7 @@ test "a neighbor is a stranger from the loss, even if it's hidden then" {
   scene.expect_sits_out(5_202_000, 10_000_000, 11_000_000)
 }
 
-test "that's so whatever its height and brightness are, before and after" {
+test "a neighbor is a stranger from the loss, whatever its height and brightness before and after" {
   looks = [(24, 4_000), (5, 4_000), (16, 4_000), (31, 600), (24, 600), (24, 12_000)]
   (cell, reading) = looks[each(0..looks.size)]
   other = Lamp { ..hidden_at_loss, period: each(100_200, 50_020) }
@@ -84,7 +84,7 @@ test "that's so whatever its height and brightness are, before and after" {
   scene.expect_sits_out(5_202_000, 10_000_000, 11_000_000)
 }
 
-test "its gap counts from its last strike, and not from the loss" {
+test "a neighbor's gap counts from its last strike, and not from the loss" {
   (back, status) = each((5_600_000, Status.lost(:vanished)), (5_900_000, Status.grading))
   other = Lamp { ..hidden_at_loss, hidden: [(4_600_001, back)] }
   var scene = Scene([Lamp { end: 5_000_000 }, other])
@@ -99,7 +99,7 @@ test "ours can't be told from a hidden neighbor whose timing it takes over, unle
   expect scene.run_until(10_000_000).last() == status
 }
 
-test "the search doesn't see a neighbor that's 3% off our speed either" {
+test "the search doesn't see a neighbor that's 3% off our speed" {
   other = Lamp { ..hidden_at_loss, period: 103_000, start: 2_050_000 }
   var scene = Scene([Lamp { end: 5_000_000 }, other])
   _ = scene.run_until(5_202_000)
@@ -146,7 +146,7 @@ test "it takes three strikes running, evenly spaced, to make a neighbor" {
   expect is_followed([early] + theirs_before([2, 1]) + [entering])
 }
 
-test "flashes outside the window can get our own strike accepted, where it would have been refused" {
+test "flashes outside the window can get our own strike accepted, where it's otherwise refused" {
   (earlier, verdict, height) = each(
     (theirs_before([]), Verdict.unlike_laser, 20_000),
     (theirs_before([3, 2, 1]), Verdict.accepted, 0),
@@ -173,12 +173,12 @@ test "a light that isn't on a neighbor's timing, or at its height, may steer as 
   expect is_followed(theirs_before([5, 4, 3, 2, 1]) + [other])
 }
 
-test "so may a neighbor that's under 15 mm from ours" {
+test "a neighbor that's under 15 mm from ours may steer as any stray does" {
   expect is_followed([Lamp { ..theirs, cells: [17] }])
   expect not is_followed([Lamp { ..theirs, cells: [17, 18], reading: 2_000 }])
 }
 
-test "but not one at a multiple of our speed, that's clearly off our beat" {
+test "a neighbor near our height doesn't steer, at a multiple of our speed and off our beat" {
   (period, start) = each((49_500, 2_042_000), (25_250, 2_008_200))
   expect not is_followed([Lamp { ..theirs, period, start, cells: [17] }])
 }
@@ -291,7 +291,7 @@ test "no neighbor moves the blade, whatever its speed and however long ours is h
   expect_of_scenes(clear_percent: 90, broken_permille: 0, draw: draw_block_among_neighbors)
 }
 
-test "nor does one while the machine pitches, if a block begins just as it nears our window" {
+test "no neighbor moves a pitching blade, if a block begins just as it nears our window" {
   (rpm, period_us) = each((300, 66_900), (600, 50_300), (600, 100_300))
   var job = Rig.at_rpm(rpm, seed: each(0..2))
   other = Light { ..site.beacon, period_us, offset_mm: each(-30.0, 70.0) }

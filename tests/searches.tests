@@ -15,7 +15,7 @@ test "one strike that's hidden doesn't let our reflection make the first lock" {
   scene.expect_ours_by(2_000_000)
 }
 
-test "nor the lock after a block that hid them both" {
+test "one strike that's hidden doesn't let our reflection make the lock after a block of both" {
   block = (2_000_000, 4_000_000)
   ours = Lamp { hidden: [block, (4_200_000, 4_200_001)] }
   var scene = Scene([ours, Lamp { ..reflection, hidden: [block] }])
@@ -29,7 +29,7 @@ test "dust doesn't decide between two lasers that could each be ours" {
   expect scene.run_until(6_000_000) == [:searching]
 }
 
-test "nor does their crossing" {
+test "a crossing doesn't decide between two lasers that could each be ours" {
   theirs = Lamp { period: each(99_800, 100_200), start: 23_000, cells: [19], reading: 4_000 }
   var scene = Scene([Lamp {}, theirs])
   expect scene.run_until(60_000_000) == [:searching]
@@ -68,7 +68,7 @@ test "a direct beam wins over a steady reflection" {
   expect scene.is_grading_by(1_000_000) and scene.driver.beam_height() == 36_000
 }
 
-test "so it does if their strikes are unsteady, or the laser is slowing down" {
+test "a direct beam wins over its reflection if they're unsteady, or the laser is slowing down" {
   (jitter_us, slowing_us) = each((40, 0), (200, 0), (0, 20))
   lamps = List.filled_by(15, turn => 100_000 * turn + slowing_us * turn * turn).flat_map(at => [
     Lamp { start: at, end: at + 1, jitter_us },
@@ -89,7 +89,7 @@ test "a dim reflection on an end cell doesn't keep ours from being found" {
   expect scene.is_grading_by(1_000_000) and scene.driver.beam_height() == 36_000
 }
 
-test "a bright one does, and ours on an end cell still outshines a dim one" {
+test "a bright light on an end cell holds the search up, and ours there still outshines a dim one" {
   (ours, cell, reading) = each((20, 0, 3_000), (31, 24, 1_300))
   var scene = Scene([
     Lamp { ..high, cells: [ours] },

@@ -126,7 +126,7 @@ test "a beacon at our height doesn't keep ours from being taken up after a block
   }
 }
 
-test "nor does one that was a rival before it was known, and has kept crossing" {
+test "a beacon that was a rival before it was known, and has kept crossing, doesn't hold ours up" {
   var job = Rig(1)
   job.site.strays = []
   _ = job.run(1s)

@@ -47,7 +47,7 @@ test "a change of mode forgets the wait, even between two ticks" {
   job.expect_manual_from(back + 5_000)
 }
 
-test "so does a lock, even one that no tick sees" {
+test "a lock forgets the wait, even one that no tick sees" {
   var job = Cab([Lamp { start: 3_000_000, end: 3_400_000 }], limited)
   job.run_until(3_400)
   var cells = [u16(0); 32]
