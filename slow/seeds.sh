@@ -16,12 +16,14 @@ cp "$project"/*.stet "$scratch"
 cp "$project"/tests/*.tests "$scratch/tests"
 cd "$scratch"
 
+# The files that draw scenes. drawn.tests only defines the function that they call.
+drawn=$(grep -l expect_of_scenes tests/*.tests | grep -v '^tests/drawn.tests$')
+
 while [ "$batches" -gt 0 ]; do
   echo "seeds $first to $((first + size - 1))"
   sed "s/^const seeds = .*/const seeds = ($first, $size)/" "$project/tests/drawn.tests" > tests/drawn.tests
   grep -q "^const seeds = ($first, $size)" tests/drawn.tests
-  stet test --optimized tests/searches.tests tests/jolts.tests tests/blocks.tests tests/crossings.tests \
-    tests/dust.tests tests/neighbors.tests tests/learning.tests tests/strays.tests tests/moves.tests
+  stet test --optimized $drawn
   first=$((first + size))
   batches=$((batches - 1))
 done
