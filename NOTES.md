@@ -28,7 +28,7 @@ None.
 11. A blank guide changes no other answer.
 12. A blade that creeps steadily never yields a threshold that's over 30 mA out.
 
-README.md gives the limits of rules 3 to 7 and 12.
+README.md explains the words that these use, and docs/limits.md gives the limits of rules 3 to 7 and 12.
 
 ## Other rules
 - The first search goes by the set speed and `min_brightness`.
@@ -49,8 +49,6 @@ README.md gives the limits of rules 3 to 7 and 12.
 - A strike counts as missed if its brightness has doubled or halved, or if it jumps further than the
   mast can move in a rotation. A strike near the new height in the next window confirms a jump, and
   the beam's course is then taken from those two.
-- A stray inside the window that isn't a rival may steer, if the laser misses that rotation and the
-  stray matches its brightness and is within reach of its height.
 - A neighbor may have any brightness, and any period from twice `window_us` to a second. It ends once it
   has been unseen for a second and two of its own periods, or at `search_again`. It outlasts a loss, but
   no new one is found until the next lock. That also finds those that the search saw in its last eight

@@ -232,7 +232,7 @@ fn draw_other_speeds(edit rng: random.Rng) -> List<Check> {
   is_lost = is_lost_until(edit scene, back)
   is_back = scene.is_grading_by(back + if is_clear { 1_000_000 } else { 3_000_000 })
 
-  // These are README.md's limits. A twin is within 15 mm of ours.
+  // These limits are in docs/limits.md. A twin is within 15 mm of ours.
   twins = lamps.filter(lamp => 14 <= lamp.cells[0] <= 17)
   (from, to) = (back, back + 3_000_000)
   is_beat_shared = twins.any(lamp => lamp.nears(Lamp {}, 1_500, from, to))
@@ -260,9 +260,9 @@ fn may_confuse_search(lamps: [Lamp], back: Int) -> Bool {
   is_midway or (lamps is [first, second] and first.nears(second, 3_000, from, to))
 }
 
-// README.md's limit is ours coming back near where another light was due. A stranger that's too
-// fast or slow for a trail may seem to be due anywhere, and lights near our speed can be taken for
-// each other.
+// The limit in docs/limits.md is ours coming back near where another light was due. A stranger
+// that's too fast or slow for a trail may seem to be due anywhere, and lights near our speed can be
+// taken for each other.
 fn is_well_clear(lamps: [Lamp], ours: Lamp, back: Int) -> Bool {
   lamps.all(lamp => {
     drift = (lamp.period - 100_000).abs()
@@ -301,8 +301,8 @@ fn fickle_light(edit rng: random.Rng, until: Int) -> List<Lamp> {
   lamps
 }
 
-// When a stranger first has README.md's chance to slip its trail. That takes a crossing with a
-// light at its own height, or with any light soon after it has changed, and a gap widens the
+// When a stranger first has a chance to slip its trail, by docs/limits.md. That takes a crossing
+// with a light at its own height, or with any light soon after it has changed, and a gap widens the
 // crossing. Or it changes both its speed and its look, soon after another change.
 fn first_slip(strangers: [List<Sighting>], ours: [Sighting]) -> Int? {
   var times = List<Int>()

@@ -188,7 +188,7 @@ fn ours_in_dust(edit rng: random.Rng, lights: [List<Lamp>], jitter_us: Int) -> L
   ours
 }
 
-// When one of README.md's coincidences first lets a rival be taken for our laser, or for another.
+// When one of the known coincidences first lets a rival be taken for our laser, or for another.
 fn first_coincidence(lights: [List<Lamp>]) -> Int? {
   seen = lights.map(light => sightings(light).filter(strike => off_beat(strike.at) <= 1_540))
   var times = List<Int>()
@@ -385,7 +385,7 @@ fn draw_entry_as_ours_is_missed(edit rng: random.Rng) -> List<Check> {
     lamps.push(lamp)
   }
 
-  // README.md's limit is a new light that's right on our beat in these three rotations.
+  // The limit in docs/limits.md is a new light that's right on our beat in these three rotations.
   is_promised = not lamps.any(lamp => lamp.nears(Lamp {}, 250, 950_000, 1_250_000))
 
   // Dust either hides our strike, or leaves it too dim to use.

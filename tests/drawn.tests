@@ -1,15 +1,15 @@
 // Tries a rule on scenes that are drawn at random.
 //
-// Some scenes have a coincidence that README.md gives as a limit. The rule has to hold in every
-// scene without one, and in nearly all the rest. Which kind a scene is depends on its lamps alone,
-// so a test says the same whatever its seeds are.
+// Some scenes have a coincidence that docs/limits.md gives as a limit. The rule has to hold in
+// every scene without one, and in nearly all the rest. Which kind a scene is depends on its lamps
+// alone, so a test says the same whatever its seeds are.
 
 import random
 import ./scene { Lamp, never_again }
 
 const seeds = (0, 2_000)
 
-// Whether a scene kept a rule, and whether README.md promises that it does.
+// Whether a scene kept a rule, and whether docs/limits.md promises that it does.
 pub data Check { is_kept: Bool, is_promised: Bool = true }
 
 // A rule that's promised until a scene's first coincidence.

@@ -102,7 +102,7 @@ fn draw_creeping_blade(edit rng: random.Rng) -> List<Check> {
     if job.driver.status() is :searching | :learning { _ = job.run(1s) }
   }
 
-  // README.md's limits are for valves that are slower than this, or very nearly as slow.
+  // The known limits are for valves that are slower than this, or very nearly as slow.
   is_slow = speed < 0.1
   [
     Check {

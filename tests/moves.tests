@@ -84,7 +84,8 @@ fn draw_move_past_beacon(edit rng: random.Rng) -> List<Check> {
     is_pushed = cause is :lever and turn < first_turn + 2
     job.run_to_turn(turn + 1, lever: if is_pushed { 6 * rise_mm } else { 0 })
 
-    // If dust hides ours, none is. README.md's limit is a beacon that's right on our beat.
+    // If dust hides ours, none is. The limit in docs/limits.md is a beacon that's right on our
+    // beat.
     if is_hidden {
       lateness = beacon.delay_us - ours.delay_us - turn * ours.period_us
       return [

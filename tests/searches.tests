@@ -112,7 +112,7 @@ fn draw_start_beside_beacon(edit rng: random.Rng) -> List<Check> {
   var scene = Scene([Lamp { end: 3_000_000 }, beacon])
   statuses = scene.run_until(3_000_000)
 
-  // README.md's limit is a beacon that is back in step with ours every few rotations.
+  // The limit in docs/limits.md is a beacon that is back in step with ours every few rotations.
   is_in_step = [200_000, 300_000, 400_000].any(span => (span + 1_500) % period <= 3_000)
 
   [
@@ -232,7 +232,8 @@ fn draw_search_in_dust(edit rng: random.Rng) -> List<Check> {
   locked_at = scene.first_tick_not(scene.driver.status(), until: end)
   wrong_at = if scene.driver.beam_height() == 0 { none } else { locked_at }
 
-  // These are README.md's limits. Where the other is hidden in a crossing, ours passes for it.
+  // These limits are in docs/limits.md. Where the other is hidden in a crossing, ours passes for
+  // it.
   is_on_old_beat = is_after_block and other.nears(Lamp {}, 450, from, end)
   var coincidences = dusty_other.hidden.map(gap => gap.0).filter(at => off_beat(at - start) < 1_700)
   if first_thick_dust(ours, most: 1, run: 3) is some(at) { coincidences.push(at) }
@@ -281,7 +282,8 @@ fn draw_return_beside_unlike_light(edit rng: random.Rng) -> List<Check> {
   var scene = Scene([Lamp { end: 2_000_000 }, Lamp { start: back, end: 4_200_000 }, other])
   is_back = scene.is_grading_by(back + 1_000_000)
 
-  // README.md's limit is a brighter light at just our speed, whose reflection ours could be.
+  // The limit in docs/limits.md is a brighter light at just our speed, whose reflection ours could
+  // be.
   may_be_its_source = is_brighter and (period - 100_000).abs() <= 375
   if may_be_its_source { return [Check { is_kept: scene.strayed_at is none }] }
   [Check { is_kept: is_back and scene.strayed_at is none }]

@@ -176,7 +176,7 @@ fn draw_block_beside_beacon(edit rng: random.Rng) -> List<Check> {
   _ = job.run(1s)
   is_back = job.driver.period_us() is some(period) and (period - 101_200).abs() <= 100
 
-  // These are README.md's limits. A beacon that's often in our windows from the first is no
+  // These limits are in docs/limits.md. A beacon that's often in our windows from the first is no
   // neighbor.
   (from, back) = (1_000 * from_ms, 1_000 * (from_ms + block_ms))
   keeps_returning = [1, 2, 3].any(turns => (turns * period_us + 3_000) % 101_200 <= 6_000)
