@@ -14,13 +14,15 @@ a reflection, and a blade that hunts.
   strikes to make a lock. With no other light in sight, the simulated blade is about 15 mm below grade at
   most when the guide stops saying `:lower` with the lever at -300, 30 mm at -600, and 45 mm at -1,000.
 - **The guide can point the wrong way.** If dust or a dead cell hides every strike from grade to the mast's
-  end, it doesn't change, however far the blade goes. And if the grade is within two cells of an end, a
-  block is reported as an exit there.
+  end, it doesn't change, however far the blade goes. In one descent it still said `:lower` at 400 mm below
+  grade. And if the grade is within two cells of an end, a block is reported as an exit there.
 - **A beam that leaves at the very strike that locks it has `:vanished`,** unless that's within two cells of
   an end. The guide is then blank, with the blade past grade. That was 3 in 200 descents at nearly full lever.
+  To see it, strike cells 12, 16, 20, 24 and 28, 100 ms apart, and then go dark.
 - **A lift is like a block,** with the same limits (see below). A lookalike that has been off the mast for
   over a second is no longer a stranger, so it may be taken up if the blade comes down to it first. The
-  driver then grades to it until `search_again`, even with ours in sight.
+  driver then grades to it until `search_again`, even with ours in sight. One that was 90 mm above ours, and
+  a neighbor before the lift, left the blade 89 mm high.
 
 ## Crossed hoses
 With known thresholds and the wrong `crossed`, grading drives the blade off the beam, by 188 mm in simulation.
@@ -165,10 +167,12 @@ others'. The limits are:
 - **Ours is only known by how bright it has lately been.** A strike counts for 30 to 60 seconds before a
   loss. If dust has dimmed ours to under half for longer, and then clears at once, it stays lost until
   `search_again`.
-- **A laser that has faded below `min_brightness` is graded on, but isn't taken up again** after a block.
+- **A laser that has faded below `min_brightness` is graded on, but isn't taken up again** after a block,
+  however short.
 - **With a high `max_missed`, ours can be shut out with no other light in sight.** If it's back off its beat
   before the beam is lost, it becomes a neighbor, and stays lost until `search_again`. At 30, a change of 0.1%
   in its speed is enough. At 600, a block of 36 s did that to 1 run in 7, with no change at all.
+  To see it at 30, hide ours from 3 to 5 s, and change its period from 100,000 to 100,100 µs at 3 s.
 - **A light that isn't a stranger holds ours up while it's in sight,** if it could be taken up itself.
   So does one within 0.4% of our speed that's half as bright again, since ours could be its reflection.
 - **A period is measured to about 0.1%** if another light is in sight, so a laser that's up to 1.1% off
