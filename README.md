@@ -81,11 +81,10 @@ The compiler proves these rules for any calls, and any settings that the driver 
 
 - The raise and lower coils are never energized together, and both are off for the changeover time before a
   reversal. Neither gets more than `max_ma`.
-- In auto, a coil is only energized soon after a flash that was accepted inside a window. A flash outside the
-  window is never accepted.
-- While the driver is grading, a beam that stays more than `deadband_um` too high on the mast opens the valve
-  that raises the blade, and never the other. A low beam does the reverse. Which valve that is goes by the
-  `crossed` setting.
+- In auto, a coil is only energized soon after a flash that was accepted inside a window. After the flash that
+  makes a lock, each one that the driver uses came inside its window.
+- While the driver is grading, a beam that's above grade and staying there can only open the valve that raises
+  the blade, and one that's below can only open the other. Which is which goes by the `crossed` setting.
 - After `max_missed` rotations with no accepted flash, the driver reports the beam as lost, and in auto closes
   the valves.
 - In manual, a valve is only open if the lever's latest report pushed that way, within the last 100 ms. The
